@@ -1,0 +1,43 @@
+# Notes
+
+## Open questions
+The brief leaves these open. Each says what the app does for now.
+
+- **Is the "earliest run" the one that starts first, or the one that ends first?** The one whose wash starts first. Of those, it's the one that's done first.
+- **Does a shorter longest wait apply to loads that are already booked?** Yes, since the brief says "never". They're moved or canceled. If a load that has begun would break the new limit, the caretaker has to wait until its drying has started.
+- **May a resident give back only the drying?** No. A wash and its drying go together, both ways.
+- **May neighbors see who has a machine?** No, since that says when someone is home. Only caretakers do.
+
+## Rules that always hold
+### Loads
+1. A wash and its drying are booked together or not at all, and are given back together.
+2. Drying never starts before its wash ends.
+3. Wet clothes never wait for their dryer longer than the caretaker allows.
+4. No machine is booked for two loads at once, even when two neighbors confirm at the same moment.
+5. A wash is booked on a working washer and a drying on a working dryer, each for one whole cycle, while the room is open, and never in the past.
+6. A resident gets exactly the plan that they confirmed, or nothing.
+7. Nobody books in someone else's name, or more loads than the caretaker allows.
+8. Only its owner or a caretaker can give a load back or move it. If it wasn't the owner, the owner is told.
+
+### People
+| Who | May see | May do |
+|-|-|-|
+| A visitor | The sign-in form | Join, with a code that's mailed to them |
+| Someone who is waiting to be let in | Their own account | Change their name, apartment and password |
+| A resident | The machines, the hours, when each machine is taken, and their own loads and notices | Book loads, and give their own back |
+| A caretaker | Also who has each load, and everyone's name, apartment and email address | Also set up the machines and the room, cancel a load, and let in, invite or disable residents |
+| An admin | The same as a caretaker | Also give roles, and disable caretakers and other admins |
+
+## Other rules
+- All times are on the room's clock, wherever the reader's device is.
+- A plan starts no sooner than the next five-minute mark. A time earlier today means "as soon as possible", and an earlier day is refused.
+- Loads that don't fit on the chosen day go on to the next day that has room, and the plan says so. If one doesn't fit on any day that can be booked, there's no plan.
+- A plan holds nothing until it's confirmed.
+- One booking may start the minute that another ends, so a cycle's length should include loading and unloading.
+- A closing time that isn't after the opening time is on the next day, so 12:00 AM to 12:00 AM is all day.
+- A load can be given back until it's done, even once it has begun. Until then it counts toward its owner's limit.
+- When a caretaker's change leaves a load without its machine, its hours or its wait, the load moves to the earliest run that starts at most 30 minutes later. If there's none it's canceled, but only after the caretaker has been warned and has agreed.
+- Such a change never cancels a load that has begun. Its drying moves if a dryer is free in time. If it has to stay on a machine that's out of order, its owner is told.
+- Lowering the number of loads, or of days that can be booked, cancels nothing.
+- A machine can't be removed while it has loads to come. No two machines have the same name.
+- Disabling someone cancels their loads that haven't begun.
