@@ -1,0 +1,20 @@
+// A washer or a dryer. A form shows the message that follows each `where`.
+import json { Json }
+
+pub type Kind = washer | dryer
+
+pub type MachineName = Text
+  where not it.is_blank() and it.char_count() <= 24, "Enter a name of up to 24 characters."
+
+pub type CycleMinutes = Int where 10 <= it <= 240, "A cycle takes from 10 to 240 minutes."
+
+pub data Machine {
+  key id: Text,
+  kind: Kind,
+  name: MachineName,
+  minutes: CycleMinutes,
+  is_out_of_order: Bool = false,
+}
+
+// Nothing about a machine is private, so the page gets the whole row.
+pub Machine is Json
