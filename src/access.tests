@@ -25,8 +25,8 @@ test "only staff can tell what a member's email address is" with scenarios {
     _ = worlds.secretly_either(
       owner: admin,
       outsiders: [bo, anonymous()],
-      () => admin.post_call(Server.people.invite("Ann", "ann@example.com", :resident)),
-      () => admin.post_call(Server.people.invite("Ann", "amy@example.com", :resident)),
+      () => admin.post_call(Server.people.invite("Ann", "4B", "ann@example.com", :resident)),
+      () => admin.post_call(Server.people.invite("Ann", "4B", "amy@example.com", :resident)),
     )
   })
 }
@@ -34,7 +34,7 @@ test "only staff can tell what a member's email address is" with scenarios {
 // List what a lower role may use after `except`, so that a route that's added later is refused too.
 const only_for_admins = """
   /_calls/people/* except /_calls/people/list /_calls/people/invite /_calls/people/withdraw
-  /_calls/people/set_disabled
+  /_calls/people/set_disabled /_calls/people/let_in /_calls/people/waiting_count
   """
 
 // This is called for each of two users, on one server. If the test can't make an export work, it
@@ -48,7 +48,7 @@ fn set_up_users(name: Str) -> Customer {
     people: [user],
     staff: [copy admin, copy clerk],  // They may see every user's data.
     staff_only: ["/_calls/people/*", "/_calls/machines/*"],
-    refused: [(signed_out, "/_calls/account/my_name"), (clerk, only_for_admins)],
+    refused: [(signed_out, "/_calls/account/me"), (clerk, only_for_admins)],
     leavers: [(leaver, admin.new_call(Server.people.set_disabled(leaver_id, true)))],
   }
 }

@@ -1,19 +1,36 @@
 // Joining, signing in, and a user's own account.
-import calls
+import calls { Edit }
 import server/backend { Password, Session, User }
 import ../share/joining { anyone_may_join }
+import ./access
 import ./account_mail
-import ./roles { Role }
-import ./state { database, State }
+import ./state { database, Profile, State }
 
 pub type UserName = state.UserName
+pub type Apartment = state.Apartment
 
-pub fn name_of(db: State, user_id: Str) -> Text { db.names.get(user_id) else "" }
+pub data Details { name: UserName, apartment: Apartment }
+pub data Me { details: Details, is_let_in: Bool, is_caretaker: Bool, is_admin: Bool }
 
-export query my_name(user: User, db: State) -> Text { name_of(db, user.id) }
+export query me(user: User, db: State) -> Me {
+  Me {
+    details: own_details(db, user),
+    is_let_in: access.is_let_in(user),
+    is_caretaker: access.is_caretaker(user),
+    is_admin: access.is_admin(user),
+  }
+}
 
-export query is_caretaker(user: User) -> Bool { user.role >= Role.caretaker.rank() }
-export query is_admin(user: User) -> Bool { user.role >= Role.admin.rank() }
+export mutation update(user: User, edit db: State, change: Edit<Details>) -> Details {
+  details = change.over(own_details(db, user))
+  db.set_profile(user.id, Profile { name: details.name, apartment: details.apartment })
+  details
+}
+
+fn own_details(db: State, user: User) -> Details {
+  profile = access.profile(db, user, user.id) else panic("every account is made with a profile")
+  Details { name: profile.name, apartment: profile.apartment }
+}
 
 // The page calls this twice: the first call mails a code, and the second brings it. Without that, a
 // stranger could take someone's address, and be given their records by staff who go by it. The
@@ -22,6 +39,7 @@ export query is_admin(user: User) -> Bool { user.role >= Role.admin.rank() }
 export mutation join(
   edit session: Session,
   name: UserName,
+  apartment: Apartment,
   email: Text,
   password: Password,
   code: Text?,
@@ -31,7 +49,7 @@ export mutation join(
   if not anyone_may_join { fail calls.forbidden("You need an invitation to join.") }
   account_mail.check_can_send()
   backend.sign_up_with_code(edit session, email, password, code, database, (draft, user) => {
-    draft.state.names.insert(user.id, name)
+    draft.state.set_profile(user.id, Profile { name, apartment })
   })
 }
 

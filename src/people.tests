@@ -1,6 +1,6 @@
-import test_tabs { open_tab }
+import test_tabs { css, open_tab }
 import server/scenarios { TestClient, anonymous, checkpoint }
-import ./account { mailed_code, signed_in }
+import ./account { join_by_form, joined, mailed_code, signed_in }
 import ./main { play }
 import ./people
 import ./reset
@@ -9,7 +9,7 @@ import ./roles { Role }
 // Returns someone whom the admin has invited, and their account's id.
 pub fn invited(name: Str, role: Role = :resident) -> (TestClient, Text) {
   (admin, since) = (signed_in("admin"), checkpoint())
-  admin.send(Server.people.invite(name, "{name}@example.com", role))
+  admin.send(Server.people.invite(name, "4B", "{name}@example.com", role))
   anonymous().send(Server.reset.set_password(mailed_code(name, since), "a-password"))
   (signed_in(name), id_of(admin, name))
 }
@@ -24,6 +24,7 @@ test "an admin invites someone as a caretaker, demotes them, and disables them"
   play(() => {
     (office, since) = (signed_in("admin").open_tab("/account"), checkpoint())
     office.click("People")
+    office.click("Invite someone")
     office.type("Their name", "ann")
     office.type("Their email", "ann@example.com")
     office.type("Their role", "caretaker")
@@ -32,9 +33,11 @@ test "an admin invites someone as a caretaker, demotes them, and disables them"
 
     ann = signed_in("ann")
     expect ann.send(Server.people.list()).size == 2
-    office.click("Make ann@example.com resident")
+    office.click("Change ann@example.com")
+    office.click("Make resident")
     expect ann.send(Server.people.list()) fails e and e.kind is :forbidden
-    office.click("Disable ann@example.com")
+    office.click("Change ann@example.com")
+    office.click("Disable")
     expect ann.send(Server.people.list()) fails e and e.kind is :signed_out
   })
 }
@@ -42,7 +45,7 @@ test "an admin invites someone as a caretaker, demotes them, and disables them"
 test "a caretaker can't give a role, or change their equals or an admin" with scenarios {
   play(() => {
     ((ann, _), _) = (invited("ann", :caretaker), invited("bo", :caretaker))
-    inviting = Server.people.invite("cy", "cy@example.com", :caretaker)
+    inviting = Server.people.invite("cy", "", "cy@example.com", :caretaker)
     expect ann.send(inviting) fails e and e.kind is :forbidden
     for person in ann.send(Server.people.list()) {
       expect ann.send(Server.people.set_disabled(person.id, true)) fails e and e.kind is :forbidden
@@ -56,5 +59,32 @@ test "an admin can disable another, even the first, but not themselves" with sce
     ann.send(Server.people.set_disabled(id_of(ann, "admin"), true))
     expect first.send(Server.people.list()) fails e and e.kind is :signed_out
     expect ann.send(Server.people.set_disabled(ann_id, true)) fails e and e.kind is :forbidden
+  })
+}
+
+test "someone who joins waits until a caretaker lets them in" with scenarios, test_tabs {
+  play(() => {
+    join_by_form(open_tab("/"), "ann")
+    ann = signed_in("ann")
+    expect not ann.send(Server.account.me()).is_let_in
+
+    office = invited("cy", :caretaker).0.open_tab("/people")
+    expect office.texts(css(".waiting-count")) == ["1 waiting"]
+    expect office.texts(css(".newcomers small")) == ["Apartment 4B · ann@example.com"]
+    office.click("Let in ann@example.com")
+    expect ann.send(Server.account.me()).is_let_in and office.count(css(".waiting-count")) == 0
+  })
+}
+
+test "only a caretaker lets someone in, and that demotes nobody" with scenarios {
+  play(() => {
+    (admin, stranger, (ann, _)) = (signed_in("admin"), joined("mal"), invited("ann"))
+    letting_in = Server.people.let_in(id_of(admin, "mal"))
+    expect stranger.send(letting_in) fails e and e.kind is :forbidden
+    expect ann.send(letting_in) fails e and e.kind is :forbidden
+
+    (cy, cy_id) = invited("cy", :caretaker)
+    admin.send(Server.people.let_in(cy_id))
+    expect cy.send(Server.account.me()).is_caretaker
   })
 }

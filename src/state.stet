@@ -1,6 +1,7 @@
 // What the server saves, and the rules that it follows. Rows are held in memory, and each change is
 // synced to a log on disk before the reply is sent.
 import server/members
+import server/private_rows { Private }
 import server/saved_state
 import server/store
 import ./machine { Machine }
@@ -10,9 +11,14 @@ import ./roles { Role }
 pub type UserName = Text
   where not it.is_blank() and it.char_count() <= 100, "Enter a name of up to 100 characters."
 
+pub type Apartment = Text where it.char_count() <= 12, "Keep the apartment to 12 characters."
+
+// The apartment is blank for someone who doesn't live in the building.
+pub data Profile { name: UserName, apartment: Apartment }
+
 pub type State {
-  pub names: store.Table<Text, UserName> = store.Table(),    // by user id
-  pub machines: store.Table<Text, Machine> = store.Table(),  // by id
+  pub profiles: store.Table<Text, Private<Profile>> = store.Table(),  // by user id
+  pub machines: store.Table<Text, Machine> = store.Table(),           // by id
 }
 
 pub State is store.Tables
@@ -38,11 +44,14 @@ pub State is saved_state.Stored {
   // This runs after every change, whichever mutation, job or sign-up made it. If a rule is broken,
   // nothing is saved.
   fn rules(before: State, after: State, edit tx: saved_state.Tx) {
-    State { names, machines } = after
+    State { profiles, machines } = after
     is_caretaker = tx.role >= Role.caretaker.rank()
 
-    only_own_name = names.all_changes(before.names, (id, _, _) => id == tx.user_id)
-    tx.guard_rule("only a caretaker can set someone else's name", only_own_name or is_caretaker)
+    only_own_profile = profiles.all_changes(before.profiles, (id, _, _) => id == tx.user_id)
+    tx.guard_rule(
+      "only a caretaker can set someone else's profile",
+      only_own_profile or is_caretaker,
+    )
 
     same_machines = machines.all_changes(before.machines, (_, _, _) => false)
     tx.guard_rule("only a caretaker can change the machines", same_machines or is_caretaker)
@@ -52,4 +61,8 @@ pub State is saved_state.Stored {
 // The washers and then the dryers, each in the order that they were added.
 pub fn State.all_machines(self) -> List<Machine> {
   @machines.all().values().sorted_by(it => Int(it.kind))
+}
+
+pub fn State.set_profile(edit self, id: Str, take profile: Profile) {
+  @profiles.put(id, Private(id, profile))
 }

@@ -10,11 +10,12 @@ fn broken_rule(user_id: Str, role: Role, make_edit: fn(edit State)) -> Text? {
   tx.broken_rule.map(rule => "{rule.text()}")
 }
 
-test "only a caretaker can set someone else's name" {
-  expect broken_rule("ann", :resident, db => db.names.put("ann", "Ann")) is none
-  expect broken_rule("bo", :caretaker, db => db.names.put("ann", "Ann")) is none
-  expect broken_rule("bo", :resident, db => db.names.put("ann", "Ann"))
-    == "only a caretaker can set someone else's name"
+test "only a caretaker can set someone else's profile" {
+  ann = Profile { name: "Ann", apartment: "4B" }
+  expect broken_rule("ann", :resident, db => db.set_profile("ann", ann)) is none
+  expect broken_rule("bo", :caretaker, db => db.set_profile("ann", ann)) is none
+  expect broken_rule("bo", :resident, db => db.set_profile("ann", ann))
+    == "only a caretaker can set someone else's profile"
 }
 
 test "only a caretaker can change the machines" {

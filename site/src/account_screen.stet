@@ -1,12 +1,43 @@
 // A user's own account.
+import editing { Draft }
+import widgets/toasts
 import ../../src/account
 import ./layout { Field, Shell }
 
 view AccountScreen() at "/account" in Shell {
-  var is_changed = false
+  live me = await Server.account.me()
 
   <title>"Your account"</title>
-  <h1>"Your account"</h1>
+  <header>
+    <hgroup>
+      <h1>"Your account"</h1>
+      <p>"The caretaker sees your name and apartment. Your neighbors don't."</p>
+    </hgroup>
+  </header>
+  <div class="columns"><DetailsForm details={@me.details}/><PasswordForm/></div>
+}
+
+view DetailsForm(details: account.Details) {
+  var draft = Draft.of(details)
+
+  <form
+    class="card"
+    edits={edit @draft}
+    key={1}
+    on.submit={
+      await Server.account.update(form)
+      toasts.show("Your details are saved.", kind: :success)
+    }
+  >
+    <Field label="Name" value={edit @draft.name} required autocomplete="name"/>
+    <Field label="Apartment" value={edit @draft.apartment}/>
+    <button class="primary">"Save"</button>
+  </form>
+}
+
+view PasswordForm() {
+  var is_changed = false
+
   <form
     class="card"
     on.submit={
@@ -30,7 +61,7 @@ view AccountScreen() at "/account" in Shell {
       required
       autocomplete="new-password"
     />
-    <button class="primary">"Change password"</button>
+    <button>"Change password"</button>
     <p role="status">
       if @is_changed { "Your password has been changed." }
     </p>

@@ -5,6 +5,7 @@ import router
 import widgets/dialog
 import widgets/toasts
 import ../../src/account
+import ../../src/people
 import ./sign_in { SignInAgain }
 
 // Goes around every screen.
@@ -37,8 +38,7 @@ pub view Doorway(children: view()) in Layout {
 
 // Goes around the screens that need an account.
 pub view Shell(children: view()) in Layout {
-  live name = await Server.account.my_name()
-  live is_caretaker = await Server.account.is_caretaker()
+  live me = await Server.account.me()
 
   task live { await Server.follow_changes() }
 
@@ -46,15 +46,15 @@ pub view Shell(children: view()) in Layout {
     <header>
       <a class="brand" href="/"><Icon name={icons.washing_machine}/>"Wash Then Dry"</a>
       <nav>
-        if @is_caretaker {
-          <NavLink section="machines" icon={icons.wrench} label="Machines"/>
-          <NavLink section="people" icon={icons.users} label="People"/>
+        if @me.is_caretaker {
+          <NavLink section="machines" icon={icons.wrench}>"Machines"</NavLink>
+          <NavLink section="people" icon={icons.users}>"People"<WaitingCount/></NavLink>
         }
       </nav>
       <div class="row whoami">
         <a href="/account" aria-label="Your account">
-          <Avatar name={@name}/>
-          <span class="wide-only">{@name}</span>
+          <Avatar name={@me.details.name}/>
+          <span class="wide-only">{@me.details.name}</span>
         </a>
         <button
           class="ghost icon"
@@ -70,12 +70,20 @@ pub view Shell(children: view()) in Layout {
   </div>
 }
 
-view NavLink(section: Str, icon: icons.Drawing, label: Str) {
+view NavLink(section: Str, icon: icons.Drawing, children: view()) {
   live is_current = (router.segments().first() else "") == section
 
   <a href="/{section}" aria-current={if @is_current { "page" }}>
-    <Icon name={icon}/>{label}
+    <Icon name={icon}/>children()
   </a>
+}
+
+view WaitingCount() {
+  live waiting = Server.people.waiting_count()
+
+  if @waiting is some(count) and count > 0 {
+    <span class="badge warning waiting-count">{count}<span class="sr-only">" waiting"</span></span>
+  }
 }
 
 // An input and its label. If what's typed is refused, Stet puts the reason after the label, inside

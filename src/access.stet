@@ -1,0 +1,21 @@
+// Who may see and do what. Queries and mutations get other people's rows from these functions, and
+// don't test the user themselves.
+import server/backend { User }
+import server/private_rows
+import ./roles { Role }
+import ./state { Profile, State }
+
+pub fn is_let_in(user: User) -> Bool { user.role >= Role.resident.rank() }
+pub fn is_caretaker(user: User) -> Bool { user.role >= Role.caretaker.rank() }
+pub fn is_admin(user: User) -> Bool { user.role >= Role.admin.rank() }
+
+// Someone's name and apartment are for them and the caretakers, and not for their neighbors.
+pub fn profile(db: State, user: User, id: Str) -> Profile? {
+  claim if result is not none {
+    db.profiles.row(id)?.owner == user.id or user.role >= Role.caretaker.rank()
+  }
+
+  stored = try db.profiles.get(id)
+  reader = private_rows.read_as(if is_caretaker(user) { stored.owner } else { user.id })
+  copy try stored.read(reader)
+}
