@@ -1,5 +1,6 @@
 // Who may see and do what. Queries and mutations get other people's rows from these functions, and
 // don't test the user themselves.
+import calls
 import server/backend { User }
 import server/private_rows
 import ./roles { Role }
@@ -8,6 +9,13 @@ import ./state { Profile, State }
 pub fn is_let_in(user: User) -> Bool { user.role >= Role.resident.rank() }
 pub fn is_caretaker(user: User) -> Bool { user.role >= Role.caretaker.rank() }
 pub fn is_admin(user: User) -> Bool { user.role >= Role.admin.rank() }
+
+// Anyone can make an account, so having one gives no right to see the room.
+pub fn check_let_in(user: User) {
+  if not is_let_in(user) {
+    fail calls.forbidden("You've joined. Now the caretaker has to let you in.").with_code("waiting")
+  }
+}
 
 // Someone's name and apartment are for them and the caretakers, and not for their neighbors.
 pub fn profile(db: State, user: User, id: Str) -> Profile? {

@@ -6,6 +6,7 @@ import server/saved_state
 import server/store
 import ./machine { Machine }
 import ./roles { Role }
+import ./room { Room, usual_room }
 
 // A form shows the message that follows each `where`.
 pub type UserName = Text
@@ -17,6 +18,7 @@ pub type Apartment = Text where it.char_count() <= 12, "Keep the apartment to 12
 pub data Profile { name: UserName, apartment: Apartment }
 
 pub type State {
+  pub room: Room = usual_room,
   pub profiles: store.Table<Text, Private<Profile>> = store.Table(),  // by user id
   pub machines: store.Table<Text, Machine> = store.Table(),           // by id
 }
@@ -44,7 +46,7 @@ pub State is saved_state.Stored {
   // This runs after every change, whichever mutation, job or sign-up made it. If a rule is broken,
   // nothing is saved.
   fn rules(before: State, after: State, edit tx: saved_state.Tx) {
-    State { profiles, machines } = after
+    State { room: _, profiles, machines } = after
     is_caretaker = tx.role >= Role.caretaker.rank()
 
     only_own_profile = profiles.all_changes(before.profiles, (id, _, _) => id == tx.user_id)
@@ -54,7 +56,8 @@ pub State is saved_state.Stored {
     )
 
     same_machines = machines.all_changes(before.machines, (_, _, _) => false)
-    tx.guard_rule("only a caretaker can change the machines", same_machines or is_caretaker)
+    same_room = same_machines and after.room == before.room
+    tx.guard_rule("only a caretaker can change the room or its machines", same_room or is_caretaker)
   }
 }
 

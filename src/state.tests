@@ -18,9 +18,10 @@ test "only a caretaker can set someone else's profile" {
     == "only a caretaker can set someone else's profile"
 }
 
-test "only a caretaker can change the machines" {
+test "only a caretaker can change the room or its machines" {
+  rule = "only a caretaker can change the room or its machines"
   added = Machine { id: "new", kind: :washer, name: "New", minutes: 30 }
   expect broken_rule("cy", :caretaker, db => db.machines.put("new", added)) is none
-  expect broken_rule("ann", :resident, db => db.machines.put("new", added))
-    == "only a caretaker can change the machines"
+  expect broken_rule("ann", :resident, db => db.machines.put("new", added)) == rule
+  expect broken_rule("ann", :resident, db => db.room.load_limit = 12) == rule
 }

@@ -2,12 +2,13 @@
 // import that file here.
 import calls { CallError }
 import site
-import ./layout { Doorway }
 import ./account_screen
 import ./home_screen
+import ./layout { Doorway }
 import ./machines_screen
 import ./people_screen
 import ./reset_screens
+import ./room_screen
 import ./sign_in { SignInForm }
 
 // The page's settings, which an ordinary app leaves as they are.

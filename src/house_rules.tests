@@ -1,0 +1,53 @@
+import test_tabs { css }
+import server/scenarios
+import ./account { joined, signed_in }
+import ./main { play }
+import ./people { invited }
+import ./room { at, usual_room }
+
+with scenarios
+
+test "a caretaker sets the hours and the rules" with test_tabs {
+  play(() => {
+    admin = signed_in("admin")
+    tab = admin.open_tab("/room")
+    tab.type("Longest wait in minutes", "10")
+    tab.type("Saturday opens", "09:30")
+    tab.click("Sunday")
+    tab.type("Time zone", "Atlantis")
+    tab.click("Save")
+    expect tab.is_visible("Choose a time zone from the list, such as Europe/Berlin.")
+    tab.type("Time zone", "new york")
+    tab.click(css("[role=option]", text: "America/New_York"))
+    tab.click("Save")
+
+    var expected = Room { ..usual_room, zone: "America/New_York", longest_wait: 10 }
+    expected.week[5].opens = at("09:30")
+    expected.week[6].is_open = false
+    expect admin.send(Server.house_rules.get()) == expected
+  })
+}
+
+test "one caretaker's save doesn't undo another's" {
+  play(() => {
+    (admin, (cy, _)) = (signed_in("admin"), invited("cy", :caretaker))
+    _ = cy.send(Server.house_rules.update(Edit.of(usual_room, Room {
+      ..usual_room,
+      load_limit: 3,
+    })))
+
+    late = Server.house_rules.update(Edit.of(usual_room, Room { ..usual_room, days_ahead: 7 }))
+    expect admin.send(late) fails e and e.code == "changed_elsewhere"
+  })
+}
+
+test "a resident can read the rules but not change them, and a stranger can do neither" {
+  play(() => {
+    ((ann, _), stranger) = (invited("ann"), joined("mal"))
+    changing = Server.house_rules.update(Edit.of(usual_room, Room { ..usual_room, load_limit: 12 }))
+    expect ann.send(Server.house_rules.get()) == usual_room
+    expect ann.send(changing) fails e and e.kind is :forbidden
+    expect stranger.send(Server.house_rules.get()) fails e and e.kind is :forbidden
+    expect stranger.send(changing) fails e and e.kind is :forbidden
+  })
+}

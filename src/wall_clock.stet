@@ -1,0 +1,30 @@
+// The clock on the laundry room's wall. Every time that people type or read is on this clock.
+import time { Date, TimeOfDay }
+import tzdata
+import zone
+import ./span { Minute, minute_of }
+
+pub type WallClock { zone: zone.Zone }
+
+// What the calendar and the clock show at some minute.
+pub data Reading { day: Date, time: TimeOfDay }
+
+pub fn WallClock.in_zone(name: Str) -> WallClock? { WallClock { zone: try tzdata.load(name) } }
+
+pub fn WallClock.read(self, minute: Minute) -> Reading {
+  local = @zone.to_local(Moment.from_seconds(minute * 60))
+  Reading { day: local.date, time: local.time }
+}
+
+// When the clocks change, a time that they repeat is taken the first time, and one that they skip
+// moves forward.
+pub fn WallClock.minute_at(self, day: Date, of_day: TimeOfDay) -> Minute {
+  match @zone.to_moment(zone.LocalTime { date: day, time: of_day }) {
+    :unique(moment) | :ambiguous(moment, _) | :skipped(_, moment) => minute_of(moment)
+  }
+}
+
+// A day from a request has to be tested first, since the calendar ends in the year 9999.
+pub fn days_after(day: Date, count: Int) -> Date {
+  day.plus_days(count) else panic("that day is near today")
+}
