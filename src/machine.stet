@@ -18,3 +18,5 @@ pub data Machine {
 
 // Nothing about a machine is private, so the page gets the whole row.
 pub Machine is Json
+
+pub fn Machine.works_as(self, kind: Kind) -> Bool { @kind == kind and not @is_out_of_order }

@@ -1,0 +1,66 @@
+// What the planner's claims mean by a good slot, and by the earliest one. None of this is run.
+part of planner
+
+// The room is open and the machine isn't taken, for a whole cycle from `start`.
+spec fn Planner.is_free(self, chosen: Machine, start: Int) -> Bool {
+  end = start + chosen.minutes
+  is_untaken = every run in @taken {
+    run.machine_id != chosen.id or end <= run.start or run.end <= start
+  }
+
+  is_untaken and avoids(@closed, chosen, start)
+}
+
+spec fn avoids(spans: [Span], chosen: Machine, start: Int) -> Bool {
+  every other in spans { start + chosen.minutes <= other.start or other.end <= start }
+}
+
+spec fn Planner.can_run(self, chosen: Machine, kind: Kind, start: Int) -> Bool {
+  chosen.kind == kind
+    and not chosen.is_out_of_order
+    and @period.start <= start <= @period.end - chosen.minutes
+    and @is_free(chosen, start)
+}
+
+spec fn is_cycle_of(run: Run, chosen: Machine) -> Bool {
+  run.machine_id == chosen.id and run.end == run.start + chosen.minutes
+}
+
+spec fn Planner.offers(self, run: Run, kind: Kind) -> Bool {
+  any chosen in @machines {
+    is_cycle_of(run, chosen) and @can_run(chosen, kind, run.start)
+  }
+}
+
+spec fn Planner.can_pair(self, washer: Machine, wash_at: Int, dryer: Machine, dry_at: Int) -> Bool {
+  @can_run(washer, :washer, wash_at)
+    and @can_run(dryer, :dryer, dry_at)
+    and 0 <= dry_at - (wash_at + washer.minutes) <= @longest_wait
+}
+
+spec fn Planner.is_good(self, found: Slot) -> Bool {
+  @offers(found.wash, :washer)
+    and if found.dry is some(dry) {
+      @offers(dry, :dryer) and dry.start - found.wash.end <= @longest_wait
+    } else {
+      true
+    }
+}
+
+// If this washer can take a load at all, `best` is a slot that starts at least as early.
+spec fn Planner.beats_washer(self, best: Slot?, washer: Machine) -> Bool {
+  every start: Int {
+    if @can_run(washer, :washer, start) { best is some(found) and found.wash.start <= start }
+  }
+}
+
+// The same, for a washer that's followed by this dryer.
+spec fn Planner.beats_pair(self, best: Slot?, washer: Machine, dryer: Machine) -> Bool {
+  every wash_at: Int {
+    every dry_at: Int {
+      if @can_pair(washer, wash_at, dryer, dry_at) {
+        best is some(found) and found.wash.start <= wash_at
+      }
+    }
+  }
+}

@@ -1,0 +1,154 @@
+// Finds the earliest slot for a load. It knows nothing of people, dates or the store.
+part good_slots
+
+import ./machine { Kind, Machine }
+import ./room { WaitMinutes }
+import ./slot { Run, Slot }
+import ./span { Minute, Span }
+
+// The laundry room during some period, with all that's booked in it.
+pub data Planner {
+  period: Span,
+  machines: List<Machine>,
+  closed: List<Span>,
+  taken: List<Run>,
+  longest_wait: WaitMinutes,
+}
+
+// Gives each load in turn the earliest slot that the ones before it have left. It stops at the
+// first load that has none.
+pub fn Planner.plan(edit self, needs_drying: [Bool]) -> List<Slot> {
+  claim result.size <= needs_drying.size
+  claim every i in 0..result.size { (result[i].dry is not none) == needs_drying[i] }
+  claim every found in result { found.wait() <= old @longest_wait }
+
+  var slots = List<Slot>()
+  for is_dried in needs_drying {
+    found = @earliest(is_dried) else break
+    @taken += found.runs()
+    slots.push(found)
+  }
+
+  slots
+}
+
+pub fn Planner.earliest(self, needs_drying: Bool) -> Slot? {
+  if needs_drying { @earliest_wash_and_dry() } else { @earliest_wash() }
+}
+
+fn Planner.earliest_wash(self) -> Slot? {
+  claim if result is some(found) { @is_good(found) and found.dry is none }
+  claim every washer in @machines { @beats_washer(result, washer) }
+
+  var best: Slot? = none
+  for done, washer in @machines {
+    invariant if best is some(found) { @is_good(found) and found.dry is none }
+    invariant every i in 0..done { @beats_washer(best, @machines[i]) }
+
+    if not washer.works_as(:washer) { continue }
+    wash = first_free_run(washer, @busy_times(washer), @period.start)
+    if wash.end <= @period.end { best = earlier(best, Slot { wash, dry: none }) }
+  }
+
+  best
+}
+
+fn Planner.earliest_wash_and_dry(self) -> Slot? {
+  claim if result is some(found) { @is_good(found) and found.dry is not none }
+
+  claim every washer in @machines {
+    every dryer in @machines { @beats_pair(result, washer, dryer) }
+  }
+
+  var best: Slot? = none
+  for washers_done, washer in @machines {
+    invariant if best is some(found) { @is_good(found) and found.dry is not none }
+    invariant every i in 0..washers_done {
+      every dryer in @machines { @beats_pair(best, @machines[i], dryer) }
+    }
+
+    for dryers_done, dryer in @machines {
+      invariant if best is some(found) { @is_good(found) and found.dry is not none }
+      invariant every i in 0..washers_done {
+        every other in @machines { @beats_pair(best, @machines[i], other) }
+      }
+
+      invariant every i in 0..dryers_done { @beats_pair(best, washer, @machines[i]) }
+
+      if @earliest_on(washer, dryer) is some(found) { best = earlier(best, found) }
+    }
+  }
+
+  best
+}
+
+fn Planner.earliest_on(self, washer: Machine, dryer: Machine) -> Slot? {
+  claim if result is some(found) {
+    found.dry is some(dry)
+      and is_cycle_of(found.wash, washer)
+      and is_cycle_of(dry, dryer)
+      and @can_pair(washer, found.wash.start, dryer, dry.start)
+  }
+
+  claim @beats_pair(result, washer, dryer)
+
+  if not (washer.works_as(:washer) and dryer.works_as(:dryer)) { return none }
+  (washer_busy, dryer_busy) = (@busy_times(washer), @busy_times(dryer))
+  var start = @period.start
+  loop {
+    invariant @period.start <= start
+    invariant every wash_at: Int {
+      every dry_at: Int {
+        if @can_pair(washer, wash_at, dryer, dry_at) { start <= wash_at }
+      }
+    }
+
+    wash = first_free_run(washer, washer_busy, start)
+    dry = first_free_run(dryer, dryer_busy, wash.end)
+    if dry.end > @period.end { return none }
+    if dry.start - wash.end <= @longest_wait { return Slot { wash, dry } }
+
+    // The clothes would wait too long, and so would those of any wash that started before this.
+    start = dry.start - @longest_wait - washer.minutes
+  }
+}
+
+// The slot that starts first, or else the one that's done first. A tie keeps `best`.
+fn earlier(take best: Slot?, take other: Slot) -> Slot {
+  kept = best else return other
+  if (other.start(), other.end()) < (kept.start(), kept.end()) { other } else { kept }
+}
+
+// When the machine is taken or the room is closed, in order.
+fn Planner.busy_times(self, chosen: Machine) -> List<Span> {
+  claim is_in_order(result)
+  claim every start: Int { avoids(result, chosen, start) == @is_free(chosen, start) }
+
+  own_runs = @taken.filter(run => run.machine_id == chosen.id)
+  (@closed + own_runs.map(run => run.span())).sorted_by(busy => busy.start)
+}
+
+spec fn is_in_order(spans: [Span]) -> Bool {
+  every i in 0..spans.size {
+    every j in i..spans.size { spans[i].start <= spans[j].start }
+  }
+}
+
+fn first_free_run(chosen: Machine, busy_times: [Span], not_before: Minute) -> Run {
+  proved require is_in_order(busy_times)
+  claim is_cycle_of(result, chosen)
+  claim not_before <= result.start and avoids(busy_times, chosen, result.start)
+  claim every sooner in not_before..result.start { not avoids(busy_times, chosen, sooner) }
+
+  var start = not_before
+  for done, busy in busy_times {
+    invariant not_before <= start
+    invariant every i in 0..done { busy_times[i].end <= start }
+    invariant every sooner in not_before..start { not avoids(busy_times, chosen, sooner) }
+
+    if start + chosen.minutes <= busy.start { break }
+    start = max(start, busy.end)
+  }
+
+  Run { machine_id: chosen.id, start, end: start + chosen.minutes }
+}

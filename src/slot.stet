@@ -1,0 +1,30 @@
+// The machines and times that one load gets.
+import ./span { Minute, Span }
+
+// One cycle of one machine.
+pub data Run { machine_id: Text, start: Minute, end: Minute } where start < end
+
+pub fn Run.span(self) -> Span { Span { start: @start, end: @end } }
+
+pub fn Run.clashes_with(self, other: Run) -> Bool {
+  claim result == (@machine_id == other.machine_id and max(@start, other.start) < min(@end, other.end))
+
+  @machine_id == other.machine_id and @span().overlaps(other.span())
+}
+
+// A wash and its drying are one value, so neither can be saved or removed without the other.
+pub data Slot { wash: Run, dry: Run? } where (dry?.start else wash.end) >= wash.end
+
+pub fn Slot.start(self) -> Minute { @wash.start }
+pub fn Slot.end(self) -> Minute { @dry?.end else @wash.end }
+
+// How many minutes the clothes wait for their dryer.
+pub fn Slot.wait(self) -> Int {
+  claim if @dry is some(dry) { @wash.end + result == dry.start } else { result == 0 }
+
+  (@dry?.start else @wash.end) - @wash.end
+}
+
+pub fn Slot.runs(self) -> List<Run> {
+  if @dry is some(dry) { [@wash, dry] } else { [@wash] }
+}
