@@ -7,7 +7,8 @@ pub data Run { machine_id: Text, start: Minute, end: Minute } where start < end
 pub fn Run.span(self) -> Span { Span { start: @start, end: @end } }
 
 pub fn Run.clashes_with(self, other: Run) -> Bool {
-  claim result == (@machine_id == other.machine_id and max(@start, other.start) < min(@end, other.end))
+  claim result
+    == (@machine_id == other.machine_id and max(@start, other.start) < min(@end, other.end))
 
   @machine_id == other.machine_id and @span().overlaps(other.span())
 }
@@ -17,14 +18,21 @@ pub data Slot { wash: Run, dry: Run? } where (dry?.start else wash.end) >= wash.
 
 pub fn Slot.start(self) -> Minute { @wash.start }
 pub fn Slot.end(self) -> Minute { @dry?.end else @wash.end }
+pub fn Slot.span(self) -> Span { Span { start: @start(), end: @end() } }
+pub fn Slot.is_dried(self) -> Bool { @dry is not none }
 
 // How many minutes the clothes wait for their dryer.
 pub fn Slot.wait(self) -> Int {
   claim if @dry is some(dry) { @wash.end + result == dry.start } else { result == 0 }
+  claim result >= 0  // Drying never starts before its wash ends.
 
   (@dry?.start else @wash.end) - @wash.end
 }
 
 pub fn Slot.runs(self) -> List<Run> {
   if @dry is some(dry) { [@wash, dry] } else { [@wash] }
+}
+
+pub fn Slot.clashes_with(self, other: Slot) -> Bool {
+  @runs().any(run => other.runs().any(it => it.clashes_with(run)))
 }

@@ -1,12 +1,16 @@
-// What the server saves, and the rules that it follows. Rows are held in memory, and each change is
-// synced to a log on disk before the reply is sent.
+// What the server saves. Rows are held in memory, and each change is synced to a log on disk before
+// the reply is sent.
+part rules
+
 import server/members
 import server/private_rows { Private }
-import server/saved_state
+import server/saved_state { Tx }
 import server/store
-import ./machine { Machine }
+import ./machine { Kind, Machine }
 import ./roles { Role }
 import ./room { Room, usual_room }
+import ./slot { Run, Slot }
+import ./span { Minute, Span, minute_of }
 
 // A form shows the message that follows each `where`.
 pub type UserName = Text
@@ -17,10 +21,25 @@ pub type Apartment = Text where it.char_count() <= 12, "Keep the apartment to 12
 // The apartment is blank for someone who doesn't live in the building.
 pub data Profile { name: UserName, apartment: Apartment }
 
+// Two of the longest cycles, and the longest wait between them.
+const longest_load = 600
+
+pub data Load { owner_id: Text, slot: Slot } where slot.end() - slot.start() <= longest_load
+
+pub data LoadIndexes { end: store.Index<Minute>, owner_and_end: store.Index<(Text, Minute)> }
+
+pub LoadIndexes is store.Indexes<Text, Load> {
+  fn add_keys(edit self, _id: Text, load: Load) {
+    @end.add(load.slot.end())
+    @owner_and_end.add((load.owner_id, load.slot.end()))
+  }
+}
+
 pub type State {
   pub room: Room = usual_room,
-  pub profiles: store.Table<Text, Private<Profile>> = store.Table(),  // by user id
-  pub machines: store.Table<Text, Machine> = store.Table(),           // by id
+  pub profiles: store.Table<Text, Private<Profile>> = store.Table(),                // by user id
+  pub machines: store.Table<Text, Machine> = store.Table(),                         // by id
+  pub loads: store.Table<Text, Load, store.InMemory, LoadIndexes> = store.Table(),  // by id
 }
 
 pub State is store.Tables
@@ -38,29 +57,6 @@ pub const store_options: saved_state.Options = saved_state.Options {
   },
 }
 
-pub State is saved_state.Stored {
-  keeps_members = true
-  keeps_jobs = true
-  staff_role = Role.caretaker.rank()  // The lowest rank for an export that takes `Staff`.
-
-  // This runs after every change, whichever mutation, job or sign-up made it. If a rule is broken,
-  // nothing is saved.
-  fn rules(before: State, after: State, edit tx: saved_state.Tx) {
-    State { room: _, profiles, machines } = after
-    is_caretaker = tx.role >= Role.caretaker.rank()
-
-    only_own_profile = profiles.all_changes(before.profiles, (id, _, _) => id == tx.user_id)
-    tx.guard_rule(
-      "only a caretaker can set someone else's profile",
-      only_own_profile or is_caretaker,
-    )
-
-    same_machines = machines.all_changes(before.machines, (_, _, _) => false)
-    same_room = same_machines and after.room == before.room
-    tx.guard_rule("only a caretaker can change the room or its machines", same_room or is_caretaker)
-  }
-}
-
 // The washers and then the dryers, each in the order that they were added.
 pub fn State.all_machines(self) -> List<Machine> {
   @machines.all().values().sorted_by(it => Int(it.kind))
@@ -68,4 +64,37 @@ pub fn State.all_machines(self) -> List<Machine> {
 
 pub fn State.set_profile(edit self, id: Str, take profile: Profile) {
   @profiles.put(id, Private(id, profile))
+}
+
+// Whether the machines and the hours allow this run, whatever else is booked.
+pub fn State.allows(self, run: Run, kind: Kind) -> Bool {
+  used = @machines.get(run.machine_id) else return false
+  used.works_as(kind)
+    and run.end - run.start == used.minutes
+    and @room.closed_during(run.span()).is_empty()
+}
+
+// ## Finding loads
+// Each of these walks an index, so its work doesn't grow with the room's history.
+
+pub fn State.unfinished_loads(self, now: Minute) -> List<(Text, Load)> {
+  @loads.all_by(it => it.end).after(now).to_list()
+}
+
+// One person's loads that aren't done yet.
+pub fn State.loads_of(self, owner_id: Str, now: Minute) -> List<(Text, Load)> {
+  @loads.all_by(it => it.owner_and_end).under(owner_id).after((owner_id, now)).to_list()
+}
+
+pub fn State.loads_during(self, period: Span) -> List<(Text, Load)> {
+  nearby = @loads.all_by(it => it.end).after(period.start).before(period.end + longest_load)
+  nearby.to_list().filter(((_, load)) => load.slot.start() < period.end)
+}
+
+// The dryings to come whose clothes would wait for longer than the room now allows.
+pub fn State.late_dryings(self, now: Minute) -> List<Run> {
+  @unfinished_loads(now).filter_map(((_, load)) => {
+    dry = try load.slot.dry
+    if now < dry.start and load.slot.wait() > @room.longest_wait { some(dry) } else { none }
+  })
 }

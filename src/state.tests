@@ -1,10 +1,33 @@
 // These tests break each rule in `State.rules` on purpose. The mutations never do, so nothing else
 // would notice if a rule were weakened or removed.
 
-// Returns the rule that stops this edit, if one does.
+// Ann has a load that washes at 10:00 and waits ten minutes for its dryer. The room opens at 7:00.
+fn sample_state() -> State {
+  var db = State {}
+  db.machines.put("w", Machine { id: "w", kind: :washer, name: "Washer", minutes: 40 })
+  db.machines.put("d", Machine { id: "d", kind: :dryer, name: "Dryer", minutes: 60 })
+  db.machines.put("x", Machine {
+    id: "x",
+    kind: :washer,
+    name: "Broken",
+    minutes: 40,
+    is_out_of_order: true,
+  })
+
+  db.loads.put("first", load_at("ann", 600, dry_at: 650))
+  db
+}
+
+fn load_at(owner_id: Str, start: Minute, dry_at: Minute? = none) -> Load {
+  wash = Run { machine_id: "w", start, end: start + 40 }
+  dry = dry_at.map(it => Run { machine_id: "d", start: it, end: it + 60 })
+  Load { owner_id, slot: Slot { wash, dry } }
+}
+
+// Returns the rule that stops this edit at 8:00, if one does.
 fn broken_rule(user_id: Str, role: Role, make_edit: fn(edit State)) -> Text? {
-  before = State {}
-  var after = copy before, tx = saved_state.fake_tx(user_id, Moment.epoch(), role.rank())
+  before = sample_state()
+  var after = copy before, tx = saved_state.fake_tx(user_id, Moment.epoch() + 8h, role.rank())
   make_edit(edit after)
   saved_state.run_rules(before, after, edit tx)
   tx.broken_rule.map(rule => "{rule.text()}")
@@ -24,4 +47,63 @@ test "only a caretaker can change the room or its machines" {
   expect broken_rule("cy", :caretaker, db => db.machines.put("new", added)) is none
   expect broken_rule("ann", :resident, db => db.machines.put("new", added)) == rule
   expect broken_rule("ann", :resident, db => db.room.load_limit = 12) == rule
+}
+
+fn rule_against_bo(added: Load) -> Text? {
+  broken_rule("bo", :resident, db => db.loads.put("second", added))
+}
+
+test "no machine is booked twice" {
+  expect rule_against_bo(load_at("bo", each(560, 640))) is none
+  expect rule_against_bo(load_at("bo", 660, dry_at: 710)) is none
+  expect rule_against_bo(load_at("bo", each(561, 600, 639))) == "no machine is booked twice"
+  expect rule_against_bo(load_at("bo", 660, dry_at: 709)) == "no machine is booked twice"
+}
+
+test "a load isn't booked to wait too long" {
+  expect rule_against_bo(load_at("bo", 800, dry_at: each(840, 855))) is none
+  expect rule_against_bo(load_at("bo", 800, dry_at: 856)) == "a load isn't booked to wait too long"
+}
+
+test "a lower limit leaves no load waiting too long" {
+  expect broken_rule("cy", :caretaker, db => db.room.longest_wait = 10) is none
+  expect broken_rule("cy", :caretaker, db => db.room.longest_wait = 9)
+    == "a lower limit leaves no load waiting too long"
+}
+
+test "a run is a cycle of a working machine, in opening hours to come" {
+  rule = "a run is a cycle of a working machine, in opening hours to come"
+  expect rule_against_bo(load_at("bo", each(481, 1280))) is none
+  expect rule_against_bo(load_at("bo", each(480, 1281))) == rule
+  expect rule_against_bo(load_at("bo", 1221, dry_at: 1261)) == rule
+  for (machine_id, end) in [("w", 839), ("d", 860), ("x", 840), ("gone", 840)] {
+    wash = Run { machine_id, start: 800, end }
+    expect rule_against_bo(Load { owner_id: "bo", slot: Slot { wash, dry: none } }) == rule
+  }
+}
+
+test "a wash and its drying stay together" {
+  expect broken_rule("ann", :resident, db => db.loads.put("first", load_at("ann", 600)))
+    == "a wash and its drying stay together"
+}
+
+test "only a resident can book, and only in their own name" {
+  rule = "only a resident can book, and only in their own name"
+  expect rule_against_bo(load_at("ann", 800)) == rule
+  expect broken_rule("mal", :waiting, db => db.loads.put("second", load_at("mal", 800))) == rule
+}
+
+test "only its owner or a caretaker can change a load" {
+  expect broken_rule("ann", :resident, db => db.loads.remove("first")) is none
+  expect broken_rule("bo", :resident, db => db.loads.remove("first"))
+    == "only its owner or a caretaker can change a load"
+}
+
+test "nobody books more loads than the limit" {
+  more = each(5, 6)
+  rule = broken_rule("ann", :resident, db => {
+    for i in 0..more { db.loads.put("{i}", load_at("ann", 800 + 40 * i)) }
+  })
+
+  expect rule == if more == 6 { some("nobody books more loads than the limit") } else { none }
 }
