@@ -4,7 +4,8 @@ import calls
 import server/backend { User }
 import server/private_rows
 import ./roles { Role }
-import ./state { Profile, State }
+import ./span { Minute }
+import ./state { Load, Profile, State }
 
 pub fn is_let_in(user: User) -> Bool { user.role >= Role.resident.rank() }
 pub fn is_caretaker(user: User) -> Bool { user.role >= Role.caretaker.rank() }
@@ -26,4 +27,17 @@ pub fn profile(db: State, user: User, id: Str) -> Profile? {
   stored = try db.profiles.get(id)
   reader = private_rows.read_as(if is_caretaker(user) { stored.owner } else { user.id })
   copy try stored.read(reader)
+}
+
+// The user's loads that aren't done yet, with their ids.
+pub fn own_loads(db: State, user: User, now: Minute) -> List<(Text, Load)> {
+  check_let_in(user)
+  db.loads_of(user.id, now)
+}
+
+// A neighbor's load gets the same answer as one that doesn't exist.
+pub fn load_to_give_back(db: State, user: User, id: Str) -> Load {
+  check_let_in(user)
+  if db.loads.get(id) is some(load) and load.owner_id == user.id { return load }
+  fail calls.not_found("That load is no longer booked.")
 }

@@ -7,6 +7,7 @@ import server/private_rows { Private }
 import server/saved_state { Tx }
 import server/store
 import ./machine { Kind, Machine }
+import ./planner { Planner }
 import ./roles { Role }
 import ./room { Room, usual_room }
 import ./slot { Run, Slot }
@@ -72,6 +73,16 @@ pub fn State.allows(self, run: Run, kind: Kind) -> Bool {
   used.works_as(kind)
     and run.end - run.start == used.minutes
     and @room.closed_during(run.span()).is_empty()
+}
+
+pub fn State.planner_for(self, period: Span) -> Planner {
+  Planner {
+    period,
+    machines: @all_machines(),
+    closed: @room.closed_during(period),
+    taken: @loads_during(period).flat_map(((_, load)) => load.slot.runs()),
+    longest_wait: @room.longest_wait,
+  }
 }
 
 // ## Finding loads

@@ -2,7 +2,7 @@
 import time { Date, TimeOfDay }
 import tzdata
 import zone
-import ./span { Minute, minute_of }
+import ./span { Minute, Span, minute_of }
 
 pub type WallClock { zone: zone.Zone }
 
@@ -22,6 +22,12 @@ pub fn WallClock.minute_at(self, day: Date, of_day: TimeOfDay) -> Minute {
   match @zone.to_moment(zone.LocalTime { date: day, time: of_day }) {
     :unique(moment) | :ambiguous(moment, _) | :skipped(_, moment) => minute_of(moment)
   }
+}
+
+pub const midnight = TimeOfDay { hour: 0, minute: 0, second: 0, ms: 0 }
+
+pub fn WallClock.whole_day(self, day: Date) -> Span {
+  Span { start: @minute_at(day, midnight), end: @minute_at(days_after(day, 1), midnight) }
 }
 
 // A day from a request has to be tested first, since the calendar ends in the year 9999.

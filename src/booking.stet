@@ -1,0 +1,124 @@
+// Offering a resident a plan, and booking it.
+import calls { Seen }
+import time { Date, TimeOfDay }
+import server/backend { Now, Tx, User }
+import ./access
+import ./shown { ShownSlot }
+import ./slot { Slot }
+import ./span { Minute, Span, minute_of }
+import ./state { Load, State }
+import ./wall_clock { days_after }
+
+// One entry for each load, which says whether it needs drying.
+pub type Dryings = List<Bool> where not it.is_empty(), "Choose at least one load."
+
+// With no `time`, the resident can start as soon as the room allows on that day.
+pub data Request { needs_drying: Dryings, day: Date, time: TimeOfDay? }
+
+pub type Offer = plan(List<ShownSlot>) | refusal(Text)
+
+// What the form lets a resident ask for.
+pub data Choices { today: Date, last_day: Date, loads_left: Int }
+
+export query choices(user: User, now: Now, db: State) -> Choices {
+  today = db.room.clock().read(minute_of(now)).day
+  Choices {
+    today,
+    last_day: days_after(today, db.room.days_ahead),
+    loads_left: loads_left(db, user, minute_of(now)),
+  }
+}
+
+export query offer(user: User, now: Now, db: State, request: Request) -> Offer {
+  slots = find_plan(db, user, minute_of(now), request) catch refusal {
+    if refusal.kind is :invalid { return :refusal(refusal.message) }
+    fail refusal
+  }
+
+  :plan(show_plan(db, slots))
+}
+
+// The plan is worked out again inside the transaction, and `seen` is only compared with it. So a
+// caller can't choose their own machines, and of two neighbors with the same plan, one is refused.
+export mutation confirm(
+  user: User,
+  edit db: State,
+  edit tx: Tx,
+  request: Request,
+  seen: Seen<List<ShownSlot>>,
+) {
+  slots = find_plan(db, user, minute_of(tx.now), request)
+  seen.check_unchanged(
+    show_plan(db, slots),
+    message: "That plan has just changed, so nothing was booked. Check the new one, and confirm again.",
+  )
+
+  for planned in slots {
+    db.loads.insert(tx.new_id(), Load { owner_id: user.id, slot: planned })
+  }
+}
+
+fn show_plan(db: State, slots: [Slot]) -> List<ShownSlot> {
+  clock = db.room.clock()
+  slots.map(it => shown.slot_of(db, clock, it))
+}
+
+fn loads_left(db: State, user: User, now: Minute) -> Int {
+  max(0, db.room.load_limit - access.own_loads(db, user, now).size)
+}
+
+// Finds a slot for every load in the request, or else fails with the reason.
+fn find_plan(db: State, user: User, now: Minute, request: Request) -> List<Slot> {
+  claim if succeeds {
+    result.size == request.needs_drying.size
+      and every i in 0..result.size { result[i].is_dried() == request.needs_drying[i] }
+  }
+
+  wanted = request.needs_drying
+  if wanted.size > loads_left(db, user, now) {
+    limit = db.room.load_limit.with_noun("load", "loads")
+    fail calls.invalid(
+      "You can have {limit} booked at a time, including those that you have already."
+    )
+  }
+
+  var laundry = db.planner_for(search_period(db, now, request))
+  slots = laundry.plan(wanted)
+  if wanted.get(slots.size) is some(is_dried) {
+    fail calls.invalid(why_no_slot(db, slots.size, is_dried))
+  }
+
+  slots
+}
+
+// From when the resident can start, to the end of the last day that can be booked.
+fn search_period(db: State, now: Minute, request: Request) -> Span {
+  claim if succeeds { now < result.start }
+
+  clock = db.room.clock()
+  today = clock.read(now).day
+  last_day = days_after(today, db.room.days_ahead)
+  if request.day < today { fail calls.invalid("That day has already passed.") }
+  if request.day > last_day {
+    fail calls.invalid("You can book up to {db.room.days_ahead.with_noun("day", "days")} ahead.")
+  }
+
+  // A plan for "now" starts at the next five-minute mark, so that it keeps still while it's read.
+  soonest = now - now.floor_mod(5) + 5
+  asked = clock.minute_at(request.day, request.time else wall_clock.midnight)
+  Span { start: max(soonest, asked), end: clock.whole_day(last_day).end }
+}
+
+fn why_no_slot(db: State, placed: Int, is_dried: Bool) -> Text {
+  machines = db.all_machines()
+  if not machines.any(it => it.works_as(:washer)) { return "No washer is working at the moment." }
+  if is_dried and not machines.any(it => it.works_as(:dryer)) {
+    return "No dryer is working at the moment. You can still book a wash without drying."
+  }
+
+  if placed == 0 {
+    return "Nothing is free from then until the last day that can be booked."
+  }
+
+  "There's only room for {placed.with_noun("load", "loads")}. Try fewer, or an earlier start."
+}

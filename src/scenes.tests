@@ -1,0 +1,55 @@
+// What the scenes about loads share. Each starts on Monday, March 1, 2027, just after 9:00.
+import calls { Edit, ExportCall, Seen }
+import server/scenarios { TestClient }
+import ./account { signed_in }
+import ./booking { Request }
+import ./house_rules
+import ./loads { BookedLoad }
+import ./machines
+import ./people { invited }
+import ./room { Room, at, march }
+import ./shown { ShownRun }
+
+// Sets up two washers that share one dryer, and returns the admin who did it.
+pub fn open_laundry() -> TestClient {
+  admin = signed_in("admin")
+  admin.send(Server.machines.add(:washer, "Washer 1", 40))
+  admin.send(Server.machines.add(:dryer, "Dryer 1", 60))
+  admin.send(Server.machines.add(:washer, "Washer 2", 50))
+  admin
+}
+
+pub fn resident(name: Str) -> TestClient { invited(name).0 }
+
+pub fn change_room(admin: TestClient, make_edit: fn(edit Room)) {
+  saved = admin.send(Server.house_rules.get())
+  var changed = copy saved
+  make_edit(edit changed)
+  _ = admin.send(Server.house_rules.update(Edit.of(saved, changed)))
+}
+
+pub fn from(time: Str, needs_drying: List<Bool> = [true], day: Int = 1) -> Request {
+  Request { needs_drying, day: march(day), time: at(time) }
+}
+
+// The call that confirms the plan which this person is offered now.
+pub fn confirming(person: TestClient, request: Request) -> ExportCall<()> {
+  :plan(slots) = person.send(Server.booking.offer(request)) else panic("there's no plan")
+  Server.booking.confirm(request, Seen.of(slots))
+}
+
+pub fn book(person: TestClient, request: Request) { person.send(confirming(person, request)) }
+
+pub fn first_load(person: TestClient) -> BookedLoad { copy person.send(Server.loads.mine())[0] }
+
+// Someone's loads, each as in "Washer 1 10:00-10:40, Dryer 1 10:40-11:40".
+pub fn booked(person: TestClient) -> List<Text> {
+  person.send(Server.loads.mine()).map(load => {
+    drying = load.slot.dry.map(dry => ", {describe(dry)}") else ""
+    "{describe(load.slot.wash)}{drying}"
+  })
+}
+
+fn describe(run: ShownRun) -> Text {
+  "{run.machine} {run.start.time.text().first_bytes(5)}-{run.end.time.text().first_bytes(5)}"
+}
