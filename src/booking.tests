@@ -1,10 +1,13 @@
 import tasks
-import server/scenarios { TestClient, anonymous, kill, start, wait }
+import test_tabs { css }
+import server/scenarios { TestClient, anonymous, becomes_true, kill, start, wait }
 import ./account { joined, signed_in }
+import ./machines
 import ./main { play }
 import ./room { march }
-import ./scenes { book, booked, change_room, confirming, first_load, from, open_laundry, resident }
-import ./machines
+import ./scenes {
+  book, booked, change_room, confirming, first_load, from, open_laundry, resident, steps,
+}
 
 with scenarios
 
@@ -126,5 +129,87 @@ test "a stranger gets no plan, and can't confirm one" {
     expect stranger.send(Server.booking.offer(from("10:00"))) fails e and e.kind is :forbidden
     expect stranger.send(call) fails e and e.kind is :forbidden
     expect anonymous().send(call) fails e and e.kind is :signed_out
+  })
+}
+
+// ## Through the page
+
+test "the plan follows the form, and confirming books what it shows" with test_tabs {
+  play(() => {
+    (admin, ann) = (open_laundry(), resident("ann"))
+    change_room(admin, it => it.load_limit = 3)
+    tab = ann.open_tab("/book")
+    expect tab.texts(css(".stats dd")) == ["9:05 AM", "Today", "10:45 AM", "Today"]
+
+    for _ in 0..2 { tab.click("One load more") }
+    tab.click("Load 3 needs drying")
+    tab.type("Day", "Wednesday, Mar 3")
+    tab.click("6:00 PM")
+    expect tab.is_disabled("One load more")
+    expect tab.texts(css(".stats dd"))
+      == ["6:00 PM", "Wednesday, Mar 3", "8:40 PM", "Wednesday, Mar 3"]
+    expect steps(tab) == [
+      "Washer 1 6:00 PM – 6:40 PM", "No wait", "Dryer 1 6:40 PM – 7:40 PM",
+      "Washer 2 6:35 PM – 7:25 PM", "15 min wait", "Dryer 1 7:40 PM – 8:40 PM",
+      "Washer 1 6:40 PM – 7:20 PM", "Wash only",
+    ]
+
+    tab.click("Confirm this plan")
+    expect tab.address() == "/" and tab.is_visible("You've booked 3 loads.")
+    expect booked(ann)[1] == "Washer 2 18:35-19:25, Dryer 1 19:40-20:40"
+  })
+}
+
+test "the plan says which loads go on to another day, or why there's none" with test_tabs {
+  play(() => {
+    (_, tab) = (open_laundry(), resident("ann").open_tab("/book"))
+    tab.click("One load more")
+    tab.type("Not before", "20:00")
+    expect tab.texts(css(".plan .badge")) == ["Tomorrow: nothing fits sooner"]
+    expect tab.texts(css(".stats dd")) == ["8:00 PM", "Today", "8:40 AM", "Tomorrow"]
+    tab.type("Day", "Monday, Mar 15")
+    expect tab.is_visible("There's only room for 1 load. Try fewer, or an earlier start.")
+    expect tab.is_disabled("Confirm this plan")
+  })
+}
+
+test "a resident who is overtaken is told so, and can confirm the next plan" with test_tabs {
+  play(() => {
+    (_, ann, bo) = (open_laundry(), resident("ann"), resident("bo"))
+    tab = bo.open_tab("/book")
+    tab.type("Not before", "10:00")
+    tab.set_network(:late_request(1s))
+    tab.click("Confirm this plan")
+    book(ann, from("10:00"))
+    expect becomes_true(5s, () => tab.has_text(css("body"), "nothing was booked"))
+    expect booked(bo).is_empty() and steps(tab)[0] == "Washer 2 10:35 AM – 11:25 AM"
+    wait(2s)
+    tab.click("Confirm this plan")
+    expect booked(bo) == ["Washer 2 10:35-11:25, Dryer 1 11:40-12:40"]
+  })
+}
+
+test "a plan that changed while it was on the screen takes a second press" with test_tabs {
+  play(() => {
+    (_, ann, bo) = (open_laundry(), resident("ann"), resident("bo"))
+    tab = bo.open_tab("/book")
+    book(ann, from("09:00"))
+    wait(5s)
+    tab.click("Confirm this plan")
+    expect booked(bo).is_empty() and tab.has_text(css("body"), "has changed")
+    wait(2s)
+    tab.click("Confirm this plan")
+    expect booked(bo).size == 1
+  })
+}
+
+test "a plan is booked once, whatever the network does" with test_tabs {
+  play(() => {
+    (_, ann) = (open_laundry(), resident("ann"))
+    tab = ann.open_tab("/book")
+    tab.set_network(each(:lost_request(1), :lost_reply(1), :repeat(5s)))
+    tab.click("Confirm this plan")
+    wait(20s)
+    expect booked(ann).size == 1 and tab.address() == "/"
   })
 }

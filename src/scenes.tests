@@ -1,5 +1,6 @@
 // What the scenes about loads share. Each starts on Monday, March 1, 2027, just after 9:00.
 import calls { Edit, ExportCall, Seen }
+import test_tabs { BrowserTab, css }
 import server/scenarios { TestClient }
 import ./account { signed_in }
 import ./booking { Request }
@@ -53,3 +54,6 @@ pub fn booked(person: TestClient) -> List<Text> {
 fn describe(run: ShownRun) -> Text {
   "{run.machine} {run.start.time.text().first_bytes(5)}-{run.end.time.text().first_bytes(5)}"
 }
+
+// Each wash, wait and drying that the screen shows.
+pub fn steps(tab: BrowserTab) -> List<Text> { tab.texts(css(".steps > *")) }

@@ -3,6 +3,7 @@
 import calls { CallError }
 import site
 import ./account_screen
+import ./booking_screen
 import ./home_screen
 import ./layout { Doorway }
 import ./machines_screen

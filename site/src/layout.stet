@@ -46,6 +46,10 @@ pub view Shell(children: view()) in Layout {
     <header>
       <a class="brand" href="/"><Icon name={icons.washing_machine}/>"Wash Then Dry"</a>
       <nav>
+        if @me.is_let_in {
+          <NavLink section="" icon={icons.shirt}>"My loads"</NavLink>
+          <NavLink section="book" icon={icons.circle_plus}>"Book"</NavLink>
+        }
         if @me.is_caretaker {
           <NavLink section="machines" icon={icons.wrench}>"Machines"</NavLink>
           <NavLink section="room" icon={icons.clock}>"Rules"</NavLink>
