@@ -1,18 +1,22 @@
+import calls { Seen }
 import server/access_test { Customer }
-import server/scenarios { anonymous }
+import server/scenarios { TestClient, anonymous }
 import server/two_worlds
 import ./account { joined, signed_in }
+import ./loads
 import ./main { play }
 import ./people { invited }
+import ./scenes { book, first_load, from, open_laundry }
 
 // This fails if a user can see or change what's another's, or use what's only for staff. It finds
 // each export by itself. What the app is meant to share is listed here.
 test "each route keeps users apart" with scenarios {
   set_time_limit(5m)
-  access_test.run(play, set_up_users, [
+  access_test.run(play_with_machines, set_up_users, [
     :shared("/_calls/account/join"),
     :shared("/_calls/reset/*"),
     :shared("/_calls/house_rules/get"),
+    :shared_reply("/_calls/booking/offer"),  // A plan depends on what others have booked.
   ])
 }
 
@@ -21,7 +25,7 @@ test "each route keeps users apart" with scenarios {
 // thing that your app hides, such as a private title or a bid.
 test "only staff can tell what a member's email address is" with scenarios {
   set_time_limit(5m)
-  two_worlds.run(play, worlds => {
+  two_worlds.run(play_with_machines, worlds => {
     (admin, (bo, _)) = (signed_in("admin"), invited("bo"))
     _ = worlds.secretly_either(
       owner: admin,
@@ -29,6 +33,7 @@ test "only staff can tell what a member's email address is" with scenarios {
       () => admin.post_call(Server.people.invite("Ann", "4B", "ann@example.com", :resident)),
       () => admin.post_call(Server.people.invite("Ann", "4B", "amy@example.com", :resident)),
     )
+    book_loads(bo)
   })
 }
 
@@ -38,6 +43,13 @@ const only_for_admins = """
   /_calls/people/set_disabled /_calls/people/let_in /_calls/people/waiting_count
   """
 
+fn play_with_machines(scene: fn()) {
+  play(() => {
+    _ = open_laundry()
+    scene()
+  })
+}
+
 // This is called for each of two users, on one server. If the test can't make an export work, it
 // prints a line to add here, and a release waits for that.
 fn set_up_users(name: Str) -> Customer {
@@ -45,6 +57,8 @@ fn set_up_users(name: Str) -> Customer {
   expect signed_out.post("/_calls/sign_out", "").status() == 204
   ((clerk, _), (leaver, leaver_id)) =
     (invited("clerk-{name}", :caretaker), invited("left-{name}", :caretaker))
+  book_loads(user)
+  book_loads(leaver)
   Customer {
     people: [user],
     staff: [copy admin, copy clerk],  // They may see every user's data.
@@ -55,4 +69,11 @@ fn set_up_users(name: Str) -> Customer {
     refused: [(signed_out, "/_calls/account/me"), (clerk, only_for_admins)],
     leavers: [(leaver, admin.new_call(Server.people.set_disabled(leaver_id, true)))],
   }
+}
+
+// Leaves the person with one load, and shows the test how another is given back.
+fn book_loads(person: TestClient) {
+  book(person, from("10:00", [false], day: 2))
+  person.send(Server.loads.give_back(Seen.of(first_load(person))))
+  book(person, from("10:00", [false], day: 2))
 }

@@ -1,19 +1,26 @@
 // Loads that have been booked, and giving them back.
 import calls { Seen }
+import time { Date }
 import server/backend { Now, Tx, User }
 import ./access
 import ./shown { ShownSlot }
-import ./span { minute_of }
+import ./span { Minute, minute_of }
 import ./state { State }
 
 pub data BookedLoad { key id: Text, slot: ShownSlot }
 
-// The user's loads that aren't done yet, in the order that they start.
-export query mine(user: User, now: Now, db: State) -> List<BookedLoad> {
-  clock = db.room.clock()
-  access.own_loads(db, user, minute_of(now))
-    .map(((id, load)) => BookedLoad { id, slot: shown.slot_of(db, clock, load.slot) })
-    .sorted_by(load => load.slot.wash.span.start)
+// The user's loads that aren't done yet, in the order that they start. The time comes from the
+// server, so a countdown is right even on a device whose clock isn't.
+pub data MyLoads { loads: List<BookedLoad>, now: Minute, today: Date }
+
+export query mine(user: User, now: Now, db: State) -> MyLoads {
+  (clock, minute) = (db.room.clock(), minute_of(now))
+  own = access.own_loads(db, user, minute).sorted_by(((_, load)) => load.slot.start())
+  MyLoads {
+    loads: own.map(((id, load)) => BookedLoad { id, slot: shown.slot_of(db, clock, load.slot) }),
+    now: minute,
+    today: clock.read(minute).day,
+  }
 }
 
 export mutation give_back(user: User, edit db: State, edit tx: Tx, seen: Seen<BookedLoad>) {

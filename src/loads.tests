@@ -1,6 +1,7 @@
+import test_tabs { css }
 import server/scenarios { wait }
 import ./main { play }
-import ./scenes { book, booked, first_load, from, open_laundry, resident }
+import ./scenes { book, booked, first_load, from, open_laundry, resident, steps }
 
 with scenarios
 
@@ -28,5 +29,53 @@ test "a load can be given back once it has begun, but not once it's done" {
       and e.message == "That load is already done."
     ann.send(Server.loads.give_back(Seen.of(first_load(ann))))
     expect booked(ann).is_empty()
+  })
+}
+
+test "a resident sees just their own loads, by day, and gives one back" with test_tabs {
+  play(() => {
+    (_, ann) = (open_laundry(), resident("ann"))
+    book(resident("bo"), from("10:00"))
+    book(ann, from("08:00", [false], day: 2))
+    book(ann, from("10:00"))
+    tab = ann.open_tab("/")
+    expect tab.texts(css(".my-loads h2")) == ["Today", "Tomorrow"]
+    expect steps(tab) == [
+      "Washer 2 10:35 AM – 11:25 AM", "15 min wait", "Dryer 1 11:40 AM – 12:40 PM",
+      "Washer 1 8:00 AM – 8:40 AM", "Wash only",
+    ]
+
+    tab.click("Give back Washer 2 on Mar 1 at 10:35 AM")
+    expect tab.is_visible("That frees Washer 2 at 10:35 AM and Dryer 1 at 11:40 AM.")
+    tab.click("Keep it")
+    expect booked(ann).size == 2
+    tab.click("Give back Washer 2 on Mar 1 at 10:35 AM")
+    tab.click("Give it back")
+    expect steps(tab) == ["Washer 1 8:00 AM – 8:40 AM", "Wash only"]
+  })
+}
+
+test "a load's card follows it through the wash, the wait and the drying" with test_tabs {
+  play(() => {
+    (_, ann) = (open_laundry(), resident("ann"))
+    book(resident("bo"), from("10:00"))
+    book(ann, from("10:00"))
+    stages = [
+      (30m, "Starts in 1 h 5 min"),
+      (65m, "Washing, 50 min left"),
+      (55m, "Washed. Dryer 1 is yours in 10 min"),
+      (25m, "Drying, 45 min left"),
+      (45m, "Nothing booked"),
+    ]
+    for (later, stage) in stages {
+      wait(later)
+      tab = ann.open_tab("/")
+      expect tab.is_visible(stage)
+      if stage.starts_with("Drying") {
+        expect tab.attribute(css("progress"), "max") == "125" and tab.value(css("progress")) == "80"
+      }
+
+      tab.close()
+    }
   })
 }

@@ -1,5 +1,5 @@
 import test_tabs { css, open_tab }
-import server/scenarios { TestClient, anonymous, checkpoint }
+import server/scenarios { TestClient, anonymous, becomes_true, checkpoint }
 import ./account { join_by_form, joined, mailed_code, signed_in }
 import ./main { play }
 import ./people
@@ -64,15 +64,16 @@ test "an admin can disable another, even the first, but not themselves" with sce
 
 test "someone who joins waits until a caretaker lets them in" with scenarios, test_tabs {
   play(() => {
-    join_by_form(open_tab("/"), "ann")
-    ann = signed_in("ann")
-    expect not ann.send(Server.account.me()).is_let_in
+    ann = open_tab("/")
+    join_by_form(ann, "ann")
+    expect ann.is_visible("Almost there")
 
     office = invited("cy", :caretaker).0.open_tab("/people")
     expect office.texts(css(".waiting-count")) == ["1 waiting"]
     expect office.texts(css(".newcomers small")) == ["Apartment 4B · ann@example.com"]
     office.click("Let in ann@example.com")
-    expect ann.send(Server.account.me()).is_let_in and office.count(css(".waiting-count")) == 0
+    expect becomes_true(15s, () => ann.is_visible("Nothing booked"))
+    expect office.count(css(".waiting-count")) == 0
   })
 }
 

@@ -21,8 +21,24 @@ view ErrorPage(error: CallError) at else in Doorway {
   // If a session has just ended, the layout is already offering a sign-in.
   if error.kind is :signed_out and not Server.session_ended {
     <SignInForm/>
+  } else if error.code == "waiting" {
+    <WaitingRoom/>
   } else {
     <h1>{error.message}</h1>
     <a href="/">"Back to the start"</a>
   }
+}
+
+view WaitingRoom() {
+  // This opens the screen as soon as they've been let in.
+  task live { await Server.follow_changes() }
+
+  <div class="card stack">
+    <h1>"Almost there"</h1>
+    <p>"You've joined. Once the caretaker has checked that you live here, you can book."</p>
+    <div class="row">
+      <a href="/account">"Check your details"</a>
+      <button class="end" on.click={Server.sign_out("/")}>"Sign out"</button>
+    </div>
+  </div>
 }

@@ -1,4 +1,45 @@
-// The first screen.
+// The first screen, with a resident's own loads.
+import icons { Icon }
+import time { Date }
+import ../../src/loads { BookedLoad }
 import ./layout { Shell }
+import ./load_card { LoadCard }
+import ./wording
 
-view HomeScreen() at "/" in Shell { <h1>"My laundry"</h1> }
+view HomeScreen() at "/" in Shell {
+  live mine = await Server.loads.mine()
+
+  <title>"My loads"</title>
+  <header>
+    <hgroup><h1>"My loads"</h1><p>{wording.full_day_name(@mine.today)}</p></hgroup>
+    <a class="button primary" href="/book"><Icon name={icons.plus}/>"Book laundry"</a>
+  </header>
+  <div class="columns">
+    <div class="stack wide my-loads">
+      if @mine.loads.is_empty() { <NoLoads/> }
+      for day in days_of(@mine.loads) key day.day_number() {
+        <h2>{wording.day_name(day, @mine.today)}</h2>
+        for load in @mine.loads if load.slot.wash.start.day == day {
+          <LoadCard load={load} now={@mine.now}/>
+        }
+      }
+    </div>
+  </div>
+}
+
+fn days_of(booked: [BookedLoad]) -> List<Date> {
+  var days = List<Date>()
+  for day in booked.map(load => load.slot.wash.start.day) {
+    if not days.has(day) { days.push(day) }
+  }
+
+  days
+}
+
+view NoLoads() {
+  <div class="card empty">
+    <Icon name={icons.shirt}/>
+    <h2>"Nothing booked"</h2>
+    <p>"When you book a wash, a dryer is reserved to follow it. Both will show here."</p>
+  </div>
+}

@@ -1,7 +1,7 @@
 // How the screens write days and times.
 import locale
 import time { Date }
-import ../../src/shown { ShownRun }
+import ../../src/shown { ShownRun, ShownSlot }
 
 pub fn day_name(day: Date, today: Date) -> Text {
   match time.days_between(today, day) {
@@ -17,4 +17,29 @@ pub fn full_day_name(day: Date) -> Text {
 
 pub fn times_of(run: ShownRun) -> Text {
   "{locale.time(run.start.time)} – {locale.time(run.end.time)}"
+}
+
+// From a day up, the minutes are left out.
+pub fn length(minutes: Int) -> Text {
+  match (minutes / (24 * 60), minutes / 60 % 24, minutes % 60) {
+    (0, 0, rest) => "{rest} min"
+    (0, hours, 0) => "{hours} h"
+    (0, hours, rest) => "{hours} h {rest} min"
+    (days, 0, _) => days.with_noun("day", "days")
+    (days, hours, _) => "{days.with_noun("day", "days")} {hours} h"
+  }
+}
+
+expect length(59) == "59 min" and length(60) == "1 h" and length(135) == "2 h 15 min"
+expect length(24 * 60 + 5) == "1 day" and length(51 * 60) == "2 days 3 h"
+
+// Tells a load from any other, for a screen reader.
+pub fn load_name(slot: ShownSlot) -> Text {
+  start = slot.wash.start
+  "{slot.wash.machine} on {locale.date(start.day, :month_and_day)} at {locale.time(start.time)}"
+}
+
+pub fn what_is_freed(slot: ShownSlot) -> Text {
+  drying = slot.dry.map(dry => " and {dry.machine} at {locale.time(dry.start.time)}") else ""
+  "That frees {slot.wash.machine} at {locale.time(slot.wash.start.time)}{drying}."
 }
