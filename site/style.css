@@ -21,6 +21,7 @@
 .machine-icon svg { width: 1.25rem; height: 1.25rem }
 
 .columns { align-items: start }
+.day-buttons { --gap: 0.25rem }
 .hint { display: block; margin-top: 0.25rem; color: var(--muted-foreground) }
 
 .whoami { flex-wrap: nowrap; justify-content: space-between }

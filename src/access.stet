@@ -4,7 +4,8 @@ import calls
 import server/backend { User }
 import server/private_rows
 import ./roles { Role }
-import ./span { Minute }
+import ./slot { Slot }
+import ./span { Minute, Span }
 import ./state { Load, Profile, State }
 
 pub fn is_let_in(user: User) -> Bool { user.role >= Role.resident.rank() }
@@ -40,4 +41,19 @@ pub fn load_to_give_back(db: State, user: User, id: Str) -> Load {
   check_let_in(user)
   if db.loads.get(id) is some(load) and load.owner_id == user.id { return load }
   fail calls.not_found("That load is no longer booked.")
+}
+
+// Whose a load is, as far as the user may know. Who washes when says who is at home, so only
+// caretakers get a name.
+pub type Holder = you | neighbor | named(Text)
+
+// All the slots that are booked in a period, without their ids or their owners' ids.
+pub fn slots_during(db: State, user: User, period: Span) -> List<(Slot, Holder)> {
+  check_let_in(user)
+  db.loads_during(period).map(((_, load)) => (load.slot, holder_of(db, user, load)))
+}
+
+fn holder_of(db: State, user: User, load: Load) -> Holder {
+  if load.owner_id == user.id { return :you }
+  if profile(db, user, load.owner_id) is some(owner) { :named(owner.label()) } else { :neighbor }
 }

@@ -6,7 +6,7 @@ import ./account { joined, signed_in }
 import ./loads
 import ./main { play }
 import ./people { invited }
-import ./scenes { book, first_load, from, open_laundry }
+import ./scenes { book, confirming, first_load, from, open_laundry, resident }
 
 // This fails if a user can see or change what's another's, or use what's only for staff. It finds
 // each export by itself. What the app is meant to share is listed here.
@@ -17,13 +17,13 @@ test "each route keeps users apart" with scenarios {
     :shared("/_calls/reset/*"),
     :shared("/_calls/house_rules/get"),
     :shared_reply("/_calls/booking/offer"),  // A plan depends on what others have booked.
+    :shared_reply("/_calls/schedule/*"),
   ])
 }
 
 // The test above lets a `:shared` route send anything. This one plays a scene twice, changing only
-// a secret, and fails if any route then sends an outsider something different. Copy it for each
-// thing that your app hides, such as a private title or a bid.
-test "only staff can tell what a member's email address is" with scenarios {
+// a secret, and fails if any route then sends an outsider something different.
+test "only a caretaker can tell what a resident's email address is" with scenarios {
   set_time_limit(5m)
   two_worlds.run(play_with_machines, worlds => {
     (admin, (bo, _)) = (signed_in("admin"), invited("bo"))
@@ -34,6 +34,21 @@ test "only staff can tell what a member's email address is" with scenarios {
       () => admin.post_call(Server.people.invite("Ann", "4B", "amy@example.com", :resident)),
     )
     book_loads(bo)
+  })
+}
+
+test "a resident can't tell which neighbor has a machine" with scenarios {
+  set_time_limit(5m)
+  two_worlds.run(play_with_machines, worlds => {
+    (ann, bo, cy) = (resident("ann"), resident("bo"), resident("cy"))
+    same_plan = confirming(ann, from("09:00"))
+    _ = worlds.secretly_either(
+      owner: signed_in("admin"),
+      outsiders: [copy cy, anonymous()],
+      () => ann.post_call(same_plan),
+      () => bo.post_call(same_plan),
+    )
+    book_loads(cy)
   })
 }
 
@@ -53,7 +68,7 @@ fn play_with_machines(scene: fn()) {
 // This is called for each of two users, on one server. If the test can't make an export work, it
 // prints a line to add here, and a release waits for that.
 fn set_up_users(name: Str) -> Customer {
-  (user, signed_out, admin) = (invited(name).0, joined("old-{name}"), signed_in("admin"))
+  (user, signed_out, admin) = (resident(name), joined("old-{name}"), signed_in("admin"))
   expect signed_out.post("/_calls/sign_out", "").status() == 204
   ((clerk, _), (leaver, leaver_id)) =
     (invited("clerk-{name}", :caretaker), invited("left-{name}", :caretaker))

@@ -16,7 +16,7 @@ pub fn slot_of(db: State, clock: WallClock, saved: Slot) -> ShownSlot {
   }
 }
 
-fn run_of(db: State, clock: WallClock, saved: Run, kind: Kind) -> ShownRun {
+pub fn run_of(db: State, clock: WallClock, saved: Run, kind: Kind) -> ShownRun {
   ShownRun {
     machine: db.machines.get(saved.machine_id)?.name else "A removed machine",
     kind,

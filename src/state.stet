@@ -22,6 +22,10 @@ pub type Apartment = Text where it.char_count() <= 12, "Keep the apartment to 12
 // The apartment is blank for someone who doesn't live in the building.
 pub data Profile { name: UserName, apartment: Apartment }
 
+pub fn Profile.label(self) -> Text {
+  if @apartment.is_blank() { @name } else { "{@name} ({@apartment})" }
+}
+
 // Two of the longest cycles, and the longest wait between them.
 const longest_load = 600
 

@@ -49,6 +49,7 @@ pub view Shell(children: view()) in Layout {
         if @me.is_let_in {
           <NavLink section="" icon={icons.shirt}>"My loads"</NavLink>
           <NavLink section="book" icon={icons.circle_plus}>"Book"</NavLink>
+          <NavLink section="schedule" icon={icons.calendar_days}>"Schedule"</NavLink>
         }
         if @me.is_caretaker {
           <NavLink section="machines" icon={icons.wrench}>"Machines"</NavLink>

@@ -1,0 +1,80 @@
+// A day's bookings, with a column for each machine and the hours down the side.
+import locale
+import ../../src/access { Holder }
+import ../../src/schedule { Block, Lane, Sheet }
+import ../../src/span { Span }
+import ./machine_icon { MachineIcon }
+import ./wording
+
+pub view DayChart(sheet: Sheet) {
+  <div class="card chart" tabindex="0" role="region" aria-label="Bookings by machine">
+    <div class="lane hours" aria-hidden="true">
+      <div></div>
+      <div class="track">
+        for mark in sheet.marks key mark.minute {
+          <small style.top="{top(sheet.drawn, mark.minute)}px">{locale.time(mark.time)}</small>
+        }
+      </div>
+    </div>
+    for lane in sheet.lanes key lane.machine.id { <MachineLane lane={lane} sheet={sheet}/> }
+  </div>
+}
+
+view MachineLane(lane: Lane, sheet: Sheet) {
+  live drawn = sheet.drawn
+
+  <div class="lane {lane.machine.kind.name}">
+    <div class="heading">
+      <MachineIcon kind={lane.machine.kind}/>
+      <h2>{lane.machine.name}</h2>
+      if lane.machine.is_out_of_order {
+        <small class="danger">"Out of order"</small>
+      } else {
+        <small>"{lane.machine.minutes} min"</small>
+      }
+    </div>
+    <div class="track" style.height="{height(@drawn, @drawn)}px">
+      for shut in sheet.closed key shut.start {
+        <div
+          class="closed"
+          style.top="{top(@drawn, shut.start)}px"
+          style.height="{height(@drawn, shut)}px"
+        ></div>
+      }
+      if @drawn.start <= sheet.now < @drawn.end {
+        <div class="now" style.top="{top(@drawn, sheet.now)}px"></div>
+      }
+      for block in lane.blocks key block.run.span.start { <Booking block={block} drawn={@drawn}/> }
+    </div>
+  </div>
+}
+
+view Booking(block: Block, drawn: Span) {
+  live who = holder_name(block.holder)
+
+  <p
+    class="booking"
+    class.mine={block.holder is :you}
+    title="{@who}, {wording.times_of(block.run)}"
+    style.top="{top(drawn, block.run.span.start)}px"
+    style.height="{height(drawn, block.run.span)}px"
+  >
+    <strong>{@who}</strong>" "
+    <small>
+      {locale.time(block.run.start.time)}
+      <span class="until">" – {locale.time(block.run.end.time)}"</span>
+    </small>
+  </p>
+}
+
+fn holder_name(holder: Holder) -> Text {
+  match holder {
+    :you => "You"
+    :neighbor => "Taken"
+    :named(name) => name
+  }
+}
+
+// A minute is one pixel high.
+fn top(drawn: Span, minute: Int) -> Int { minute.clamp(drawn.start, drawn.end) - drawn.start }
+fn height(drawn: Span, part: Span) -> Int { top(drawn, part.end) - top(drawn, part.start) }

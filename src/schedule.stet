@@ -1,0 +1,84 @@
+// One day of the laundry book: when each machine is taken.
+import time { Date, TimeOfDay }
+import server/backend { Now, User }
+import ./access { Holder }
+import ./machine { Machine }
+import ./shown { ShownRun }
+import ./span { Minute, Span, minute_of }
+import ./state { State }
+import ./wall_clock { WallClock, days_after }
+
+pub data Block { run: ShownRun, holder: Holder }
+pub data Lane { machine: Machine, blocks: List<Block> }
+pub data HourMark { minute: Minute, time: TimeOfDay }
+
+pub data Sheet {
+  day: Date,
+  today: Date,
+  can_book: Bool,
+  now: Minute,
+  drawn: Span,  // It's empty if the room is closed all day.
+  marks: List<HourMark>,
+  closed: List<Span>,
+  lanes: List<Lane>,
+}
+
+// With no day, this gives today. The book reaches a year each way.
+export query sheet(user: User, now: Now, db: State, asked_day: Date?) -> Sheet {
+  clock = db.room.clock()
+  today = clock.read(minute_of(now)).day
+  day = min(max(asked_day else today, days_after(today, -365)), days_after(today, 365))
+  whole_day = clock.whole_day(day)
+  lanes = lanes_during(db, user, clock, whole_day)
+  closed = db.room.closed_during(whole_day)
+  drawn = hours_to_draw(whole_day, closed, lanes)
+  Sheet {
+    day,
+    today,
+    can_book: today <= day <= days_after(today, db.room.days_ahead),
+    now: minute_of(now),
+    drawn,
+    marks: hour_marks(clock, drawn),
+    closed: closed.filter(shut => shut.overlaps(drawn)),
+    lanes,
+  }
+}
+
+// Each machine's runs, in order.
+pub fn lanes_during(db: State, user: User, clock: WallClock, period: Span) -> List<Lane> {
+  slots = access.slots_during(db, user, period)
+  db.all_machines().map(used => {
+    var blocks = List<Block>()
+    for (taken, holder) in slots {
+      for run in taken.runs()
+          .filter(it => it.machine_id == used.id and it.span().overlaps(period)) {
+        blocks.push(Block { run: shown.run_of(db, clock, run, used.kind), holder })
+      }
+    }
+
+    Lane { machine: used, blocks: blocks.sorted_by(block => block.run.span.start) }
+  })
+}
+
+// The whole hours from opening to closing, and any others that have a run, as they may if the
+// hours have changed since.
+fn hours_to_draw(day: Span, closed: [Span], lanes: [Lane]) -> Span {
+  var start = closed.first_where(shut => shut.start == day.start)?.end else day.start
+  var end = closed.first_where(shut => shut.end == day.end)?.start else day.end
+  for block in lanes.flat_map(lane => lane.blocks) {
+    start = min(start, max(block.run.span.start, day.start))
+    end = max(end, min(block.run.span.end, day.end))
+  }
+
+  if end <= start { return Span { start, end: start } }
+  Span { start: start - (start - day.start) % 60, end: end + (day.end - end) % 60 }
+}
+
+fn hour_marks(clock: WallClock, drawn: Span) -> List<HourMark> {
+  var marks = List<HourMark>()
+  for minute in drawn.start..drawn.end by 60 {
+    marks.push(HourMark { minute, time: clock.read(minute).time })
+  }
+
+  marks
+}

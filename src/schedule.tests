@@ -1,0 +1,59 @@
+import test_tabs { css }
+import server/scenarios
+import ./account { joined }
+import ./main { play }
+import ./room { every_day }
+import ./scenes { book, change_room, from, open_laundry, resident }
+
+with scenarios
+
+test "each run is drawn under its machine at its time, and only a caretaker sees whose it is"
+    with test_tabs {
+  play(() => {
+    (admin, ann) = (open_laundry(), resident("ann"))
+    book(resident("bo"), from("10:00"))
+    book(ann, from("10:00"))
+    tab = ann.open_tab("/schedule")
+    expect tab.texts(css(".lane h2, .booking")) == [
+      "Washer 1", "Taken 10:00 AM – 10:40 AM",
+      "Washer 2", "You 10:35 AM – 11:25 AM",
+      "Dryer 1", "Taken 10:40 AM – 11:40 AM", "You 11:40 AM – 12:40 PM",
+    ]
+
+    // The chart starts at 7:00, which is 215 minutes before Ann's wash and 120 before now.
+    hours = tab.texts(css(".hours small"))
+    expect hours.first() == "7:00 AM" and hours.last() == "9:00 PM"
+    expect tab.attribute(css(".washer .mine"), "style") == "top: 215px; height: 50px;"
+    expect tab.attribute(css(".dryer .now"), "style") == "top: 120px;"
+    expect admin.open_tab("/schedule").texts(css(".dryer .booking strong"))
+      == ["bo (4B)", "ann (4B)"]
+  })
+}
+
+test "a run that passes midnight is on both days" with test_tabs {
+  play(() => {
+    (admin, ann) = (open_laundry(), resident("ann"))
+    change_room(admin, it => it.week = every_day("00:00", "00:00"))
+    book(ann, from("23:00"))
+    tab = ann.open_tab("/schedule")
+    expect tab.attribute(css(".dryer .mine"), "style") == "top: 1420px; height: 20px;"
+    tab.click("Next day")
+    expect tab.texts(css(".booking")) == ["You 11:40 PM – 12:40 AM"]
+    expect tab.attribute(css(".booking"), "style") == "top: 0px; height: 40px;"
+    tab.click("Book on this day")
+    expect tab.value("Day") == "2027-03-02"
+  })
+}
+
+test "a closed day says so, a past day can't be booked, and a stranger sees no day" with test_tabs {
+  play(() => {
+    admin = open_laundry()
+    change_room(admin, it => it.week[6].is_open = false)
+    tab = resident("ann").open_tab("/schedule")
+    tab.click("Previous day")
+    expect tab.is_visible("The room is closed on this day.")
+      and not tab.is_visible("Book on this day")
+    expect admin.send(Server.schedule.sheet(Date.of(9999, 12, 31))).day.text() == "2028-02-29"
+    expect joined("mal").send(Server.schedule.sheet(none)) fails e and e.kind is :forbidden
+  })
+}
