@@ -21,6 +21,8 @@
 .machine-icon svg { width: 1.25rem; height: 1.25rem }
 
 .columns { align-items: start }
+.columns > .beside { flex: 1 1 20rem }
+.columns:has(> .beside) > .wide { flex: 100 1 22rem }
 .day-buttons { --gap: 0.25rem }
 .hint { display: block; margin-top: 0.25rem; color: var(--muted-foreground) }
 

@@ -2,3 +2,4 @@
 .stepper output { font-size: 1.35rem; font-weight: 600 }
 .segmented { display: flex; width: 100% }
 .segmented button { flex: 1 }
+.loads label { flex: none; width: auto }

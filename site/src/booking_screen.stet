@@ -23,7 +23,7 @@ view BookingScreen(edit day: Date? = none) at "/book" in Shell {
     </hgroup>
   </header>
   <div class="columns">
-    <div class="card stack">
+    <div class="card stack beside">
       <h2>"How many loads?"</h2>
       <LoadFields needs_drying={edit @needs_drying} loads_left={@choices.loads_left}/>
       <h2>"When can you start?"</h2>

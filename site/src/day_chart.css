@@ -19,6 +19,7 @@
   display: grid;
   align-content: start;
   justify-items: center;
+  gap: 0;
   padding: 0.75rem 0.25rem 0.5rem;
   border-bottom: 1px solid var(--border);
   background: var(--card);
@@ -27,7 +28,7 @@
 .heading h2 { margin-top: 0.25rem; font-size: 0.9rem; overflow-wrap: anywhere }
 
 .track { position: relative }
-.track > * { position: absolute; inset-inline: 0 }
+.track > * { position: absolute; inset-inline: 0; margin: 0 }
 
 /* A line for each hour, which is 60 pixels. */
 .lane:not(.hours) .track {
@@ -37,14 +38,14 @@
 }
 
 .hours { position: sticky; inset-inline-start: 0; z-index: 2; width: 4.4rem; background: var(--card) }
-.hours small { padding-inline-end: 0.5rem; font-size: 0.75rem; text-align: end; translate: 0 -50%; white-space: nowrap }
+.hours small { padding-inline-end: 0.5rem; font-size: 0.75rem; text-align: end; white-space: nowrap }
 
 .closed { background: repeating-linear-gradient(135deg, var(--muted) 0 5px, var(--border) 5px 6px) }
 .now { border-top: 2px solid var(--destructive) }
 
 .track > .booking {
   inset-inline: 3px;
-  padding: 1px 0.4rem;
+  padding: 3px 0.4rem;
   overflow: hidden;
   border-block: 1px solid var(--card);
   border-radius: 0.45rem;

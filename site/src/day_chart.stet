@@ -9,7 +9,7 @@ import ./wording
 pub view DayChart(sheet: Sheet) {
   <div class="card chart" tabindex="0" role="region" aria-label="Bookings by machine">
     <div class="lane hours" aria-hidden="true">
-      <div></div>
+      <div class="heading"></div>
       <div class="track">
         for mark in sheet.marks key mark.minute {
           <small style.top="{top(sheet.drawn, mark.minute)}px">{locale.time(mark.time)}</small>
