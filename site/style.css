@@ -24,6 +24,8 @@
 .columns > .beside { flex: 1 1 20rem }
 .columns:has(> .beside) > .wide { flex: 100 1 22rem }
 .day-buttons { --gap: 0.25rem }
+.first-steps { line-height: 2 }
+.note { white-space: pre-line; overflow-wrap: anywhere }
 .hint { display: block; margin-top: 0.25rem; color: var(--muted-foreground) }
 
 .whoami { flex-wrap: nowrap; justify-content: space-between }

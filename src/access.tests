@@ -17,7 +17,8 @@ test "each route keeps users apart" with scenarios {
     :shared("/_calls/reset/*"),
     :shared("/_calls/house_rules/get"),
     :shared_reply("/_calls/booking/offer"),  // A plan depends on what others have booked.
-    :shared_reply("/_calls/schedule/*"),
+    :shared_reply("/_calls/schedule/sheet"),
+    :shared_reply("/_calls/right_now/glance"),
   ])
 }
 

@@ -1,13 +1,18 @@
 // The first screen, with a resident's own loads.
 import icons { Icon }
 import time { Date }
+import ../../src/account
 import ../../src/loads { BookedLoad }
+import ../../src/right_now
 import ./layout { Shell }
 import ./load_card { LoadCard }
+import ./room_card { RoomCard }
 import ./wording
 
 view HomeScreen() at "/" in Shell {
   live mine = await Server.loads.mine()
+  live glance = await Server.right_now.glance()
+  live me = await Server.account.me()
 
   <title>"My loads"</title>
   <header>
@@ -16,7 +21,7 @@ view HomeScreen() at "/" in Shell {
   </header>
   <div class="columns">
     <div class="stack wide my-loads">
-      if @mine.loads.is_empty() { <NoLoads/> }
+      if @me.is_caretaker and @glance.machines.is_empty() { <FirstSteps/> } else if @mine.loads.is_empty() { <NoLoads/> }
       for day in days_of(@mine.loads) key day.day_number() {
         <h2>{wording.day_name(day, @mine.today)}</h2>
         for load in @mine.loads if load.slot.wash.start.day == day {
@@ -24,6 +29,7 @@ view HomeScreen() at "/" in Shell {
         }
       }
     </div>
+    <div class="beside"><RoomCard glance={@glance}/></div>
   </div>
 }
 
@@ -41,5 +47,16 @@ view NoLoads() {
     <Icon name={icons.shirt}/>
     <h2>"Nothing booked"</h2>
     <p>"When you book a wash, a dryer is reserved to follow it. Both will show here."</p>
+  </div>
+}
+
+view FirstSteps() {
+  <div class="card stack">
+    <h2>"Set up your laundry room"</h2>
+    <ol class="first-steps">
+      <li><a href="/room">"Set the hours, the time zone and the longest wait"</a></li>
+      <li><a href="/machines">"List the washers and dryers"</a></li>
+      <li><a href="/people">"Invite the residents"</a></li>
+    </ol>
   </div>
 }

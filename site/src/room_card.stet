@@ -1,0 +1,50 @@
+// The laundry room at a glance.
+import icons { Icon }
+import locale
+import time { Date }
+import ../../src/right_now { Door, Glance, Use }
+import ../../src/wall_clock { Reading }
+import ./machine_icon { MachineIcon }
+
+pub view RoomCard(glance: Glance) {
+  <div class="card stack room-now">
+    <hgroup>
+      <h2>"The room right now"</h2>
+      <p class="door">{door_text(glance.door, glance.today)}</p>
+    </hgroup>
+    if glance.machines.is_empty() { <p class="muted">"No machines have been listed yet."</p> }
+    <ul class="list">
+      for entry in glance.machines key entry.machine.id {
+        <li>
+          <MachineIcon kind={entry.machine.kind}/>
+          <div><strong>{entry.machine.name}</strong><UseStatus use={entry.use}/></div>
+        </li>
+      }
+    </ul>
+    if not glance.note.is_blank() {
+      <p class="alert note"><Icon name={icons.pin}/><span>{glance.note}</span></p>
+    }
+  </div>
+}
+
+view UseStatus(use: Use) {
+  match use {
+    :free(none) => <small class="success">"Not booked for the rest of today"</small>
+    :free(some(until)) => <small class="success">"Free until {locale.time(until.time)}"</small>
+    :taken(until) => <small>"Taken until {locale.time(until.time)}"</small>
+    :out_of_order => <small class="danger">"Out of order"</small>
+  }
+}
+
+fn door_text(door: Door, today: Date) -> Text {
+  match door {
+    :open(until) => "Open{until_text(until, today)}"
+    :closed(until) => "Closed{until_text(until, today)}"
+  }
+}
+
+fn until_text(until: Reading?, today: Date) -> Text {
+  reading = until else return ""
+  weekday = if reading.day == today { "" } else { "{locale.date(reading.day, :weekday)} at " }
+  " until {weekday}{locale.time(reading.time)}"
+}
