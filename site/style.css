@@ -26,6 +26,11 @@
 .day-buttons { --gap: 0.25rem }
 .first-steps { line-height: 2 }
 .note { white-space: pre-line; overflow-wrap: anywhere }
+.news { display: flex; align-items: center; gap: 0.75rem }
+.news p { flex: 1; overflow-wrap: anywhere }
+.day-loads li { flex-wrap: wrap }
+.day-loads li > div { flex: 100 1 14rem }
+.day-loads .owner { flex: 1 1 11rem; overflow-wrap: anywhere }
 .hint { display: block; margin-top: 0.25rem; color: var(--muted-foreground) }
 
 .whoami { flex-wrap: nowrap; justify-content: space-between }

@@ -2,11 +2,11 @@
 // don't test the user themselves.
 import calls
 import server/backend { User }
-import server/private_rows
+import server/private_rows { Private }
 import ./roles { Role }
 import ./slot { Slot }
 import ./span { Minute, Span }
-import ./state { Load, Profile, State }
+import ./state { Load, Notice, Profile, State }
 
 pub fn is_let_in(user: User) -> Bool { user.role >= Role.resident.rank() }
 pub fn is_caretaker(user: User) -> Bool { user.role >= Role.caretaker.rank() }
@@ -56,4 +56,16 @@ pub fn slots_during(db: State, user: User, period: Span) -> List<(Slot, Holder)>
 fn holder_of(db: State, user: User, load: Load) -> Holder {
   if load.owner_id == user.id { return :you }
   if profile(db, user, load.owner_id) is some(owner) { :named(owner.label()) } else { :neighbor }
+}
+
+// The user's notices with their ids, newest first.
+pub fn own_notices(db: State, user: User) -> List<(Text, Notice)> {
+  rows = db.notices.all().under(user.id).reversed().to_list()
+  rows.filter_map((((_, id), stored)) => (id, try own_notice(user, stored)))
+}
+
+pub fn own_notice(user: User, stored: Private<Notice>) -> Notice? {
+  claim if result is not none { stored.owner == user.id }
+
+  copy try stored.read(private_rows.read_as(user.id))
 }

@@ -79,7 +79,7 @@ fn set_up_users(name: Str) -> Customer {
     people: [user],
     staff: [copy admin, copy clerk],  // They may see every user's data.
     staff_only: [
-      "/_calls/people/*", "/_calls/machines/*", "/_calls/house_rules/update",
+      "/_calls/people/*", "/_calls/machines/*", "/_calls/oversight/*", "/_calls/house_rules/update",
       "/_calls/house_rules/zones",
     ],
     refused: [(signed_out, "/_calls/account/me"), (clerk, only_for_admins)],

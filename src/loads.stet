@@ -5,7 +5,7 @@ import server/backend { Now, Tx, User }
 import ./access
 import ./shown { ShownSlot }
 import ./span { Minute, minute_of }
-import ./state { State }
+import ./state { Load, State }
 
 pub data BookedLoad { key id: Text, slot: ShownSlot }
 
@@ -24,8 +24,13 @@ export query mine(user: User, now: Now, db: State) -> MyLoads {
 }
 
 export mutation give_back(user: User, edit db: State, edit tx: Tx, seen: Seen<BookedLoad>) {
+  load = access.load_to_give_back(db, user, seen.value.id)
+  remove_as_seen(edit db, tx, seen, load)
+}
+
+// Removes a load with its drying, unless it's done or has moved since it was seen.
+pub fn remove_as_seen(edit db: State, tx: Tx, seen: Seen<BookedLoad>, load: Load) {
   id = seen.value.id
-  load = access.load_to_give_back(db, user, id)
   if load.slot.end() <= minute_of(tx.now) { fail calls.invalid("That load is already done.") }
   seen.check_unchanged(BookedLoad { id, slot: shown.slot_of(db, db.room.clock(), load.slot) })
   db.loads.remove(id)

@@ -38,6 +38,8 @@ test "an admin invites someone as a caretaker, demotes them, and disables them"
     expect ann.send(Server.people.list()) fails e and e.kind is :forbidden
     office.click("Change ann@example.com")
     office.click("Disable")
+    expect office.is_visible("Disable ann?")
+    office.click("Disable")
     expect ann.send(Server.people.list()) fails e and e.kind is :signed_out
   })
 }

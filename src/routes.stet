@@ -7,6 +7,8 @@ import ./booking
 import ./house_rules
 import ./loads
 import ./machines
+import ./notices
+import ./oversight
 import ./people
 import ./reset
 import ./right_now
@@ -27,6 +29,8 @@ pub fn add(edit router: backend.Router) {
   house_rules.add_routes(edit router)
   loads.add_routes(edit router)
   machines.add_routes(edit router)
+  notices.add_routes(edit router)
+  oversight.add_routes(edit router)
   people.add_routes(edit router)
   reset.add_routes(edit router)
   right_now.add_routes(edit router)

@@ -9,8 +9,9 @@ pub State is saved_state.Stored {
 
   fn rules(before: State, after: State, edit tx: Tx) {
     // A new table won't compile until it's listed here, as a reminder to give it rules.
-    State { room: _, profiles: _, machines: _, loads: _ } = after
+    State { room: _, profiles: _, machines: _, loads: _, notices: _ } = after
     check_who_acts(before, after, edit tx)
+    check_notices(before, after, edit tx)
     check_waits(before, after, edit tx)
     check_new_runs(before, after, edit tx)
   }
@@ -44,6 +45,18 @@ fn check_who_acts(before: State, after: State, edit tx: Tx) {
 
   only_own_loads = after.loads.all_old_rows(before.loads, load => load.owner_id == tx.user_id)
   tx.guard_rule("only its owner or a caretaker can change a load", only_own_loads or is_caretaker)
+}
+
+fn check_notices(before: State, after: State, edit tx: Tx) {
+  owners_are_told = after.loads.all_old_rows(before.loads, load => {
+    owner = load.owner_id
+    owner == tx.user_id or after.notices.count_under(owner) > before.notices.count_under(owner)
+  })
+
+  tx.guard_rule("whoever has a load changed for them is told", owners_are_told)
+
+  only_own_notices = after.notices.all_old_rows(before.notices, row => row.owner == tx.user_id)
+  tx.guard_rule("nobody dismisses someone else's notice", only_own_notices)
 }
 
 // The longest wait takes two rules, since either a load or the limit can change.

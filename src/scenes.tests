@@ -7,6 +7,7 @@ import ./booking { Request }
 import ./house_rules
 import ./loads { BookedLoad }
 import ./machines
+import ./notices
 import ./people { invited }
 import ./room { Room, at, march }
 import ./shown { ShownRun }
@@ -59,3 +60,7 @@ fn describe(run: ShownRun) -> Text {
 
 // Each wash, wait and drying that the screen shows.
 pub fn steps(tab: BrowserTab) -> List<Text> { tab.texts(css(".steps > *")) }
+
+pub fn news(person: TestClient) -> List<Text> {
+  person.send(Server.notices.mine()).map(it => it.text)
+}

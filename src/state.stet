@@ -40,11 +40,16 @@ pub LoadIndexes is store.Indexes<Text, Load> {
   }
 }
 
+pub data Notice { text: Text }
+
 pub type State {
   pub room: Room = usual_room,
   pub profiles: store.Table<Text, Private<Profile>> = store.Table(),                // by user id
   pub machines: store.Table<Text, Machine> = store.Table(),                         // by id
   pub loads: store.Table<Text, Load, store.InMemory, LoadIndexes> = store.Table(),  // by id
+
+  // By the id of the person who is told, and then the notice's own.
+  pub notices: store.Table<(Text, Text), Private<Notice>> = store.Table(),
 }
 
 pub State is store.Tables

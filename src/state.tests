@@ -15,7 +15,12 @@ fn sample_state() -> State {
   })
 
   db.loads.put("first", load_at("ann", 600, dry_at: 650))
+  add_notice(edit db, "ann", "old")
   db
+}
+
+fn add_notice(edit db: State, person_id: Str, id: Str) {
+  db.notices.put((person_id, id), Private(person_id, Notice { text: "News" }))
 }
 
 fn load_at(owner_id: Str, start: Minute, dry_at: Minute? = none) -> Load {
@@ -106,4 +111,20 @@ test "nobody books more loads than the limit" {
   })
 
   expect rule == if more == 6 { some("nobody books more loads than the limit") } else { none }
+}
+
+test "whoever has a load changed for them is told" {
+  is_told = each(true, false)
+  rule = broken_rule("cy", :caretaker, db => {
+    db.loads.remove("first")
+    add_notice(edit db, if is_told { "ann" } else { "bo" }, "new")
+  })
+
+  expect rule == if is_told { none } else { some("whoever has a load changed for them is told") }
+}
+
+test "nobody dismisses someone else's notice" {
+  expect broken_rule("ann", :resident, db => db.notices.remove(("ann", "old"))) is none
+  expect broken_rule("cy", :caretaker, db => db.notices.remove(("ann", "old")))
+    == "nobody dismisses someone else's notice"
 }

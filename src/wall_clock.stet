@@ -16,6 +16,11 @@ pub fn WallClock.read(self, minute: Minute) -> Reading {
   Reading { day: local.date, time: local.time }
 }
 
+// For a sentence that the server writes, as in "Mon, Mar 1 at 9:05 AM".
+pub fn WallClock.describe(self, minute: Minute) -> Text {
+  @zone.format("%a, %b %-d at %-I:%M %p", Moment.from_seconds(minute * 60))
+}
+
 // When the clocks change, a time that they repeat is taken the first time, and one that they skip
 // moves forward.
 pub fn WallClock.minute_at(self, day: Date, of_day: TimeOfDay) -> Minute {

@@ -3,15 +3,18 @@ import icons { Icon }
 import time { Date }
 import ../../src/account
 import ../../src/loads { BookedLoad }
+import ../../src/notices
 import ../../src/right_now
 import ./layout { Shell }
 import ./load_card { LoadCard }
+import ./notice_list { NoticeList }
 import ./room_card { RoomCard }
 import ./wording
 
 view HomeScreen() at "/" in Shell {
   live mine = await Server.loads.mine()
   live glance = await Server.right_now.glance()
+  live unread = await Server.notices.mine()
   live me = await Server.account.me()
 
   <title>"My loads"</title>
@@ -19,9 +22,14 @@ view HomeScreen() at "/" in Shell {
     <hgroup><h1>"My loads"</h1><p>{wording.full_day_name(@mine.today)}</p></hgroup>
     <a class="button primary" href="/book"><Icon name={icons.plus}/>"Book laundry"</a>
   </header>
+  <NoticeList unread={@unread}/>
   <div class="columns">
     <div class="stack wide my-loads">
-      if @me.is_caretaker and @glance.machines.is_empty() { <FirstSteps/> } else if @mine.loads.is_empty() { <NoLoads/> }
+      if @me.is_caretaker and @glance.machines.is_empty() {
+        <FirstSteps/>
+      } else if @mine.loads.is_empty() {
+        <NoLoads/>
+      }
       for day in days_of(@mine.loads) key day.day_number() {
         <h2>{wording.day_name(day, @mine.today)}</h2>
         for load in @mine.loads if load.slot.wash.start.day == day {

@@ -1,6 +1,7 @@
 // The table of accounts, with a menu of what may be done to each.
 import icons { Icon }
 import extra/data_table
+import widgets/dialog
 import widgets/menus
 import ../../src/people { Person }
 import ../../src/roles { Role }
@@ -44,13 +45,31 @@ view PersonMenu(person: Person, is_admin: Bool) {
         "Make {role.name}"
       </menus.MenuItem>
     }
-    <menus.MenuItem on.click={await Server.people.set_disabled(person.id, not person.is_disabled)}>
-      if person.is_disabled { "Enable" } else { "Disable" }
-    </menus.MenuItem>
+    if person.is_disabled {
+      <menus.MenuItem on.click={await Server.people.set_disabled(person.id, false)}>
+        "Enable"
+      </menus.MenuItem>
+    } else {
+      <menus.MenuItem on.click={disable(person)}>"Disable"</menus.MenuItem>
+    }
     if person.is_invited {
       <menus.MenuItem on.click={await Server.people.withdraw(person.id)}>
         "Withdraw the invitation"
       </menus.MenuItem>
     }
   </menus.Menu>
+}
+
+action disable(person: Person) {
+  skip if running
+
+  detail = "They'll be signed out, and their loads that haven't begun will be canceled."
+  if await dialog.confirm(
+    "Disable {person.name}?",
+    detail,
+    accept: "Disable",
+    is_destructive: true,
+  ) {
+    await Server.people.set_disabled(person.id, true)
+  }
 }

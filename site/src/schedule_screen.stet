@@ -1,13 +1,16 @@
 // The laundry book, a day at a time.
 import icons { Icon }
 import time { Date }
+import ../../src/account
 import ../../src/schedule { Sheet }
 import ./day_chart { DayChart }
+import ./day_loads { DayLoads }
 import ./layout { Shell }
 import ./wording
 
 view ScheduleScreen(edit day: Date? = none) at "/schedule" in Shell {
   live sheet = await Server.schedule.sheet(@day)
+  live me = await Server.account.me()
 
   <title>"Schedule"</title>
   <header>
@@ -26,6 +29,7 @@ view ScheduleScreen(edit day: Date? = none) at "/schedule" in Shell {
   } else {
     <DayChart sheet={@sheet}/>
   }
+  if @me.is_caretaker { <DayLoads day={@sheet.day}/> }
 }
 
 view DayButtons(sheet: Sheet, on.choose: Date?) {

@@ -1,0 +1,57 @@
+// The caretaker's list of a day's loads, each of which they can cancel.
+import calls
+import time { Date }
+import widgets/dialog
+import ../../src/oversight { OwnedLoad }
+import ./layout { Field }
+import ./slot_steps { SlotSteps }
+import ./wording
+
+pub view DayLoads(day: Date) {
+  live found = Server.oversight.loads_on(day)
+
+  listed = @found else return
+
+  if listed.is_empty() { return }
+  <div class="card stack">
+    <h2>"Loads that aren't done yet"</h2>
+    <ul class="list day-loads">
+      for owned in listed key owned.load.id { <LoadRow owned={owned}/> }
+    </ul>
+  </div>
+}
+
+view LoadRow(owned: OwnedLoad) {
+  var is_canceling = false
+
+  <li>
+    <strong class="owner">{owned.owner}</strong>
+    <SlotSteps slot={owned.load.slot}/>
+    <button
+      class="ghost small"
+      aria-label="Cancel {wording.load_name(owned.load.slot)}"
+      on.click={@is_canceling = true}
+    >
+      "Cancel"
+    </button>
+    if @is_canceling {
+      <CancelDialog owned={owned} on.close={@is_canceling = false}/>
+    }
+  </li>
+}
+
+view CancelDialog(owned: OwnedLoad, on.close) {
+  live decision = calls.deciding_on(owned.load)
+
+  <dialog.Dialog aria-label="Cancel this load?" on.close={on.close()}>
+    <form on.submit={await Server.oversight.cancel(@decision.seen, form)}>
+      <h2>"Cancel this load?"</h2>
+      <p>"{wording.what_is_freed(owned.load.slot)} We'll tell {owned.owner} why."</p>
+      <Field label="Reason" name="reason" required autocomplete="off"/>
+      <footer>
+        <button type="button" on.click={on.close()}>"Keep it"</button>
+        <button class="danger">"Cancel the load"</button>
+      </footer>
+    </form>
+  </dialog.Dialog>
+}

@@ -1,0 +1,57 @@
+// A caretaker's view of everyone's loads.
+import calls { Seen }
+import time { Date }
+import server/backend { Now, Staff, Tx, User }
+import ./access
+import ./loads { BookedLoad }
+import ./notices
+import ./shown
+import ./span { minute_of }
+import ./state { Load, State }
+
+pub type Reason = Text
+  where not it.is_blank() and it.char_count() <= 200, "Give a reason of up to 200 characters."
+
+pub data OwnedLoad { owner: Text, load: BookedLoad }
+
+// The loads that start on this day and aren't done yet, in order.
+export query loads_on(staff: Staff, now: Now, db: State, day: Date) -> List<OwnedLoad> {
+  clock = db.room.clock()
+  unfinished = db.unfinished_loads(minute_of(now))
+  on_day = unfinished.filter(((_, load)) => clock.read(load.slot.start()).day == day)
+  on_day.sorted_by(((_, load)) => load.slot.start()).map(((id, load)) => OwnedLoad {
+    owner: owner_of(db, staff, load),
+    load: BookedLoad { id, slot: shown.slot_of(db, clock, load.slot) },
+  })
+}
+
+pub fn owner_of(db: State, staff: Staff, load: Load) -> Text {
+  access.profile(db, User.of_staff(staff), load.owner_id)?.label() else "A former resident"
+}
+
+export mutation cancel(
+  _: Staff,
+  edit db: State,
+  edit tx: Tx,
+  seen: Seen<BookedLoad>,
+  reason: Reason,
+) {
+  load = db.loads.get(seen.value.id) else fail calls.not_found("That load is no longer booked.")
+  loads.remove_as_seen(edit db, tx, seen, load)
+  tell_canceled(edit db, edit tx, load, reason)
+}
+
+// For someone who can no longer use the room. A load that has begun is left to finish.
+pub fn cancel_all_of(edit db: State, edit tx: Tx, person_id: Str) {
+  now = minute_of(tx.now)
+  for (id, load) in db.loads_of(person_id, now) {
+    if load.slot.start() <= now { continue }
+    db.loads.remove(id)
+    tell_canceled(edit db, edit tx, load, "Your account has been disabled.")
+  }
+}
+
+pub fn tell_canceled(edit db: State, edit tx: Tx, load: Load, reason: Str) {
+  start = db.room.clock().describe(load.slot.start())
+  notices.tell(edit db, edit tx, load.owner_id, "Your load on {start} was canceled. {reason}")
+}

@@ -1,0 +1,53 @@
+import test_tabs { css }
+import server/scenarios { wait }
+import ./main { play }
+import ./people { invited }
+import ./room { march }
+import ./scenes { book, booked, first_load, from, news, open_laundry, resident }
+
+with scenarios
+
+test "a caretaker cancels a load, and its owner is told why" with test_tabs {
+  play(() => {
+    (admin, ann, bo) = (open_laundry(), resident("ann"), resident("bo"))
+    book(ann, from("14:00"))
+    book(bo, from("10:00"))
+    book(bo, from("10:00", day: 2))
+    office = admin.open_tab("/schedule")
+    expect office.texts(css(".owner")) == ["bo (4B)", "ann (4B)"]
+    office.click("Cancel Washer 1 on Mar 1 at 2:00 PM")
+    office.type("Reason", "The plumber is coming.")
+    office.click("Cancel the load")
+    expect office.texts(css(".owner")) == ["bo (4B)"] and booked(ann).is_empty()
+
+    bo.send(Server.notices.dismiss(ann.send(Server.notices.mine())[0].id))
+    expect news(bo).is_empty()
+    tab = ann.open_tab("/")
+    expect tab.is_visible("Your load on Mon, Mar 1 at 2:00 PM was canceled. The plumber is coming.")
+    tab.click("Got it")
+    expect news(ann).is_empty()
+  })
+}
+
+test "a resident can't list or cancel a neighbor's loads" {
+  play(() => {
+    (_, ann, bo) = (open_laundry(), resident("ann"), resident("bo"))
+    book(ann, from("10:00"))
+    canceling = Server.oversight.cancel(Seen.of(first_load(ann)), "I want it.")
+    expect bo.send(canceling) fails e and e.kind is :forbidden
+    expect bo.send(Server.oversight.loads_on(march(1))) fails e and e.kind is :forbidden
+  })
+}
+
+test "disabling someone frees the loads that they haven't begun" {
+  play(() => {
+    (admin, (ann, ann_id)) = (open_laundry(), invited("ann"))
+    book(ann, from("09:00"))
+    book(ann, from("14:00"))
+    book(resident("bo"), from("16:00"))
+    wait(10m)
+    admin.send(Server.people.set_disabled(ann_id, true))
+    left = admin.send(Server.oversight.loads_on(march(1)))
+    expect left.map(it => it.load.slot.wash.start.time.hour) == [9, 16]
+  })
+}
