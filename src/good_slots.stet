@@ -47,10 +47,10 @@ spec fn Planner.is_good(self, found: Slot) -> Bool {
     }
 }
 
-// If this washer can take a load at all, `best` is a slot that starts at least as early.
-spec fn Planner.beats_washer(self, best: Slot?, washer: Machine) -> Bool {
+// If this machine can run at all, `best` is a run that starts at least as early.
+spec fn Planner.beats(self, best: Run?, chosen: Machine, kind: Kind) -> Bool {
   every start: Int {
-    if @can_run(washer, :washer, start) { best is some(found) and found.wash.start <= start }
+    if @can_run(chosen, kind, start) { best is some(found) and found.start <= start }
   }
 }
 

@@ -1,9 +1,11 @@
 // Reading and changing the room's hours and rules.
 import calls { Edit }
 import tzdata
-import server/backend { Staff, User }
+import server/backend { Staff, Tx, User }
 import ./access
+import ./refit
 import ./room { Room }
+import ./span { minute_of }
 import ./state { State }
 import ./wall_clock { WallClock }
 
@@ -15,11 +17,27 @@ export query get(user: User, db: State) -> Room {
 export query zones(_: Staff) -> List<Text> { tzdata.names() }
 
 // allow(mass-assignment): A caretaker may set every field of the room.
-export mutation update(_: Staff, edit db: State, change: Edit<Room>) -> Room {
+export mutation update(
+  staff: Staff,
+  edit db: State,
+  edit tx: Tx,
+  agreed_warning: Text,
+  change: Edit<Room>,
+) -> Room {
   db.room = change.over(db.room)
   if WallClock.in_zone(db.room.zone) is none {
     fail calls.invalid("Choose a time zone from the list, such as Europe/Berlin.", field: "zone")
   }
 
+  canceled = refit.refit_loads(edit db, edit tx, "The room's hours or rules have changed.")
+  if db.late_dryings(minute_of(tx.now)).max_by(dry => dry.start) is some(last) {
+    later = db.room.clock().describe_time(last.start)
+    fail calls.invalid(
+      "A load that has begun has a longer wait. Try again at {later}.",
+      field: "longest_wait",
+    )
+  }
+
+  refit.check_agreed(db, staff, canceled, agreed_warning)
   db.room
 }

@@ -31,12 +31,12 @@ test "a caretaker sets the hours and the rules" with test_tabs {
 test "one caretaker's save doesn't undo another's" {
   play(() => {
     (admin, (cy, _)) = (signed_in("admin"), invited("cy", :caretaker))
-    _ = cy.send(Server.house_rules.update(Edit.of(usual_room, Room {
+    _ = cy.send(Server.house_rules.update("", Edit.of(usual_room, Room {
       ..usual_room,
       load_limit: 3,
     })))
 
-    late = Server.house_rules.update(Edit.of(usual_room, Room { ..usual_room, days_ahead: 7 }))
+    late = Server.house_rules.update("", Edit.of(usual_room, Room { ..usual_room, days_ahead: 7 }))
     expect admin.send(late) fails e and e.code == "changed_elsewhere"
   })
 }
@@ -44,7 +44,8 @@ test "one caretaker's save doesn't undo another's" {
 test "a resident can read the rules but not change them, and a stranger can do neither" {
   play(() => {
     ((ann, _), stranger) = (invited("ann"), joined("mal"))
-    changing = Server.house_rules.update(Edit.of(usual_room, Room { ..usual_room, load_limit: 12 }))
+    changing =
+      Server.house_rules.update("", Edit.of(usual_room, Room { ..usual_room, load_limit: 12 }))
     expect ann.send(Server.house_rules.get()) == usual_room
     expect ann.send(changing) fails e and e.kind is :forbidden
     expect stranger.send(Server.house_rules.get()) fails e and e.kind is :forbidden

@@ -33,21 +33,33 @@ pub fn Planner.plan(edit self, needs_drying: [Bool]) -> List<Slot> {
 }
 
 pub fn Planner.earliest(self, needs_drying: Bool) -> Slot? {
-  if needs_drying { @earliest_wash_and_dry() } else { @earliest_wash() }
+  claim if result is some(found) { @is_good(found) and found.is_dried() == needs_drying }
+  claim if needs_drying {
+    every washer in @machines {
+      every dryer in @machines { @beats_pair(result, washer, dryer) }
+    }
+  } else {
+    every washer in @machines { @beats(result?.wash, washer, :washer) }
+  }
+
+  if needs_drying { return @earliest_wash_and_dry() }
+  Slot { wash: try @earliest_run(:washer), dry: none }
 }
 
-fn Planner.earliest_wash(self) -> Slot? {
-  claim if result is some(found) { @is_good(found) and found.dry is none }
-  claim every washer in @machines { @beats_washer(result, washer) }
+// The run that starts first, or else the one that's done first.
+pub fn Planner.earliest_run(self, kind: Kind) -> Run? {
+  claim if result is some(found) { @offers(found, kind) }
+  claim every chosen in @machines { @beats(result, chosen, kind) }
 
-  var best: Slot? = none
-  for done, washer in @machines {
-    invariant if best is some(found) { @is_good(found) and found.dry is none }
-    invariant every i in 0..done { @beats_washer(best, @machines[i]) }
+  var best: Run? = none
+  for done, chosen in @machines {
+    invariant if best is some(found) { @offers(found, kind) }
+    invariant every i in 0..done { @beats(best, @machines[i], kind) }
 
-    if not washer.works_as(:washer) { continue }
-    wash = first_free_run(washer, @busy_times(washer), @period.start)
-    if wash.end <= @period.end { best = earlier(best, Slot { wash, dry: none }) }
+    if not chosen.works_as(kind) { continue }
+    run = first_free_run(chosen, @busy_times(chosen), @period.start)
+    if best is some(kept) and (kept.start, kept.end) <= (run.start, run.end) { continue }
+    if run.end <= @period.end { best = run }
   }
 
   best

@@ -27,7 +27,7 @@ pub fn change_room(admin: TestClient, make_edit: fn(edit Room)) {
   saved = admin.send(Server.house_rules.get())
   var changed = copy saved
   make_edit(edit changed)
-  _ = admin.send(Server.house_rules.update(Edit.of(saved, changed)))
+  _ = admin.send(Server.house_rules.update("", Edit.of(saved, changed)))
 }
 
 pub fn from(time: Str, needs_drying: List<Bool> = [true], day: Int = 1) -> Request {

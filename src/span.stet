@@ -4,6 +4,7 @@
 pub type Minute = Int
 
 pub fn minute_of(moment: Moment) -> Minute { moment.ms().floor_div(60_000) }
+pub fn moment_of(minute: Minute) -> Moment { Moment.from_seconds(minute * 60) }
 
 // A span includes its start but not its end, so one can begin just as another ends.
 pub data Span { start: Minute, end: Minute }

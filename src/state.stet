@@ -27,7 +27,7 @@ pub fn Profile.label(self) -> Text {
 }
 
 // Two of the longest cycles, and the longest wait between them.
-const longest_load = 600
+pub const longest_load = 600
 
 pub data Load { owner_id: Text, slot: Slot } where slot.end() - slot.start() <= longest_load
 

@@ -2,7 +2,7 @@
 import time { Date, TimeOfDay }
 import tzdata
 import zone
-import ./span { Minute, Span, minute_of }
+import ./span { Minute, Span, minute_of, moment_of }
 
 pub type WallClock { zone: zone.Zone }
 
@@ -12,14 +12,16 @@ pub data Reading { day: Date, time: TimeOfDay }
 pub fn WallClock.in_zone(name: Str) -> WallClock? { WallClock { zone: try tzdata.load(name) } }
 
 pub fn WallClock.read(self, minute: Minute) -> Reading {
-  local = @zone.to_local(Moment.from_seconds(minute * 60))
+  local = @zone.to_local(moment_of(minute))
   Reading { day: local.date, time: local.time }
 }
 
 // For a sentence that the server writes, as in "Mon, Mar 1 at 9:05 AM".
 pub fn WallClock.describe(self, minute: Minute) -> Text {
-  @zone.format("%a, %b %-d at %-I:%M %p", Moment.from_seconds(minute * 60))
+  "{@zone.format("%a, %b %-d", moment_of(minute))} at {@describe_time(minute)}"
 }
+
+pub fn WallClock.describe_time(self, minute: Minute) -> Text { @zone.format("%-I:%M %p", moment_of(minute)) }
 
 // When the clocks change, a time that they repeat is taken the first time, and one that they skip
 // moves forward.

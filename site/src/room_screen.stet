@@ -6,11 +6,13 @@ import widgets/combobox
 import widgets/toasts
 import ../../src/house_rules
 import ../../src/room { Hours, Room }
+import ./cancel_warning { CancelWarning, SaveButton, warning_in }
 import ./layout { Field, Shell }
 
 view RoomScreen() at "/room" in Shell {
   live saved = await Server.house_rules.get()
   var draft = Draft.of(@saved)
+  var warning = ""
 
   <title>"Hours and rules"</title>
   <header>
@@ -22,8 +24,13 @@ view RoomScreen() at "/room" in Shell {
     class="room"
     edits={edit @draft}
     key={1}
+    on.input={@warning = ""}
     on.submit={
-      await Server.house_rules.update(form)
+      await Server.house_rules.update(@warning, form) catch error {
+        @warning = warning_in(error)
+        return
+      }
+      @warning = ""
       toasts.show("The hours and rules are saved.", kind: :success)
     }
   >
@@ -36,7 +43,8 @@ view RoomScreen() at "/room" in Shell {
       </div>
       <div class="card stack"><h2>"House rules"</h2><RuleFields draft={edit @draft}/></div>
     </div>
-    <footer><button class="primary">"Save"</button></footer>
+    <CancelWarning warning={@warning}/>
+    <footer><SaveButton warning={@warning}/></footer>
   </form>
 }
 

@@ -1,0 +1,97 @@
+// Brings the booked loads into line after a caretaker has changed a machine or the room.
+import calls
+import server/backend { Staff, Tx }
+import ./notices
+import ./oversight
+import ./slot { Run, Slot }
+import ./span { Minute, Span, minute_of }
+import ./state { Load, State, longest_load }
+
+// A resident planned their day around their load, so it's never put off by more than this.
+const longest_delay = 30
+
+// Moves each load that no longer fits, or else cancels it, and tells its owner the `cause`. Returns
+// the ones that were canceled.
+pub fn refit_loads(edit db: State, edit tx: Tx, cause: Str) -> List<Load> {
+  now = minute_of(tx.now)
+  misfits = db.unfinished_loads(now).filter(((_, load)) => not still_fits(db, load.slot, now))
+
+  // Their old times are freed first, so that they don't stand in each other's way.
+  for (id, load) in misfits {
+    if now < load.slot.start() { db.loads.remove(id) }
+  }
+
+  var canceled = List<Load>()
+  for (id, load) in misfits.sorted_by(((_, it)) => it.slot.start()) {
+    has_begun = load.slot.start() <= now
+    found = if has_begun {
+      with_other_dryer(db, load.slot, now)
+    } else {
+      nearby_slot(db, load.slot)
+    }
+
+    if found is some(moved) {
+      db.loads.put(id, Load { ..load, slot: moved })
+      notices.tell(edit db, edit tx, load.owner_id, "{cause} {describe_move(db, load.slot, moved)}")
+    } else if not has_begun {
+      oversight.tell_canceled(edit db, edit tx, load, cause)
+      canceled.push(load)
+    }
+  }
+
+  canceled
+}
+
+// A run that has begun stays as it was booked.
+fn still_fits(db: State, booked: Slot, now: Minute) -> Bool {
+  if now < booked.wash.start and not db.allows(booked.wash, :washer) { return false }
+  dry = booked.dry else return true
+  dry.start <= now or (db.allows(dry, :dryer) and booked.wait() <= db.room.longest_wait)
+}
+
+fn nearby_slot(db: State, booked: Slot) -> Slot? {
+  latest = booked.start() + longest_delay
+  laundry = db.planner_for(Span { start: booked.start(), end: latest + longest_load })
+  found = try laundry.earliest(booked.is_dried())
+  if found.start() <= latest { found } else { none }
+}
+
+// For clothes that are already wet.
+fn with_other_dryer(db: State, booked: Slot, now: Minute) -> Slot? {
+  start = max(booked.wash.end, now + 1)
+  var laundry = db.planner_for(Span { start, end: start + longest_load })
+  laundry.taken.retain(run => run != booked.dry)
+  found = Slot { wash: booked.wash, dry: try laundry.earliest_run(:dryer) }
+  if found.wait() <= db.room.longest_wait { found } else { none }
+}
+
+fn describe_move(db: State, booked: Slot, moved: Slot) -> Text {
+  drying = moved.dry.map(dry => ", and then {describe_run(db, dry)}") else ""
+  start = db.room.clock().describe(booked.start())
+  "Your load on {start} now has {describe_run(db, moved.wash)}{drying}."
+}
+
+fn describe_run(db: State, run: Run) -> Text {
+  name = db.machines.get(run.machine_id)?.name else "a machine"
+  "{name} at {db.room.clock().describe_time(run.start)}"
+}
+
+const listed_in_warning = 6
+
+// Refuses a change that cancels loads, with a warning that says which. To go ahead, the caretaker
+// sends that warning back. If more has been booked since, it no longer matches, and they're asked
+// again.
+pub fn check_agreed(db: State, staff: Staff, canceled: [Load], agreed_warning: Str) {
+  if canceled.is_empty() { return }
+  clock = db.room.clock()
+  var warning = "This cancels {canceled.size.with_noun("load", "loads")} that can't be moved:"
+  for load in canceled[..min(canceled.size, listed_in_warning)] {
+    warning += "\n{oversight.owner_of(db, staff, load)}, {clock.describe(load.slot.start())}"
+  }
+
+  if canceled.size > listed_in_warning {
+    warning += "\nand {canceled.size - listed_in_warning} more"
+  }
+
+  if warning != agreed_warning { fail calls.invalid(warning).with_code("cancels_loads") }
+}
