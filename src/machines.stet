@@ -1,11 +1,26 @@
 // The caretaker's list of washers and dryers.
-import calls
+import calls { Edit, Seen }
 import unicode
 import server/backend { Staff, Tx }
 import ./machine { CycleMinutes, Kind, Machine, MachineName }
-import ./state { State }
+import ./notices
+import ./refit
+import ./span { minute_of }
+import ./state { Load, State }
 
-export query list(_: Staff, db: State) -> List<Machine> { db.all_machines() }
+// What can be changed about a machine once it has been added.
+pub data Details { name: MachineName, minutes: CycleMinutes, is_out_of_order: Bool }
+
+pub data ListedMachine { key id: Text, kind: Kind, details: Details }
+
+fn ListedMachine.new(saved: Machine) -> ListedMachine {
+  Machine { id, kind, name, minutes, is_out_of_order } = saved
+  ListedMachine { id, kind, details: Details { name, minutes, is_out_of_order } }
+}
+
+export query list(_: Staff, db: State) -> List<ListedMachine> {
+  db.all_machines().map(saved => ListedMachine(saved))
+}
 
 export mutation add(
   _: Staff,
@@ -18,6 +33,60 @@ export mutation add(
   added = Machine { id: tx.new_id(), kind, name, minutes }
   check_name_is_free(db, added)
   db.machines.insert(added.id, added)
+}
+
+export mutation update(
+  staff: Staff,
+  edit db: State,
+  edit tx: Tx,
+  id: Text,
+  agreed_warning: Text,
+  change: Edit<Details>,
+) -> Details {
+  saved = db.machines.get(id) else fail calls.not_found("That machine has been removed.")
+  details = change.over(ListedMachine(saved).details)
+  Details { name, minutes, is_out_of_order } = details
+  changed = Machine { ..saved, name, minutes, is_out_of_order }
+  check_name_is_free(db, changed)
+  db.machines.put(id, changed)
+
+  cause = if is_out_of_order {
+    "{name} is out of order."
+  } else {
+    "{name} now takes {minutes} minutes."
+  }
+
+  canceled = refit.refit_loads(edit db, edit tx, cause)
+  refit.check_agreed(db, staff, canceled, agreed_warning)
+  if is_out_of_order and not saved.is_out_of_order {
+    for stranded in loads_that_need(db, tx, id) {
+      advice = "Your load has begun and couldn't be moved, so please ask the caretaker for help."
+      notices.tell(edit db, edit tx, stranded.owner_id, "{cause} {advice}")
+    }
+  }
+
+  details
+}
+
+export mutation remove(_: Staff, edit db: State, edit tx: Tx, seen: Seen<ListedMachine>) {
+  id = seen.value.id
+  saved = db.machines.get(id) else return
+  seen.check_unchanged(ListedMachine(saved))
+  if not loads_that_need(db, tx, id).is_empty() {
+    fail calls.invalid(
+      "{saved.name} still has loads. Mark it out of order to move them, and let any that have begun finish."
+    )
+  }
+
+  db.machines.remove(id)
+}
+
+fn loads_that_need(db: State, tx: Tx, machine_id: Str) -> List<Load> {
+  now = minute_of(tx.now)
+  unfinished = db.unfinished_loads(now).map(((_, load)) => load)
+  unfinished.filter(
+    load => load.slot.runs().any(it => it.machine_id == machine_id and now < it.end)
+  )
 }
 
 // Residents find their machine by its name.

@@ -1,8 +1,9 @@
 import test_tabs { css }
-import server/scenarios
+import server/scenarios { TestClient, wait }
 import ./account { signed_in }
+import ./loads
 import ./main { play }
-import ./people { invited }
+import ./scenes { book, booked, first_load, from, news, open_laundry, resident }
 
 with scenarios
 
@@ -28,9 +29,99 @@ test "a caretaker lists the machines, and each has a name of its own" with test_
   })
 }
 
-test "a resident can't add a machine" {
+test "a resident can't add, change or remove a machine" {
   play(() => {
-    adding = Server.machines.add(:washer, "Mine", 30)
-    expect invited("ann").0.send(adding) fails e and e.kind is :forbidden
+    (admin, ann) = (open_laundry(), resident("ann"))
+    washer = named(admin, "Washer 1")
+    change = Edit.of(washer.details, Details { ..washer.details, minutes: 90 })
+    expect ann.send(Server.machines.add(:washer, "Mine", 30)) fails e and e.kind is :forbidden
+    expect ann.send(Server.machines.update(washer.id, "", change)) fails e and e.kind is :forbidden
+    expect ann.send(Server.machines.remove(Seen.of(washer))) fails e and e.kind is :forbidden
   })
+}
+
+test "when the only dryer breaks, a load loses its wash too, and then the dryer can go"
+    with test_tabs {
+  play(() => {
+    (admin, ann) = (open_laundry(), resident("ann"))
+    book(ann, from("10:00", [true, false]))
+    tab = admin.open_tab("/machines")
+    tab.click("Remove Dryer 1")
+    tab.click("Remove it")
+    expect tab.has_text(css("body"), "Dryer 1 still has loads.")
+
+    tab.click("Edit Dryer 1")
+    tab.click("Out of order")
+    tab.click("Save")
+    expect tab.has_text(css(".note"), "This cancels 1 load") and booked(ann).size == 2
+    tab.click("Save and cancel them")
+    expect booked(ann) == ["Washer 2 10:00-10:50"]
+    expect news(ann)
+      == ["Your load on Mon, Mar 1 at 10:00 AM was canceled. Dryer 1 is out of order."]
+    expect ann.open_tab("/").texts(css(".room-now small"))
+      == ["Not booked for the rest of today", "Free until 10:00 AM", "Out of order"]
+
+    tab.click("Remove Dryer 1")
+    tab.click("Remove it")
+    expect tab.is_visible("There are no dryers yet.")
+  })
+}
+
+test "a broken washer's load is put off by 30 minutes at most" {
+  play(() => {
+    (admin, ann, bo) = (open_laundry(), resident("ann"), resident("bo"))
+    book(ann, from("10:00"))
+    as_booked = first_load(ann)
+    is_in_time = each(true, false)
+    book(bo, from(if is_in_time { "09:40" } else { "09:41" }, [false]))
+    if not is_in_time {
+      expect break_down(admin, "Washer 1") fails e and e.code == "cancels_loads"
+      return
+    }
+
+    break_down(admin, "Washer 1")
+    expect booked(ann) == ["Washer 2 10:30-11:20, Dryer 1 11:20-12:20"]
+    expect ann.send(Server.loads.give_back(Seen.of(as_booked))) fails e
+      and e.code == "changed_elsewhere"
+  })
+}
+
+test "a longer cycle pushes back the drying, and the loads that follow" {
+  play(() => {
+    (admin, ann) = (open_laundry(), resident("ann"))
+    break_down(admin, "Washer 2")
+    book(ann, from("10:00", [true, false]))
+    change_machine(admin, "Washer 1", it => it.minutes = 45)
+    expect booked(ann) == ["Washer 1 10:00-10:45, Dryer 1 10:45-11:45", "Washer 1 10:45-11:30"]
+  })
+}
+
+test "wet clothes whose dryer breaks get another, or else their owner is warned" {
+  play(() => {
+    (admin, ann) = (open_laundry(), resident("ann"))
+    admin.send(Server.machines.add(:dryer, "Dryer 2", 70))
+    book(ann, from("09:00"))
+    wait(10m)
+    break_down(admin, "Dryer 1")
+    expect booked(ann) == ["Washer 1 09:05-09:45, Dryer 2 09:45-10:55"]
+    break_down(admin, "Dryer 2")
+    expect booked(ann).size == 1 and news(ann).size == 2
+    expect news(ann)[0].starts_with("Dryer 2 is out of order. Your load has begun")
+  })
+}
+
+fn named(admin: TestClient, name: Str) -> ListedMachine {
+  listed = admin.send(Server.machines.list())
+  listed.first_where(it => it.details.name == name) else panic("not listed")
+}
+
+fn change_machine(admin: TestClient, name: Str, make_edit: fn(edit Details)) {
+  saved = named(admin, name)
+  var changed = copy saved.details
+  make_edit(edit changed)
+  _ = admin.send(Server.machines.update(saved.id, "", Edit.of(saved.details, changed)))
+}
+
+fn break_down(admin: TestClient, name: Str) {
+  change_machine(admin, name, it => it.is_out_of_order = true)
 }

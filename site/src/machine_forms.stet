@@ -1,14 +1,16 @@
 // The dialogs in which a caretaker describes a machine.
+import editing { Draft }
 import widgets/dialog
-import ../../src/machine { Kind, Machine }
-import ../../src/machines
+import ../../src/machine { Kind }
+import ../../src/machines { ListedMachine }
+import ./cancel_warning { CancelWarning, SaveButton, warning_in }
 import ./layout { Field }
 
 const name_hint = "Use what's written on the machine."
 const cycle_hint = "Include a few minutes to load and unload."
 
 // The form suggests a machine like the last of the `others` of its kind.
-pub view NewMachineDialog(kind: Kind, others: List<Machine>, on.close) {
+pub view NewMachineDialog(kind: Kind, others: List<ListedMachine>, on.close) {
   live noun = if kind is :washer { "Washer" } else { "Dryer" }
 
   <dialog.Dialog aria-label="New {kind.name}" on.close={on.close()}>
@@ -25,12 +27,45 @@ pub view NewMachineDialog(kind: Kind, others: List<Machine>, on.close) {
         hint={cycle_hint}
         name="minutes"
         type="number"
-        value="{others.last()?.minutes else 45}"
+        value="{others.last()?.details.minutes else 45}"
         required
       />
       <footer>
         <button type="button" on.click={on.close()}>"Cancel"</button>
         <button class="primary">"Add"</button>
+      </footer>
+    </form>
+  </dialog.Dialog>
+}
+
+pub view MachineEditor(shown: ListedMachine, on.close) {
+  var draft = Draft.of(shown.details)
+  var warning = ""
+
+  <dialog.Dialog aria-label="Edit a {shown.kind.name}" on.close={on.close()}>
+    <form
+      edits={edit @draft}
+      key={shown.id}
+      on.input={@warning = ""}
+      on.submit={
+        await Server.machines.update(shown.id, @warning, form) catch error {
+          @warning = warning_in(error)
+          return
+        }
+        on.close()
+      }
+    >
+      <h2>"Edit a {shown.kind.name}"</h2>
+      <Field label="Name" hint={name_hint} value={edit @draft.name} required/>
+      <Field label="Cycle length in minutes" hint={cycle_hint} type="number" value={edit @draft.minutes} required/>
+      <div>
+        <label><input type="checkbox" role="switch" checked={edit @draft.is_out_of_order}/>"Out of order"</label>
+        <small class="hint">"Its loads move to other machines, and their owners are told."</small>
+      </div>
+      <CancelWarning warning={@warning}/>
+      <footer>
+        <button type="button" on.click={on.close()}>"Close"</button>
+        <SaveButton warning={@warning}/>
       </footer>
     </form>
   </dialog.Dialog>

@@ -1,9 +1,11 @@
 // The caretaker's list of washers and dryers.
+import calls
 import icons { Icon }
-import ../../src/machine { Kind, Machine }
-import ../../src/machines
+import widgets/dialog
+import ../../src/machine { Kind }
+import ../../src/machines { ListedMachine }
 import ./layout { Shell }
-import ./machine_forms { NewMachineDialog }
+import ./machine_forms { MachineEditor, NewMachineDialog }
 import ./machine_icon { MachineIcon }
 
 view MachinesScreen() at "/machines" in Shell {
@@ -20,7 +22,7 @@ view MachinesScreen() at "/machines" in Shell {
   </div>
 }
 
-view MachineGroup(kind: Kind, members: List<Machine>) {
+view MachineGroup(kind: Kind, members: List<ListedMachine>) {
   var is_adding = false
 
   <div class="card stack">
@@ -45,9 +47,33 @@ view MachineGroup(kind: Kind, members: List<Machine>) {
   </div>
 }
 
-view MachineRow(shown: Machine) {
+view MachineRow(shown: ListedMachine) {
+  live name = shown.details.name
+  live decision = calls.deciding_on(shown)
+  var is_editing = false
+
   <li>
     <MachineIcon kind={shown.kind}/>
-    <div><strong>{shown.name}</strong><small>"{shown.minutes} min cycle"</small></div>
+    <div>
+      <strong>{@name}</strong>
+      if shown.details.is_out_of_order {
+        <small class="danger">"Out of order"</small>
+      } else {
+        <small>"{shown.details.minutes} min cycle"</small>
+      }
+    </div>
+    <button class="ghost" aria-label="Edit {@name}" on.click={@is_editing = true}>"Edit"</button>
+    <button
+      class="ghost icon"
+      aria-label="Remove {@name}"
+      on.click={
+        if await dialog.confirm("Remove {@name}?", accept: "Remove it", is_destructive: true) {
+          await Server.machines.remove(@decision.seen)
+        }
+      }
+    >
+      <Icon name={icons.trash_2}/>
+    </button>
+    if @is_editing { <MachineEditor shown={shown} on.close={@is_editing = false}/> }
   </li>
 }
