@@ -1,5 +1,5 @@
 import test_tabs { css }
-import server/scenarios { wait }
+import server/scenarios { becomes_true, checkpoint, kill, last_as_reply, start, wait }
 import ./main { play }
 import ./people { invited }
 import ./room { march }
@@ -26,6 +26,19 @@ test "a caretaker cancels a load, and its owner is told why" with test_tabs {
     expect tab.is_visible("Your load on Mon, Mar 1 at 2:00 PM was canceled. The plumber is coming.")
     tab.click("Got it")
     expect news(ann).is_empty()
+  })
+}
+
+test "a notice is mailed to its reader, even if the server restarts first" {
+  play(() => {
+    (admin, ann) = (open_laundry(), resident("ann"))
+    book(ann, from("14:00"))
+    since = checkpoint()
+    admin.send(Server.oversight.cancel(Seen.of(first_load(ann)), "No water."))
+    kill()
+    start([])
+    expect becomes_true(2m, () => not since.outgoing_calls("MAIL ann@example.com").is_empty())
+    expect last_as_reply(since.outgoing_calls("MAIL ann@example.com")).body.trim() == news(ann)[0]
   })
 }
 

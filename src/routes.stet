@@ -7,6 +7,7 @@ import ./booking
 import ./house_rules
 import ./loads
 import ./machines
+import ./notice_mail
 import ./notices
 import ./oversight
 import ./people
@@ -38,6 +39,7 @@ pub fn add(edit router: backend.Router) {
   backend.add_sign_out(edit router, database)
   router.background(() => account_mail.send_codes(database))
   router.background(() => account_mail.send_links(database))
+  router.background(() => notice_mail.send_queued())
 }
 
 // Says who sent each request.
