@@ -29,7 +29,7 @@ The brief leaves these open. Each says what the app does for now.
 | An admin | The same as a caretaker | Also give roles, and disable caretakers and other admins |
 
 ## Other rules
-- All times are on the room's clock, wherever the reader's device is.
+- All times are on the room's clock, wherever the reader's device is. If the room's time zone changes, each load keeps its instant, and its owner is told to check its time.
 - A plan starts no sooner than the next five-minute mark. A time earlier today means "as soon as possible", and an earlier day is refused.
 - Loads that don't fit on the chosen day go on to the next day that has room, and the plan says so. If one doesn't fit on any day that can be booked, there's no plan.
 - A plan holds nothing until it's confirmed.
@@ -37,7 +37,8 @@ The brief leaves these open. Each says what the app does for now.
 - A closing time that isn't after the opening time is on the next day, so 12:00 AM to 12:00 AM is all day.
 - A load can be given back until it's done, even once it has begun. Until then it counts toward its owner's limit.
 - When a caretaker's change leaves a load without its machine, its hours or its wait, the load moves to the earliest run that starts at most 30 minutes later. If there's none it's canceled, but only after the caretaker has been warned and has agreed.
-- Such a change never cancels a load that has begun. Its drying moves if a dryer is free in time. If it has to stay on a machine that's out of order, its owner is told.
+- Such a change never cancels a load that has begun, or alters a cycle that's running. Its drying moves if a dryer is free in time. If it has to stay on a machine that's out of order, its owner is told.
 - Lowering the number of loads, or of days that can be booked, cancels nothing.
 - A machine can't be removed while it has loads to come. No two machines have the same name.
 - Disabling someone cancels their loads that haven't begun.
+- A notice stays on its reader's first screen until they dismiss it, and is mailed to them too.

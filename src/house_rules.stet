@@ -3,6 +3,7 @@ import calls { Edit }
 import tzdata
 import server/backend { Staff, Tx, User }
 import ./access
+import ./notices
 import ./refit
 import ./room { Room }
 import ./span { minute_of }
@@ -24,6 +25,7 @@ export mutation update(
   agreed_warning: Text,
   change: Edit<Room>,
 ) -> Room {
+  old_clock = db.room.clock()
   db.room = change.over(db.room)
   if WallClock.in_zone(db.room.zone) is none {
     fail calls.invalid("Choose a time zone from the list, such as Europe/Berlin.", field: "zone")
@@ -39,5 +41,19 @@ export mutation update(
   }
 
   refit.check_agreed(db, staff, canceled, agreed_warning)
+  tell_if_clock_moved(edit db, edit tx, old_clock)
   db.room
+}
+
+// In a new time zone a load keeps its instant, and so the time that its owner reads may change.
+fn tell_if_clock_moved(edit db: State, edit tx: Tx, old_clock: WallClock) {
+  clock = db.room.clock()
+  var owners = Set<Text>()
+  for (_, load) in db.unfinished_loads(minute_of(tx.now)) {
+    start = load.slot.start()
+    if clock.read(start) != old_clock.read(start) { owners.add(load.owner_id) }
+  }
+
+  text = "The room's time zone is now {db.room.zone}, so please check the times of your loads."
+  for owner in owners { notices.tell(edit db, edit tx, owner, text) }
 }

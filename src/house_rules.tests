@@ -4,6 +4,7 @@ import ./account { joined, signed_in }
 import ./main { play }
 import ./people { invited }
 import ./room { at, usual_room }
+import ./scenes { book, booked, change_room, from, news, open_laundry, resident }
 
 with scenarios
 
@@ -50,5 +51,16 @@ test "a resident can read the rules but not change them, and a stranger can do n
     expect ann.send(changing) fails e and e.kind is :forbidden
     expect stranger.send(Server.house_rules.get()) fails e and e.kind is :forbidden
     expect stranger.send(changing) fails e and e.kind is :forbidden
+  })
+}
+
+test "residents are told if a new time zone changes the times that they read" {
+  play(() => {
+    (admin, ann) = (open_laundry(), resident("ann"))
+    book(ann, from("12:00", [false, false]))
+    change_room(admin, it => it.zone = "Europe/London")
+    expect news(ann).is_empty()
+    change_room(admin, it => it.zone = "Europe/Berlin")
+    expect booked(ann)[0] == "Washer 1 13:00-13:40" and news(ann).size == 1
   })
 }
