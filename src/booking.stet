@@ -3,6 +3,7 @@ import calls { Seen }
 import time { Date, TimeOfDay }
 import server/backend { Now, Tx, User }
 import ./access
+import ./planner
 import ./shown { ShownSlot }
 import ./slot { Slot }
 import ./span { Minute, Span, minute_of }
@@ -53,8 +54,17 @@ export mutation confirm(
     message: "That plan has just changed, so nothing was booked. Check the new one, and confirm again.",
   )
 
-  for planned in slots {
-    db.loads.insert(tx.new_id(), Load { owner_id: user.id, slot: planned })
+  save_plan(edit db, edit tx, slots)
+}
+
+fn save_plan(edit db: State, edit tx: Tx, slots: [Slot]) {
+  proved require planner.are_apart(slots) and every planned in slots { db.can_book(planned) }
+  claim db.is_safe_since(old db)
+
+  for done, planned in slots {
+    invariant db.is_safe_since(old db) and every i in done..slots.size { db.can_book(slots[i]) }
+
+    db.loads.insert(tx.new_id(), Load { owner_id: tx.user_id, slot: planned })
   }
 }
 
@@ -72,6 +82,10 @@ fn find_plan(db: State, user: User, now: Minute, request: Request) -> List<Slot>
   claim if succeeds {
     result.size == request.needs_drying.size
       and every i in 0..result.size { result[i].is_dried() == request.needs_drying[i] }
+  }
+
+  claim if succeeds {
+    planner.are_apart(result) and every planned in result { db.can_book(planned) }
   }
 
   wanted = request.needs_drying

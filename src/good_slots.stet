@@ -64,3 +64,19 @@ spec fn Planner.beats_pair(self, best: Slot?, washer: Machine, dryer: Machine) -
     }
   }
 }
+
+pub spec fn are_apart(slots: [Slot]) -> Bool {
+  every i in 0..slots.size {
+    every j in 0..i { not slots[j].clashes_with(slots[i]) }
+  }
+}
+
+pub spec fn Planner.has_taken(self, booked: Slot) -> Bool {
+  @taken.has(booked.wash) and @taken.has(booked.dry else booked.wash)
+}
+
+// This is `before` with more runs taken.
+spec fn Planner.only_adds_to(self, before: Planner) -> Bool {
+  identical(self, Planner { ..before, taken: @taken })
+    and every run in before.taken { @taken.has(run) }
+}

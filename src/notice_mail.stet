@@ -32,7 +32,8 @@ pub fn send_queued() {
 }
 
 fn send(mailer: Mailer, job: jobs.Job<Letter>) {
-  address = smtp.Address.parse_international(job.value.to) else fail jobs.give_up(error.other("bad address"))
+  address = smtp.Address.parse_international(job.value.to)
+    else fail jobs.give_up(error.other("bad address"))
   message = smtp.Mail {
     sender: smtp.Mailbox { name: "Wash Then Dry", address: mailer.sender },
     to: [smtp.Mailbox { name: "", address }],

@@ -43,8 +43,12 @@ export mutation cancel(
 
 // For someone who can no longer use the room. A load that has begun is left to finish.
 pub fn cancel_all_of(edit db: State, edit tx: Tx, person_id: Str) {
+  claim db.is_safe_since(old db)
+
   now = minute_of(tx.now)
   for (id, load) in db.loads_of(person_id, now) {
+    invariant db.is_safe_since(old db)
+
     if load.slot.start() <= now { continue }
     db.loads.remove(id)
     tell_canceled(edit db, edit tx, load, "Your account has been disabled.")

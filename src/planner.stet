@@ -19,17 +19,29 @@ pub data Planner {
 // first load that has none.
 pub fn Planner.plan(edit self, needs_drying: [Bool]) -> List<Slot> {
   claim result.size <= needs_drying.size
-  claim every i in 0..result.size { (result[i].dry is not none) == needs_drying[i] }
-  claim every found in result { found.wait() <= old @longest_wait }
+  claim every i in 0..result.size { result[i].is_dried() == needs_drying[i] }
+  claim every found in result { (old self).is_good(found) }
+  claim are_apart(result)
 
   var slots = List<Slot>()
-  for is_dried in needs_drying {
+  for done, is_dried in needs_drying {
+    invariant slots.size == done and every i in 0..done { slots[i].is_dried() == needs_drying[i] }
+    invariant @only_adds_to(old self) and are_apart(slots)
+    invariant every placed in slots { (old self).is_good(placed) and @has_taken(placed) }
+
     found = @earliest(is_dried) else break
-    @taken += found.runs()
+    @reserve(found)
     slots.push(found)
   }
 
   slots
+}
+
+pub fn Planner.reserve(edit self, booked: Slot) {
+  claim @only_adds_to(old self) and @has_taken(booked)
+
+  @taken.push(booked.wash)
+  if booked.dry is some(dry) { @taken.push(dry) }
 }
 
 pub fn Planner.earliest(self, needs_drying: Bool) -> Slot? {

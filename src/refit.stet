@@ -13,23 +13,24 @@ const longest_delay = 30
 // Moves each load that no longer fits, or else cancels it, and tells its owner the `cause`. Returns
 // the ones that were canceled.
 pub fn refit_loads(edit db: State, edit tx: Tx, cause: Str) -> List<Load> {
+  claim db.is_safe_since(old db)
+
   now = minute_of(tx.now)
   misfits = db.unfinished_loads(now).filter(((_, load)) => not still_fits(db, load.slot, now))
 
   // Their old times are freed first, so that they don't stand in each other's way.
   for (id, load) in misfits {
+    invariant db.is_safe_since(old db)
+
     if now < load.slot.start() { db.loads.remove(id) }
   }
 
   var canceled = List<Load>()
   for (id, load) in misfits.sorted_by(((_, it)) => it.slot.start()) {
-    has_begun = load.slot.start() <= now
-    found = if has_begun {
-      with_other_dryer(db, load.slot, now)
-    } else {
-      nearby_slot(db, load.slot)
-    }
+    invariant db.is_safe_since(old db)
 
+    has_begun = load.slot.start() <= now
+    found = if has_begun { with_other_dryer(db, id, now) } else { nearby_slot(db, load.slot) }
     if found is some(moved) {
       db.loads.put(id, Load { ..load, slot: moved })
       notices.tell(edit db, edit tx, load.owner_id, "{cause} {describe_move(db, load.slot, moved)}")
@@ -50,6 +51,8 @@ fn still_fits(db: State, booked: Slot, now: Minute) -> Bool {
 }
 
 fn nearby_slot(db: State, booked: Slot) -> Slot? {
+  claim if result is some(found) { db.can_book(found) and found.is_dried() == booked.is_dried() }
+
   latest = booked.start() + longest_delay
   laundry = db.planner_for(Span { start: booked.start(), end: latest + longest_load })
   found = try laundry.earliest(booked.is_dried())
@@ -57,10 +60,14 @@ fn nearby_slot(db: State, booked: Slot) -> Slot? {
 }
 
 // For clothes that are already wet.
-fn with_other_dryer(db: State, booked: Slot, now: Minute) -> Slot? {
+fn with_other_dryer(db: State, id: Text, now: Minute) -> Slot? {
+  claim if result is some(found) {
+    found.wait() <= db.room.longest_wait and (db.has_room_for(found, id) or not db.has_no_clashes())
+  }
+
+  booked = (try db.loads.get(id)).slot
   start = max(booked.wash.end, now + 1)
-  var laundry = db.planner_for(Span { start, end: start + longest_load })
-  laundry.taken.retain(run => run != booked.dry)
+  laundry = db.planner_for(Span { start, end: start + longest_load }, ignored: id)
   found = Slot { wash: booked.wash, dry: try laundry.earliest_run(:dryer) }
   if found.wait() <= db.room.longest_wait { found } else { none }
 }

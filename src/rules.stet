@@ -10,10 +10,61 @@ pub State is saved_state.Stored {
   fn rules(before: State, after: State, edit tx: Tx) {
     // A new table won't compile until it's listed here, as a reminder to give it rules.
     State { room: _, profiles: _, machines: _, loads: _, notices: _ } = after
-    check_who_acts(before, after, edit tx)
-    check_notices(before, after, edit tx)
-    check_waits(before, after, edit tx)
-    check_new_runs(before, after, edit tx)
+    (is_caretaker, now) = (tx.role >= Role.caretaker.rank(), minute_of(tx.now))
+
+    kept_profiles = tx.keeps_rule(
+      "only a caretaker can set someone else's profile",
+      is_caretaker or only_own_profile(before, after, tx.user_id),
+    )
+    proved require kept_profiles
+
+    kept_room = tx.keeps_rule(
+      "only a caretaker can change the room or its machines",
+      is_caretaker or is_same_room(before, after),
+    )
+    proved require kept_room
+
+    tx.guard_rule(
+      "only a resident can book, and only in their own name",
+      in_own_name(before, after, tx.user_id, tx.role),
+    )
+
+    tx.guard_rule(
+      "only its owner or a caretaker can change a load",
+      is_caretaker or only_own_loads(before, after, tx.user_id),
+    )
+
+    tx.guard_rule(
+      "whoever has a load changed for them is told",
+      owners_are_told(before, after, tx.user_id),
+    )
+
+    tx.guard_rule(
+      "nobody dismisses someone else's notice",
+      only_own_notices(before, after, tx.user_id),
+    )
+
+    kept_waits = tx.keeps_rule("a load isn't booked to wait too long", new_waits_fit(before, after))
+    proved require kept_waits
+
+    kept_lower_limit = tx.keeps_rule(
+      "a lower limit leaves no load waiting too long",
+      old_waits_fit(before, after, now),
+    )
+    proved require kept_lower_limit
+
+    tx.guard_rule("a wash and its drying stay together", loads_stay_whole(before, after))
+
+    tx.guard_rule(
+      "a run is a cycle of a working machine, in opening hours to come",
+      new_runs_fit(before, after, now),
+    )
+    tx.guard_rule("nobody books more loads than the limit", within_limit(before, after, now))
+
+    // `invariants` would refuse a double booking, and this proves that no change ever tries one.
+    if not tx.skips_proof {
+      proved require if before.has_no_clashes() { after.has_no_clashes() }
+    }
   }
 
   fn invariants(before: State, after: State, edit checks: saved_state.Checks) {
@@ -26,83 +77,78 @@ pub State is saved_state.Stored {
   }
 }
 
-fn check_who_acts(before: State, after: State, edit tx: Tx) {
-  is_caretaker = tx.role >= Role.caretaker.rank()
+// ## Who may change what
 
-  only_own_profile = after.profiles.all_changes(before.profiles, (id, _, _) => id == tx.user_id)
-  tx.guard_rule("only a caretaker can set someone else's profile", only_own_profile or is_caretaker)
-
-  same_machines = after.machines.all_changes(before.machines, (_, _, _) => false)
-  same_room = same_machines and after.room == before.room
-  tx.guard_rule("only a caretaker can change the room or its machines", same_room or is_caretaker)
-
-  in_own_name = after.loads.all_new_values(
-    before.loads,
-    load => load.owner_id,
-    id => id == tx.user_id and tx.role >= Role.resident.rank(),
-  )
-  tx.guard_rule("only a resident can book, and only in their own name", in_own_name)
-
-  only_own_loads = after.loads.all_old_rows(before.loads, load => load.owner_id == tx.user_id)
-  tx.guard_rule("only its owner or a caretaker can change a load", only_own_loads or is_caretaker)
+fn only_own_profile(before: State, after: State, user_id: Str) -> Bool {
+  after.profiles.all_changes(before.profiles, (id, _, _) => id == user_id)
 }
 
-fn check_notices(before: State, after: State, edit tx: Tx) {
-  owners_are_told = after.loads.all_old_rows(before.loads, load => {
+fn is_same_room(before: State, after: State) -> Bool {
+  after.room == before.room and after.machines.all_changes(before.machines, (_, _, _) => false)
+}
+
+fn in_own_name(before: State, after: State, user_id: Str, rank: Int) -> Bool {
+  is_let_in = rank >= Role.resident.rank()
+  after.loads.all_new_values(before.loads, load => load.owner_id, id => id == user_id and is_let_in)
+}
+
+fn only_own_loads(before: State, after: State, user_id: Str) -> Bool {
+  after.loads.all_old_rows(before.loads, load => load.owner_id == user_id)
+}
+
+fn owners_are_told(before: State, after: State, user_id: Str) -> Bool {
+  after.loads.all_old_rows(before.loads, load => {
     owner = load.owner_id
-    owner == tx.user_id or after.notices.count_under(owner) > before.notices.count_under(owner)
+    owner == user_id or after.notices.count_under(owner) > before.notices.count_under(owner)
   })
-
-  tx.guard_rule("whoever has a load changed for them is told", owners_are_told)
-
-  only_own_notices = after.notices.all_old_rows(before.notices, row => row.owner == tx.user_id)
-  tx.guard_rule("nobody dismisses someone else's notice", only_own_notices)
 }
+
+fn only_own_notices(before: State, after: State, user_id: Str) -> Bool {
+  after.notices.all_changes(
+    before.notices,
+    (key, old_notice, _) => old_notice is none or key.0 == user_id,
+  )
+}
+
+// ## What may be booked
 
 // The longest wait takes two rules, since either a load or the limit can change.
-fn check_waits(before: State, after: State, edit tx: Tx) {
+fn new_waits_fit(before: State, after: State) -> Bool {
   limit = after.room.longest_wait
-  short_waits =
-    after.loads.all_new_values(before.loads, load => load.slot, it => it.wait() <= limit)
-  tx.guard_rule("a load isn't booked to wait too long", short_waits)
-
-  limit_fits = limit >= before.room.longest_wait or after.late_dryings(minute_of(tx.now)).is_empty()
-  tx.guard_rule("a lower limit leaves no load waiting too long", limit_fits)
+  after.loads.all_new_values(before.loads, load => load.slot, it => 0 <= it.wait() <= limit)
 }
 
-fn check_new_runs(before: State, after: State, edit tx: Tx) {
-  now = minute_of(tx.now)
-  good_washes = after.loads.all_new_values(
+fn old_waits_fit(before: State, after: State, now: Minute) -> Bool {
+  after.room.longest_wait >= before.room.longest_wait or after.late_dryings(now).is_empty()
+}
+
+fn loads_stay_whole(before: State, after: State) -> Bool {
+  after.loads.all_changes(before.loads, (_, old_load, new_load) => {
+    (some(was), some(load)) = (old_load, new_load) else return true
+    load.slot.is_dried() == was.slot.is_dried()
+  })
+}
+
+fn new_runs_fit(before: State, after: State, now: Minute) -> Bool {
+  washes_fit = after.loads.all_new_values(
     before.loads,
     load => load.slot.wash,
     wash => now < wash.start and after.allows(wash, :washer),
   )
-  good_dryings = after.loads.all_new_values(
+  dryings_fit = after.loads.all_new_values(
     before.loads,
     load => load.slot.dry,
-    drying => {
-      dry = drying else return true
-      now < dry.start and after.allows(dry, :dryer)
-    },
+    drying => drying.map(dry => now < dry.start and after.allows(dry, :dryer)) else true,
   )
-  tx.guard_rule(
-    "a run is a cycle of a working machine, in opening hours to come",
-    good_washes and good_dryings,
-  )
+  washes_fit and dryings_fit
+}
 
-  stays_whole = after.loads.all_changes(before.loads, (_, old_load, new_load) => {
-    (some(was), some(load)) = (old_load, new_load) else return true
-    load.slot.is_dried() == was.slot.is_dried()
-  })
-
-  tx.guard_rule("a wash and its drying stay together", stays_whole)
-
-  within_limit = after.loads.all_new_values(
+fn within_limit(before: State, after: State, now: Minute) -> Bool {
+  after.loads.all_new_values(
     before.loads,
     load => load.owner_id,
     id => after.loads_of(id, now).size <= after.room.load_limit,
   )
-  tx.guard_rule("nobody books more loads than the limit", within_limit)
 }
 
 // Whether any load but the one with this id has one of the slot's machines at the same time.

@@ -34,5 +34,13 @@ pub fn Slot.runs(self) -> List<Run> {
 }
 
 pub fn Slot.clashes_with(self, other: Slot) -> Bool {
-  @runs().any(run => other.runs().any(it => it.clashes_with(run)))
+  claim result == (any mine in @runs() {
+    any theirs in other.runs() { mine.clashes_with(theirs) }
+  })
+
+  @blocks(other.wash) or (other.dry is some(dry) and @blocks(dry))
+}
+
+fn Slot.blocks(self, run: Run) -> Bool {
+  @wash.clashes_with(run) or (@dry is some(dry) and dry.clashes_with(run))
 }

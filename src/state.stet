@@ -1,6 +1,7 @@
 // What the server saves. Rows are held in memory, and each change is synced to a log on disk before
 // the reply is sent.
 part rules
+part safety
 
 import server/members
 import server/private_rows { Private }
@@ -84,14 +85,30 @@ pub fn State.allows(self, run: Run, kind: Kind) -> Bool {
     and @room.closed_during(run.span()).is_empty()
 }
 
-pub fn State.planner_for(self, period: Span) -> Planner {
-  Planner {
+// To move a load, pass its id as `ignored`, so that it isn't in its own way.
+pub fn State.planner_for(self, period: Span, ignored: Text? = none) -> Planner {
+  claim result.period == period and result.longest_wait == @room.longest_wait
+  claim @is_known_to(result, ignored)
+
+  var laundry = Planner {
     period,
     machines: @all_machines(),
     closed: @room.closed_during(period),
-    taken: @loads_during(period).flat_map(((_, load)) => load.slot.runs()),
+    taken: [],
     longest_wait: @room.longest_wait,
   }
+
+  booked = @loads_during(period)
+  for done, (id, load) in booked {
+    invariant laundry.period == period and laundry.longest_wait == @room.longest_wait
+    invariant every i in 0..done {
+      some(booked[i].0) == ignored or laundry.has_taken(booked[i].1.slot)
+    }
+
+    if some(id) != ignored { laundry.reserve(load.slot) }
+  }
+
+  laundry
 }
 
 // ## Finding loads
@@ -107,6 +124,12 @@ pub fn State.loads_of(self, owner_id: Str, now: Minute) -> List<(Text, Load)> {
 }
 
 pub fn State.loads_during(self, period: Span) -> List<(Text, Load)> {
+  claim every id: Text {
+    if @loads.row(id) is some(load) and load.slot.span().overlaps(period) {
+      any found in result { found.0 == id and found.1.slot == load.slot }
+    }
+  }
+
   nearby = @loads.all_by(it => it.end).after(period.start).before(period.end + longest_load)
   nearby.to_list().filter(((_, load)) => load.slot.start() < period.end)
 }

@@ -21,7 +21,9 @@ pub fn WallClock.describe(self, minute: Minute) -> Text {
   "{@zone.format("%a, %b %-d", moment_of(minute))} at {@describe_time(minute)}"
 }
 
-pub fn WallClock.describe_time(self, minute: Minute) -> Text { @zone.format("%-I:%M %p", moment_of(minute)) }
+pub fn WallClock.describe_time(self, minute: Minute) -> Text {
+  @zone.format("%-I:%M %p", moment_of(minute))
+}
 
 // When the clocks change, a time that they repeat is taken the first time, and one that they skip
 // moves forward.

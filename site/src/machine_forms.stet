@@ -16,6 +16,7 @@ pub view NewMachineDialog(kind: Kind, others: List<ListedMachine>, on.close) {
   <dialog.Dialog aria-label="New {kind.name}" on.close={on.close()}>
     <form
       on.submit={
+        // allow(unchecked-edit): The values are only suggestions for a new machine.
         await Server.machines.add(kind, form)
         on.close()
       }
@@ -57,9 +58,17 @@ pub view MachineEditor(shown: ListedMachine, on.close) {
     >
       <h2>"Edit a {shown.kind.name}"</h2>
       <Field label="Name" hint={name_hint} value={edit @draft.name} required/>
-      <Field label="Cycle length in minutes" hint={cycle_hint} type="number" value={edit @draft.minutes} required/>
+      <Field
+        label="Cycle length in minutes"
+        hint={cycle_hint}
+        type="number"
+        value={edit @draft.minutes}
+        required
+      />
       <div>
-        <label><input type="checkbox" role="switch" checked={edit @draft.is_out_of_order}/>"Out of order"</label>
+        <label>
+          <input type="checkbox" role="switch" checked={edit @draft.is_out_of_order}/>"Out of order"
+        </label>
         <small class="hint">"Its loads move to other machines, and their owners are told."</small>
       </div>
       <CancelWarning warning={@warning}/>

@@ -74,6 +74,8 @@ view MachineRow(shown: ListedMachine) {
     >
       <Icon name={icons.trash_2}/>
     </button>
-    if @is_editing { <MachineEditor shown={shown} on.close={@is_editing = false}/> }
+    if @is_editing {
+      <MachineEditor shown={shown} on.close={@is_editing = false}/>
+    }
   </li>
 }
