@@ -1,11 +1,14 @@
 import test_tabs { css }
+import time
+import server/saved_state
 import server/scenarios { wait }
+import ./machine { CycleMinutes, Machine }
 import ./main { play }
+import ./roles { Role }
+import ./room { WaitMinutes }
 import ./scenes { book, booked, change_room, from, news, open_laundry, resident }
 
-with scenarios
-
-test "a shorter wait moves the loads that would wait too long, and no others" {
+test "a shorter wait moves the loads that would wait too long, and no others" with scenarios {
   play(() => {
     (admin, ann, bo) = (open_laundry(), resident("ann"), resident("bo"))
     book(ann, from("10:00"))
@@ -19,7 +22,7 @@ test "a shorter wait moves the loads that would wait too long, and no others" {
   })
 }
 
-test "the wait can't be cut below that of clothes that are already in the washer" {
+test "the wait can't be cut below that of clothes that are already in the washer" with scenarios {
   play(() => {
     (admin, ann) = (open_laundry(), resident("ann"))
     book(ann, from("09:00", [true, true]))
@@ -32,7 +35,7 @@ test "the wait can't be cut below that of clothes that are already in the washer
   })
 }
 
-test "lower limits on loads and days cancel nothing" {
+test "lower limits on loads and days cancel nothing" with scenarios {
   play(() => {
     (admin, ann) = (open_laundry(), resident("ann"))
     book(ann, from("10:00", [true, true], day: 10))
@@ -41,7 +44,8 @@ test "lower limits on loads and days cancel nothing" {
   })
 }
 
-test "closing earlier cancels only the loads that the caretaker was warned of" with test_tabs {
+test "closing earlier cancels only the loads that the caretaker was warned of"
+    with scenarios, test_tabs {
   play(() => {
     (admin, ann, bo) = (open_laundry(), resident("ann"), resident("bo"))
     book(ann, from("19:00", [true, false]))
@@ -62,4 +66,71 @@ test "closing earlier cancels only the loads that the caretaker was warned of" w
       "Your load on Mon, Mar 1 at 9:00 PM was canceled. The room's hours or rules have changed.",
     ]
   })
+}
+
+// ## A full room
+
+// Half of the machines are washers. Loads are booked one after another for as long as any fits.
+fn full_room(machine_count: Int, days: Int) -> State {
+  var db = State {}
+  for i in 0..machine_count {
+    added = Machine {
+      id: "{i}",
+      kind: if i % 2 == 0 { :washer } else { :dryer },
+      name: "{i}",
+      minutes: 40 + i % 4 * 7,
+    }
+
+    db.machines.put(added.id, added)
+  }
+
+  for day in 0..days {
+    var laundry = db.planner_for(Span { start: day * 1440, end: (day + 1) * 1440 })
+    for i, planned in laundry.plan(List.filled_by(500, n => n % 4 != 0)) {
+      db.loads.put("{day}-{i}", Load { owner_id: "{day}-{i / 3}", slot: planned })
+    }
+  }
+
+  db
+}
+
+// Makes a caretaker's change, and checks it against every rule and against what residents expect.
+fn check_change(before: State, now: Minute, make_edit: fn(edit State)) {
+  var after = copy before
+  var tx = saved_state.fake_tx("cy", span.moment_of(now), Role.caretaker.rank())
+  make_edit(edit after)
+  canceled = refit_loads(edit after, edit tx, "")
+  saved_state.run_rules(before, after, edit tx)
+  expect tx.broken_rule is none or not after.late_dryings(now).is_empty()
+  expect after.loads.size() + canceled.size == before.loads.size()
+  expect canceled.all(load => now < load.slot.start())
+  for (id, load) in after.unfinished_loads(now) {
+    was = before.loads.get(id) else panic("no load is added")
+    expect 0 <= load.slot.start() - was.slot.start() <= 30
+    expect load.slot.start() <= now or still_fits(after, load.slot, now)
+  }
+}
+
+test "any change to a full room keeps the rules" (
+  hour: time.Hour,
+  closes: time.Hour,
+  longest_wait: WaitMinutes,
+  minutes: CycleMinutes,
+  changed: u8,
+  broken: u8,
+) {
+  check_change(full_room(4, days: 1), hour * 60, db => {
+    db.room.longest_wait = longest_wait
+    db.room.week[3].closes.hour = closes  // Minute 0 was on a Thursday.
+    _ = db.machines.update("{changed % 6}", it => it.minutes = minutes)
+    _ = db.machines.update("{broken % 6}", it => it.is_out_of_order = true)
+  })
+}
+
+test "a dryer breaks in a large room that's booked solid for four weeks" {
+  set_time_limit(120s)
+  before = full_room(20, days: 28)
+  expect before.loads.size() > 4000
+  check_change(before, 600, db => { _ = db.machines.update("1", it => it.is_out_of_order = true) })
+  expect before.planner_for(Span { start: 0, end: 28 * 1440 }).earliest(true) is none
 }
