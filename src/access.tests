@@ -1,10 +1,13 @@
-import calls { Seen }
+import calls { Edit, Seen }
 import server/access_test { Customer }
 import server/scenarios { TestClient, anonymous }
 import server/two_worlds
 import ./account { joined, signed_in }
+import ./booking
 import ./loads
+import ./machines
 import ./main { play }
+import ./oversight
 import ./people { invited }
 import ./scenes { book, confirming, first_load, from, open_laundry, resident }
 
@@ -49,6 +52,7 @@ test "a resident can't tell which neighbor has a machine" with scenarios {
       () => ann.post_call(same_plan),
       () => bo.post_call(same_plan),
     )
+    _ = cy.send(Server.booking.offer(from("09:00")))
     book_loads(cy)
   })
 }
@@ -73,6 +77,10 @@ fn set_up_users(name: Str) -> Customer {
   expect signed_out.post("/_calls/sign_out", "").status() == 204
   ((clerk, _), (leaver, leaver_id)) =
     (invited("clerk-{name}", :caretaker), invited("left-{name}", :caretaker))
+  book(user, from("15:00", day: 2))
+  admin.send(Server.oversight.cancel(Seen.of(first_load(user)), "A notice for {name}"))
+  dryer = copy admin.send(Server.machines.list())[2]
+  _ = admin.send(Server.machines.update(dryer.id, "", Edit.of(dryer.details, dryer.details)))
   book_loads(user)
   book_loads(leaver)
   Customer {
