@@ -27,10 +27,12 @@
 .first-steps { line-height: 2 }
 .note { white-space: pre-line; overflow-wrap: anywhere }
 .news { display: flex; align-items: center; gap: 0.75rem }
-.news p { flex: 1; overflow-wrap: anywhere }
+.news p { flex: 1; max-width: none; overflow-wrap: anywhere }
 .day-loads li { flex-wrap: wrap }
 .day-loads li > div { flex: 100 1 14rem }
 .day-loads .owner { flex: 1 1 11rem; overflow-wrap: anywhere }
+.list small.success { color: light-dark(#15703a, #7fdc9f) }
+.list small.danger { color: light-dark(#b91c1c, #ff9d97) }
 .hint { display: block; margin-top: 0.25rem; color: var(--muted-foreground) }
 
 .whoami { flex-wrap: nowrap; justify-content: space-between }
@@ -38,11 +40,12 @@
 .whoami .wide-only { overflow: hidden; text-overflow: ellipsis; white-space: nowrap }
 
 /* Signing in */
-.doorway { max-width: 28rem; padding-top: 8vh }
+.doorway { max-width: 26rem; margin-inline: auto; padding: 6vh 1rem }
 .doorway > hgroup { display: grid; justify-items: center; gap: 0.25rem; text-align: center }
 .doorway > hgroup svg { width: 3.5rem; height: 3.5rem; color: var(--primary-text) }
 .doorway > hgroup strong { font-size: 1.75rem; letter-spacing: -0.02em }
 .sign-in { width: 100%; max-width: 24rem; margin-inline: auto }
+.sign-in button { width: 100% }
 .signed-out { visibility: hidden }
 .sign-in-again { width: 26rem; border: 0; background: none; box-shadow: none }
 .sign-in-again[open] { display: grid; gap: 1rem }

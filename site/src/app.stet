@@ -5,7 +5,7 @@ import site
 import ./account_screen
 import ./booking_screen
 import ./home_screen
-import ./layout { Doorway }
+import ./layout { Doorway, Layout }
 import ./machines_screen
 import ./people_screen
 import ./reset_screens
@@ -18,28 +18,23 @@ const config = site.Config {}
 
 // This takes a screen's place if there's no such address, or if a query that the screen awaits is
 // refused.
-view ErrorPage(error: CallError) at else in Doorway {
+view ErrorPage(error: CallError) at else in Layout {
   // If a session has just ended, the layout is already offering a sign-in.
   if error.kind is :signed_out and not Server.session_ended {
-    <SignInForm/>
+    <main><Doorway><SignInForm/></Doorway></main>
   } else if error.code == "waiting" {
-    <WaitingRoom/>
+    <Doorway><WaitingRoom/></Doorway>
   } else {
-    <h1>{error.message}</h1>
-    <a href="/">"Back to the start"</a>
+    <Doorway>
+      <div class="card stack"><h1>{error.message}</h1><a href="/">"Back to my loads"</a></div>
+    </Doorway>
   }
 }
 
 view WaitingRoom() {
-  // This opens the screen as soon as they've been let in.
-  task live { await Server.follow_changes() }
-
   <div class="card stack">
     <h1>"Almost there"</h1>
     <p>"You've joined. Once the caretaker has checked that you live here, you can book."</p>
-    <div class="row">
-      <a href="/account">"Check your details"</a>
-      <button class="end" on.click={Server.sign_out("/")}>"Sign out"</button>
-    </div>
+    <a href="/account">"Check your details"</a>
   </div>
 }

@@ -28,7 +28,7 @@ view LoadRow(owned: OwnedLoad) {
     <strong class="owner">{owned.owner}</strong>
     <SlotSteps slot={owned.load.slot}/>
     <button
-      class="ghost small"
+      class="small"
       aria-label="Cancel {wording.load_name(owned.load.slot)}"
       on.click={@is_canceling = true}
     >

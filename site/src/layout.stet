@@ -24,17 +24,20 @@ pub view Layout(children: view()) {
   if Server.session_ended { <title>"Sign in again"</title> }
 }
 
-// Goes around the screens that need no account.
-pub view Doorway(children: view()) in Layout {
-  <main class="flow doorway">
+// The app's name, above something that needs no account.
+pub view Doorway(children: view()) {
+  <div class="stack doorway">
     <hgroup>
       <Icon name={icons.washing_machine}/>
       <strong>"Wash Then Dry"</strong>
       <p>"Book a wash, and a dryer is waiting when it ends."</p>
     </hgroup>
     children()
-  </main>
+  </div>
 }
+
+// Goes around the screens that need no account.
+pub view Outside(children: view()) in Layout { <main><Doorway>children()</Doorway></main> }
 
 // Goes around the screens that need an account.
 pub view Shell(children: view()) in Layout {

@@ -16,7 +16,7 @@ pub view LoadCard(load: BookedLoad, now: Int) {
     <div class="row">
       <h3>{stage(load.slot, now)}</h3>
       <button
-        class="ghost small end"
+        class="small end"
         aria-label="Give back {wording.load_name(load.slot)}"
         on.click={
           if await dialog.confirm(
