@@ -65,7 +65,10 @@ const only_for_admins = """
 
 fn play_with_machines(scene: fn()) {
   play(() => {
-    _ = open_laundry()
+    admin = open_laundry()
+
+    // With washers to spare, the test's edits to one of them needn't cancel any loads.
+    for i in 1..=4 { admin.send(Server.machines.add(:washer, "Spare {i}", 50)) }
     scene()
   })
 }
@@ -79,7 +82,7 @@ fn set_up_users(name: Str) -> Customer {
     (invited("clerk-{name}", :caretaker), invited("left-{name}", :caretaker))
   book(user, from("15:00", day: 2))
   admin.send(Server.oversight.cancel(Seen.of(first_load(user)), "A notice for {name}"))
-  dryer = copy admin.send(Server.machines.list())[2]
+  dryer = copy admin.send(Server.machines.list())[6]
   _ = admin.send(Server.machines.update(dryer.id, "", Edit.of(dryer.details, dryer.details)))
   book_loads(user)
   book_loads(leaver)

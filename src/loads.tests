@@ -73,6 +73,8 @@ test "a load's card follows it through the wash, the wait and the drying" with t
       expect tab.is_visible(stage)
       if stage.starts_with("Drying") {
         expect tab.attribute(css("progress"), "max") == "125" and tab.value(css("progress")) == "80"
+        wait(1m)
+        expect tab.is_visible("Drying, 44 min left")
       }
 
       tab.close()

@@ -57,3 +57,14 @@ test "a closed day says so, a past day can't be booked, and a stranger sees no d
     expect joined("mal").send(Server.schedule.sheet(none)) fails e and e.kind is :forbidden
   })
 }
+
+test "the chart shades the closed part of an hour" with test_tabs {
+  play(() => {
+    admin = open_laundry()
+    change_room(admin, it => it.week = every_day("07:30", "20:45"))
+    tab = admin.open_tab("/schedule?day=2027-03-02")
+    expect tab.count(css(".hours small")) == 14 and tab.count(css(".now")) == 0
+    expect tab.attribute(css(".dryer .closed:first-child"), "style") == "top: 0px; height: 30px;"
+    expect tab.attribute(css(".dryer .closed:last-child"), "style") == "top: 825px; height: 15px;"
+  })
+}
