@@ -1,11 +1,11 @@
-import calls { Edit, Seen }
+import calls { Seen }
 import server/access_test { Customer }
 import server/scenarios { TestClient, anonymous }
 import server/two_worlds
 import ./account { joined, signed_in }
 import ./booking
 import ./loads
-import ./machines
+import ./machines { break_down }
 import ./main { play }
 import ./oversight
 import ./people { invited }
@@ -65,10 +65,11 @@ const only_for_admins = """
 
 fn play_with_machines(scene: fn()) {
   play(() => {
-    admin = open_laundry()
-
-    // With washers to spare, the test's edits to one of them needn't cancel any loads.
-    for i in 1..=4 { admin.send(Server.machines.add(:washer, "Spare {i}", 50)) }
+    // The test edits the first machine that it finds. This one gets no loads, so that cancels none.
+    admin = signed_in("admin")
+    admin.send(Server.machines.add(:washer, "Broken", 50))
+    break_down(admin, "Broken")
+    _ = open_laundry()
     scene()
   })
 }
@@ -82,8 +83,6 @@ fn set_up_users(name: Str) -> Customer {
     (invited("clerk-{name}", :caretaker), invited("left-{name}", :caretaker))
   book(user, from("15:00", day: 2))
   admin.send(Server.oversight.cancel(Seen.of(first_load(user)), "A notice for {name}"))
-  dryer = copy admin.send(Server.machines.list())[6]
-  _ = admin.send(Server.machines.update(dryer.id, "", Edit.of(dryer.details, dryer.details)))
   book_loads(user)
   book_loads(leaver)
   Customer {

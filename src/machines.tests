@@ -122,6 +122,6 @@ fn change_machine(admin: TestClient, name: Str, make_edit: fn(edit Details)) {
   _ = admin.send(Server.machines.update(saved.id, "", Edit.of(saved.details, changed)))
 }
 
-fn break_down(admin: TestClient, name: Str) {
+pub fn break_down(admin: TestClient, name: Str) {
   change_machine(admin, name, it => it.is_out_of_order = true)
 }
