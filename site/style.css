@@ -33,6 +33,8 @@
 .day-loads .owner { flex: 1 1 11rem; overflow-wrap: anywhere }
 .list small.success { color: light-dark(#15703a, #7fdc9f) }
 .list small.danger { color: light-dark(#b91c1c, #ff9d97) }
+.newcomers li > div { flex-basis: 14rem }
+.newcomers small { white-space: normal; overflow-wrap: anywhere }
 .hint { display: block; margin-top: 0.25rem; color: var(--muted-foreground) }
 
 .whoami { flex-wrap: nowrap; justify-content: space-between }

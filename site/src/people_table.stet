@@ -11,7 +11,7 @@ pub const roles_to_give: List<Role> = [:resident, :caretaker, :admin]
 pub view PeopleTable(rows: List<Person>, is_admin: Bool) {
   live columns = [
     data_table.column("name", "Name"),
-    data_table.column("apartment", "Apartment"),
+    data_table.column("apartment", "Apartment", cell_class: "card-top"),
     data_table.column("email", "Email"),
     data_table.column("role", "Role"),
     data_table.actions_column("Actions"),
