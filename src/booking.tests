@@ -173,6 +173,20 @@ test "the plan says which loads go on to another day, or why there's none" with 
   })
 }
 
+test "the first wash is a later load's, if that needn't wait for a dryer" with test_tabs {
+  play(() => {
+    book(open_laundry(), from("09:00"))
+    tab = resident("ann").open_tab("/book")
+    tab.click("One load more")
+    tab.click("Load 2 needs drying")
+    expect steps(tab)[0] == "Washer 2 9:40 AM – 10:30 AM"
+    tab.type("Not before", "09:45")
+    book(resident("bo"), from("09:00"))
+    expect becomes_true(5s, () => steps(tab)[0] == "Washer 2 10:40 AM – 11:30 AM")
+    expect tab.texts(css(".stats dd")) == ["9:45 AM", "Today", "12:45 PM", "Today"]
+  })
+}
+
 test "a resident who is overtaken is told so, and can confirm the next plan" with test_tabs {
   play(() => {
     (_, ann, bo) = (open_laundry(), resident("ann"), resident("bo"))
