@@ -119,7 +119,7 @@ fn search_period(db: State, now: Minute, request: Request) -> Span {
 
   // A plan for "now" starts at the next five-minute mark, so that it keeps still while it's read.
   soonest = now - now.floor_mod(5) + 5
-  asked = clock.minute_at(request.day, request.time else wall_clock.midnight)
+  asked = clock.minute_meant(now, request.day, request.time else wall_clock.midnight)
   Span { start: max(soonest, asked), end: clock.whole_day(last_day).end }
 }
 

@@ -4,7 +4,7 @@ import server/scenarios { TestClient, anonymous, becomes_true, kill, start, wait
 import ./account { joined, signed_in }
 import ./machines
 import ./main { play }
-import ./room { march }
+import ./room { at, every_day, march }
 import ./scenes {
   book, booked, change_room, confirming, first_load, from, open_laundry, resident, steps,
 }
@@ -129,6 +129,52 @@ test "a stranger gets no plan, and can't confirm one" {
     expect stranger.send(Server.booking.offer(from("10:00"))) fails e and e.kind is :forbidden
     expect stranger.send(call) fails e and e.kind is :forbidden
     expect anonymous().send(call) fails e and e.kind is :signed_out
+  })
+}
+
+// ## The night when the clocks go back
+
+// Waits until 1:30 AM on April 4 in Sydney, whose clocks go back from 3:00 to 2:00 that night.
+fn resident_on_the_long_night() -> TestClient {
+  change_room(open_laundry(), it => {
+    it.zone = "Australia/Sydney"
+    it.week = every_day("00:00", "00:00")
+  })
+
+  kill()
+  wait(24h * 33 + 5h + 30m)
+  start([])
+  resident("ann")
+}
+
+fn that_night(from_time: Str, needs_drying: List<Bool>) -> Request {
+  Request { needs_drying, day: days_after(march(31), 4), time: at(from_time) }
+}
+
+test "cycles and waits keep their lengths while the clocks go back" with test_tabs {
+  play(() => {
+    ann = resident_on_the_long_night()
+    book(ann, that_night("02:30", [true, true]))
+    expect booked(ann)
+      == ["Washer 1 02:30-02:10, Dryer 1 02:10-03:10", "Washer 2 02:05-02:55, Dryer 1 03:10-04:10"]
+
+    tab = ann.open_tab("/schedule")
+    expect tab.texts(css(".hours small"))[1..5] == ["1:00 AM", "2:00 AM", "2:00 AM", "3:00 AM"]
+    expect tab.count(css(".hours small")) == 25
+  })
+}
+
+test "a time that the clock is about to show again isn't taken to have passed" {
+  play(() => {
+    ann = resident_on_the_long_night()
+    (later, expected) = each(
+      (80m, "Washer 1 02:55-02:35"),   // It's 2:50 for the first time.
+      (100m, "Washer 1 02:45-03:25"),  // It's 2:10 for the second time.
+      (140m, "Washer 1 02:55-03:35"),  // It's 2:50 for the second time.
+    )
+    wait(later)
+    book(ann, that_night("02:45", [false]))
+    expect booked(ann) == [expected]
   })
 }
 

@@ -25,12 +25,25 @@ pub fn WallClock.describe_time(self, minute: Minute) -> Text {
   @zone.format("%-I:%M %p", moment_of(minute))
 }
 
-// When the clocks change, a time that they repeat is taken the first time, and one that they skip
-// moves forward.
+// When the clock first reaches this time. If it jumps over it, that's the minute of the jump.
 pub fn WallClock.minute_at(self, day: Date, of_day: TimeOfDay) -> Minute {
   match @zone.to_moment(zone.LocalTime { date: day, time: of_day }) {
-    :unique(moment) | :ambiguous(moment, _) | :skipped(_, moment) => minute_of(moment)
+    :unique(moment) | :ambiguous(moment, _) => minute_of(moment)
+    :skipped(before, _) => minute_of(@zone.next_change(before) else panic("the clocks jump then"))
   }
+}
+
+// What someone who looks at the clock `now` means by this time. Once the clocks have gone back, a
+// time that they've already shown may be ahead again.
+pub fn WallClock.minute_meant(self, now: Minute, day: Date, of_day: TimeOfDay) -> Minute {
+  shown = @read(now)
+  if @zone.to_moment(zone.LocalTime { date: day, time: of_day }) is :ambiguous(first, second)
+      and minute_of(first) < now
+      and (shown.day, shown.time) < (day, of_day) {
+    return minute_of(second)
+  }
+
+  @minute_at(day, of_day)
 }
 
 pub const midnight = TimeOfDay { hour: 0, minute: 0, second: 0, ms: 0 }
