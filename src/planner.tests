@@ -36,6 +36,24 @@ test "with no working dryer, a plan stops at the first load that needs one" {
   expect laundry.plan([false, true, false]).size == 1
 }
 
+// The same, with a second dryer that's quicker than the first.
+fn larger_room() -> Planner {
+  var laundry = small_room()
+  laundry.machines.push(Machine { id: "hot", kind: :dryer, name: "Hot", minutes: 45 })
+  laundry
+}
+
+test "of the dryers that are free in time, a load gets the one that's done first" {
+  // A tie goes to the machine that was added first, among the washers and then among the dryers.
+  (hot_is_free, wash, dry) = each(
+    (54, run("slow", 0, 50), run("hot", 54, 99)),
+    (55, run("slow", 0, 50), run("hot", 55, 100)),
+    (56, run("quick", 0, 40), run("dryer", 40, 100)),
+  )
+  laundry = Planner { ..larger_room(), taken: [run("hot", 0, hot_is_free)] }
+  expect laundry.earliest(true) == Slot { wash, dry }
+}
+
 type Small = Int where 0 <= it <= 300
 type Short = Int where 1 <= it <= 60
 
@@ -43,19 +61,28 @@ test "each load gets the slot that trying every minute finds" (
   booked: List<(u8, Small, Short)>,
   closes: Small,
   longest_wait: Short,
+  broken: u8?,
   needs_drying: [Bool; 3],
 ) {
-  closed = Span { start: closes, end: closes + 45 }
-  var model = Planner { ..small_room(), closed: [closed], longest_wait: longest_wait - 1 }
-  for (choice, start, length) in booked {
-    model.taken.push(run(model.machines[choice % 3].id, start, start + length))
-  }
+  for empty_room in [small_room(), larger_room()] {
+    closed = Span { start: closes, end: closes + 45 }
+    var model = Planner { ..empty_room, closed: [closed], longest_wait: longest_wait - 1 }
+    count = model.machines.size
+    for (choice, start, length) in booked {
+      model.taken.push(run(model.machines[Int(choice) % count].id, start, start + length))
+    }
 
-  var laundry = copy model
-  slots = laundry.plan(needs_drying)
-  for i, is_dried in needs_drying {
-    expect slots.get(i).map(it => (it.start(), it.end())) == by_trying(model, is_dried)
-    model.taken += (slots.get(i) else break).runs()
+    // The small room can't spare a machine.
+    if count > 3 and broken is some(choice) {
+      model.machines[Int(choice) % count].is_out_of_order = true
+    }
+
+    var laundry = copy model
+    slots = laundry.plan(needs_drying)
+    for i, is_dried in needs_drying {
+      expect slots.get(i).map(it => (it.start(), it.end())) == by_trying(model, is_dried)
+      model.taken += (slots.get(i) else break).runs()
+    }
   }
 }
 
@@ -63,11 +90,10 @@ test "each load gets the slot that trying every minute finds" (
 fn by_trying(model: Planner, is_dried: Bool) -> (Minute, Minute)? {
   for start in 0..600 {
     var ends = List<Minute>()
-    for washer in model.machines[..2].filter(it => is_free(model, it, start)) {
-      washed = start + washer.minutes
+    for washed in ends_of_free_runs(model, :washer, start) {
       if not is_dried { ends.push(washed) }
       for dry_at in washed..=washed + model.longest_wait {
-        if is_free(model, model.machines[2], dry_at) { ends.push(dry_at + 60) }
+        ends += ends_of_free_runs(model, :dryer, dry_at)
       }
     }
 
@@ -75,6 +101,12 @@ fn by_trying(model: Planner, is_dried: Bool) -> (Minute, Minute)? {
   }
 
   none
+}
+
+fn ends_of_free_runs(model: Planner, kind: Kind, start: Minute) -> List<Minute> {
+  model.machines
+    .filter(it => it.kind == kind and not it.is_out_of_order and is_free(model, it, start))
+    .map(it => start + it.minutes)
 }
 
 fn is_free(model: Planner, chosen: Machine, start: Minute) -> Bool {
