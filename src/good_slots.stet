@@ -38,7 +38,7 @@ spec fn Planner.can_pair(self, washer: Machine, wash_at: Int, dryer: Machine, dr
     and 0 <= dry_at - (wash_at + washer.minutes) <= @longest_wait
 }
 
-spec fn Planner.is_good(self, found: Slot) -> Bool {
+pub spec fn Planner.is_good(self, found: Slot) -> Bool {
   @offers(found.wash, :washer)
     and if found.dry is some(dry) {
       @offers(dry, :dryer) and dry.start - found.wash.end <= @longest_wait
@@ -63,6 +63,20 @@ spec fn Planner.beats_pair(self, best: Slot?, washer: Machine, dryer: Machine) -
       }
     }
   }
+}
+
+// Whatever good slot the loads before this one have left, the plan gives it one that's as early.
+pub spec fn Planner.has_nothing_sooner(self, plan: [Slot], turn: Int, is_dried: Bool) -> Bool {
+  every other: Slot {
+    if other.is_dried() == is_dried and @is_good(other) and is_left_by(plan, turn, other) {
+      0 <= turn < plan.size and plan[turn].wash.start <= other.wash.start
+    }
+  }
+}
+
+// None of the plan's first `count` slots has one of these machines at the same time.
+pub spec fn is_left_by(plan: [Slot], count: Int, wanted: Slot) -> Bool {
+  every i in 0..min(count, plan.size) { not plan[i].clashes_with(wanted) }
 }
 
 pub spec fn are_apart(slots: [Slot]) -> Bool {

@@ -22,12 +22,24 @@ pub fn Planner.plan(edit self, needs_drying: [Bool]) -> List<Slot> {
   claim every i in 0..result.size { result[i].is_dried() == needs_drying[i] }
   claim every found in result { (old self).is_good(found) }
   claim are_apart(result)
+  claim every i in 0..needs_drying.size {
+    if i <= result.size { (old self).has_nothing_sooner(result, i, needs_drying[i]) }
+  }
 
   var slots = List<Slot>()
   for done, is_dried in needs_drying {
     invariant slots.size == done and every i in 0..done { slots[i].is_dried() == needs_drying[i] }
     invariant @only_adds_to(old self) and are_apart(slots)
     invariant every placed in slots { (old self).is_good(placed) and @has_taken(placed) }
+    invariant every run in @taken {
+      (old @taken).has(run) or any placed in slots { placed.has_run(run) }
+    }
+
+    invariant every i in 0..done { (old self).has_nothing_sooner(slots, i, needs_drying[i]) }
+
+    prove every other: Slot {
+      if (old self).is_good(other) and is_left_by(slots, done, other) { @is_good(other) }
+    }
 
     found = @earliest(is_dried) else break
     @reserve(found)
@@ -39,6 +51,7 @@ pub fn Planner.plan(edit self, needs_drying: [Bool]) -> List<Slot> {
 
 pub fn Planner.reserve(edit self, booked: Slot) {
   claim @only_adds_to(old self) and @has_taken(booked)
+  claim every run in @taken { (old @taken).has(run) or booked.has_run(run) }
 
   @taken.push(booked.wash)
   if booked.dry is some(dry) { @taken.push(dry) }
@@ -52,6 +65,12 @@ pub fn Planner.earliest(self, needs_drying: Bool) -> Slot? {
     }
   } else {
     every washer in @machines { @beats(result?.wash, washer, :washer) }
+  }
+
+  claim every other: Slot {
+    if other.is_dried() == needs_drying and @is_good(other) {
+      result is some(found) and found.wash.start <= other.wash.start
+    }
   }
 
   if needs_drying { return @earliest_wash_and_dry() }

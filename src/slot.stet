@@ -33,6 +33,8 @@ pub fn Slot.runs(self) -> List<Run> {
   if @dry is some(dry) { [@wash, dry] } else { [@wash] }
 }
 
+pub spec fn Slot.has_run(self, run: Run) -> Bool { @wash == run or @dry == run }
+
 pub fn Slot.clashes_with(self, other: Slot) -> Bool {
   claim result == (any mine in @runs() {
     any theirs in other.runs() { mine.clashes_with(theirs) }
