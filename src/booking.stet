@@ -7,7 +7,7 @@ import ./planner
 import ./shown { ShownSlot }
 import ./slot { Slot }
 import ./span { Minute, Span, minute_of }
-import ./state { Load, State }
+import ./state { Load, State, Window }
 import ./wall_clock { days_after }
 
 // One entry for each load, which says whether it needs drying.
@@ -88,6 +88,20 @@ fn find_plan(db: State, user: User, now: Minute, request: Request) -> List<Slot>
     planner.are_apart(result) and every planned in result { db.can_book(planned) }
   }
 
+  claim if succeeds
+      and search_period(db, now, request) returns period
+      and db.room.closed_during(period) returns closed {
+    is_earliest_plan(db, Window { period, closed }, request.needs_drying, result)
+  }
+
+  // A request that's within the limits is only refused if one of its loads has no slot.
+  claim if loads_left(db, user, now) returns left
+      and request.needs_drying.size <= left
+      and search_period(db, now, request) returns period
+      and earliest_slots(db, period, request.needs_drying).size == request.needs_drying.size {
+    succeeds
+  }
+
   wanted = request.needs_drying
   if wanted.size > loads_left(db, user, now) {
     limit = db.room.load_limit.with_noun("load", "loads")
@@ -96,13 +110,43 @@ fn find_plan(db: State, user: User, now: Minute, request: Request) -> List<Slot>
     )
   }
 
-  var laundry = db.planner_for(search_period(db, now, request))
-  slots = laundry.plan(wanted)
+  slots = earliest_slots(db, search_period(db, now, request), wanted)
   if wanted.get(slots.size) is some(is_dried) {
     fail calls.invalid(why_no_slot(db, slots.size, is_dried))
   }
 
   slots
+}
+
+// It stops at the first load for which there's no slot.
+fn earliest_slots(db: State, period: Span, needs_drying: [Bool]) -> List<Slot> {
+  claim is_earliest_plan(
+    db,
+    Window { period, closed: db.room.closed_during(period) },
+    needs_drying,
+    result,
+  )
+
+  var laundry = db.planner_for(period)
+  laundry.plan(needs_drying)
+}
+
+// Each load in turn has a slot that could be booked, and none that the loads before it have left
+// starts sooner. If the plan is short, the next load has no slot at all.
+spec fn is_earliest_plan(db: State, window: Window, needs_drying: [Bool], plan: [Slot]) -> Bool {
+  has_nothing_sooner = every turn in 0..min(plan.size + 1, needs_drying.size) {
+    every other: Slot {
+      if other.is_dried() == needs_drying[turn]
+          and db.could_offer(other, window)
+          and planner.is_left_by(plan, turn, other) {
+        turn < plan.size and plan[turn].wash.start <= other.wash.start
+      }
+    }
+  }
+
+  has_nothing_sooner and planner.are_apart(plan) and every i, planned in plan {
+    db.could_offer(planned, window) and needs_drying.get(i) == planned.is_dried()
+  }
 }
 
 // From when the resident can start, to the end of the last day that can be booked.

@@ -66,7 +66,7 @@ spec fn Planner.beats_pair(self, best: Slot?, washer: Machine, dryer: Machine) -
 }
 
 // Whatever good slot the loads before this one have left, the plan gives it one that's as early.
-pub spec fn Planner.has_nothing_sooner(self, plan: [Slot], turn: Int, is_dried: Bool) -> Bool {
+spec fn Planner.has_nothing_sooner(self, plan: [Slot], turn: Int, is_dried: Bool) -> Bool {
   every other: Slot {
     if other.is_dried() == is_dried and @is_good(other) and is_left_by(plan, turn, other) {
       0 <= turn < plan.size and plan[turn].wash.start <= other.wash.start

@@ -32,6 +32,55 @@ spec fn State.is_known_to(self, laundry: Planner, ignored: Text?) -> Bool {
   }
 }
 
+// Each of these runs belongs to some load, other than the one that's `ignored`.
+spec fn State.has_booked_all(self, runs: [Run], ignored: Text?) -> Bool {
+  every run in runs {
+    any id: Text {
+      some(id) != ignored and @loads.row(id) is some(load) and load.slot.has_run(run)
+    }
+  }
+}
+
+// The list has every machine as it's saved, and no others.
+spec fn State.has_just(self, listed: [Machine]) -> Bool {
+  has_all = every id: Text {
+    if @machines.row(id) is some(saved) { listed.has(Machine { ..saved, id }) }
+  }
+
+  has_all and every it in listed {
+    @machines.row(it.id) is some(saved) and it == Machine { ..saved, id: it.id }
+  }
+}
+
+// The wash is one cycle of a working washer, and any drying is one of a working dryer.
+pub spec fn State.has_machines_for(self, wanted: Slot) -> Bool {
+  @is_cycle_of(wanted.wash, :washer) and (wanted.dry is not some(dry) or @is_cycle_of(dry, :dryer))
+}
+
+pub spec fn State.is_cycle_of(self, run: Run, kind: Kind) -> Bool {
+  @machines.row(run.machine_id) is some(used)
+    and used.kind == kind
+    and not used.is_out_of_order
+    and run.end == run.start + used.minutes
+}
+
+// The times in which a search may place a run.
+pub spec data Window { period: Span, closed: List<Span> }
+
+spec fn Window.has(self, run: Run) -> Bool {
+  @period.start <= run.start
+    and run.end <= @period.end
+    and every shut in @closed { run.end <= shut.start or shut.end <= run.start }
+}
+
+// The machines, the hours, the longest wait and the other loads all allow this slot.
+pub spec fn State.could_offer(self, wanted: Slot, window: Window) -> Bool {
+  @has_machines_for(wanted)
+    and @can_book(wanted)
+    and window.has(wanted.wash)
+    and window.has(wanted.dry else wanted.wash)
+}
+
 // Nothing that's been done since `earlier` has booked a machine twice, or a load that waits too
 // long. Each loop that edits loads keeps this true.
 pub spec fn State.is_safe_since(self, earlier: State) -> Bool {

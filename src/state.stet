@@ -68,9 +68,13 @@ pub const store_options: saved_state.Options = saved_state.Options {
   },
 }
 
-// The washers and then the dryers, each in the order that they were added.
+// The washers and then the dryers, each in the order that they were added. A run names its machine
+// by its key, so that's the id that each is given.
 pub fn State.all_machines(self) -> List<Machine> {
-  @machines.all().values().sorted_by(it => Int(it.kind))
+  claim @has_just(result)
+
+  listed = @machines.all().to_list().map(((id, saved)) => Machine { ..saved, id })
+  listed.sorted_by(it => Int(it.kind))
 }
 
 pub fn State.set_profile(edit self, id: Str, take profile: Profile) {
@@ -88,7 +92,15 @@ pub fn State.allows(self, run: Run, kind: Kind) -> Bool {
 // To move a load, pass its id as `ignored`, so that it isn't in its own way.
 pub fn State.planner_for(self, period: Span, ignored: Text? = none) -> Planner {
   claim result.period == period and result.longest_wait == @room.longest_wait
-  claim @is_known_to(result, ignored)
+  claim @has_just(result.machines) and result.closed == @room.closed_during(period)
+  claim @is_known_to(result, ignored) and @has_booked_all(result.taken, ignored)
+
+  // So it offers all that could be booked, and nothing else.
+  claim every wanted: Slot {
+    if ignored is none {
+      result.is_good(wanted) == @could_offer(wanted, Window { period, closed: result.closed })
+    }
+  }
 
   var laundry = Planner {
     period,
@@ -101,6 +113,8 @@ pub fn State.planner_for(self, period: Span, ignored: Text? = none) -> Planner {
   booked = @loads_during(period)
   for done, (id, load) in booked {
     invariant laundry.period == period and laundry.longest_wait == @room.longest_wait
+    invariant @has_just(laundry.machines) and laundry.closed == @room.closed_during(period)
+    invariant @has_booked_all(laundry.taken, ignored)
     invariant every i in 0..done {
       some(booked[i].0) == ignored or laundry.has_taken(booked[i].1.slot)
     }
@@ -129,6 +143,8 @@ pub fn State.loads_during(self, period: Span) -> List<(Text, Load)> {
       any found in result { found.0 == id and found.1.slot == load.slot }
     }
   }
+
+  claim every found in result { @loads.row(found.0) == found.1 }
 
   nearby = @loads.all_by(it => it.end).after(period.start).before(period.end + longest_load)
   nearby.to_list().filter(((_, load)) => load.slot.start() < period.end)
