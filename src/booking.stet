@@ -48,6 +48,24 @@ export mutation confirm(
   request: Request,
   seen: Seen<List<ShownSlot>>,
 ) {
+  // A resident gets exactly the plan that they saw, with drying for each load that needs it.
+  claim if succeeds {
+    seen.value.size == request.needs_drying.size
+      and only_adds(old db, db, seen.value.size)
+      and every i, wanted in seen.value {
+        any id: Text {
+          (old db).loads.row(id) is none
+            and db.loads.row(id) is some(load)
+            and load.owner_id == (old tx).user_id
+            and load.slot.is_dried() == request.needs_drying[i]
+            and shown.shows(old db, wanted, load.slot)
+        }
+      }
+  }
+
+  // Or else they get nothing.
+  claim if fails { identical(db, old db) }
+
   slots = find_plan(db, user, minute_of(tx.now), request)
   seen.check_unchanged(
     show_plan(db, slots),
@@ -60,15 +78,38 @@ export mutation confirm(
 fn save_plan(edit db: State, edit tx: Tx, slots: [Slot]) {
   proved require planner.are_apart(slots) and every planned in slots { db.can_book(planned) }
   claim db.is_safe_since(old db)
+  claim only_adds(old db, db, slots.size)
+  claim every planned in slots { adds_load(old db, db, (old tx).user_id, planned) }
 
   for done, planned in slots {
     invariant db.is_safe_since(old db) and every i in done..slots.size { db.can_book(slots[i]) }
+    invariant only_adds(old db, db, done) and tx.user_id == (old tx).user_id
+    invariant every i in 0..done { adds_load(old db, db, tx.user_id, slots[i]) }
 
     db.loads.insert(tx.new_id(), Load { owner_id: tx.user_id, slot: planned })
   }
 }
 
+// There are `count` more loads, and the others are as they were.
+spec fn only_adds(before: State, after: State, count: Int) -> Bool {
+  after.loads.size() == before.loads.size() + count and every id: Text {
+    if before.loads.row(id) is some(load) { after.loads.row(id) == load }
+  }
+}
+
+spec fn adds_load(before: State, after: State, owner_id: Text, planned: Slot) -> Bool {
+  any id: Text {
+    before.loads.row(id) is none
+      and after.loads.row(id) is some(load)
+      and load.owner_id == owner_id
+      and load.slot == planned
+  }
+}
+
 fn show_plan(db: State, slots: [Slot]) -> List<ShownSlot> {
+  claim result.size == slots.size
+    and every i, planned in slots { shown.shows(db, result[i], planned) }
+
   clock = db.room.clock()
   slots.map(it => shown.slot_of(db, clock, it))
 }
