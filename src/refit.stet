@@ -13,21 +13,21 @@ const longest_delay = 30
 // Moves each load that no longer fits, or else cancels it, and tells its owner the `cause`. Returns
 // the ones that were canceled.
 pub fn refit_loads(edit db: State, edit tx: Tx, cause: Str) -> List<Load> {
-  claim db.is_safe_since(old db)
+  claim db.is_safe_since(old db) and db.only_moves_since(old db)
 
   now = minute_of(tx.now)
   misfits = db.unfinished_loads(now).filter(((_, load)) => not still_fits(db, load.slot, now))
 
   // Their old times are freed first, so that they don't stand in each other's way.
   for (id, load) in misfits {
-    invariant db.is_safe_since(old db)
+    invariant db.is_safe_since(old db) and db.only_moves_since(old db)
 
     if now < load.slot.start() { db.loads.remove(id) }
   }
 
   var canceled = List<Load>()
   for (id, load) in misfits.sorted_by(((_, it)) => it.slot.start()) {
-    invariant db.is_safe_since(old db)
+    invariant db.is_safe_since(old db) and db.only_moves_since(old db)
 
     has_begun = load.slot.start() <= now
     found = if has_begun { with_other_dryer(db, id, now) } else { nearby_slot(db, load.slot) }

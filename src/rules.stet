@@ -24,25 +24,28 @@ pub State is saved_state.Stored {
     )
     proved require kept_room
 
-    tx.guard_rule(
+    kept_own_name = tx.keeps_rule(
       "only a resident can book, and only in their own name",
       in_own_name(before, after, tx.user_id, tx.role),
     )
+    proved require kept_own_name
 
-    tx.guard_rule(
+    kept_own_loads = tx.keeps_rule(
       "only its owner or a caretaker can change a load",
       is_caretaker or only_own_loads(before, after, tx.user_id),
     )
+    proved require kept_own_loads
 
     tx.guard_rule(
       "whoever has a load changed for them is told",
       owners_are_told(before, after, tx.user_id),
     )
 
-    tx.guard_rule(
+    kept_notices = tx.keeps_rule(
       "nobody dismisses someone else's notice",
       only_own_notices(before, after, tx.user_id),
     )
+    proved require kept_notices
 
     kept_waits = tx.keeps_rule("a load isn't booked to wait too long", new_waits_fit(before, after))
     proved require kept_waits
@@ -53,7 +56,9 @@ pub State is saved_state.Stored {
     )
     proved require kept_lower_limit
 
-    tx.guard_rule("a wash and its drying stay together", loads_stay_whole(before, after))
+    kept_whole =
+      tx.keeps_rule("a wash and its drying stay together", loads_stay_whole(before, after))
+    proved require kept_whole
 
     tx.guard_rule(
       "a run is a cycle of a working machine, in opening hours to come",

@@ -81,6 +81,17 @@ pub spec fn State.could_offer(self, wanted: Slot, window: Window) -> Bool {
     and window.has(wanted.dry else wanted.wash)
 }
 
+// Each load was there `earlier`, with the same owner, and has drying just if it had then.
+pub spec fn State.only_moves_since(self, earlier: State) -> Bool {
+  every id: Text {
+    if @loads.row(id) is some(load) {
+      earlier.loads.row(id) is some(was)
+        and load.owner_id == was.owner_id
+        and (load.slot.dry is none) == (was.slot.dry is none)
+    }
+  }
+}
+
 // Nothing that's been done since `earlier` has booked a machine twice, or a load that waits too
 // long. Each loop that edits loads keeps this true.
 pub spec fn State.is_safe_since(self, earlier: State) -> Bool {

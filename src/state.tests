@@ -96,11 +96,16 @@ test "only a resident can book, and only in their own name" {
   rule = "only a resident can book, and only in their own name"
   expect rule_against_bo(load_at("ann", 800)) == rule
   expect broken_rule("mal", :waiting, db => db.loads.put("second", load_at("mal", 800))) == rule
+  handed_on = load_at("bo", 600, dry_at: 650)
+  expect broken_rule("ann", :resident, db => db.loads.put("first", handed_on)) == rule
 }
 
 test "only its owner or a caretaker can change a load" {
   expect broken_rule("ann", :resident, db => db.loads.remove("first")) is none
   expect broken_rule("bo", :resident, db => db.loads.remove("first"))
+    == "only its owner or a caretaker can change a load"
+  moved_or_taken = each(load_at("ann", 605, dry_at: 650), load_at("bo", 600, dry_at: 650))
+  expect broken_rule("bo", :resident, db => db.loads.put("first", moved_or_taken))
     == "only its owner or a caretaker can change a load"
 }
 
