@@ -77,12 +77,14 @@ export mutation confirm(
 
 fn save_plan(edit db: State, edit tx: Tx, slots: [Slot]) {
   proved require planner.are_apart(slots) and every planned in slots { db.can_book(planned) }
-  claim db.is_safe_since(old db)
+  proved require every planned in slots { db.is_sound(planned, none, minute_of(tx.now)) }
+  claim db.is_safe_since(old db) and db.has_sound_runs_since(old db, minute_of((old tx).now))
   claim only_adds(old db, db, slots.size)
   claim every planned in slots { adds_load(old db, db, (old tx).user_id, planned) }
 
   for done, planned in slots {
     invariant db.is_safe_since(old db) and every i in done..slots.size { db.can_book(slots[i]) }
+    invariant db.has_sound_runs_since(old db, minute_of((old tx).now))
     invariant only_adds(old db, db, done) and tx.user_id == (old tx).user_id
     invariant every i in 0..done { adds_load(old db, db, tx.user_id, slots[i]) }
 
@@ -126,7 +128,7 @@ fn find_plan(db: State, user: User, now: Minute, request: Request) -> List<Slot>
   }
 
   claim if succeeds {
-    planner.are_apart(result) and every planned in result { db.can_book(planned) }
+    planner.are_apart(result) and every planned in result { db.can_book(planned) and db.is_sound(planned, none, now) }
   }
 
   claim if succeeds

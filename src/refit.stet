@@ -14,13 +14,22 @@ const longest_delay = 30
 // the ones that were canceled.
 pub fn refit_loads(edit db: State, edit tx: Tx, cause: Str) -> List<Load> {
   claim db.is_safe_since(old db) and db.only_moves_since(old db)
+  claim db.has_sound_runs_since(old db, minute_of((old tx).now))
+  claim all_have_machines(db, minute_of((old tx).now))
 
   now = minute_of(tx.now)
   misfits = db.unfinished_loads(now).filter(((_, load)) => not still_fits(db, load.slot, now))
 
   // Their old times are freed first, so that they don't stand in each other's way.
-  for (id, load) in misfits {
+  for done, (id, load) in misfits {
     invariant db.is_safe_since(old db) and db.only_moves_since(old db)
+    invariant db.has_sound_runs_since(old db, now)
+    invariant every other_id: Text {
+      if db.loads.row(other_id) is some(other) and now < other.slot.wash.start {
+        db.has_machines_for(other.slot)
+          or any i in done..misfits.size { misfits[i] == (other_id, other) }
+      }
+    }
 
     if now < load.slot.start() { db.loads.remove(id) }
   }
@@ -28,6 +37,7 @@ pub fn refit_loads(edit db: State, edit tx: Tx, cause: Str) -> List<Load> {
   var canceled = List<Load>()
   for (id, load) in misfits.sorted_by(((_, it)) => it.slot.start()) {
     invariant db.is_safe_since(old db) and db.only_moves_since(old db)
+    invariant db.has_sound_runs_since(old db, now) and all_have_machines(db, now)
 
     has_begun = load.slot.start() <= now
     found = if has_begun { with_other_dryer(db, id, now) } else { nearby_slot(db, load.slot) }
@@ -43,8 +53,19 @@ pub fn refit_loads(edit db: State, edit tx: Tx, cause: Str) -> List<Load> {
   canceled
 }
 
+// Every load that hasn't begun has whole cycles of working machines.
+spec fn all_have_machines(db: State, now: Minute) -> Bool {
+  every id: Text {
+    if db.loads.row(id) is some(load) and now < load.slot.wash.start {
+      db.has_machines_for(load.slot)
+    }
+  }
+}
+
 // A run that has begun stays as it was booked.
 fn still_fits(db: State, booked: Slot, now: Minute) -> Bool {
+  claim if result and now < booked.wash.start { db.has_machines_for(booked) }
+
   if now < booked.wash.start and not db.allows(booked.wash, :washer) { return false }
   dry = booked.dry else return true
   dry.start <= now or (db.allows(dry, :dryer) and booked.wait() <= db.room.longest_wait)
@@ -52,6 +73,9 @@ fn still_fits(db: State, booked: Slot, now: Minute) -> Bool {
 
 fn nearby_slot(db: State, booked: Slot) -> Slot? {
   claim if result is some(found) { db.can_book(found) and found.is_dried() == booked.is_dried() }
+  claim if result is some(found) {
+    db.has_machines_for(found) and 0 <= found.wash.start - booked.wash.start <= 30
+  }
 
   latest = booked.start() + longest_delay
   laundry = db.planner_for(Span { start: booked.start(), end: latest + longest_load })
@@ -64,6 +88,8 @@ fn with_other_dryer(db: State, id: Text, now: Minute) -> Slot? {
   claim if result is some(found) {
     found.wait() <= db.room.longest_wait and (db.has_room_for(found, id) or not db.has_no_clashes())
   }
+
+  claim if result is some(found) { db.is_sound(found, db.loads.row(id)?.slot, now) }
 
   booked = (try db.loads.get(id)).slot
   start = max(booked.wash.end, now + 1)

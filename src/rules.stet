@@ -60,10 +60,38 @@ pub State is saved_state.Stored {
       tx.keeps_rule("a wash and its drying stay together", loads_stay_whole(before, after))
     proved require kept_whole
 
-    tx.guard_rule(
-      "a run is a cycle of a working machine, in opening hours to come",
-      new_runs_fit(before, after, now),
+    kept_cycles = tx.keeps_rule(
+      "a new run is a cycle of a working machine, and is still to come",
+      all_new_runs(
+        before,
+        after,
+        (run, kind) => now < run.start and after.has_machine_for(run, kind),
+      ),
     )
+    proved require kept_cycles
+
+    kept_machines = tx.keeps_rule(
+      "a load that hasn't begun is never left without its machines",
+      loads_keep_machines(before, after, now),
+    )
+    proved require kept_machines
+
+    kept_needed = tx.keeps_rule(
+      "a machine isn't removed until its runs are done",
+      needed_machines_stay(before, after, now),
+    )
+    proved require kept_needed
+
+    // These two rest on the time zone's tables, which the proofs don't look into.
+    tx.guard_rule(
+      "a new run is in opening hours",
+      all_new_runs(before, after, (run, _) => after.is_open_for(run)),
+    )
+    tx.guard_rule(
+      "a load that hasn't begun is never left in closed hours",
+      loads_keep_hours(before, after, now),
+    )
+
     tx.guard_rule("nobody books more loads than the limit", within_limit(before, after, now))
 
     // `invariants` would refuse a double booking, and this proves that no change ever tries one.
@@ -89,7 +117,11 @@ fn only_own_profile(before: State, after: State, user_id: Str) -> Bool {
 }
 
 fn is_same_room(before: State, after: State) -> Bool {
-  after.room == before.room and after.machines.all_changes(before.machines, (_, _, _) => false)
+  after.room == before.room and has_same_machines(before, after)
+}
+
+fn has_same_machines(before: State, after: State) -> Bool {
+  after.machines.all_changes(before.machines, (_, _, _) => false)
 }
 
 fn in_own_name(before: State, after: State, user_id: Str, rank: Int) -> Bool {
@@ -134,18 +166,49 @@ fn loads_stay_whole(before: State, after: State) -> Bool {
   })
 }
 
-fn new_runs_fit(before: State, after: State, now: Minute) -> Bool {
+// Tests each wash or drying that the change has booked or moved.
+fn all_new_runs(before: State, after: State, is_allowed: fn(Run, Kind) -> Bool) -> Bool {
   washes_fit = after.loads.all_new_values(
     before.loads,
     load => load.slot.wash,
-    wash => now < wash.start and after.allows(wash, :washer),
+    wash => is_allowed(wash, :washer),
   )
   dryings_fit = after.loads.all_new_values(
     before.loads,
     load => load.slot.dry,
-    drying => drying.map(dry => now < dry.start and after.allows(dry, :dryer)) else true,
+    drying => drying.map(dry => is_allowed(dry, :dryer)) else true,
   )
   washes_fit and dryings_fit
+}
+
+// Like the wait, the machines and the hours can change under a load that's already booked.
+fn loads_keep_machines(before: State, after: State, now: Minute) -> Bool {
+  has_same_machines(before, after) or after.unfinished_loads(now).all(((_, load)) => {
+    load.slot.start() <= now or after.can_run(load.slot) or not before.can_run(load.slot)
+  })
+}
+
+fn State.can_run(self, booked: Slot) -> Bool {
+  claim result == @has_machines_for(booked)
+
+  @has_machine_for(booked.wash, :washer)
+    and (booked.dry is not some(dry) or @has_machine_for(dry, :dryer))
+}
+
+fn loads_keep_hours(before: State, after: State, now: Minute) -> Bool {
+  (after.room.zone == before.room.zone and after.room.week == before.room.week)
+    or after.unfinished_loads(now).all(((_, load)) => {
+      load.slot.start() <= now
+        or load.slot.runs().all(run => after.is_open_for(run) or not before.is_open_for(run))
+    })
+}
+
+fn needed_machines_stay(before: State, after: State, now: Minute) -> Bool {
+  after.machines.all_changes(before.machines, (id, _, kept) => {
+    kept is not none or after.unfinished_loads(now).all(((_, load)) => {
+      load.slot.runs().all(run => run.machine_id != id or run.end <= now)
+    })
+  })
 }
 
 fn within_limit(before: State, after: State, now: Minute) -> Bool {

@@ -92,6 +92,22 @@ pub spec fn State.only_moves_since(self, earlier: State) -> Bool {
   }
 }
 
+// The machines are the same, and each run that's new is a cycle of one of them, and is after `now`.
+pub spec fn State.has_sound_runs_since(self, earlier: State, now: Minute) -> Bool {
+  are_sound = every id: Text {
+    if @loads.row(id) is some(load) { @is_sound(load.slot, earlier.loads.row(id)?.slot, now) }
+  }
+
+  identical(@machines, earlier.machines) and are_sound
+}
+
+pub spec fn State.is_sound(self, booked: Slot, was: Slot?, now: Minute) -> Bool {
+  (was?.wash == booked.wash or (now < booked.wash.start and @is_cycle_of(booked.wash, :washer)))
+    and (booked.dry is not some(dry)
+      or was?.dry == dry
+      or (now < dry.start and @is_cycle_of(dry, :dryer)))
+}
+
 // Nothing that's been done since `earlier` has booked a machine twice, or a load that waits too
 // long. Each loop that edits loads keeps this true.
 pub spec fn State.is_safe_since(self, earlier: State) -> Bool {

@@ -83,11 +83,19 @@ pub fn State.set_profile(edit self, id: Str, take profile: Profile) {
 
 // Whether the machines and the hours allow this run, whatever else is booked.
 pub fn State.allows(self, run: Run, kind: Kind) -> Bool {
-  used = @machines.get(run.machine_id) else return false
-  used.works_as(kind)
-    and run.end - run.start == used.minutes
-    and @room.closed_during(run.span()).is_empty()
+  claim if result { @is_cycle_of(run, kind) }
+
+  @has_machine_for(run, kind) and @is_open_for(run)
 }
+
+fn State.has_machine_for(self, run: Run, kind: Kind) -> Bool {
+  claim result == @is_cycle_of(run, kind)
+
+  used = @machines.get(run.machine_id) else return false
+  used.works_as(kind) and run.end.checked_sub(run.start) == Int(used.minutes)
+}
+
+fn State.is_open_for(self, run: Run) -> Bool { @room.closed_during(run.span()).is_empty() }
 
 // To move a load, pass its id as `ignored`, so that it isn't in its own way.
 pub fn State.planner_for(self, period: Span, ignored: Text? = none) -> Planner {
@@ -129,6 +137,11 @@ pub fn State.planner_for(self, period: Span, ignored: Text? = none) -> Planner {
 // Each of these walks an index, so its work doesn't grow with the room's history.
 
 pub fn State.unfinished_loads(self, now: Minute) -> List<(Text, Load)> {
+  claim every found in result { @loads.row(found.0) == found.1 and now < found.1.slot.end() }
+  claim every id: Text {
+    if @loads.row(id) is some(load) and now < load.slot.end() { result.has((id, load)) }
+  }
+
   @loads.all_by(it => it.end).after(now).to_list()
 }
 

@@ -1,5 +1,6 @@
 // These tests break each rule in `State.rules` on purpose. The mutations never do, so nothing else
 // would notice if a rule were weakened or removed.
+import ./room { every_day }
 
 // Ann has a load that washes at 10:00 and waits ten minutes for its dryer. The room opens at 7:00.
 fn sample_state() -> State {
@@ -29,10 +30,10 @@ fn load_at(owner_id: Str, start: Minute, dry_at: Minute? = none) -> Load {
   Load { owner_id, slot: Slot { wash, dry } }
 }
 
-// Returns the rule that stops this edit at 8:00, if one does.
-fn broken_rule(user_id: Str, role: Role, make_edit: fn(edit State)) -> Text? {
+// Returns the rule that stops this edit, if one does. By default it's made at 8:00.
+fn broken_rule(user_id: Str, role: Role, make_edit: fn(edit State), now: Minute = 480) -> Text? {
   before = sample_state()
-  var after = copy before, tx = saved_state.fake_tx(user_id, Moment.epoch() + 8h, role.rank())
+  var after = copy before, tx = saved_state.fake_tx(user_id, span.moment_of(now), role.rank())
   make_edit(edit after)
   saved_state.run_rules(before, after, edit tx)
   tx.broken_rule.map(rule => "{rule.text()}")
@@ -77,14 +78,65 @@ test "a lower limit leaves no load waiting too long" {
 }
 
 test "a run is a cycle of a working machine, in opening hours to come" {
-  rule = "a run is a cycle of a working machine, in opening hours to come"
+  rule = "a new run is a cycle of a working machine, and is still to come"
   expect rule_against_bo(load_at("bo", each(481, 1280))) is none
-  expect rule_against_bo(load_at("bo", each(480, 1281))) == rule
-  expect rule_against_bo(load_at("bo", 1221, dry_at: 1261)) == rule
+  expect rule_against_bo(load_at("bo", 480)) == rule
+  expect rule_against_bo(load_at("bo", 1281)) == "a new run is in opening hours"
+  expect rule_against_bo(load_at("bo", 1221, dry_at: 1261)) == "a new run is in opening hours"
   for (machine_id, end) in [("w", 839), ("d", 860), ("x", 840), ("gone", 840)] {
     wash = Run { machine_id, start: 800, end }
     expect rule_against_bo(Load { owner_id: "bo", slot: Slot { wash, dry: none } }) == rule
   }
+
+  for (machine_id, end) in [("d", 899), ("w", 880), ("gone", 900)] {
+    wrongly_dried = Slot { ..load_at("bo", 800).slot, dry: Run { machine_id, start: 840, end } }
+    expect rule_against_bo(Load { owner_id: "bo", slot: wrongly_dried }) == rule
+  }
+}
+
+fn rule_against_caretaker(now: Minute, make_edit: fn(edit State)) -> Text? {
+  broken_rule("cy", :caretaker, make_edit, now: now)
+}
+
+test "a load that hasn't begun is never left without its machines" {
+  used = sample_state().machines.get(each("w", "d")) else panic("it's in the sample")
+  changed = each(
+    Machine { ..used, is_out_of_order: true },
+    Machine { ..used, minutes: 50 },
+    Machine { ..used, kind: if used.kind is :washer { :dryer } else { :washer } },
+  )
+  expect rule_against_caretaker(599, db => db.machines.put(used.id, changed))
+    == "a load that hasn't begun is never left without its machines"
+  expect rule_against_caretaker(600, db => db.machines.put(used.id, changed)) is none
+  renamed = Machine { ..used, name: "Renamed" }
+  expect rule_against_caretaker(599, db => db.machines.put(used.id, renamed)) is none
+}
+
+test "a machine isn't removed until its runs are done" {
+  (id, end) = each(("w", 640), ("d", 710))
+  expect rule_against_caretaker(599, db => db.machines.remove(id))
+    == "a load that hasn't begun is never left without its machines"
+  expect rule_against_caretaker(end - 1, db => db.machines.remove(id))
+    == "a machine isn't removed until its runs are done"
+  expect rule_against_caretaker(end, db => db.machines.remove(id)) is none
+}
+
+test "a load that hasn't begun is never left in closed hours" {
+  (zone, opens, closes, fits) = each(
+    ("UTC", "10:00", "11:50", true),
+    ("UTC", "10:01", "11:50", false),
+    ("UTC", "10:00", "11:49", false),
+    ("America/New_York", "07:00", "22:00", false),
+  )
+  changed = Room { ..usual_room, zone, week: every_day(opens, closes) }
+  expect rule_against_caretaker(599, db => db.room = changed)
+    == if fits {
+      none
+    } else {
+      some("a load that hasn't begun is never left in closed hours")
+    }
+
+  expect rule_against_caretaker(600, db => db.room = changed) is none
 }
 
 test "a wash and its drying stay together" {
