@@ -128,7 +128,8 @@ fn find_plan(db: State, user: User, now: Minute, request: Request) -> List<Slot>
   }
 
   claim if succeeds {
-    planner.are_apart(result) and every planned in result { db.can_book(planned) and db.is_sound(planned, none, now) }
+    planner.are_apart(result)
+      and every planned in result { db.can_book(planned) and db.is_sound(planned, none, now) }
   }
 
   claim if succeeds

@@ -47,6 +47,8 @@ export mutation update(
 
 // In a new time zone a load keeps its instant, and so the time that its owner reads may change.
 fn tell_if_clock_moved(edit db: State, edit tx: Tx, old_clock: WallClock) {
+  claim db.keeps_notices_of(old db)
+
   clock = db.room.clock()
   var owners = Set<Text>()
   for (_, load) in db.unfinished_loads(minute_of(tx.now)) {
@@ -55,5 +57,9 @@ fn tell_if_clock_moved(edit db: State, edit tx: Tx, old_clock: WallClock) {
   }
 
   text = "The room's time zone is now {db.room.zone}, so please check the times of your loads."
-  for owner in owners { notices.tell(edit db, edit tx, owner, text) }
+  for owner in owners {
+    invariant db.keeps_notices_of(old db)
+
+    notices.tell(edit db, edit tx, owner, text)
+  }
 }

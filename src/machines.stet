@@ -3,7 +3,6 @@ import calls { Edit, Seen }
 import unicode
 import server/backend { Staff, Tx }
 import ./machine { CycleMinutes, Kind, Machine, MachineName }
-import ./notices
 import ./refit
 import ./span { minute_of }
 import ./state { Load, State }
@@ -59,10 +58,8 @@ export mutation update(
   canceled = refit.refit_loads(edit db, edit tx, cause)
   refit.check_agreed(db, staff, canceled, agreed_warning)
   if is_out_of_order and not saved.is_out_of_order {
-    for stranded in loads_that_need(db, tx, id) {
-      advice = "Your load has begun and couldn't be moved, so please ask the caretaker for help."
-      notices.tell(edit db, edit tx, stranded.owner_id, "{cause} {advice}")
-    }
+    stranded = loads_that_need(db, tx, id)
+    refit.tell_stranded(edit db, edit tx, stranded, cause)
   }
 
   details

@@ -18,7 +18,7 @@ import ./routes
 import ./state { database }
 
 // Only these functions can look inside a private row, and each claims whom it reads for.
-claim never uses private_rows.read_as except [access.profile, access.own_notice]
+claim never uses private_rows.read_as except [access.profile, access.own_notice, state.tells_of]
 
 fn main() {
   system.private_file_modes()  // so that this machine's other users can't read what it saves

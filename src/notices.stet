@@ -14,7 +14,18 @@ export query mine(user: User, db: State) -> List<ShownNotice> {
 
 export mutation dismiss(user: User, edit db: State, id: Text) { db.notices.remove((user.id, id)) }
 
-pub fn tell(edit db: State, edit tx: Tx, person_id: Str, take text: Text) {
+pub fn tell(
+  edit db: State,
+  edit tx: Tx,
+  person_id: Text,
+  take text: Text,
+  changed_load: Text? = none,
+) {
+  claim db.keeps_notices_of(old db)
+  claim if changed_load is some(load_id) { db.has_told_since(old db, person_id, load_id) }
+
   notice_mail.queue(edit tx, person_id, text)
-  db.notices.insert((person_id, tx.new_id()), Private(person_id, state.Notice { text }))
+  key = (person_id, tx.new_id())
+  db.notices.insert(key, Private(person_id, state.Notice { text, changed_load }))
+  prove if changed_load is some(load_id) { db.is_notice_of(key, person_id, load_id) }
 }

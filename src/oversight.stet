@@ -38,24 +38,27 @@ export mutation cancel(
 ) {
   load = db.loads.get(seen.value.id) else fail calls.not_found("That load is no longer booked.")
   loads.remove_as_seen(edit db, tx, seen, load)
-  tell_canceled(edit db, edit tx, load, reason)
+  tell_canceled(edit db, edit tx, seen.value.id, load, reason)
 }
 
 // For someone who can no longer use the room. A load that has begun is left to finish.
 pub fn cancel_all_of(edit db: State, edit tx: Tx, person_id: Str) {
-  claim db.is_safe_since(old db)
+  claim db.is_safe_since(old db) and db.has_told_all_since(old db)
 
   now = minute_of(tx.now)
   for (id, load) in db.loads_of(person_id, now) {
-    invariant db.is_safe_since(old db)
+    invariant db.is_safe_since(old db) and db.has_told_all_since(old db)
 
     if load.slot.start() <= now { continue }
     db.loads.remove(id)
-    tell_canceled(edit db, edit tx, load, "Your account has been disabled.")
+    tell_canceled(edit db, edit tx, id, load, "Your account has been disabled.")
   }
 }
 
-pub fn tell_canceled(edit db: State, edit tx: Tx, load: Load, reason: Str) {
+pub fn tell_canceled(edit db: State, edit tx: Tx, id: Text, load: Load, reason: Str) {
+  claim db.keeps_notices_of(old db) and db.has_told_since(old db, load.owner_id, id)
+
   start = db.room.clock().describe(load.slot.start())
-  notices.tell(edit db, edit tx, load.owner_id, "Your load on {start} was canceled. {reason}")
+  text = "Your load on {start} was canceled. {reason}"
+  notices.tell(edit db, edit tx, load.owner_id, text, changed_load: id)
 }

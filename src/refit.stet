@@ -1,4 +1,6 @@
 // Brings the booked loads into line after a caretaker has changed a machine or the room.
+part fair_moves
+
 import calls
 import server/backend { Staff, Tx }
 import ./notices
@@ -15,15 +17,20 @@ const longest_delay = 30
 pub fn refit_loads(edit db: State, edit tx: Tx, cause: Str) -> List<Load> {
   claim db.is_safe_since(old db) and db.only_moves_since(old db)
   claim db.has_sound_runs_since(old db, minute_of((old tx).now))
+  claim db.has_told_all_since(old db)
   claim all_have_machines(db, minute_of((old tx).now))
 
   now = minute_of(tx.now)
-  misfits = db.unfinished_loads(now).filter(((_, load)) => not still_fits(db, load.slot, now))
+  misfits = db.unfinished_loads(now)
+    .filter(((_, load)) => not still_fits(db, load.slot, now))
+    .sorted_by(((_, load)) => load.slot.start())
 
   // Their old times are freed first, so that they don't stand in each other's way.
   for done, (id, load) in misfits {
     invariant db.is_safe_since(old db) and db.only_moves_since(old db)
     invariant db.has_sound_runs_since(old db, now)
+      and owes_notices_only_for(old db, db, misfits, now)
+    invariant keeps_begun_washes(old db, db, now)
     invariant every other_id: Text {
       if db.loads.row(other_id) is some(other) and now < other.slot.wash.start {
         db.has_machines_for(other.slot)
@@ -35,36 +42,52 @@ pub fn refit_loads(edit db: State, edit tx: Tx, cause: Str) -> List<Load> {
   }
 
   var canceled = List<Load>()
-  for (id, load) in misfits.sorted_by(((_, it)) => it.slot.start()) {
+  for done, (id, load) in misfits {
     invariant db.is_safe_since(old db) and db.only_moves_since(old db)
     invariant db.has_sound_runs_since(old db, now) and all_have_machines(db, now)
+    invariant owes_notices_only_for(old db, db, misfits[done..], now)
+      and keeps_begun_washes(old db, db, now)
 
-    has_begun = load.slot.start() <= now
-    found = if has_begun { with_other_dryer(db, id, now) } else { nearby_slot(db, load.slot) }
-    if found is some(moved) {
+    spec earlier = db
+    if new_slot(db, id, load.slot, now) is some(moved) {
       db.loads.put(id, Load { ..load, slot: moved })
-      notices.tell(edit db, edit tx, load.owner_id, "{cause} {describe_move(db, load.slot, moved)}")
-    } else if not has_begun {
-      oversight.tell_canceled(edit db, edit tx, load, cause)
+      text = "{cause} {describe_move(db, load.slot, moved)}"
+      notices.tell(edit db, edit tx, load.owner_id, text, changed_load: id)
+    } else if now < load.slot.start() {
+      oversight.tell_canceled(edit db, edit tx, id, load, cause)
       canceled.push(load)
     }
+
+    proof pays_next_notice(old db, earlier, db, misfits, done, now)
   }
 
   canceled
 }
 
-// Every load that hasn't begun has whole cycles of working machines.
-spec fn all_have_machines(db: State, now: Minute) -> Bool {
-  every id: Text {
-    if db.loads.row(id) is some(load) and now < load.slot.wash.start {
-      db.has_machines_for(load.slot)
-    }
+fn new_slot(db: State, id: Text, booked: Slot, now: Minute) -> Slot? {
+  proved require now < booked.wash.start
+    or (db.loads.row(id)?.slot.wash == booked.wash and booked.dry is some(dry) and now < dry.start)
+  claim if result is some(found) {
+    found.wait() <= db.room.longest_wait and (db.has_room_for(found, id) or not db.has_no_clashes())
   }
+
+  claim if result is some(found) {
+    db.is_sound(found, booked, now)
+      and (found.dry is none) == (booked.dry is none)
+      and if now < booked.wash.start {
+        db.has_machines_for(found)
+      } else {
+        found.wash == booked.wash
+      }
+  }
+
+  if now < booked.start() { nearby_slot(db, booked) } else { with_other_dryer(db, id, now) }
 }
 
 // A run that has begun stays as it was booked.
 fn still_fits(db: State, booked: Slot, now: Minute) -> Bool {
   claim if result and now < booked.wash.start { db.has_machines_for(booked) }
+  claim result or now < (booked.dry else booked.wash).start
 
   if now < booked.wash.start and not db.allows(booked.wash, :washer) { return false }
   dry = booked.dry else return true
@@ -89,7 +112,12 @@ fn with_other_dryer(db: State, id: Text, now: Minute) -> Slot? {
     found.wait() <= db.room.longest_wait and (db.has_room_for(found, id) or not db.has_no_clashes())
   }
 
-  claim if result is some(found) { db.is_sound(found, db.loads.row(id)?.slot, now) }
+  claim if result is some(found) {
+    db.loads.row(id)?.slot.wash == found.wash
+      and found.dry is some(dry)
+      and now < dry.start
+      and db.is_cycle_of(dry, :dryer)
+  }
 
   booked = (try db.loads.get(id)).slot
   start = max(booked.wash.end, now + 1)
@@ -107,6 +135,18 @@ fn describe_move(db: State, booked: Slot, moved: Slot) -> Text {
 fn describe_run(db: State, run: Run) -> Text {
   name = db.machines.get(run.machine_id)?.name else "a machine"
   "{name} at {db.room.clock().describe_time(run.start)}"
+}
+
+// For loads that have begun, and have to stay where the change has left them.
+pub fn tell_stranded(edit db: State, edit tx: Tx, stranded: [Load], cause: Str) {
+  claim db.keeps_notices_of(old db)
+
+  advice = "Your load has begun and couldn't be moved, so please ask the caretaker for help."
+  for load in stranded {
+    invariant db.keeps_notices_of(old db)
+
+    notices.tell(edit db, edit tx, load.owner_id, "{cause} {advice}")
+  }
 }
 
 const listed_in_warning = 6

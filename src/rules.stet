@@ -36,10 +36,11 @@ pub State is saved_state.Stored {
     )
     proved require kept_own_loads
 
-    tx.guard_rule(
+    kept_told = tx.keeps_rule(
       "whoever has a load changed for them is told",
       owners_are_told(before, after, tx.user_id),
     )
+    proved require kept_told
 
     kept_notices = tx.keeps_rule(
       "nobody dismisses someone else's notice",
@@ -134,10 +135,17 @@ fn only_own_loads(before: State, after: State, user_id: Str) -> Bool {
 }
 
 fn owners_are_told(before: State, after: State, user_id: Str) -> Bool {
-  after.loads.all_old_rows(before.loads, load => {
-    owner = load.owner_id
-    owner == user_id or after.notices.count_under(owner) > before.notices.count_under(owner)
+  after.loads.all_changes(before.loads, (id, old_load, _) => {
+    was = old_load else return true
+    was.owner_id == user_id or has_new_notice(before, after, was.owner_id, id)
   })
+}
+
+fn has_new_notice(before: State, after: State, owner_id: Text, load_id: Text) -> Bool {
+  claim result == after.has_told_since(before, owner_id, load_id)
+
+  theirs = after.notices.all().under(owner_id).to_list()
+  theirs.any(((key, stored)) => not before.notices.has(key) and tells_of(stored, owner_id, load_id))
 }
 
 fn only_own_notices(before: State, after: State, user_id: Str) -> Bool {

@@ -121,3 +121,47 @@ pub spec fn State.is_safe_since(self, earlier: State) -> Bool {
     and has_short_waits
     and (@has_no_clashes() or not earlier.has_no_clashes())
 }
+
+// This person has a new notice which says that this load was moved or canceled.
+pub spec fn State.has_told_since(self, earlier: State, person_id: Text, load_id: Text) -> Bool {
+  any key: (Text, Text) {
+    @is_notice_of(key, person_id, load_id) and earlier.notices.row(key) is none
+  }
+}
+
+pub spec fn State.is_notice_of(self, key: (Text, Text), person_id: Text, load_id: Text) -> Bool {
+  key.0 == person_id and @notices.row(key) is some(stored) and tells_of(stored, person_id, load_id)
+}
+
+// No notice is lost, and each load that has changed has a new one.
+pub spec fn State.has_told_all_since(self, earlier: State) -> Bool {
+  are_told = every id: Text {
+    if earlier.loads.row(id) is some(was) and @loads.row(id) != was {
+      @has_told_since(earlier, was.owner_id, id)
+    }
+  }
+
+  are_told and @keeps_notices_of(earlier)
+}
+
+pub spec fn State.keeps_notices_of(self, earlier: State) -> Bool {
+  every key: (Text, Text) {
+    if earlier.notices.row(key) is not none {
+      identical(@notices.row(key), earlier.notices.row(key))
+    }
+  }
+}
+
+// A notice that's new in either of two steps is new after both.
+pub proof fn notices_add_up(first: State, second: State, third: State) {
+  require second.keeps_notices_of(first) and third.keeps_notices_of(second)
+  claim third.keeps_notices_of(first)
+  claim every person_id: Text {
+    every load_id: Text {
+      if second.has_told_since(first, person_id, load_id)
+          or third.has_told_since(second, person_id, load_id) {
+        third.has_told_since(first, person_id, load_id)
+      }
+    }
+  }
+}

@@ -41,7 +41,16 @@ pub LoadIndexes is store.Indexes<Text, Load> {
   }
 }
 
-pub data Notice { text: Text }
+// If it says that a load was moved or canceled, it has that load's id.
+pub data Notice { text: Text, changed_load: Text? = none }
+
+// Whether this person can read the notice, and it says that this load has changed. The rules need
+// to know that much, and this never gives out the text.
+pub fn tells_of(stored: Private<Notice>, person_id: Str, load_id: Text) -> Bool {
+  claim if result { stored.owner == person_id }
+
+  stored.read(private_rows.read_as(person_id)) is some(notice) and notice.changed_load == load_id
+}
 
 pub type State {
   pub room: Room = usual_room,

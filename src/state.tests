@@ -20,8 +20,8 @@ fn sample_state() -> State {
   db
 }
 
-fn add_notice(edit db: State, person_id: Str, id: Str) {
-  db.notices.put((person_id, id), Private(person_id, Notice { text: "News" }))
+fn add_notice(edit db: State, person_id: Str, id: Str, changed_load: Text? = "first") {
+  db.notices.put((person_id, id), Private(person_id, Notice { text: "News", changed_load }))
 }
 
 fn load_at(owner_id: Str, start: Minute, dry_at: Minute? = none) -> Load {
@@ -32,7 +32,16 @@ fn load_at(owner_id: Str, start: Minute, dry_at: Minute? = none) -> Load {
 
 // Returns the rule that stops this edit, if one does. By default it's made at 8:00.
 fn broken_rule(user_id: Str, role: Role, make_edit: fn(edit State), now: Minute = 480) -> Text? {
-  before = sample_state()
+  rule_broken_in(sample_state(), user_id, role, now, make_edit)
+}
+
+fn rule_broken_in(
+  before: State,
+  user_id: Str,
+  role: Role,
+  now: Minute,
+  make_edit: fn(edit State),
+) -> Text? {
   var after = copy before, tx = saved_state.fake_tx(user_id, span.moment_of(now), role.rank())
   make_edit(edit after)
   saved_state.run_rules(before, after, edit tx)
@@ -177,6 +186,33 @@ test "whoever has a load changed for them is told" {
     add_notice(edit db, if is_told { "ann" } else { "bo" }, "new")
   })
 
+  expect rule == if is_told { none } else { some("whoever has a load changed for them is told") }
+}
+
+test "a notice only counts if it's new, is about that load, and can be read by its owner" {
+  rule = rule_against_caretaker(480, db => {
+    db.loads.remove("first")
+    add_notice(edit db, "ann", "general", changed_load: none)
+    add_notice(edit db, "ann", "other", changed_load: "second")
+    news = Notice { text: "News", changed_load: "first" }
+    db.notices.put(("ann", "sealed"), Private("bo", news))
+    db.notices.put(("bo", "misfiled"), Private("ann", news))
+  })
+
+  expect rule == "whoever has a load changed for them is told"
+}
+
+test "someone who has two loads changed is told of each" {
+  var before = sample_state()
+  before.loads.put("second", load_at("ann", 800))
+  told_of = each(["first", "first"], ["second", "second"], ["first", "second"])
+  rule = rule_broken_in(before, "cy", :caretaker, 480, db => {
+    db.loads.remove("first")
+    db.loads.put("second", load_at("ann", 810))
+    for i, load_id in told_of { add_notice(edit db, "ann", "{i}", changed_load: load_id) }
+  })
+
+  is_told = told_of[0] != told_of[1]
   expect rule == if is_told { none } else { some("whoever has a load changed for them is told") }
 }
 

@@ -1,0 +1,57 @@
+// What the claims about moving loads are stated in. None of this is run.
+part of refit
+
+// A load that has begun is still booked, with the same wash.
+spec fn keeps_begun_washes(before: State, after: State, now: Minute) -> Bool {
+  every id: Text {
+    if before.loads.row(id) is some(was) and was.slot.wash.start <= now {
+      after.loads.row(id)?.slot.wash == was.slot.wash
+    }
+  }
+}
+
+// Each load that has changed has its notice, or else hasn't begun and is still `pending`.
+spec fn owes_notices_only_for(
+  before: State,
+  after: State,
+  pending: [(Text, Load)],
+  now: Minute,
+) -> Bool {
+  are_told = every id: Text {
+    if before.loads.row(id) is some(was) and after.loads.row(id) != was {
+      after.has_told_since(before, was.owner_id, id)
+        or (now < was.slot.wash.start and pending.has((id, was)))
+    }
+  }
+
+  are_told and after.keeps_notices_of(before)
+}
+
+// Every load that hasn't begun has whole cycles of working machines.
+spec fn all_have_machines(db: State, now: Minute) -> Bool {
+  every id: Text {
+    if db.loads.row(id) is some(load) and now < load.slot.wash.start {
+      db.has_machines_for(load.slot)
+    }
+  }
+}
+
+// Dealing with one pending load takes it off the list.
+proof fn pays_next_notice(
+  first: State,
+  second: State,
+  third: State,
+  pending: [(Text, Load)],
+  done: Size,
+  now: Minute,
+) {
+  require done < pending.size and owes_notices_only_for(first, second, pending[done..], now)
+  require third.keeps_notices_of(second)
+    and third.loads.differs_only_at(second.loads, pending[done].0)
+  require third.has_told_since(second, pending[done].1.owner_id, pending[done].0)
+    or (pending[done].1.slot.wash.start <= now and identical(third.loads, second.loads))
+  require first.loads.row(pending[done].0) == pending[done].1
+  claim owes_notices_only_for(first, third, pending[done + 1..], now)
+
+  state.notices_add_up(first, second, third)
+}
