@@ -1,12 +1,38 @@
 // What the claims about moving loads are stated in. None of this is run.
 part of refit
 
-// A load that has begun is still booked, with the same wash.
-spec fn keeps_begun_washes(before: State, after: State, now: Minute) -> Bool {
+// Each load is either moved fairly, if at all, or else hadn't begun and is gone.
+spec fn moves_fairly(before: State, after: State, now: Minute) -> Bool {
   every id: Text {
-    if before.loads.row(id) is some(was) and was.slot.wash.start <= now {
-      after.loads.row(id)?.slot.wash == was.slot.wash
+    if before.loads.row(id) is some(was) {
+      if after.loads.row(id) is some(load) {
+        is_fair_move(was.slot, load.slot, now)
+      } else {
+        now < was.slot.wash.start
+      }
     }
+  }
+}
+
+// It starts no sooner and at most 30 minutes later, and no cycle that has begun is altered.
+spec fn is_fair_move(was: Slot, moved: Slot, now: Minute) -> Bool {
+  0 <= moved.wash.start - was.wash.start <= 30
+    and (now < was.wash.start or moved.wash == was.wash)
+    and (now < (was.dry else was.wash).start or moved.dry == was.dry)
+}
+
+// Each load that's gone is in one of these lists.
+spec fn only_lacks(before: State, after: State, canceled: [Load], pending: [(Text, Load)]) -> Bool {
+  every id: Text {
+    if before.loads.row(id) is some(was) and after.loads.row(id) is none {
+      canceled.has(was) or pending.has((id, was))
+    }
+  }
+}
+
+pub spec fn cancels_nothing(before: State, after: State) -> Bool {
+  every id: Text {
+    if before.loads.row(id) is not none { after.loads.row(id) is not none }
   }
 }
 

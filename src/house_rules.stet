@@ -25,6 +25,9 @@ export mutation update(
   agreed_warning: Text,
   change: Edit<Room>,
 ) -> Room {
+  // Nothing is canceled before the caretaker has been warned.
+  claim if succeeds and agreed_warning.is_empty() { refit.cancels_nothing(old db, db) }
+
   old_clock = db.room.clock()
   db.room = change.over(db.room)
   if WallClock.in_zone(db.room.zone) is none {

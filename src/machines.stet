@@ -42,6 +42,9 @@ export mutation update(
   agreed_warning: Text,
   change: Edit<Details>,
 ) -> Details {
+  // Nothing is canceled before the caretaker has been warned.
+  claim if succeeds and agreed_warning.is_empty() { refit.cancels_nothing(old db, db) }
+
   saved = db.machines.get(id) else fail calls.not_found("That machine has been removed.")
   details = change.over(ListedMachine(saved).details)
   Details { name, minutes, is_out_of_order } = details

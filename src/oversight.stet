@@ -44,14 +44,36 @@ export mutation cancel(
 // For someone who can no longer use the room. A load that has begun is left to finish.
 pub fn cancel_all_of(edit db: State, edit tx: Tx, person_id: Str) {
   claim db.is_safe_since(old db) and db.has_told_all_since(old db)
+  claim frees_just(old db, db, person_id, minute_of((old tx).now), [])
 
   now = minute_of(tx.now)
-  for (id, load) in db.loads_of(person_id, now) {
+  theirs = db.loads_of(person_id, now)
+  for done, (id, load) in theirs {
+    invariant frees_just(old db, db, person_id, now, theirs[done..])
     invariant db.is_safe_since(old db) and db.has_told_all_since(old db)
 
     if load.slot.start() <= now { continue }
     db.loads.remove(id)
     tell_canceled(edit db, edit tx, id, load, "Your account has been disabled.")
+  }
+}
+
+// This person's loads that hadn't begun are gone or `pending`, and all others are as they were.
+spec fn frees_just(
+  before: State,
+  after: State,
+  person_id: Str,
+  now: Int,
+  pending: [(Text, Load)],
+) -> Bool {
+  every id: Text {
+    if before.loads.row(id) is some(was)
+        and was.owner_id == person_id
+        and now < was.slot.wash.start {
+      after.loads.row(id) is none or pending.has((id, was))
+    } else {
+      after.loads.row(id) == before.loads.row(id)
+    }
   }
 }
 

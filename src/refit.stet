@@ -18,6 +18,7 @@ pub fn refit_loads(edit db: State, edit tx: Tx, cause: Str) -> List<Load> {
   claim db.is_safe_since(old db) and db.only_moves_since(old db)
   claim db.has_sound_runs_since(old db, minute_of((old tx).now))
   claim db.has_told_all_since(old db)
+  claim moves_fairly(old db, db, minute_of((old tx).now)) and only_lacks(old db, db, result, [])
   claim all_have_machines(db, minute_of((old tx).now))
 
   now = minute_of(tx.now)
@@ -30,7 +31,7 @@ pub fn refit_loads(edit db: State, edit tx: Tx, cause: Str) -> List<Load> {
     invariant db.is_safe_since(old db) and db.only_moves_since(old db)
     invariant db.has_sound_runs_since(old db, now)
       and owes_notices_only_for(old db, db, misfits, now)
-    invariant keeps_begun_washes(old db, db, now)
+    invariant moves_fairly(old db, db, now) and only_lacks(old db, db, [], misfits)
     invariant every other_id: Text {
       if db.loads.row(other_id) is some(other) and now < other.slot.wash.start {
         db.has_machines_for(other.slot)
@@ -46,7 +47,7 @@ pub fn refit_loads(edit db: State, edit tx: Tx, cause: Str) -> List<Load> {
     invariant db.is_safe_since(old db) and db.only_moves_since(old db)
     invariant db.has_sound_runs_since(old db, now) and all_have_machines(db, now)
     invariant owes_notices_only_for(old db, db, misfits[done..], now)
-      and keeps_begun_washes(old db, db, now)
+    invariant moves_fairly(old db, db, now) and only_lacks(old db, db, canceled, misfits[done..])
 
     spec earlier = db
     if new_slot(db, id, load.slot, now) is some(moved) {
@@ -74,11 +75,8 @@ fn new_slot(db: State, id: Text, booked: Slot, now: Minute) -> Slot? {
   claim if result is some(found) {
     db.is_sound(found, booked, now)
       and (found.dry is none) == (booked.dry is none)
-      and if now < booked.wash.start {
-        db.has_machines_for(found)
-      } else {
-        found.wash == booked.wash
-      }
+      and is_fair_move(booked, found, now)
+      and (booked.wash.start <= now or db.has_machines_for(found))
   }
 
   if now < booked.start() { nearby_slot(db, booked) } else { with_other_dryer(db, id, now) }
@@ -155,6 +153,8 @@ const listed_in_warning = 6
 // sends that warning back. If more has been booked since, it no longer matches, and they're asked
 // again.
 pub fn check_agreed(db: State, staff: Staff, canceled: [Load], agreed_warning: Str) {
+  claim if agreed_warning.is_empty() { succeeds == canceled.is_empty() }
+
   if canceled.is_empty() { return }
   clock = db.room.clock()
   var warning = "This cancels {canceled.size.with_noun("load", "loads")} that can't be moved:"

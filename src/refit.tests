@@ -101,12 +101,14 @@ fn check_change(before: State, now: Minute, make_edit: fn(edit State)) {
   make_edit(edit after)
   canceled = refit_loads(edit after, edit tx, "")
   saved_state.run_rules(before, after, edit tx)
-  expect tx.broken_rule is none or not after.late_dryings(now).is_empty()
+  expect tx.broken_rule.map(rule => "{rule.text()}")
+    == after.late_dryings(now).first().map(_ => "a lower limit leaves no load waiting too long")
   expect after.loads.size() + canceled.size == before.loads.size()
   expect canceled.all(load => now < load.slot.start())
   for (id, load) in after.unfinished_loads(now) {
     was = before.loads.get(id) else panic("no load is added")
     expect 0 <= load.slot.start() - was.slot.start() <= 30
+    expect load == was or not still_fits(after, was.slot, now)
     expect load.slot.start() <= now or still_fits(after, load.slot, now)
   }
 }

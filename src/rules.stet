@@ -61,6 +61,10 @@ pub State is saved_state.Stored {
       tx.keeps_rule("a wash and its drying stay together", loads_stay_whole(before, after))
     proved require kept_whole
 
+    kept_begun =
+      tx.keeps_rule("what has begun is left to finish", begun_runs_stay(before, after, now))
+    proved require kept_begun
+
     kept_cycles = tx.keeps_rule(
       "a new run is a cycle of a working machine, and is still to come",
       all_new_runs(
@@ -171,6 +175,17 @@ fn loads_stay_whole(before: State, after: State) -> Bool {
   after.loads.all_changes(before.loads, (_, old_load, new_load) => {
     (some(was), some(load)) = (old_load, new_load) else return true
     load.slot.is_dried() == was.slot.is_dried()
+  })
+}
+
+// A load that has begun can be given back or canceled, but not as part of a change to the room.
+fn begun_runs_stay(before: State, after: State, now: Minute) -> Bool {
+  after.loads.all_changes(before.loads, (_, old_load, new_load) => {
+    was = old_load?.slot else return true
+    if now < was.wash.start { return true }
+    booked = new_load?.slot else return is_same_room(before, after)
+    booked.wash == was.wash
+      and (booked.dry == was.dry or (was.dry is some(dry) and now < dry.start))
   })
 }
 

@@ -156,6 +156,16 @@ pub fn State.unfinished_loads(self, now: Minute) -> List<(Text, Load)> {
 
 // One person's loads that aren't done yet.
 pub fn State.loads_of(self, owner_id: Str, now: Minute) -> List<(Text, Load)> {
+  claim every found in result {
+    @loads.row(found.0) == found.1 and found.1.owner_id == owner_id and now < found.1.slot.end()
+  }
+
+  claim every id: Text {
+    if @loads.row(id) is some(load) and load.owner_id == owner_id and now < load.slot.end() {
+      result.has((id, load))
+    }
+  }
+
   @loads.all_by(it => it.owner_and_end).under(owner_id).after((owner_id, now)).to_list()
 }
 

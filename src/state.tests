@@ -153,6 +153,24 @@ test "a wash and its drying stay together" {
     == "a wash and its drying stay together"
 }
 
+test "what has begun is left to finish" {
+  rule = "what has begun is left to finish"
+  (begins, moved) =
+    each((600, load_at("ann", 605, dry_at: 650)), (650, load_at("ann", 600, dry_at: 655)))
+  expect broken_rule("ann", :resident, db => db.loads.put("first", moved), now: begins - 1) is none
+  expect broken_rule("ann", :resident, db => db.loads.put("first", moved), now: begins) == rule
+
+  for is_room_changed in [true, false] {
+    broken = rule_against_caretaker(begins, db => {
+      if is_room_changed { db.room.week = every_day("12:00", "22:00") }
+      db.loads.remove("first")
+      add_notice(edit db, "ann", "new")
+    })
+
+    expect broken == if is_room_changed { some(rule) } else { none }
+  }
+}
+
 test "only a resident can book, and only in their own name" {
   rule = "only a resident can book, and only in their own name"
   expect rule_against_bo(load_at("ann", 800)) == rule
