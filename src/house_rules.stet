@@ -28,13 +28,14 @@ export mutation update(
   // Nothing is canceled before the caretaker has been warned.
   claim if succeeds and agreed_warning.is_empty() { refit.cancels_nothing(old db, db) }
 
-  old_clock = db.room.clock()
+  (old_clock, already_stranded) = (db.room.clock(), refit.stranded_loads(db, tx))
   db.room = change.over(db.room)
   if WallClock.in_zone(db.room.zone) is none {
     fail calls.invalid("Choose a time zone from the list, such as Europe/Berlin.", field: "zone")
   }
 
-  canceled = refit.refit_loads(edit db, edit tx, "The room's hours or rules have changed.")
+  cause = "The room's hours or rules have changed."
+  canceled = refit.refit_loads(edit db, edit tx, cause)
   if db.late_dryings(minute_of(tx.now)).max_by(dry => dry.start) is some(last) {
     later = db.room.clock().describe_time(last.start)
     fail calls.invalid(
@@ -44,6 +45,8 @@ export mutation update(
   }
 
   refit.check_agreed(db, staff, canceled, agreed_warning)
+  stranded = refit.stranded_loads(db, tx).filter(load => not already_stranded.has(load))
+  refit.tell_stranded(edit db, edit tx, stranded, cause)
   tell_if_clock_moved(edit db, edit tx, old_clock)
   db.room
 }

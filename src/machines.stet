@@ -50,6 +50,7 @@ export mutation update(
   Details { name, minutes, is_out_of_order } = details
   changed = Machine { ..saved, name, minutes, is_out_of_order }
   check_name_is_free(db, changed)
+  already_stranded = refit.stranded_loads(db, tx)
   db.machines.put(id, changed)
 
   cause = if is_out_of_order {
@@ -60,11 +61,13 @@ export mutation update(
 
   canceled = refit.refit_loads(edit db, edit tx, cause)
   refit.check_agreed(db, staff, canceled, agreed_warning)
-  if is_out_of_order and not saved.is_out_of_order {
-    stranded = loads_that_need(db, tx, id)
-    refit.tell_stranded(edit db, edit tx, stranded, cause)
+  stranded = if is_out_of_order and not saved.is_out_of_order {
+    loads_that_need(db, tx, id)
+  } else {
+    refit.stranded_loads(db, tx).filter(load => not already_stranded.has(load))
   }
 
+  refit.tell_stranded(edit db, edit tx, stranded, cause)
   details
 }
 

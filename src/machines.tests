@@ -110,6 +110,19 @@ test "wet clothes whose dryer breaks get another, or else their owner is warned"
   })
 }
 
+test "wet clothes whose dryer now takes longer get more time, or else their owner is warned" {
+  play(() => {
+    (admin, ann) = (open_laundry(), resident("ann"))
+    book(ann, from("09:00"))
+    is_followed = each(true, false)
+    if is_followed { book(resident("bo"), from("09:00")) }
+    wait(41m)
+    change_machine(admin, "Dryer 1", it => it.minutes = 70)
+    expect booked(ann)[0].ends_with(if is_followed { "09:45-10:45" } else { "09:45-10:55" })
+    expect news(ann).map(it => it.contains("couldn't be moved")) == [is_followed]
+  })
+}
+
 fn named(admin: TestClient, name: Str) -> ListedMachine {
   listed = admin.send(Server.machines.list())
   listed.first_where(it => it.details.name == name) else panic("not listed")

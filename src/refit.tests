@@ -5,7 +5,7 @@ import server/scenarios { wait }
 import ./machine { CycleMinutes, Machine }
 import ./main { play }
 import ./roles { Role }
-import ./room { WaitMinutes }
+import ./room { WaitMinutes, at }
 import ./scenes { book, booked, change_room, from, news, open_laundry, resident }
 
 test "a shorter wait moves the loads that would wait too long, and no others" with scenarios {
@@ -32,6 +32,22 @@ test "the wait can't be cut below that of clothes that are already in the washer
     wait(1h)
     change_room(admin, it => it.longest_wait = 5)
     expect booked(ann) == ["Washer 2 09:40-10:30, Dryer 1 10:45-11:45"]
+  })
+}
+
+test "someone whose clothes are in the washer is told once if the room will close on their drying"
+    with scenarios {
+  play(() => {
+    (admin, ann, bo) = (open_laundry(), resident("ann"), resident("bo"))
+    book(ann, from("09:00"))
+    book(bo, from("09:00", [false]))
+    wait(10m)
+    change_room(admin, it => it.week[0].closes = at("10:00"))
+    change_room(admin, it => it.note = "We close early today.")
+    expect booked(ann) == ["Washer 1 09:05-09:45, Dryer 1 09:45-10:45"] and news(bo).is_empty()
+    expect news(ann) == [
+      "The room's hours or rules have changed. Your load has begun and couldn't be moved, so please ask the caretaker for help.",
+    ]
   })
 }
 
