@@ -1,0 +1,263 @@
+// A slow, plain laundry book, written from NOTES.md, which the whole server has to agree with. It
+// shares no logic with the server. Its times are minutes since midnight on the first day.
+import calls { Edit, Seen }
+import server/scenarios { TestClient, kill, start, wait }
+import ./house_rules
+import ./loads
+import ./booking
+import ./machines
+import ./main { play }
+import ./oversight
+import ./room { at, every_day }
+import ./scenes { book, change_room, from, news, open_laundry, resident }
+import ./shown { ShownRun }
+
+data Appliance { name: Text, minutes: Int, is_broken: Bool = false }
+data Use { name: Text, start: Int, end: Int }
+data Entry { who: Int, wash: Use, dry: Use? }
+
+// The room opens at 7:00, and each person can have four loads, today or tomorrow.
+data Book {
+  now: Int = 540,
+  closes: Int = 1320,
+  longest_wait: Int = 15,
+  appliances: List<Appliance> = [
+    Appliance { name: "Washer 1", minutes: 40 },
+    Appliance { name: "Washer 2", minutes: 50 },
+    Appliance { name: "Dryer 1", minutes: 60 },
+    Appliance { name: "Dryer 2", minutes: 70 },
+  ],
+  entries: List<Entry> = [],
+  notice_counts: List<Int> = [0, 0],
+}
+
+fn Entry.end(self) -> Int { (@dry else @wash).end }
+
+fn Entry.uses(self) -> List<Use> {
+  if @dry is some(dry) { [@wash, dry] } else { [@wash] }
+}
+
+fn Book.allows(self, use: Use) -> Bool {
+  midnight = use.start / 1440 * 1440
+  420 <= use.start - midnight
+    and use.end - midnight <= @closes
+    and @appliances.has(Appliance { name: use.name, minutes: use.end - use.start })
+}
+
+fn Book.free_uses(self, kind: Str, minute: Int) -> List<Use> {
+  @appliances
+    .filter(it => it.name.starts_with(kind))
+    .map(it => Use { name: it.name, start: minute, end: minute + it.minutes })
+    .filter(
+      use => @allows(use) and @entries.all(entry => {
+        entry.uses().all(it => it.name != use.name or it.end <= use.start or use.end <= it.start)
+      })
+    )
+}
+
+fn Book.earliest(self, who: Int, is_dried: Bool, first: Int, last: Int) -> Entry? {
+  for minute in first..=last {
+    var choices = List<Entry>()
+    for wash in @free_uses("Washer", minute) {
+      if not is_dried { choices.push(Entry { who, wash, dry: none }) }
+      for dry_at in wash.end..=wash.end + @longest_wait {
+        choices += @free_uses("Dryer", dry_at).map(dry => Entry { who, wash, dry })
+      }
+    }
+
+    best = choices.min_by(it => (it.end(), it.uses().map(use => use.name)))
+    if best is some(found) { return found }
+  }
+
+  none
+}
+
+// Returns none if the request is refused.
+fn Book.with_loads(take self, who: Int, needs_drying: [Bool], asked: Int) -> Book? {
+  if @entries.count(it => it.who == who) + needs_drying.size > 4 { return none }
+  for is_dried in needs_drying {
+    @entries.push(try @earliest(who, is_dried, max(asked, @now / 5 * 5 + 5), 2880))
+  }
+
+  self
+}
+
+fn Book.waits_too_long(self, entry: Entry) -> Bool {
+  entry.dry is some(dry) and @now < dry.start and dry.start - entry.wash.end > @longest_wait
+}
+
+fn Book.fits(self, entry: Entry) -> Bool {
+  not @waits_too_long(entry) and entry.uses().all(use => use.start <= @now or @allows(use))
+}
+
+fn Book.other_drying(self, entry: Entry) -> Entry? {
+  for minute in max(entry.wash.end, @now + 1)..=entry.wash.end + @longest_wait {
+    if @free_uses("Dryer", minute).min_by(it => it.end) is some(dry) {
+      return Entry { ..entry, dry }
+    }
+  }
+
+  none
+}
+
+// Brings the entries into line with a caretaker's change. Returns none if that's refused.
+fn Book.refitted(take self, before: Book) -> Book? {
+  misfits = @entries.filter(it => not @fits(it)).sorted_by(it => (it.wash.start, it.end()))
+  @entries = @entries.filter(it => it.wash.start <= @now or @fits(it))
+  var as_booked = copy before.entries
+  for entry in misfits {
+    @entries.retain(it => it != entry)
+    (first, has_begun) = (entry.wash.start, entry.wash.start <= @now)
+    moved = if has_begun {
+      @other_drying(entry)
+    } else {
+      @earliest(entry.who, entry.dry is not none, first, first + 30)
+    }
+
+    if has_begun and moved is none {
+      @entries.push(entry)
+      continue
+    }
+
+    @notice_counts[entry.who] += 1
+    if moved is some(found) { @entries.push(found) }
+    as_booked = as_booked.filter_map(it => if it == entry { moved } else { some(it) })
+  }
+
+  @entries = as_booked  // Of two loads that tie, the one that was booked first is moved first.
+  for entry in copy @entries {
+    if @waits_too_long(entry) { return none }
+    has_just_broken =
+      entry.uses().any(use => @now < use.end and @is_broken(use) and not before.is_broken(use))
+    if has_just_broken or (before.fits(entry) and not @fits(entry)) {
+      @notice_counts[entry.who] += 1
+    }
+  }
+
+  self
+}
+
+fn Book.is_broken(self, use: Use) -> Bool {
+  @appliances.any(it => it.name == use.name and it.is_broken)
+}
+
+// ## Doing the same to the server
+
+type Who = Int where 0 <= it < 2
+type Which = Int where 0 <= it < 4
+type Minutes = Int where 0 <= it <= 90
+type Basket = List<Bool> where 1 <= it.size <= 3
+type Setting = breakdown(Which) | cycle(Which, Minutes) | longest_wait(Minutes) | closing(Minutes)
+type Step = book(Who, Basket, Minutes) | give_back(Who) | cancel(Who) | change(Setting) | restart
+
+// Each step comes after a pause of up to 25 minutes, so it's always the first day.
+type Pause = Int where 0 <= it <= 25
+type Steps = List<(Pause, Step)> where it.size <= 12
+
+fn clock_text(minute: Int) -> Text { "{(minute / 60).zero_pad(2)}:{(minute % 60).zero_pad(2)}" }
+
+fn use_of(run: ShownRun) -> Use {
+  minute = (run.start.day.day - 1) * 1440 + run.start.time.hour * 60 + run.start.time.minute
+  Use { name: run.machine, start: minute, end: minute + run.span.end - run.span.start }
+}
+
+fn entry_of(who: Int, load: loads.BookedLoad) -> Entry {
+  Entry { who, wash: use_of(load.slot.wash), dry: load.slot.dry.map(use_of) }
+}
+
+fn save_setting(admin: TestClient, setting: Setting, paper: Book, agreed_warning: Str) {
+  if setting is :breakdown(which) | :cycle(which, _) {
+    saved = admin.send(Server.machines.list())[which]
+    Appliance { name, minutes, is_broken } = paper.appliances[which]
+    change = Edit.of(saved.details, machines.Details { name, minutes, is_out_of_order: is_broken })
+    _ = admin.send(Server.machines.update(saved.id, agreed_warning, change))
+    return
+  }
+
+  saved = admin.send(Server.house_rules.get())
+  week = every_day("07:00", clock_text(paper.closes))
+  change = Edit.of(saved, room.Room { ..saved, week, longest_wait: paper.longest_wait })
+  _ = admin.send(Server.house_rules.update(agreed_warning, change))
+}
+
+fn change_both(admin: TestClient, edit paper: Book, setting: Setting) {
+  var changed = copy paper
+  match setting {
+    :breakdown(which) => changed.appliances[which].is_broken = not paper.appliances[which].is_broken
+    :cycle(which, minutes) => changed.appliances[which].minutes = 20 + minutes
+    :longest_wait(minutes) => changed.longest_wait = minutes / 3
+    :closing(minutes) => changed.closes = 600 + 3 * minutes
+  }
+
+  expected = changed.refitted(paper) else {
+    expect save_setting(admin, setting, changed, "") fails e and e.message.contains("a longer wait")
+    return
+  }
+
+  var warning = ""
+  save_setting(admin, setting, changed, "") catch e { warning = e.message }
+  canceled = paper.entries.size - expected.entries.size
+  expect if canceled == 0 { warning == "" } else { warning.starts_with("This cancels {canceled} ") }
+  if canceled > 0 { save_setting(admin, setting, changed, warning) }
+  paper = expected
+}
+
+fn take_step(admin: TestClient, people: [TestClient], edit paper: Book, step: Step) {
+  match step {
+    :book(who, basket, later) => {
+      request = from(clock_text(540 + later), basket)
+      if paper.with_loads(who, basket, 540 + later) is some(expected) {
+        book(people[who], request)
+        paper = expected
+      } else {
+        expect people[who].send(Server.booking.offer(request)) is :refusal(_)
+      }
+    }
+    :give_back(who) | :cancel(who) => {
+      load = people[who].send(Server.loads.mine()).loads.first() else return
+      paper.entries.retain(it => it != entry_of(who, load))
+      if step is :cancel(_) {
+        admin.send(Server.oversight.cancel(Seen.of(load), "No water."))
+        paper.notice_counts[who] += 1
+      } else {
+        people[who].send(Server.loads.give_back(Seen.of(load)))
+      }
+    }
+    :change(setting) => change_both(admin, edit paper, setting)
+    :restart => {
+      kill()
+      start([])
+    }
+  }
+}
+
+test "the server agrees with a book that's kept on paper" (steps: Steps) with scenarios {
+  set_time_limit(5m)
+  play(() => {
+    (admin, people) = (open_laundry(), [resident("ann"), resident("bo")])
+    admin.send(Server.machines.add(:dryer, "Dryer 2", 70))
+    change_room(admin, it => (it.load_limit, it.days_ahead) = (4, 1))
+
+    // The morning starts busy, so that most changes have something to move.
+    busy_start: List<(Pause, Step)> = [
+      (0, :book(0, [true, true, false], 0)),
+      (0, :book(1, [true, true], 0)),
+    ]
+    var paper = Book {}
+    for (pause, step) in busy_start + steps {
+      wait(1m * pause)
+      paper.now += pause
+      paper.entries = paper.entries.filter(it => paper.now < it.end())
+      take_step(admin, people, edit paper, step)
+      for who, person in people {
+        held = person.send(Server.loads.mine()).loads.map(load => entry_of(who, load))
+        expect in_order(held) == in_order(paper.entries.filter(it => it.who == who))
+        expect news(person).size == paper.notice_counts[who]
+      }
+    }
+  })
+}
+
+fn in_order(entries: [Entry]) -> List<Entry> {
+  entries.sorted_by(it => (it.wash.start, it.wash.name[..]))
+}
