@@ -60,6 +60,34 @@ test "four neighbors confirm the same plan at once, and exactly one gets it" {
   })
 }
 
+test "two neighbors with different washers want the same dryer at once, and one gets nothing" {
+  play(() => {
+    (_, neighbors) = (open_laundry(), [resident("ann"), resident("bo")])
+    plans = [confirming(neighbors[0], from("10:00")), confirming(neighbors[1], from("10:40"))]
+    replies = simulate(only: [], () => tasks.map_index(2, i => neighbors[i].post_call(plans[i])))
+    winner = if replies[0].status() == 200 { 0 } else { 1 }
+    expected = [
+      "Washer 1 10:00-10:40, Dryer 1 10:40-11:40",
+      "Washer 1 10:40-11:20, Dryer 1 11:20-12:20",
+    ]
+    expect replies[winner].status() == 200 and booked(neighbors[winner]) == [expected[winner]]
+    expect replies[1 - winner].contains("nothing was booked")
+    expect booked(neighbors[1 - winner]).is_empty()
+  })
+}
+
+test "someone who confirms in two tabs at once doesn't get past the limit" {
+  play(() => {
+    (admin, ann) = (open_laundry(), resident("ann"))
+    change_room(admin, it => it.load_limit = 3)
+    plans = ["10:00", "16:00"].map(it => confirming(ann, from(it, [true, false])))
+    replies = simulate(only: [], () => tasks.map_index(2, i => ann.post_call(plans[i])))
+    expect replies.count(reply => reply.status() == 200) == 1
+    expect replies.count(reply => reply.contains("You can have 3 loads")) == 1
+    expect booked(ann).size == 2
+  })
+}
+
 test "a plan is saved whole and once, even if the server crashes or its disk fails" {
   play(() => {
     (_, ann) = (open_laundry(), resident("ann"))

@@ -1,9 +1,10 @@
+import tasks
 import test_tabs { css }
 import server/scenarios { TestClient, wait }
 import ./account { signed_in }
 import ./loads
 import ./main { play }
-import ./scenes { book, booked, first_load, from, news, open_laundry, resident }
+import ./scenes { book, booked, confirming, first_load, from, news, open_laundry, resident }
 
 with scenarios
 
@@ -120,6 +121,29 @@ test "wet clothes whose dryer now takes longer get more time, or else their owne
     change_machine(admin, "Dryer 1", it => it.minutes = 70)
     expect booked(ann)[0].ends_with(if is_followed { "09:45-10:45" } else { "09:45-10:55" })
     expect news(ann).map(it => it.contains("couldn't be moved")) == [is_followed]
+  })
+}
+
+test "a plan that's confirmed just as its dryer breaks is either refused or warned of" {
+  play(() => {
+    (admin, ann) = (open_laundry(), resident("ann"))
+    (plan, dryer) = (confirming(ann, from("10:00")), named(admin, "Dryer 1"))
+    change = Edit.of(dryer.details, Details { ..dryer.details, is_out_of_order: true })
+    replies = simulate(only: [], () => tasks.map_index(2, i => {
+      if i == 0 {
+        ann.post_call(plan)
+      } else {
+        admin.post_call(Server.machines.update(dryer.id, "", change))
+      }
+    }))
+
+    if named(admin, "Dryer 1").details.is_out_of_order {
+      expect replies[0].contains("No dryer is working") and replies[1].status() == 200
+      expect booked(ann).is_empty()
+    } else {
+      expect replies[0].status() == 200 and replies[1].contains("This cancels 1 load")
+      expect booked(ann) == ["Washer 1 10:00-10:40, Dryer 1 10:40-11:40"]
+    }
   })
 }
 
