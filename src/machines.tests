@@ -30,6 +30,13 @@ test "a caretaker lists the machines, and each has a name of its own" with test_
   })
 }
 
+test "a machine can't be given another's name" {
+  play(() => {
+    expect change_machine(open_laundry(), "Washer 2", it => it.name = "WASHER 1") fails e
+      and e.message == "There's already a machine called Washer 1."
+  })
+}
+
 test "a resident can't add, change or remove a machine" {
   play(() => {
     (admin, ann) = (open_laundry(), resident("ann"))

@@ -98,6 +98,7 @@ pub State is saved_state.Stored {
     )
 
     tx.guard_rule("nobody books more loads than the limit", within_limit(before, after, now))
+    tx.guard_rule("no two machines have the same name", names_differ(before, after))
 
     // `invariants` would refuse a double booking, and this proves that no change ever tries one.
     if not tx.skips_proof {
@@ -232,6 +233,18 @@ fn needed_machines_stay(before: State, after: State, now: Minute) -> Bool {
       load.slot.runs().all(run => run.machine_id != id or run.end <= now)
     })
   })
+}
+
+// A plan that's confirmed names its machines, so this also keeps it from meaning two things.
+fn names_differ(before: State, after: State) -> Bool {
+  after.machines.all_new_values(
+    before.machines,
+    it => it.name,
+    name => {
+      wanted = unicode.name_key(name)
+      after.machines.all().values().count(it => unicode.name_key(it.name) == wanted) == 1
+    },
+  )
 }
 
 fn within_limit(before: State, after: State, now: Minute) -> Bool {

@@ -64,6 +64,12 @@ test "only a caretaker can change the room or its machines" {
   expect broken_rule("ann", :resident, db => db.room.load_limit = 12) == rule
 }
 
+test "no two machines have the same name" {
+  twin = Machine { id: each("new", "x"), kind: :washer, name: "DRYER", minutes: 30 }
+  expect broken_rule("cy", :caretaker, db => db.machines.put(twin.id, twin))
+    == "no two machines have the same name"
+}
+
 fn rule_against_bo(added: Load) -> Text? {
   broken_rule("bo", :resident, db => db.loads.put("second", added))
 }
