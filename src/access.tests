@@ -1,8 +1,8 @@
-import calls { Seen }
+import calls { Edit, Seen }
 import server/access_test { Customer }
 import server/scenarios { TestClient, anonymous }
 import server/two_worlds
-import ./account { joined, signed_in }
+import ./account { Details, joined, signed_in }
 import ./booking
 import ./loads
 import ./machines { break_down }
@@ -54,6 +54,36 @@ test "a resident can't tell which neighbor has a machine" with scenarios {
     )
     _ = cy.send(Server.booking.offer(from("09:00")))
     book_loads(cy)
+  })
+}
+
+test "a resident can't tell a neighbor's name or apartment, or why their load was canceled"
+    with scenarios {
+  set_time_limit(5m)
+  two_worlds.run(play_with_machines, worlds => {
+    (admin, ann, bo) = (signed_in("admin"), resident("ann"), resident("bo"))
+    book(ann, from("09:00", [true, false]))
+    (saved, load) = (ann.send(Server.account.me()).details, Seen.of(first_load(ann)))
+    _ = worlds.secretly_either(
+      owner: ann,
+      outsiders: [copy bo, anonymous()],
+      () => {
+        admin.send(Server.oversight.cancel(load, "You owe rent."))
+        ann.post_call(Server.account.update(Edit.of(saved, Details {
+          name: "Ann Lee",
+          apartment: "2A",
+        })))
+      },
+      () => {
+        admin.send(Server.oversight.cancel(load, "You said that you'd be away."))
+        ann.post_call(Server.account.update(Edit.of(saved, Details {
+          name: "Zoe",
+          apartment: "17C",
+        })))
+      },
+    )
+    _ = bo.send(Server.booking.offer(from("09:00")))
+    book_loads(bo)
   })
 }
 
