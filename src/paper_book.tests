@@ -146,9 +146,15 @@ fn Book.is_broken(self, use: Use) -> Bool {
 type Who = Int where 0 <= it < 2
 type Which = Int where 0 <= it < 4
 type Minutes = Int where 0 <= it <= 90
-type Basket = List<Bool> where 1 <= it.size <= 3
+type Count = Int where 1 <= it <= 3
 type Setting = breakdown(Which) | cycle(Which, Minutes) | longest_wait(Minutes) | closing(Minutes)
-type Step = book(Who, Basket, Minutes) | give_back(Who) | cancel(Who) | change(Setting) | restart
+
+type Step =
+  | book(Who, Count, [Bool; 3], Minutes)
+  | give_back(Who)
+  | cancel(Who)
+  | change(Setting)
+  | restart
 
 // Each step comes after a pause of up to 25 minutes, so it's always the first day.
 type Pause = Int where 0 <= it <= 25
@@ -204,7 +210,8 @@ fn change_both(admin: TestClient, edit paper: Book, setting: Setting) {
 
 fn take_step(admin: TestClient, people: [TestClient], edit paper: Book, step: Step) {
   match step {
-    :book(who, basket, later) => {
+    :book(who, count, dryings, later) => {
+      basket = dryings[..count]
       request = from(clock_text(540 + later), basket)
       if paper.with_loads(who, basket, 540 + later) is some(expected) {
         book(people[who], request)
@@ -240,8 +247,8 @@ test "the server agrees with a book that's kept on paper" (steps: Steps) with sc
 
     // The morning starts busy, so that most changes have something to move.
     busy_start: List<(Pause, Step)> = [
-      (0, :book(0, [true, true, false], 0)),
-      (0, :book(1, [true, true], 0)),
+      (0, :book(0, 3, [true, true, false], 0)),
+      (0, :book(1, 2, [true, true, false], 0)),
     ]
     var paper = Book {}
     for (pause, step) in busy_start + steps {
