@@ -66,6 +66,13 @@ export mutation confirm(
   // Or else they get nothing.
   claim if fails { identical(db, old db) }
 
+  // It's accepted just if what they saw is still the earliest plan.
+  claim if find_plan(old db, user, minute_of((old tx).now), request) returns earliest {
+    succeeds == (seen.value == show_plan(old db, earliest))
+  } else {
+    fails
+  }
+
   slots = find_plan(db, user, minute_of(tx.now), request)
   seen.check_unchanged(
     show_plan(db, slots),
