@@ -78,6 +78,4 @@ proof fn pays_next_notice(
     or (pending[done].1.slot.wash.start <= now and identical(third.loads, second.loads))
   require first.loads.row(pending[done].0) == pending[done].1
   claim owes_notices_only_for(first, third, pending[done + 1..], now)
-
-  state.notices_add_up(first, second, third)
 }

@@ -29,7 +29,6 @@ pub fn Planner.plan(edit self, needs_drying: [Bool]) -> List<Slot> {
   var slots = List<Slot>()
   for done, is_dried in needs_drying {
     invariant slots.size == done and every i in 0..done { slots[i].is_dried() == needs_drying[i] }
-    invariant @only_adds_to(old self) and are_apart(slots)
     invariant every placed in slots { (old self).is_good(placed) and @has_taken(placed) }
     invariant every run in @taken {
       (old @taken).has(run) or any placed in slots { placed.has_run(run) }
@@ -37,6 +36,7 @@ pub fn Planner.plan(edit self, needs_drying: [Bool]) -> List<Slot> {
 
     invariant every i in 0..done { (old self).has_nothing_sooner(slots, i, needs_drying[i]) }
 
+    // Reserving the slots so far has ruled out only those that clash with them.
     prove every other: Slot {
       if (old self).is_good(other) and is_left_by(slots, done, other) { @is_good(other) }
     }
@@ -83,10 +83,7 @@ pub fn Planner.earliest_run(self, kind: Kind) -> Run? {
   claim every chosen in @machines { @beats(result, chosen, kind) }
 
   var best: Run? = none
-  for done, chosen in @machines {
-    invariant if best is some(found) { @offers(found, kind) }
-    invariant every i in 0..done { @beats(best, @machines[i], kind) }
-
+  for chosen in @machines {
     if not chosen.works_as(kind) { continue }
     run = first_free_run(chosen, @busy_times(chosen), @period.start)
     if best is some(kept) and (kept.start, kept.end) <= (run.start, run.end) { continue }
@@ -105,18 +102,10 @@ fn Planner.earliest_wash_and_dry(self) -> Slot? {
 
   var best: Slot? = none
   for washers_done, washer in @machines {
-    invariant if best is some(found) { @is_good(found) and found.dry is not none }
-    invariant every i in 0..washers_done {
-      every dryer in @machines { @beats_pair(best, @machines[i], dryer) }
-    }
-
-    for dryers_done, dryer in @machines {
-      invariant if best is some(found) { @is_good(found) and found.dry is not none }
+    for dryer in @machines {
       invariant every i in 0..washers_done {
         every other in @machines { @beats_pair(best, @machines[i], other) }
       }
-
-      invariant every i in 0..dryers_done { @beats_pair(best, washer, @machines[i]) }
 
       if @earliest_on(washer, dryer) is some(found) { best = earlier(best, found) }
     }
@@ -185,9 +174,9 @@ fn first_free_run(chosen: Machine, busy_times: [Span], not_before: Minute) -> Ru
 
   var start = not_before
   for done, busy in busy_times {
-    invariant not_before <= start
+    // It's past every busy time so far, and each start that it has skipped runs into one.
     invariant every i in 0..done { busy_times[i].end <= start }
-    invariant every sooner in not_before..start { not avoids(busy_times, chosen, sooner) }
+      and every sooner in not_before..start { not avoids(busy_times, chosen, sooner) }
 
     if start + chosen.minutes <= busy.start { break }
     start = max(start, busy.end)

@@ -151,17 +151,3 @@ pub spec fn State.keeps_notices_of(self, earlier: State) -> Bool {
     }
   }
 }
-
-// A notice that's new in either of two steps is new after both.
-pub proof fn notices_add_up(first: State, second: State, third: State) {
-  require second.keeps_notices_of(first) and third.keeps_notices_of(second)
-  claim third.keeps_notices_of(first)
-  claim every person_id: Text {
-    every load_id: Text {
-      if second.has_told_since(first, person_id, load_id)
-          or third.has_told_since(second, person_id, load_id) {
-        third.has_told_since(first, person_id, load_id)
-      }
-    }
-  }
-}
