@@ -185,6 +185,13 @@ pub fn State.loads_during(self, period: Span) -> List<(Text, Load)> {
 
 // The dryings to come whose clothes would wait for longer than the room now allows.
 pub fn State.late_dryings(self, now: Minute) -> List<Run> {
+  // The rule and the mutation that keeps it both call this, so a slip here would fool both.
+  claim result.is_empty() == every id: Text {
+    if @loads.row(id) is some(load) and load.slot.dry is some(dry) and now < dry.start {
+      dry.start - load.slot.wash.end <= @room.longest_wait
+    }
+  }
+
   @unfinished_loads(now).filter_map(((_, load)) => {
     dry = try load.slot.dry
     if now < dry.start and load.slot.wait() > @room.longest_wait { some(dry) } else { none }
