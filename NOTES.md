@@ -15,10 +15,10 @@ The brief leaves these open. Each says what the app does for now.
 2. Drying never starts before its wash ends.
 3. Wet clothes never wait for their dryer longer than the caretaker allows.
 4. No machine is booked for two loads at once, even when two neighbors confirm at the same moment.
-5. A wash is booked on a working washer and a drying on a working dryer, each for one whole cycle, while the room is open, and never in the past.
+5. A wash is booked on a working washer and a drying on a working dryer, each for one whole cycle, while the room is open, and never in the past. No later change to the machines or the hours makes that untrue of a load that hasn't begun.
 6. A resident gets exactly the plan that they confirmed, or nothing.
 7. Nobody books in someone else's name, or more loads than the caretaker allows.
-8. Only its owner or a caretaker can give a load back or move it. If it wasn't the owner, the owner is told.
+8. Only its owner or a caretaker can give a load back or move it. If it wasn't the owner, the owner is told, with a notice for each load.
 
 ### People
 | Who | May see | May do |
