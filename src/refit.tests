@@ -51,6 +51,23 @@ test "someone whose clothes are in the washer is told once if the room will clos
   })
 }
 
+test "someone whose wash or drying is running is told if the room will close before it's done"
+    with scenarios {
+  play(() => {
+    (admin, ann, bo) = (open_laundry(), resident("ann"), resident("bo"))
+    book(ann, from("09:00"))
+    book(bo, from("09:45", [false]))
+    wait(50m)
+    change_room(admin, it => it.week[0].opens = at("09:50"))
+    change_room(admin, it => it.week[0].closes = at("10:45"))
+    expect news(ann).is_empty() and news(bo).is_empty()
+    change_room(admin, it => it.week[0].closes = at("10:00"))
+    for person in [ann, bo] {
+      expect news(person).map(it => it.contains("ask the caretaker for help")) == [true]
+    }
+  })
+}
+
 test "lower limits on loads and days cancel nothing" with scenarios {
   play(() => {
     (admin, ann) = (open_laundry(), resident("ann"))
