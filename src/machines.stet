@@ -84,12 +84,10 @@ export mutation remove(_: Staff, edit db: State, edit tx: Tx, seen: Seen<ListedM
   db.machines.remove(id)
 }
 
-fn loads_that_need(db: State, tx: Tx, machine_id: Str) -> List<Load> {
+fn loads_that_need(db: State, tx: Tx, machine_id: Str) -> List<(Text, Load)> {
   now = minute_of(tx.now)
-  unfinished = db.unfinished_loads(now).map(((_, load)) => load)
-  unfinished.filter(
-    load => load.slot.runs().any(it => it.machine_id == machine_id and now < it.end)
-  )
+  db.unfinished_loads(now)
+    .filter(((_, load)) => load.slot.runs().any(it => it.machine_id == machine_id and now < it.end))
 }
 
 // Residents find their machine by its name.

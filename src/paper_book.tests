@@ -127,18 +127,27 @@ fn Book.refitted(take self, before: Book) -> Book? {
   @entries = as_booked  // Of two loads that tie, the one that was booked first is moved first.
   for entry in copy @entries {
     if @waits_too_long(entry) { return none }
-    has_just_broken =
-      entry.uses().any(use => @now < use.end and @is_broken(use) and not before.is_broken(use))
-    if has_just_broken or (before.fits(entry) and not @fits(entry)) {
-      @notice_counts[entry.who] += 1
-    }
+    if entry.uses().any(use => @has_bad_news(before, use)) { @notice_counts[entry.who] += 1 }
   }
 
   self
 }
 
+fn Book.has_bad_news(self, before: Book, use: Use) -> Bool {
+  @now < use.end
+    and ((@is_broken(use) and not before.is_broken(use))
+      or (@is_too_short(use) and not before.is_too_short(use))
+      or @closes < use.end <= before.closes)
+}
+
 fn Book.is_broken(self, use: Use) -> Bool {
   @appliances.any(it => it.name == use.name and it.is_broken)
+}
+
+fn Book.is_too_short(self, use: Use) -> Bool {
+  @now < use.start
+    and not @is_broken(use)
+    and @appliances.any(it => it.name == use.name and use.start + it.minutes > use.end)
 }
 
 // ## Doing the same to the server

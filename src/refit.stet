@@ -136,21 +136,21 @@ fn describe_run(db: State, run: Run) -> Text {
 }
 
 // The loads that have begun, and whose drying no longer fits the machines or the room.
-pub fn stranded_loads(db: State, tx: Tx) -> List<Load> {
+pub fn stranded_loads(db: State, tx: Tx) -> List<(Text, Load)> {
   now = minute_of(tx.now)
-  under_way = db.loads_during(Span { start: now, end: now + 1 }).map(((_, load)) => load)
-  under_way.filter(load => not still_fits(db, load.slot, now))
+  under_way = db.loads_during(Span { start: now, end: now + 1 })
+  under_way.filter(((_, load)) => not still_fits(db, load.slot, now))
 }
 
 // For loads that have begun, and have to stay where the change has left them.
-pub fn tell_stranded(edit db: State, edit tx: Tx, stranded: [Load], cause: Str) {
+pub fn tell_stranded(edit db: State, edit tx: Tx, stranded: [(Text, Load)], cause: Str) {
   claim db.keeps_notices_of(old db)
 
   advice = "Your load has begun and couldn't be moved, so please ask the caretaker for help."
-  for load in stranded {
+  for (id, load) in stranded {
     invariant db.keeps_notices_of(old db)
 
-    notices.tell(edit db, edit tx, load.owner_id, "{cause} {advice}")
+    notices.tell(edit db, edit tx, load.owner_id, "{cause} {advice}", changed_load: id)
   }
 }
 

@@ -97,6 +97,7 @@ pub State is saved_state.Stored {
       loads_keep_hours(before, after, now),
     )
 
+    tx.guard_rule("whoever has a load stranded is told", stranded_are_told(before, after, now))
     tx.guard_rule("nobody books more loads than the limit", within_limit(before, after, now))
     tx.guard_rule("no two machines have the same name", names_differ(before, after))
 
@@ -144,6 +145,12 @@ fn owners_are_told(before: State, after: State, user_id: Str) -> Bool {
     was = old_load else return true
     was.owner_id == user_id or has_new_notice(before, after, was.owner_id, id)
   })
+}
+
+fn stranded_are_told(before: State, after: State, now: Minute) -> Bool {
+  is_same_room(before, after)
+    or after.stranded_since(before, now)
+      .all(((id, load)) => has_new_notice(before, after, load.owner_id, id))
 }
 
 fn has_new_notice(before: State, after: State, owner_id: Text, load_id: Text) -> Bool {

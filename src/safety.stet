@@ -122,7 +122,7 @@ pub spec fn State.is_safe_since(self, earlier: State) -> Bool {
     and (@has_no_clashes() or not earlier.has_no_clashes())
 }
 
-// This person has a new notice which says that this load was moved or canceled.
+// This person has a new notice which says that this load was moved, canceled or stranded.
 pub spec fn State.has_told_since(self, earlier: State, person_id: Text, load_id: Text) -> Bool {
   any key: (Text, Text) {
     @is_notice_of(key, person_id, load_id) and earlier.notices.row(key) is none

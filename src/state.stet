@@ -2,6 +2,7 @@
 // the reply is sent.
 part rules
 part safety
+part snags
 
 import unicode
 import server/members
@@ -42,7 +43,7 @@ pub LoadIndexes is store.Indexes<Text, Load> {
   }
 }
 
-// If it says that a load was moved or canceled, it has that load's id.
+// If it says that a load was moved, canceled or stranded, it has that load's id.
 pub data Notice { text: Text, changed_load: Text? = none }
 
 // Whether this person can read the notice, and it says that this load has changed. The rules need

@@ -113,6 +113,14 @@ fn rule_against_caretaker(now: Minute, make_edit: fn(edit State)) -> Text? {
   broken_rule("cy", :caretaker, make_edit, now: now)
 }
 
+// The same, for a change that comes with a notice about Ann's load.
+fn rule_once_told(now: Minute, make_edit: fn(edit State)) -> Text? {
+  rule_against_caretaker(now, db => {
+    make_edit(edit db)
+    add_notice(edit db, "ann", "new")
+  })
+}
+
 test "a load that hasn't begun is never left without its machines" {
   used = sample_state().machines.get(each("w", "d")) else panic("it's in the sample")
   changed = each(
@@ -122,7 +130,7 @@ test "a load that hasn't begun is never left without its machines" {
   )
   expect rule_against_caretaker(599, db => db.machines.put(used.id, changed))
     == "a load that hasn't begun is never left without its machines"
-  expect rule_against_caretaker(600, db => db.machines.put(used.id, changed)) is none
+  expect rule_once_told(600, db => db.machines.put(used.id, changed)) is none
   renamed = Machine { ..used, name: "Renamed" }
   expect rule_against_caretaker(599, db => db.machines.put(used.id, renamed)) is none
 }
@@ -151,7 +159,33 @@ test "a load that hasn't begun is never left in closed hours" {
       some("a load that hasn't begun is never left in closed hours")
     }
 
-  expect rule_against_caretaker(600, db => db.room = changed) is none
+  expect rule_once_told(600, db => db.room = changed) is none
+}
+
+test "whoever has a load stranded is told" {
+  (change, harmless_from) = each(("w", 640), ("d", 710), ("cycle", 650), ("closing", 710))
+  now = each(600, harmless_from - 1, harmless_from)
+  rule = rule_against_caretaker(now, db => spoil(edit db, change))
+  expect rule
+    == if now < harmless_from { some("whoever has a load stranded is told") } else { none }
+  expect rule_once_told(now, db => spoil(edit db, change)) is none
+}
+
+test "someone who is stranded is told of a second snag, and not again of the first" {
+  var before = sample_state()
+  spoil(edit before, "d")
+  expect rule_broken_in(before, "cy", :caretaker, 600, db => db.room.note = "Sorry!") is none
+  expect rule_broken_in(before, "cy", :caretaker, 600, db => spoil(edit db, "closing"))
+    == "whoever has a load stranded is told"
+}
+
+// Any other `change` is the id of a machine that breaks.
+fn spoil(edit db: State, change: Str) {
+  match change {
+    "closing" => db.room.week = every_day("07:00", "11:49")
+    "cycle" => _ = db.machines.update("d", it => it.minutes = 61)
+    else => _ = db.machines.update(change, it => it.is_out_of_order = true)
+  }
 }
 
 test "a wash and its drying stay together" {

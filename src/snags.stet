@@ -1,0 +1,28 @@
+// A load that has begun is never canceled by a change to the room or its machines. If it can't be
+// moved either, it's stranded.
+part of state
+
+// What keeps a run from being finished as it was booked.
+type Snag = broken_machine | longer_cycle | closed_room
+
+// The loads that have begun, and have a snag that they didn't have `earlier`.
+pub fn State.stranded_since(self, earlier: State, now: Minute) -> List<(Text, Load)> {
+  under_way = @loads_during(Span { start: now, end: now + 1 })
+  under_way.filter(((_, load)) => load.slot.runs().any(run => {
+    known = earlier.snags_of(run, now)
+    @snags_of(run, now).any(snag => not known.has(snag))
+  }))
+}
+
+fn State.snags_of(self, run: Run, now: Minute) -> List<Snag> {
+  if run.end <= now { return [] }
+  var snags = List<Snag>()
+  if @machines.get(run.machine_id) is some(used) and not used.is_out_of_order {
+    if now < run.start and run.end - run.start < used.minutes { snags.push(:longer_cycle) }
+  } else {
+    snags.push(:broken_machine)
+  }
+
+  if not @is_open_for(Run { ..run, start: max(run.start, now) }) { snags.push(:closed_room) }
+  snags
+}
