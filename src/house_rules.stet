@@ -28,7 +28,7 @@ export mutation update(
   // Nothing is canceled before the caretaker has been warned.
   claim if succeeds and agreed_warning.is_empty() { refit.cancels_nothing(old db, db) }
 
-  (old_clock, already_stranded) = (db.room.clock(), refit.stranded_loads(db, tx))
+  before = copy db
   db.room = change.over(db.room)
   if WallClock.in_zone(db.room.zone) is none {
     fail calls.invalid("Choose a time zone from the list, such as Europe/Berlin.", field: "zone")
@@ -45,9 +45,8 @@ export mutation update(
   }
 
   refit.check_agreed(db, staff, canceled, agreed_warning)
-  stranded = refit.stranded_loads(db, tx).filter(load => not already_stranded.has(load))
-  refit.tell_stranded(edit db, edit tx, stranded, cause)
-  tell_if_clock_moved(edit db, edit tx, old_clock)
+  refit.tell_stranded(edit db, edit tx, db.stranded_since(before, minute_of(tx.now)), cause)
+  tell_if_clock_moved(edit db, edit tx, before.room.clock())
   db.room
 }
 

@@ -4,8 +4,8 @@ import unicode
 import server/backend { Staff, Tx }
 import ./machine { CycleMinutes, Kind, Machine, MachineName }
 import ./refit
-import ./span { minute_of }
-import ./state { Load, State }
+import ./span { Minute, minute_of }
+import ./state { State }
 
 // What can be changed about a machine once it has been added.
 pub data Details { name: MachineName, minutes: CycleMinutes, is_out_of_order: Bool }
@@ -50,7 +50,7 @@ export mutation update(
   Details { name, minutes, is_out_of_order } = details
   changed = Machine { ..saved, name, minutes, is_out_of_order }
   check_name_is_free(db, changed)
-  already_stranded = refit.stranded_loads(db, tx)
+  before = copy db
   db.machines.put(id, changed)
 
   cause = if is_out_of_order {
@@ -61,13 +61,7 @@ export mutation update(
 
   canceled = refit.refit_loads(edit db, edit tx, cause)
   refit.check_agreed(db, staff, canceled, agreed_warning)
-  stranded = if is_out_of_order and not saved.is_out_of_order {
-    loads_that_need(db, tx, id)
-  } else {
-    refit.stranded_loads(db, tx).filter(load => not already_stranded.has(load))
-  }
-
-  refit.tell_stranded(edit db, edit tx, stranded, cause)
+  refit.tell_stranded(edit db, edit tx, db.stranded_since(before, minute_of(tx.now)), cause)
   details
 }
 
@@ -75,7 +69,7 @@ export mutation remove(_: Staff, edit db: State, edit tx: Tx, seen: Seen<ListedM
   id = seen.value.id
   saved = db.machines.get(id) else return
   seen.check_unchanged(ListedMachine(saved))
-  if not loads_that_need(db, tx, id).is_empty() {
+  if is_needed(db, id, minute_of(tx.now)) {
     fail calls.invalid(
       "{saved.name} still has loads. Mark it out of order to move them, and let any that have begun finish."
     )
@@ -84,10 +78,9 @@ export mutation remove(_: Staff, edit db: State, edit tx: Tx, seen: Seen<ListedM
   db.machines.remove(id)
 }
 
-fn loads_that_need(db: State, tx: Tx, machine_id: Str) -> List<(Text, Load)> {
-  now = minute_of(tx.now)
+fn is_needed(db: State, machine_id: Str, now: Minute) -> Bool {
   db.unfinished_loads(now)
-    .filter(((_, load)) => load.slot.runs().any(it => it.machine_id == machine_id and now < it.end))
+    .any(((_, load)) => load.slot.runs().any(it => it.machine_id == machine_id and now < it.end))
 }
 
 // Residents find their machine by its name.

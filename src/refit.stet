@@ -135,13 +135,6 @@ fn describe_run(db: State, run: Run) -> Text {
   "{name} at {db.room.clock().describe_time(run.start)}"
 }
 
-// The loads that have begun, and whose drying no longer fits the machines or the room.
-pub fn stranded_loads(db: State, tx: Tx) -> List<(Text, Load)> {
-  now = minute_of(tx.now)
-  under_way = db.loads_during(Span { start: now, end: now + 1 })
-  under_way.filter(((_, load)) => not still_fits(db, load.slot, now))
-}
-
 // For loads that have begun, and have to stay where the change has left them.
 pub fn tell_stranded(edit db: State, edit tx: Tx, stranded: [(Text, Load)], cause: Str) {
   claim db.keeps_notices_of(old db)
