@@ -131,6 +131,23 @@ test "wet clothes whose dryer now takes longer get more time, or else their owne
   })
 }
 
+test "a caretaker is warned before wet clothes are left with no dryer" with test_tabs {
+  play(() => {
+    (admin, ann) = (open_laundry(), resident("ann"))
+    book(ann, from("09:00"))
+    wait(10m)
+    tab = admin.open_tab("/machines")
+    tab.click("Edit Dryer 1")
+    tab.click("Out of order")
+    tab.click("Save")
+    expect tab.texts(css(".note"))
+      == ["This leaves 1 load begun, with no way to finish: ann (4B), Mon, Mar 1 at 9:05 AM"]
+    expect not named(admin, "Dryer 1").details.is_out_of_order and news(ann).is_empty()
+    tab.click("Save anyway")
+    expect named(admin, "Dryer 1").details.is_out_of_order and news(ann).size == 1
+  })
+}
+
 test "a plan that's confirmed just as its dryer breaks is either refused or warned of" {
   play(() => {
     (admin, ann) = (open_laundry(), resident("ann"))
