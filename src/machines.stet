@@ -42,8 +42,11 @@ export mutation update(
   agreed_warning: Text,
   change: Edit<Details>,
 ) -> Details {
-  // Nothing is canceled before the caretaker has been warned.
-  claim if succeeds and agreed_warning.is_empty() { refit.cancels_nothing(old db, db) }
+  // Nothing is canceled or stranded before the caretaker has been warned.
+  claim if succeeds and agreed_warning.is_empty() {
+    refit.cancels_nothing(old db, db)
+      and db.stranded_since(old db, minute_of((old tx).now)).is_empty()
+  }
 
   saved = db.machines.get(id) else fail calls.not_found("That machine has been removed.")
   details = change.over(ListedMachine(saved).details)

@@ -212,8 +212,11 @@ fn change_both(admin: TestClient, edit paper: Book, setting: Setting) {
   var warning = ""
   save_setting(admin, setting, changed, "") catch e { warning = e.message }
   canceled = paper.entries.size - expected.entries.size
-  expect if canceled == 0 { warning == "" } else { warning.starts_with("This cancels {canceled} ") }
-  if canceled > 0 { save_setting(admin, setting, changed, warning) }
+  stranded = expected.entries.count(it => it.uses().any(use => expected.has_bad_news(paper, use)))
+  expect (warning == "") == (canceled + stranded == 0)
+  expect warning.starts_with("This cancels {canceled} ") == (canceled > 0)
+  expect warning.contains("This leaves {stranded} ") == (stranded > 0)
+  if warning != "" { save_setting(admin, setting, changed, warning) }
   paper = expected
 }
 
