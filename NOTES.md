@@ -5,7 +5,7 @@ The brief leaves these open. Each says what the app does for now.
 
 - **Is the "earliest run" the one that starts first, or the one that ends first?** The one whose wash starts first. Of those, it's the one that's done first.
 - **Does a shorter longest wait apply to loads that are already booked?** Yes, since the brief says "never". They're moved or canceled. If a load that has begun would break the new limit, the caretaker has to wait until its drying has started.
-- **May a caretaker close the room while someone's wet clothes still need their dryer?** Yes, since it may be an emergency. The load keeps its booking, and its owner is told to ask for help. The caretaker gets no warning of it.
+- **May a caretaker close the room while someone's wet clothes still need their dryer?** Yes, since it may be an emergency, but only after a warning that says whose they are. The same goes for marking their machine out of order. The load keeps its booking, and its owner is told to ask for help.
 - **May a resident give back only the drying?** No. A wash and its drying go together, both ways.
 - **May neighbors see who has a machine?** No, since that says when someone is home. Only caretakers do.
 

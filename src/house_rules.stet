@@ -47,9 +47,10 @@ export mutation update(
     )
   }
 
-  refit.check_agreed(db, staff, canceled, agreed_warning)
-  refit.tell_stranded(edit db, edit tx, db.stranded_since(before, minute_of(tx.now)), cause)
   tell_if_clock_moved(edit db, edit tx, before.room.clock())
+  stranded = db.stranded_since(before, minute_of(tx.now))
+  refit.check_agreed(db, staff, canceled, stranded, agreed_warning)
+  refit.tell_stranded(edit db, edit tx, stranded, cause)
   db.room
 }
 

@@ -63,8 +63,9 @@ export mutation update(
   }
 
   canceled = refit.refit_loads(edit db, edit tx, cause)
-  refit.check_agreed(db, staff, canceled, agreed_warning)
-  refit.tell_stranded(edit db, edit tx, db.stranded_since(before, minute_of(tx.now)), cause)
+  stranded = db.stranded_since(before, minute_of(tx.now))
+  refit.check_agreed(db, staff, canceled, stranded, agreed_warning)
+  refit.tell_stranded(edit db, edit tx, stranded, cause)
   details
 }
 

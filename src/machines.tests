@@ -4,7 +4,9 @@ import server/scenarios { TestClient, wait }
 import ./account { signed_in }
 import ./loads
 import ./main { play }
-import ./scenes { book, booked, confirming, first_load, from, news, open_laundry, resident }
+import ./scenes {
+  book, booked, confirming, first_load, from, news, open_laundry, resident, save_change,
+}
 
 with scenarios
 
@@ -62,7 +64,7 @@ test "when the only dryer breaks, a load loses its wash too, and then the dryer 
     tab.click("Out of order")
     tab.click("Save")
     expect tab.has_text(css(".note"), "This cancels 1 load") and booked(ann).size == 2
-    tab.click("Save and cancel them")
+    tab.click("Save anyway")
     expect booked(ann) == ["Washer 2 10:00-10:50"]
     expect news(ann)
       == ["Your load on Mon, Mar 1 at 10:00 AM was canceled. Dryer 1 is out of order."]
@@ -83,7 +85,7 @@ test "a broken washer's load is put off by 30 minutes at most" {
     is_in_time = each(true, false)
     book(bo, from(if is_in_time { "09:40" } else { "09:41" }, [false]))
     if not is_in_time {
-      expect break_down(admin, "Washer 1") fails e and e.code == "cancels_loads"
+      expect break_down(admin, "Washer 1") fails e and e.code == "needs_agreement"
       return
     }
 
@@ -112,7 +114,7 @@ test "wet clothes whose dryer breaks get another, or else their owner is warned"
     wait(10m)
     break_down(admin, "Dryer 1")
     expect booked(ann) == ["Washer 1 09:05-09:45, Dryer 2 09:45-10:55"]
-    break_down(admin, "Dryer 2")
+    break_down(admin, "Dryer 2", is_warned: true)
     expect booked(ann).size == 1 and news(ann).size == 2
     expect news(ann)[0].starts_with("Dryer 2 is out of order. Your load has begun")
   })
@@ -125,7 +127,7 @@ test "wet clothes whose dryer now takes longer get more time, or else their owne
     is_followed = each(true, false)
     if is_followed { book(resident("bo"), from("09:00")) }
     wait(41m)
-    change_machine(admin, "Dryer 1", it => it.minutes = 70)
+    change_machine(admin, "Dryer 1", it => it.minutes = 70, is_warned: is_followed)
     expect booked(ann)[0].ends_with(if is_followed { "09:45-10:45" } else { "09:45-10:55" })
     expect news(ann).map(it => it.contains("couldn't be moved")) == [is_followed]
   })
@@ -176,13 +178,21 @@ fn named(admin: TestClient, name: Str) -> ListedMachine {
   listed.first_where(it => it.details.name == name) else panic("not listed")
 }
 
-fn change_machine(admin: TestClient, name: Str, make_edit: fn(edit Details)) {
+fn change_machine(
+  admin: TestClient,
+  name: Str,
+  make_edit: fn(edit Details),
+  is_warned: Bool = false,
+) {
   saved = named(admin, name)
   var changed = copy saved.details
   make_edit(edit changed)
-  _ = admin.send(Server.machines.update(saved.id, "", Edit.of(saved.details, changed)))
+  change = Edit.of(saved.details, changed)
+  save_change(is_warned, warning => {
+    _ = admin.send(Server.machines.update(saved.id, warning, change))
+  })
 }
 
-pub fn break_down(admin: TestClient, name: Str) {
-  change_machine(admin, name, it => it.is_out_of_order = true)
+pub fn break_down(admin: TestClient, name: Str, is_warned: Bool = false) {
+  change_machine(admin, name, it => it.is_out_of_order = true, is_warned)
 }

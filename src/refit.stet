@@ -138,6 +138,7 @@ fn describe_run(db: State, run: Run) -> Text {
 // For loads that have begun, and have to stay where the change has left them.
 pub fn tell_stranded(edit db: State, edit tx: Tx, stranded: [(Text, Load)], cause: Str) {
   claim db.keeps_notices_of(old db)
+  claim if stranded.is_empty() { identical(db, old db) }
 
   advice = "Your load has begun and couldn't be moved, so please ask the caretaker for help."
   for (id, load) in stranded {
@@ -147,24 +148,42 @@ pub fn tell_stranded(edit db: State, edit tx: Tx, stranded: [(Text, Load)], caus
   }
 }
 
+// Refuses a change that cancels or strands loads, with a warning that says which. To go ahead, the
+// caretaker sends that warning back. If it would now read differently, they're asked again.
+pub fn check_agreed(
+  db: State,
+  staff: Staff,
+  canceled: [Load],
+  stranded: [(Text, Load)],
+  agreed_warning: Str,
+) {
+  claim if agreed_warning.is_empty() { succeeds == (canceled.is_empty() and stranded.is_empty()) }
+
+  if canceled.is_empty() and stranded.is_empty() { return }
+  var warning = ""
+  if not canceled.is_empty() {
+    warning += "This cancels {canceled.size.with_noun("load", "loads")} that can't be moved:\n"
+    warning += list_loads(db, staff, canceled)
+  }
+
+  if not stranded.is_empty() {
+    count = stranded.size.with_noun("load", "loads")
+    warning += "This leaves {count} begun, with no way to finish:\n"
+    warning += list_loads(db, staff, stranded.map(((_, load)) => load))
+  }
+
+  if warning != agreed_warning { fail calls.invalid(warning).with_code("needs_agreement") }
+}
+
 const listed_in_warning = 6
 
-// Refuses a change that cancels loads, with a warning that says which. To go ahead, the caretaker
-// sends that warning back. If more has been booked since, it no longer matches, and they're asked
-// again.
-pub fn check_agreed(db: State, staff: Staff, canceled: [Load], agreed_warning: Str) {
-  claim if agreed_warning.is_empty() { succeeds == canceled.is_empty() }
-
-  if canceled.is_empty() { return }
+fn list_loads(db: State, staff: Staff, listed: [Load]) -> Text {
   clock = db.room.clock()
-  var warning = "This cancels {canceled.size.with_noun("load", "loads")} that can't be moved:"
-  for load in canceled[..min(canceled.size, listed_in_warning)] {
-    warning += "\n{oversight.owner_of(db, staff, load)}, {clock.describe(load.slot.start())}"
+  var lines = ""
+  for load in listed[..min(listed.size, listed_in_warning)] {
+    lines += "{oversight.owner_of(db, staff, load)}, {clock.describe(load.slot.start())}\n"
   }
 
-  if canceled.size > listed_in_warning {
-    warning += "\nand {canceled.size - listed_in_warning} more"
-  }
-
-  if warning != agreed_warning { fail calls.invalid(warning).with_code("cancels_loads") }
+  if listed.size > listed_in_warning { lines += "and {listed.size - listed_in_warning} more\n" }
+  lines
 }

@@ -42,7 +42,7 @@ test "someone whose clothes are in the washer is told once if the room will clos
     book(ann, from("09:00"))
     book(bo, from("09:00", [false]))
     wait(10m)
-    change_room(admin, it => it.week[0].closes = at("10:00"))
+    change_room(admin, it => it.week[0].closes = at("10:00"), is_warned: true)
     change_room(admin, it => it.note = "We close early today.")
     expect booked(ann) == ["Washer 1 09:05-09:45, Dryer 1 09:45-10:45"] and news(bo).is_empty()
     expect news(ann) == [
@@ -61,7 +61,7 @@ test "someone whose wash or drying is running is told if the room will close bef
     change_room(admin, it => it.week[0].opens = at("09:50"))
     change_room(admin, it => it.week[0].closes = at("10:45"))
     expect news(ann).is_empty() and news(bo).is_empty()
-    change_room(admin, it => it.week[0].closes = at("10:00"))
+    change_room(admin, it => it.week[0].closes = at("10:00"), is_warned: true)
     for person in [ann, bo] {
       expect news(person).map(it => it.contains("ask the caretaker for help")) == [true]
     }
@@ -90,10 +90,10 @@ test "closing earlier cancels only the loads that the caretaker was warned of"
 
     book(bo, from("21:00", [false]))
     wait(1s)
-    tab.click("Save and cancel them")
+    tab.click("Save anyway")
     expect tab.has_text(css(".note"), "This cancels 2 loads") and booked(ann).size == 2
     wait(1s)
-    tab.click("Save and cancel them")
+    tab.click("Save anyway")
     expect booked(ann) == ["Washer 2 19:00-19:50"] and booked(bo).is_empty()
     expect news(bo) == [
       "Your load on Mon, Mar 1 at 9:00 PM was canceled. The room's hours or rules have changed.",

@@ -1,5 +1,5 @@
 // What the scenes about loads share. Each starts on Monday, March 1, 2027, just after 9:00.
-import calls { Edit, ExportCall, Seen }
+import calls { CallError, Edit, ExportCall, Seen }
 import test_tabs { BrowserTab, css }
 import server/scenarios { TestClient }
 import ./account { signed_in }
@@ -23,11 +23,21 @@ pub fn open_laundry() -> TestClient {
 
 pub fn resident(name: Str) -> TestClient { invited(name).0 }
 
-pub fn change_room(admin: TestClient, make_edit: fn(edit Room)) {
+pub fn change_room(admin: TestClient, make_edit: fn(edit Room), is_warned: Bool = false) {
   saved = admin.send(Server.house_rules.get())
   var changed = copy saved
   make_edit(edit changed)
-  _ = admin.send(Server.house_rules.update("", Edit.of(saved, changed)))
+  change = Edit.of(saved, changed)
+  save_change(is_warned, warning => { _ = admin.send(Server.house_rules.update(warning, change)) })
+}
+
+// If the caretaker `is_warned`, the first try has to be refused, and they then agree.
+pub fn save_change(is_warned: Bool, save: fn(Str) fails CallError) {
+  if not is_warned { return save("") }
+  var warning = ""
+  save("") catch refusal { warning = refusal.message }
+  expect warning != ""
+  save(warning)
 }
 
 pub fn from(time: Str, needs_drying: List<Bool> = [true], day: Int = 1) -> Request {

@@ -3,7 +3,7 @@ import editing { Draft }
 import widgets/dialog
 import ../../src/machine { Kind }
 import ../../src/machines { ListedMachine }
-import ./cancel_warning { CancelWarning, SaveButton, warning_in }
+import ./change_warning { ChangeWarning, SaveButton, warning_in }
 import ./layout { Field }
 
 const name_hint = "Use what's written on the machine."
@@ -71,7 +71,7 @@ pub view MachineEditor(shown: ListedMachine, on.close) {
         </label>
         <small class="hint">"Its loads move to other machines, and their owners are told."</small>
       </div>
-      <CancelWarning warning={@warning}/>
+      <ChangeWarning warning={@warning}/>
       <footer>
         <button type="button" on.click={on.close()}>"Close"</button>
         <SaveButton warning={@warning}/>

@@ -6,7 +6,7 @@ import widgets/combobox
 import widgets/toasts
 import ../../src/house_rules
 import ../../src/room { Hours, Room }
-import ./cancel_warning { CancelWarning, SaveButton, warning_in }
+import ./change_warning { ChangeWarning, SaveButton, warning_in }
 import ./layout { Field, Shell }
 
 view RoomScreen() at "/room" in Shell {
@@ -43,7 +43,7 @@ view RoomScreen() at "/room" in Shell {
       </div>
       <div class="card stack"><h2>"House rules"</h2><RuleFields draft={edit @draft}/></div>
     </div>
-    <CancelWarning warning={@warning}/>
+    <ChangeWarning warning={@warning}/>
     <footer><SaveButton warning={@warning}/></footer>
   </form>
 }
