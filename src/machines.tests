@@ -4,6 +4,8 @@ import server/scenarios { TestClient, wait }
 import ./account { signed_in }
 import ./loads
 import ./main { play }
+import ./oversight
+import ./people { invited }
 import ./scenes {
   book, booked, confirming, first_load, from, news, open_laundry, resident, save_change,
 }
@@ -130,6 +132,27 @@ test "wet clothes whose dryer now takes longer get more time, or else their owne
     change_machine(admin, "Dryer 1", it => it.minutes = 70, is_warned: is_followed)
     expect booked(ann)[0].ends_with(if is_followed { "09:45-10:45" } else { "09:45-10:55" })
     expect news(ann).map(it => it.contains("couldn't be moved")) == [is_followed]
+  })
+}
+
+test "wet clothes with no dryer get one that the caretaker then adds or frees" {
+  play(() => {
+    (admin, ann, (bo, bo_id)) = (open_laundry(), resident("ann"), invited("bo"))
+    admin.send(Server.machines.add(:dryer, "Dryer 2", 70))
+    book(ann, from("09:00"))
+    book(bo, from("09:15"))
+    wait(10m)
+    break_down(admin, "Dryer 1", is_warned: true)
+    help = each("add", "cancel", "disable")
+    match help {
+      "add" => admin.send(Server.machines.add(:dryer, "Dryer 3", 70))
+      "cancel" => admin.send(Server.oversight.cancel(Seen.of(first_load(bo)), "Ann needs it."))
+      else => admin.send(Server.people.set_disabled(bo_id, true))
+    }
+
+    dryer = if help == "add" { "Dryer 3" } else { "Dryer 2" }
+    expect booked(ann) == ["Washer 1 09:05-09:45, {dryer} 09:45-10:55"]
+    expect news(ann).size == 2 and news(ann)[0].starts_with("A dryer has become free.")
   })
 }
 
