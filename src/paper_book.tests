@@ -133,6 +133,12 @@ fn Book.refitted(take self, before: Book) -> Book? {
   self
 }
 
+// Whatever a caretaker has done, the stranded get another try at a dryer.
+fn Book.look_again(edit self) {
+  before = copy self
+  self = before.refitted(before) else panic("the longest wait hasn't changed")
+}
+
 fn Book.has_bad_news(self, before: Book, use: Use) -> Bool {
   @now < use.end
     and ((@is_broken(use) and not before.is_broken(use))
@@ -163,6 +169,7 @@ type Step =
   | give_back(Who)
   | cancel(Who)
   | change(Setting)
+  | add_dryer
   | restart
 
 // Each step comes after a pause of up to 25 minutes, so it's always the first day.
@@ -238,11 +245,18 @@ fn take_step(admin: TestClient, people: [TestClient], edit paper: Book, step: St
       if step is :cancel(_) {
         admin.send(Server.oversight.cancel(Seen.of(load), "No water."))
         paper.notice_counts[who] += 1
+        paper.look_again()
       } else {
         people[who].send(Server.loads.give_back(Seen.of(load)))
       }
     }
     :change(setting) => change_both(admin, edit paper, setting)
+    :add_dryer => {
+      name = "Dryer {paper.appliances.size + 30}"  // Their names sort in the order they were added.
+      admin.send(Server.machines.add(:dryer, name, 65))
+      paper.appliances.push(Appliance { name, minutes: 65 })
+      paper.look_again()
+    }
     :restart => {
       kill()
       start([])
