@@ -32,6 +32,7 @@ export mutation add(
   added = Machine { id: tx.new_id(), kind, name, minutes }
   check_name_is_free(db, added)
   db.machines.insert(added.id, added)
+  refit.rescue_stranded(edit db, edit tx)
 }
 
 export mutation update(

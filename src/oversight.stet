@@ -5,6 +5,7 @@ import server/backend { Now, Staff, Tx, User }
 import ./access
 import ./loads { BookedLoad }
 import ./notices
+import ./refit
 import ./shown
 import ./span { minute_of }
 import ./state { Load, State }
@@ -39,6 +40,7 @@ export mutation cancel(
   load = db.loads.get(seen.value.id) else fail calls.not_found("That load is no longer booked.")
   loads.remove_as_seen(edit db, tx, seen, load)
   tell_canceled(edit db, edit tx, seen.value.id, load, reason)
+  refit.rescue_stranded(edit db, edit tx)
 }
 
 // For someone who can no longer use the room. A load that has begun is left to finish.

@@ -13,6 +13,7 @@ import ./access
 import ./account { Apartment, UserName }
 import ./account_mail
 import ./oversight
+import ./refit
 import ./roles { Role }
 import ./state { database, Profile, State }
 
@@ -119,6 +120,7 @@ export mutation set_disabled(
   if is_disabled {
     members.disable(edit tx, id, members.as_staff(staff), database)
     oversight.cancel_all_of(edit db, edit tx, id)
+    refit.rescue_stranded(edit db, edit tx)
   } else {
     members.enable(edit tx, id, members.as_staff(staff), database)
   }

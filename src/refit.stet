@@ -51,9 +51,7 @@ pub fn refit_loads(edit db: State, edit tx: Tx, cause: Str) -> List<Load> {
 
     spec earlier = db
     if new_slot(db, id, load.slot, now) is some(moved) {
-      db.loads.put(id, Load { ..load, slot: moved })
-      text = "{cause} {describe_move(db, load.slot, moved)}"
-      notices.tell(edit db, edit tx, load.owner_id, text, changed_load: id)
+      move_load(edit db, edit tx, id, load, moved, cause)
     } else if now < load.slot.start() {
       oversight.tell_canceled(edit db, edit tx, id, load, cause)
       canceled.push(load)
@@ -63,6 +61,32 @@ pub fn refit_loads(edit db: State, edit tx: Tx, cause: Str) -> List<Load> {
   }
 
   canceled
+}
+
+// After a caretaker has added or freed a dryer, this moves the stranded dryings that now can be.
+pub fn rescue_stranded(edit db: State, edit tx: Tx) {
+  claim db.is_safe_since(old db) and db.only_moves_since(old db)
+  claim db.has_sound_runs_since(old db, minute_of((old tx).now))
+  claim db.has_told_all_since(old db)
+  claim moves_fairly(old db, db, minute_of((old tx).now)) and cancels_nothing(old db, db)
+
+  now = minute_of(tx.now)
+  under_way = db.loads_during(Span { start: now, end: now + 1 })
+  for (id, load) in under_way.sorted_by(((_, it)) => it.slot.start()) {
+    invariant db.is_safe_since(old db) and db.only_moves_since(old db)
+    invariant db.has_sound_runs_since(old db, now) and db.has_told_all_since(old db)
+    invariant moves_fairly(old db, db, now) and cancels_nothing(old db, db)
+
+    if still_fits(db, load.slot, now) { continue }
+    moved = with_other_dryer(db, id, now) else continue
+    move_load(edit db, edit tx, id, load, moved, "A dryer has become free.")
+  }
+}
+
+fn move_load(edit db: State, edit tx: Tx, id: Text, load: Load, moved: Slot, cause: Str) {
+  db.loads.put(id, Load { ..load, slot: moved })
+  text = "{cause} {describe_move(db, load.slot, moved)}"
+  notices.tell(edit db, edit tx, load.owner_id, text, changed_load: id)
 }
 
 fn new_slot(db: State, id: Text, booked: Slot, now: Minute) -> Slot? {
