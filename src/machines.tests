@@ -156,6 +156,19 @@ test "wet clothes with no dryer get one that the caretaker then adds or frees" {
   })
 }
 
+test "someone who gets a repaired dryer is told that it's working again" {
+  play(() => {
+    (admin, ann) = (open_laundry(), resident("ann"))
+    admin.send(Server.machines.add(:dryer, "Dryer 2", 70))
+    break_down(admin, "Dryer 2")
+    book(ann, from("09:00"))
+    wait(10m)
+    break_down(admin, "Dryer 1", is_warned: true)
+    change_machine(admin, "Dryer 2", it => it.is_out_of_order = false)
+    expect news(ann)[0].starts_with("Dryer 2 is working again")
+  })
+}
+
 test "a caretaker is warned before wet clothes are left with no dryer" with test_tabs {
   play(() => {
     (admin, ann) = (open_laundry(), resident("ann"))
