@@ -57,17 +57,21 @@ export mutation update(
   before = copy db
   db.machines.put(id, changed)
 
-  cause = if is_out_of_order {
-    "{name} is out of order."
-  } else {
-    "{name} now takes {minutes} minutes."
-  }
-
+  cause = describe_change(saved, changed)
   canceled = refit.refit_loads(edit db, edit tx, cause)
   stranded = db.stranded_since(before, minute_of(tx.now))
   refit.check_agreed(db, staff, canceled, stranded, agreed_warning)
   refit.tell_stranded(edit db, edit tx, stranded, cause)
   details
+}
+
+// The reason that's given to those whose loads it affects.
+fn describe_change(_saved: Machine, changed: Machine) -> Text {
+  if changed.is_out_of_order {
+    "{changed.name} is out of order."
+  } else {
+    "{changed.name} now takes {changed.minutes} minutes."
+  }
 }
 
 export mutation remove(_: Staff, edit db: State, edit tx: Tx, seen: Seen<ListedMachine>) {

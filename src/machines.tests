@@ -169,6 +169,15 @@ test "someone who gets a repaired dryer is told that it's working again" {
   })
 }
 
+test "the reason in a notice is something that has just happened" {
+  (was_broken, is_broken, minutes) = (each(false, true), each(false, true), each(60, 70))
+  saved = Machine { id: "d", kind: :dryer, name: "Dryer", minutes: 60, is_out_of_order: was_broken }
+  reason = describe_change(saved, Machine { ..saved, minutes, is_out_of_order: is_broken })
+  expect reason.contains("out of order") == (is_broken and not was_broken)
+  expect reason.contains("working again") == (was_broken and not is_broken)
+  expect reason.contains("now takes") == (minutes != 60 and is_broken == was_broken)
+}
+
 test "a caretaker is warned before wet clothes are left with no dryer" with test_tabs {
   play(() => {
     (admin, ann) = (open_laundry(), resident("ann"))
