@@ -66,11 +66,13 @@ export mutation update(
 }
 
 // The reason that's given to those whose loads it affects.
-fn describe_change(_saved: Machine, changed: Machine) -> Text {
-  if changed.is_out_of_order {
-    "{changed.name} is out of order."
-  } else {
-    "{changed.name} now takes {changed.minutes} minutes."
+fn describe_change(saved: Machine, changed: Machine) -> Text {
+  (name, minutes) = (changed.name, changed.minutes)
+  match (saved.is_out_of_order, changed.is_out_of_order) {
+    (false, true) => "{name} is out of order."
+    (true, false) => "{name} is working again, and takes {minutes} minutes."
+    (_, _) if minutes != saved.minutes => "{name} now takes {minutes} minutes."
+    else => refit.dryer_is_free  // Nothing else could move a load.
   }
 }
 

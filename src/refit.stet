@@ -63,6 +63,8 @@ pub fn refit_loads(edit db: State, edit tx: Tx, cause: Str) -> List<Load> {
   canceled
 }
 
+pub const dryer_is_free = "A dryer has become free."
+
 // After a caretaker has added or freed a dryer, this moves the stranded dryings that now can be.
 pub fn rescue_stranded(edit db: State, edit tx: Tx) {
   claim db.is_safe_since(old db) and db.only_moves_since(old db)
@@ -79,7 +81,7 @@ pub fn rescue_stranded(edit db: State, edit tx: Tx) {
 
     if still_fits(db, load.slot, now) { continue }
     moved = with_other_dryer(db, id, now) else continue
-    move_load(edit db, edit tx, id, load, moved, "A dryer has become free.")
+    move_load(edit db, edit tx, id, load, moved, dryer_is_free)
   }
 }
 
