@@ -64,3 +64,12 @@ test "residents are told if a new time zone changes the times that they read" {
     expect booked(ann)[0] == "Washer 1 13:00-13:40" and news(ann).size == 1
   })
 }
+
+test "a load that a new time zone cancels is named by the time that its owner booked" {
+  play(() => {
+    (admin, ann) = (open_laundry(), resident("ann"))
+    book(ann, from("10:00", day: 2))
+    change_room(admin, it => it.zone = "America/New_York", is_warned: true)
+    expect news(ann)[0].starts_with("Your load on Tue, Mar 2 at 10:00 AM was canceled.")
+  })
+}
