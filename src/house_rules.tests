@@ -73,3 +73,21 @@ test "a load that a new time zone cancels is named by the time that its owner bo
     expect news(ann)[0].starts_with("Your load on Tue, Mar 2 at 10:00 AM was canceled.")
   })
 }
+
+test "in any new time zone, the warning and the notices name loads as they were shown" {
+  play(() => {
+    (admin, ann) = (open_laundry(), resident("ann"))
+    for start in ["07:00", "07:45", "21:20"] { book(ann, from(start, [false], day: 2)) }
+    zone = each("Atlantic/Azores", "Europe/Berlin", "Asia/Kolkata", "Pacific/Honolulu")
+    change = Edit.of(usual_room, Room { ..usual_room, zone })
+    var warning = ""
+    _ = admin.send(Server.house_rules.update("", change)) catch e { warning = e.message }
+    _ = admin.send(Server.house_rules.update(warning, change))
+
+    (listed, told) = (warning.lines()[1..], news(ann).filter(it => it.contains("Your load on")))
+    expect listed.size > 0 and told.size >= listed.size
+    for line in listed.map(it => Text(it)) + told {
+      expect ["7:00 AM", "7:45 AM", "9:20 PM"].any(it => line.contains("Tue, Mar 2 at {it}"))
+    }
+  })
+}
