@@ -30,7 +30,7 @@ The brief leaves these open. Each says what the app does for now.
 | An admin | The same as a caretaker | Also give roles, and disable caretakers and other admins |
 
 ## Other rules
-- All times are on the room's clock, wherever the reader's device is. If the room's time zone changes, each load keeps its instant, and its owner is told to check its time.
+- All times are on the room's clock, wherever the reader's device is. If the room's time zone changes, each load keeps its instant, and its owner is told to check its time. If that change moves or cancels a load, it's named by its old time.
 - When the clocks change, a time that they skip means the moment of the jump, and one that they repeat means the first time. But once they've gone back, a resident who asks for a time that's ahead again gets the second.
 - A plan starts no sooner than the next five-minute mark. A time earlier today means "as soon as possible", and an earlier day is refused.
 - Loads that don't fit on the chosen day go on to the next day that has room, and the plan says so. If one doesn't fit on any day that can be booked, there's no plan.

@@ -4,7 +4,7 @@ import tzdata
 import server/backend { Staff, Tx, User }
 import ./access
 import ./notices
-import ./refit
+import ./refit { Cause }
 import ./room { Room }
 import ./span { minute_of }
 import ./state { State }
@@ -37,7 +37,8 @@ export mutation update(
     fail calls.invalid("Choose a time zone from the list, such as Europe/Berlin.", field: "zone")
   }
 
-  cause = "The room's hours or rules have changed."
+  reason = "The room's hours or rules have changed."
+  cause = Cause { reason, old_clock: before.room.clock() }
   canceled = refit.refit_loads(edit db, edit tx, cause)
   if db.late_dryings(minute_of(tx.now)).max_by(dry => dry.start) is some(last) {
     later = db.room.clock().describe_time(last.start)
@@ -47,9 +48,9 @@ export mutation update(
     )
   }
 
-  tell_if_clock_moved(edit db, edit tx, before.room.clock())
+  tell_if_clock_moved(edit db, edit tx, cause.old_clock)
   stranded = db.stranded_since(before, minute_of(tx.now))
-  refit.check_agreed(db, staff, canceled, stranded, agreed_warning)
+  refit.check_agreed(db, staff, cause, canceled, stranded, agreed_warning)
   refit.tell_stranded(edit db, edit tx, stranded, cause)
   db.room
 }

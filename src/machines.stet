@@ -3,7 +3,7 @@ import calls { Edit, Seen }
 import unicode
 import server/backend { Staff, Tx }
 import ./machine { CycleMinutes, Kind, Machine, MachineName }
-import ./refit
+import ./refit { Cause }
 import ./span { Minute, minute_of }
 import ./state { State }
 
@@ -57,10 +57,10 @@ export mutation update(
   before = copy db
   db.machines.put(id, changed)
 
-  cause = describe_change(saved, changed)
+  cause = Cause { reason: describe_change(saved, changed), old_clock: db.room.clock() }
   canceled = refit.refit_loads(edit db, edit tx, cause)
   stranded = db.stranded_since(before, minute_of(tx.now))
-  refit.check_agreed(db, staff, canceled, stranded, agreed_warning)
+  refit.check_agreed(db, staff, cause, canceled, stranded, agreed_warning)
   refit.tell_stranded(edit db, edit tx, stranded, cause)
   details
 }

@@ -9,6 +9,7 @@ import ./refit
 import ./shown
 import ./span { minute_of }
 import ./state { Load, State }
+import ./wall_clock { WallClock }
 
 pub type Reason = Text
   where not it.is_blank() and it.char_count() <= 200, "Give a reason of up to 200 characters."
@@ -39,7 +40,7 @@ export mutation cancel(
 ) {
   load = db.loads.get(seen.value.id) else fail calls.not_found("That load is no longer booked.")
   loads.remove_as_seen(edit db, tx, seen, load)
-  tell_canceled(edit db, edit tx, seen.value.id, load, reason)
+  tell_canceled(edit db, edit tx, seen.value.id, load, reason, db.room.clock())
   refit.rescue_stranded(edit db, edit tx)
 }
 
@@ -56,7 +57,7 @@ pub fn cancel_all_of(edit db: State, edit tx: Tx, person_id: Str) {
 
     if load.slot.start() <= now { continue }
     db.loads.remove(id)
-    tell_canceled(edit db, edit tx, id, load, "Your account has been disabled.")
+    tell_canceled(edit db, edit tx, id, load, "Your account has been disabled.", db.room.clock())
   }
 }
 
@@ -79,10 +80,17 @@ spec fn frees_just(
   }
 }
 
-pub fn tell_canceled(edit db: State, edit tx: Tx, id: Text, load: Load, reason: Str) {
+pub fn tell_canceled(
+  edit db: State,
+  edit tx: Tx,
+  id: Text,
+  load: Load,
+  reason: Str,
+  clock: WallClock,
+) {
   claim db.keeps_notices_of(old db) and db.has_told_since(old db, load.owner_id, id)
 
-  start = db.room.clock().describe(load.slot.start())
+  start = clock.describe(load.slot.start())
   text = "Your load on {start} was canceled. {reason}"
   notices.tell(edit db, edit tx, load.owner_id, text, changed_load: id)
 }

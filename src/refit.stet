@@ -8,13 +8,18 @@ import ./oversight
 import ./slot { Run, Slot }
 import ./span { Minute, Span, minute_of }
 import ./state { Load, State, longest_load }
+import ./wall_clock { WallClock }
 
 // A resident planned their day around their load, so it's never put off by more than this.
 const longest_delay = 30
 
+// Why loads have to change. People know a load by its time on the clock as it was until now, which
+// may have been in another zone.
+pub data Cause { reason: Text, old_clock: WallClock }
+
 // Moves each load that no longer fits, or else cancels it, and tells its owner the `cause`. Returns
 // the ones that were canceled.
-pub fn refit_loads(edit db: State, edit tx: Tx, cause: Str) -> List<Load> {
+pub fn refit_loads(edit db: State, edit tx: Tx, cause: Cause) -> List<Load> {
   claim db.is_safe_since(old db) and db.only_moves_since(old db)
   claim db.has_sound_runs_since(old db, minute_of((old tx).now))
   claim db.has_told_all_since(old db)
@@ -53,7 +58,7 @@ pub fn refit_loads(edit db: State, edit tx: Tx, cause: Str) -> List<Load> {
     if new_slot(db, id, load.slot, now) is some(moved) {
       move_load(edit db, edit tx, id, load, moved, cause)
     } else if now < load.slot.start() {
-      oversight.tell_canceled(edit db, edit tx, id, load, cause)
+      oversight.tell_canceled(edit db, edit tx, id, load, cause.reason, cause.old_clock)
       canceled.push(load)
     }
 
@@ -73,6 +78,7 @@ pub fn rescue_stranded(edit db: State, edit tx: Tx) {
   claim moves_fairly(old db, db, minute_of((old tx).now)) and cancels_nothing(old db, db)
 
   now = minute_of(tx.now)
+  cause = Cause { reason: dryer_is_free, old_clock: db.room.clock() }
   under_way = db.loads_during(Span { start: now, end: now + 1 })
   for (id, load) in under_way.sorted_by(((_, it)) => it.slot.start()) {
     invariant db.is_safe_since(old db) and db.only_moves_since(old db)
@@ -81,13 +87,14 @@ pub fn rescue_stranded(edit db: State, edit tx: Tx) {
 
     if still_fits(db, load.slot, now) { continue }
     moved = with_other_dryer(db, id, now) else continue
-    move_load(edit db, edit tx, id, load, moved, dryer_is_free)
+    move_load(edit db, edit tx, id, load, moved, cause)
   }
 }
 
-fn move_load(edit db: State, edit tx: Tx, id: Text, load: Load, moved: Slot, cause: Str) {
+fn move_load(edit db: State, edit tx: Tx, id: Text, load: Load, moved: Slot, cause: Cause) {
   db.loads.put(id, Load { ..load, slot: moved })
-  text = "{cause} {describe_move(db, load.slot, moved)}"
+  start = cause.old_clock.describe(load.slot.start())
+  text = "{cause.reason} Your load on {start} now has {describe_slot(db, moved)}."
   notices.tell(edit db, edit tx, load.owner_id, text, changed_load: id)
 }
 
@@ -150,10 +157,9 @@ fn with_other_dryer(db: State, id: Text, now: Minute) -> Slot? {
   if found.wait() <= db.room.longest_wait { found } else { none }
 }
 
-fn describe_move(db: State, booked: Slot, moved: Slot) -> Text {
+fn describe_slot(db: State, moved: Slot) -> Text {
   drying = moved.dry.map(dry => ", and then {describe_run(db, dry)}") else ""
-  start = db.room.clock().describe(booked.start())
-  "Your load on {start} now has {describe_run(db, moved.wash)}{drying}."
+  "{describe_run(db, moved.wash)}{drying}"
 }
 
 fn describe_run(db: State, run: Run) -> Text {
@@ -162,7 +168,7 @@ fn describe_run(db: State, run: Run) -> Text {
 }
 
 // For loads that have begun, and have to stay where the change has left them.
-pub fn tell_stranded(edit db: State, edit tx: Tx, stranded: [(Text, Load)], cause: Str) {
+pub fn tell_stranded(edit db: State, edit tx: Tx, stranded: [(Text, Load)], cause: Cause) {
   claim db.keeps_notices_of(old db)
   claim if stranded.is_empty() { identical(db, old db) }
 
@@ -170,7 +176,7 @@ pub fn tell_stranded(edit db: State, edit tx: Tx, stranded: [(Text, Load)], caus
   for (id, load) in stranded {
     invariant db.keeps_notices_of(old db)
 
-    notices.tell(edit db, edit tx, load.owner_id, "{cause} {advice}", changed_load: id)
+    notices.tell(edit db, edit tx, load.owner_id, "{cause.reason} {advice}", changed_load: id)
   }
 }
 
@@ -179,6 +185,7 @@ pub fn tell_stranded(edit db: State, edit tx: Tx, stranded: [(Text, Load)], caus
 pub fn check_agreed(
   db: State,
   staff: Staff,
+  cause: Cause,
   canceled: [Load],
   stranded: [(Text, Load)],
   agreed_warning: Str,
@@ -189,13 +196,13 @@ pub fn check_agreed(
   var warning = ""
   if not canceled.is_empty() {
     warning += "This cancels {canceled.size.with_noun("load", "loads")} that can't be moved:\n"
-    warning += list_loads(db, staff, canceled)
+    warning += list_loads(db, staff, cause.old_clock, canceled)
   }
 
   if not stranded.is_empty() {
     count = stranded.size.with_noun("load", "loads")
     warning += "This leaves {count} begun, with no way to finish:\n"
-    warning += list_loads(db, staff, stranded.map(((_, load)) => load))
+    warning += list_loads(db, staff, cause.old_clock, stranded.map(((_, load)) => load))
   }
 
   if warning != agreed_warning { fail calls.invalid(warning).with_code("needs_agreement") }
@@ -203,8 +210,7 @@ pub fn check_agreed(
 
 const listed_in_warning = 6
 
-fn list_loads(db: State, staff: Staff, listed: [Load]) -> Text {
-  clock = db.room.clock()
+fn list_loads(db: State, staff: Staff, clock: WallClock, listed: [Load]) -> Text {
   var lines = ""
   for load in listed[..min(listed.size, listed_in_warning)] {
     lines += "{oversight.owner_of(db, staff, load)}, {clock.describe(load.slot.start())}\n"

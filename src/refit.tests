@@ -132,8 +132,9 @@ fn check_change(before: State, now: Minute, make_edit: fn(edit State)) {
   var after = copy before
   var tx = saved_state.fake_tx("cy", span.moment_of(now), Role.caretaker.rank())
   make_edit(edit after)
-  canceled = refit_loads(edit after, edit tx, "")
-  tell_stranded(edit after, edit tx, after.stranded_since(before, now), "")
+  cause = Cause { reason: "", old_clock: before.room.clock() }
+  canceled = refit_loads(edit after, edit tx, cause)
+  tell_stranded(edit after, edit tx, after.stranded_since(before, now), cause)
   saved_state.run_rules(before, after, edit tx)
   expect tx.broken_rule.map(rule => "{rule.text()}")
     == after.late_dryings(now).first().map(_ => "a lower limit leaves no load waiting too long")
