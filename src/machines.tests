@@ -108,6 +108,19 @@ test "a longer cycle pushes back the drying, and the loads that follow" {
   })
 }
 
+test "a quicker dryer costs nobody their load" {
+  play(() => {
+    (admin, ann, bo, cy) = (open_laundry(), resident("ann"), resident("bo"), resident("cy"))
+    change_machine(admin, "Dryer 1", it => it.minutes = 25)
+    book(bo, from("10:35"))
+    book(ann, from("10:00"))
+    book(cy, from("10:50", [false, false]))
+    change_machine(admin, "Dryer 1", it => it.minutes = 24)
+    expect booked(ann) == ["Washer 2 10:00-10:50, Dryer 1 10:50-11:14"]
+    expect booked(bo) == ["Washer 1 10:35-11:15, Dryer 1 11:15-11:39"]
+  })
+}
+
 test "wet clothes whose dryer breaks get another, or else their owner is warned" {
   play(() => {
     (admin, ann) = (open_laundry(), resident("ann"))
