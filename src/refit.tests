@@ -1,8 +1,9 @@
+import random
 import test_tabs { css }
 import time
 import server/saved_state
 import server/scenarios { wait }
-import ./machine { CycleMinutes, Machine }
+import ./machine { CycleMinutes, Kind, Machine }
 import ./main { play }
 import ./roles { Role }
 import ./room { WaitMinutes, at }
@@ -128,7 +129,7 @@ fn full_room(machine_count: Int, days: Int) -> State {
 }
 
 // Makes a caretaker's change, and checks it against every rule and against what residents expect.
-fn check_change(before: State, now: Minute, make_edit: fn(edit State)) {
+fn check_change(before: State, now: Minute, make_edit: fn(edit State)) -> ignorable State {
   var after = copy before
   var tx = saved_state.fake_tx("cy", span.moment_of(now), Role.caretaker.rank())
   make_edit(edit after)
@@ -146,6 +147,8 @@ fn check_change(before: State, now: Minute, make_edit: fn(edit State)) {
     expect load == was or not still_fits(after, was.slot, now)
     expect load.slot.start() <= now or still_fits(after, load.slot, now)
   }
+
+  after
 }
 
 test "any change to a full room keeps the rules" (
@@ -162,6 +165,42 @@ test "any change to a full room keeps the rules" (
     _ = db.machines.update("{changed % 6}", it => it.minutes = minutes)
     _ = db.machines.update("{broken % 6}", it => it.is_out_of_order = true)
   })
+}
+
+// Its loads were asked for at any time and in any order. The dryers are quick, so it's the washers
+// that are in demand.
+fn patchy_room(seed: u64) -> State {
+  var db = State {}, rng = random.new(seed)
+  for i in 0..3 + rng.below(3) {
+    kind: Kind = if i % 2 == 0 { :washer } else { :dryer }
+    minutes = if kind is :washer { 40 + rng.below(40) } else { 15 + rng.below(20) }
+    db.machines.put("{i}", Machine { id: "{i}", kind, name: "{i}", minutes })
+  }
+
+  for i in 0..60 {
+    laundry = db.planner_for(Span { start: 420 + rng.below(800), end: 1320 })
+    found = laundry.earliest(rng.below(3) > 0) else continue
+    db.loads.put("{i}", Load { owner_id: "{i}", slot: found })
+  }
+
+  db
+}
+
+type Cut = Int where 1 <= it <= 30
+
+// Each load could keep its machines and its drying, by washing at most that much later.
+test "a cycle that's up to 30 minutes shorter cancels and strands nothing" (seed: u64, cut: Cut) {
+  before = patchy_room(seed)
+  for id in before.machines.all().keys() {
+    for now in [0, 500] {
+      after = check_change(before, now, db => {
+        _ = db.machines.update(id, it => it.minutes = max(10, it.minutes - cut))
+      })
+
+      expect after.loads.size() == before.loads.size()
+      expect after.stranded_since(before, now).is_empty()
+    }
+  }
 }
 
 test "a dryer breaks in a large room that's booked solid for four weeks" {
