@@ -38,7 +38,7 @@ The brief leaves these open. Each says what the app does for now.
 - One booking may start the minute that another ends, so a cycle's length should include loading and unloading.
 - A closing time that isn't after the opening time is on the next day, so 12:00 AM to 12:00 AM is all day.
 - A load can be given back until it's done, even once it has begun. Until then it counts toward its owner's limit.
-- When a caretaker's change leaves a load without its machine, its hours or its wait, the load moves to the earliest run that starts at most 30 minutes later. If there's none it's canceled, but only after the caretaker has been warned and has agreed.
+- When a caretaker's change leaves a load without its machine, its hours or its wait, the load moves to the earliest run that starts at most 30 minutes later. Loads move in order of their starts, and one takes the old times of a later one only if it has no other place. If there's no run at all it's canceled, but only after the caretaker has been warned and has agreed.
 - Such a change never cancels a load that has begun, or alters a cycle that's running. Its drying moves if a dryer is free in time. It's *stranded* if it has to stay on a machine that's out of order, if the room will close before it's done, or if its drying is too short for the dryer's new cycle. Its owner is told of each of those once.
 - A stranded drying gets another try whenever a caretaker adds or edits a machine, changes the room, cancels a load or disables someone.
 - Lowering the number of loads, or of days that can be booked, cancels nothing.

@@ -100,21 +100,21 @@ fn Book.other_drying(self, entry: Entry) -> Entry? {
   none
 }
 
+fn Book.other_place(self, entry: Entry) -> Entry? {
+  if entry.wash.start <= @now { return @other_drying(entry) }
+  @earliest(entry.who, entry.dry is not none, entry.wash.start, entry.wash.start + 30)
+}
+
 // Brings the entries into line with a caretaker's change. Returns none if that's refused.
 fn Book.refitted(take self, before: Book) -> Book? {
   misfits = @entries.filter(it => not @fits(it)).sorted_by(it => (it.wash.start, it.end()))
   @entries = @entries.filter(it => it.wash.start <= @now or @fits(it))
   var as_booked = copy before.entries
-  for entry in misfits {
+  for turn, entry in misfits {
     @entries.retain(it => it != entry)
-    (first, has_begun) = (entry.wash.start, entry.wash.start <= @now)
-    moved = if has_begun {
-      @other_drying(entry)
-    } else {
-      @earliest(entry.who, entry.dry is not none, first, first + 30)
-    }
-
-    if has_begun and moved is none {
+    with_the_rest = Book { ..self, entries: @entries + misfits[turn + 1..] }
+    moved = with_the_rest.other_place(entry) else @other_place(entry)
+    if entry.wash.start <= @now and moved is none {
       @entries.push(entry)
       continue
     }

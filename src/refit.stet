@@ -55,7 +55,11 @@ pub fn refit_loads(edit db: State, edit tx: Tx, cause: Cause) -> List<Load> {
     invariant moves_fairly(old db, db, now) and only_lacks(old db, db, canceled, misfits[done..])
 
     spec earlier = db
-    if new_slot(db, id, load.slot, now) is some(moved) {
+
+    // It takes the times of a load whose turn is still to come only if it has no other place.
+    spared = runs_near(misfits[done + 1..], load.slot)
+    found = new_slot(db, id, load.slot, now, spared) else new_slot(db, id, load.slot, now, [])
+    if found is some(moved) {
       move_load(edit db, edit tx, id, load, moved, cause)
     } else if now < load.slot.start() {
       oversight.tell_canceled(edit db, edit tx, id, load, cause.reason, cause.old_clock)
@@ -86,7 +90,7 @@ pub fn rescue_stranded(edit db: State, edit tx: Tx) {
     invariant moves_fairly(old db, db, now) and cancels_nothing(old db, db)
 
     if still_fits(db, load.slot, now) { continue }
-    moved = with_other_dryer(db, id, now) else continue
+    moved = with_other_dryer(db, id, now, []) else continue
     move_load(edit db, edit tx, id, load, moved, cause)
   }
 }
@@ -98,7 +102,15 @@ fn move_load(edit db: State, edit tx: Tx, id: Text, load: Load, moved: Slot, cau
   notices.tell(edit db, edit tx, load.owner_id, text, changed_load: id)
 }
 
-fn new_slot(db: State, id: Text, booked: Slot, now: Minute) -> Slot? {
+// The runs that could be in the way of this slot once it's moved. The loads are in order of start.
+fn runs_near(loads: [(Text, Load)], booked: Slot) -> List<Run> {
+  end = booked.start() + longest_delay + longest_load
+  count = loads.partition_point(((_, load)) => load.slot.start() < end)
+  loads[..count].flat_map(((_, load)) => load.slot.runs())
+}
+
+// It keeps clear of the `spared` runs, as well as of those that are booked.
+fn new_slot(db: State, id: Text, booked: Slot, now: Minute, spared: [Run]) -> Slot? {
   proved require now < booked.wash.start
     or (db.loads.row(id)?.slot.wash == booked.wash and booked.dry is some(dry) and now < dry.start)
   claim if result is some(found) {
@@ -112,7 +124,8 @@ fn new_slot(db: State, id: Text, booked: Slot, now: Minute) -> Slot? {
       and (booked.wash.start <= now or db.has_machines_for(found))
   }
 
-  if now < booked.start() { nearby_slot(db, booked) } else { with_other_dryer(db, id, now) }
+  if now < booked.start() { return nearby_slot(db, booked, spared) }
+  with_other_dryer(db, id, now, spared)
 }
 
 // A run that has begun stays as it was booked.
@@ -125,20 +138,21 @@ fn still_fits(db: State, booked: Slot, now: Minute) -> Bool {
   dry.start <= now or (db.allows(dry, :dryer) and booked.wait() <= db.room.longest_wait)
 }
 
-fn nearby_slot(db: State, booked: Slot) -> Slot? {
+fn nearby_slot(db: State, booked: Slot, spared: [Run]) -> Slot? {
   claim if result is some(found) { db.can_book(found) and found.is_dried() == booked.is_dried() }
   claim if result is some(found) {
     db.has_machines_for(found) and 0 <= found.wash.start - booked.wash.start <= 30
   }
 
   latest = booked.start() + longest_delay
-  laundry = db.planner_for(Span { start: booked.start(), end: latest + longest_load })
+  var laundry = db.planner_for(Span { start: booked.start(), end: latest + longest_load })
+  laundry.taken.extend(spared)
   found = try laundry.earliest(booked.is_dried())
   if found.start() <= latest { found } else { none }
 }
 
 // For clothes that are already wet.
-fn with_other_dryer(db: State, id: Text, now: Minute) -> Slot? {
+fn with_other_dryer(db: State, id: Text, now: Minute, spared: [Run]) -> Slot? {
   claim if result is some(found) {
     found.wait() <= db.room.longest_wait and (db.has_room_for(found, id) or not db.has_no_clashes())
   }
@@ -152,7 +166,8 @@ fn with_other_dryer(db: State, id: Text, now: Minute) -> Slot? {
 
   booked = (try db.loads.get(id)).slot
   start = max(booked.wash.end, now + 1)
-  laundry = db.planner_for(Span { start, end: start + longest_load }, ignored: id)
+  var laundry = db.planner_for(Span { start, end: start + longest_load }, ignored: id)
+  laundry.taken.extend(spared)
   found = Slot { wash: booked.wash, dry: try laundry.earliest_run(:dryer) }
   if found.wait() <= db.room.longest_wait { found } else { none }
 }
