@@ -1,5 +1,6 @@
 import test_tabs { css }
-import server/scenarios { becomes_true, checkpoint, kill, last_as_reply, start, wait }
+import server/scenarios { becomes_true, checkpoint, kill, last_as_reply, set_peer, start, wait }
+import ./machines { break_down }
 import ./main { play }
 import ./people { invited }
 import ./room { march }
@@ -39,6 +40,22 @@ test "a notice is mailed to its reader, even if the server restarts first" {
     start([])
     expect becomes_true(2m, () => not since.outgoing_calls("MAIL ann@example.com").is_empty())
     expect last_as_reply(since.outgoing_calls("MAIL ann@example.com")).body.trim() == news(ann)[0]
+  })
+}
+
+test "the mail that a load has moved doesn't come after the one that cancels it" {
+  play(() => {
+    (admin, ann) = (open_laundry(), resident("ann"))
+    book(ann, from("14:00"))
+    since = checkpoint()
+    set_peer("smtp", :down)
+    break_down(admin, "Washer 1")
+    wait(10m)
+    set_peer("smtp", :ok)
+    admin.send(Server.oversight.cancel(Seen.of(first_load(ann)), "No water."))
+    wait(30m)
+    last = last_as_reply(since.outgoing_calls("MAIL ann@example.com"))
+    expect last.body.trim().ends_with("was canceled. No water.")
   })
 }
 
