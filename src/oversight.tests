@@ -59,6 +59,42 @@ test "the mail that a load has moved doesn't come after the one that cancels it"
   })
 }
 
+type Relay = working | down | slow | flaky
+type Pause = Int where 0 <= it <= 300
+
+test "whatever the relay does, each notice is mailed, and no mail ends on older news than the last" (
+  steps: [(Relay, Pause); 4],
+) {
+  set_time_limit(2m)
+  play(() => {
+    (admin, ann) = (open_laundry(), resident("ann"))
+    book(ann, from("18:00", List.filled(4, false)))
+    since = checkpoint()
+    for (relay, seconds) in steps {
+      set_peer(
+        "smtp",
+        match relay {
+          :working => :ok
+          :down => :down
+          :slow => :slow(5s)
+          :flaky => :flaky(50)
+        },
+        optional: true,
+      )
+
+      admin.send(Server.oversight.cancel(Seen.of(first_load(ann)), "Number {news(ann).size}."))
+      wait(1s * seconds)
+    }
+
+    set_peer("smtp", :ok, optional: true)
+    wait(30m)
+    (told, mails) = (news(ann).reversed(), since.outgoing_calls("MAIL ann@example.com"))
+    expect told.all(text => mails.any(it => it.body.contains(text)))
+    endings = mails.filter_map(it => told.find_where(text => it.body.trim().ends_with(text)))
+    expect endings.size == mails.size and endings == endings.sorted() and endings.last() == 3
+  })
+}
+
 test "a resident can't list or cancel a neighbor's loads" {
   play(() => {
     (_, ann, bo) = (open_laundry(), resident("ann"), resident("bo"))
