@@ -44,4 +44,4 @@ The brief leaves these open. Each says what the app does for now.
 - Lowering the number of loads, or of days that can be booked, cancels nothing.
 - A machine can't be removed while it has loads to come. No two machines have the same name.
 - Disabling someone cancels their loads that haven't begun.
-- A notice stays on its reader's first screen until they dismiss it, and is mailed to them too.
+- A notice stays on its reader's first screen until they dismiss it, and is mailed to them too. Notices that haven't gone out yet share one mail, oldest first, so the latest news always comes last.

@@ -59,7 +59,7 @@ test "the mail that a load has moved doesn't come after the one that cancels it"
   })
 }
 
-type Relay = working | down | slow | flaky
+type Relay = working | down | slow | busy
 type Pause = Int where 0 <= it <= 300
 
 test "whatever the relay does, each notice is mailed, and no mail ends on older news than the last" (
@@ -77,7 +77,7 @@ test "whatever the relay does, each notice is mailed, and no mail ends on older 
           :working => :ok
           :down => :down
           :slow => :slow(5s)
-          :flaky => :flaky(50)
+          :busy => :status(451)
         },
         optional: true,
       )
