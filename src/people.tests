@@ -1,10 +1,11 @@
 import test_tabs { css, open_tab }
-import server/scenarios { TestClient, anonymous, becomes_true, checkpoint }
+import server/scenarios { TestClient, anonymous, becomes_true, checkpoint, wait }
 import ./account { join_by_form, joined, mailed_code, signed_in }
 import ./main { play }
 import ./people
 import ./reset
 import ./roles { Role }
+import ./scenes { book, booked, from, open_laundry }
 
 // Returns someone whom the admin has invited, and their account's id.
 pub fn invited(name: Str, role: Role = :resident) -> (TestClient, Text) {
@@ -89,5 +90,18 @@ test "only a caretaker lets someone in, and that demotes nobody" with scenarios 
     (cy, cy_id) = invited("cy", :caretaker)
     admin.send(Server.people.let_in(cy_id))
     expect cy.send(Server.account.me()).is_caretaker
+  })
+}
+
+test "a late Turn away leaves alone someone who has since been let in" with scenarios, test_tabs {
+  play(() => {
+    (admin, ann) = (open_laundry(), joined("ann"))
+    office = invited("cy", :caretaker).0.open_tab("/people")
+    office.set_network(:late_request(5s))
+    office.click("Turn away ann@example.com")
+    admin.send(Server.people.let_in(id_of(admin, "ann")))
+    book(ann, from("14:00"))
+    wait(10s)
+    expect booked(ann).size == 1
   })
 }
