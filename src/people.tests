@@ -93,15 +93,18 @@ test "only a caretaker lets someone in, and that demotes nobody" with scenarios 
   })
 }
 
-test "a late Turn away leaves alone someone who has since been let in" with scenarios, test_tabs {
+test "a late decision on a newcomer leaves alone someone who has since been let in"
+    with scenarios, test_tabs {
   play(() => {
     (admin, ann) = (open_laundry(), joined("ann"))
-    office = invited("cy", :caretaker).0.open_tab("/people")
+    office = invited("cy", :admin).0.open_tab("/people")
     office.set_network(:late_request(5s))
-    office.click("Turn away ann@example.com")
-    admin.send(Server.people.let_in(id_of(admin, "ann")))
+    office.click("{each("Let in", "Turn away")} ann@example.com")
+    role = each(Role.resident, Role.caretaker, Role.admin)
+    admin.send(Server.people.set_role(id_of(admin, "ann"), role))
     book(ann, from("14:00"))
+    everyone = admin.send(Server.people.list())
     wait(10s)
-    expect booked(ann).size == 1
+    expect admin.send(Server.people.list()) == everyone and booked(ann).size == 1
   })
 }
