@@ -91,6 +91,7 @@ test "a resident can't tell a neighbor's name or apartment, or why their load wa
 const only_for_admins = """
   /_calls/people/* except /_calls/people/list /_calls/people/invite /_calls/people/withdraw
   /_calls/people/set_disabled /_calls/people/let_in /_calls/people/waiting_count
+  /_calls/people/turn_away
   """
 
 fn play_with_machines(scene: fn()) {

@@ -68,9 +68,18 @@ export query waiting_count(_: Staff) -> Int {
 
 // This never lowers a role, so it's harmless from a screen that's out of date.
 export mutation let_in(staff: Staff, edit _db: State, edit tx: Tx, id: Text) {
-  rank = tx.members.get(id)?.role else fail calls.not_found("That account has been removed.")
-  if rank != Role.waiting.rank() { return }
+  if not is_waiting(tx, id) { return }
   members.set_role(edit tx, id, Role.resident.rank(), members.as_staff(staff), database)
+}
+
+export mutation turn_away(staff: Staff, edit _db: State, edit tx: Tx, id: Text) {
+  if not is_waiting(tx, id) { fail calls.invalid("They've already been let in.") }
+  members.disable(edit tx, id, members.as_staff(staff), database)
+}
+
+fn is_waiting(tx: Tx, id: Str) -> Bool {
+  rank = tx.members.get(id)?.role else fail calls.not_found("That account has been removed.")
+  rank == Role.waiting.rank()
 }
 
 // Adds a member, and mails them a link. Until they've used it, inviting them again sends a new one.

@@ -93,6 +93,16 @@ test "only a caretaker lets someone in, and that demotes nobody" with scenarios 
   })
 }
 
+test "a newcomer who is turned away is signed out" with scenarios, test_tabs {
+  play(() => {
+    stranger = joined("mal")
+    office = invited("cy", :caretaker).0.open_tab("/people")
+    office.click("Turn away mal@example.com")
+    expect office.count(css(".newcomers")) == 0
+    expect stranger.send(Server.account.me()) fails e and e.kind is :signed_out
+  })
+}
+
 test "a late decision on a newcomer leaves alone someone who has since been let in"
     with scenarios, test_tabs {
   play(() => {

@@ -50,7 +50,7 @@ view NewcomerRow(person: Person) {
     <button
       class="ghost"
       aria-label="Turn away {person.email}"
-      on.click={await Server.people.set_disabled(person.id, true)}
+      on.click={await Server.people.turn_away(person.id)}
     >
       "Turn away"
     </button>
