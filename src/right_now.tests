@@ -1,7 +1,9 @@
 import test_tabs { css }
 import server/scenarios { wait }
 import ./account { joined, signed_in }
+import ./machines { break_down }
 import ./main { play }
+import ./room { at, every_day }
 import ./scenes { book, change_room, from, open_laundry, resident }
 
 with scenarios
@@ -22,6 +24,18 @@ test "the first screen says which machines are free, and when the room is open" 
     wait(13h)
     expect ann.open_tab("/").is_visible("Closed until Tuesday at 7:00 AM")
     expect joined("mal").send(Server.right_now.glance()) fails e and e.kind is :forbidden
+  })
+}
+
+test "a machine is taken until its last run in a row, even one that starts after midnight" {
+  play(() => {
+    (admin, ann) = (open_laundry(), resident("ann"))
+    change_room(admin, it => it.week = every_day("00:00", "00:00"))
+    break_down(admin, "Washer 2")
+    book(ann, from("23:30", [false, false]))
+    wait(14h + 40m)
+    expect ann.send(Server.right_now.glance()).machines[0].use is :taken(until)
+      and until.time == at("00:50")
   })
 }
 
