@@ -1,6 +1,7 @@
 import test_tabs { css }
 import server/scenarios { wait }
 import ./account { joined, signed_in }
+import ./loads
 import ./machines { break_down }
 import ./main { play }
 import ./room { at, every_day }
@@ -27,15 +28,27 @@ test "the first screen says which machines are free, and when the room is open" 
   })
 }
 
-test "a machine is taken until its last run in a row, even one that starts after midnight" {
+type Count = Int where 1 <= it <= 6
+
+test "a machine is taken until its last run in a row, even past midnight" (count: Count) {
   play(() => {
     (admin, ann) = (open_laundry(), resident("ann"))
     change_room(admin, it => it.week = every_day("00:00", "00:00"))
     break_down(admin, "Washer 2")
-    book(ann, from("23:30", [false, false]))
-    wait(14h + 40m)
-    expect ann.send(Server.right_now.glance()).machines[0].use is :taken(until)
-      and until.time == at("00:50")
+    hour = each(12, 22, 23)
+    book(ann, from("{hour}:20", List.filled(count, false)))
+    last_wash = ann.send(Server.loads.mine()).loads[count - 1].slot.wash
+    wait(1h * (hour - 9) + 30m)
+    uses = ann.send(Server.right_now.glance()).machines.map(it => it.use)
+    expect uses == [:taken(last_wash.end), :out_of_order, :free(none)]
+  })
+}
+
+test "a machine that's next booked tomorrow is free for the rest of today" {
+  play(() => {
+    admin = open_laundry()
+    book(admin, from("08:00", day: 2))
+    expect admin.send(Server.right_now.glance()).machines.all(it => it.use is :free(none))
   })
 }
 
