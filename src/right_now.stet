@@ -14,17 +14,23 @@ pub type Use = free(until: Reading?) | taken(until: Reading) | out_of_order
 pub data MachineNow { machine: Machine, use: Use }
 pub data Glance { today: Date, door: Door, machines: List<MachineNow>, note: Text }
 
-const one_week = 7 * 24 * 60
+const one_day = 24 * 60
+const one_week = 7 * one_day
 
 export query glance(user: User, now: Now, db: State) -> Glance {
   (clock, minute) = (db.room.clock(), minute_of(now))
   today = clock.read(minute).day
-  rest_of_day = Span { start: minute, end: clock.whole_day(today).end }
-  lanes = schedule.lanes_during(db, user, clock, rest_of_day)
+  midnight = clock.whole_day(today).end
+
+  // A machine that's taken now may stay so into tomorrow.
+  lanes = schedule.lanes_during(db, user, clock, Span { start: minute, end: midnight + one_day })
   Glance {
     today,
     door: door_at(db, minute),
-    machines: lanes.map(lane => MachineNow { machine: lane.machine, use: use_at(lane, minute) }),
+    machines: lanes.map(lane => MachineNow {
+      machine: lane.machine,
+      use: use_at(lane, minute, midnight),
+    }),
     note: db.room.note,
   }
 }
@@ -37,9 +43,9 @@ fn door_at(db: State, now: Minute) -> Door {
   :closed(if next.end < week.end { some(clock.read(next.end)) } else { none })
 }
 
-fn use_at(lane: Lane, now: Minute) -> Use {
+fn use_at(lane: Lane, now: Minute, midnight: Minute) -> Use {
   if lane.machine.is_out_of_order { return :out_of_order }
-  first = lane.blocks.first() else return :free(none)
+  first = lane.blocks.first_where(it => it.run.span.start < midnight) else return :free(none)
   if now < first.run.span.start { return :free(first.run.start) }
 
   // Runs that follow with no gap keep the machine taken.
