@@ -29,6 +29,19 @@ test "a caretaker sets the hours and the rules" with test_tabs {
   })
 }
 
+test "a day can be closed after its times have been cleared" with test_tabs {
+  play(() => {
+    admin = signed_in("admin")
+    tab = admin.open_tab("/room")
+    tab.type("Sunday opens", "")
+    tab.click("Sunday")
+    tab.click("Save")
+    var expected = usual_room
+    expected.week[6].is_open = false
+    expect admin.send(Server.house_rules.get()) == expected
+  })
+}
+
 test "one caretaker's save doesn't undo another's" {
   play(() => {
     (admin, (cy, _)) = (signed_in("admin"), invited("cy", :caretaker))
