@@ -33,7 +33,8 @@ test "a day can be closed after its times have been cleared" with test_tabs {
   play(() => {
     admin = signed_in("admin")
     tab = admin.open_tab("/room")
-    tab.type("Sunday opens", "")
+    cleared: List<Text> = each(["opens"], ["closes"], ["opens", "closes"])
+    for field in cleared { tab.type("Sunday {field}", "") }
     tab.click("Sunday")
     tab.click("Save")
     var expected = usual_room
