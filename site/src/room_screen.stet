@@ -37,7 +37,9 @@ view RoomScreen() at "/room" in Shell {
     <div class="columns">
       <div class="card stack">
         <h2>"Opening hours"</h2>
-        for i, _ in @draft.week key i { <HoursRow weekday={i + 1} hours={edit @draft.week[i]}/> }
+        for i, _ in @draft.week key i {
+          <HoursRow weekday={i + 1} saved={@saved.week[i]} hours={edit @draft.week[i]}/>
+        }
         <small class="hint">"To stay open all day, open and close at the same time."</small>
         <ZoneField zone={edit @draft.zone}/>
       </div>
@@ -48,11 +50,20 @@ view RoomScreen() at "/room" in Shell {
   </form>
 }
 
-view HoursRow(weekday: Int, edit hours: Draft<Hours>) {
+view HoursRow(weekday: Int, saved: Hours, edit hours: Draft<Hours>) {
   live name = locale.weekday_name(weekday)
 
+  // A closed day's times are hidden, but a blank one would still stop the form.
+  fn fill_blanks() {
+    if @hours.opens.value() is none { @hours.opens.set(saved.opens) }
+    if @hours.closes.value() is none { @hours.closes.set(saved.closes) }
+  }
+
   <div class="hours">
-    <label><input type="checkbox" role="switch" checked={edit @hours.is_open}/>{@name}</label>
+    <label>
+      <input type="checkbox" role="switch" checked={edit @hours.is_open} on.change={fill_blanks()}/>
+      {@name}
+    </label>
     if @hours.is_open.value() == true {
       <div class="times">
         <input type="time" aria-label="{@name} opens" value={edit @hours.opens}/>
