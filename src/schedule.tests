@@ -68,3 +68,14 @@ test "the chart shades the closed part of an hour" with test_tabs {
     expect tab.attribute(css(".dryer .closed:last-child"), "style") == "top: 825px; height: 15px;"
   })
 }
+
+test "the keyboard can find the times that a narrow column leaves out" with test_tabs {
+  play(() => {
+    book(open_laundry(), from("10:00"))
+    tab = resident("ann").open_tab("/schedule")
+    tab.resize(390, 800)
+    tab.press_in(css(".chart"), "tab")
+    scenarios.wait(1s)
+    expect tab.is_visible("Taken, 10:00 AM – 10:40 AM")
+  })
+}
