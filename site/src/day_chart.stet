@@ -1,5 +1,6 @@
 // A day's bookings, with a column for each machine and the hours down the side.
 import locale
+import widgets/tooltips
 import ../../src/access { Holder }
 import ../../src/schedule { Block, Lane, Sheet }
 import ../../src/span { Span }
@@ -26,7 +27,7 @@ view MachineLane(lane: Lane, sheet: Sheet) {
   <div class="lane {lane.machine.kind.name}">
     <div class="heading">
       <MachineIcon kind={lane.machine.kind}/>
-      <h2>{lane.machine.name}</h2>
+      <LaneName lane={lane}/>
       if lane.machine.is_out_of_order {
         <small class="danger">"Out of order"</small>
       } else {
@@ -49,23 +50,34 @@ view MachineLane(lane: Lane, sheet: Sheet) {
   </div>
 }
 
-view Booking(block: Block, drawn: Span) {
-  live who = holder_name(block.holder)
+// A block may be too small for its times, so the machine's name lists them, for a keyboard too.
+view LaneName(lane: Lane) {
+  <tooltips.HoverCard popup_label="Times of {lane.machine.name}">
+    view label() { <h2 tabindex="0">{lane.machine.name}</h2> }
+    <small>
+      if lane.blocks.is_empty() { "Nothing booked" }
+      for block in lane.blocks key block.run.span.start { <div>{describe(block)}</div> }
+    </small>
+  </tooltips.HoverCard>
+}
 
+view Booking(block: Block, drawn: Span) {
   <p
     class="booking"
     class.mine={block.holder is :you}
-    title="{@who}, {wording.times_of(block.run)}"
+    title={describe(block)}
     style.top="{top(drawn, block.run.span.start)}px"
     style.height="{height(drawn, block.run.span)}px"
   >
-    <strong>{@who}</strong>" "
+    <strong>{holder_name(block.holder)}</strong>" "
     <small>
       {locale.time(block.run.start.time)}
       <span class="until">" – {locale.time(block.run.end.time)}"</span>
     </small>
   </p>
 }
+
+fn describe(block: Block) -> Text { "{holder_name(block.holder)}, {wording.times_of(block.run)}" }
 
 fn holder_name(holder: Holder) -> Text {
   match holder {
