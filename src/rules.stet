@@ -36,6 +36,9 @@ pub State is saved_state.Stored {
     )
     proved require kept_own_loads
 
+    kept_owners = tx.keeps_rule("a load keeps its owner", owners_stay(before, after))
+    proved require kept_owners
+
     kept_told = tx.keeps_rule(
       "whoever has a load changed for them is told",
       owners_are_told(before, after, tx.user_id),
@@ -138,6 +141,13 @@ fn in_own_name(before: State, after: State, user_id: Str, rank: Int) -> Bool {
 
 fn only_own_loads(before: State, after: State, user_id: Str) -> Bool {
   after.loads.all_old_rows(before.loads, load => load.owner_id == user_id)
+}
+
+fn owners_stay(before: State, after: State) -> Bool {
+  after.loads.all_changes(before.loads, (_, old_load, new_load) => {
+    (some(was), some(load)) = (old_load, new_load) else return true
+    load.owner_id == was.owner_id
+  })
 }
 
 fn owners_are_told(before: State, after: State, user_id: Str) -> Bool {

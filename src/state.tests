@@ -228,6 +228,11 @@ test "only its owner or a caretaker can change a load" {
     == "only its owner or a caretaker can change a load"
 }
 
+test "a load keeps its owner" {
+  taken_over = load_at("cy", 600, dry_at: 650)
+  expect rule_once_told(480, db => db.loads.put("first", taken_over)) == "a load keeps its owner"
+}
+
 test "nobody books more loads than the limit" {
   more = each(5, 6)
   rule = broken_rule("ann", :resident, db => {
