@@ -36,7 +36,8 @@ test "a caretaker lists the machines, and each has a name of its own" with test_
 
 test "a machine can't be given another's name" {
   play(() => {
-    expect change_machine(open_laundry(), "Washer 2", it => it.name = "WASHER 1") fails e
+    twin = each("WASHER 1", "Washer  1")
+    expect change_machine(open_laundry(), "Washer 2", it => it.name = twin) fails e
       and e.message == "There's already a machine called Washer 1."
   })
 }
