@@ -1,10 +1,14 @@
 // A washer or a dryer. A form shows the message that follows each `where`.
 import json { Json }
+import unicode
 
 pub type Kind = washer | dryer
 
 pub type MachineName = Text
   where not it.is_blank() and it.char_count() <= 24, "Enter a name of up to 24 characters."
+
+// Names are the same if they differ only in case or spacing, since a page shows two spaces as one.
+pub fn name_key(name: Str) -> Text { unicode.name_key(unicode.words(name).join(" ")) }
 
 pub type CycleMinutes = Int where 10 <= it <= 240, "A cycle takes from 10 to 240 minutes."
 

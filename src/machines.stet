@@ -1,6 +1,5 @@
 // The caretaker's list of washers and dryers.
 import calls { Edit, Seen }
-import unicode
 import server/backend { Staff, Tx }
 import ./machine { CycleMinutes, Kind, Machine, MachineName }
 import ./refit { Cause }
@@ -53,7 +52,7 @@ export mutation update(
   details = change.over(ListedMachine(saved).details)
   Details { name, minutes, is_out_of_order } = details
   changed = Machine { ..saved, name, minutes, is_out_of_order }
-  check_name_is_free(db, changed)
+  if name != saved.name { check_name_is_free(db, changed) }
   before = copy db
   db.machines.put(id, changed)
 
@@ -96,9 +95,9 @@ fn is_needed(db: State, machine_id: Str, now: Minute) -> Bool {
 
 // Residents find their machine by its name.
 fn check_name_is_free(db: State, named: Machine) {
-  wanted = unicode.name_key(named.name)
+  wanted = machine.name_key(named.name)
   for other in db.all_machines() {
-    if other.id != named.id and unicode.name_key(other.name) == wanted {
+    if other.id != named.id and machine.name_key(other.name) == wanted {
       fail calls.invalid("There's already a machine called {other.name}.", field: "name")
     }
   }

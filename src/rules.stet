@@ -258,8 +258,8 @@ fn names_differ(before: State, after: State) -> Bool {
     before.machines,
     it => it.name,
     name => {
-      wanted = unicode.name_key(name)
-      after.machines.all().values().count(it => unicode.name_key(it.name) == wanted) == 1
+      wanted = machine.name_key(name)
+      after.machines.all().values().count(it => machine.name_key(it.name) == wanted) == 1
     },
   )
 }

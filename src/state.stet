@@ -4,7 +4,6 @@ part rules
 part safety
 part snags
 
-import unicode
 import server/members
 import server/private_rows { Private }
 import server/saved_state { Tx }
