@@ -59,7 +59,7 @@ test "the mail that a load has moved doesn't come after the one that cancels it"
   })
 }
 
-type Relay = working | down | slow | busy
+type Relay = working | down | slow | busy | stalled
 type Pause = Int where 0 <= it <= 300
 
 test "whatever the relay does, each notice is mailed, and no mail ends on older news than the last" (
@@ -78,6 +78,7 @@ test "whatever the relay does, each notice is mailed, and no mail ends on older 
           :down => :down
           :slow => :slow(5s)
           :busy => :status(451)
+          :stalled => :stall
         },
         optional: true,
       )
