@@ -96,8 +96,6 @@ pub fn rescue_stranded(edit db: State, edit tx: Tx) {
 }
 
 fn move_load(edit db: State, edit tx: Tx, id: Text, load: Load, moved: Slot, cause: Cause) {
-  claim if (old db).has_no_clashes() and (old db).has_room_for(moved, id) { db.has_no_clashes() }
-
   db.loads.put(id, Load { ..load, slot: moved })
   start = cause.old_clock.describe(load.slot.start())
   text = "{cause.reason} Your load on {start} now has {describe_slot(db, moved)}."
