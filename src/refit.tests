@@ -4,6 +4,7 @@ import time
 import server/saved_state
 import server/scenarios { wait }
 import ./machine { CycleMinutes, Kind, Machine }
+import ./machines { break_down }
 import ./main { play }
 import ./roles { Role }
 import ./room { WaitMinutes, at }
@@ -99,6 +100,46 @@ test "closing earlier cancels only the loads that the caretaker was warned of"
     expect news(bo) == [
       "Your load on Mon, Mar 1 at 9:00 PM was canceled. The room's hours or rules have changed.",
     ]
+  })
+}
+
+// ## A dryer that won't start
+
+test "a drying whose dryer won't start gets another from the next minute, within the longest wait"
+    with scenarios {
+  play(() => {
+    (admin, ann) = (open_laundry(), resident("ann"))
+    book(ann, from("09:00"))
+    admin.send(Server.machines.add(:dryer, "Dryer 2", 60))
+    (later, drying, ending) = each(
+      (48m, "Dryer 2 09:49-10:49", "now has Washer 1 at 9:05 AM, and then Dryer 2 at 9:49 AM."),
+      (59m, "Dryer 2 10:00-11:00", "now has Washer 1 at 9:05 AM, and then Dryer 2 at 10:00 AM."),
+      (60m, "Dryer 1 09:45-10:45", "couldn't be moved, so please ask the caretaker for help."),
+    )
+    wait(later)
+    break_down(admin, "Dryer 1", is_warned: later == 60m)
+    expect booked(ann) == ["Washer 1 09:05-09:45, {drying}"]
+    expect news(ann).map(it => it.starts_with("Dryer 1 is out of order.") and it.ends_with(ending))
+      == [true]
+  })
+}
+
+test "a dryer that's added after a drying's start gets that load only if its own is out of order"
+    with scenarios {
+  play(() => {
+    (admin, ann) = (open_laundry(), resident("ann"))
+    book(ann, from("09:00"))
+    wait(10m)
+    is_broken = each(true, false)
+    if is_broken { break_down(admin, "Dryer 1", is_warned: true) }
+    wait(40m)
+    admin.send(Server.machines.add(:dryer, "Dryer 2", 60))
+    if is_broken {
+      expect booked(ann) == ["Washer 1 09:05-09:45, Dryer 2 09:51-10:51"]
+      expect news(ann).size == 2 and news(ann)[0].ends_with("and then Dryer 2 at 9:51 AM.")
+    } else {
+      expect booked(ann) == ["Washer 1 09:05-09:45, Dryer 1 09:45-10:45"] and news(ann).is_empty()
+    }
   })
 }
 
