@@ -87,6 +87,7 @@ fn Book.waits_too_long(self, entry: Entry) -> Bool {
 }
 
 fn Book.fits(self, entry: Entry) -> Bool {
+  if entry.dry is some(dry) and @is_broken(dry) { return false }
   not @waits_too_long(entry) and entry.uses().all(use => use.start <= @now or @allows(use))
 }
 
@@ -266,13 +267,32 @@ fn take_step(admin: TestClient, people: [TestClient], edit paper: Book, step: St
 
 test "the server agrees with a book that's kept on paper" (steps: Steps) with scenarios {
   set_time_limit(5m)
+  compare_morning(steps.map(((pause, step)) => (Int(pause), step)))
+}
+
+// Generated mornings seldom land on these minutes. Dryer 1's first drying starts at 9:45.
+test "they agree on a caretaker's changes around the start of a drying" with scenarios {
+  set_time_limit(5m)
+  pause = each(44, 45, 59)
+  first: Setting = each(:breakdown(2), :cycle(2, 60), :closing(10))
+  second: Step = each(
+    :add_dryer,
+    :cancel(1),
+    :change(:breakdown(2)),
+    :change(:cycle(2, 40)),
+    :change(:closing(90)),
+  )
+  compare_morning([(pause, :change(first)), (5, second), (1, :change(:cycle(2, 70)))])
+}
+
+fn compare_morning(steps: List<(Int, Step)>) {
   play(() => {
     (admin, people) = (open_laundry(), [resident("ann"), resident("bo")])
     admin.send(Server.machines.add(:dryer, "Dryer 2", 70))
     change_room(admin, it => (it.load_limit, it.days_ahead) = (4, 1))
 
     // The morning starts busy, so that most changes have something to move.
-    busy_start: List<(Pause, Step)> = [
+    busy_start: List<(Int, Step)> = [
       (0, :book(0, 3, [true, true, false], 0)),
       (0, :book(1, 2, [true, true, false], 0)),
     ]

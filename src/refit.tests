@@ -244,6 +244,35 @@ test "a cycle that's up to 30 minutes shorter cancels and strands nothing" (seed
   }
 }
 
+test "whenever a dryer breaks, no wet clothes are left on it beside one that's free in time" {
+  before = patchy_room(u64(each(0..8)))
+  for dry in before.loads.all().values().filter_map(load => load.slot.dry) {
+    for now in [-1, 0, 1, 14, 15].map(it => dry.start + it) {
+      after = check_change(before, now, db => {
+        _ = db.machines.update(dry.machine_id, it => it.is_out_of_order = true)
+      })
+
+      for (_, load) in after.unfinished_loads(now) {
+        expect load.slot.dry?.machine_id != dry.machine_id
+          or not has_dryer_after(after, load.slot.wash, now)
+      }
+    }
+  }
+}
+
+// Tries every dryer at every minute of the longest wait that's still to come.
+fn has_dryer_after(db: State, wash: Run, now: Minute) -> Bool {
+  taken = db.loads.all().values().flat_map(load => load.slot.runs())
+  for dryer in db.all_machines().filter(it => it.works_as(:dryer)) {
+    for start in max(wash.end, now + 1)..=wash.end + db.room.longest_wait {
+      run = Run { machine_id: dryer.id, start, end: start + dryer.minutes }
+      if run.end <= 1320 and not taken.any(it => it.clashes_with(run)) { return true }
+    }
+  }
+
+  false
+}
+
 test "a dryer breaks in a large room that's booked solid for four weeks" {
   set_time_limit(120s)
   before = full_room(20, days: 28)
