@@ -6,7 +6,7 @@ spec fn moves_fairly(before: State, after: State, now: Minute) -> Bool {
   every id: Text {
     if before.loads.row(id) is some(was) {
       if after.loads.row(id) is some(load) {
-        is_fair_move(was.slot, load.slot, now)
+        is_fair_move(before, was.slot, load.slot, now)
       } else {
         now < was.slot.wash.start
       }
@@ -14,11 +14,16 @@ spec fn moves_fairly(before: State, after: State, now: Minute) -> Bool {
   }
 }
 
-// It starts no sooner and at most 30 minutes later, and no cycle that has begun is altered.
-spec fn is_fair_move(was: Slot, moved: Slot, now: Minute) -> Bool {
+// It starts no sooner and at most 30 minutes later, and neither a wash that has begun nor a drying
+// that's running or over is altered.
+spec fn is_fair_move(db: State, was: Slot, moved: Slot, now: Minute) -> Bool {
   0 <= moved.wash.start - was.wash.start <= 30
     and (now < was.wash.start or moved.wash == was.wash)
-    and (now < (was.dry else was.wash).start or moved.dry == was.dry)
+    and (has_drying_to_come(db, was, now) or moved.dry == was.dry)
+}
+
+spec fn has_drying_to_come(db: State, booked: Slot, now: Minute) -> Bool {
+  booked.dry is some(dry) and not db.is_running_or_over(dry, now)
 }
 
 // Each load that's gone is in one of these lists.

@@ -112,7 +112,7 @@ fn runs_near(loads: [(Text, Load)], booked: Slot) -> List<Run> {
 // It keeps clear of the `spared` runs, as well as of those that are booked.
 fn new_slot(db: State, id: Text, booked: Slot, now: Minute, spared: [Run]) -> Slot? {
   proved require now < booked.wash.start
-    or (db.loads.row(id)?.slot.wash == booked.wash and booked.dry is some(dry) and now < dry.start)
+    or (db.loads.row(id)?.slot.wash == booked.wash and has_drying_to_come(db, booked, now))
   claim if result is some(found) {
     found.wait() <= db.room.longest_wait and (db.has_room_for(found, id) or not db.has_no_clashes())
   }
@@ -120,7 +120,7 @@ fn new_slot(db: State, id: Text, booked: Slot, now: Minute, spared: [Run]) -> Sl
   claim if result is some(found) {
     db.is_sound(found, booked, now)
       and (found.dry is none) == (booked.dry is none)
-      and is_fair_move(booked, found, now)
+      and is_fair_move(db, booked, found, now)
       and (booked.wash.start <= now or db.has_machines_for(found))
   }
 
@@ -128,14 +128,15 @@ fn new_slot(db: State, id: Text, booked: Slot, now: Minute, spared: [Run]) -> Sl
   with_other_dryer(db, id, now, spared)
 }
 
-// A run that has begun stays as it was booked.
+// A wash that has begun stays as it was booked, and so does a drying that's running.
 fn still_fits(db: State, booked: Slot, now: Minute) -> Bool {
   claim if result and now < booked.wash.start { db.has_machines_for(booked) }
-  claim result or now < (booked.dry else booked.wash).start
+  claim result or now < booked.wash.start or has_drying_to_come(db, booked, now)
 
   if now < booked.wash.start and not db.allows(booked.wash, :washer) { return false }
   dry = booked.dry else return true
-  dry.start <= now or (db.allows(dry, :dryer) and booked.wait() <= db.room.longest_wait)
+  if not db.can_move_drying(dry, now) { return true }
+  db.allows(dry, :dryer) and booked.wait() <= db.room.longest_wait
 }
 
 fn nearby_slot(db: State, booked: Slot, spared: [Run]) -> Slot? {

@@ -203,7 +203,7 @@ fn begun_runs_stay(before: State, after: State, now: Minute) -> Bool {
     if now < was.wash.start { return true }
     booked = new_load?.slot else return is_same_room(before, after)
     booked.wash == was.wash
-      and (booked.dry == was.dry or (was.dry is some(dry) and now < dry.start))
+      and (booked.dry == was.dry or (was.dry is some(dry) and after.can_move_drying(dry, now)))
   })
 }
 

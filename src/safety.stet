@@ -64,6 +64,12 @@ pub spec fn State.is_cycle_of(self, run: Run, kind: Kind) -> Bool {
     and run.end == run.start + used.minutes
 }
 
+// It has begun on a dryer that isn't out of order, or its time is up.
+pub spec fn State.is_running_or_over(self, dry: Run, now: Minute) -> Bool {
+  is_broken = @machines.row(dry.machine_id) is some(used) and used.is_out_of_order
+  dry.end <= now or (dry.start <= now and not is_broken)
+}
+
 // The times in which a search may place a run.
 pub spec data Window { period: Span, closed: List<Span> }
 

@@ -105,6 +105,14 @@ fn State.has_machine_for(self, run: Run, kind: Kind) -> Bool {
   used.works_as(kind) and run.end.checked_sub(run.start) == Int(used.minutes)
 }
 
+// A drying on a dryer that's out of order isn't running, even once its start has passed.
+pub fn State.can_move_drying(self, dry: Run, now: Minute) -> Bool {
+  // The rule and the code that moves loads both call this, so a slip here would fool both.
+  claim result == not @is_running_or_over(dry, now)
+
+  now < dry.start or (now < dry.end and @machines.get(dry.machine_id)?.is_out_of_order == true)
+}
+
 fn State.is_open_for(self, run: Run) -> Bool { @room.closed_during(run.span()).is_empty() }
 
 // To move a load, pass its id as `ignored`, so that it isn't in its own way.

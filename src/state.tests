@@ -211,6 +211,31 @@ test "what has begun is left to finish" {
   }
 }
 
+test "once its start has passed, only a drying can leave a broken machine, and only until it's over" {
+  rule = "what has begun is left to finish"
+  var before = sample_state()
+  before.room.longest_wait = 120
+  before.machines.put("e", Machine { id: "e", kind: :dryer, name: "Spare", minutes: 60 })
+  _ = before.machines.update("x", it => it.is_out_of_order = false)
+  booked = load_at("ann", 600, dry_at: 650).slot
+  other_wash = Slot { ..booked, wash: Run { machine_id: "x", start: 605, end: 645 } }
+  other_drying = Slot { ..booked, dry: Run { machine_id: "e", start: 720, end: 780 } }
+  (broken, moved, now, is_allowed) = each(
+    ("d", other_drying, 650, true),
+    ("d", other_drying, 709, true),
+    ("d", other_drying, 710, false),
+    ("w", other_drying, 650, false),
+    ("w", other_wash, 600, false),
+  )
+  found = rule_broken_in(before, "cy", :caretaker, now, db => {
+    spoil(edit db, broken)
+    db.loads.put("first", Load { owner_id: "ann", slot: moved })
+    add_notice(edit db, "ann", "new")
+  })
+
+  expect found == if is_allowed { none } else { some(rule) }
+}
+
 test "only a resident can book, and only in their own name" {
   rule = "only a resident can book, and only in their own name"
   expect rule_against_bo(load_at("ann", 800)) == rule
