@@ -237,7 +237,7 @@ fn named(admin: TestClient, name: Str) -> ListedMachine {
   listed.first_where(it => it.details.name == name) else panic("not listed")
 }
 
-fn change_machine(
+pub fn change_machine(
   admin: TestClient,
   name: Str,
   make_edit: fn(edit Details),
