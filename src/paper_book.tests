@@ -129,6 +129,9 @@ fn Book.refitted(take self, before: Book) -> Book? {
   for entry in copy @entries {
     if @waits_too_long(entry) { return none }
     if entry.uses().any(use => @has_bad_news(before, use)) { @notice_counts[entry.who] += 1 }
+    if before.entries.has(entry) and before.needs_help(entry) and not @needs_help(entry) {
+      @notice_counts[entry.who] += 1
+    }
   }
 
   self
@@ -145,6 +148,12 @@ fn Book.has_bad_news(self, before: Book, use: Use) -> Bool {
     and ((@is_broken(use) and not before.is_broken(use))
       or (@is_too_short(use) and not before.is_too_short(use))
       or @closes < use.end <= before.closes)
+}
+
+fn Book.needs_help(self, entry: Entry) -> Bool {
+  entry.uses().any(use => {
+    @now < use.end and (@is_broken(use) or @is_too_short(use) or @closes < use.end % 1440)
+  })
 }
 
 fn Book.is_broken(self, use: Use) -> Bool {

@@ -101,6 +101,7 @@ pub State is saved_state.Stored {
     )
 
     tx.guard_rule("whoever has a load stranded is told", stranded_are_told(before, after, now))
+    tx.guard_rule("whoever can go ahead again is told", cleared_are_told(before, after, now))
     tx.guard_rule("nobody books more loads than the limit", within_limit(before, after, now))
     tx.guard_rule("no two machines have the same name", names_differ(before, after))
 
@@ -160,6 +161,12 @@ fn owners_are_told(before: State, after: State, user_id: Str) -> Bool {
 fn stranded_are_told(before: State, after: State, now: Minute) -> Bool {
   is_same_room(before, after)
     or after.stranded_since(before, now)
+      .all(((id, load)) => has_new_notice(before, after, load.owner_id, id))
+}
+
+fn cleared_are_told(before: State, after: State, now: Minute) -> Bool {
+  is_same_room(before, after)
+    or after.cleared_since(before, now)
       .all(((id, load)) => has_new_notice(before, after, load.owner_id, id))
 }
 

@@ -14,6 +14,20 @@ pub fn State.stranded_since(self, earlier: State, now: Minute) -> List<(Text, Lo
   }))
 }
 
+// The loads that were stranded `earlier`, and now aren't, though they haven't moved.
+pub fn State.cleared_since(self, earlier: State, now: Minute) -> List<(Text, Load)> {
+  under_way = @loads_during(Span { start: now, end: now + 1 })
+  under_way.filter(((id, load)) => {
+    earlier.loads.get(id) == load
+      and earlier.is_stranded(load.slot, now)
+      and not @is_stranded(load.slot, now)
+  })
+}
+
+fn State.is_stranded(self, booked: Slot, now: Minute) -> Bool {
+  booked.runs().any(run => not @snags_of(run, now).is_empty())
+}
+
 fn State.snags_of(self, run: Run, now: Minute) -> List<Snag> {
   if run.end <= now { return [] }
   var snags = List<Snag>()

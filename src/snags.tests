@@ -3,7 +3,8 @@ import server/scenarios { TestClient, wait }
 import ./machines { break_down, change_machine }
 import ./main { play }
 import ./notices
-import ./scenes { book, booked, from, news, open_laundry, resident }
+import ./room { at }
+import ./scenes { book, booked, change_room, from, news, open_laundry, resident }
 
 with scenarios, test_tabs
 
@@ -47,5 +48,58 @@ test "once its dryer is repaired, a load's owner is told once that it can go ahe
       == "Dryer 1 is working again, and takes 60 minutes. Your load on Mon, Mar 1 at 9:05 AM can go ahead as booked."
     change_machine(admin, "Dryer 1", it => it.name = "Big dryer")
     expect news(ann).size == 2
+  })
+}
+
+table Trouble | reason: Str {
+  washer      | "Washer 1 is out of order."
+  dryer       | "Dryer 1 is out of order."
+  cycle       | "Dryer 1 now takes longer than was booked."
+  closing     | "The room closes before this load is done."
+}
+
+// Each strands a load that has Washer 1 at 9:05 and Dryer 1 at 9:45, and is followed by another.
+fn set_trouble(admin: TestClient, trouble: Trouble, is_on: Bool) {
+  match trouble {
+    :washer => change_machine(admin, "Washer 1", it => it.is_out_of_order = is_on, is_on)
+    :dryer => change_machine(admin, "Dryer 1", it => it.is_out_of_order = is_on, is_on)
+    :cycle =>
+      change_machine(admin, "Dryer 1", it => it.minutes = if is_on { 70 } else { 60 }, is_on)
+    :closing => {
+      change_room(admin, it => it.week[0].closes = at(if is_on { "09:44" } else { "22:00" }), is_on)
+    }
+  }
+}
+
+// It's then 9:41, and both are washing. Bo has Dryer 1 as soon as Ann is done with it.
+fn busy_laundry() -> (TestClient, TestClient) {
+  (admin, ann) = (open_laundry(), resident("ann"))
+  book(ann, from("09:00"))
+  book(resident("bo"), from("09:00"))
+  wait(41m)
+  (admin, ann)
+}
+
+fn go_aheads(person: TestClient) -> Int {
+  news(person).count(it => it.ends_with("can go ahead as booked."))
+}
+
+test "whatever strands a load is shown until the last of it ends, and only then can it go ahead" {
+  set_time_limit(2m)
+  (first, second): (Trouble, Trouble) =
+    each((:washer, :dryer), (:dryer, :closing), (:cycle, :closing), (:closing, :cycle))
+  play(() => {
+    (admin, ann) = busy_laundry()
+    set_trouble(admin, first, true)
+    expect_needs_help(admin, ann, first.reason)
+    set_trouble(admin, second, true)
+    expect_needs_help(admin, ann, "{first.reason} {second.reason}")
+    set_trouble(admin, first, false)
+    expect_needs_help(admin, ann, second.reason)
+    expect go_aheads(ann) == 0
+    set_trouble(admin, second, false)
+    change_room(admin, it => it.note = "All is well.")
+    expect go_aheads(ann) == 1 and news(ann).size == 3
+    expect ann.open_tab("/").texts(css("article h3, .snags")) == ["Washing, 4 min left"]
   })
 }

@@ -179,6 +179,18 @@ test "someone who is stranded is told of a second snag, and not again of the fir
     == "whoever has a load stranded is told"
 }
 
+test "whoever can go ahead again is told" {
+  var before = sample_state()
+  spoil(edit before, each("w", "d", "cycle", "closing"))
+  is_told = each(true, false)
+  rule = rule_broken_in(before, "cy", :caretaker, 600, db => {
+    db = sample_state()
+    if is_told { add_notice(edit db, "ann", "new") }
+  })
+
+  expect rule == if is_told { none } else { some("whoever can go ahead again is told") }
+}
+
 // Any other `change` is the id of a machine that breaks.
 fn spoil(edit db: State, change: Str) {
   match change {
