@@ -49,6 +49,7 @@ export mutation update(
   }
 
   tell_if_clock_moved(edit db, edit tx, cause.old_clock)
+  refit.tell_cleared(edit db, edit tx, before, cause)
   stranded = db.stranded_since(before, minute_of(tx.now))
   refit.check_agreed(db, staff, cause, canceled, stranded, agreed_warning)
   refit.tell_stranded(edit db, edit tx, stranded, cause)

@@ -58,6 +58,7 @@ export mutation update(
 
   cause = Cause { reason: describe_change(saved, changed), old_clock: db.room.clock() }
   canceled = refit.refit_loads(edit db, edit tx, cause)
+  refit.tell_cleared(edit db, edit tx, before, cause)
   stranded = db.stranded_since(before, minute_of(tx.now))
   refit.check_agreed(db, staff, cause, canceled, stranded, agreed_warning)
   refit.tell_stranded(edit db, edit tx, stranded, cause)

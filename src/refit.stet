@@ -196,6 +196,19 @@ pub fn tell_stranded(edit db: State, edit tx: Tx, stranded: [(Text, Load)], caus
   }
 }
 
+// For loads that were stranded `before` the change, and can now finish where they are.
+pub fn tell_cleared(edit db: State, edit tx: Tx, before: State, cause: Cause) {
+  claim db.keeps_notices_of(old db)
+
+  for (id, load) in db.cleared_since(before, minute_of(tx.now)) {
+    invariant db.keeps_notices_of(old db)
+
+    start = cause.old_clock.describe(load.slot.start())
+    text = "{cause.reason} Your load on {start} can go ahead as booked."
+    notices.tell(edit db, edit tx, load.owner_id, text, changed_load: id)
+  }
+}
+
 // Refuses a change that cancels or strands loads, with a warning that says which. To go ahead, the
 // caretaker sends that warning back. If it would now read differently, they're asked again.
 pub fn check_agreed(

@@ -176,6 +176,7 @@ fn check_change(before: State, now: Minute, make_edit: fn(edit State)) -> ignora
   make_edit(edit after)
   cause = Cause { reason: "", old_clock: before.room.clock() }
   canceled = refit_loads(edit after, edit tx, cause)
+  tell_cleared(edit after, edit tx, before, cause)
   tell_stranded(edit after, edit tx, after.stranded_since(before, now), cause)
   saved_state.run_rules(before, after, edit tx)
   expect tx.broken_rule.map(rule => "{rule.text()}")
