@@ -9,15 +9,21 @@ import ./state { Load, State }
 
 pub data BookedLoad { key id: Text, slot: ShownSlot }
 
+// A snag isn't part of the booking, so one that comes or goes doesn't stop its being given back.
+pub data MyLoad { load: BookedLoad, why_stranded: Text? }
+
 // The user's loads that aren't done yet, in the order that they start. The time comes from the
 // server, so a countdown is right even on a device whose clock isn't.
-pub data MyLoads { loads: List<BookedLoad>, now: Minute, today: Date }
+pub data MyLoads { loads: List<MyLoad>, now: Minute, today: Date }
 
 export query mine(user: User, now: Now, db: State) -> MyLoads {
   (clock, minute) = (db.room.clock(), minute_of(now))
   own = access.own_loads(db, user, minute).sorted_by(((_, load)) => load.slot.start())
   MyLoads {
-    loads: own.map(((id, load)) => BookedLoad { id, slot: shown.slot_of(db, clock, load.slot) }),
+    loads: own.map(((id, load)) => MyLoad {
+      load: BookedLoad { id, slot: shown.slot_of(db, clock, load.slot) },
+      why_stranded: db.why_stranded(load.slot, minute),
+    }),
     now: minute,
     today: clock.read(minute).day,
   }

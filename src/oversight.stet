@@ -14,7 +14,7 @@ import ./wall_clock { WallClock }
 pub type Reason = Text
   where not it.is_blank() and it.char_count() <= 200, "Give a reason of up to 200 characters."
 
-pub data OwnedLoad { owner: Text, load: BookedLoad }
+pub data OwnedLoad { owner: Text, load: BookedLoad, why_stranded: Text? }
 
 // The loads that start on this day and aren't done yet, in order.
 export query loads_on(staff: Staff, now: Now, db: State, day: Date) -> List<OwnedLoad> {
@@ -24,6 +24,7 @@ export query loads_on(staff: Staff, now: Now, db: State, day: Date) -> List<Owne
   on_day.sorted_by(((_, load)) => load.slot.start()).map(((id, load)) => OwnedLoad {
     owner: owner_of(db, staff, load),
     load: BookedLoad { id, slot: shown.slot_of(db, clock, load.slot) },
+    why_stranded: db.why_stranded(load.slot, minute_of(now)),
   })
 }
 

@@ -9,7 +9,7 @@ import ./machines
 import ./main { play }
 import ./oversight
 import ./room { at, every_day }
-import ./scenes { book, change_room, from, news, open_laundry, resident }
+import ./scenes { book, change_room, from, loads_of, news, open_laundry, resident }
 import ./shown { ShownRun }
 
 data Appliance { name: Text, minutes: Int, is_broken: Bool = false }
@@ -250,7 +250,7 @@ fn take_step(admin: TestClient, people: [TestClient], edit paper: Book, step: St
       }
     }
     :give_back(who) | :cancel(who) => {
-      load = people[who].send(Server.loads.mine()).loads.first() else return
+      load = loads_of(people[who]).first() else return
       paper.entries.retain(it => it != entry_of(who, load))
       if step is :cancel(_) {
         admin.send(Server.oversight.cancel(Seen.of(load), "No water."))
@@ -312,8 +312,10 @@ fn compare_morning(steps: List<(Int, Step)>) {
       paper.entries = paper.entries.filter(it => paper.now < it.end())
       take_step(admin, people, edit paper, step)
       for who, person in people {
-        held = person.send(Server.loads.mine()).loads.map(load => entry_of(who, load))
+        own = person.send(Server.loads.mine()).loads
+        held = own.map(it => entry_of(who, it.load))
         expect in_order(held) == in_order(paper.entries.filter(it => it.who == who))
+        expect own.map(it => it.why_stranded is not none) == held.map(it => paper.needs_help(it))
         expect news(person).size == paper.notice_counts[who]
       }
     }

@@ -37,7 +37,7 @@ test "a machine is taken until its last run in a row, even past midnight" (count
     break_down(admin, "Washer 2")
     hour = each(12, 22, 23)
     book(ann, from("{hour}:20", List.filled(count, false)))
-    last_wash = ann.send(Server.loads.mine()).loads[count - 1].slot.wash
+    last_wash = ann.send(Server.loads.mine()).loads[count - 1].load.slot.wash
     wait(1h * (hour - 9) + 30m)
     uses = ann.send(Server.right_now.glance()).machines.map(it => it.use)
     expect uses == [:taken(last_wash.end), :out_of_order, :free(none)]

@@ -52,13 +52,15 @@ pub fn confirming(person: TestClient, request: Request) -> ExportCall<()> {
 
 pub fn book(person: TestClient, request: Request) { person.send(confirming(person, request)) }
 
-pub fn first_load(person: TestClient) -> BookedLoad {
-  copy person.send(Server.loads.mine()).loads[0]
+pub fn loads_of(person: TestClient) -> List<BookedLoad> {
+  person.send(Server.loads.mine()).loads.map(it => it.load)
 }
+
+pub fn first_load(person: TestClient) -> BookedLoad { copy loads_of(person)[0] }
 
 // Someone's loads, each as in "Washer 1 10:00-10:40, Dryer 1 10:40-11:40".
 pub fn booked(person: TestClient) -> List<Text> {
-  person.send(Server.loads.mine()).loads.map(load => {
+  loads_of(person).map(load => {
     drying = load.slot.dry.map(dry => ", {describe(dry)}") else ""
     "{describe(load.slot.wash)}{drying}"
   })

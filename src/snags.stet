@@ -19,13 +19,29 @@ pub fn State.cleared_since(self, earlier: State, now: Minute) -> List<(Text, Loa
   under_way = @loads_during(Span { start: now, end: now + 1 })
   under_way.filter(((id, load)) => {
     earlier.loads.get(id) == load
-      and earlier.is_stranded(load.slot, now)
-      and not @is_stranded(load.slot, now)
+      and earlier.why_stranded(load.slot, now) is not none
+      and @why_stranded(load.slot, now) is none
   })
 }
 
-fn State.is_stranded(self, booked: Slot, now: Minute) -> Bool {
-  booked.runs().any(run => not @snags_of(run, now).is_empty())
+// A sentence for each snag, or none if the load isn't stranded.
+pub fn State.why_stranded(self, booked: Slot, now: Minute) -> Text? {
+  if now < booked.start() { return none }
+  var reasons = List<Text>()
+  for run in booked.runs() {
+    name = @machines.get(run.machine_id)?.name else "Its machine"
+    for snag in @snags_of(run, now) {
+      reason = match snag {
+        :broken_machine => "{name} is out of order."
+        :longer_cycle => "{name} now takes longer than was booked."
+        :closed_room => "The room closes before this load is done."
+      }
+
+      if not reasons.has(reason) { reasons.push(reason) }
+    }
+  }
+
+  if reasons.is_empty() { none } else { reasons.join(" ") }
 }
 
 fn State.snags_of(self, run: Run, now: Minute) -> List<Snag> {

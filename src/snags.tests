@@ -51,11 +51,12 @@ test "once its dryer is repaired, a load's owner is told once that it can go ahe
   })
 }
 
+// In the order that a card gives them, with those that stop the wash first.
 table Trouble | reason: Str {
   washer      | "Washer 1 is out of order."
+  closing     | "The room closes before this load is done."
   dryer       | "Dryer 1 is out of order."
   cycle       | "Dryer 1 now takes longer than was booked."
-  closing     | "The room closes before this load is done."
 }
 
 // Each strands a load that has Washer 1 at 9:05 and Dryer 1 at 9:45, and is followed by another.
@@ -93,7 +94,8 @@ test "whatever strands a load is shown until the last of it ends, and only then 
     set_trouble(admin, first, true)
     expect_needs_help(admin, ann, first.reason)
     set_trouble(admin, second, true)
-    expect_needs_help(admin, ann, "{first.reason} {second.reason}")
+    both = Trouble.all.filter(it => it == first or it == second)
+    expect_needs_help(admin, ann, both.map(it => it.reason).join(" "))
     set_trouble(admin, first, false)
     expect_needs_help(admin, ann, second.reason)
     expect go_aheads(ann) == 0

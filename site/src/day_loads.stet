@@ -34,6 +34,9 @@ view LoadRow(owned: OwnedLoad) {
     >
       "Cancel"
     </button>
+    if owned.why_stranded is some(reasons) {
+      <p class="snags"><span class="badge danger">"Needs help"</span>" {reasons}"</p>
+    }
     if @is_canceling {
       <CancelDialog owned={owned} on.close={@is_canceling = false}/>
     }

@@ -2,7 +2,7 @@
 import icons { Icon }
 import time { Date }
 import ../../src/account
-import ../../src/loads { BookedLoad }
+import ../../src/loads { MyLoad }
 import ../../src/notices
 import ../../src/right_now
 import ./layout { Shell }
@@ -32,8 +32,8 @@ view HomeScreen() at "/" in Shell {
       }
       for day in days_of(@mine.loads) key day.day_number() {
         <h2>{wording.day_name(day, @mine.today)}</h2>
-        for load in @mine.loads if load.slot.wash.start.day == day {
-          <LoadCard load={load} now={@mine.now}/>
+        for own in @mine.loads if own.load.slot.wash.start.day == day key own.load.id {
+          <LoadCard load={own.load} why_stranded={own.why_stranded} now={@mine.now}/>
         }
       }
     </div>
@@ -41,9 +41,9 @@ view HomeScreen() at "/" in Shell {
   </div>
 }
 
-fn days_of(booked: [BookedLoad]) -> List<Date> {
+fn days_of(booked: [MyLoad]) -> List<Date> {
   var days = List<Date>()
-  for day in booked.map(load => load.slot.wash.start.day) {
+  for day in booked.map(it => it.load.slot.wash.start.day) {
     if not days.has(day) { days.push(day) }
   }
 

@@ -7,14 +7,14 @@ import ../../src/shown { ShownSlot }
 import ./slot_steps { SlotSteps }
 import ./wording
 
-pub view LoadCard(load: BookedLoad, now: Int) {
+pub view LoadCard(load: BookedLoad, why_stranded: Text?, now: Int) {
   live decision = calls.deciding_on(load)
   live start = load.slot.wash.span.start
   live end = (load.slot.dry else load.slot.wash).span.end
 
   <article class="card stack">
     <div class="row">
-      <h3>{stage(load.slot, now)}</h3>
+      <h3>{if why_stranded is none { stage(load.slot, now) } else { "Needs help" }}</h3>
       <button
         class="small end"
         aria-label="Give back {wording.load_name(load.slot)}"
@@ -33,7 +33,9 @@ pub view LoadCard(load: BookedLoad, now: Int) {
       </button>
     </div>
     <SlotSteps slot={load.slot}/>
-    if @start <= now {
+    if why_stranded is some(reasons) {
+      <p class="alert danger snags">{reasons}</p>
+    } else if @start <= now {
       <progress aria-label="Progress" value="{now - @start}" max="{@end - @start}"></progress>
     }
   </article>
