@@ -105,3 +105,18 @@ test "whatever strands a load is shown until the last of it ends, and only then 
     expect ann.open_tab("/").texts(css("article h3, .snags")) == ["Washing, 4 min left"]
   })
 }
+
+test "a drying that's too short still needs help after its start, unless it was running by then" {
+  play(() => {
+    (admin, ann) = busy_laundry()
+    set_trouble(admin, :cycle, true)
+    wait(9m)
+    expect_needs_help(admin, ann, Trouble.cycle.reason)
+    set_trouble(admin, :cycle, false)
+    expect go_aheads(ann) == 1
+
+    // Her drying is now running, on the cycle that she booked.
+    change_machine(admin, "Dryer 1", it => it.minutes = 70)
+    expect ann.open_tab("/").texts(css("article h3")) == ["Drying, 55 min left"]
+  })
+}
