@@ -28,6 +28,7 @@ data Book {
     Appliance { name: "Dryer 2", minutes: 70 },
   ],
   entries: List<Entry> = [],
+  began_too_short: List<Use> = [],
   notice_counts: List<Int> = [0, 0],
 }
 
@@ -161,9 +162,18 @@ fn Book.is_broken(self, use: Use) -> Bool {
 }
 
 fn Book.is_too_short(self, use: Use) -> Bool {
-  @now < use.start
-    and not @is_broken(use)
-    and @appliances.any(it => it.name == use.name and use.start + it.minutes > use.end)
+  (@now < use.start or @began_too_short.has(use)) and not @is_broken(use) and @overruns(use)
+}
+
+fn Book.overruns(self, use: Use) -> Bool {
+  @appliances.any(it => it.name == use.name and use.start + it.minutes > use.end)
+}
+
+fn Book.pass_time(edit self, minutes: Int) {
+  beginning = @entries.flat_map(it => it.uses()).filter(use => @now < use.start <= @now + minutes)
+  @began_too_short = (@began_too_short + beginning).filter(use => @overruns(use))
+  @now += minutes
+  @entries = @entries.filter(it => @now < it.end())
 }
 
 // ## Doing the same to the server
@@ -291,7 +301,13 @@ test "they agree on a caretaker's changes around the start of a drying" with sce
     :change(:cycle(2, 40)),
     :change(:closing(90)),
   )
-  compare_morning([(pause, :change(first)), (5, second), (1, :change(:cycle(2, 70)))])
+  closing: Setting = each(:closing(90), :closing(15))  // At 10:45, it can't be given more time.
+  compare_morning([
+    (0, :change(closing)),
+    (pause, :change(first)),
+    (5, second),
+    (1, :change(:cycle(2, 70))),
+  ])
 }
 
 fn compare_morning(steps: List<(Int, Step)>) {
@@ -308,8 +324,7 @@ fn compare_morning(steps: List<(Int, Step)>) {
     var paper = Book {}
     for (pause, step) in busy_start + steps {
       wait(1m * pause)
-      paper.now += pause
-      paper.entries = paper.entries.filter(it => paper.now < it.end())
+      paper.pass_time(pause)
       take_step(admin, people, edit paper, step)
       for who, person in people {
         own = person.send(Server.loads.mine()).loads
