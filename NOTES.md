@@ -43,7 +43,7 @@ Neighbors never see who has a machine, since that says when someone is home.
 - Such a change never cancels a load that has begun, or alters a cycle that's running. Its drying moves if a dryer is free in time. It's *stranded* if it has to stay on a machine that's out of order, if the room will close before it's done, or if its drying is too short for the dryer's new cycle. The caretaker has to agree to a warning that says whose it is. It keeps its booking, and its owner is told of each of those once.
 - A drying on a dryer that's out of order isn't running, even once its start has passed. Like one that hasn't started, it moves to the earliest whole cycle of a working dryer, from the next minute, within the longest wait.
 - A stranded drying gets another try whenever a caretaker adds or edits a machine, changes the room, cancels a load or disables someone. Stranded loads get a dryer in order of their starts. No neighbor is bumped for wet clothes, and a neighbor's giving back moves nobody.
-- While a load is stranded, its card and its row in the caretaker's list say "Needs help" and why, with no countdown or progress bar. If a caretaker's change ends that without moving the load, the mark goes, and its owner is told once that it can go ahead as booked.
+- While a load is stranded, its card and its row in the caretaker's list say "Needs help" and why, with no countdown or progress bar. If a caretaker's change ends that without moving the load, the mark goes, and its owner is told once that it can go ahead as booked. Otherwise each reason lasts until the booked end of the wash or drying that it's about.
 - Lowering the number of loads, or of days that can be booked, cancels nothing.
 - A machine can't be removed while it has loads to come. No two machines have the same name, whatever its case or spacing.
 - Disabling someone cancels their loads that haven't begun. Turning a newcomer away disables them, unless they've been let in meanwhile.

@@ -1,6 +1,7 @@
 // A washer or a dryer. A form shows the message that follows each `where`.
 import json { Json }
 import unicode
+import ./span { Minute, Span }
 
 pub type Kind = washer | dryer
 
@@ -18,9 +19,17 @@ pub data Machine {
   name: MachineName,
   minutes: CycleMinutes,
   is_out_of_order: Bool = false,
+
+  // The runs that `would_overrun` found when it was last edited, among the loads that had begun.
+  short_runs: List<Span> = [],
 }
 
 // Nothing about a machine is private, so the page gets the whole row.
 pub Machine is Json
 
 pub fn Machine.works_as(self, kind: Kind) -> Bool { @kind == kind and not @is_out_of_order }
+
+// A longer cycle doesn't affect a run that's under way, but one that began too short stays so.
+pub fn Machine.would_overrun(self, run: Span, now: Minute) -> Bool {
+  run.end - run.start < @minutes and (now < run.start or @short_runs.has(run))
+}

@@ -12,7 +12,7 @@ pub data Details { name: MachineName, minutes: CycleMinutes, is_out_of_order: Bo
 pub data ListedMachine { key id: Text, kind: Kind, details: Details }
 
 fn ListedMachine.new(saved: Machine) -> ListedMachine {
-  Machine { id, kind, name, minutes, is_out_of_order } = saved
+  Machine { id, kind, name, minutes, is_out_of_order, short_runs: _ } = saved
   ListedMachine { id, kind, details: Details { name, minutes, is_out_of_order } }
 }
 
@@ -51,7 +51,8 @@ export mutation update(
   saved = db.machines.get(id) else fail calls.not_found("That machine has been removed.")
   details = change.over(ListedMachine(saved).details)
   Details { name, minutes, is_out_of_order } = details
-  changed = Machine { ..saved, name, minutes, is_out_of_order }
+  var changed = Machine { ..saved, name, minutes, is_out_of_order }
+  changed.short_runs = db.short_runs_on(changed, minute_of(tx.now))
   if name != saved.name { check_name_is_free(db, changed) }
   before = copy db
   db.machines.put(id, changed)

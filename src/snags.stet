@@ -7,8 +7,7 @@ type Snag = broken_machine | longer_cycle | closed_room
 
 // The loads that have begun, and have a snag that they didn't have `earlier`.
 pub fn State.stranded_since(self, earlier: State, now: Minute) -> List<(Text, Load)> {
-  under_way = @loads_during(Span { start: now, end: now + 1 })
-  under_way.filter(((_, load)) => load.slot.runs().any(run => {
+  @loads_under_way(now).filter(((_, load)) => load.slot.runs().any(run => {
     known = earlier.snags_of(run, now)
     @snags_of(run, now).any(snag => not known.has(snag))
   }))
@@ -16,8 +15,7 @@ pub fn State.stranded_since(self, earlier: State, now: Minute) -> List<(Text, Lo
 
 // The loads that were stranded `earlier`, and now aren't, though they haven't moved.
 pub fn State.cleared_since(self, earlier: State, now: Minute) -> List<(Text, Load)> {
-  under_way = @loads_during(Span { start: now, end: now + 1 })
-  under_way.filter(((id, load)) => {
+  @loads_under_way(now).filter(((id, load)) => {
     earlier.loads.get(id) == load
       and earlier.why_stranded(load.slot, now) is not none
       and @why_stranded(load.slot, now) is none
@@ -48,11 +46,22 @@ fn State.snags_of(self, run: Run, now: Minute) -> List<Snag> {
   if run.end <= now { return [] }
   var snags = List<Snag>()
   if @machines.get(run.machine_id) is some(used) and not used.is_out_of_order {
-    if now < run.start and run.end - run.start < used.minutes { snags.push(:longer_cycle) }
+    if used.would_overrun(run.span(), now) { snags.push(:longer_cycle) }
   } else {
     snags.push(:broken_machine)
   }
 
   if not @is_open_for(Run { ..run, start: max(run.start, now) }) { snags.push(:closed_room) }
   snags
+}
+
+// What a machine's `short_runs` should be, once it has been changed.
+pub fn State.short_runs_on(self, changed: Machine, now: Minute) -> List<Span> {
+  runs = @loads_under_way(now).flat_map(((_, load)) => load.slot.runs())
+  own_runs = runs.filter(run => run.machine_id == changed.id).map(run => run.span())
+  own_runs.filter(run => changed.would_overrun(run, now))
+}
+
+fn State.loads_under_way(self, now: Minute) -> List<(Text, Load)> {
+  @loads_during(Span { start: now, end: now + 1 })
 }

@@ -14,7 +14,9 @@ pub view LoadCard(load: BookedLoad, why_stranded: Text?, now: Int) {
 
   <article class="card stack">
     <div class="row">
-      <h3>{if why_stranded is none { stage(load.slot, now) } else { "Needs help" }}</h3>
+      <h3>
+        {if why_stranded is none { stage(load.slot, now) } else { "Needs help" }}
+      </h3>
       <button
         class="small end"
         aria-label="Give back {wording.load_name(load.slot)}"
