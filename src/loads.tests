@@ -32,6 +32,35 @@ test "a load can be given back once it has begun, but not once it's done" {
   })
 }
 
+test "a resident who gives back a load during its wash is asked if the washer is empty"
+    with test_tabs {
+  play(() => {
+    (_, ann, bo) = (open_laundry(), resident("ann"), resident("bo"))
+    book(ann, from("09:00"))
+    wait(10m)
+    tab = ann.open_tab("/")
+    tab.click("Give back Washer 1 on Mar 1 at 9:05 AM")
+    expect tab.is_visible("Is Washer 1 empty?")
+    (answer, left, offered) =
+      each(("Keep it", 1, "Washer 2 09:15-10:05"), ("Give it back", 0, "Washer 1 09:15-09:55"))
+    tab.click(answer)
+    book(bo, from("09:00", [false]))
+    expect booked(ann).size == left and booked(bo) == [offered]
+  })
+}
+
+test "a request to give a load back is refused if its wash has begun on the way" {
+  play(() => {
+    (_, ann) = (open_laundry(), resident("ann"))
+    book(ann, from("09:00"))
+    wait(4m)
+    giving_back = Server.loads.give_back(Seen.of(first_load(ann)))
+    wait(1m)
+    expect ann.send(giving_back) fails e and e.code == "needs_empty_machine"
+    expect booked(ann) == ["Washer 1 09:05-09:45, Dryer 1 09:45-10:45"]
+  })
+}
+
 test "a resident sees just their own loads, by day, and gives one back" with test_tabs {
   play(() => {
     (_, ann) = (open_laundry(), resident("ann"))

@@ -30,6 +30,23 @@ test "a caretaker cancels a load, and its owner is told why" with test_tabs {
   })
 }
 
+test "a caretaker who cancels a load during its drying is asked if the dryer is empty"
+    with test_tabs {
+  play(() => {
+    (admin, ann) = (open_laundry(), resident("ann"))
+    book(ann, from("09:00"))
+    wait(70m)
+    office = admin.open_tab("/schedule")
+    office.click("Cancel Washer 1 on Mar 1 at 9:05 AM")
+    expect office.is_visible("Is Dryer 1 empty?") and not office.has_text(css("dialog"), "Washer 1")
+    expect office.is_visible("That frees Dryer 1 at 9:45 AM. We'll tell ann (4B) why.")
+    office.type("Reason", "Nobody came.")
+    office.click("Cancel the load")
+    expect booked(ann).is_empty()
+    expect news(ann) == ["Your load on Mon, Mar 1 at 9:05 AM was canceled. Nobody came."]
+  })
+}
+
 test "a notice is mailed to its reader, even if the server restarts first" {
   play(() => {
     (admin, ann) = (open_laundry(), resident("ann"))
