@@ -29,7 +29,15 @@ export query mine(user: User, now: Now, db: State) -> MyLoads {
   }
 }
 
-export mutation give_back(user: User, edit db: State, edit tx: Tx, seen: Seen<BookedLoad>) {
+export mutation give_back(
+  user: User,
+  edit db: State,
+  edit tx: Tx,
+  seen: Seen<BookedLoad>,
+  empty_machine: Text? = none,
+) {
+  claim frees_no_full_machine(old db, db, minute_of((old tx).now), empty_machine)
+
   load = access.load_to_give_back(db, user, seen.value.id)
   remove_as_seen(edit db, tx, seen, load)
 }
@@ -40,4 +48,22 @@ pub fn remove_as_seen(edit db: State, tx: Tx, seen: Seen<BookedLoad>, load: Load
   if load.slot.end() <= minute_of(tx.now) { fail calls.invalid("That load is already done.") }
   seen.check_unchanged(BookedLoad { id, slot: shown.slot_of(db, db.room.clock(), load.slot) })
   db.loads.remove(id)
+}
+
+// No load is gone during one of its cycles, unless that machine is the one that's said to be empty.
+pub spec fn frees_no_full_machine(
+  before: State,
+  after: State,
+  now: Minute,
+  empty_machine: Text?,
+) -> Bool {
+  every id: Text {
+    if before.loads.row(id) is some(was) and after.loads.row(id) is none {
+      every run in was.slot.runs() {
+        if run.start <= now < run.end and before.machines.row(run.machine_id) is some(used) {
+          empty_machine == used.name
+        }
+      }
+    }
+  }
 }

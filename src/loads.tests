@@ -1,7 +1,8 @@
 import test_tabs { css }
 import server/scenarios { wait }
 import ./main { play }
-import ./scenes { book, booked, first_load, from, open_laundry, resident, steps }
+import ./oversight
+import ./scenes { book, booked, first_load, from, news, open_laundry, resident, steps }
 
 with scenarios
 
@@ -59,6 +60,40 @@ test "a request to give a load back is refused if its wash has begun on the way"
     expect ann.send(giving_back) fails e and e.code == "needs_empty_machine"
     expect booked(ann) == ["Washer 1 09:05-09:45, Dryer 1 09:45-10:45"]
   })
+}
+
+test "a load is only freed during a cycle on the word that this very machine is empty" {
+  (later, in_use): (Duration, Text?) = each(
+    (39m, none),
+    (40m, "Washer 2"),
+    (89m, "Washer 2"),
+    (90m, none),
+    (104m, none),
+    (105m, "Dryer 1"),
+    (164m, "Dryer 1"),
+  )
+  is_canceled = each(true, false)
+  play(() => {
+    (admin, ann, bo) = (open_laundry(), resident("ann"), resident("bo"))
+    book(ann, from("09:00"))
+    book(bo, from("09:00"))
+    (seen, person) = (Seen.of(first_load(bo)), if is_canceled { admin } else { bo })
+    wait(later)
+    words: List<Text?> = [none, "", "Washer 1", "Washer 2", "Dryer 1"]
+    for word in words.filter(it => in_use is not none and it != in_use) {
+      expect person.send(freeing(seen, word, is_canceled)) fails e
+        and e.code == "needs_empty_machine"
+    }
+
+    expect booked(bo) == ["Washer 2 09:40-10:30, Dryer 1 10:45-11:45"] and news(bo).is_empty()
+    person.send(freeing(seen, in_use, is_canceled))
+    expect booked(bo).is_empty() and news(bo).size == if is_canceled { 1 } else { 0 }
+  })
+}
+
+fn freeing(seen: Seen<BookedLoad>, word: Text?, is_canceled: Bool) -> calls.ExportCall<()> {
+  if is_canceled { return Server.oversight.cancel(seen, "Nobody came.", word) }
+  Server.loads.give_back(seen, word)
 }
 
 test "a resident sees just their own loads, by day, and gives one back" with test_tabs {

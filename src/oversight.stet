@@ -38,7 +38,10 @@ export mutation cancel(
   edit tx: Tx,
   seen: Seen<BookedLoad>,
   reason: Reason,
+  empty_machine: Text? = none,
 ) {
+  claim loads.frees_no_full_machine(old db, db, minute_of((old tx).now), empty_machine)
+
   load = db.loads.get(seen.value.id) else fail calls.not_found("That load is no longer booked.")
   loads.remove_as_seen(edit db, tx, seen, load)
   tell_canceled(edit db, edit tx, seen.value.id, load, reason, db.room.clock())
