@@ -39,14 +39,28 @@ export mutation give_back(
   claim frees_no_full_machine(old db, db, minute_of((old tx).now), empty_machine)
 
   load = access.load_to_give_back(db, user, seen.value.id)
-  remove_as_seen(edit db, tx, seen, load)
+  remove_as_seen(edit db, tx, seen, load, empty_machine)
 }
 
-// Removes a load with its drying, unless it's done or has moved since it was seen.
-pub fn remove_as_seen(edit db: State, tx: Tx, seen: Seen<BookedLoad>, load: Load) {
-  id = seen.value.id
-  if load.slot.end() <= minute_of(tx.now) { fail calls.invalid("That load is already done.") }
+// Removes a load with its drying, unless it's done or has moved since it was seen. During a
+// cycle it takes the person's word that its machine is empty, which is that machine's name.
+pub fn remove_as_seen(
+  edit db: State,
+  tx: Tx,
+  seen: Seen<BookedLoad>,
+  load: Load,
+  empty_machine: Text?,
+) {
+  (id, now) = (seen.value.id, minute_of(tx.now))
+  if load.slot.end() <= now { fail calls.invalid("That load is already done.") }
   seen.check_unchanged(BookedLoad { id, slot: shown.slot_of(db, db.room.clock(), load.slot) })
+  if load.slot.runs().first_where(run => run.start <= now < run.end) is some(current)
+      and db.machines.get(current.machine_id) is some(used)
+      and empty_machine != used.name {
+    refusal = calls.invalid("This load now has {used.name}. Check that it's empty, and try again.")
+    fail refusal.with_code("needs_empty_machine")
+  }
+
   db.loads.remove(id)
 }
 

@@ -28,7 +28,7 @@ test "a load can be given back once it has begun, but not once it's done" {
     wait(50m)
     expect ann.send(Server.loads.give_back(Seen.of(wash_only))) fails e
       and e.message == "That load is already done."
-    ann.send(Server.loads.give_back(Seen.of(first_load(ann))))
+    ann.send(Server.loads.give_back(Seen.of(first_load(ann)), "Washer 2"))
     expect booked(ann).is_empty()
   })
 }
@@ -94,6 +94,49 @@ test "a load is only freed during a cycle on the word that this very machine is 
 fn freeing(seen: Seen<BookedLoad>, word: Text?, is_canceled: Bool) -> calls.ExportCall<()> {
   if is_canceled { return Server.oversight.cancel(seen, "Nobody came.", word) }
   Server.loads.give_back(seen, word)
+}
+
+test "if a cycle begins while a dialog is open, going ahead frees nothing, and it then asks"
+    with test_tabs {
+  set_time_limit(2m)
+  (later, was_asked, question, freed) = each(
+    (4m, false, "Is Washer 1 empty?", "That frees Washer 1 at 9:05 AM and Dryer 1 at 9:45 AM."),
+    (44m, true, "Is Dryer 1 empty?", "That frees Dryer 1 at 9:45 AM."),
+  )
+  (opener, agreement) = each(("Give back", "Give it back"), ("Cancel", "Cancel the load"))
+  play(() => {
+    (admin, ann) = (open_laundry(), resident("ann"))
+    book(ann, from("09:00"))
+    wait(later)
+    tab = if opener == "Cancel" { admin.open_tab("/schedule") } else { ann.open_tab("/") }
+    tab.click("{opener} Washer 1 on Mar 1 at 9:05 AM")
+    if opener == "Cancel" { tab.type("Reason", "Nobody came.") }
+    wait(70s)
+    expect tab.is_visible("Is Washer 1 empty?") == was_asked and tab.has_text(css("dialog"), freed)
+    tab.click(agreement)
+    expect booked(ann).size == 1 and tab.has_text(css("dialog"), "Check that it's empty")
+    expect tab.is_visible(question)
+    wait(1s)
+    tab.click(agreement)
+    expect booked(ann).is_empty() and tab.count(css("dialog")) == 0
+    expect tab.is_visible("Thank you. A neighbor can have that time now.") == (opener != "Cancel")
+  })
+}
+
+test "between wash and drying, the dialog asks nothing more and lists only the dryer"
+    with test_tabs {
+  play(() => {
+    (_, ann, bo) = (open_laundry(), resident("ann"), resident("bo"))
+    book(ann, from("09:00"))
+    book(bo, from("09:00"))
+    wait(90m)
+    tab = bo.open_tab("/")
+    tab.click("Give back Washer 2 on Mar 1 at 9:40 AM")
+    expect tab.texts(css("dialog h2, dialog p"))
+      == ["Give this load back?", "That frees Dryer 1 at 10:45 AM."]
+    tab.click("Give it back")
+    expect booked(bo).is_empty()
+  })
 }
 
 test "a resident sees just their own loads, by day, and gives one back" with test_tabs {

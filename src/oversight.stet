@@ -43,7 +43,7 @@ export mutation cancel(
   claim loads.frees_no_full_machine(old db, db, minute_of((old tx).now), empty_machine)
 
   load = db.loads.get(seen.value.id) else fail calls.not_found("That load is no longer booked.")
-  loads.remove_as_seen(edit db, tx, seen, load)
+  loads.remove_as_seen(edit db, tx, seen, load, empty_machine)
   tell_canceled(edit db, edit tx, seen.value.id, load, reason, db.room.clock())
   refit.rescue_stranded(edit db, edit tx)
 }

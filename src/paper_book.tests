@@ -262,12 +262,13 @@ fn take_step(admin: TestClient, people: [TestClient], edit paper: Book, step: St
     :give_back(who) | :cancel(who) => {
       load = loads_of(people[who]).first() else return
       paper.entries.retain(it => it != entry_of(who, load))
+      emptied = entry_of(who, load).uses().first_where(it => it.start <= paper.now < it.end)?.name
       if step is :cancel(_) {
-        admin.send(Server.oversight.cancel(Seen.of(load), "No water."))
+        admin.send(Server.oversight.cancel(Seen.of(load), "No water.", emptied))
         paper.notice_counts[who] += 1
         paper.look_again()
       } else {
-        people[who].send(Server.loads.give_back(Seen.of(load)))
+        people[who].send(Server.loads.give_back(Seen.of(load), emptied))
       }
     }
     :change(setting) => change_both(admin, edit paper, setting)

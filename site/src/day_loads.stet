@@ -7,7 +7,7 @@ import ./layout { Field }
 import ./slot_steps { SlotSteps }
 import ./wording
 
-pub view DayLoads(day: Date) {
+pub view DayLoads(day: Date, now: Int) {
   live found = Server.oversight.loads_on(day)
 
   listed = @found else return
@@ -16,12 +16,12 @@ pub view DayLoads(day: Date) {
   <div class="card stack">
     <h2>"Loads that aren't done yet"</h2>
     <ul class="list day-loads">
-      for owned in listed key owned.load.id { <LoadRow owned={owned}/> }
+      for owned in listed key owned.load.id { <LoadRow owned={owned} now={now}/> }
     </ul>
   </div>
 }
 
-view LoadRow(owned: OwnedLoad) {
+view LoadRow(owned: OwnedLoad, now: Int) {
   var is_canceling = false
 
   <li>
@@ -38,18 +38,34 @@ view LoadRow(owned: OwnedLoad) {
       <p class="snags"><span class="badge danger">"Needs help"</span>" {reasons}"</p>
     }
     if @is_canceling {
-      <CancelDialog owned={owned} on.close={@is_canceling = false}/>
+      <CancelDialog owned={owned} now={now} on.close={@is_canceling = false}/>
     }
   </li>
 }
 
-view CancelDialog(owned: OwnedLoad, on.close) {
+view CancelDialog(owned: OwnedLoad, now: Int, on.close) {
   live decision = calls.deciding_on(owned.load)
 
-  <dialog.Dialog aria-label="Cancel this load?" on.close={on.close()}>
-    <form on.submit={await Server.oversight.cancel(@decision.seen, form)}>
-      <h2>"Cancel this load?"</h2>
-      <p>"{wording.what_is_freed(owned.load.slot)} We'll tell {owned.owner} why."</p>
+  // This only changes after a refusal, so that nobody answers a question that they haven't read.
+  var asked_about = wording.machine_in_use(owned.load.slot, now)
+  live question = @asked_about.map(name => "Is {name} empty?") else "Cancel this load?"
+
+  <dialog.Dialog aria-label={@question} on.close={on.close()}>
+    <form
+      on.submit={
+        await Server.oversight.cancel(
+          @decision.seen,
+          form,
+          empty_machine: @asked_about,
+        ) catch error {
+          @asked_about = wording.machine_in_use(owned.load.slot, now)
+          fail error
+        }
+      }
+    >
+      <h2>{@question}</h2>
+      if @asked_about is not none { <p>"Go ahead only if it is."</p> }
+      <p>"{wording.what_is_freed(owned.load.slot, now)} We'll tell {owned.owner} why."</p>
       <Field label="Reason" name="reason" required autocomplete="off"/>
       <footer>
         <button type="button" on.click={on.close()}>"Keep it"</button>

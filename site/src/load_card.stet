@@ -8,6 +8,7 @@ import ./slot_steps { SlotSteps }
 import ./wording
 
 pub view LoadCard(load: BookedLoad, why_stranded: Text?, now: Int) {
+  var is_asking = false
   live decision = calls.deciding_on(load)
   live start = load.slot.wash.span.start
   live end = (load.slot.dry else load.slot.wash).span.end
@@ -20,16 +21,7 @@ pub view LoadCard(load: BookedLoad, why_stranded: Text?, now: Int) {
       <button
         class="small end"
         aria-label="Give back {wording.load_name(load.slot)}"
-        on.click={
-          if await dialog.confirm(
-            "Give this load back?",
-            detail: wording.what_is_freed(load.slot),
-            accept: "Give it back",
-            decline: "Keep it",
-          ) {
-            give_back(@decision.seen)
-          }
-        }
+        on.click={@is_asking = true}
       >
         "Give back"
       </button>
@@ -41,12 +33,42 @@ pub view LoadCard(load: BookedLoad, why_stranded: Text?, now: Int) {
       <progress aria-label="Progress" value="{now - @start}" max="{@end - @start}"></progress>
     }
   </article>
+  if @is_asking {
+    <GiveBackDialog
+      slot={load.slot}
+      now={now}
+      on.agree={await give_back(@decision.seen, value)}
+      on.close={@is_asking = false}
+    />
+  }
 }
 
-action give_back(seen: calls.Seen<BookedLoad>) {
-  queue if running
+// `on.agree` is given the machine that they've said is empty, if they were asked.
+view GiveBackDialog(slot: ShownSlot, now: Int, on.agree: Text?, on.close) {
+  // This only changes after a refusal, so that nobody answers a question that they haven't read.
+  var asked_about = wording.machine_in_use(slot, now)
+  live question = @asked_about.map(name => "Is {name} empty?") else "Give this load back?"
 
-  await Server.loads.give_back(seen)
+  <dialog.AlertDialog aria-label={@question} on.close={on.close()}>
+    <form
+      on.submit={await on.agree(@asked_about) catch error {
+        @asked_about = wording.machine_in_use(slot, now)
+        fail error
+      }}
+    >
+      <h2>{@question}</h2>
+      if @asked_about is not none { <p>"Go ahead only if it is."</p> }
+      <p>{wording.what_is_freed(slot, now)}</p>
+      <footer>
+        <button type="button" on.click={on.close()}>"Keep it"</button>
+        <button class="primary">"Give it back"</button>
+      </footer>
+    </form>
+  </dialog.AlertDialog>
+}
+
+fn give_back(seen: calls.Seen<BookedLoad>, empty_machine: Text?) {
+  await Server.loads.give_back(seen, empty_machine)
   toasts.show("Thank you. A neighbor can have that time now.", kind: :success)
 }
 

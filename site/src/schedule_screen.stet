@@ -29,7 +29,7 @@ view ScheduleScreen(edit day: Date? = none) at "/schedule" in Shell {
   } else {
     <DayChart sheet={@sheet}/>
   }
-  if @me.is_caretaker { <DayLoads day={@sheet.day}/> }
+  if @me.is_caretaker { <DayLoads day={@sheet.day} now={@sheet.now}/> }
 }
 
 view DayButtons(sheet: Sheet, on.choose: Date?) {

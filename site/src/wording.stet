@@ -39,7 +39,17 @@ pub fn load_name(slot: ShownSlot) -> Text {
   "{slot.wash.machine} on {locale.date(start.day, :month_and_day)} at {locale.time(start.time)}"
 }
 
-pub fn what_is_freed(slot: ShownSlot) -> Text {
-  drying = slot.dry.map(dry => " and {dry.machine} at {locale.time(dry.start.time)}") else ""
-  "That frees {slot.wash.machine} at {locale.time(slot.wash.start.time)}{drying}."
+pub fn what_is_freed(slot: ShownSlot, now: Int) -> Text {
+  freed = runs_left(slot, now).map(run => "{run.machine} at {locale.time(run.start.time)}")
+  "That frees {freed.join(" and ")}."
+}
+
+// The name of the machine that the clothes would be in, during a wash or a drying.
+pub fn machine_in_use(slot: ShownSlot, now: Int) -> Text? {
+  runs_left(slot, now).first_where(run => run.span.start <= now)?.machine
+}
+
+fn runs_left(slot: ShownSlot, now: Int) -> List<ShownRun> {
+  runs: List<ShownRun> = if slot.dry is some(dry) { [slot.wash, dry] } else { [slot.wash] }
+  runs.filter(run => now < run.span.end)
 }
