@@ -209,6 +209,28 @@ test "a caretaker is warned before wet clothes are left with no dryer" with test
   })
 }
 
+test "a caretaker who agrees to a warning that's out of date saves nothing, and gets a new one" {
+  play(() => {
+    (admin, ann, bo) = (open_laundry(), resident("ann"), resident("bo"))
+    book(ann, from("09:00"))
+    book(bo, from("09:00"))
+    wait(10m)
+    dryer = named(admin, "Dryer 1")
+    change = Edit.of(dryer.details, Details { ..dryer.details, is_out_of_order: true })
+    var warning = ""
+    _ = admin.send(Server.machines.update(dryer.id, "", change)) catch e { warning = e.message }
+    (anns, bos) = ("ann (4B), Mon, Mar 1 at 9:05 AM\n", "bo (4B), Mon, Mar 1 at 9:40 AM\n")
+    expect warning
+      == "This cancels 1 load that can't be moved:\n{bos}This leaves 1 load begun, with no way to finish:\n{anns}"
+
+    wait(32m)
+    expect admin.send(Server.machines.update(dryer.id, warning, change)) fails e
+      and e.message == "This leaves 2 loads begun, with no way to finish:\n{anns}{bos}"
+    expect named(admin, "Dryer 1") == dryer and news(ann).is_empty() and news(bo).is_empty()
+    expect booked(bo) == ["Washer 2 09:40-10:30, Dryer 1 10:45-11:45"]
+  })
+}
+
 test "a plan that's confirmed just as its dryer breaks is either refused or warned of" {
   play(() => {
     (admin, ann) = (open_laundry(), resident("ann"))

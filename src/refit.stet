@@ -220,8 +220,24 @@ pub fn check_agreed(
   agreed_warning: Str,
 ) {
   claim if agreed_warning.is_empty() { succeeds == (canceled.is_empty() and stranded.is_empty()) }
+  claim if succeeds and warning_of(db, staff, cause, canceled, stranded) returns current {
+    current.is_empty() or agreed_warning == current
+  }
 
-  if canceled.is_empty() and stranded.is_empty() { return }
+  warning = warning_of(db, staff, cause, canceled, stranded)
+  if warning.is_empty() { return }
+  if warning != agreed_warning { fail calls.invalid(warning).with_code("needs_agreement") }
+}
+
+fn warning_of(
+  db: State,
+  staff: Staff,
+  cause: Cause,
+  canceled: [Load],
+  stranded: [(Text, Load)],
+) -> Text {
+  claim result.is_empty() == (canceled.is_empty() and stranded.is_empty())
+
   var warning = ""
   if not canceled.is_empty() {
     warning += "This cancels {canceled.size.with_noun("load", "loads")} that can't be moved:\n"
@@ -234,7 +250,7 @@ pub fn check_agreed(
     warning += list_loads(db, staff, cause.old_clock, stranded.map(((_, load)) => load))
   }
 
-  if warning != agreed_warning { fail calls.invalid(warning).with_code("needs_agreement") }
+  warning
 }
 
 const listed_in_warning = 6
