@@ -4,7 +4,7 @@ import time
 import server/saved_state
 import server/scenarios { wait }
 import ./machine { CycleMinutes, Kind, Machine }
-import ./machines { break_down }
+import ./machines { break_down, change_machine }
 import ./main { play }
 import ./roles { Role }
 import ./room { WaitMinutes, at }
@@ -140,6 +140,42 @@ test "a dryer that's added after a drying's start gets that load only if its own
     } else {
       expect booked(ann) == ["Washer 1 09:05-09:45, Dryer 1 09:45-10:45"] and news(ann).is_empty()
     }
+  })
+}
+
+test "of two stranded loads, the one that started first gets a new dryer" with scenarios {
+  play(() => {
+    (admin, ann, bo) = (open_laundry(), resident("ann"), resident("bo"))
+    book(ann, from("09:00"))
+    book(bo, from("09:00"))
+    wait(42m)
+    break_down(admin, "Dryer 1", is_warned: true)
+    admin.send(Server.machines.add(:dryer, "Dryer 2", 70))
+    expect booked(ann) == ["Washer 1 09:05-09:45, Dryer 2 09:45-10:55"]
+    expect booked(bo) == ["Washer 2 09:40-10:30, Dryer 1 10:45-11:45"]
+  })
+}
+
+test "the first to start gets a new or a repaired dryer, even if it's last by any other order"
+    with scenarios {
+  play(() => {
+    (admin, ann, bo) = (open_laundry(), resident("ann"), resident("bo"))
+    change_room(admin, it => it.longest_wait = 60)
+    admin.send(Server.machines.add(:dryer, "Dryer 2", 70))
+    break_down(admin, "Dryer 2")
+    book(ann, from("09:10"))
+    book(bo, from("09:00"))
+    wait(20m)
+    break_down(admin, "Dryer 1", is_warned: true)
+    dryer = each("Dryer 2", "Dryer 3")
+    if dryer == "Dryer 2" {
+      change_machine(admin, dryer, it => it.is_out_of_order = false)
+    } else {
+      admin.send(Server.machines.add(:dryer, dryer, 70))
+    }
+
+    expect booked(ann) == ["Washer 1 09:10-09:50, Dryer 1 09:50-10:50"]
+    expect booked(bo) == ["Washer 2 09:05-09:55, {dryer} 09:55-11:05"]
   })
 }
 
