@@ -1,7 +1,10 @@
 # Notes
 
 ## Open questions
-None.
+Each says what the app does for now.
+
+- **If a dryer is repaired after a stranded drying's start, should that drying get a whole new cycle?** It doesn't, since a drying on a working dryer never moves once its start has passed. Its owner is told that it can go ahead as booked, though less than a cycle of that time is left.
+- **Should a load whose washer broke still need help once its wash's time is over?** It doesn't, since the app can't tell whether the clothes got washed. Its card goes on to the drying.
 
 ## Rules that always hold
 ### Loads

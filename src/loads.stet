@@ -9,7 +9,7 @@ import ./state { Load, State }
 
 pub data BookedLoad { key id: Text, slot: ShownSlot }
 
-// A snag isn't part of the booking, so one that comes or goes doesn't stop its being given back.
+// `why_stranded` is kept out of the BookedLoad, since a change to that stops a giving back.
 pub data MyLoad { load: BookedLoad, why_stranded: Text? }
 
 // The user's loads that aren't done yet, in the order that they start. The time comes from the

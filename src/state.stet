@@ -42,7 +42,7 @@ pub LoadIndexes is store.Indexes<Text, Load> {
   }
 }
 
-// If it says that a load was moved, canceled or stranded, it has that load's id.
+// If it says that a load was moved, canceled or stranded, or can go ahead, it has that load's id.
 pub data Notice { text: Text, changed_load: Text? = none }
 
 // Whether this person can read the notice, and it says that this load has changed. The rules need
