@@ -221,11 +221,11 @@ pub fn check_agreed(
 ) {
   claim if agreed_warning.is_empty() { succeeds == (canceled.is_empty() and stranded.is_empty()) }
   claim if succeeds and warning_of(db, staff, cause, canceled, stranded) returns current {
-    current.is_empty() or agreed_warning == current
+    (canceled.is_empty() and stranded.is_empty()) or agreed_warning == current
   }
 
+  if canceled.is_empty() and stranded.is_empty() { return }
   warning = warning_of(db, staff, cause, canceled, stranded)
-  if warning.is_empty() { return }
   if warning != agreed_warning { fail calls.invalid(warning).with_code("needs_agreement") }
 }
 
