@@ -3,8 +3,8 @@
 ## Open questions
 Each says what the app does for now.
 
-- **If a dryer is repaired after a stranded drying's start, should that drying get a whole new cycle?** It doesn't, since a drying on a working dryer never moves once its start has passed. Its owner is told that it can go ahead as booked, though less than a cycle of that time is left.
-- **Should a load whose washer broke still need help once its wash's time is over?** It doesn't, since the app can't tell whether the clothes got washed. Its card goes on to the drying.
+- **Should a drying get a whole new cycle if the room was closed at its start, and a caretaker then reopens the room?** It doesn't, since its dryer was working, and so it counts as running. Its owner is told that it can go ahead as booked, though they may not have been able to start it.
+- **Should a stranded drying still get later tries once its dryer's closure has run out?** Not if its start has passed, since it's then on a working dryer, and its owner may have started it. It says "Needs help" until its booked end.
 
 ## Rules that always hold
 ### Loads
@@ -16,16 +16,18 @@ Each says what the app does for now.
 6. A resident gets exactly the plan that they confirmed, or nothing.
 7. Nobody books in someone else's name, or more loads than the caretaker allows.
 8. Only its owner or a caretaker can give a load back or move it. If it wasn't the owner, the owner is told, with a notice for each load.
-9. A wash that has begun never moves, and nor does a drying that has begun on a working dryer, or one that's over.
+9. A wash that has begun never moves, and nor does a drying that's over. One that has begun moves only if its dryer is out of order or in a closure of its own, or was until that very change.
 10. No load is given back or canceled during one of its cycles, unless the person has said that this machine is empty.
+11. Nothing is booked or moved into a closure of its machine or the room, and no load that hasn't begun is left in one.
+12. No closure cancels a load that has begun, or cancels or strands any without the caretaker's agreement and a notice to its owner.
 
 ### People
 | Who | May see | May do |
 |-|-|-|
 | A visitor | The sign-in form | Join, with a code that's mailed to them |
 | Someone who is waiting to be let in | Their own account | Change their name, apartment and password |
-| A resident | The machines, the hours, when each machine is taken, and their own loads and notices | Book loads, and give their own back |
-| A caretaker | Also who has each load, and everyone's name, apartment and email address | Also set up the machines and the room, cancel a load, and let in, invite or disable residents |
+| A resident | The machines, the hours, the closures, when each machine is taken, and their own loads and notices | Book loads, and give their own back |
+| A caretaker | Also who has each load, and everyone's name, apartment and email address | Also set up the machines and the room, add, change or remove closures, cancel a load, and let in, invite or disable residents |
 | An admin | The same as a caretaker | Also give roles, and disable caretakers and other admins |
 
 Neighbors never see who has a machine, since that says when someone is home.
@@ -42,12 +44,25 @@ Neighbors never see who has a machine, since that says when someone is home.
 - A load can be given back until it's done. Until then it counts toward its owner's limit.
 - During a load's wash or drying, whoever gives it back or cancels it is asked whether that machine is empty, even if it's out of order. Going ahead frees the whole load. If that cycle began after the dialog was opened, nothing is changed, and they're asked then. Before the wash, and between wash and drying, nothing extra is asked. The dialog never lists a run that's over.
 - A shorter longest wait applies to loads that are already booked, which are moved or canceled. If a load that has begun would break the new limit, the caretaker has to wait until its drying has started.
-- When a caretaker's change leaves a load without its machine, its hours or its wait, the load moves to the earliest run that starts at most 30 minutes later. Loads move one at a time, in order of their starts, and one takes the old times of a later one only if it has no other place. One that still fits is never moved, even if that would save another. If there's no run at all it's canceled, but only after the caretaker has been warned and has agreed. A warning names the first six, and counts the rest.
-- Such a change never cancels a load that has begun, or alters a cycle that's running. Its drying moves if a dryer is free in time. It's *stranded* if it has to stay on a machine that's out of order, if the room will close before it's done, or if its drying is too short for the dryer's new cycle. The caretaker has to agree to a warning that says whose it is. It keeps its booking, and its owner is told of each of those once.
+- When a caretaker's change leaves a load in a closure, or without its machine, its hours or its wait, the load moves to the earliest run that starts at most 30 minutes later. Loads move one at a time, in order of their starts, and one takes the old times of a later one only if it has no other place. One that still fits is never moved, even if that would save another. If there's no run at all it's canceled, but only after the caretaker has been warned and has agreed. A warning names the first six, and counts the rest.
+- Such a change never cancels a load that has begun, or alters a cycle that's running. Its drying moves if a dryer is free in time. It's *stranded* if it has to stay on a machine that's out of order or in a closure, if the room will close before it's done, or if its drying is too short for the dryer's new cycle. The caretaker has to agree to a warning that says whose it is. It keeps its booking, and its owner is told of each of those once.
 - A drying on a dryer that's out of order isn't running, even once its start has passed. Like one that hasn't started, it moves to the earliest whole cycle of a working dryer, from the next minute, within the longest wait.
-- A stranded drying gets another try whenever a caretaker adds or edits a machine, changes the room, cancels a load or disables someone. Stranded loads get a dryer in order of their starts. No neighbor is bumped for wet clothes, and a neighbor's giving back moves nobody.
-- While a load is stranded, its card and its row in the caretaker's list say "Needs help" and why, with no countdown or progress bar. If a caretaker's change ends that without moving the load, the mark goes, and its owner is told once that it can go ahead as booked. Otherwise each reason lasts until the booked end of the wash or drying that it's about.
+- When a caretaker repairs or reopens a dryer after a stranded drying's start, that drying gets the same try at a whole new cycle, on any working dryer. Failing that it stays, its mark goes, and its notice says how many minutes are left, instead of "as booked". That also ends the mark of a closure that has run out, but not of one that's on or still to come.
+- A stranded drying gets another try whenever a caretaker adds or edits a machine, changes the room or a closure, cancels a load or disables someone. Stranded loads get a dryer in order of their starts. No neighbor is bumped for wet clothes, and a neighbor's giving back moves nobody.
+- While a load is stranded, its card and its row in the caretaker's list say "Needs help" and why, with no countdown or progress bar. If a caretaker's change ends that without moving the load, the mark goes, and its owner is told once that it can go ahead as booked. Otherwise each reason lasts until the booked end of the wash or drying that it's about. So a load whose washer broke goes on to its drying, since the app can't tell whether the clothes got washed.
 - Lowering the number of loads, or of days that can be booked, cancels nothing.
 - A machine can't be removed while it has loads to come. No two machines have the same name, whatever its case or spacing.
 - Disabling someone cancels their loads that haven't begun. Turning a newcomer away disables them, unless they've been let in meanwhile.
 - A notice stays on its reader's first screen until they dismiss it, and is mailed to them too. Notices that haven't gone out yet share one mail, oldest first, so the latest news always comes last.
+
+### Closures
+- A closure covers one machine or the whole room, from a day and time until a later one, and has a reason of 1 to 100 characters. Closures may overlap. A cycle may end the minute that one starts, or start the minute that it ends.
+- Its times are read as a booking's are. A start earlier today means this minute, and an earlier day is refused. The end must be still to come, on a day at most 365 days after today. It keeps its instants if the time zone changes.
+- Caretakers see the closures that aren't over, in order of start. They can remove one, or change its times and reason, but not its start once it's on. One that's over can't be changed or removed. Removing a machine removes its closures.
+- A closure runs out by itself, with no notice. That repairs nothing: "Out of order" is separate, and has no end.
+- Adding, changing or removing one is a caretaker's change like any other. Its notices say what's closed, until when, and why. Shortening or removing one frees its time at once, moves no load back, and restores none that was canceled.
+- While a machine's own closure is on, it counts as out of order, so a drying on it isn't running. A closure of the room, or one that's still to come, never moves a running cycle.
+- A load that's stranded in a closure gives that closure's reason until the cycle's booked end, even if the closure runs out first. Each closure that strands it takes its own warning and notice, and a new reason or end for the same one doesn't.
+- The schedule marks each closure on the machines that it covers, within the hours that it draws, and lists all of that day's above the chart.
+- "The room right now" says what's closed, why and until when, counting on through closures and closed hours that touch. It gives a date where that's over six days off. "Open until" and "Free until" stop at the next closure. A machine that's both closed and out of order says "Out of order".
+- The first screen and the booking screen list the closures that are on, or that begin on a day that can be booked.
