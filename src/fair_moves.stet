@@ -2,11 +2,11 @@
 part of refit
 
 // Each load is either moved fairly, if at all, or else hadn't begun and is gone.
-spec fn moves_fairly(before: State, after: State, now: Minute) -> Bool {
+spec fn moves_fairly(before: State, after: State, now: Minute, reopened: Text?) -> Bool {
   every id: Text {
     if before.loads.row(id) is some(was) {
       if after.loads.row(id) is some(load) {
-        is_fair_move(before, was.slot, load.slot, now)
+        is_fair_move(before, was.slot, load.slot, now, reopened)
       } else {
         now < was.slot.wash.start
       }
@@ -16,14 +16,16 @@ spec fn moves_fairly(before: State, after: State, now: Minute) -> Bool {
 
 // It starts no sooner and at most 30 minutes later, and neither a wash that has begun nor a drying
 // that's running or over is altered.
-spec fn is_fair_move(db: State, was: Slot, moved: Slot, now: Minute) -> Bool {
+spec fn is_fair_move(db: State, was: Slot, moved: Slot, now: Minute, reopened: Text?) -> Bool {
   0 <= moved.wash.start - was.wash.start <= 30
     and (now < was.wash.start or moved.wash == was.wash)
-    and (has_drying_to_come(db, was, now) or moved.dry == was.dry)
+    and (has_drying_to_come(db, was, now, reopened) or moved.dry == was.dry)
 }
 
-spec fn has_drying_to_come(db: State, booked: Slot, now: Minute) -> Bool {
-  booked.dry is some(dry) and not db.is_running_or_over(dry, now)
+// A drying on a dryer that has only just been `reopened` isn't running yet.
+spec fn has_drying_to_come(db: State, booked: Slot, now: Minute, reopened: Text?) -> Bool {
+  booked.dry is some(dry)
+    and (not db.is_running_or_over(dry, now) or (reopened == dry.machine_id and now < dry.end))
 }
 
 // Each load that's gone is in one of these lists.

@@ -22,6 +22,9 @@ pub data Machine {
 
   // The runs that `would_overrun` found when it was last edited, among the loads that had begun.
   short_runs: List<Span> = [],
+
+  // When a caretaker last brought this dryer back into use.
+  reopened_at: Minute? = none,
 }
 
 // Nothing about a machine is private, so the page gets the whole row.
@@ -32,4 +35,8 @@ pub fn Machine.works_as(self, kind: Kind) -> Bool { @kind == kind and not @is_ou
 // A longer cycle doesn't affect a run that's under way, but one that began too short stays so.
 pub fn Machine.would_overrun(self, run: Span, now: Minute) -> Bool {
   run.end - run.start < @minutes and (now < run.start or @short_runs.has(run))
+}
+
+pub fn Machine.was_reopened_since(self, minute: Minute) -> Bool {
+  @reopened_at is some(reopened) and minute <= reopened
 }

@@ -12,7 +12,7 @@ pub data Details { name: MachineName, minutes: CycleMinutes, is_out_of_order: Bo
 pub data ListedMachine { key id: Text, kind: Kind, details: Details }
 
 fn ListedMachine.new(saved: Machine) -> ListedMachine {
-  Machine { id, kind, name, minutes, is_out_of_order, short_runs: _ } = saved
+  Machine { id, kind, name, minutes, is_out_of_order, short_runs: _, reopened_at: _ } = saved
   ListedMachine { id, kind, details: Details { name, minutes, is_out_of_order } }
 }
 
@@ -57,12 +57,9 @@ export mutation update(
   before = copy db
   db.machines.put(id, changed)
 
-  cause = Cause { reason: describe_change(saved, changed), old_clock: db.room.clock() }
-  canceled = refit.refit_loads(edit db, edit tx, cause)
-  refit.tell_cleared(edit db, edit tx, before, cause)
-  stranded = db.stranded_since(before, minute_of(tx.now))
-  refit.check_agreed(db, staff, cause, canceled, stranded, agreed_warning)
-  refit.tell_stranded(edit db, edit tx, stranded, cause)
+  reopened = db.note_reopening(before, id, minute_of(tx.now))
+  cause = Cause { reason: describe_change(saved, changed), old_clock: db.room.clock(), reopened }
+  refit.settle(staff, edit db, edit tx, before, cause, agreed_warning)
   details
 }
 

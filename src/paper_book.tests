@@ -107,9 +107,16 @@ fn Book.other_place(self, entry: Entry) -> Entry? {
   @earliest(entry.who, entry.dry is not none, entry.wash.start, entry.wash.start + 30)
 }
 
+// Its drying's start has passed, on a dryer that has only now come back.
+fn Book.is_owed_a_cycle(self, before: Book, entry: Entry) -> Bool {
+  entry.dry is some(dry) and dry.start <= @now and before.is_broken(dry) and not @is_broken(dry)
+}
+
 // Brings the entries into line with a caretaker's change. Returns none if that's refused.
 fn Book.refitted(take self, before: Book) -> Book? {
-  misfits = @entries.filter(it => not @fits(it)).sorted_by(it => (it.wash.start, it.end()))
+  misfits = @entries
+    .filter(it => not @fits(it) or @is_owed_a_cycle(before, it))
+    .sorted_by(it => (it.wash.start, it.end()))
   @entries = @entries.filter(it => it.wash.start <= @now or @fits(it))
   var as_booked = copy before.entries
   for turn, entry in misfits {

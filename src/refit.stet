@@ -14,8 +14,24 @@ import ./wall_clock { WallClock }
 const longest_delay = 30
 
 // Why loads have to change. People know a load by its time on the clock as it was until now, which
-// may have been in another zone.
-pub data Cause { reason: Text, old_clock: WallClock }
+// may have been in another zone. `reopened` is any dryer that was out of use until this change.
+pub data Cause { reason: Text, old_clock: WallClock, reopened: Text? = none }
+
+// All that has to follow a caretaker's edit of the state that there was `before`.
+pub fn settle(
+  staff: Staff,
+  edit db: State,
+  edit tx: Tx,
+  before: State,
+  cause: Cause,
+  agreed_warning: Str,
+) {
+  canceled = refit_loads(edit db, edit tx, cause)
+  tell_cleared(edit db, edit tx, before, cause)
+  stranded = db.stranded_since(before, minute_of(tx.now))
+  check_agreed(db, staff, cause, canceled, stranded, agreed_warning)
+  tell_stranded(edit db, edit tx, stranded, cause)
+}
 
 // Moves each load that no longer fits, or else cancels it, and tells its owner the `cause`. Returns
 // the ones that were canceled.
@@ -23,12 +39,13 @@ pub fn refit_loads(edit db: State, edit tx: Tx, cause: Cause) -> List<Load> {
   claim db.is_safe_since(old db) and db.only_moves_since(old db)
   claim db.has_sound_runs_since(old db, minute_of((old tx).now))
   claim db.has_told_all_since(old db)
-  claim moves_fairly(old db, db, minute_of((old tx).now)) and only_lacks(old db, db, result, [])
+  claim moves_fairly(old db, db, minute_of((old tx).now), cause.reopened)
+  claim only_lacks(old db, db, result, [])
   claim all_have_machines(db, minute_of((old tx).now))
 
   now = minute_of(tx.now)
   misfits = db.unfinished_loads(now)
-    .filter(((_, load)) => not still_fits(db, load.slot, now))
+    .filter(((_, load)) => not still_fits(db, load.slot, now, cause.reopened))
     .sorted_by(((_, load)) => load.slot.start())
 
   // Their old times are freed first, so that they don't stand in each other's way.
@@ -36,7 +53,7 @@ pub fn refit_loads(edit db: State, edit tx: Tx, cause: Cause) -> List<Load> {
     invariant db.is_safe_since(old db) and db.only_moves_since(old db)
     invariant db.has_sound_runs_since(old db, now)
       and owes_notices_only_for(old db, db, misfits, now)
-    invariant moves_fairly(old db, db, now) and only_lacks(old db, db, [], misfits)
+    invariant moves_fairly(old db, db, now, cause.reopened) and only_lacks(old db, db, [], misfits)
     invariant every other_id: Text {
       if db.loads.row(other_id) is some(other) and now < other.slot.wash.start {
         db.has_machines_for(other.slot)
@@ -52,13 +69,15 @@ pub fn refit_loads(edit db: State, edit tx: Tx, cause: Cause) -> List<Load> {
     invariant db.is_safe_since(old db) and db.only_moves_since(old db)
     invariant db.has_sound_runs_since(old db, now) and all_have_machines(db, now)
     invariant owes_notices_only_for(old db, db, misfits[done..], now)
-    invariant moves_fairly(old db, db, now) and only_lacks(old db, db, canceled, misfits[done..])
+    invariant moves_fairly(old db, db, now, cause.reopened)
+    invariant only_lacks(old db, db, canceled, misfits[done..])
 
     spec earlier = db
 
     // It takes the times of a load whose turn is still to come only if it has no other place.
     spared = runs_near(misfits[done + 1..], load.slot)
-    found = new_slot(db, id, load.slot, now, spared) else new_slot(db, id, load.slot, now, [])
+    found = new_slot(db, id, load.slot, now, cause.reopened, spared)
+      else new_slot(db, id, load.slot, now, cause.reopened, [])
     if found is some(moved) {
       move_load(edit db, edit tx, id, load, moved, cause)
     } else if now < load.slot.start() {
@@ -79,7 +98,7 @@ pub fn rescue_stranded(edit db: State, edit tx: Tx) {
   claim db.is_safe_since(old db) and db.only_moves_since(old db)
   claim db.has_sound_runs_since(old db, minute_of((old tx).now))
   claim db.has_told_all_since(old db)
-  claim moves_fairly(old db, db, minute_of((old tx).now)) and cancels_nothing(old db, db)
+  claim moves_fairly(old db, db, minute_of((old tx).now), none) and cancels_nothing(old db, db)
 
   now = minute_of(tx.now)
   cause = Cause { reason: dryer_is_free, old_clock: db.room.clock() }
@@ -87,9 +106,9 @@ pub fn rescue_stranded(edit db: State, edit tx: Tx) {
   for (id, load) in under_way.sorted_by(((_, it)) => it.slot.start()) {
     invariant db.is_safe_since(old db) and db.only_moves_since(old db)
     invariant db.has_sound_runs_since(old db, now) and db.has_told_all_since(old db)
-    invariant moves_fairly(old db, db, now) and cancels_nothing(old db, db)
+    invariant moves_fairly(old db, db, now, none) and cancels_nothing(old db, db)
 
-    if still_fits(db, load.slot, now) { continue }
+    if still_fits(db, load.slot, now, none) { continue }
     moved = with_other_dryer(db, id, now, []) else continue
     move_load(edit db, edit tx, id, load, moved, cause)
   }
@@ -110,9 +129,17 @@ fn runs_near(loads: [(Text, Load)], booked: Slot) -> List<Run> {
 }
 
 // It keeps clear of the `spared` runs, as well as of those that are booked.
-fn new_slot(db: State, id: Text, booked: Slot, now: Minute, spared: [Run]) -> Slot? {
+fn new_slot(
+  db: State,
+  id: Text,
+  booked: Slot,
+  now: Minute,
+  reopened: Text?,
+  spared: [Run],
+) -> Slot? {
   proved require now < booked.wash.start
-    or (db.loads.row(id)?.slot.wash == booked.wash and has_drying_to_come(db, booked, now))
+    or (db.loads.row(id)?.slot.wash == booked.wash
+      and has_drying_to_come(db, booked, now, reopened))
   claim if result is some(found) {
     found.wait() <= db.room.longest_wait and (db.has_room_for(found, id) or not db.has_no_clashes())
   }
@@ -120,7 +147,7 @@ fn new_slot(db: State, id: Text, booked: Slot, now: Minute, spared: [Run]) -> Sl
   claim if result is some(found) {
     db.is_sound(found, booked, now)
       and (found.dry is none) == (booked.dry is none)
-      and is_fair_move(db, booked, found, now)
+      and is_fair_move(db, booked, found, now, reopened)
       and (booked.wash.start <= now or db.has_machines_for(found))
   }
 
@@ -129,12 +156,15 @@ fn new_slot(db: State, id: Text, booked: Slot, now: Minute, spared: [Run]) -> Sl
 }
 
 // A wash that has begun stays as it was booked, and so does a drying that's running.
-fn still_fits(db: State, booked: Slot, now: Minute) -> Bool {
+fn still_fits(db: State, booked: Slot, now: Minute, reopened: Text?) -> Bool {
   claim if result and now < booked.wash.start { db.has_machines_for(booked) }
-  claim result or now < booked.wash.start or has_drying_to_come(db, booked, now)
+  claim result or now < booked.wash.start or has_drying_to_come(db, booked, now, reopened)
 
   if now < booked.wash.start and not db.allows(booked.wash, :washer) { return false }
   dry = booked.dry else return true
+
+  // It has lost part of its cycle, so it gets a try at a whole one.
+  if reopened == dry.machine_id and dry.start <= now < dry.end { return false }
   if not db.can_move_drying(dry, now) { return true }
   db.allows(dry, :dryer) and booked.wait() <= db.room.longest_wait
 }
@@ -200,13 +230,25 @@ pub fn tell_stranded(edit db: State, edit tx: Tx, stranded: [(Text, Load)], caus
 pub fn tell_cleared(edit db: State, edit tx: Tx, before: State, cause: Cause) {
   claim db.keeps_notices_of(old db)
 
-  for (id, load) in db.cleared_since(before, minute_of(tx.now)) {
+  now = minute_of(tx.now)
+  for (id, load) in db.cleared_since(before, now) {
     invariant db.keeps_notices_of(old db)
 
     start = cause.old_clock.describe(load.slot.start())
-    text = "{cause.reason} Your load on {start} can go ahead as booked."
+    text = "{cause.reason} Your load on {start} {how_it_goes_on(db, load.slot, now)}"
     notices.tell(edit db, edit tx, load.owner_id, text, changed_load: id)
   }
+}
+
+fn how_it_goes_on(db: State, booked: Slot, now: Minute) -> Text {
+  if booked.dry is some(dry)
+      and db.machines.get(dry.machine_id) is some(dryer)
+      and dryer.was_reopened_since(dry.start) {
+    left = (dry.end - now).with_noun("minute is", "minutes are")
+    return "can go ahead, but couldn't get a whole new cycle. {left} left on {dryer.name}."
+  }
+
+  "can go ahead as booked."
 }
 
 // Refuses a change that cancels or strands loads, with a warning that says which. To go ahead, the

@@ -1,14 +1,16 @@
+import calls { Seen }
 import random
 import test_tabs { css }
 import time
 import server/saved_state
 import server/scenarios { wait }
+import ./loads
 import ./machine { CycleMinutes, Kind, Machine }
 import ./machines { break_down, change_machine }
 import ./main { play }
 import ./roles { Role }
 import ./room { WaitMinutes, at }
-import ./scenes { book, booked, change_room, from, news, open_laundry, resident }
+import ./scenes { book, booked, change_room, first_load, from, news, open_laundry, resident }
 
 test "a shorter wait moves the loads that would wait too long, and no others" with scenarios {
   play(() => {
@@ -179,6 +181,53 @@ test "the first to start gets a new or a repaired dryer, even if it's last by an
   })
 }
 
+// ## A dryer that's repaired
+
+test "a repair after a stranded drying's start gives it a whole new cycle, or says what's left"
+    with scenarios {
+  play(() => {
+    (admin, ann) = (open_laundry(), resident("ann"))
+    book(ann, from("09:00"))
+    wait(10m)
+    break_down(admin, "Dryer 1", is_warned: true)
+    (later, drying, ending) = each(
+      (10m, "09:45-10:45", "can go ahead as booked."),
+      (34m, "09:45-10:45", "can go ahead as booked."),
+      (35m, "09:46-10:46", "and then Dryer 1 at 9:46 AM."),
+      (45m, "09:56-10:56", "and then Dryer 1 at 9:56 AM."),
+      (50m, "09:45-10:45", "couldn't get a whole new cycle. 45 minutes are left on Dryer 1."),
+      (94m, "09:45-10:45", "couldn't get a whole new cycle. 1 minute is left on Dryer 1."),
+    )
+    wait(later)
+    change_machine(admin, "Dryer 1", it => it.is_out_of_order = false)
+    expect booked(ann) == ["Washer 1 09:05-09:45, Dryer 1 {drying}"]
+    expect news(ann).size == 2 and news(ann)[0].ends_with(ending)
+    expect ann.send(Server.loads.mine()).loads[0].why_stranded is none
+  })
+}
+
+test "the new cycle can be on another dryer, bumps nobody, and is only tried at the repair"
+    with scenarios {
+  play(() => {
+    (admin, ann, bo, cy) = (open_laundry(), resident("ann"), resident("bo"), resident("cy"))
+    book(ann, from("09:00"))
+    book(bo, from("09:00"))
+    admin.send(Server.machines.add(:dryer, "Dryer 2", 90))
+    book(cy, from("09:45"))
+    wait(46m)
+    break_down(admin, "Dryer 1", is_warned: true)
+    is_freed_first = each(true, false)
+    giving_back = Server.loads.give_back(Seen.of(first_load(cy)), "Washer 1")
+    if is_freed_first { cy.send(giving_back) }
+    change_machine(admin, "Dryer 1", it => it.is_out_of_order = false)
+    if not is_freed_first { cy.send(giving_back) }
+    change_machine(admin, "Dryer 1", it => it.name = "Old dryer")
+    drying = if is_freed_first { "Dryer 2 09:47-11:17" } else { "Old dryer 09:45-10:45" }
+    expect booked(ann) == ["Washer 1 09:05-09:45, {drying}"] and news(ann).size == 2
+    expect booked(bo) == ["Washer 2 09:40-10:30, Old dryer 10:45-11:45"]
+  })
+}
+
 // ## A full room
 
 // Half of the machines are washers. Loads are booked one after another for as long as any fits.
@@ -222,8 +271,8 @@ fn check_change(before: State, now: Minute, make_edit: fn(edit State)) -> ignora
   for (id, load) in after.unfinished_loads(now) {
     was = before.loads.get(id) else panic("no load is added")
     expect 0 <= load.slot.start() - was.slot.start() <= 30
-    expect load == was or not still_fits(after, was.slot, now)
-    expect load.slot.start() <= now or still_fits(after, load.slot, now)
+    expect load == was or not still_fits(after, was.slot, now, none)
+    expect load.slot.start() <= now or still_fits(after, load.slot, now, none)
   }
 
   after

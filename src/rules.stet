@@ -209,8 +209,10 @@ fn begun_runs_stay(before: State, after: State, now: Minute) -> Bool {
     was = old_load?.slot else return true
     if now < was.wash.start { return true }
     booked = new_load?.slot else return is_same_room(before, after)
-    booked.wash == was.wash
-      and (booked.dry == was.dry or (was.dry is some(dry) and after.can_move_drying(dry, now)))
+    if booked.wash != was.wash { return false }
+    booked.dry == was.dry
+      or (was.dry is some(dry)
+        and (before.can_move_drying(dry, now) or after.can_move_drying(dry, now)))
   })
 }
 

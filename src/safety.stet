@@ -66,8 +66,11 @@ pub spec fn State.is_cycle_of(self, run: Run, kind: Kind) -> Bool {
 
 // It has begun on a dryer that isn't out of order, or its time is up.
 pub spec fn State.is_running_or_over(self, dry: Run, now: Minute) -> Bool {
-  is_broken = @machines.row(dry.machine_id) is some(used) and used.is_out_of_order
-  dry.end <= now or (dry.start <= now and not is_broken)
+  dry.end <= now or (dry.start <= now and not @is_out_of_use(dry.machine_id, now))
+}
+
+pub spec fn State.is_out_of_use(self, machine_id: Text, now: Minute) -> Bool {
+  @machines.row(machine_id) is some(used) and used.is_out_of_order
 }
 
 // The times in which a search may place a run.

@@ -110,7 +110,24 @@ pub fn State.can_move_drying(self, dry: Run, now: Minute) -> Bool {
   // The rule and the code that moves loads both call this, so a slip here would fool both.
   claim result == not @is_running_or_over(dry, now)
 
-  now < dry.start or (now < dry.end and @machines.get(dry.machine_id)?.is_out_of_order == true)
+  now < dry.start or (now < dry.end and @is_stopped(dry.machine_id, now))
+}
+
+fn State.is_stopped(self, machine_id: Text, now: Minute) -> Bool {
+  claim result == @is_out_of_use(machine_id, now)
+
+  @machines.get(machine_id)?.is_out_of_order == true
+}
+
+// If this is a dryer that has come back into use since `earlier`, records that and returns its id.
+pub fn State.note_reopening(edit self, earlier: State, machine_id: Text, now: Minute) -> Text? {
+  claim if result is some(id) { earlier.is_out_of_use(id, now) }
+
+  if not earlier.is_stopped(machine_id, now) or @is_stopped(machine_id, now) { return none }
+  used = try @machines.get(machine_id)
+  if used.kind is :washer { return none }
+  @machines.put(machine_id, Machine { ..used, reopened_at: now })
+  machine_id
 }
 
 fn State.is_open_for(self, run: Run) -> Bool { @room.closed_during(run.span()).is_empty() }

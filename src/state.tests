@@ -248,6 +248,20 @@ test "once its start has passed, only a drying can leave a broken machine, and o
   expect found == if is_allowed { none } else { some(rule) }
 }
 
+test "a drying that has begun can move as its dryer is repaired, but not once it's over" {
+  var before = sample_state()
+  before.room.longest_wait = 120
+  spoil(edit before, "d")
+  now = each(650, 709, 710)
+  rule = rule_broken_in(before, "cy", :caretaker, now, db => {
+    _ = db.machines.update("d", it => it.is_out_of_order = false)
+    db.loads.put("first", load_at("ann", 600, dry_at: 720))
+    add_notice(edit db, "ann", "new")
+  })
+
+  expect rule == if now < 710 { none } else { some("what has begun is left to finish") }
+}
+
 test "only a resident can book, and only in their own name" {
   rule = "only a resident can book, and only in their own name"
   expect rule_against_bo(load_at("ann", 800)) == rule
