@@ -1,14 +1,18 @@
 // What the planner's claims mean by a good slot, and by the earliest one. None of this is run.
 part of planner
 
-// The room is open and the machine isn't taken, for a whole cycle from `start`.
+// The room is open and the machine is neither taken nor closed, for a whole cycle from `start`.
 spec fn Planner.is_free(self, chosen: Machine, start: Int) -> Bool {
   end = start + chosen.minutes
   is_untaken = every run in @taken {
     run.machine_id != chosen.id or end <= run.start or run.end <= start
   }
 
-  is_untaken and avoids(@closed, chosen, start)
+  is_unclosed = every shut in @closures {
+    not shut.covers(chosen.id) or end <= shut.start or shut.end <= start
+  }
+
+  is_untaken and is_unclosed and avoids(@closed, chosen, start)
 }
 
 spec fn avoids(spans: [Span], chosen: Machine, start: Int) -> Bool {

@@ -1,6 +1,7 @@
 // Finds the earliest slot for a load. It knows nothing of people, dates or the store.
 part good_slots
 
+import ./closure { Closure }
 import ./machine { Kind, Machine }
 import ./room { WaitMinutes }
 import ./slot { Run, Slot }
@@ -10,7 +11,8 @@ import ./span { Minute, Span }
 pub data Planner {
   period: Span,
   machines: List<Machine>,
-  closed: List<Span>,
+  closed: List<Span>,  // by the weekly hours
+  closures: List<Closure>,
   taken: List<Run>,
   longest_wait: WaitMinutes,
 }
@@ -151,13 +153,14 @@ fn earlier(take best: Slot?, take other: Slot) -> Slot {
   if (other.start(), other.end()) < (kept.start(), kept.end()) { other } else { kept }
 }
 
-// When the machine is taken or the room is closed, in order.
+// When the machine is taken or closed, or the room is closed, in order.
 fn Planner.busy_times(self, chosen: Machine) -> List<Span> {
   claim is_in_order(result)
   claim every start: Int { avoids(result, chosen, start) == @is_free(chosen, start) }
 
   own_runs = @taken.filter(run => run.machine_id == chosen.id)
-  (@closed + own_runs.map(run => run.span())).sorted_by(busy => busy.start)
+  shut = @closures.filter(it => it.covers(chosen.id)).map(it => it.span())
+  (@closed + shut + own_runs.map(run => run.span())).sorted_by(busy => busy.start)
 }
 
 spec fn is_in_order(spans: [Span]) -> Bool {

@@ -10,6 +10,7 @@ fn small_room() -> Planner {
       Machine { id: "dryer", kind: :dryer, name: "Dryer", minutes: 60 },
     ],
     closed: [],
+    closures: [],
     taken: [],
     longest_wait: 15,
   }
@@ -62,6 +63,7 @@ test "each load gets the slot that trying every minute finds" (
   closes: Small,
   longest_wait: Short,
   broken: u8?,
+  shut: List<(u8?, Small, Short)>,
   needs_drying: [Bool; 3],
 ) {
   for empty_room in [small_room(), larger_room()] {
@@ -70,6 +72,11 @@ test "each load gets the slot that trying every minute finds" (
     count = model.machines.size
     for (choice, start, length) in booked {
       model.taken.push(run(model.machines[Int(choice) % count].id, start, start + length))
+    }
+
+    for (choice, start, length) in shut {
+      machine_id = choice.map(it => model.machines[Int(it) % count].id)
+      model.closures.push(Closure { machine_id, start, end: start + length, reason: "Repair" })
     }
 
     // The small room can't spare a machine.
@@ -113,5 +120,8 @@ fn is_free(model: Planner, chosen: Machine, start: Minute) -> Bool {
   end = start + chosen.minutes
   end <= 600
     and model.closed.all(it => end <= it.start or it.end <= start)
+    and model.closures.all(
+      it => (it.machine_id else chosen.id) != chosen.id or end <= it.start or it.end <= start
+    )
     and model.taken.all(it => it.machine_id != chosen.id or end <= it.start or it.end <= start)
 }

@@ -1,4 +1,4 @@
-// Brings the booked loads into line after a caretaker has changed a machine or the room.
+// Brings the booked loads into line after a caretaker has changed a machine, the room or a closure.
 part fair_moves
 
 import calls
@@ -192,7 +192,7 @@ fn with_other_dryer(db: State, id: Text, now: Minute, spared: [Run]) -> Slot? {
     db.loads.row(id)?.slot.wash == found.wash
       and found.dry is some(dry)
       and now < dry.start
-      and db.is_cycle_of(dry, :dryer)
+      and db.can_host(dry, :dryer)
   }
 
   booked = (try db.loads.get(id)).slot

@@ -9,7 +9,7 @@ pub State is saved_state.Stored {
 
   fn rules(before: State, after: State, edit tx: Tx) {
     // A new table won't compile until it's listed here, as a reminder to give it rules.
-    State { room: _, profiles: _, machines: _, loads: _, notices: _ } = after
+    State { room: _, profiles: _, machines: _, loads: _, notices: _, closures: _ } = after
     (is_caretaker, now) = (tx.role >= Role.caretaker.rank(), minute_of(tx.now))
 
     kept_profiles = tx.keeps_rule(
@@ -20,9 +20,15 @@ pub State is saved_state.Stored {
 
     kept_room = tx.keeps_rule(
       "only a caretaker can change the room or its machines",
-      is_caretaker or is_same_room(before, after),
+      is_caretaker or (after.room == before.room and has_same_machines(before, after)),
     )
     proved require kept_room
+
+    kept_closures = tx.keeps_rule(
+      "only a caretaker can change closures",
+      is_caretaker or has_same_closures(before, after),
+    )
+    proved require kept_closures
 
     kept_own_name = tx.keeps_rule(
       "only a resident can book, and only in their own name",
@@ -84,6 +90,18 @@ pub State is saved_state.Stored {
     )
     proved require kept_machines
 
+    kept_out_of_closures = tx.keeps_rule(
+      "nothing is booked or moved into a closure",
+      all_new_runs(before, after, (run, _) => after.has_no_closure_for(run)),
+    )
+    proved require kept_out_of_closures
+
+    kept_closures_empty = tx.keeps_rule(
+      "a load that hasn't begun is never left in a closure",
+      closures_are_empty(before, after, now),
+    )
+    proved require kept_closures_empty
+
     kept_needed = tx.keeps_rule(
       "a machine isn't removed until its runs are done",
       needed_machines_stay(before, after, now),
@@ -128,7 +146,13 @@ fn only_own_profile(before: State, after: State, user_id: Str) -> Bool {
 }
 
 fn is_same_room(before: State, after: State) -> Bool {
-  after.room == before.room and has_same_machines(before, after)
+  after.room == before.room
+    and has_same_machines(before, after)
+    and has_same_closures(before, after)
+}
+
+fn has_same_closures(before: State, after: State) -> Bool {
+  after.closures.all_changes(before.closures, (_, _, _) => false)
 }
 
 fn has_same_machines(before: State, after: State) -> Bool {
@@ -203,7 +227,8 @@ fn loads_stay_whole(before: State, after: State) -> Bool {
   })
 }
 
-// A load that has begun can be given back or canceled, but not as part of a change to the room.
+// A load that has begun can be given back or canceled, but not as part of a change to the room, its
+// machines or its closures.
 fn begun_runs_stay(before: State, after: State, now: Minute) -> Bool {
   after.loads.all_changes(before.loads, (_, old_load, new_load) => {
     was = old_load?.slot else return true
@@ -239,7 +264,9 @@ fn loads_keep_machines(before: State, after: State, now: Minute) -> Bool {
 }
 
 fn State.can_run(self, booked: Slot) -> Bool {
-  claim result == @has_machines_for(booked)
+  claim result
+    == (@is_cycle_of(booked.wash, :washer)
+      and (booked.dry is not some(dry) or @is_cycle_of(dry, :dryer)))
 
   @has_machine_for(booked.wash, :washer)
     and (booked.dry is not some(dry) or @has_machine_for(dry, :dryer))
@@ -251,6 +278,15 @@ fn loads_keep_hours(before: State, after: State, now: Minute) -> Bool {
       load.slot.start() <= now
         or load.slot.runs().all(run => after.is_open_for(run) or not before.is_open_for(run))
     })
+}
+
+fn closures_are_empty(before: State, after: State, now: Minute) -> Bool {
+  after.closures.all_changes(before.closures, (_, _, new_closure) => {
+    shut = new_closure else return true
+    after.unfinished_loads(now).all(((_, load)) => {
+      load.slot.start() <= now or load.slot.runs().all(run => not shut.blocks(run))
+    })
+  })
 }
 
 fn needed_machines_stay(before: State, after: State, now: Minute) -> Bool {

@@ -52,9 +52,34 @@ spec fn State.has_just(self, listed: [Machine]) -> Bool {
   }
 }
 
-// The wash is one cycle of a working washer, and any drying is one of a working dryer.
+// The planner has every closure in its period, and none that isn't saved.
+spec fn State.has_closures_of(self, laundry: Planner) -> Bool {
+  has_all = every id: Text {
+    if @closures.row(id) is some(shut) and shut.span().overlaps(laundry.period) {
+      laundry.closures.has(shut)
+    }
+  }
+
+  has_all and every shut in laundry.closures {
+    any id: Text { @closures.row(id) == shut }
+  }
+}
+
+// The wash is one cycle of a working washer, any drying is one of a working dryer, and neither is
+// in a closure.
 pub spec fn State.has_machines_for(self, wanted: Slot) -> Bool {
-  @is_cycle_of(wanted.wash, :washer) and (wanted.dry is not some(dry) or @is_cycle_of(dry, :dryer))
+  @can_host(wanted.wash, :washer) and (wanted.dry is not some(dry) or @can_host(dry, :dryer))
+}
+
+pub spec fn State.can_host(self, run: Run, kind: Kind) -> Bool {
+  @is_cycle_of(run, kind) and @is_clear_of_closures(run)
+}
+
+// No minute of the run is in a closure of its machine or of the room.
+pub spec fn State.is_clear_of_closures(self, run: Run) -> Bool {
+  every id: Text {
+    if @closures.row(id) is some(shut) { not shut.blocks(run) }
+  }
 }
 
 pub spec fn State.is_cycle_of(self, run: Run, kind: Kind) -> Bool {
@@ -64,13 +89,19 @@ pub spec fn State.is_cycle_of(self, run: Run, kind: Kind) -> Bool {
     and run.end == run.start + used.minutes
 }
 
-// It has begun on a dryer that isn't out of order, or its time is up.
+// It has begun on a dryer that isn't out of use, or its time is up.
 pub spec fn State.is_running_or_over(self, dry: Run, now: Minute) -> Bool {
   dry.end <= now or (dry.start <= now and not @is_out_of_use(dry.machine_id, now))
 }
 
+// It's out of order, or a closure of its own is on. One of the whole room doesn't count.
 pub spec fn State.is_out_of_use(self, machine_id: Text, now: Minute) -> Bool {
-  @machines.row(machine_id) is some(used) and used.is_out_of_order
+  is_broken = @machines.row(machine_id) is some(used) and used.is_out_of_order
+  is_broken or any id: Text {
+    @closures.row(id) is some(shut)
+      and shut.machine_id == machine_id
+      and shut.start <= now < shut.end
+  }
 }
 
 // The times in which a search may place a run.
@@ -82,7 +113,7 @@ spec fn Window.has(self, run: Run) -> Bool {
     and every shut in @closed { run.end <= shut.start or shut.end <= run.start }
 }
 
-// The machines, the hours, the longest wait and the other loads all allow this slot.
+// The machines, the closures, the hours, the longest wait and the other loads all allow this slot.
 pub spec fn State.could_offer(self, wanted: Slot, window: Window) -> Bool {
   @has_machines_for(wanted)
     and @can_book(wanted)
@@ -101,20 +132,21 @@ pub spec fn State.only_moves_since(self, earlier: State) -> Bool {
   }
 }
 
-// The machines are the same, and each run that's new is a cycle of one of them, and is after `now`.
+// The machines and the closures are the same, and each run that's new is a cycle that they allow,
+// and is after `now`.
 pub spec fn State.has_sound_runs_since(self, earlier: State, now: Minute) -> Bool {
   are_sound = every id: Text {
     if @loads.row(id) is some(load) { @is_sound(load.slot, earlier.loads.row(id)?.slot, now) }
   }
 
-  identical(@machines, earlier.machines) and are_sound
+  identical(@machines, earlier.machines) and identical(@closures, earlier.closures) and are_sound
 }
 
 pub spec fn State.is_sound(self, booked: Slot, was: Slot?, now: Minute) -> Bool {
-  (was?.wash == booked.wash or (now < booked.wash.start and @is_cycle_of(booked.wash, :washer)))
+  (was?.wash == booked.wash or (now < booked.wash.start and @can_host(booked.wash, :washer)))
     and (booked.dry is not some(dry)
       or was?.dry == dry
-      or (now < dry.start and @is_cycle_of(dry, :dryer)))
+      or (now < dry.start and @can_host(dry, :dryer)))
 }
 
 // Nothing that's been done since `earlier` has booked a machine twice, or a load that waits too

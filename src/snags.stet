@@ -1,9 +1,9 @@
-// A load that has begun is never canceled by a change to the room or its machines. If it can't be
-// moved either, it's stranded.
+// A load that has begun is never canceled by a change to the room, its machines or its closures.
+// If it can't be moved either, it's stranded.
 part of state
 
 // What keeps a run from being finished as it was booked.
-type Snag = broken_machine | longer_cycle | closed_room
+type Snag = broken_machine | longer_cycle | closed_room | closure(id: Text)
 
 // The loads that have begun, and have a snag that they didn't have `earlier`.
 pub fn State.stranded_since(self, earlier: State, now: Minute) -> List<(Text, Load)> {
@@ -33,6 +33,10 @@ pub fn State.why_stranded(self, booked: Slot, now: Minute) -> Text? {
         :broken_machine => "{name} is out of order."
         :longer_cycle => "{name} now takes longer than was booked."
         :closed_room => "The room closes before this load is done."
+        :closure(id) => {
+          shut = @closures.get(id) else panic("a snag's closure is saved")
+          "This load runs into a closure of {@subject_of(shut)} ({shut.reason})."
+        }
       }
 
       if not reasons.has(reason) { reasons.push(reason) }
@@ -45,13 +49,21 @@ pub fn State.why_stranded(self, booked: Slot, now: Minute) -> Text? {
 fn State.snags_of(self, run: Run, now: Minute) -> List<Snag> {
   if run.end <= now { return [] }
   var snags = List<Snag>()
-  if @machines.get(run.machine_id) is some(used) and not used.is_out_of_order {
-    if used.would_overrun(run.span(), now) { snags.push(:longer_cycle) }
+  used = @machines.get(run.machine_id)
+  if used is some(working) and not working.is_out_of_order {
+    if working.would_overrun(run.span(), now) { snags.push(:longer_cycle) }
   } else {
     snags.push(:broken_machine)
   }
 
   if not @is_open_for(Run { ..run, start: max(run.start, now) }) { snags.push(:closed_room) }
+
+  // A closure that has run out still counts, unless a caretaker has reopened the dryer since.
+  for (id, shut) in @closures_during(run.span()) {
+    is_behind = used is some(dryer) and dryer.was_reopened_since(shut.end)
+    if shut.blocks(run) and not is_behind { snags.push(:closure(id)) }
+  }
+
   snags
 }
 

@@ -8,6 +8,7 @@ import server/members
 import server/private_rows { Private }
 import server/saved_state { Tx }
 import server/store
+import ./closure { Closure }
 import ./machine { Kind, Machine }
 import ./planner { Planner }
 import ./roles { Role }
@@ -42,6 +43,12 @@ pub LoadIndexes is store.Indexes<Text, Load> {
   }
 }
 
+pub data ClosureIndexes { end: store.Index<Minute> }
+
+pub ClosureIndexes is store.Indexes<Text, Closure> {
+  fn add_keys(edit self, _id: Text, shut: Closure) { @end.add(shut.end) }
+}
+
 // If it says that a load was moved, canceled or stranded, or can go ahead, it has that load's id.
 pub data Notice { text: Text, changed_load: Text? = none }
 
@@ -61,6 +68,9 @@ pub type State {
 
   // By the id of the person who is told, and then the notice's own.
   pub notices: store.Table<(Text, Text), Private<Notice>> = store.Table(),
+
+  // By id. One that has run out is kept, since a load may still be stranded by it.
+  pub closures: store.Table<Text, Closure, store.InMemory, ClosureIndexes> = store.Table(),
 }
 
 pub State is store.Tables
@@ -87,15 +97,21 @@ pub fn State.all_machines(self) -> List<Machine> {
   listed.sorted_by(it => Int(it.kind))
 }
 
+// What's closed, for the middle of a sentence.
+pub fn State.subject_of(self, shut: Closure) -> Text {
+  id = shut.machine_id else return "the room"
+  @machines.get(id)?.name else panic("a machine's closures are removed with it")
+}
+
 pub fn State.set_profile(edit self, id: Str, take profile: Profile) {
   @profiles.put(id, Private(id, profile))
 }
 
-// Whether the machines and the hours allow this run, whatever else is booked.
+// Whether the machines, the hours and the closures allow this run, whatever else is booked.
 pub fn State.allows(self, run: Run, kind: Kind) -> Bool {
-  claim if result { @is_cycle_of(run, kind) }
+  claim if result { @can_host(run, kind) }
 
-  @has_machine_for(run, kind) and @is_open_for(run)
+  @has_machine_for(run, kind) and @is_open_for(run) and @has_no_closure_for(run)
 }
 
 fn State.has_machine_for(self, run: Run, kind: Kind) -> Bool {
@@ -105,7 +121,7 @@ fn State.has_machine_for(self, run: Run, kind: Kind) -> Bool {
   used.works_as(kind) and run.end.checked_sub(run.start) == Int(used.minutes)
 }
 
-// A drying on a dryer that's out of order isn't running, even once its start has passed.
+// A drying on a dryer that's out of order or closed isn't running, even once its start has passed.
 pub fn State.can_move_drying(self, dry: Run, now: Minute) -> Bool {
   // The rule and the code that moves loads both call this, so a slip here would fool both.
   claim result == not @is_running_or_over(dry, now)
@@ -117,6 +133,8 @@ fn State.is_stopped(self, machine_id: Text, now: Minute) -> Bool {
   claim result == @is_out_of_use(machine_id, now)
 
   @machines.get(machine_id)?.is_out_of_order == true
+    or @closures_during(Span { start: now, end: now + 1 })
+      .any(((_, shut)) => shut.machine_id == machine_id)
 }
 
 // If this is a dryer that has come back into use since `earlier`, records that and returns its id.
@@ -132,10 +150,18 @@ pub fn State.note_reopening(edit self, earlier: State, machine_id: Text, now: Mi
 
 fn State.is_open_for(self, run: Run) -> Bool { @room.closed_during(run.span()).is_empty() }
 
+fn State.has_no_closure_for(self, run: Run) -> Bool {
+  // The rules and the code that moves loads both call this, so a slip here would fool both.
+  claim result == @is_clear_of_closures(run)
+
+  not @closures_during(run.span()).any(((_, shut)) => shut.blocks(run))
+}
+
 // To move a load, pass its id as `ignored`, so that it isn't in its own way.
 pub fn State.planner_for(self, period: Span, ignored: Text? = none) -> Planner {
   claim result.period == period and result.longest_wait == @room.longest_wait
   claim @has_just(result.machines) and result.closed == @room.closed_during(period)
+  claim @has_closures_of(result)
   claim @is_known_to(result, ignored) and @has_booked_all(result.taken, ignored)
 
   // So it offers all that could be booked, and nothing else.
@@ -149,6 +175,7 @@ pub fn State.planner_for(self, period: Span, ignored: Text? = none) -> Planner {
     period,
     machines: @all_machines(),
     closed: @room.closed_during(period),
+    closures: @closures_during(period).map(((_, shut)) => shut),
     taken: [],
     longest_wait: @room.longest_wait,
   }
@@ -157,7 +184,7 @@ pub fn State.planner_for(self, period: Span, ignored: Text? = none) -> Planner {
   for done, (id, load) in booked {
     invariant laundry.period == period and laundry.longest_wait == @room.longest_wait
     invariant @has_just(laundry.machines) and laundry.closed == @room.closed_during(period)
-    invariant @has_booked_all(laundry.taken, ignored)
+    invariant @has_booked_all(laundry.taken, ignored) and @has_closures_of(laundry)
     invariant every i in 0..done {
       some(booked[i].0) == ignored or laundry.has_taken(booked[i].1.slot)
     }
@@ -168,7 +195,7 @@ pub fn State.planner_for(self, period: Span, ignored: Text? = none) -> Planner {
   laundry
 }
 
-// ## Finding loads
+// ## Finding loads and closures
 // Each of these walks an index, so its work doesn't grow with the room's history.
 
 pub fn State.unfinished_loads(self, now: Minute) -> List<(Text, Load)> {
@@ -206,6 +233,20 @@ pub fn State.loads_during(self, period: Span) -> List<(Text, Load)> {
 
   nearby = @loads.all_by(it => it.end).after(period.start).before(period.end + longest_load)
   nearby.to_list().filter(((_, load)) => load.slot.start() < period.end)
+}
+
+// With their ids, in order of their ends.
+pub fn State.closures_during(self, period: Span) -> List<(Text, Closure)> {
+  claim every found in result {
+    @closures.row(found.0) == found.1 and found.1.span().overlaps(period)
+  }
+
+  claim every id: Text {
+    if @closures.row(id) is some(shut) and shut.span().overlaps(period) { result.has((id, shut)) }
+  }
+
+  later = @closures.all_by(it => it.end).after(period.start)
+  later.to_list().filter(((_, shut)) => shut.start < period.end)
 }
 
 // The dryings to come whose clothes would wait for longer than the room now allows.

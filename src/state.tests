@@ -262,6 +262,84 @@ test "a drying that has begun can move as its dryer is repaired, but not once it
   expect rule == if now < 710 { none } else { some("what has begun is left to finish") }
 }
 
+// With no `machine_id`, it's the room that's closed.
+fn close(edit db: State, machine_id: Text?, start: Minute, end: Minute, id: Str = "shut") {
+  db.closures.put(id, Closure { machine_id, start, end, reason: "Repair" })
+}
+
+test "only a caretaker can change closures" {
+  var before = sample_state()
+  close(edit before, "w", 800, 900)
+  (change, role) = (each("add", "edit", "remove"), each(Role.resident, :caretaker, :admin))
+  rule = rule_broken_in(before, "ann", role, 480, db => match change {
+    "add" => close(edit db, none, 800, 900, id: "new")
+    "edit" => close(edit db, "w", 800, 901)
+    else => db.closures.remove("shut")
+  })
+
+  expect rule == if role is :resident { some("only a caretaker can change closures") } else { none }
+}
+
+// Each closure, and whether it's in the way of the sample's load.
+const sample_closures: List<(Text?, Minute, Minute, Bool)> = [
+  ("w", 590, 600, false), ("w", 590, 601, true), ("w", 639, 700, true), ("w", 640, 700, false),
+  ("d", 590, 650, false), ("d", 709, 800, true), ("d", 710, 800, false), ("x", 590, 800, false),
+  (none, 610, 611, true), (none, 640, 650, false), (none, 640, 651, true),
+]
+
+test "nothing is booked or moved into a closure" {
+  (machine_id, start, end, is_in_the_way) = sample_closures[each(0..sample_closures.size)]
+  var before = sample_state()
+  before.loads.put("first", load_at("ann", 900, dry_at: 940))
+  close(edit before, machine_id, start, end)
+  id = each("first", "second")
+  rule = rule_broken_in(before, "ann", :resident, 480, db => {
+    db.loads.put(id, load_at("ann", 600, dry_at: 650))
+  })
+
+  expect rule
+    == if is_in_the_way { some("nothing is booked or moved into a closure") } else { none }
+}
+
+test "a load that hasn't begun is never left in a closure" {
+  (machine_id, start, end, is_in_the_way) = sample_closures[each(0..sample_closures.size)]
+  expect rule_once_told(500, db => close(edit db, machine_id, start, end))
+    == if is_in_the_way {
+      some("a load that hasn't begun is never left in a closure")
+    } else {
+      none
+    }
+}
+
+test "a closure cancels no load that has begun, and each one that strands it takes a notice" {
+  machine_id: Text? = each(none, "d")
+  canceling = rule_once_told(600, db => {
+    close(edit db, machine_id, 700, 800)
+    db.loads.remove("first")
+  })
+
+  expect canceling == "what has begun is left to finish"
+  expect rule_once_told(600, db => close(edit db, machine_id, 700, 800)) is none
+  var before = sample_state()
+  if each(true, false) { close(edit before, machine_id, 690, 800, id: "earlier") }
+  expect rule_broken_in(before, "cy", :caretaker, 600, db => close(edit db, machine_id, 700, 800))
+    == "whoever has a load stranded is told"
+}
+
+test "only its dryer's own closure, once it's on, lets a drying that has begun move" {
+  var before = sample_state()
+  before.room.longest_wait = 120
+  (machine_id, start, is_allowed): (Text?, Minute, Bool) =
+    each(("d", 660, true), ("d", 661, false), (none, 660, false), ("w", 660, false))
+  rule = rule_broken_in(before, "cy", :caretaker, 660, db => {
+    close(edit db, machine_id, start, 700)
+    db.loads.put("first", load_at("ann", 600, dry_at: 700))
+    add_notice(edit db, "ann", "new")
+  })
+
+  expect rule == if is_allowed { none } else { some("what has begun is left to finish") }
+}
+
 test "only a resident can book, and only in their own name" {
   rule = "only a resident can book, and only in their own name"
   expect rule_against_bo(load_at("ann", 800)) == rule
