@@ -3,6 +3,7 @@
 import calls
 import server/backend { User }
 import server/private_rows { Private }
+import ./closure { Closure }
 import ./roles { Role }
 import ./slot { Slot }
 import ./span { Minute, Span }
@@ -56,6 +57,11 @@ pub fn slots_during(db: State, user: User, period: Span) -> List<(Slot, Holder)>
 fn holder_of(db: State, user: User, load: Load) -> Holder {
   if load.owner_id == user.id { return :you }
   if profile(db, user, load.owner_id) is some(owner) { :named(owner.label()) } else { :neighbor }
+}
+
+pub fn closures_during(db: State, user: User, period: Span) -> List<(Text, Closure)> {
+  check_let_in(user)
+  db.closures_during(period)
 }
 
 // The user's notices with their ids, newest first.

@@ -121,7 +121,7 @@ fn set_up_users(name: Str) -> Customer {
     staff: [copy admin, copy clerk],  // They may see every user's data.
     staff_only: [
       "/_calls/people/*", "/_calls/machines/*", "/_calls/oversight/*", "/_calls/house_rules/update",
-      "/_calls/house_rules/zones",
+      "/_calls/house_rules/zones", "/_calls/closures/*",
     ],
     refused: [(signed_out, "/_calls/account/me"), (clerk, only_for_admins)],
     leavers: [(leaver, admin.new_call(Server.people.set_disabled(leaver_id, true)))],

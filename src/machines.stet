@@ -85,6 +85,9 @@ export mutation remove(_: Staff, edit db: State, edit tx: Tx, seen: Seen<ListedM
   }
 
   db.machines.remove(id)
+  for (closure_id, shut) in db.closures.all().to_list() {
+    if shut.machine_id == id { db.closures.remove(closure_id) }
+  }
 }
 
 fn is_needed(db: State, machine_id: Str, now: Minute) -> Bool {

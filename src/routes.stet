@@ -4,6 +4,7 @@ import server/http
 import ./account
 import ./account_mail
 import ./booking
+import ./closures
 import ./house_rules
 import ./loads
 import ./machines
@@ -27,6 +28,7 @@ pub fn config() -> http.Config {
 pub fn add(edit router: backend.Router) {
   account.add_routes(edit router)
   booking.add_routes(edit router)
+  closures.add_routes(edit router)
   house_rules.add_routes(edit router)
   loads.add_routes(edit router)
   machines.add_routes(edit router)

@@ -121,6 +121,7 @@ pub State is saved_state.Stored {
     tx.guard_rule("whoever has a load stranded is told", stranded_are_told(before, after, now))
     tx.guard_rule("whoever can go ahead again is told", cleared_are_told(before, after, now))
     tx.guard_rule("nobody books more loads than the limit", within_limit(before, after, now))
+    tx.guard_rule("a closure's machine is listed", closures_have_machines(before, after))
     tx.guard_rule("no two machines have the same name", names_differ(before, after))
 
     // `invariants` would refuse a double booking, and this proves that no change ever tries one.
@@ -295,6 +296,12 @@ fn needed_machines_stay(before: State, after: State, now: Minute) -> Bool {
       load.slot.runs().all(run => run.machine_id != id or run.end <= now)
     })
   })
+}
+
+fn closures_have_machines(before: State, after: State) -> Bool {
+  is_same_room(before, after) or after.closures.all()
+    .values()
+    .all(shut => { shut.machine_id is not some(id) or after.machines.has(id) })
 }
 
 // A plan that's confirmed names its machines, so this also keeps it from meaning two things.

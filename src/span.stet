@@ -12,3 +12,5 @@ pub data Span { start: Minute, end: Minute }
 pub Span is Json
 
 pub fn Span.overlaps(self, other: Span) -> Bool { @start < other.end and other.start < @end }
+
+pub fn from_then_on(start: Minute) -> Span { Span { start, end: Int.max_value() } }

@@ -280,6 +280,14 @@ test "only a caretaker can change closures" {
   expect rule == if role is :resident { some("only a caretaker can change closures") } else { none }
 }
 
+test "a closure's machine is listed" {
+  rule = "a closure's machine is listed"
+  expect rule_against_caretaker(480, db => close(edit db, "gone", 800, 900)) == rule
+  var before = sample_state()
+  close(edit before, "x", 100, 200)
+  expect rule_broken_in(before, "cy", :caretaker, 480, db => db.machines.remove("x")) == rule
+}
+
 // Each closure, and whether it's in the way of the sample's load.
 const sample_closures: List<(Text?, Minute, Minute, Bool)> = [
   ("w", 590, 600, false), ("w", 590, 601, true), ("w", 639, 700, true), ("w", 640, 700, false),

@@ -1,0 +1,277 @@
+import tasks
+import server/scenarios { TestClient, kill, start, wait }
+import ./machines
+import ./main { play }
+import ./room { at, march }
+import ./scenes {
+  book, booked, change_room, confirming, from, news, open_laundry, resident, save_change,
+}
+
+with scenarios
+
+// ## Helpers
+
+// A time on a day in March.
+pub fn on(day: Int, time: Str) -> Reading { Reading { day: march(day), time: at(time) } }
+
+// The call that closes the machine with this name, or else "the room".
+fn closing(
+  admin: TestClient,
+  name: Str,
+  details: Details,
+  warning: Str = "",
+) -> calls.ExportCall<()> {
+  named = admin.send(Server.machines.list()).first_where(it => it.details.name == name)
+  expect (named is none) == (name == "the room")
+  Server.closures.add(named?.id, warning, details)
+}
+
+pub fn close(
+  admin: TestClient,
+  name: Str,
+  start: Reading,
+  end: Reading,
+  reason: Reason = "Vent",
+  is_warned: Bool = false,
+) {
+  details = Details { start, end, reason }
+  save_change(is_warned, warning => admin.send(closing(admin, name, details, warning)))
+}
+
+fn listed(admin: TestClient) -> List<ListedClosure> { admin.send(Server.closures.list()).closures }
+
+fn change_first(admin: TestClient, make_edit: fn(edit Details), is_warned: Bool = false) {
+  saved = copy listed(admin)[0]
+  var changed = copy saved.details
+  make_edit(edit changed)
+  change = Edit.of(saved.details, changed)
+  save_change(is_warned, warning => {
+    _ = admin.send(Server.closures.update(saved.id, warning, change))
+  })
+}
+
+pub fn remove_first(admin: TestClient) {
+  admin.send(Server.closures.remove(Seen.of(listed(admin)[0])))
+}
+
+// ## Loads that haven't begun
+
+test "plans go around a closure, to the minute, and still do after a restart" {
+  play(() => {
+    (admin, ann) = (open_laundry(), resident("ann"))
+    (name, second, wash_only) = each(
+      ("Dryer 1", "Washer 2 10:55-11:45, Dryer 1 12:00-13:00", "Washer 1 10:00-10:40"),
+      ("the room", "Washer 1 12:00-12:40, Dryer 1 12:40-13:40", "Washer 1 12:00-12:40"),
+    )
+    close(admin, name, on(2, "10:00"), on(2, "12:00"))
+    kill()
+    start([])
+    if each(true, false) {
+      book(ann, from("08:20", [true, true], day: 2))
+      expect booked(ann) == ["Washer 1 08:20-09:00, Dryer 1 09:00-10:00", second]
+    } else {
+      book(ann, from("10:00", [false], day: 2))
+      expect booked(ann) == [wash_only]
+    }
+  })
+}
+
+fn three_days_of_loads() -> (TestClient, TestClient, TestClient, TestClient) {
+  (admin, ann, bo, cy) = (open_laundry(), resident("ann"), resident("bo"), resident("cy"))
+  book(ann, from("18:00", day: 2))
+  book(bo, from("11:00", day: 3))
+  book(cy, from("18:00", day: 4))
+  (admin, ann, bo, cy)
+}
+
+test "a closure cancels or moves only the loads that are in it, once that's agreed to" {
+  play(() => {
+    (admin, ann, bo, cy) = three_days_of_loads()
+    details = Details { start: on(1, "09:00"), end: on(3, "12:00"), reason: "New belt" }
+    warning = "This cancels 1 load that can't be moved:\nann (4B), Tue, Mar 2 at 6:00 PM\n"
+    expect admin.send(closing(admin, "Dryer 1", details, each("", "Yes"))) fails e
+      and e.message == warning
+    expect listed(admin).is_empty() and booked(ann).size == 1 and news(bo).is_empty()
+
+    admin.send(closing(admin, "Dryer 1", details, warning))
+    why = "Dryer 1 is closed until Wed, Mar 3 at 12:00 PM (New belt)."
+    expect booked(ann).is_empty()
+    expect news(ann) == ["Your load on Tue, Mar 2 at 6:00 PM was canceled. {why}"]
+    expect booked(bo) == ["Washer 2 11:00-11:50, Dryer 1 12:00-13:00"]
+    expect news(bo) == [
+      "{why} Your load on Wed, Mar 3 at 11:00 AM now has Washer 2 at 11:00 AM, and then Dryer 1 at 12:00 PM.",
+    ]
+    expect booked(cy) == ["Washer 1 18:00-18:40, Dryer 1 18:40-19:40"] and news(cy).is_empty()
+  })
+}
+
+test "a later end puts a load off by 30 minutes at most, and an earlier one brings nothing back" {
+  play(() => {
+    (admin, ann, bo, cy) = three_days_of_loads()
+    close(admin, "Dryer 1", on(1, "09:00"), on(3, "12:00"), "New belt", is_warned: true)
+    expect change_first(admin, it => it.end = on(3, "12:36")) fails e
+      and e.message == "This cancels 1 load that can't be moved:\nbo (4B), Wed, Mar 3 at 11:00 AM\n"
+    change_first(admin, it => it.end = on(3, "12:35"))
+    expect news(bo)[0].starts_with("Dryer 1 is closed until Wed, Mar 3 at 12:35 PM (New belt).")
+
+    if each(true, false) {
+      remove_first(admin)
+    } else {
+      change_first(admin, it => it.end = on(1, "09:30"))
+    }
+
+    expect booked(bo) == ["Washer 2 11:30-12:20, Dryer 1 12:35-13:35"] and booked(ann).is_empty()
+    expect [ann, bo, cy].map(it => news(it).size) == [1, 2, 0]
+    book(ann, from("18:00", day: 2))
+    expect booked(ann) == ["Washer 1 18:00-18:40, Dryer 1 18:40-19:40"]
+  })
+}
+
+test "a plan that's confirmed as the room is closed is either refused or warned of" {
+  play(() => {
+    (admin, ann) = (open_laundry(), resident("ann"))
+    details = Details { start: on(2, "18:30"), end: on(2, "19:00"), reason: "Water off" }
+    both = [confirming(ann, from("18:00", day: 2)), closing(admin, "the room", details)]
+    (callers, order) = ([copy ann, copy admin], each("ann", "admin", "at once"))
+    replies = match order {
+      "ann" => [0, 1].map(i => callers[i].post_call(both[i]))
+      "admin" => [1, 0].map(i => callers[i].post_call(both[i])).reversed()
+      else => simulate(only: [], () => tasks.map_index(2, i => callers[i].post_call(both[i])))
+    }
+
+    if listed(admin).is_empty() {
+      expect order != "admin" and replies[0].status() == 200
+      expect replies[1].contains("This cancels 1 load")
+      expect booked(ann) == ["Washer 1 18:00-18:40, Dryer 1 18:40-19:40"]
+    } else {
+      expect order != "ann" and replies[1].status() == 200
+      expect replies[0].contains("nothing was booked") and booked(ann).is_empty()
+      book(ann, from("18:00", day: 2))
+      expect booked(ann) == ["Washer 1 19:00-19:40, Dryer 1 19:40-20:40"]
+    }
+  })
+}
+
+// ## What a closure can be
+
+test "a closure whose times are wrong is refused, whether it's new or changed" {
+  play(() => {
+    admin = open_laundry()
+    close(admin, "Dryer 1", on(9, "10:00"), on(9, "12:00"))
+    saved = listed(admin)
+    too_far = "It has to end at most 365 days after today."
+    for (start, end, message) in [
+      (on(2, "10:00"), on(2, "10:00"), "It has to end after it starts."),
+      (midnight_on("2027-02-28"), on(2, "10:00"), "It can't start before today."),
+      (on(1, "07:00"), on(1, "08:00"), "Its end has already passed."),
+      (on(1, "07:00"), on(1, "09:00"), "Its end has already passed."),
+      (on(1, "10:00"), midnight_on("0001-01-01"), "Its end has already passed."),
+      (on(1, "10:00"), midnight_on("2028-03-01"), too_far),
+      (midnight_on("9999-12-31"), on(2, "10:00"), too_far),
+    ] {
+      expect close(admin, "the room", start, end) fails e and e.message == message
+      expect change_first(admin, it => (it.start, it.end) = (start, end)) fails e
+        and e.message == message
+    }
+
+    expect listed(admin) == saved
+  })
+}
+
+pub fn midnight_on(day: Str) -> Reading {
+  Reading { day: Date.parse(day) else panic("not a day"), time: at("00:00") }
+}
+
+expect Reason.of(" ") is none and Reason.of("é".repeat(101)) is none
+expect Reason.of("é".repeat(100)) is not none
+
+test "closures are listed in order of start until they run out, and none starts in the past" {
+  play(() => {
+    admin = open_laundry()
+    last_minute = Reading { ..midnight_on("2028-02-29"), time: at("23:59") }
+    close(admin, "Washer 1", on(1, "10:00"), on(1, "11:00"), "Second")
+    close(admin, "the room", on(1, "10:30"), last_minute, "Third")
+    close(admin, "Dryer 1", on(1, "08:00"), on(1, "12:00"), "First")
+    expect listed(admin).map(it => it.details.reason[..]) == ["First", "Second", "Third"]
+    expect listed(admin)[0].details.start == on(1, "09:00")
+
+    second = copy listed(admin)[1]
+    wait(2h)
+    expect listed(admin).map(it => it.details.reason[..]) == ["First", "Third"]
+    longer = Edit.of(second.details, Details { ..second.details, end: on(1, "12:00") })
+    expect admin.send(Server.closures.update(second.id, "", longer)) fails e
+      and e.message == "That closure is already over."
+    expect admin.send(Server.closures.remove(Seen.of(second))) fails e
+      and e.message == "That closure is already over."
+  })
+}
+
+test "a start can be changed until it has passed, and the rest can be afterward too" {
+  play(() => {
+    admin = open_laundry()
+    close(admin, "Dryer 1", on(1, "10:00"), on(3, "12:00"))
+    change_first(admin, it => it.start = on(1, "08:00"))
+    for later in [0h, 24h] {
+      wait(later)
+      expect change_first(admin, it => it.start = on(2, "11:00")) fails e
+        and e.message == "It has begun, so its start can't be changed."
+    }
+
+    change_first(admin, it => (it.end, it.reason) = (on(4, "08:00"), "Late part"))
+    expect listed(admin).map(it => it.details)
+      == [Details { start: on(1, "09:00"), end: on(4, "08:00"), reason: "Late part" }]
+  })
+}
+
+test "a closure keeps its instants in a new time zone, and a screen from before can't undo that" {
+  play(() => {
+    admin = open_laundry()
+    close(admin, "the room", on(2, "10:00"), on(2, "12:00"))
+    saved = copy listed(admin)[0]
+    change_room(admin, it => it.zone = "Europe/Berlin")
+    expect listed(admin).map(it => (it.span, it.details.start)) == [(saved.span, on(2, "11:00"))]
+    change = Edit.of(saved.details, Details { ..saved.details, reason: "Floor" })
+    expect admin.send(Server.closures.update(saved.id, "", change)) fails e
+      and e.code == "changed_elsewhere"
+    expect admin.send(Server.closures.remove(Seen.of(saved))) fails e
+      and e.code == "changed_elsewhere"
+  })
+}
+
+test "a new reason leaves alone the times that the clock shows twice" {
+  clock = WallClock.in_zone("Europe/Berlin") else panic("it's a zone")
+  night = clock.whole_day(midnight_on("2027-10-31").day).start  // They go back 180 minutes later.
+  saved = Closure { machine_id: none, start: night + 190, end: night + 230, reason: "Old" }
+  wanted = Details { ..details_of(clock, saved), reason: "New" }
+  expect with_details(saved, clock, night, wanted) == Closure { ..saved, reason: "New" }
+}
+
+test "a resident can't add, change or remove a closure" {
+  play(() => {
+    (admin, ann) = (open_laundry(), resident("ann"))
+    close(admin, "Dryer 1", on(2, "10:00"), on(2, "12:00"))
+    saved = copy listed(admin)[0]
+    change = Edit.of(saved.details, Details { ..saved.details, reason: "Mine" })
+    expect ann.send(closing(admin, "the room", saved.details)) fails e and e.kind is :forbidden
+    expect ann.send(Server.closures.update(saved.id, "", change)) fails e and e.kind is :forbidden
+    expect ann.send(Server.closures.remove(Seen.of(saved))) fails e and e.kind is :forbidden
+    expect listed(admin) == [saved]
+  })
+}
+
+test "a machine's closures are removed with it, even those that are over" {
+  play(() => {
+    admin = open_laundry()
+    close(admin, "Dryer 1", on(1, "09:00"), on(1, "09:30"))
+    for name in ["Dryer 1", "Washer 1", "the room"] {
+      close(admin, name, on(2, "10:00"), on(2, "12:00"))
+    }
+
+    wait(1h)
+    (dryer, details) = (copy admin.send(Server.machines.list())[2], copy listed(admin)[0].details)
+    admin.send(Server.machines.remove(Seen.of(dryer)))
+    expect listed(admin).map(it => it.machine_name else "") == ["Washer 1", ""]
+    expect admin.send(Server.closures.add(dryer.id, "", details)) fails e
+      and e.message == "That machine has been removed."
+  })
+}
