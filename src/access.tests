@@ -4,6 +4,7 @@ import server/scenarios { TestClient, anonymous }
 import server/two_worlds
 import ./account { Details, joined, signed_in }
 import ./booking
+import ./closures { on }
 import ./loads
 import ./machines { break_down }
 import ./main { play }
@@ -53,6 +54,8 @@ test "a resident can't tell which neighbor has a machine" with scenarios {
       () => bo.post_call(same_plan),
     )
     _ = cy.send(Server.booking.offer(from("09:00")))
+    closing = closures.Details { start: on(1, "09:00"), end: on(1, "12:00"), reason: "Who is it?" }
+    expect cy.send(Server.closures.add(none, "", closing)) fails e and e.kind is :forbidden
     book_loads(cy)
   })
 }

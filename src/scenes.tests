@@ -76,3 +76,13 @@ pub fn steps(tab: BrowserTab) -> List<Text> { tab.texts(css(".steps > *")) }
 pub fn news(person: TestClient) -> List<Text> {
   person.send(Server.notices.mine()).map(it => it.text)
 }
+
+// The person's one card, and the first row of the caretaker's list, give just these reasons.
+pub fn expect_needs_help(admin: TestClient, person: TestClient, reasons: Str) {
+  (tab, office) = (person.open_tab("/"), admin.open_tab("/schedule"))
+  expect tab.texts(css("article h3")) == ["Needs help"] and tab.texts(css(".snags")) == [reasons]
+  expect not tab.has_text(css("article"), "left") and tab.count(css("progress")) == 0
+  expect office.texts(css(".day-loads li:first-child .snags")) == ["Needs help {reasons}"]
+  tab.close()
+  office.close()
+}

@@ -4,19 +4,9 @@ import ./machines { break_down, change_machine }
 import ./main { play }
 import ./notices
 import ./room { at }
-import ./scenes { book, booked, change_room, from, news, open_laundry, resident }
+import ./scenes { book, booked, change_room, expect_needs_help, from, news, open_laundry, resident }
 
 with scenarios, test_tabs
-
-// The person's one card, and the first row of the caretaker's list, give just these reasons.
-fn expect_needs_help(admin: TestClient, person: TestClient, reasons: Str) {
-  (tab, office) = (person.open_tab("/"), admin.open_tab("/schedule"))
-  expect tab.texts(css("article h3")) == ["Needs help"] and tab.texts(css(".snags")) == [reasons]
-  expect not tab.has_text(css("article"), "left") and tab.count(css("progress")) == 0
-  expect office.texts(css(".day-loads li:first-child .snags")) == ["Needs help {reasons}"]
-  tab.close()
-  office.close()
-}
 
 test "a stranded load's card and row say that it needs help, and why" {
   play(() => {
