@@ -5,6 +5,7 @@ import server/scenarios { TestClient, kill, start, wait }
 import ./house_rules
 import ./loads
 import ./booking
+import ./closures { on }
 import ./machines
 import ./main { play }
 import ./oversight
@@ -15,6 +16,9 @@ import ./shown { ShownRun }
 data Appliance { name: Text, minutes: Int, is_broken: Bool = false }
 data Use { name: Text, start: Int, end: Int }
 data Entry { who: Int, wash: Use, dry: Use? }
+
+// `name` is an appliance's, or else "the room". No two have the same reason.
+data Shutdown { name: Text, start: Int, end: Int, reason: Text }
 
 // The room opens at 7:00, and each person can have four loads, today or tomorrow.
 data Book {
@@ -29,6 +33,8 @@ data Book {
   ],
   entries: List<Entry> = [],
   began_too_short: List<Use> = [],
+  shutdowns: List<Shutdown> = [],
+  let_off: List<(Use, Text)> = [],  // the reasons that no longer mark each drying
   notice_counts: List<Int> = [0, 0],
 }
 
@@ -43,6 +49,15 @@ fn Book.allows(self, use: Use) -> Bool {
   420 <= use.start - midnight
     and use.end - midnight <= @closes
     and @appliances.has(Appliance { name: use.name, minutes: use.end - use.start })
+    and @shutdowns_in(use).is_empty()
+}
+
+// The reasons of those that have any of its minutes.
+fn Book.shutdowns_in(self, use: Use) -> List<Text> {
+  @shutdowns
+    .filter(it => it.name == use.name or it.name == "the room")
+    .filter(it => max(it.start, use.start) < min(it.end, use.end))
+    .map(it => copy it.reason)
 }
 
 fn Book.free_uses(self, kind: Str, minute: Int) -> List<Use> {
@@ -88,7 +103,7 @@ fn Book.waits_too_long(self, entry: Entry) -> Bool {
 }
 
 fn Book.fits(self, entry: Entry) -> Bool {
-  if entry.dry is some(dry) and @is_broken(dry) { return false }
+  if entry.dry is some(dry) and dry.start <= @now and @is_stopped(dry) { return false }
   not @waits_too_long(entry) and entry.uses().all(use => use.start <= @now or @allows(use))
 }
 
@@ -109,7 +124,7 @@ fn Book.other_place(self, entry: Entry) -> Entry? {
 
 // Its drying's start has passed, on a dryer that has only now come back.
 fn Book.is_owed_a_cycle(self, before: Book, entry: Entry) -> Bool {
-  entry.dry is some(dry) and dry.start <= @now and before.is_broken(dry) and not @is_broken(dry)
+  entry.dry is some(dry) and dry.start <= @now and before.is_stopped(dry) and not @is_stopped(dry)
 }
 
 // Brings the entries into line with a caretaker's change. Returns none if that's refused.
@@ -135,6 +150,10 @@ fn Book.refitted(take self, before: Book) -> Book? {
 
   @entries = as_booked  // Of two loads that tie, the one that was booked first is moved first.
   for entry in copy @entries {
+    if @is_owed_a_cycle(before, entry) and entry.dry is some(dry) {
+      @let_off += @shutdowns.filter(it => it.end <= @now).map(it => (dry, copy it.reason))
+    }
+
     if @waits_too_long(entry) { return none }
     if entry.uses().any(use => @has_bad_news(before, use)) { @notice_counts[entry.who] += 1 }
     if before.entries.has(entry) and before.needs_help(entry) and not @needs_help(entry) {
@@ -155,17 +174,24 @@ fn Book.has_bad_news(self, before: Book, use: Use) -> Bool {
   @now < use.end
     and ((@is_broken(use) and not before.is_broken(use))
       or (@is_too_short(use) and not before.is_too_short(use))
+      or @shutdowns_in(use).any(it => not before.shutdowns_in(use).has(it))
       or @closes < use.end <= before.closes)
 }
 
 fn Book.needs_help(self, entry: Entry) -> Bool {
   entry.uses().any(use => {
-    @now < use.end and (@is_broken(use) or @is_too_short(use) or @closes < use.end % 1440)
+    is_shut = @shutdowns_in(use).any(it => not @let_off.has((use, it)))
+    @now < use.end
+      and (@is_broken(use) or is_shut or @is_too_short(use) or @closes < use.end % 1440)
   })
 }
 
 fn Book.is_broken(self, use: Use) -> Bool {
   @appliances.any(it => it.name == use.name and it.is_broken)
+}
+
+fn Book.is_stopped(self, use: Use) -> Bool {
+  @is_broken(use) or @shutdowns.any(it => it.name == use.name and it.start <= @now < it.end)
 }
 
 fn Book.is_too_short(self, use: Use) -> Bool {
@@ -189,7 +215,17 @@ type Who = Int where 0 <= it < 2
 type Which = Int where 0 <= it < 4
 type Minutes = Int where 0 <= it <= 90
 type Count = Int where 1 <= it <= 3
-type Setting = breakdown(Which) | cycle(Which, Minutes) | longest_wait(Minutes) | closing(Minutes)
+
+// A shutdown is of one appliance, or else of the room. The other two are about the oldest that
+// isn't over.
+type Setting =
+  | breakdown(Which)
+  | cycle(Which, Minutes)
+  | longest_wait(Minutes)
+  | closing(Minutes)
+  | shutdown(Which?, delay: Minutes, length: Minutes)
+  | new_end(Minutes)
+  | reopening
 
 type Step =
   | book(Who, Count, [Bool; 3], Minutes)
@@ -223,10 +259,42 @@ fn save_setting(admin: TestClient, setting: Setting, paper: Book, agreed_warning
     return
   }
 
+  if setting is :shutdown(_, _, _) | :new_end(_) | :reopening {
+    return save_shutdowns(admin, paper, agreed_warning)
+  }
+
   saved = admin.send(Server.house_rules.get())
   week = every_day("07:00", clock_text(paper.closes))
   change = Edit.of(saved, room.Room { ..saved, week, longest_wait: paper.longest_wait })
   _ = admin.send(Server.house_rules.update(agreed_warning, change))
+}
+
+// Makes whichever call brings the server's closures into line with the paper's.
+fn save_shutdowns(admin: TestClient, paper: Book, agreed_warning: Str) {
+  listed = admin.send(Server.closures.list()).closures
+  for saved in listed {
+    if paper.shutdowns.any(it => it.reason == saved.details.reason) { continue }
+    admin.send(Server.closures.remove(Seen.of(saved)))
+  }
+
+  for shut in paper.shutdowns.filter(it => paper.now < it.end) {
+    Shutdown { name, start: begins, end, reason } = shut
+    details = closures.Details {
+      start: on(1, clock_text(begins)),
+      end: on(1, clock_text(end)),
+      reason,
+    }
+
+    if listed.first_where(it => it.details.reason == reason) is some(saved) {
+      if saved.details == details { continue }
+      _ = admin.send(
+        Server.closures.update(saved.id, agreed_warning, Edit.of(saved.details, details))
+      )
+    } else {
+      named = admin.send(Server.machines.list()).first_where(it => it.details.name == name)
+      admin.send(Server.closures.add(named?.id, agreed_warning, details))
+    }
+  }
 }
 
 fn change_both(admin: TestClient, edit paper: Book, setting: Setting) {
@@ -236,6 +304,22 @@ fn change_both(admin: TestClient, edit paper: Book, setting: Setting) {
     :cycle(which, minutes) => changed.appliances[which].minutes = 20 + minutes
     :longest_wait(minutes) => changed.longest_wait = minutes / 3
     :closing(minutes) => changed.closes = 600 + 3 * minutes
+    :shutdown(which, delay, length) => changed.shutdowns.push(Shutdown {
+      name: which.map(it => copy paper.appliances[it].name) else "the room",
+      start: paper.now + delay,
+      end: paper.now + delay + length + 1,
+      reason: "{paper.shutdowns.last()?.reason else "Job "}I",
+    })
+    :new_end(minutes) => {
+      oldest = paper.shutdowns.find_where(it => paper.now < it.end) else return
+      end = max(paper.now, paper.shutdowns[oldest].start) + minutes + 1
+      if end == paper.shutdowns[oldest].end { return }
+      changed.shutdowns[oldest].end = end
+    }
+    :reopening => {
+      oldest = paper.shutdowns.find_where(it => paper.now < it.end) else return
+      _ = changed.shutdowns.remove(oldest)
+    }
   }
 
   expected = changed.refitted(paper) else {
@@ -315,6 +399,19 @@ test "they agree on a caretaker's changes around the start of a drying" with sce
     (pause, :change(first)),
     (5, second),
     (1, :change(:cycle(2, 70))),
+  ])
+}
+
+test "they agree on closures around the start of a drying" with scenarios {
+  set_time_limit(5m)
+  pause = each(41, 45, 52)
+  first: Setting = each(:shutdown(2, 0, 60), :shutdown(2, 3, 3), :shutdown(none, 0, 20))
+  second: Step = each(:add_dryer, :change(:breakdown(2)), :change(:new_end(1)), :change(:reopening))
+  compare_morning([
+    (pause, :change(first)),
+    (5, second),
+    (4, :change(:breakdown(2))),
+    (1, :change(:reopening)),
   ])
 }
 
