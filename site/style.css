@@ -4,9 +4,10 @@
 
 :root { --radius: 0.75rem; --font-size: 15px }
 
-/* Whatever is about a washer or a dryer takes its colors from these. */
+/* Whatever is about a washer, a dryer or a closure takes its colors from these. */
 .washer { --ink: light-dark(#0f5591, #a9d5ff); --tint: light-dark(#deeeff, #16344f); --solid: #1769aa }
 .dryer { --ink: light-dark(#8f3f06, #ffcc9c); --tint: light-dark(#ffecd6, #472a12); --solid: #b8520a }
+.shut { --ink: light-dark(#5b2a9d, #d9c2ff); --tint: light-dark(#efe6ff, #35245a) }
 
 .machine-icon {
   display: inline-grid;
@@ -34,6 +35,11 @@
 .day-loads .snags { flex-basis: 100%; max-width: none }
 .list small.success { color: light-dark(#15703a, #7fdc9f) }
 .list small.danger { color: light-dark(#b91c1c, #ff9d97) }
+.list .closure-summary > * { white-space: normal; overflow-wrap: anywhere }
+.closure-rows li { flex-wrap: wrap }
+.closure-rows .closure-summary { flex-basis: 12rem }
+.closure-rows .row { --gap: 0.25rem }
+.day-and-time { display: grid; grid-template-columns: repeat(auto-fit, minmax(8.5rem, 1fr)); gap: 0.75rem }
 .newcomers li > div { flex-basis: 14rem }
 .newcomers small { white-space: normal; overflow-wrap: anywhere }
 .hint { display: block; margin-top: 0.25rem; color: var(--muted-foreground) }

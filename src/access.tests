@@ -55,7 +55,7 @@ test "a resident can't tell which neighbor has a machine" with scenarios {
     )
     _ = cy.send(Server.booking.offer(from("09:00")))
     closing = closures.Details { start: on(1, "09:00"), end: on(1, "12:00"), reason: "Who is it?" }
-    expect cy.send(Server.closures.add(none, "", closing)) fails e and e.kind is :forbidden
+    expect cy.send(Server.closures.add("", none, closing)) fails e and e.kind is :forbidden
     book_loads(cy)
   })
 }

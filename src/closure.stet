@@ -17,8 +17,9 @@ pub fn Closure.covers(self, machine_id: Text) -> Bool {
 
 pub fn Closure.blocks(self, run: Run) -> Bool {
   // The rules and the code that moves loads both call this, so a slip here would fool both.
-  claim result == ((@machine_id else run.machine_id) == run.machine_id
-    and max(@start, run.start) < min(@end, run.end))
+  claim result
+    == ((@machine_id else run.machine_id) == run.machine_id
+      and max(@start, run.start) < min(@end, run.end))
 
   @covers(run.machine_id) and @span().overlaps(run.span())
 }

@@ -63,8 +63,8 @@ export mutation add(
   staff: Staff,
   edit db: State,
   edit tx: Tx,
-  machine_id: Text?,
   agreed_warning: Text,
+  machine_id: Text?,
   details: Details,
 ) {
   // Nothing is canceled or stranded before the caretaker has been warned.

@@ -1,5 +1,5 @@
 import tasks
-import test_tabs
+import test_tabs { css }
 import server/scenarios { TestClient, kill, start, wait }
 import ./loads
 import ./machines { break_down, change_machine }
@@ -26,7 +26,7 @@ fn closing(
 ) -> calls.ExportCall<()> {
   named = admin.send(Server.machines.list()).first_where(it => it.details.name == name)
   expect (named is none) == (name == "the room")
-  Server.closures.add(named?.id, warning, details)
+  Server.closures.add(warning, named?.id, details)
 }
 
 pub fn close(
@@ -413,7 +413,78 @@ test "a machine's closures are removed with it, even those that are over" {
     (dryer, details) = (copy admin.send(Server.machines.list())[2], copy listed(admin)[0].details)
     admin.send(Server.machines.remove(Seen.of(dryer)))
     expect listed(admin).map(it => it.machine_name else "") == ["Washer 1", ""]
-    expect admin.send(Server.closures.add(dryer.id, "", details)) fails e
+    expect admin.send(Server.closures.add("", dryer.id, details)) fails e
       and e.message == "That machine has been removed."
+  })
+}
+
+// ## The caretaker's screen
+
+test "a caretaker adds a closure, agrees to its warning, changes its end and removes it"
+    with test_tabs {
+  play(() => {
+    (admin, ann, bo, _) = three_days_of_loads()
+    tab = admin.open_tab("/machines")
+    tab.click("Edit Dryer 1")
+    expect tab.has_text(css("dialog"), "This has no end.")
+    tab.click("add a closure")
+    expect tab.is_visible("No closure is on or still to come.")
+
+    tab.click("Add a closure")
+    expect tab.value("Start day") == "2027-03-01" and tab.value("Start time") == "09:00"
+    tab.type("What to close", "Dryer 1")
+    tab.type("End day", "2027-03-03")
+    tab.type("End time", "12:00")
+    tab.type("Reason", " ")
+    tab.click("Save")
+    expect tab.is_visible("Give a reason of up to 100 characters.")
+    tab.type("Reason", "New belt")
+    tab.click("Save")
+    expect tab.texts(css(".note"))
+      == ["This cancels 1 load that can't be moved: ann (4B), Tue, Mar 2 at 6:00 PM"]
+    expect listed(admin).is_empty()
+    tab.click("Save anyway")
+    times = "Today, 9:00 AM – Wednesday, Mar 3, 12:00 PM"
+    expect tab.texts(css(".closure-summary")) == ["Dryer 1: New belt {times}"]
+    expect booked(ann).is_empty()
+
+    tab.click("Edit Dryer 1: New belt, {times}")
+    expect tab.is_disabled("Start day") and tab.is_disabled("Start time")
+    tab.type("End time", "12:36")
+    tab.click("Save")
+    expect tab.has_text(css(".note"), "bo (4B)")
+    tab.type("End time", "12:35")
+    tab.click("Save")
+    expect booked(bo) == ["Washer 2 11:30-12:20, Dryer 1 12:35-13:35"]
+
+    tab.click("Remove Dryer 1: New belt, Today, 9:00 AM – Wednesday, Mar 3, 12:35 PM")
+    tab.click("Remove it")
+    expect tab.is_visible("No closure is on or still to come.")
+  })
+}
+
+test "the form is on the room's clock, and locks a start that passes while it's open"
+    with test_tabs {
+  play(() => {
+    admin = open_laundry()
+    change_room(admin, it => it.zone = "Asia/Tokyo")  // It's 18:00 there.
+    tab = admin.open_tab("/closures")
+    tab.click("Add a closure")
+    expect tab.value("Start time") == "18:00"
+    tab.type("Start time", "18:05")
+    tab.type("End time", "18:05")
+    tab.type("Reason", "Floor")
+    tab.click("Save")
+    expect tab.is_visible("It has to end after it starts.")
+    tab.type("End time", "19:00")
+    tab.click("Save")
+
+    tab.click("Edit The whole room: Floor, Today, 6:05 PM – 7:00 PM")
+    tab.type("Start time", "18:30")
+    tab.type("End day", "2028-01-03")
+    wait(7m)
+    tab.click("Save")
+    expect tab.texts(css(".closure-summary"))
+      == ["The whole room: Floor Today, 6:05 PM – Monday, Jan 3, 2028, 7:00 PM"]
   })
 }

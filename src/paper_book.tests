@@ -292,7 +292,7 @@ fn save_shutdowns(admin: TestClient, paper: Book, agreed_warning: Str) {
       )
     } else {
       named = admin.send(Server.machines.list()).first_where(it => it.details.name == name)
-      admin.send(Server.closures.add(named?.id, agreed_warning, details))
+      admin.send(Server.closures.add(agreed_warning, named?.id, details))
     }
   }
 }

@@ -4,6 +4,7 @@ import calls { CallError }
 import site
 import ./account_screen
 import ./booking_screen
+import ./closures_screen
 import ./home_screen
 import ./layout { Doorway, Layout }
 import ./machines_screen

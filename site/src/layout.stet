@@ -56,6 +56,7 @@ pub view Shell(children: view()) in Layout {
         }
         if @me.is_caretaker {
           <NavLink section="machines" icon={icons.wrench}>"Machines"</NavLink>
+          <NavLink section="closures" icon={icons.construction}>"Closures"</NavLink>
           <NavLink section="room" icon={icons.clock}>"Rules"</NavLink>
           <NavLink section="people" icon={icons.users}>"People"<WaitingCount/></NavLink>
         }

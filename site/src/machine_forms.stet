@@ -69,7 +69,10 @@ pub view MachineEditor(shown: ListedMachine, on.close) {
         <label>
           <input type="checkbox" role="switch" checked={edit @draft.is_out_of_order}/>"Out of order"
         </label>
-        <small class="hint">"Its loads move to other machines, and their owners are told."</small>
+        <small class="hint">
+          "This has no end. All of its loads are moved or canceled, and their owners are told. If you know when it'll be back, "
+          <a href="/closures">"add a closure"</a>" instead."
+        </small>
       </div>
       <ChangeWarning warning={@warning}/>
       <footer>

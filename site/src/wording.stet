@@ -1,6 +1,7 @@
 // How the screens write days and times.
 import locale
 import time { Date }
+import ../../src/closures { ListedClosure }
 import ../../src/shown { ShownRun, ShownSlot }
 
 pub fn day_name(day: Date, today: Date) -> Text {
@@ -17,6 +18,20 @@ pub fn full_day_name(day: Date) -> Text {
 
 pub fn times_of(run: ShownRun) -> Text {
   "{locale.time(run.start.time)} – {locale.time(run.end.time)}"
+}
+
+pub fn what_is_closed(shown: ListedClosure) -> Text { shown.machine_name else "The whole room" }
+
+pub fn closure_times(shown: ListedClosure, today: Date) -> Text {
+  (start, end) = (shown.details.start, shown.details.end)
+  last_day = if end.day == start.day { "" } else { "{far_day_name(end.day, today)}, " }
+  "{far_day_name(start.day, today)}, {locale.time(start.time)} – {last_day}{locale.time(end.time)}"
+}
+
+// For a day that may be up to a year off.
+pub fn far_day_name(day: Date, today: Date) -> Text {
+  if day.year == today.year { return day_name(day, today) }
+  "{locale.date(day, :weekday)}, {locale.date(day)}"
 }
 
 // From a day up, the minutes are left out.

@@ -1,0 +1,13 @@
+// What's closed, when and why, as every screen says it.
+import icons { Icon }
+import time { Date }
+import ../../src/closures { ListedClosure }
+import ./wording
+
+pub view ClosureSummary(shown: ListedClosure, today: Date) {
+  <span class="machine-icon shut"><Icon name={icons.construction}/></span>
+  <div class="closure-summary">
+    <strong>"{wording.what_is_closed(shown)}: {shown.details.reason}"</strong>" "
+    <small>{wording.closure_times(shown, today)}</small>
+  </div>
+}
