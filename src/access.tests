@@ -21,6 +21,7 @@ test "each route keeps users apart" with scenarios {
     :shared("/_calls/reset/*"),
     :shared("/_calls/house_rules/get"),
     :shared_reply("/_calls/booking/offer"),  // A plan depends on what others have booked.
+    :shared_reply("/_calls/closures/upcoming"),
     :shared_reply("/_calls/schedule/sheet"),
     :shared_reply("/_calls/right_now/glance"),
   ])
@@ -123,8 +124,12 @@ fn set_up_users(name: Str) -> Customer {
     people: [user],
     staff: [copy admin, copy clerk],  // They may see every user's data.
     staff_only: [
-      "/_calls/people/*", "/_calls/machines/*", "/_calls/oversight/*", "/_calls/house_rules/update",
-      "/_calls/house_rules/zones", "/_calls/closures/*",
+      "/_calls/people/*",
+      "/_calls/machines/*",
+      "/_calls/oversight/*",
+      "/_calls/house_rules/update",
+      "/_calls/house_rules/zones",
+      "/_calls/closures/* except /_calls/closures/upcoming",
     ],
     refused: [(signed_out, "/_calls/account/me"), (clerk, only_for_admins)],
     leavers: [(leaver, admin.new_call(Server.people.set_disabled(leaver_id, true)))],

@@ -1,13 +1,14 @@
 import tasks
 import test_tabs { css }
-import server/scenarios { TestClient, kill, start, wait }
+import server/scenarios { TestClient, anonymous, kill, start, wait }
+import ./account { joined }
 import ./loads
 import ./machines { break_down, change_machine }
 import ./main { play }
 import ./room { at, march }
 import ./scenes {
-  book, booked, change_room, confirming, expect_needs_help, from, news, open_laundry, resident,
-  save_change,
+  book, booked, change_room, confirming, expect_needs_help, first_load, from, news, open_laundry,
+  resident, save_change,
 }
 
 with scenarios
@@ -415,6 +416,68 @@ test "a machine's closures are removed with it, even those that are over" {
     expect listed(admin).map(it => it.machine_name else "") == ["Washer 1", ""]
     expect admin.send(Server.closures.add("", dryer.id, details)) fails e
       and e.message == "That machine has been removed."
+  })
+}
+
+// ## What residents see
+
+// Washer 2 is closed this afternoon, and the room from Tuesday until Thursday at 9:00.
+pub fn painting_week() -> (TestClient, TestClient) {
+  admin = open_laundry()
+  close(admin, "the room", on(3, "20:00"), on(4, "09:00"), "Floor")
+  close(admin, "the room", on(2, "00:00"), on(4, "00:00"), "Painting")
+  close(admin, "Washer 2", on(1, "14:00"), on(1, "15:00"), "Descaling")
+  (admin, resident("ann"))
+}
+
+test "the first screen and the booking screen list the closures that could affect a booking"
+    with test_tabs {
+  play(() => {
+    (admin, ann) = painting_week()
+    close(admin, "Dryer 1", on(15, "23:59"), on(20, "12:00"), "Last day")
+    close(admin, "Dryer 1", on(16, "00:00"), on(20, "12:00"), "Too late")
+    close(admin, "the room", midnight_on("2027-12-24"), midnight_on("2027-12-27"), "Holidays")
+    expect listed(admin).size == 6
+    expected: List<Text> = [
+      "Washer 2: Descaling Today, 2:00 PM – 3:00 PM",
+      "The whole room: Painting Tomorrow, 12:00 AM – Thursday, Mar 4, 12:00 AM",
+      "The whole room: Floor Wednesday, Mar 3, 8:00 PM – Thursday, Mar 4, 9:00 AM",
+      "Dryer 1: Last day Monday, Mar 15, 11:59 PM – Saturday, Mar 20, 12:00 PM",
+    ]
+    address = each("/", "/book")
+    for (later, first) in [(0m, 0), (359m, 0), (1m, 1)] {
+      wait(later)
+      tab = ann.open_tab(address)
+      expect tab.texts(css(".closure-summary")) == expected[first..]
+      tab.close()
+    }
+
+    expect news(ann).is_empty()
+  })
+}
+
+test "where closures overlap, removing one frees only the time that the other doesn't cover" {
+  play(() => {
+    (admin, ann) = painting_week()
+    (is_removed, is_tuesday) = (each(true, false), each(true, false))
+    if is_removed {
+      admin.send(Server.closures.remove(Seen.of(listed(admin)[1])))
+    }
+
+    book(ann, if is_tuesday { from("10:00", day: 2) } else { from("19:00", day: 3) })
+    wash = copy first_load(ann).slot.wash
+    expect wash.machine == "Washer 1"
+    expect wash.start == if is_removed and is_tuesday { on(2, "10:00") } else { on(4, "09:00") }
+  })
+}
+
+test "visitors and people who are waiting to be let in see no closure" {
+  play(() => {
+    _ = painting_week()
+    stranger = joined("mal")
+    expect stranger.send(Server.closures.upcoming()) fails e and e.kind is :forbidden
+    expect stranger.send(Server.closures.list()) fails e and e.kind is :forbidden
+    expect anonymous().send(Server.closures.upcoming()) fails e and e.kind is :signed_out
   })
 }
 

@@ -3,12 +3,15 @@ import icons { Icon }
 import locale
 import time { Date, TimeOfDay }
 import ../../src/booking { Dryings, Request }
+import ../../src/closures
+import ./closure_list { ClosureList }
 import ./layout { Field, Shell }
 import ./plan_card { PlanCard }
 import ./wording
 
 view BookingScreen(edit day: Date? = none) at "/book" in Shell {
   live choices = await Server.booking.choices()
+  live upcoming = await Server.closures.upcoming()
   var needs_drying: List<Bool> = [true]
   var start: TimeOfDay? = none
 
@@ -44,6 +47,7 @@ view BookingScreen(edit day: Date? = none) at "/book" in Shell {
       />
     }
   </div>
+  <ClosureList listed={@upcoming} today={@choices.today}/>
 }
 
 view LoadFields(edit needs_drying: List<Bool>, loads_left: Int) {

@@ -2,9 +2,11 @@
 import icons { Icon }
 import time { Date }
 import ../../src/account
+import ../../src/closures
 import ../../src/loads { MyLoad }
 import ../../src/notices
 import ../../src/right_now
+import ./closure_list { ClosureList }
 import ./layout { Shell }
 import ./load_card { LoadCard }
 import ./notice_list { NoticeList }
@@ -14,6 +16,7 @@ import ./wording
 view HomeScreen() at "/" in Shell {
   live mine = await Server.loads.mine()
   live glance = await Server.right_now.glance()
+  live upcoming = await Server.closures.upcoming()
   live unread = await Server.notices.mine()
   live me = await Server.account.me()
 
@@ -37,7 +40,10 @@ view HomeScreen() at "/" in Shell {
         }
       }
     </div>
-    <div class="beside"><RoomCard glance={@glance}/></div>
+    <div class="stack beside">
+      <RoomCard glance={@glance}/>
+      <ClosureList listed={@upcoming} today={@mine.today}/>
+    </div>
   </div>
 }
 
