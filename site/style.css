@@ -35,7 +35,7 @@
 .day-loads .snags { flex-basis: 100%; max-width: none }
 .list small.success { color: light-dark(#15703a, #7fdc9f) }
 .list small.danger { color: light-dark(#b91c1c, #ff9d97) }
-.list .closure-summary > * { white-space: normal; overflow-wrap: anywhere }
+.list .closure-summary > *, .list small.note, .door { white-space: normal; overflow-wrap: anywhere }
 .closure-rows li { flex-wrap: wrap }
 .closure-rows .closure-summary { flex-basis: 12rem }
 .closure-rows .row { --gap: 0.25rem }

@@ -1,15 +1,18 @@
 // What a resident would find if they walked down to the laundry room now.
 import time { Date }
 import server/backend { Now, User }
+import ./access
+import ./closure { Closure }
 import ./machine { Machine }
 import ./schedule { Lane }
 import ./span { Minute, Span, minute_of }
 import ./state { State }
-import ./wall_clock { Reading }
+import ./wall_clock { Reading, WallClock }
 
 // A missing time is too far off to mention.
-pub type Door = open(until: Reading?) | closed(until: Reading?)
-pub type Use = free(until: Reading?) | taken(until: Reading) | out_of_order
+pub data Shut { until: Reading?, reasons: List<Text> }
+pub type Door = open(until: Reading?) | closed(Shut)
+pub type Use = free(until: Reading?) | taken(until: Reading) | closed(Shut) | out_of_order
 
 pub data MachineNow { machine: Machine, use: Use }
 pub data Glance { today: Date, door: Door, machines: List<MachineNow>, note: Text }
@@ -24,32 +27,80 @@ export query glance(user: User, now: Now, db: State) -> Glance {
 
   // A machine that's taken now may stay so into tomorrow.
   lanes = schedule.lanes_during(db, user, clock, Span { start: minute, end: midnight + one_day })
+  outlook = Outlook(db, user, minute)
   Glance {
     today,
-    door: door_at(db, minute),
+    door: door_at(outlook, clock),
     machines: lanes.map(lane => MachineNow {
       machine: lane.machine,
-      use: use_at(lane, minute, midnight),
+      use: use_at(lane, outlook, clock, midnight),
     }),
     note: db.room.note,
   }
 }
 
-fn door_at(db: State, now: Minute) -> Door {
-  (clock, week) = (db.room.clock(), Span { start: now, end: now + one_week })
-  closed = db.room.closed_during(week)
-  next = closed.first() else return :open(none)
-  if now < next.start { return :open(clock.read(next.start)) }
-  :closed(if next.end < week.end { some(clock.read(next.end)) } else { none })
+// The closed hours and the closures from `now` on, each in order of start. The hours repeat, so the
+// horizon is a week past the last closure.
+data Outlook { now: Minute, horizon: Minute, hours: List<Span>, closures: List<Closure> }
+
+fn Outlook.new(db: State, user: User, now: Minute) -> Outlook {
+  closures = access.closures_during(db, user, span.from_then_on(now)).map(((_, shut)) => shut)
+  horizon = (closures.map(it => it.end).max() else now) + one_week
+  Outlook {
+    now,
+    horizon,
+    hours: db.room.closed_during(Span { start: now, end: horizon }),
+    closures: closures.sorted_by(it => it.start),
+  }
 }
 
-fn use_at(lane: Lane, now: Minute, midnight: Minute) -> Use {
+// The first minute that's in neither closed hours nor one of these closures.
+fn Outlook.next_opening(self, closures: [Closure]) -> Minute {
+  var opening = @now
+  for shut in (@hours + closures.map(it => it.span())).sorted_by(it => it.start) {
+    if opening < shut.start { break }
+    opening = max(opening, shut.end)
+  }
+
+  opening
+}
+
+// It gives the reasons of just this machine's own closures, or with none, of the room's.
+fn Outlook.shut_for(self, clock: WallClock, closures: [Closure], machine_id: Text?) -> Shut {
+  opening = @next_opening(closures)
+
+  // If the hours never open, a closure that's still to come isn't why it's closed.
+  (until, last): (Reading?, Minute) = if opening < @horizon {
+    (some(clock.read(opening)), opening - 1)
+  } else {
+    (none, @now)
+  }
+
+  own = closures.filter(it => it.machine_id == machine_id and it.start <= last)
+  Shut { until, reasons: Set.of(own.map(it => Text(it.reason))).into_list() }
+}
+
+fn door_at(outlook: Outlook, clock: WallClock) -> Door {
+  closures = outlook.closures.filter(it => it.machine_id is none)
+  starts = outlook.hours.map(it => it.start) + closures.map(it => it.start)
+  next = starts.min() else return :open(none)
+  if outlook.now < next { return :open(clock.read(next)) }
+  :closed(outlook.shut_for(clock, closures, none))
+}
+
+fn use_at(lane: Lane, outlook: Outlook, clock: WallClock, midnight: Minute) -> Use {
   if lane.machine.is_out_of_order { return :out_of_order }
-  first = lane.blocks.first_where(it => it.run.span.start < midnight) else return :free(none)
-  if now < first.run.span.start { return :free(first.run.start) }
+  closures = outlook.closures.filter(it => it.covers(lane.machine.id))
+  if closures.any(it => it.start <= outlook.now) {
+    return :closed(outlook.shut_for(clock, closures, lane.machine.id))
+  }
+
+  starts = lane.blocks.map(it => it.run.span.start) + closures.map(it => it.start)
+  next = starts.filter(it => it < midnight).min() else return :free(none)
+  if outlook.now < next { return :free(clock.read(next)) }
 
   // Runs that follow with no gap keep the machine taken.
-  var last = copy first.run
+  var last = copy lane.blocks[0].run
   for block in lane.blocks {
     if block.run.span.start == last.span.end { last = block.run }
   }

@@ -2,9 +2,10 @@
 import icons { Icon }
 import locale
 import time { Date }
-import ../../src/right_now { Door, Glance, Use }
+import ../../src/right_now { Door, Glance, Shut, Use }
 import ../../src/wall_clock { Reading }
 import ./machine_icon { MachineIcon }
+import ./wording
 
 pub view RoomCard(glance: Glance) {
   <div class="card stack room-now">
@@ -17,7 +18,9 @@ pub view RoomCard(glance: Glance) {
       for entry in glance.machines key entry.machine.id {
         <li>
           <MachineIcon kind={entry.machine.kind}/>
-          <div><strong>{entry.machine.name}</strong><UseStatus use={entry.use}/></div>
+          <div>
+            <strong>{entry.machine.name}</strong><UseStatus use={entry.use} today={glance.today}/>
+          </div>
         </li>
       }
     </ul>
@@ -27,11 +30,12 @@ pub view RoomCard(glance: Glance) {
   </div>
 }
 
-view UseStatus(use: Use) {
+view UseStatus(use: Use, today: Date) {
   match use {
     :free(none) => <small class="success">"Not booked for the rest of today"</small>
     :free(some(until)) => <small class="success">"Free until {locale.time(until.time)}"</small>
     :taken(until) => <small>"Taken until {locale.time(until.time)}"</small>
+    :closed(shut) => <small class="danger note">{closed_text(shut, today)}</small>
     :out_of_order => <small class="danger">"Out of order"</small>
   }
 }
@@ -39,12 +43,22 @@ view UseStatus(use: Use) {
 fn door_text(door: Door, today: Date) -> Text {
   match door {
     :open(until) => "Open{until_text(until, today)}"
-    :closed(until) => "Closed{until_text(until, today)}"
+    :closed(shut) => closed_text(shut, today)
   }
+}
+
+fn closed_text(shut: Shut, today: Date) -> Text {
+  why = if shut.reasons.is_empty() { "" } else { " ({shut.reasons.join("; ")})" }
+  "Closed{until_text(shut.until, today)}{why}"
 }
 
 fn until_text(until: Reading?, today: Date) -> Text {
   reading = until else return ""
-  weekday = if reading.day == today { "" } else { "{locale.date(reading.day, :weekday)} at " }
-  " until {weekday}{locale.time(reading.time)}"
+  day = match time.days_between(today, reading.day) {
+    0 => ""
+    1..=6 => "{locale.date(reading.day, :weekday)} at "
+    else => "{wording.far_day_name(reading.day, today)} at "
+  }
+
+  " until {day}{locale.time(reading.time)}"
 }
