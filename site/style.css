@@ -32,6 +32,7 @@
 .day-loads li { flex-wrap: wrap }
 .day-loads li > div { flex: 100 1 14rem }
 .day-loads .owner { flex: 1 1 11rem; overflow-wrap: anywhere }
+.snags { overflow-wrap: anywhere }
 .day-loads .snags { flex-basis: 100%; max-width: none }
 .list small.success { color: light-dark(#15703a, #7fdc9f) }
 .list small.danger { color: light-dark(#b91c1c, #ff9d97) }

@@ -439,8 +439,8 @@ test "the first screen and the booking screen list the closures that could affec
     close(admin, "the room", midnight_on("2027-12-24"), midnight_on("2027-12-27"), "Holidays")
     expect listed(admin).size == 6
     expected: List<Text> = [
-      "Washer 2: Descaling Today, 2:00 PM – 3:00 PM",
-      "The whole room: Painting Tomorrow, 12:00 AM – Thursday, Mar 4, 12:00 AM",
+      "Washer 2: Descaling Monday, Mar 1, 2:00 PM – 3:00 PM",
+      "The whole room: Painting Tuesday, Mar 2, 12:00 AM – Thursday, Mar 4, 12:00 AM",
       "The whole room: Floor Wednesday, Mar 3, 8:00 PM – Thursday, Mar 4, 9:00 AM",
       "Dryer 1: Last day Monday, Mar 15, 11:59 PM – Saturday, Mar 20, 12:00 PM",
     ]
@@ -507,7 +507,7 @@ test "a caretaker adds a closure, agrees to its warning, changes its end and rem
       == ["This cancels 1 load that can't be moved: ann (4B), Tue, Mar 2 at 6:00 PM"]
     expect listed(admin).is_empty()
     tab.click("Save anyway")
-    times = "Today, 9:00 AM – Wednesday, Mar 3, 12:00 PM"
+    times = "Monday, Mar 1, 9:00 AM – Wednesday, Mar 3, 12:00 PM"
     expect tab.texts(css(".closure-summary")) == ["Dryer 1: New belt {times}"]
     expect booked(ann).is_empty()
 
@@ -520,7 +520,7 @@ test "a caretaker adds a closure, agrees to its warning, changes its end and rem
     tab.click("Save")
     expect booked(bo) == ["Washer 2 11:30-12:20, Dryer 1 12:35-13:35"]
 
-    tab.click("Remove Dryer 1: New belt, Today, 9:00 AM – Wednesday, Mar 3, 12:35 PM")
+    tab.click("Remove Dryer 1: New belt, Monday, Mar 1, 9:00 AM – Wednesday, Mar 3, 12:35 PM")
     tab.click("Remove it")
     expect tab.is_visible("No closure is on or still to come.")
   })
@@ -542,12 +542,12 @@ test "the form is on the room's clock, and locks a start that passes while it's 
     tab.type("End time", "19:00")
     tab.click("Save")
 
-    tab.click("Edit The whole room: Floor, Today, 6:05 PM – 7:00 PM")
+    tab.click("Edit The whole room: Floor, Monday, Mar 1, 6:05 PM – 7:00 PM")
     tab.type("Start time", "18:30")
     tab.type("End day", "2028-01-03")
     wait(7m)
     tab.click("Save")
     expect tab.texts(css(".closure-summary"))
-      == ["The whole room: Floor Today, 6:05 PM – Monday, Jan 3, 2028, 7:00 PM"]
+      == ["The whole room: Floor Monday, Mar 1, 6:05 PM – Monday, Jan 3, 2028, 7:00 PM"]
   })
 }

@@ -2,6 +2,7 @@
 import time { Date, TimeOfDay }
 import server/backend { Now, User }
 import ./access { Holder }
+import ./closures { ListedClosure }
 import ./machine { Machine }
 import ./shown { ShownRun }
 import ./span { Minute, Span, minute_of }
@@ -20,6 +21,7 @@ pub data Sheet {
   drawn: Span,  // It's empty if the room is closed all day.
   marks: List<HourMark>,
   closed: List<Span>,
+  closures: List<ListedClosure>,  // all of that day's, in order of start
   lanes: List<Lane>,
 }
 
@@ -40,6 +42,7 @@ export query sheet(user: User, now: Now, db: State, asked_day: Date?) -> Sheet {
     drawn,
     marks: hour_marks(clock, drawn),
     closed: closed.filter(shut => shut.overlaps(drawn)),
+    closures: closures.during(db, user, whole_day),
     lanes,
   }
 }

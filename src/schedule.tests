@@ -1,6 +1,7 @@
 import test_tabs { css }
 import server/scenarios
 import ./account { joined }
+import ./closures { close, on, painting_week }
 import ./main { play }
 import ./room { every_day }
 import ./scenes { book, change_room, from, open_laundry, resident }
@@ -77,5 +78,41 @@ test "the keyboard can find the times that a narrow column leaves out" with test
     tab.press_in(css(".chart"), "tab")
     scenarios.wait(1s)
     expect tab.is_visible("Taken, 10:00 AM – 10:40 AM")
+  })
+}
+
+test "each closure is marked on the machines that it covers, with its reason" with test_tabs {
+  play(() => {
+    (_, ann) = painting_week()
+    tab = ann.open_tab("/schedule")
+    expect tab.texts(css(".lane h2, .closure"))
+      == ["Washer 1", "Washer 2", "Closed Descaling", "Dryer 1"]
+    expect tab.attribute(css(".closure"), "style") == "top: 420px; height: 60px;"
+    expect tab.count(css(".booking, .closed")) == 0
+    expect tab.texts(css(".closure-summary"))
+      == ["Washer 2: Descaling Monday, Mar 1, 2:00 PM – 3:00 PM"]
+
+    tab.click("Next day")
+    expect tab.texts(css(".closure")) == ["Closed Painting", "Closed Painting", "Closed Painting"]
+    expect tab.attribute(css(".dryer .closure"), "style") == "top: 0px; height: 900px;"
+    tab.click("Next day")
+    expect tab.texts(css(".dryer .closure")) == ["Closed Painting", "Closed Painting; Floor"]
+    expect tab.attribute(css(".dryer .closure:last-child"), "style") == "top: 780px; height: 120px;"
+    tab.click("Next day")
+    expect tab.texts(css(".dryer .closure, .closures strong"))
+      == ["The whole room: Floor", "Closed Floor"]
+    tab.click("Next day")
+    expect tab.count(css(".closure, .closures")) == 0
+  })
+}
+
+test "a closure that's outside the chart's hours is still listed" with test_tabs {
+  play(() => {
+    (admin, is_open) = (open_laundry(), each(true, false))
+    change_room(admin, it => it.week[1].is_open = is_open)
+    close(admin, "Dryer 1", on(2, "22:00"), on(2, "23:00"))
+    tab = admin.open_tab("/schedule?day=2027-03-02")
+    expect tab.texts(css(".closure-summary, .closure"))
+      == ["Dryer 1: Vent Tuesday, Mar 2, 10:00 PM – 11:00 PM"]
   })
 }

@@ -43,6 +43,20 @@
 .closed { background: repeating-linear-gradient(135deg, var(--muted) 0 5px, var(--border) 5px 6px) }
 .now { border-top: 2px solid var(--destructive) }
 
+/* Its words stay in sight below the heading, however long it lasts. */
+.closure { max-width: none; overflow: clip; border: 1px dashed var(--ink); background: var(--tint) }
+.closure small {
+  position: sticky;
+  top: 7rem;
+  display: block;
+  padding: 3px 0.25rem;
+  color: var(--ink);
+  font-size: 0.75rem;
+  line-height: 1.2;
+  overflow-wrap: anywhere;
+}
+.closure strong { display: block }
+
 .track > .booking {
   inset-inline: 3px;
   padding: 3px 0.4rem;

@@ -2,6 +2,7 @@
 import locale
 import widgets/tooltips
 import ../../src/access { Holder }
+import ../../src/closures { ListedClosure }
 import ../../src/schedule { Block, Lane, Sheet }
 import ../../src/span { Span }
 import ./machine_icon { MachineIcon }
@@ -23,6 +24,8 @@ pub view DayChart(sheet: Sheet) {
 
 view MachineLane(lane: Lane, sheet: Sheet) {
   live drawn = sheet.drawn
+  live covering =
+    sheet.closures.filter(it => (it.machine_id else lane.machine.id) == lane.machine.id)
 
   <div class="lane {lane.machine.kind.name}">
     <div class="heading">
@@ -41,6 +44,9 @@ view MachineLane(lane: Lane, sheet: Sheet) {
           style.top="{top(@drawn, shut.start)}px"
           style.height="{height(@drawn, shut)}px"
         ></div>
+      }
+      for stretch in stretches(@covering, @drawn) key stretch.span.start {
+        <ClosureMark stretch={stretch} drawn={@drawn}/>
       }
       if @drawn.start <= sheet.now < @drawn.end {
         <div class="now" style.top="{top(@drawn, sheet.now)}px"></div>
@@ -74,6 +80,38 @@ view Booking(block: Block, drawn: Span) {
       {locale.time(block.run.start.time)}
       <span class="until">" – {locale.time(block.run.end.time)}"</span>
     </small>
+  </p>
+}
+
+data Stretch { span: Span, reasons: Text }
+
+// Closures are cut wherever another starts or ends, so that none hides another's reason.
+fn stretches(covering: [ListedClosure], drawn: Span) -> List<Stretch> {
+  ends = covering.flat_map(it => [it.span.start, it.span.end])
+  cuts = ends.map(it => it.clamp(drawn.start, drawn.end)).sorted()
+  var found = List<Stretch>()
+  for i in 1..cuts.size {
+    part = Span { start: cuts[i - 1], end: cuts[i] }
+    current = covering.filter(it => it.span.start <= part.start < part.end <= it.span.end)
+    if current.is_empty() { continue }
+    found.push(Stretch {
+      span: part,
+      reasons: current.map(it => Text(it.details.reason)).join("; "),
+    })
+  }
+
+  found
+}
+
+// It may be too small for its reason, so the screen also lists the day's closures.
+view ClosureMark(stretch: Stretch, drawn: Span) {
+  <p
+    class="closure shut"
+    title="Closed ({stretch.reasons})"
+    style.top="{top(drawn, stretch.span.start)}px"
+    style.height="{height(drawn, stretch.span)}px"
+  >
+    <small><strong>"Closed"</strong>" {stretch.reasons}"</small>
   </p>
 }
 

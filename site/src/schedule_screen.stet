@@ -3,6 +3,7 @@ import icons { Icon }
 import time { Date }
 import ../../src/account
 import ../../src/schedule { Sheet }
+import ./closure_list { ClosureList }
 import ./day_chart { DayChart }
 import ./day_loads { DayLoads }
 import ./layout { Shell }
@@ -22,6 +23,7 @@ view ScheduleScreen(edit day: Date? = none) at "/schedule" in Shell {
       </a>
     }
   </header>
+  <ClosureList listed={@sheet.closures} today={@sheet.today}/>
   if @sheet.lanes.is_empty() {
     <p class="empty">"The caretaker hasn't listed any machines yet."</p>
   } else if @sheet.marks.is_empty() {

@@ -28,9 +28,10 @@ pub fn closure_times(shown: ListedClosure, today: Date) -> Text {
   "{far_day_name(start.day, today)}, {locale.time(start.time)} – {last_day}{locale.time(end.time)}"
 }
 
-// For a day that may be up to a year off.
+// For a day that may be up to a year off. It's never "Tomorrow", which would mislead on another
+// day's schedule.
 pub fn far_day_name(day: Date, today: Date) -> Text {
-  if day.year == today.year { return day_name(day, today) }
+  if day.year == today.year { return full_day_name(day) }
   "{locale.date(day, :weekday)}, {locale.date(day)}"
 }
 
