@@ -74,6 +74,8 @@ export mutation add(
   machine_id: Text?,
   details: Details,
 ) {
+  claim if succeeds { refit.is_settled(old db, db, minute_of((old tx).now)) }
+
   // Nothing is canceled or stranded before the caretaker has been warned.
   claim if succeeds and agreed_warning.is_empty() {
     refit.cancels_nothing(old db, db)
@@ -103,6 +105,8 @@ export mutation update(
   agreed_warning: Text,
   change: Edit<Details>,
 ) -> Details {
+  claim if succeeds { refit.is_settled(old db, db, minute_of((old tx).now)) }
+
   // Nothing is canceled or stranded before the caretaker has been warned.
   claim if succeeds and agreed_warning.is_empty() {
     refit.cancels_nothing(old db, db)
@@ -122,6 +126,10 @@ export mutation update(
 }
 
 export mutation remove(staff: Staff, edit db: State, edit tx: Tx, seen: Seen<ListedClosure>) {
+  claim if succeeds {
+    identical(db, old db) or refit.is_settled(old db, db, minute_of((old tx).now))
+  }
+
   claim if succeeds { refit.cancels_nothing(old db, db) }
 
   (id, clock, now) = (seen.value.id, db.room.clock(), minute_of(tx.now))

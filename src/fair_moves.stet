@@ -1,6 +1,35 @@
 // What the claims about moving loads are stated in. None of this is run.
 part of refit
 
+// All that the saved rules need to know, after a caretaker has changed a machine, the
+// room or a closure.
+pub spec fn is_settled(before: State, after: State, now: Minute) -> Bool {
+  edited = State { ..after, loads: before.loads }
+  after.is_safe_since(edited)
+    and after.has_sound_runs_since(edited, now)
+    and after.only_moves_since(before)
+    and after.has_told_all_since(before)
+    and all_have_machines(after, now)
+    and leaves_begun_loads(before, after, now)
+    and every id: Text {
+      before.machines.row(id) is none or after.machines.row(id) is not none
+    }
+}
+
+// Each load that has begun keeps its wash, and any drying that's over or has been running all
+// along.
+spec fn leaves_begun_loads(before: State, after: State, now: Minute) -> Bool {
+  every id: Text {
+    if before.loads.row(id) is some(was) and was.slot.wash.start <= now {
+      after.loads.row(id) is some(load)
+        and load.slot.wash == was.slot.wash
+        and (load.slot.dry == was.slot.dry
+          or has_drying_to_come(before, was.slot, now, none)
+          or has_drying_to_come(after, was.slot, now, none))
+    }
+  }
+}
+
 // Each load is either moved fairly, if at all, or else hadn't begun and is gone.
 spec fn moves_fairly(before: State, after: State, now: Minute, reopened: Text?) -> Bool {
   every id: Text {
@@ -60,7 +89,7 @@ spec fn owes_notices_only_for(
   are_told and after.keeps_notices_of(before)
 }
 
-// Every load that hasn't begun has whole cycles of working machines.
+// Every load that hasn't begun has whole cycles of working machines, outside any closure.
 spec fn all_have_machines(db: State, now: Minute) -> Bool {
   every id: Text {
     if db.loads.row(id) is some(load) and now < load.slot.wash.start {

@@ -25,6 +25,9 @@ export mutation update(
   agreed_warning: Text,
   change: Edit<Room>,
 ) -> Room {
+  claim if succeeds { refit.is_settled(old db, db, minute_of((old tx).now)) }
+  claim if succeeds { db.late_dryings(minute_of((old tx).now)).is_empty() }
+
   // Nothing is canceled or stranded before the caretaker has been warned.
   claim if succeeds and agreed_warning.is_empty() {
     refit.cancels_nothing(old db, db)

@@ -42,6 +42,8 @@ export mutation update(
   agreed_warning: Text,
   change: Edit<Details>,
 ) -> Details {
+  claim if succeeds { refit.is_settled(old db, db, minute_of((old tx).now)) }
+
   // Nothing is canceled or stranded before the caretaker has been warned.
   claim if succeeds and agreed_warning.is_empty() {
     refit.cancels_nothing(old db, db)
@@ -86,6 +88,10 @@ export mutation remove(_: Staff, edit db: State, edit tx: Tx, seen: Seen<ListedM
 
   db.machines.remove(id)
   for (closure_id, shut) in db.closures.all().to_list() {
+    invariant every key: Text {
+      db.closures.row(key) is none or identical(db.closures.row(key), (old db).closures.row(key))
+    }
+
     if shut.machine_id == id { db.closures.remove(closure_id) }
   }
 }
