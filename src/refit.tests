@@ -4,6 +4,7 @@ import test_tabs { css }
 import time
 import server/saved_state
 import server/scenarios { wait }
+import ./closure { Closure }
 import ./loads
 import ./machine { CycleMinutes, Kind, Machine }
 import ./machines { break_down, change_machine }
@@ -292,6 +293,27 @@ test "any change to a full room keeps the rules" (
     _ = db.machines.update("{changed % 6}", it => it.minutes = minutes)
     _ = db.machines.update("{broken % 6}", it => it.is_out_of_order = true)
   })
+}
+
+test "any closure of a full room keeps the rules, and leaves in it only loads that have begun" (
+  hour: time.Hour,
+  delay: u8,
+  length: u8,
+  closed: u8?,
+) {
+  now = hour * 60
+  (start, machine_id) = (now + delay, closed.map(it => "{it % 4}"))
+  shut = Closure { machine_id, start, end: start + 1 + length, reason: "Repair" }
+  after = check_change(full_room(4, days: 1), now, db => db.closures.put("shut", shut))
+  for (_, load) in after.unfinished_loads(now) {
+    is_in_it = load.slot.runs().any(run => {
+      (machine_id else run.machine_id) == run.machine_id
+        and run.start < shut.end
+        and start < run.end
+    })
+
+    expect is_in_it == (after.why_stranded(load.slot, now) is not none)
+  }
 }
 
 // Its loads were asked for at any time and in any order. The dryers are quick, so it's the washers
