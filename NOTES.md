@@ -3,8 +3,8 @@
 ## Open questions
 Each says what the app does for now.
 
-- **Should a drying get a whole new cycle if the room was closed at its start, and a caretaker then reopens the room?** It doesn't, since its dryer was working, and so it counts as running. Its owner is told that it can go ahead as booked, though they may not have been able to start it.
-- **Should a stranded drying still get later tries once its dryer's closure has run out?** Not if its start has passed, since it's then on a working dryer, and its owner may have started it. It says "Needs help" until its booked end.
+- **Should a caretaker's change be able to bring forward a drying that its owner has put off?** It can. A drying that loses its dryer still takes the earliest whole cycle, which may be sooner than its owner can come. They're told, and can put it off again.
+- **Should "Running late" stop at the end of the last day that can be booked?** It doesn't, and nor do a caretaker's moves. That only matters if the room is open past midnight.
 
 ## Rules that always hold
 ### Loads
@@ -20,13 +20,15 @@ Each says what the app does for now.
 10. No load is given back or canceled during one of its cycles, unless the person has said that this machine is empty.
 11. Nothing is booked or moved into a closure of its machine or the room, and no load that hasn't begun is left in one.
 12. No closure cancels a load that has begun, or cancels or strands any without the caretaker's agreement and a notice to its owner.
+13. Only its owner puts a load off with "Running late", and doing so changes no other load.
+14. One choice in "Running late" puts a load off once, or leaves it exactly as it was.
 
 ### People
 | Who | May see | May do |
 |-|-|-|
 | A visitor | The sign-in form | Join, with a code that's mailed to them |
 | Someone who is waiting to be let in | Their own account | Change their name, apartment and password |
-| A resident | The machines, the hours, the closures, when each machine is taken, and their own loads and notices | Book loads, and give their own back |
+| A resident | The machines, the hours, the closures, when each machine is taken, and their own loads and notices | Book loads, and put off or give back their own |
 | A caretaker | Also who has each load, and everyone's name, apartment and email address | Also set up the machines and the room, add, change or remove closures, cancel a load, and let in, invite or disable residents |
 | An admin | The same as a caretaker | Also give roles, and disable caretakers and other admins |
 
@@ -47,22 +49,30 @@ Neighbors never see who has a machine, since that says when someone is home.
 - When a caretaker's change leaves a load in a closure, or without its machine, its hours or its wait, the load moves to the earliest run that starts at most 30 minutes later. Loads move one at a time, in order of their starts, and one takes the old times of a later one only if it has no other place. One that still fits is never moved, even if that would save another. If there's no run at all it's canceled, but only after the caretaker has been warned and has agreed. A warning names the first six, and counts the rest.
 - Such a change never cancels a load that has begun, or alters a cycle that's running. Its drying moves if a dryer is free in time. It's *stranded* if it has to stay on a machine that's out of order or in a closure, if the room will close before it's done, or if its drying is too short for the dryer's new cycle. The caretaker has to agree to a warning that says whose it is. It keeps its booking, and its owner is told of each of those once.
 - A drying on a dryer that's out of order isn't running, even once its start has passed. Like one that hasn't started, it moves to the earliest whole cycle of a working dryer, from the next minute, within the longest wait.
-- When a caretaker repairs or reopens a dryer after a stranded drying's start, that drying gets the same try at a whole new cycle, on any working dryer. Failing that it stays, its mark goes, and its notice says how many minutes are left, instead of "as booked". That also ends the mark of a closure that has run out, but not of one that's on or still to come.
+- When a caretaker repairs or reopens a dryer after a stranded drying's start, that drying gets the same try at a whole new cycle, on any working dryer. Failing that it stays, its mark goes, and its notice says that it couldn't get one. That also ends the mark of a closure that has run out, but not of one that's on or still to come.
 - A stranded drying gets another try whenever a caretaker adds or edits a machine, changes the room or a closure, cancels a load or disables someone. Stranded loads get a dryer in order of their starts. No neighbor is bumped for wet clothes, and a neighbor's giving back moves nobody.
-- While a load is stranded, its card and its row in the caretaker's list say "Needs help" and why, with no countdown or progress bar. If a caretaker's change ends that without moving the load, the mark goes, and its owner is told once that it can go ahead as booked. Otherwise each reason lasts until the booked end of the wash or drying that it's about. So a load whose washer broke goes on to its drying, since the app can't tell whether the clothes got washed.
+- While a load is stranded, its card and its row in the caretaker's list say "Needs help" and why, with no countdown or progress bar. If a caretaker's change ends that without moving the load, the mark goes, and its owner is told once that it can go ahead. That notice says "as booked" until its drying's start, and from that minute on it says how many minutes are left. Otherwise each reason lasts until the booked end of the wash or drying that it's about. So a load whose washer broke goes on to its drying, since the app can't tell whether the clothes got washed.
 - Lowering the number of loads, or of days that can be booked, cancels nothing.
 - A machine can't be removed while it has loads to come. No two machines have the same name, whatever its case or spacing.
 - Disabling someone cancels their loads that haven't begun. Turning a newcomer away disables them, unless they've been let in meanwhile.
 - A notice stays on its reader's first screen until they dismiss it, and is mailed to them too. Notices that haven't gone out yet share one mail, oldest first, so the latest news always comes last.
 
+### Running late
+- A resident can put a load off by 10, 20 or 30 minutes, as often as they like, counting from its latest times. Before the wash starts, that puts off the start of the wash, and of any drying, by exactly that much. From then until the drying starts, it puts off the drying alone, within the longest wait.
+- It isn't offered, and is refused, once the load's last cycle has started, or while the load says "Needs help".
+- Each cycle keeps its machine if it can. Otherwise it takes a whole cycle of the first listed one that will do, with the washer chosen first. A washer will only do if it ends by the drying's new start, and within the longest wait of it.
+- The time that's left behind is free at once, and no notice is sent. Like a giving back, it moves nobody else, even if they're stranded.
+- If the load can't be put off by that much, it stays as it was, and the resident is told why in a sentence, which names no neighbor.
+- If the load has moved since the choices were opened, even if it has moved back, or one of its cycles has started, nothing changes, and they're asked afresh.
+
 ### Closures
 - A closure covers one machine or the whole room, from a day and time until a later one, and has a reason of 1 to 100 characters. Closures may overlap. A cycle may end the minute that one starts, or start the minute that it ends.
 - Its times are read as a booking's are. A start earlier today means this minute, and an earlier day is refused. The end must be still to come, on a day at most 365 days after today. It keeps its instants if the time zone changes.
 - Caretakers see the closures that aren't over, in order of start. They can remove one, or change its times and reason, but not its start once it's on. One that's over can't be changed or removed. Removing a machine removes its closures.
-- A closure runs out by itself, with no notice. That repairs nothing: "Out of order" is separate, and has no end.
+- A closure runs out by itself, with no notice. That repairs nothing: "Out of order" is separate, and has no end. A stranded drying whose start has passed then gets no more tries, since its owner may have started it.
 - Adding, changing or removing one is a caretaker's change like any other. Its notices say what's closed, until when, and why. Shortening or removing one frees its time at once, moves no load back, and restores none that was canceled.
-- While a machine's own closure is on, it counts as out of order, so a drying on it isn't running. A closure of the room, or one that's still to come, never moves a running cycle.
+- While a machine's own closure is on, it counts as out of order, so a drying on it isn't running. A closure of the room, or one that's still to come, never moves a running cycle, and reopening the room gives a drying no new cycle.
 - A load that's stranded in a closure gives that closure's reason until the cycle's booked end, even if the closure runs out first. Each closure that strands it takes its own warning and notice, and a new reason or end for the same one doesn't.
-- The schedule marks each closure on the machines that it covers, within the hours that it draws, and lists all of that day's above the chart.
+- The schedule marks each closure on the machines that it covers, within the hours that it draws, and lists all of that day's above the chart. A mark shows only the lines that fit in it whole.
 - "The room right now" says what's closed, why and until when, counting on through closures and closed hours that touch. It gives a date where that's over six days off. "Open until" and "Free until" stop at the next closure. A machine that's both closed and out of order says "Out of order".
 - The first screen and the booking screen list the closures that are on, or that begin on a day that can be booked.
