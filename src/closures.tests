@@ -212,6 +212,24 @@ test "once its closure is removed, a stranded drying goes ahead, starts anew, or
   })
 }
 
+test "reopening the room gives a drying no new cycle, and from its start says what's left" {
+  play(() => {
+    (admin, ann) = ann_is_washing()
+    close(admin, "the room", on(1, "09:30"), on(1, "11:00"), is_warned: true)
+    (later, ending) = each(
+      (30m, "can go ahead as booked."),
+      (34m, "can go ahead as booked."),
+      (35m, "can go ahead. 60 minutes are left on Dryer 1."),
+      (80m, "can go ahead. 15 minutes are left on Dryer 1."),
+      (94m, "can go ahead. 1 minute is left on Dryer 1."),
+    )
+    wait(later)
+    remove_first(admin)
+    expect drying(ann) == "Dryer 1 09:45-10:45" and mark(ann) is none
+    expect news(ann).size == 2 and news(ann)[0].ends_with(ending)
+  })
+}
+
 test "a shorter closure gives a stranded drying another try, and a new reason only shows" {
   play(() => {
     (admin, ann) = ann_is_washing()
@@ -242,7 +260,7 @@ test "a drying leaves a dryer that's closed now, but no other closure moves a ru
 
     remove_first(admin)
     expect drying(ann) == expected and mark(ann) is none
-    expect news(ann)[0].ends_with("can go ahead as booked.") == is_running
+    expect news(ann)[0].ends_with("can go ahead. 57 minutes are left on Dryer 1.") == is_running
   })
 }
 

@@ -241,11 +241,12 @@ pub fn tell_cleared(edit db: State, edit tx: Tx, before: State, cause: Cause) {
 }
 
 fn how_it_goes_on(db: State, booked: Slot, now: Minute) -> Text {
-  if booked.dry is some(dry)
-      and db.machines.get(dry.machine_id) is some(dryer)
-      and dryer.was_reopened_since(dry.start) {
+  if booked.dry is some(dry) and dry.start <= now {
+    dryer = db.machines.get(dry.machine_id) else panic("a load without its dryer is stranded")
+    had_a_try = dryer.was_reopened_since(dry.start)
+    caveat = if had_a_try { ", but couldn't get a whole new cycle" } else { "" }
     left = (dry.end - now).with_noun("minute is", "minutes are")
-    return "can go ahead, but couldn't get a whole new cycle. {left} left on {dryer.name}."
+    return "can go ahead{caveat}. {left} left on {dryer.name}."
   }
 
   "can go ahead as booked."

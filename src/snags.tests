@@ -103,7 +103,8 @@ test "a drying that's too short still needs help after its start, unless it was 
     wait(9m)
     expect_needs_help(admin, ann, Trouble.cycle.reason)
     set_trouble(admin, :cycle, false)
-    expect go_aheads(ann) == 1
+    expect news(ann).size == 2
+    expect news(ann)[0].ends_with("can go ahead. 55 minutes are left on Dryer 1.")
 
     // Her drying is now running, on the cycle that she booked.
     change_machine(admin, "Dryer 1", it => it.minutes = 70)
