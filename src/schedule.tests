@@ -106,6 +106,29 @@ test "each closure is marked on the machines that it covers, with its reason" wi
   })
 }
 
+test "a closure's mark shows each line whole, or leaves it out" with test_tabs {
+  set_time_limit(2m)
+  play(() => {
+    admin = open_laundry()
+    reason = "Jiggling the pipes, greasing every bearing, and emptying the big gray trap of fluff"
+    for (hour, end) in [("10", "10:20"), ("11", "11:30"), ("12", "13:00"), ("14", "14:10")] {
+      close(admin, "Dryer 1", on(2, "{hour}:00"), on(2, end), reason)
+    }
+
+    tab = admin.open_tab("/schedule?day=2027-03-02")
+    tab.resize(390, 1600)
+    line = tab.bounding_boxes(css(".closure strong"))[0].height
+    for (mark, lines) in [(1, 1.0), (2, 1.0), (3, 3.0)] {
+      words = tab.bounding_box(css(".closure:nth-child({mark}) small"))
+      outline = tab.bounding_box(css(".closure:nth-child({mark})"))
+      expect (words.height - lines * line).abs() < 0.1
+      expect outline.y < words.y and words.y + words.height < outline.y + outline.height
+    }
+
+    expect tab.bounding_boxes(css(".closure:nth-child(4) small")).all(it => it.height == 0.0)
+  })
+}
+
 test "a closure that's outside the chart's hours is still listed" with test_tabs {
   play(() => {
     (admin, is_open) = (open_laundry(), each(true, false))

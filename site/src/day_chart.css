@@ -43,13 +43,15 @@
 .closed { background: repeating-linear-gradient(135deg, var(--muted) 0 5px, var(--border) 5px 6px) }
 .now { border-top: 2px solid var(--destructive) }
 
-/* Its words stay in sight below the heading, however long it lasts. */
-.closure { max-width: none; overflow: clip; border: 1px dashed var(--ink); background: var(--tint) }
+/* Its words stay in sight below the heading, however long it lasts, and are only cut between lines. */
+.closure { max-width: none; padding-top: 3px; overflow: clip; border: 1px dashed var(--ink); background: var(--tint) }
 .closure small {
   position: sticky;
   top: 7rem;
   display: block;
-  padding: 3px 0.25rem;
+  max-height: round(down, 100%, 1lh);
+  padding-inline: 0.25rem;
+  overflow: clip;
   color: var(--ink);
   font-size: 0.75rem;
   line-height: 1.2;
