@@ -38,7 +38,7 @@ pub fn own_loads(db: State, user: User, now: Minute) -> List<(Text, Load)> {
 }
 
 // A neighbor's load gets the same answer as one that doesn't exist.
-pub fn load_to_give_back(db: State, user: User, id: Str) -> Load {
+pub fn own_load(db: State, user: User, id: Str) -> Load {
   check_let_in(user)
   if db.loads.get(id) is some(load) and load.owner_id == user.id { return load }
   fail calls.not_found("That load is no longer booked.")

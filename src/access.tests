@@ -10,6 +10,7 @@ import ./machines { break_down }
 import ./main { play }
 import ./oversight
 import ./people { invited }
+import ./running_late { choosing }
 import ./scenes { book, confirming, first_load, from, open_laundry, resident }
 
 // This fails if a user can see or change what's another's, or use what's only for staff. It finds
@@ -136,9 +137,10 @@ fn set_up_users(name: Str) -> Customer {
   }
 }
 
-// Leaves the person with one load, and shows the test how another is given back.
+// Leaves the person with one load, and shows the test how another is put off and given back.
 fn book_loads(person: TestClient) {
   book(person, from("10:00", [false], day: 2))
+  person.send(choosing(person, 10))
   person.send(Server.loads.give_back(Seen.of(first_load(person))))
   book(person, from("10:00", [false], day: 2))
 }

@@ -3,6 +3,7 @@ import calls { Seen }
 import time { Date }
 import server/backend { Now, Tx, User }
 import ./access
+import ./running_late { Outlook }
 import ./shown { ShownSlot }
 import ./span { Minute, minute_of }
 import ./state { Load, State }
@@ -10,7 +11,8 @@ import ./state { Load, State }
 pub data BookedLoad { key id: Text, slot: ShownSlot }
 
 // `why_stranded` is kept out of the BookedLoad, since a change to that stops a giving back.
-pub data MyLoad { load: BookedLoad, why_stranded: Text? }
+// There's an `outlook` just while the load can be put off.
+pub data MyLoad { load: BookedLoad, why_stranded: Text?, outlook: Outlook? }
 
 // The user's loads that aren't done yet, in the order that they start. The time comes from the
 // server, so a countdown is right even on a device whose clock isn't.
@@ -23,6 +25,7 @@ export query mine(user: User, now: Now, db: State) -> MyLoads {
     loads: own.map(((id, load)) => MyLoad {
       load: BookedLoad { id, slot: shown.slot_of(db, clock, load.slot) },
       why_stranded: db.why_stranded(load.slot, minute),
+      outlook: running_late.outlook_of(db, id, load, minute),
     }),
     now: minute,
     today: clock.read(minute).day,
@@ -38,7 +41,7 @@ export mutation give_back(
 ) {
   claim frees_no_full_machine(old db, db, minute_of((old tx).now), empty_machine)
 
-  load = access.load_to_give_back(db, user, seen.value.id)
+  load = access.own_load(db, user, seen.value.id)
   remove_as_seen(edit db, tx, seen, load, empty_machine)
 }
 

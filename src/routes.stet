@@ -14,6 +14,7 @@ import ./oversight
 import ./people
 import ./reset
 import ./right_now
+import ./running_late
 import ./schedule
 import ./state { database }
 
@@ -37,6 +38,7 @@ pub fn add(edit router: backend.Router) {
   people.add_routes(edit router)
   reset.add_routes(edit router)
   right_now.add_routes(edit router)
+  running_late.add_routes(edit router)
   schedule.add_routes(edit router)
   backend.add_sign_out(edit router, database)
   router.background(() => account_mail.send_codes(database))

@@ -43,6 +43,6 @@ pub fn Slot.clashes_with(self, other: Slot) -> Bool {
   @blocks(other.wash) or (other.dry is some(dry) and @blocks(dry))
 }
 
-fn Slot.blocks(self, run: Run) -> Bool {
+pub fn Slot.blocks(self, run: Run) -> Bool {
   @wash.clashes_with(run) or (@dry is some(dry) and dry.clashes_with(run))
 }

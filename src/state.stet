@@ -148,7 +148,7 @@ pub fn State.note_reopening(edit self, earlier: State, machine_id: Text, now: Mi
   machine_id
 }
 
-fn State.is_open_for(self, run: Run) -> Bool { @room.closed_during(run.span()).is_empty() }
+pub fn State.is_open_for(self, run: Run) -> Bool { @room.closed_during(run.span()).is_empty() }
 
 fn State.has_no_closure_for(self, run: Run) -> Bool {
   // The rules and the code that moves loads both call this, so a slip here would fool both.

@@ -1,0 +1,262 @@
+import tasks
+import server/scenarios { TestClient, anonymous, wait }
+import ./account { joined, signed_in }
+import ./closures { close, on, remove_first }
+import ./machines { break_down }
+import ./main { play }
+import ./people { invited }
+import ./room { every_day }
+import ./scenes { book, booked, change_room, confirming, from, news, open_laundry, resident }
+
+with scenarios
+
+// ## Helpers
+
+fn outlook(person: TestClient) -> Outlook? {
+  copy person.send(Server.loads.mine()).loads[0].outlook
+}
+
+// The call that puts off this person's first load, as they see it now.
+pub fn choosing(person: TestClient, delay: Delay) -> calls.ExportCall<()> {
+  Server.running_late.put_off(Seen.of(outlook(person) else panic("it isn't offered")), delay)
+}
+
+fn choose(person: TestClient, delay: Delay) { person.send(choosing(person, delay)) }
+
+fn expect_refused(person: TestClient, delay: Delay, why: Str) {
+  before = booked(person)
+  expect choose(person, delay) fails e
+    and e.message == "This load can't be put off by {delay} minutes, since {why}."
+  expect booked(person) == before
+}
+
+const evening = "Washer 1 18:00-18:40, Dryer 1 18:40-19:40"
+const evening_plus_10 = "Washer 1 18:10-18:50, Dryer 1 18:50-19:50"
+
+// Returns the admin and Ann, who has a load with drying from this time.
+fn ann_has_load(time: Str) -> (TestClient, TestClient) {
+  (admin, ann) = (open_laundry(), resident("ann"))
+  book(ann, from(time))
+  (admin, ann)
+}
+
+// ## Before the wash
+
+test "a load is put off by exactly that much each time, and frees what it leaves behind" {
+  play(() => {
+    ((_, ann), bo) = (ann_has_load("18:00"), resident("bo"))
+    choose(ann, 20)
+    expect booked(ann) == ["Washer 1 18:20-19:00, Dryer 1 19:00-20:00"]
+    choose(ann, 10)
+    expect booked(ann) == ["Washer 1 18:30-19:10, Dryer 1 19:10-20:10"] and news(ann).is_empty()
+    book(bo, from("17:50", [false]))
+    expect booked(bo) == ["Washer 1 17:50-18:30"]
+  })
+}
+
+expect [-10, 0, 5, 10, 15, 20, 30, 40].filter(it => Delay.of(it) is not none) == [10, 20, 30]
+
+test "a drying takes the first listed dryer that's free, bumps nobody, and then keeps it" {
+  play(() => {
+    ((admin, ann), bo) = (ann_has_load("18:00"), resident("bo"))
+    book(bo, from("19:00"))
+    expect_refused(ann, 10, "no dryer is free for a whole cycle from 6:50 PM")
+    admin.send(Server.machines.add(:dryer, "Dryer 2", 45))
+    admin.send(Server.machines.add(:dryer, "A quick dryer", 30))
+    choose(ann, 10)
+    expect booked(ann) == ["Washer 1 18:10-18:50, Dryer 2 18:50-19:35"]
+    expect booked(bo) == ["Washer 1 19:00-19:40, Dryer 1 19:40-20:40"] and news(bo).is_empty()
+
+    bo.send(Server.loads.give_back(Seen.of(scenes.first_load(bo))))
+    choose(ann, 10)
+    expect booked(ann) == ["Washer 1 18:20-19:00, Dryer 2 19:00-19:45"]
+  })
+}
+
+test "a wash-only load takes a whole cycle of another washer, and can't be put off once it starts" {
+  play(() => {
+    (_, ann, bo) = (open_laundry(), resident("ann"), resident("bo"))
+    book(ann, from("18:00", [false]))
+    book(bo, from("18:40", [false]))
+    choose(ann, 30)
+    expect booked(ann) == ["Washer 2 18:30-19:20"] and booked(bo) == ["Washer 1 18:40-19:20"]
+    wait(9h + 29m)
+    too_late = choosing(ann, 10)
+    wait(1m)
+    expect outlook(ann) is none
+      and ann.send(too_late) fails e
+      and e.message == "This load can't be put off, since its last cycle has started."
+  })
+}
+
+test "another washer will only do if it ends by the drying's start, and within the longest wait" {
+  play(() => {
+    ((admin, ann), bo) = (ann_has_load("18:00"), resident("bo"))
+    book(bo, from("18:40", [false]))
+    admin.send(Server.machines.add(:washer, "Too slow", 41))
+    admin.send(Server.machines.add(:washer, "Too quick", 24))
+    expect_refused(ann, 10, "no washer that's free then would end just before its drying")
+    (minutes, end) = each((25, "18:35"), (40, "18:50"))
+    admin.send(Server.machines.add(:washer, "Washer 3", minutes))
+    choose(ann, 10)
+    expect booked(ann) == ["Washer 3 18:10-{end}, Dryer 1 18:50-19:50"]
+  })
+}
+
+test "a load isn't put off onto a washer that's out of order" {
+  play(() => {
+    (admin, ann) = (open_laundry(), resident("ann"))
+    break_down(admin, "Washer 2")
+    book(ann, from("18:00", [false, false]))
+    expect_refused(ann, 10, "no washer is free for a whole cycle from 6:10 PM")
+  })
+}
+
+test "a load can be put off until closing time, but not past it or into a closure" {
+  play(() => {
+    (admin, ann) = ann_has_load("20:10")
+    expect_refused(ann, 20, "the room closes before it would be done")
+    if each(true, false) {
+      close(admin, "Dryer 1", on(1, "21:50"), on(1, "22:00"))
+      expect_refused(ann, 10, "it would run into a closure of Dryer 1 (Vent)")
+    } else {
+      choose(ann, 10)
+      expect booked(ann) == ["Washer 1 20:20-21:00, Dryer 1 21:00-22:00"]
+    }
+  })
+}
+
+test "the limits on loads and on days don't stop a load from being put off" {
+  play(() => {
+    (admin, ann) = (open_laundry(), resident("ann"))
+    change_room(admin, it => it.week = every_day("00:00", "00:00"))
+    book(ann, from("23:10", [false, false], day: 2))
+    change_room(admin, it => (it.load_limit, it.days_ahead) = (1, 1))
+    choose(ann, 30)
+    expect booked(ann) == ["Washer 2 23:10-00:00", "Washer 1 23:40-00:20"]
+  })
+}
+
+// ## Once the wash has started
+
+test "from the wash's start until the drying's, the drying alone is put off" {
+  play(() => {
+    (_, ann) = ann_has_load("09:00")
+    wait(each(5m, 30m, 44m))
+    expect_refused(ann, 20, "wet clothes can't wait more than 15 minutes for their dryer")
+    choose(ann, 10)
+    expect booked(ann) == ["Washer 1 09:05-09:45, Dryer 1 09:55-10:55"] and news(ann).is_empty()
+  })
+}
+
+test "wet clothes can be put off again, up to the longest wait" {
+  play(() => {
+    (admin, ann) = ann_has_load("09:00")
+    change_room(admin, it => it.longest_wait = 30)
+    wait(30m)
+    choose(ann, 10)
+    wait(24m)
+    choose(ann, 20)
+    expect booked(ann) == ["Washer 1 09:05-09:45, Dryer 1 10:15-11:15"]
+    expect_refused(ann, 10, "wet clothes can't wait more than 30 minutes for their dryer")
+  })
+}
+
+test "a load can't be put off once its drying has started" {
+  play(() => {
+    (_, ann) = ann_has_load("09:00")
+    wait(44m)
+    too_late = choosing(ann, 10)
+    wait(1m)
+    expect outlook(ann) is none
+      and ann.send(too_late) fails e
+      and e.message == "This load can't be put off, since its last cycle has started."
+    expect booked(ann) == ["Washer 1 09:05-09:45, Dryer 1 09:45-10:45"]
+  })
+}
+
+test "a load can't be put off while it needs help, even if that would clear it" {
+  play(() => {
+    (admin, ann) = ann_has_load("09:00")
+    wait(10m)
+    request = choosing(ann, 10)
+    close(admin, "the room", on(1, "09:30"), on(1, each("11:00", "09:35")), is_warned: true)
+    expect outlook(ann) is none
+      and ann.send(request) fails e
+      and e.message == "This load can't be put off, since it needs the caretaker's help."
+    remove_first(admin)
+    choose(ann, 10)
+    expect booked(ann) == ["Washer 1 09:05-09:45, Dryer 1 09:55-10:55"]
+  })
+}
+
+// ## Who, and how often
+
+test "only its owner can put a load off" {
+  play(() => {
+    (admin, ann) = ann_has_load("18:00")
+    request = choosing(ann, 10)
+    for other in [resident("bo"), invited("cy", :caretaker).0, admin] {
+      expect other.send(request) fails e and e.message == "That load is no longer booked."
+    }
+
+    expect joined("mal").send(request) fails e and e.kind is :forbidden
+    expect anonymous().send(request) fails e and e.kind is :signed_out
+    expect booked(ann) == [evening]
+  })
+}
+
+test "a request that arrives twice at once puts the load off once" {
+  play(() => {
+    (_, ann) = ann_has_load("18:00")
+    request = choosing(ann, 10)
+    replies = simulate(only: [], () => tasks.map_index(2, _ => ann.post_call(request)))
+    expect replies.count(reply => reply.status() == 200) == 1
+    expect ann.send(request) fails e and e.code == "changed_elsewhere"
+    expect booked(ann) == [evening_plus_10]
+  })
+}
+
+test "a load is put off whole and once, even if the server crashes or its disk fails" {
+  play(() => {
+    (_, ann) = ann_has_load("18:00")
+    (request, same_try) = (choosing(ann, 10), ann.with_header("idempotency-key", "first-choice"))
+    _ = simulate(() => same_try.post_call(request))
+    expect booked(ann) == [evening] or booked(ann) == [evening_plus_10]
+    same_try.send(request)
+    expect booked(ann) == [evening_plus_10]
+  })
+}
+
+test "if putting a load off races a neighbor's booking, exactly one succeeds" {
+  play(() => {
+    ((_, ann), bo) = (ann_has_load("18:00"), resident("bo"))
+    both = [choosing(ann, 10), confirming(bo, from("19:00"))]
+    (callers, order) = ([copy ann, copy bo], each("ann", "bo", "at once"))
+    replies = match order {
+      "ann" => [0, 1].map(i => callers[i].post_call(both[i]))
+      "bo" => [1, 0].map(i => callers[i].post_call(both[i])).reversed()
+      else => simulate(only: [], () => tasks.map_index(2, i => callers[i].post_call(both[i])))
+    }
+
+    if replies[0].status() == 200 {
+      expect order != "bo" and replies[1].contains("nothing was booked")
+      expect booked(ann) == [evening_plus_10] and booked(bo).is_empty()
+    } else {
+      expect order != "ann" and replies[1].status() == 200 and replies[0].contains("no dryer")
+      expect booked(ann) == [evening]
+        and booked(bo) == ["Washer 1 19:00-19:40, Dryer 1 19:40-20:40"]
+    }
+  })
+}
+
+test "nothing changes if the wash has started since the choices were opened" {
+  play(() => {
+    (_, ann) = ann_has_load("18:00")
+    wait(8h + 59m)
+    request = choosing(ann, 10)
+    wait(1m)
+    expect ann.send(request) fails e and e.code == "changed_elsewhere"
+    expect booked(ann) == [evening]
+  })
+}
