@@ -115,7 +115,7 @@ pub fn rescue_stranded(edit db: State, edit tx: Tx) {
 }
 
 fn move_load(edit db: State, edit tx: Tx, id: Text, load: Load, moved: Slot, cause: Cause) {
-  db.loads.put(id, Load { ..load, slot: moved })
+  db.loads.put(id, load.moved_to(moved))
   start = cause.old_clock.describe(load.slot.start())
   text = "{cause.reason} Your load on {start} now has {describe_slot(db, moved)}."
   notices.tell(edit db, edit tx, load.owner_id, text, changed_load: id)

@@ -12,7 +12,7 @@ import ./state { Load, State }
 pub type Delay = Int where it == 10 or it == 20 or it == 30, "Choose 10, 20 or 30 minutes."
 
 // What a resident goes by when they choose. `next` is the first cycle that would be put off.
-pub data Outlook { load: BookedLoad, next: Kind }
+pub data Outlook { load: BookedLoad, moves: Int, next: Kind }
 
 // It's none if the load can't be put off at all.
 pub fn outlook_of(db: State, id: Text, load: Load, now: Minute) -> Outlook? {
@@ -20,6 +20,7 @@ pub fn outlook_of(db: State, id: Text, load: Load, now: Minute) -> Outlook? {
   if last_cycle.start <= now or db.why_stranded(load.slot, now) is not none { return none }
   Outlook {
     load: BookedLoad { id, slot: shown.slot_of(db, db.room.clock(), load.slot) },
+    moves: load.moves,
     next: if now < load.slot.start() { :washer } else { :dryer },
   }
 }
@@ -44,7 +45,7 @@ export mutation put_off(
     message: "This load has just moved or started, so it wasn't put off. Check its times, and choose again.",
   )
 
-  db.loads.put(id, Load { ..load, slot: later_slot(db, id, load.slot, delay, now) })
+  db.loads.put(id, load.moved_to(later_slot(db, id, load.slot, delay, now)))
 }
 
 // Puts off each cycle that hasn't started, or else fails with the reason.

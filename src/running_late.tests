@@ -217,6 +217,26 @@ test "a request that arrives twice at once puts the load off once" {
   })
 }
 
+test "an old request changes nothing, even once a caretaker has moved the load back" {
+  play(() => {
+    (admin, ann) = ann_has_load("09:00")
+    wait(10m)
+    request = choosing(ann, 10)
+    if each(true, false) {
+      ann.send(request)
+    } else {
+      close(admin, "Dryer 1", on(1, "09:45"), on(1, "09:55"))
+      remove_first(admin)
+    }
+
+    expect booked(ann) == ["Washer 1 09:05-09:45, Dryer 1 09:55-10:55"]
+    close(admin, "Dryer 1", on(1, "10:45"), on(1, "11:00"))
+    remove_first(admin)
+    expect ann.send(request) fails e and e.code == "changed_elsewhere"
+    expect booked(ann) == ["Washer 1 09:05-09:45, Dryer 1 09:45-10:45"]
+  })
+}
+
 test "a load is put off whole and once, even if the server crashes or its disk fails" {
   play(() => {
     (_, ann) = ann_has_load("18:00")

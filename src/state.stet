@@ -32,7 +32,11 @@ pub fn Profile.label(self) -> Text {
 // Two of the longest cycles, and the longest wait between them.
 pub const longest_load = 600
 
-pub data Load { owner_id: Text, slot: Slot } where slot.end() - slot.start() <= longest_load
+// `moves` counts its changes of slot, which tells a load that has moved back from one that stayed.
+pub data Load { owner_id: Text, slot: Slot, moves: Int = 0 }
+  where slot.end() - slot.start() <= longest_load
+
+pub fn Load.moved_to(self, moved: Slot) -> Load { Load { ..self, slot: moved, moves: @moves + 1 } }
 
 pub data LoadIndexes { end: store.Index<Minute>, owner_and_end: store.Index<(Text, Minute)> }
 
