@@ -12,6 +12,7 @@ import ./oversight
 import ./room { at, every_day }
 import ./scenes { book, change_room, from, loads_of, news, open_laundry, resident }
 import ./shown { ShownRun }
+import ./running_late
 
 data Appliance { name: Text, minutes: Int, is_broken: Bool = false }
 data Use { name: Text, start: Int, end: Int }
@@ -96,6 +97,25 @@ fn Book.with_loads(take self, who: Int, needs_drying: [Bool], asked: Int) -> Boo
   }
 
   self
+}
+
+fn Book.offers_running_late(self, entry: Entry) -> Bool {
+  entry.uses().any(use => @now < use.start) and not @needs_help(entry)
+}
+
+// Tries every washer with every dryer, its own ones first. Returns none if it's refused.
+fn Book.put_off(self, entry: Entry, minutes: Int) -> Entry? {
+  others = Book { ..self, entries: @entries.filter(it => it != entry) }
+  var washes = others.free_uses("Washer", entry.wash.start + minutes)
+  if entry.wash.start <= @now { washes = [entry.wash] }
+  for wash in washes.sorted_by(it => it.name != entry.wash.name) {
+    was = entry.dry else return Entry { ..entry, wash }
+    for dry in others.free_uses("Dryer", was.start + minutes).sorted_by(it => it.name != was.name) {
+      if wash.end <= dry.start <= wash.end + @longest_wait { return Entry { ..entry, wash, dry } }
+    }
+  }
+
+  none
 }
 
 fn Book.waits_too_long(self, entry: Entry) -> Bool {
@@ -229,6 +249,7 @@ type Setting =
 
 type Step =
   | book(Who, Count, [Bool; 3], Minutes)
+  | put_off(Who, Which, tens: Count)
   | give_back(Who)
   | cancel(Who)
   | change(Setting)
@@ -350,6 +371,19 @@ fn take_step(admin: TestClient, people: [TestClient], edit paper: Book, step: St
         expect people[who].send(Server.booking.offer(request)) is :refusal(_)
       }
     }
+    :put_off(who, which, tens) => {
+      own = people[who].send(Server.loads.mine()).loads
+      if own.is_empty() { return }
+      outlook = copy own[which % own.size].outlook else return
+      entry = entry_of(who, outlook.load)
+      request = Server.running_late.put_off(Seen.of(outlook), 10 * tens)
+      if paper.put_off(entry, 10 * tens) is some(later) {
+        people[who].send(request)
+        paper.entries = paper.entries.map(it => if it == entry { copy later } else { copy it })
+      } else {
+        expect people[who].send(request) fails e and e.message.contains("can't be put off by")
+      }
+    }
     :give_back(who) | :cancel(who) => {
       load = loads_of(people[who]).first() else return
       paper.entries.retain(it => it != entry_of(who, load))
@@ -415,6 +449,19 @@ test "they agree on closures around the start of a drying" with scenarios {
   ])
 }
 
+// Most loads can't be put off in a full room, so this makes space, and then tries each of them.
+test "they agree on running late, when there's a choice of machines" with scenarios {
+  set_time_limit(5m)
+  (pause, tens): (Int, Count) = (each(0, 5, 44), each(1, 2, 3))
+  setting: Setting = each(:longest_wait(90), :cycle(1, 10), :shutdown(2, 90, 20))
+  var steps: List<(Int, Step)> = [(0, :add_dryer), (0, :change(setting)), (pause, :add_dryer)]
+  for which in reverse 0..3 {
+    steps += [(0, :put_off(1, which, tens)), (0, :put_off(0, which, tens))]
+  }
+
+  compare_morning(steps + [(1, :change(:breakdown(2))), (0, :put_off(0, 0, 1))])
+}
+
 fn compare_morning(steps: List<(Int, Step)>) {
   play(() => {
     (admin, people) = (open_laundry(), [resident("ann"), resident("bo")])
@@ -436,6 +483,8 @@ fn compare_morning(steps: List<(Int, Step)>) {
         held = own.map(it => entry_of(who, it.load))
         expect in_order(held) == in_order(paper.entries.filter(it => it.who == who))
         expect own.map(it => it.why_stranded is not none) == held.map(it => paper.needs_help(it))
+        expect own.map(it => it.outlook is not none)
+          == held.map(it => paper.offers_running_late(it))
         expect news(person).size == paper.notice_counts[who]
       }
     }
