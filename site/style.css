@@ -25,6 +25,7 @@
 .columns > .beside { flex: 1 1 20rem }
 .columns:has(> .beside) > .wide { flex: 100 1 22rem }
 .day-buttons { --gap: 0.25rem }
+.delays button { flex: 1 }
 .first-steps { line-height: 2 }
 .note { white-space: pre-line; overflow-wrap: anywhere }
 .news { display: flex; align-items: center; gap: 0.75rem }

@@ -1,4 +1,5 @@
 import tasks
+import test_tabs { BrowserTab, css }
 import server/scenarios { TestClient, anonymous, wait }
 import ./account { joined, signed_in }
 import ./closures { close, on, remove_first }
@@ -6,7 +7,7 @@ import ./machines { break_down }
 import ./main { play }
 import ./people { invited }
 import ./room { every_day }
-import ./scenes { book, booked, change_room, confirming, from, news, open_laundry, resident }
+import ./scenes { book, booked, change_room, confirming, from, news, open_laundry, resident, steps }
 
 with scenarios
 
@@ -278,5 +279,121 @@ test "nothing changes if the wash has started since the choices were opened" {
     wait(1m)
     expect ann.send(request) fails e and e.code == "changed_elsewhere"
     expect booked(ann) == [evening]
+  })
+}
+
+// ## The card
+
+fn open_choices(person: TestClient) -> BrowserTab {
+  tab = person.open_tab("/")
+  tab.click(css("article button", text: "Running late"))
+  tab
+}
+
+const asked_afresh =
+  "This load has just moved or started, so it wasn't put off. Check its times, and choose again."
+
+test "a resident puts a load off twice from its card, and can then give it back" with test_tabs {
+  play(() => {
+    (_, ann) = ann_has_load("18:00")
+    tab = open_choices(ann)
+    expect tab.is_visible("Put off the wash and the drying by:")
+    expect tab.texts(css("dialog button")) == ["10 min", "20 min", "30 min", "Keep these times"]
+    tab.click("Keep these times")
+    expect booked(ann) == [evening]
+
+    tab.click("Running late for Washer 1 on Mar 1 at 6:00 PM")
+    tab.double_click("20 min")
+    expect steps(tab) == ["Washer 1 6:20 PM – 7:00 PM", "No wait", "Dryer 1 7:00 PM – 8:00 PM"]
+    tab.click("Running late for Washer 1 on Mar 1 at 6:20 PM")
+    tab.set_network(:lost_reply(1))
+    tab.click("10 min")
+    wait(30s)
+    expect steps(tab) == ["Washer 1 6:30 PM – 7:10 PM", "No wait", "Dryer 1 7:10 PM – 8:10 PM"]
+
+    tab.click("Give back Washer 1 on Mar 1 at 6:30 PM")
+    tab.click("Give it back")
+    expect booked(ann).is_empty()
+  })
+}
+
+test "a choice that's refused says why, and a shorter one can follow" with test_tabs {
+  play(() => {
+    (_, ann) = ann_has_load("20:10")
+    tab = open_choices(ann)
+    tab.click("20 min")
+    expect tab.is_visible(
+      "This load can't be put off by 20 minutes, since the room closes before it would be done."
+    )
+    tab.click("10 min")
+    expect steps(tab) == ["Washer 1 8:20 PM – 9:00 PM", "No wait", "Dryer 1 9:00 PM – 10:00 PM"]
+  })
+}
+
+test "if the wash starts while the choices are open, the resident is asked afresh" with test_tabs {
+  play(() => {
+    (_, ann) = ann_has_load("18:00")
+    wait(8h + 59m)
+    tab = open_choices(ann)
+    wait(each(60s, 3m))
+    expect tab.is_visible("Put off the wash and the drying by:")
+    tab.click("10 min")
+    expect booked(ann) == [evening] and tab.is_visible(asked_afresh)
+    expect tab.is_visible("Put off just the drying by:")
+    wait(1s)
+    tab.click("10 min")
+    expect steps(tab) == ["Washer 1 6:00 PM – 6:40 PM", "10 min wait", "Dryer 1 6:50 PM – 7:50 PM"]
+  })
+}
+
+test "if the load moves while the choices are open, they start again from its new times"
+    with test_tabs {
+  play(() => {
+    (_, ann) = ann_has_load("18:00")
+    tab = open_choices(ann)
+    has_heard = each(true, false)
+    if not has_heard { tab.set_network(:offline) }
+    choose(ann, 10)
+    wait(5s)
+    tab.set_network(:ok)
+    tab.click("20 min")
+    expect booked(ann) == [evening_plus_10] and tab.is_visible(asked_afresh)
+    expect tab.texts(css("dialog .step"))
+      == ["Washer 1 6:10 PM – 6:50 PM", "Dryer 1 6:50 PM – 7:50 PM"]
+    wait(1s)
+    tab.click("20 min")
+    expect booked(ann) == ["Washer 1 18:30-19:10, Dryer 1 19:10-20:10"]
+  })
+}
+
+test "the card stops offering it when the last cycle starts, and open choices then say so"
+    with test_tabs {
+  play(() => {
+    (_, ann) = (open_laundry(), resident("ann"))
+    (is_dried, later, question) =
+      each((true, 44m, "Put off just the drying by:"), (false, 4m, "Put off the wash by:"))
+    book(ann, from("09:00", [is_dried]))
+    before = booked(ann)
+    wait(later)
+    tab = open_choices(ann)
+    expect tab.is_visible(question)
+    wait(70s)
+    tab.click("10 min")
+    expect tab.is_visible("This load can't be put off, since its last cycle has started.")
+    tab.click("Keep these times")
+    expect tab.texts(css("article button")) == ["Give back"] and booked(ann) == before
+  })
+}
+
+test "a load that's put off past midnight moves to the next day's cards" with test_tabs {
+  play(() => {
+    (admin, ann) = (open_laundry(), resident("ann"))
+    change_room(admin, it => it.week = every_day("00:00", "00:00"))
+    book(ann, from("23:40", [false]))
+    tab = open_choices(ann)
+    tab.click("30 min")
+    expect tab.texts(css(".my-loads h2")) == ["Tomorrow"]
+    expect steps(tab) == ["Washer 1 12:10 AM – 12:50 AM", "Wash only"]
+    expect tab.is_visible("Put off by 30 minutes.")
   })
 }

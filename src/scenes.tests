@@ -82,6 +82,7 @@ pub fn expect_needs_help(admin: TestClient, person: TestClient, reasons: Str) {
   (tab, office) = (person.open_tab("/"), admin.open_tab("/schedule"))
   expect tab.texts(css("article h3")) == ["Needs help"] and tab.texts(css(".snags")) == [reasons]
   expect not tab.has_text(css("article"), "left") and tab.count(css("progress")) == 0
+  expect tab.texts(css("article button")) == ["Give back"]
   expect office.texts(css(".day-loads li:first-child .snags")) == ["Needs help {reasons}"]
   tab.close()
   office.close()

@@ -3,12 +3,15 @@ import calls
 import widgets/dialog
 import widgets/toasts
 import ../../src/loads { BookedLoad }
+import ../../src/running_late { Outlook }
 import ../../src/shown { ShownSlot }
+import ./running_late_dialog { RunningLateDialog }
 import ./slot_steps { SlotSteps }
 import ./wording
 
-pub view LoadCard(load: BookedLoad, why_stranded: Text?, now: Int) {
+pub view LoadCard(load: BookedLoad, why_stranded: Text?, outlook: Outlook?, now: Int) {
   var is_asking = false
+  var choosing_for: Outlook? = none
   live decision = calls.deciding_on(load)
   live start = load.slot.wash.span.start
   live end = (load.slot.dry else load.slot.wash).span.end
@@ -18,13 +21,24 @@ pub view LoadCard(load: BookedLoad, why_stranded: Text?, now: Int) {
       <h3>
         {if why_stranded is none { stage(load.slot, now) } else { "Needs help" }}
       </h3>
-      <button
-        class="small end"
-        aria-label="Give back {wording.load_name(load.slot)}"
-        on.click={@is_asking = true}
-      >
-        "Give back"
-      </button>
+      <div class="row end">
+        if outlook is not none {
+          <button
+            class="small"
+            aria-label="Running late for {wording.load_name(load.slot)}"
+            on.click={@choosing_for = outlook}
+          >
+            "Running late"
+          </button>
+        }
+        <button
+          class="small"
+          aria-label="Give back {wording.load_name(load.slot)}"
+          on.click={@is_asking = true}
+        >
+          "Give back"
+        </button>
+      </div>
     </div>
     <SlotSteps slot={load.slot}/>
     if why_stranded is some(reasons) {
@@ -33,6 +47,9 @@ pub view LoadCard(load: BookedLoad, why_stranded: Text?, now: Int) {
       <progress aria-label="Progress" value="{now - @start}" max="{@end - @start}"></progress>
     }
   </article>
+  if @choosing_for is some(opened) {
+    <RunningLateDialog opened={opened} on.close={@choosing_for = none}/>
+  }
   if @is_asking {
     <GiveBackDialog
       slot={load.slot}
