@@ -449,13 +449,13 @@ test "they agree on closures around the start of a drying" with scenarios {
   ])
 }
 
-// Most loads can't be put off in a full room, so this makes space, and then tries each of them.
+// Most loads can't be put off in a full room, so this makes space, and then tries each twice.
 test "they agree on running late, when there's a choice of machines" with scenarios {
   set_time_limit(5m)
   (pause, tens): (Int, Count) = (each(0, 5, 44), each(1, 2, 3))
   setting: Setting = each(:longest_wait(90), :cycle(1, 10), :shutdown(2, 90, 20))
   var steps: List<(Int, Step)> = [(0, :add_dryer), (0, :change(setting)), (pause, :add_dryer)]
-  for which in reverse 0..3 {
+  for which in [0, 1, 2, 2, 1, 0] {
     steps += [(0, :put_off(1, which, tens)), (0, :put_off(0, which, tens))]
   }
 

@@ -99,6 +99,7 @@ test "another washer will only do if it ends by the drying's start, and within t
     expect_refused(ann, 10, "no washer that's free then would end just before its drying")
     (minutes, end) = each((25, "18:35"), (40, "18:50"))
     admin.send(Server.machines.add(:washer, "Washer 3", minutes))
+    admin.send(Server.machines.add(:washer, "Listed last", 30))
     choose(ann, 10)
     expect booked(ann) == ["Washer 3 18:10-{end}, Dryer 1 18:50-19:50"]
   })
