@@ -36,7 +36,12 @@ view HomeScreen() at "/" in Shell {
       for day in days_of(@mine.loads) key day.day_number() {
         <h2>{wording.day_name(day, @mine.today)}</h2>
         for own in @mine.loads if own.load.slot.wash.start.day == day key own.load.id {
-          <LoadCard load={own.load} why_stranded={own.why_stranded} outlook={own.outlook} now={@mine.now}/>
+          <LoadCard
+            load={own.load}
+            why_stranded={own.why_stranded}
+            outlook={own.outlook}
+            now={@mine.now}
+          />
         }
       }
     </div>

@@ -11,6 +11,7 @@ pub view RunningLateDialog(opened: Outlook, on.close) {
   var asked = opened
 
   fn choose(delay: Delay) {
+    // allow(unchecked-edit): No refresh changes `asked`, so it's just what the dialog has shown.
     await Server.running_late.put_off(Seen.of(@asked), delay) catch error {
       if error.code == "changed_elsewhere" {
         // The screen may not have heard of the change yet, so this asks the server.
@@ -27,6 +28,7 @@ pub view RunningLateDialog(opened: Outlook, on.close) {
   }
 
   <dialog.Dialog aria-label="Running late" on.close={on.close()}>
+    // allow(unchecked-edit): Its one field is the delay that's pressed, which isn't a saved value.
     <form on.submit={await choose(form)}>
       <h2>"Running late"</h2>
       <SlotSteps slot={@asked.load.slot}/>
@@ -38,7 +40,9 @@ pub view RunningLateDialog(opened: Outlook, on.close) {
           }
         </div>
       </fieldset>
-      <footer><button type="button" autofocus on.click={on.close()}>"Keep these times"</button></footer>
+      <footer>
+        <button type="button" autofocus on.click={on.close()}>"Keep these times"</button>
+      </footer>
     </form>
   </dialog.Dialog>
 }
