@@ -1,4 +1,6 @@
 // Putting off a load whose owner has been held up.
+part late_moves
+
 import calls { CallError, Seen }
 import server/backend { Tx, User }
 import ./access
@@ -16,6 +18,10 @@ pub data Outlook { load: BookedLoad, moves: Int, next: Kind }
 
 // It's none if the load can't be put off at all.
 pub fn outlook_of(db: State, id: Text, load: Load, now: Minute) -> Outlook? {
+  claim (result is none)
+    == (load.slot.runs().all(run => run.start <= now)
+      or db.why_stranded(load.slot, now) is not none)
+
   last_cycle = load.slot.dry else load.slot.wash
   if last_cycle.start <= now or db.why_stranded(load.slot, now) is not none { return none }
   Outlook {
@@ -32,6 +38,41 @@ export mutation put_off(
   seen: Seen<Outlook>,
   delay: Delay,
 ) {
+  spec chosen = seen.value.load.id
+  spec minute = minute_of((old tx).now)
+
+  // Only its owner puts a load off, and nothing else changes.
+  claim if succeeds { (old db).loads.row(chosen)?.owner_id == user.id }
+  claim db.loads.differs_only_at((old db).loads, chosen)
+  claim identical(db, State { ..old db, loads: db.loads })
+
+  // One choice puts it off once, from the times and the cycle that were seen, and then it's stale.
+  claim if succeeds {
+    (old db).loads.row(chosen) is some(was)
+      and db.loads.row(chosen) is some(moved)
+      and (old db).why_stranded(was.slot, minute) is none
+      and will_do(old db, chosen, was.slot, moved.slot, delay, minute)
+      and shown.shows(old db, seen.value.load.slot, was.slot)
+      and (seen.value.next is :washer) == (minute < was.slot.wash.start)
+      and was.moves == seen.value.moves < moved.moves
+  }
+
+  // Or else it's left exactly as it was.
+  claim if fails { identical(db, old db) }
+
+  // It's accepted whenever any slot will do, and no cycle leaves a machine that it could keep.
+  claim every other: Slot {
+    if access.is_let_in(user)
+        and (old db).loads.row(chosen) is some(was)
+        and was.owner_id == user.id
+        and outlook_of(old db, chosen, was, minute) == seen.value
+        and will_do(old db, chosen, was.slot, other, delay, minute) {
+      succeeds
+        and db.loads.row(chosen) is some(moved)
+        and keeps_as_many(was.slot, moved.slot, other)
+    }
+  }
+
   (id, now) = (seen.value.load.id, minute_of(tx.now))
   load = access.own_load(db, user, id)
   current = outlook_of(db, id, load, now) else {
@@ -50,6 +91,14 @@ export mutation put_off(
 
 // Puts off each cycle that hasn't started, or else fails with the reason.
 fn later_slot(db: State, id: Text, booked: Slot, delay: Delay, now: Minute) -> Slot {
+  proved require now < (booked.dry else booked.wash).start
+  claim if succeeds { will_do(db, id, booked, result, delay, now) }
+  claim every other: Slot {
+    if will_do(db, id, booked, other, delay, now) {
+      succeeds and keeps_as_many(booked, result, other)
+    }
+  }
+
   wash = if now < booked.start() { later_wash(db, id, booked, delay) } else { booked.wash }
   dry = booked.dry else return Slot { wash, dry: none }
   if dry.start + delay - wash.end > db.room.longest_wait {
@@ -79,11 +128,17 @@ fn later_wash(db: State, id: Text, booked: Slot, delay: Delay) -> Run {
 
 // The whole cycles that the load with this id could have from `start`, in the machines' order.
 fn free_runs(db: State, id: Text, kind: Kind, start: Minute) -> List<Run> {
+  claim every run: Run {
+    result.has(run) == (run.start == start and can_have(db, id, run, kind))
+  }
+
   cycles = db.all_machines().map(it => Run { machine_id: it.id, start, end: start + it.minutes })
   cycles.filter(run => db.allows(run, kind) and not is_taken(db, id, run))
 }
 
 fn is_taken(db: State, id: Text, run: Run) -> Bool {
+  claim result == not is_untaken(db, id, run)
+
   db.loads_during(run.span()).any(((other_id, other)) => other_id != id and other.slot.blocks(run))
 }
 
