@@ -61,6 +61,7 @@ Neighbors never see who has a machine, since that says when someone is home.
 - A resident can put a load off by 10, 20 or 30 minutes, as often as they like, counting from its latest times. Before the wash starts, that puts off the start of the wash, and of any drying, by exactly that much. From then until the drying starts, it puts off the drying alone, within the longest wait.
 - It isn't offered, and is refused, once the load's last cycle has started, or while the load says "Needs help".
 - Each cycle keeps its machine if it can. Otherwise it takes a whole cycle of the first listed one that will do, with the washer chosen first. A washer will only do if it ends by the drying's new start, and within the longest wait of it.
+- The hours, the closures and the other loads limit it, but the number of loads and of days that can be booked don't.
 - The time that's left behind is free at once, and no notice is sent. Like a giving back, it moves nobody else, even if they're stranded.
 - If the load can't be put off by that much, it stays as it was, and the resident is told why in a sentence, which names no neighbor.
 - If the load has moved since the choices were opened, even if it has moved back, or one of its cycles has started, nothing changes, and they're asked afresh.
