@@ -3,7 +3,7 @@ import random
 import test_tabs { css }
 import time
 import server/saved_state
-import server/scenarios { wait }
+import server/scenarios { TestClient, wait }
 import ./closure { Closure }
 import ./loads
 import ./machine { CycleMinutes, Kind, Machine }
@@ -11,7 +11,9 @@ import ./machines { break_down, change_machine }
 import ./main { play }
 import ./roles { Role }
 import ./room { WaitMinutes, at }
-import ./scenes { book, booked, change_room, first_load, from, news, open_laundry, resident }
+import ./scenes {
+  book, booked, change_room, first_load, from, needs_help, news, open_laundry, resident,
+}
 
 test "a shorter wait moves the loads that would wait too long, and no others" with scenarios {
   play(() => {
@@ -226,6 +228,44 @@ test "the new cycle can be on another dryer, bumps nobody, and is only tried at 
     drying = if is_freed_first { "Dryer 2 09:47-11:17" } else { "Old dryer 09:45-10:45" }
     expect booked(ann) == ["Washer 1 09:05-09:45, {drying}"] and news(ann).size == 2
     expect booked(bo) == ["Washer 2 09:40-10:30, Old dryer 10:45-11:45"]
+  })
+}
+
+// ## A drying that had already lost its place
+
+// Ann is washing, and is stranded on Dryer 1. Bo has Washer 2 at 9:10, and Dryer 2 at 10:00.
+fn ann_is_stranded() -> (TestClient, TestClient, TestClient) {
+  (admin, ann, bo) = (open_laundry(), resident("ann"), resident("bo"))
+  admin.send(Server.machines.add(:dryer, "Dryer 2", 60))
+  book(ann, from("09:05"))
+  book(bo, from("09:10"))
+  wait(6m)
+  break_down(admin, "Dryer 1", is_warned: true)
+  (admin, ann, bo)
+}
+
+const anns_load = "Washer 1 09:05-09:45, Dryer 1 09:45-10:45"
+
+test "a quicker washer doesn't give its load's dryer to a stranded neighbor" with scenarios {
+  play(() => {
+    (admin, ann, bo) = ann_is_stranded()
+    change_machine(admin, "Washer 2", it => it.minutes = 45)
+    expect booked(bo) == ["Washer 2 09:10-09:55, Dryer 2 09:55-10:55"]
+    expect booked(ann) == [anns_load] and needs_help(ann) and news(ann).size == 1
+  })
+}
+
+test "a stranded drying gets only the time that a quicker dryer's load leaves free" with scenarios {
+  play(() => {
+    (admin, ann, bo) = ann_is_stranded()
+    change_machine(admin, "Dryer 2", it => it.minutes = 55)
+    expect booked(bo) == ["Washer 2 09:10-10:00, Dryer 2 10:00-10:55"]
+    expect booked(ann) == [anns_load] and needs_help(ann) and news(ann).size == 1
+
+    change_machine(admin, "Dryer 2", it => it.minutes = 15)
+    expect booked(bo) == ["Washer 2 09:10-10:00, Dryer 2 10:00-10:15"]
+    expect booked(ann) == ["Washer 1 09:05-09:45, Dryer 2 09:45-10:00"] and not needs_help(ann)
+    expect news(ann).size == 2 and news(ann)[0].ends_with("and then Dryer 2 at 9:45 AM.")
   })
 }
 

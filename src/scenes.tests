@@ -77,6 +77,10 @@ pub fn news(person: TestClient) -> List<Text> {
   person.send(Server.notices.mine()).map(it => it.text)
 }
 
+pub fn needs_help(person: TestClient) -> Bool {
+  person.send(Server.loads.mine()).loads.any(it => it.why_stranded is not none)
+}
+
 // The person's one card, and the first row of the caretaker's list, give just these reasons.
 pub fn expect_needs_help(admin: TestClient, person: TestClient, reasons: Str) {
   (tab, office) = (person.open_tab("/"), admin.open_tab("/schedule"))
