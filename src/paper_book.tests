@@ -147,11 +147,15 @@ fn Book.is_owed_a_cycle(self, before: Book, entry: Entry) -> Bool {
   entry.dry is some(dry) and dry.start <= @now and before.is_stopped(dry) and not @is_stopped(dry)
 }
 
+fn Book.had_lost_its_place(self, entry: Entry) -> Bool {
+  entry.wash.start <= @now and not @fits(entry)
+}
+
 // Brings the entries into line with a caretaker's change. Returns none if that's refused.
 fn Book.refitted(take self, before: Book) -> Book? {
   misfits = @entries
     .filter(it => not @fits(it) or @is_owed_a_cycle(before, it))
-    .sorted_by(it => (it.wash.start, it.end()))
+    .sorted_by(it => (before.had_lost_its_place(it), it.wash.start, it.end()))
   @entries = @entries.filter(it => it.wash.start <= @now or @fits(it))
   var as_booked = copy before.entries
   for turn, entry in misfits {

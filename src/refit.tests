@@ -421,6 +421,67 @@ fn has_dryer_after(db: State, wash: Run, now: Minute) -> Bool {
   false
 }
 
+// ## One change after another
+
+// The washers are quicker than the dryers, so by minute 500 several loads are waiting to be dried.
+fn crowded_room(edit rng: random.Rng) -> State {
+  var db = State {}
+  db.room.longest_wait = [15, 60, 120][rng.below(3)]
+  for i in 0..6 {
+    kind: Kind = if i % 2 == 0 { :washer } else { :dryer }
+    minutes = if kind is :washer { 20 + rng.below(40) } else { 30 + rng.below(40) }
+    db.machines.put("{i}", Machine { id: "{i}", kind, name: "{i}", minutes })
+  }
+
+  for i in 0..4 + rng.below(12) {
+    laundry = db.planner_for(Span { start: 440 + rng.below(80), end: 1320 })
+    found = laundry.earliest(true) else continue
+    db.loads.put("{i}", Load { owner_id: "{i}", slot: found })
+  }
+
+  db
+}
+
+// The same seed makes the same change.
+fn make_any_change(edit db: State, now: Minute, seed: Int) {
+  var rng = random.new(u64(seed))
+  (id, start) = ("{rng.below(6)}", now + rng.below(60))
+  shut = Closure { machine_id: id, start, end: start + 1 + rng.below(60), reason: "Repair" }
+  match rng.below(5) {
+    0 => _ = db.machines.update(id, it => it.is_out_of_order = true)
+    1 => db.closures.put("{seed}", shut)
+    2 => db.closures.put("{seed}", Closure { ..shut, machine_id: none })
+    else => _ = db.machines.update(id, it => it.minutes = max(10, it.minutes + rng.below(41) - 20))
+  }
+}
+
+// It may still move, and its dryer, the hours or a closure rule out the time that it has.
+fn has_lost_drying(db: State, load: Load, now: Minute) -> Bool {
+  load.slot.dry is some(dry) and db.can_move_drying(dry, now) and not db.allows(dry, :dryer)
+}
+
+test "neighbors move just as if a drying that had lost its place were staying put" (seed: u64) {
+  var rng = random.new(seed), db = crowded_room(edit rng)
+  for now in 490..520 by 5 {
+    // In the twin, nobody wants a dryer for those clothes, and their times are closed instead.
+    var twin = copy db
+    for (id, load) in db.unfinished_loads(now).filter(((_, it)) => has_lost_drying(db, it, now)) {
+      Run { machine_id, start, end } = load.slot.dry else panic("it has a drying")
+      twin.closures.put("kept by {id}", Closure { machine_id, start, end, reason: "Kept" })
+      twin.loads.put(id, Load { ..load, slot: Slot { ..load.slot, dry: none } })
+    }
+
+    change = rng.below(1_000_000)
+    db = check_change(db, now, it => make_any_change(edit it, now, change))
+    twin = check_change(twin, now, it => make_any_change(edit it, now, change))
+    for (id, load) in twin.unfinished_loads(now) {
+      if load.slot.is_dried() and not has_lost_drying(twin, load, now) {
+        expect db.loads.get(id) == load
+      }
+    }
+  }
+}
+
 test "a dryer breaks in a large room that's booked solid for four weeks" {
   set_time_limit(120s)
   before = full_room(20, days: 28)
