@@ -11,7 +11,7 @@ Each says what the app does for now.
 1. A wash and its drying are booked together or not at all, and are given back together. Nobody can give back only the drying.
 2. Drying never starts before its wash ends, even when it's moved.
 3. Wet clothes never wait for their dryer longer than the caretaker allows, even when their drying is moved.
-4. No machine is booked for two loads at once, even when two neighbors confirm at the same moment.
+4. No machine is booked for two loads at once, counting the bookings that stranded loads keep, even when two neighbors confirm at the same moment.
 5. A wash is booked on a working washer and a drying on a working dryer, each for one whole cycle, while the room is open, and never in the past. No later change to the machines or the hours makes that untrue of a load that hasn't begun.
 6. A resident gets exactly the plan that they confirmed, or nothing.
 7. Nobody books in someone else's name, or more loads than the caretaker allows.
@@ -22,6 +22,7 @@ Each says what the app does for now.
 12. No closure cancels a load that has begun, or cancels or strands any without the caretaker's agreement and a notice to its owner.
 13. Only its owner puts a load off with "Running late", and doing so changes no other load.
 14. One choice in "Running late" puts a load off once, or leaves it exactly as it was.
+15. No load is canceled or moved to make room for a drying that had lost its place before the change.
 
 ### People
 | Who | May see | May do |
@@ -50,7 +51,7 @@ Neighbors never see who has a machine, since that says when someone is home.
 - Such a change never cancels a load that has begun, or alters a cycle that's running. Its drying moves if a dryer is free in time. It's *stranded* if it has to stay on a machine that's out of order or in a closure, if the room will close before it's done, or if its drying is too short for the dryer's new cycle. The caretaker has to agree to a warning that says whose it is. It keeps its booking, and its owner is told of each of those once.
 - A drying on a dryer that's out of order isn't running, even once its start has passed. Like one that hasn't started, it moves to the earliest whole cycle of a working dryer, from the next minute, within the longest wait.
 - When a caretaker repairs or reopens a dryer after a stranded drying's start, that drying gets the same try at a whole new cycle, on any working dryer. Failing that it stays, its mark goes, and its notice says that it couldn't get one. That also ends the mark of a closure that has run out, but not of one that's on or still to come.
-- A stranded drying gets another try whenever a caretaker adds or edits a machine, changes the room or a closure, cancels a load or disables someone. Stranded loads get a dryer in order of their starts. No neighbor is bumped for wet clothes, and a neighbor's giving back moves nobody.
+- A stranded drying gets another try whenever a caretaker adds or edits a machine, changes the room or a closure, cancels a load or disables someone. No neighbor is bumped for wet clothes: a drying that had lost its place before the change gets its try after the loads that the change displaces, in the time that they leave free. Such dryings go in order of their loads' starts. One that's running hasn't lost its place, even if its load says "Needs help". A neighbor's giving back moves nobody.
 - While a load is stranded, its card and its row in the caretaker's list say "Needs help" and why, with no countdown or progress bar. If a caretaker's change ends that without moving the load, the mark goes, and its owner is told once that it can go ahead. That notice says "as booked" until its drying's start, and from that minute on it says how many minutes are left. Otherwise each reason lasts until the booked end of the wash or drying that it's about. So a load whose washer broke goes on to its drying, since the app can't tell whether the clothes got washed.
 - Lowering the number of loads, or of days that can be booked, cancels nothing.
 - A machine can't be removed while it has loads to come. No two machines have the same name, whatever its case or spacing.

@@ -42,7 +42,7 @@ export mutation update(
 
   reason = "The room's hours or rules have changed."
   cause = Cause { reason, old_clock: before.room.clock() }
-  canceled = refit.refit_loads(edit db, edit tx, cause)
+  canceled = refit.refit_loads(edit db, edit tx, before, cause)
   if db.late_dryings(minute_of(tx.now)).max_by(dry => dry.start) is some(last) {
     later = db.room.clock().describe_time(last.start)
     fail calls.invalid(

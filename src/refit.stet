@@ -26,7 +26,7 @@ pub fn settle(
   cause: Cause,
   agreed_warning: Str,
 ) {
-  canceled = refit_loads(edit db, edit tx, cause)
+  canceled = refit_loads(edit db, edit tx, before, cause)
   tell_cleared(edit db, edit tx, before, cause)
   stranded = db.stranded_since(before, minute_of(tx.now))
   check_agreed(db, staff, cause, canceled, stranded, agreed_warning)
@@ -35,7 +35,7 @@ pub fn settle(
 
 // Moves each load that no longer fits, or else cancels it, and tells its owner the `cause`. Returns
 // the ones that were canceled.
-pub fn refit_loads(edit db: State, edit tx: Tx, cause: Cause) -> List<Load> {
+pub fn refit_loads(edit db: State, edit tx: Tx, before: State, cause: Cause) -> List<Load> {
   claim db.is_safe_since(old db) and db.only_moves_since(old db)
   claim db.has_sound_runs_since(old db, minute_of((old tx).now))
   claim db.has_told_all_since(old db)
@@ -44,9 +44,9 @@ pub fn refit_loads(edit db: State, edit tx: Tx, cause: Cause) -> List<Load> {
   claim all_have_machines(db, minute_of((old tx).now))
 
   now = minute_of(tx.now)
-  misfits = db.unfinished_loads(now)
-    .filter(((_, load)) => not still_fits(db, load.slot, now, cause.reopened))
-    .sorted_by(((_, load)) => load.slot.start())
+  unfit = misfits_among(db, db.unfinished_loads(now), now, cause.reopened)
+  misfits = unfit.filter(((_, load)) => not has_lost_its_place(before, load.slot, now))
+  lost_before = unfit.filter(((_, load)) => has_lost_its_place(before, load.slot, now))
 
   // Their old times are freed first, so that they don't stand in each other's way.
   for done, (id, load) in misfits {
@@ -88,6 +88,8 @@ pub fn refit_loads(edit db: State, edit tx: Tx, cause: Cause) -> List<Load> {
     proof pays_next_notice(old db, earlier, db, misfits, done, now)
   }
 
+  // No neighbor is bumped for these, so they get the time that's left.
+  rescue(edit db, edit tx, lost_before, cause)
   canceled
 }
 
@@ -103,15 +105,33 @@ pub fn rescue_stranded(edit db: State, edit tx: Tx) {
   now = minute_of(tx.now)
   cause = Cause { reason: dryer_is_free, old_clock: db.room.clock() }
   under_way = db.loads_during(Span { start: now, end: now + 1 })
-  for (id, load) in under_way.sorted_by(((_, it)) => it.slot.start()) {
-    invariant db.is_safe_since(old db) and db.only_moves_since(old db)
-    invariant db.has_sound_runs_since(old db, now) and db.has_told_all_since(old db)
-    invariant moves_fairly(old db, db, now, none) and cancels_nothing(old db, db)
+  rescue(edit db, edit tx, misfits_among(db, under_way, now, none), cause)
+}
 
-    if still_fits(db, load.slot, now, none) { continue }
+// Gives each of these loads in turn a dryer, if one is free in time.
+fn rescue(edit db: State, edit tx: Tx, stranded: [(Text, Load)], cause: Cause) {
+  now = minute_of(tx.now)
+  for (id, load) in stranded {
     moved = with_other_dryer(db, id, now, []) else continue
     move_load(edit db, edit tx, id, load, moved, cause)
   }
+}
+
+// Those that no longer fit, in order of start.
+fn misfits_among(
+  db: State,
+  loads: [(Text, Load)],
+  now: Minute,
+  reopened: Text?,
+) -> List<(Text, Load)> {
+  loads
+    .filter(((_, load)) => not still_fits(db, load.slot, now, reopened))
+    .sorted_by(((_, load)) => load.slot.start())
+}
+
+// Its wash has begun, and its drying is waiting for a place.
+fn has_lost_its_place(db: State, booked: Slot, now: Minute) -> Bool {
+  booked.start() <= now and not still_fits(db, booked, now, none)
 }
 
 fn move_load(edit db: State, edit tx: Tx, id: Text, load: Load, moved: Slot, cause: Cause) {

@@ -301,7 +301,7 @@ fn check_change(before: State, now: Minute, make_edit: fn(edit State)) -> ignora
   var tx = saved_state.fake_tx("cy", span.moment_of(now), Role.caretaker.rank())
   make_edit(edit after)
   cause = Cause { reason: "", old_clock: before.room.clock() }
-  canceled = refit_loads(edit after, edit tx, cause)
+  canceled = refit_loads(edit after, edit tx, before, cause)
   tell_cleared(edit after, edit tx, before, cause)
   tell_stranded(edit after, edit tx, after.stranded_since(before, now), cause)
   saved_state.run_rules(before, after, edit tx)
