@@ -5,6 +5,7 @@ import time
 import server/saved_state
 import server/scenarios { TestClient, wait }
 import ./closure { Closure }
+import ./closures { close, on }
 import ./loads
 import ./machine { CycleMinutes, Kind, Machine }
 import ./machines { break_down, change_machine }
@@ -266,6 +267,78 @@ test "a stranded drying gets only the time that a quicker dryer's load leaves fr
     expect booked(bo) == ["Washer 2 09:10-10:00, Dryer 2 10:00-10:15"]
     expect booked(ann) == ["Washer 1 09:05-09:45, Dryer 2 09:45-10:00"] and not needs_help(ann)
     expect news(ann).size == 2 and news(ann)[0].ends_with("and then Dryer 2 at 9:45 AM.")
+  })
+}
+
+// ## Several loads that are washing
+
+// Bo has Washer 2 at 9:40, and Dryer 1 at 10:45, as soon as Ann is done with it.
+fn bo_follows_ann() -> (TestClient, TestClient, TestClient) {
+  (admin, ann, bo) = (open_laundry(), resident("ann"), resident("bo"))
+  book(ann, from("09:05"))
+  book(bo, from("09:40"))
+  (admin, ann, bo)
+}
+
+test "wet clothes take the old time of a later load that moves to another dryer" with scenarios {
+  play(() => {
+    (admin, ann, bo) = bo_follows_ann()
+    admin.send(Server.machines.add(:dryer, "Dryer 2", 60))
+    close(admin, "Dryer 2", on(1, "09:00"), on(1, "10:30"))
+    wait(42m)
+    change_machine(admin, "Dryer 1", it => it.minutes = 65)
+    expect booked(ann) == ["Washer 1 09:05-09:45, Dryer 1 09:45-10:50"] and not needs_help(ann)
+    expect booked(bo) == ["Washer 2 09:40-10:30, Dryer 2 10:30-11:30"]
+    expect news(ann).map(it => it.ends_with("and then Dryer 1 at 9:45 AM.")) == [true]
+    expect news(bo).map(it => it.ends_with("and then Dryer 2 at 10:30 AM.")) == [true]
+  })
+}
+
+test "a later load's time is only taken if that load still gets a dryer" with scenarios {
+  play(() => {
+    (admin, ann, bo) = bo_follows_ann()
+    (longest_wait, anns, bos) =
+      each((80, "10:50-11:50", "11:50-12:50"), (79, "09:45-10:45", "10:50-11:50"))
+    change_room(admin, it => it.longest_wait = longest_wait)
+    wait(40m)
+    (start, end) = (on(1, "09:45"), on(1, "10:50"))
+    if longest_wait == 79 {
+      expect close(admin, "Dryer 1", start, end) fails e
+        and e.message
+          == "This leaves 1 load begun, with no way to finish:\nann (4B), Mon, Mar 1 at 9:05 AM\n"
+    }
+
+    close(admin, "Dryer 1", start, end, is_warned: longest_wait == 79)
+    expect booked(ann) == ["Washer 1 09:05-09:45, Dryer 1 {anns}"]
+    expect booked(bo) == ["Washer 2 09:40-10:30, Dryer 1 {bos}"]
+    expect needs_help(ann) == (longest_wait == 79) and not needs_help(bo)
+    expect news(ann).size == 1 and news(bo).size == 1
+  })
+}
+
+test "a stranded load gets the time that a later stranded one leaves" with scenarios {
+  play(() => {
+    (admin, ann, bo) = bo_follows_ann()
+    admin.send(Server.machines.add(:dryer, "Dryer 2", 60))
+    close(admin, "Dryer 2", on(1, "09:00"), on(1, "10:30"))
+    break_down(admin, "Dryer 2")
+    wait(40m)
+    close(admin, "Dryer 1", on(1, "11:00"), on(1, "12:00"), is_warned: true)
+    close(admin, "Dryer 1", on(1, "09:45"), on(1, "09:50"), is_warned: true)
+    change_machine(admin, "Dryer 2", it => it.is_out_of_order = false)
+    expect booked(bo) == ["Washer 2 09:40-10:30, Dryer 2 10:30-11:30"]
+    expect booked(ann) == ["Washer 1 09:05-09:45, Dryer 1 09:50-10:50"]
+  })
+}
+
+test "removing a machine gives a stranded drying another try too" with scenarios {
+  play(() => {
+    (admin, ann, bo) = ann_is_stranded()
+    bo.send(Server.loads.give_back(Seen.of(first_load(bo))))
+    expect booked(ann) == [anns_load]
+    washer_2 = admin.send(Server.machines.list())[1]
+    admin.send(Server.machines.remove(Seen.of(washer_2)))
+    expect booked(ann) == ["Washer 1 09:05-09:45, Dryer 2 09:45-10:45"]
   })
 }
 
