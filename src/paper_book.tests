@@ -9,7 +9,7 @@ import ./closures { on }
 import ./machines
 import ./main { play }
 import ./oversight
-import ./room { at, every_day }
+import ./room { WaitMinutes, at, every_day }
 import ./scenes { book, change_room, from, loads_of, news, open_laundry, resident }
 import ./shown { ShownRun }
 import ./running_late
@@ -43,6 +43,14 @@ fn Entry.end(self) -> Int { (@dry else @wash).end }
 
 fn Entry.uses(self) -> List<Use> {
   if @dry is some(dry) { [@wash, dry] } else { [@wash] }
+}
+
+// Those that have its dryer at the same time.
+fn Entry.rivals(self, others: [Entry]) -> List<Entry> {
+  others.filter(other => {
+    (some(mine), some(theirs)) = (@dry, other.dry) else return false
+    mine.name == theirs.name and mine.start < theirs.end and theirs.start < mine.end
+  })
 }
 
 fn Book.allows(self, use: Use) -> Bool {
@@ -127,19 +135,45 @@ fn Book.fits(self, entry: Entry) -> Bool {
   not @waits_too_long(entry) and entry.uses().all(use => use.start <= @now or @allows(use))
 }
 
-fn Book.other_drying(self, entry: Entry) -> Entry? {
+fn Book.beside(self, others: [Entry]) -> Book { Book { ..self, entries: @entries + others } }
+
+// Every way to dry it in time, best first.
+fn Book.other_dryings(self, entry: Entry) -> List<Entry> {
+  var found = List<Entry>()
   for minute in max(entry.wash.end, @now + 1)..=entry.wash.end + @longest_wait {
-    if @free_uses("Dryer", minute).min_by(it => it.end) is some(dry) {
-      return Entry { ..entry, dry }
-    }
+    found += @free_uses("Dryer", minute).sorted_by(it => it.end).map(dry => Entry { ..entry, dry })
   }
 
-  none
+  found
 }
 
 fn Book.other_place(self, entry: Entry) -> Entry? {
-  if entry.wash.start <= @now { return @other_drying(entry) }
   @earliest(entry.who, entry.dry is not none, entry.wash.start, entry.wash.start + 30)
+}
+
+// What becomes of each displaced load that has begun, trying every way for the rest to follow it.
+// The book holds none of the displaced. It's none if one has lost its time and gets no dryer.
+fn Book.dry_in_turn(self, wet: [Entry], unbegun: [Entry]) -> List<Entry>? {
+  entry = wet.first() else return []
+  later = wet[1..]
+  harmless = @beside(later + unbegun).other_dryings(entry) + @beside(later).other_dryings(entry)
+  var choices = List<Entry>()
+  if harmless.first() is some(best) {
+    choices.push(best)
+  } else {
+    // Each later load's time is worth one try.
+    for it in @beside(unbegun).other_dryings(entry) + @other_dryings(entry) {
+      if choices.all(tried => tried.rivals(later) != it.rivals(later)) { choices.push(it) }
+    }
+
+    if entry.rivals(@entries).is_empty() { choices.push(entry) }
+  }
+
+  for choice in choices {
+    if @beside([choice]).dry_in_turn(later, unbegun) is some(rest) { return [choice] + rest }
+  }
+
+  none
 }
 
 // Its drying's start has passed, on a dryer that has only now come back.
@@ -151,28 +185,58 @@ fn Book.had_lost_its_place(self, entry: Entry) -> Bool {
   entry.wash.start <= @now and not @fits(entry)
 }
 
-// Brings the entries into line with a caretaker's change. Returns none if that's refused.
-fn Book.refitted(take self, before: Book) -> Book? {
-  misfits = @entries
+// In the order of their turns.
+fn Book.misfits(self, before: Book) -> List<Entry> {
+  @entries
     .filter(it => not @fits(it) or @is_owed_a_cycle(before, it))
     .sorted_by(it => (before.had_lost_its_place(it), it.wash.start, it.end()))
-  @entries = @entries.filter(it => it.wash.start <= @now or @fits(it))
-  var as_booked = copy before.entries
-  for turn, entry in misfits {
-    @entries.retain(it => it != entry)
-    with_the_rest = Book { ..self, entries: @entries + misfits[turn + 1..] }
-    moved = with_the_rest.other_place(entry) else @other_place(entry)
-    if entry.wash.start <= @now and moved is none {
-      @entries.push(entry)
-      continue
-    }
+}
 
-    @notice_counts[entry.who] += 1
-    if moved is some(found) { @entries.push(found) }
-    as_booked = as_booked.filter_map(it => if it == entry { moved } else { some(it) })
+fn Book.next_rescue(self, before: Book) -> (Entry, Entry)? {
+  for entry in @misfits(before) {
+    others = Book { ..self, entries: @entries.filter(it => it != entry) }
+    if others.other_dryings(entry).first() is some(moved) { return (entry, moved) }
   }
 
-  @entries = as_booked  // Of two loads that tie, the one that was booked first is moved first.
+  none
+}
+
+// Each entry keeps its line, since of two that tie, the one that was booked first is moved first.
+fn Book.record(edit self, outcomes: [(Entry, Entry?)]) {
+  for (entry, outcome) in outcomes {
+    if outcome != entry { @notice_counts[entry.who] += 1 }
+  }
+
+  @entries = @entries.filter_map(entry => {
+    if outcomes.first_where(it => it.0 == entry) is some(found) {
+      copy found.1
+    } else {
+      some(entry)
+    }
+  })
+}
+
+// Brings the entries into line with a caretaker's change. Returns none if that's refused.
+fn Book.refitted(take self, before: Book) -> Book? {
+  misfits = @misfits(before)
+  displaced = misfits.filter(it => not before.had_lost_its_place(it))
+  wet = displaced.filter(it => it.wash.start <= @now)
+  unbegun = displaced.filter(it => @now < it.wash.start)
+  var others = Book { ..self, entries: @entries.filter(it => not displaced.has(it)) }
+  dried = others.dry_in_turn(wet, unbegun) else panic("they could all stay where they are")
+  others.entries += dried
+  var outcomes = List.filled_by(wet.size, i => (copy wet[i], some(copy dried[i])))
+  for turn, entry in unbegun {
+    moved = others.beside(unbegun[turn + 1..]).other_place(entry) else others.other_place(entry)
+    if moved is some(found) { others.entries.push(found) }
+    outcomes.push((entry, moved))
+  }
+
+  @record(outcomes)
+
+  // Each move may leave room for a stranded load that was passed over.
+  while @next_rescue(before) is some((entry, moved)) { @record([(entry, some(moved))]) }
+
   for entry in copy @entries {
     if @is_owed_a_cycle(before, entry) and entry.dry is some(dry) {
       @let_off += @shutdowns.filter(it => it.end <= @now).map(it => (dry, copy it.reason))
@@ -466,19 +530,43 @@ test "they agree on running late, when there's a choice of machines" with scenar
   compare_morning(steps + [(1, :change(:breakdown(2))), (0, :put_off(0, 0, 1))])
 }
 
+test "they agree when several loads are waiting for dryers" (steps: Steps) with scenarios {
+  set_time_limit(5m)
+  compare_queue(120, steps.map(((pause, step)) => (pause / 5, step)))
+}
+
+test "they agree on who takes whose drying time" with scenarios {
+  set_time_limit(5m)
+  first: Setting = each(:cycle(2, 25), :cycle(3, 60), :shutdown(2, 9, 20), :shutdown(none, 9, 50))
+  second: Setting = each(:cycle(2, 60), :breakdown(3), :reopening)
+  compare_queue(each(70, 120), [(0, :change(first)), (1, :change(second)), (1, :add_dryer)])
+}
+
+// The morning starts busy, so that most changes have something to move.
 fn compare_morning(steps: List<(Int, Step)>) {
+  busy_start: List<(Int, Step)> = [
+    (0, :book(0, 3, [true, true, false], 0)),
+    (0, :book(1, 2, [true, true, false], 0)),
+  ]
+  compare(15, busy_start + steps)
+}
+
+// The washers are twice as quick as the dryers. At 9:55, four loads are washing or waiting for a
+// dryer, and two haven't begun.
+fn compare_queue(longest_wait: WaitMinutes, steps: List<(Int, Step)>) {
+  var queue = List<(Int, Step)>()
+  for which, extra in [0, 5, 20, 25] { queue.push((0, :change(:cycle(which, extra)))) }
+  for who in [0, 1, 0, 1] { queue.push((0, :book(who, 2, [true, true, true], 0))) }
+  compare(longest_wait, queue + [(55, :restart)] + steps)
+}
+
+fn compare(longest_wait: WaitMinutes, steps: List<(Int, Step)>) {
   play(() => {
     (admin, people) = (open_laundry(), [resident("ann"), resident("bo")])
     admin.send(Server.machines.add(:dryer, "Dryer 2", 70))
-    change_room(admin, it => (it.load_limit, it.days_ahead) = (4, 1))
-
-    // The morning starts busy, so that most changes have something to move.
-    busy_start: List<(Int, Step)> = [
-      (0, :book(0, 3, [true, true, false], 0)),
-      (0, :book(1, 2, [true, true, false], 0)),
-    ]
-    var paper = Book {}
-    for (pause, step) in busy_start + steps {
+    change_room(admin, it => (it.load_limit, it.days_ahead, it.longest_wait) = (4, 1, longest_wait))
+    var paper = Book { longest_wait }
+    for (pause, step) in steps {
       wait(1m * pause)
       paper.pass_time(pause)
       take_step(admin, people, edit paper, step)

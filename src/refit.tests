@@ -387,6 +387,7 @@ fn check_change(before: State, now: Minute, make_edit: fn(edit State)) -> ignora
     expect 0 <= load.slot.start() - was.slot.start() <= 30
     expect load == was or not still_fits(after, was.slot, now, none)
     expect load.slot.start() <= now or still_fits(after, load.slot, now, none)
+    expect not has_lost_drying(after, load, now) or not has_dryer_after(after, load, now)
   }
 
   after
@@ -474,20 +475,20 @@ test "whenever a dryer breaks, no wet clothes are left on it beside one that's f
       })
 
       for (_, load) in after.unfinished_loads(now) {
-        expect load.slot.dry?.machine_id != dry.machine_id
-          or not has_dryer_after(after, load.slot.wash, now)
+        expect load.slot.dry?.machine_id != dry.machine_id or not has_dryer_after(after, load, now)
       }
     }
   }
 }
 
 // Tries every dryer at every minute of the longest wait that's still to come.
-fn has_dryer_after(db: State, wash: Run, now: Minute) -> Bool {
-  taken = db.loads.all().values().flat_map(load => load.slot.runs())
-  for dryer in db.all_machines().filter(it => it.works_as(:dryer)) {
-    for start in max(wash.end, now + 1)..=wash.end + db.room.longest_wait {
+fn has_dryer_after(db: State, load: Load, now: Minute) -> Bool {
+  taken = db.loads.all().values().filter(it => it != load).flat_map(it => it.slot.runs())
+  washed = load.slot.wash.end
+  for dryer in db.all_machines() {
+    for start in max(washed, now + 1)..=washed + db.room.longest_wait {
       run = Run { machine_id: dryer.id, start, end: start + dryer.minutes }
-      if run.end <= 1320 and not taken.any(it => it.clashes_with(run)) { return true }
+      if not taken.any(it => it.clashes_with(run)) and db.allows(run, :dryer) { return true }
     }
   }
 
@@ -499,15 +500,15 @@ fn has_dryer_after(db: State, wash: Run, now: Minute) -> Bool {
 // The washers are quicker than the dryers, so by minute 500 several loads are waiting to be dried.
 fn crowded_room(edit rng: random.Rng) -> State {
   var db = State {}
-  db.room.longest_wait = [15, 60, 120][rng.below(3)]
+  db.room.longest_wait = [15, 40, 60, 120][rng.below(4)]
   for i in 0..6 {
     kind: Kind = if i % 2 == 0 { :washer } else { :dryer }
     minutes = if kind is :washer { 20 + rng.below(40) } else { 30 + rng.below(40) }
     db.machines.put("{i}", Machine { id: "{i}", kind, name: "{i}", minutes })
   }
 
-  for i in 0..4 + rng.below(12) {
-    laundry = db.planner_for(Span { start: 440 + rng.below(80), end: 1320 })
+  for i in 0..4 + rng.below(8) {
+    laundry = db.planner_for(Span { start: 460 + rng.below(60), end: 1320 })
     found = laundry.earliest(true) else continue
     db.loads.put("{i}", Load { owner_id: "{i}", slot: found })
   }
@@ -518,19 +519,31 @@ fn crowded_room(edit rng: random.Rng) -> State {
 // The same seed makes the same change.
 fn make_any_change(edit db: State, now: Minute, seed: Int) {
   var rng = random.new(u64(seed))
-  (id, start) = ("{rng.below(6)}", now + rng.below(60))
+  id = "{[0, 1, 1, 1, 3, 3, 5][rng.below(7)]}"  // It's mostly a dryer.
+  start = now + rng.below(60)
   shut = Closure { machine_id: id, start, end: start + 1 + rng.below(60), reason: "Repair" }
   match rng.below(5) {
     0 => _ = db.machines.update(id, it => it.is_out_of_order = true)
     1 => db.closures.put("{seed}", shut)
     2 => db.closures.put("{seed}", Closure { ..shut, machine_id: none })
-    else => _ = db.machines.update(id, it => it.minutes = max(10, it.minutes + rng.below(41) - 20))
+    else => _ = db.machines.update(id, it => it.minutes = max(10, it.minutes + rng.below(31) - 10))
   }
 }
 
 // It may still move, and its dryer, the hours or a closure rule out the time that it has.
 fn has_lost_drying(db: State, load: Load, now: Minute) -> Bool {
   load.slot.dry is some(dry) and db.can_move_drying(dry, now) and not db.allows(dry, :dryer)
+}
+
+test "no change leaves wet clothes stranded beside a dryer that's free in time" (seed: u64) {
+  var rng = random.new(seed)
+  for _ in 0..10 {
+    var db = crowded_room(edit rng)
+    for now in 500..540 by 8 {
+      change = rng.below(1_000_000)
+      db = check_change(db, now, it => make_any_change(edit it, now, change))
+    }
+  }
 }
 
 test "neighbors move just as if a drying that had lost its place were staying put" (seed: u64) {
