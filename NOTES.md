@@ -23,6 +23,7 @@ Each says what the app does for now.
 13. Only its owner puts a load off with "Running late", and doing so changes no other load.
 14. One choice in "Running late" puts a load off once, or leaves it exactly as it was.
 15. No load is canceled or moved to make room for a drying that had lost its place before the change.
+16. A caretaker's change leaves no drying stranded that may still move and has a dryer free in time.
 
 ### People
 | Who | May see | May do |
@@ -49,9 +50,10 @@ Neighbors never see who has a machine, since that says when someone is home.
 - A shorter longest wait applies to loads that are already booked, which are moved or canceled. If a load that has begun would break the new limit, the caretaker has to wait until its drying has started.
 - When a caretaker's change leaves a load in a closure, or without its machine, its hours or its wait, the load moves to the earliest run that starts at most 30 minutes later. Loads move one at a time, in order of their starts, and one takes the old times of a later one only if it has no other place. One that still fits is never moved, even if that would save another. If there's no run at all it's canceled, but only after the caretaker has been warned and has agreed. A warning names the first six, and counts the rest.
 - Such a change never cancels a load that has begun, or alters a cycle that's running. Its drying moves if a dryer is free in time. It's *stranded* if it has to stay on a machine that's out of order or in a closure, if the room will close before it's done, or if its drying is too short for the dryer's new cycle. The caretaker has to agree to a warning that says whose it is. It keeps its booking, and its owner is told of each of those once.
+- When a change displaces both, a load with no other place may take the old drying time of a later one that has begun, so long as that one then gets a dryer in its own turn. Otherwise that time isn't taken. The old times of a load that hasn't begun count as another place. The app looks ahead by trying just the best cycle over each later load's time, and doesn't search every arrangement. Only the loads that are still stranded afterwards are warned of.
 - A drying on a dryer that's out of order isn't running, even once its start has passed. Like one that hasn't started, it moves to the earliest whole cycle of a working dryer, from the next minute, within the longest wait.
 - When a caretaker repairs or reopens a dryer after a stranded drying's start, that drying gets the same try at a whole new cycle, on any working dryer. Failing that it stays, its mark goes, and its notice says that it couldn't get one. That also ends the mark of a closure that has run out, but not of one that's on or still to come.
-- A stranded drying gets another try whenever a caretaker adds or edits a machine, changes the room or a closure, cancels a load or disables someone. No neighbor is bumped for wet clothes: a drying that had lost its place before the change gets its try after the loads that the change displaces, in the time that they leave free. Such dryings go in order of their loads' starts. One that's running hasn't lost its place, even if its load says "Needs help". A neighbor's giving back moves nobody.
+- A stranded drying gets another try whenever a caretaker adds, edits or removes a machine, changes the room or a closure, cancels a load or disables someone, and again whenever that moves another stranded one. No neighbor is bumped for wet clothes: a drying that had lost its place before the change gets its try after the loads that the change displaces, in the time that they leave free. Such dryings go in order of their loads' starts. One that's running hasn't lost its place, even if its load says "Needs help". A neighbor's giving back moves nobody.
 - While a load is stranded, its card and its row in the caretaker's list say "Needs help" and why, with no countdown or progress bar. If a caretaker's change ends that without moving the load, the mark goes, and its owner is told once that it can go ahead. That notice says "as booked" until its drying's start, and from that minute on it says how many minutes are left. Otherwise each reason lasts until the booked end of the wash or drying that it's about. So a load whose washer broke goes on to its drying, since the app can't tell whether the clothes got washed.
 - Lowering the number of loads, or of days that can be booked, cancels nothing.
 - A machine can't be removed while it has loads to come. No two machines have the same name, whatever its case or spacing.

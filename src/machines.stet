@@ -94,6 +94,8 @@ export mutation remove(_: Staff, edit db: State, edit tx: Tx, seen: Seen<ListedM
 
     if shut.machine_id == id { db.closures.remove(closure_id) }
   }
+
+  refit.rescue_stranded(edit db, edit tx)
 }
 
 fn is_needed(db: State, machine_id: Str, now: Minute) -> Bool {

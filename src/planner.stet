@@ -95,6 +95,21 @@ pub fn Planner.earliest_run(self, kind: Kind) -> Run? {
   best
 }
 
+// Every run that starts by `last_start`, in the machines' order.
+pub fn Planner.runs_until(self, kind: Kind, last_start: Minute) -> List<Run> {
+  var found = List<Run>()
+  for chosen in @machines {
+    if not chosen.works_as(kind) { continue }
+    busy_times = @busy_times(chosen)
+    for start in @period.start..=min(last_start, @period.end - chosen.minutes) {
+      run = Run { machine_id: chosen.id, start, end: start + chosen.minutes }
+      if not busy_times.any(it => it.overlaps(run.span())) { found.push(run) }
+    }
+  }
+
+  found
+}
+
 fn Planner.earliest_wash_and_dry(self) -> Slot? {
   claim if result is some(found) { @is_good(found) and found.dry is not none }
 

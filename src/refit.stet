@@ -3,6 +3,7 @@ part fair_moves
 
 import calls
 import server/backend { Staff, Tx }
+import ./dryer_turns { WetLoad }
 import ./notices
 import ./oversight
 import ./slot { Run, Slot }
@@ -44,53 +45,84 @@ pub fn refit_loads(edit db: State, edit tx: Tx, before: State, cause: Cause) -> 
   claim all_have_machines(db, minute_of((old tx).now))
 
   now = minute_of(tx.now)
-  unfit = misfits_among(db, db.unfinished_loads(now), now, cause.reopened)
-  misfits = unfit.filter(((_, load)) => not has_lost_its_place(before, load.slot, now))
-  lost_before = unfit.filter(((_, load)) => has_lost_its_place(before, load.slot, now))
+  misfits = misfits_among(db, db.unfinished_loads(now), now, cause.reopened)
+  unbegun = misfits.filter(((_, load)) => now < load.slot.start())
+  wet = misfits.filter(((_, load)) => {
+    load.slot.start() <= now and not has_lost_its_place(before, load.slot, now)
+  })
 
   // Their old times are freed first, so that they don't stand in each other's way.
-  for done, (id, load) in misfits {
+  for done, (id, _) in unbegun {
     invariant db.is_safe_since(old db) and db.only_moves_since(old db)
     invariant db.has_sound_runs_since(old db, now)
-      and owes_notices_only_for(old db, db, misfits, now)
-    invariant moves_fairly(old db, db, now, cause.reopened) and only_lacks(old db, db, [], misfits)
+      and owes_notices_only_for(old db, db, unbegun, now)
+    invariant moves_fairly(old db, db, now, cause.reopened) and only_lacks(old db, db, [], unbegun)
     invariant every other_id: Text {
       if db.loads.row(other_id) is some(other) and now < other.slot.wash.start {
         db.has_machines_for(other.slot)
-          or any i in done..misfits.size { misfits[i] == (other_id, other) }
+          or any i in done..unbegun.size { unbegun[i] == (other_id, other) }
       }
     }
 
-    if now < load.slot.start() { db.loads.remove(id) }
+    db.loads.remove(id)
   }
 
+  move_dryings(edit db, edit tx, wet, unbegun, cause)
   var canceled = List<Load>()
-  for done, (id, load) in misfits {
+  for done, (id, load) in unbegun {
     invariant db.is_safe_since(old db) and db.only_moves_since(old db)
     invariant db.has_sound_runs_since(old db, now) and all_have_machines(db, now)
-    invariant owes_notices_only_for(old db, db, misfits[done..], now)
+    invariant owes_notices_only_for(old db, db, unbegun[done..], now)
     invariant moves_fairly(old db, db, now, cause.reopened)
-    invariant only_lacks(old db, db, canceled, misfits[done..])
+    invariant only_lacks(old db, db, canceled, unbegun[done..])
 
     spec earlier = db
 
     // It takes the times of a load whose turn is still to come only if it has no other place.
-    spared = runs_near(misfits[done + 1..], load.slot)
-    found = new_slot(db, id, load.slot, now, cause.reopened, spared)
-      else new_slot(db, id, load.slot, now, cause.reopened, [])
+    spared = runs_near(unbegun[done + 1..], load.slot)
+    found = nearby_slot(db, load.slot, spared) else nearby_slot(db, load.slot, [])
     if found is some(moved) {
       move_load(edit db, edit tx, id, load, moved, cause)
-    } else if now < load.slot.start() {
+    } else {
       oversight.tell_canceled(edit db, edit tx, id, load, cause.reason, cause.old_clock)
       canceled.push(load)
     }
 
-    proof pays_next_notice(old db, earlier, db, misfits, done, now)
+    proof pays_next_notice(old db, earlier, db, unbegun, done, now)
   }
 
-  // No neighbor is bumped for these, so they get the time that's left.
-  rescue(edit db, edit tx, lost_before, cause)
+  // No neighbor is bumped for a drying that had already lost its place, so it gets what's left.
+  rescue(edit db, edit tx, wet, cause)
   canceled
+}
+
+// Moves the `wet` loads' dryings, all at once, since one may take another's time. They come before
+// the `unbegun` loads, which are out of the book until their own turns.
+fn move_dryings(
+  edit db: State,
+  edit tx: Tx,
+  wet: [(Text, Load)],
+  unbegun: [(Text, Load)],
+  cause: Cause,
+) {
+  now = minute_of(tx.now)
+  booked = wet.map(((_, load)) => load.slot.dry else panic("only its drying can be displaced"))
+  waiting = List.filled_by(wet.size, turn => {
+    (id, load) = wet[turn]
+    spared = runs_near(unbegun, load.slot)
+
+    // It takes the times of a load whose turn is still to come only if it has no other place.
+    choices = free_dryings(db, id, load, now, booked)
+      .sorted_by(run => (run.clashes_with_any(booked[turn + 1..]), run.clashes_with_any(spared)))
+    WetLoad { booked: booked[turn], choices }
+  })
+
+  for turn, dry in dryer_turns.share_out(waiting) {
+    (id, load) = wet[turn]
+    if dry != booked[turn] {
+      move_load(edit db, edit tx, id, load, Slot { ..load.slot, dry }, cause)
+    }
+  }
 }
 
 pub const dryer_is_free = "A dryer has become free."
@@ -102,19 +134,30 @@ pub fn rescue_stranded(edit db: State, edit tx: Tx) {
   claim db.has_told_all_since(old db)
   claim moves_fairly(old db, db, minute_of((old tx).now), none) and cancels_nothing(old db, db)
 
-  now = minute_of(tx.now)
-  cause = Cause { reason: dryer_is_free, old_clock: db.room.clock() }
-  under_way = db.loads_during(Span { start: now, end: now + 1 })
-  rescue(edit db, edit tx, misfits_among(db, under_way, now, none), cause)
+  rescue(edit db, edit tx, [], Cause { reason: dryer_is_free, old_clock: db.room.clock() })
 }
 
-// Gives each of these loads in turn a dryer, if one is free in time.
-fn rescue(edit db: State, edit tx: Tx, stranded: [(Text, Load)], cause: Cause) {
+// Moves stranded dryings until none has a free dryer. Each move frees a booking, so those that were
+// passed over get another try. The loads that this change has `displaced` go first.
+fn rescue(edit db: State, edit tx: Tx, displaced: [(Text, Load)], cause: Cause) {
   now = minute_of(tx.now)
-  for (id, load) in stranded {
-    moved = with_other_dryer(db, id, now, []) else continue
-    move_load(edit db, edit tx, id, load, moved, cause)
+  while next_rescue(db, displaced, now, cause.reopened) is some((id, load, dry)) {
+    move_load(edit db, edit tx, id, load, Slot { ..load.slot, dry }, cause)
   }
+}
+
+fn next_rescue(
+  db: State,
+  displaced: [(Text, Load)],
+  now: Minute,
+  reopened: Text?,
+) -> (Text, Load, Run)? {
+  stranded = misfits_among(db, db.loads_during(Span { start: now, end: now + 1 }), now, reopened)
+  for (id, load) in stranded.sorted_by(it => not displaced.has(it)) {
+    if free_dryings(db, id, load, now, []).first() is some(dry) { return (id, load, dry) }
+  }
+
+  none
 }
 
 // Those that no longer fit, in order of start.
@@ -148,33 +191,6 @@ fn runs_near(loads: [(Text, Load)], booked: Slot) -> List<Run> {
   loads[..count].flat_map(((_, load)) => load.slot.runs())
 }
 
-// It keeps clear of the `spared` runs, as well as of those that are booked.
-fn new_slot(
-  db: State,
-  id: Text,
-  booked: Slot,
-  now: Minute,
-  reopened: Text?,
-  spared: [Run],
-) -> Slot? {
-  proved require now < booked.wash.start
-    or (db.loads.row(id)?.slot.wash == booked.wash
-      and has_drying_to_come(db, booked, now, reopened))
-  claim if result is some(found) {
-    found.wait() <= db.room.longest_wait and (db.has_room_for(found, id) or not db.has_no_clashes())
-  }
-
-  claim if result is some(found) {
-    db.is_sound(found, booked, now)
-      and (found.dry is none) == (booked.dry is none)
-      and is_fair_move(db, booked, found, now, reopened)
-      and (booked.wash.start <= now or db.has_machines_for(found))
-  }
-
-  if now < booked.start() { return nearby_slot(db, booked, spared) }
-  with_other_dryer(db, id, now, spared)
-}
-
 // A wash that has begun stays as it was booked, and so does a drying that's running.
 fn still_fits(db: State, booked: Slot, now: Minute, reopened: Text?) -> Bool {
   claim if result and now < booked.wash.start { db.has_machines_for(booked) }
@@ -189,6 +205,7 @@ fn still_fits(db: State, booked: Slot, now: Minute, reopened: Text?) -> Bool {
   db.allows(dry, :dryer) and booked.wait() <= db.room.longest_wait
 }
 
+// It keeps clear of the `spared` runs, as well as of those that are booked.
 fn nearby_slot(db: State, booked: Slot, spared: [Run]) -> Slot? {
   claim if result is some(found) { db.can_book(found) and found.is_dried() == booked.is_dried() }
   claim if result is some(found) {
@@ -202,25 +219,14 @@ fn nearby_slot(db: State, booked: Slot, spared: [Run]) -> Slot? {
   if found.start() <= latest { found } else { none }
 }
 
-// For clothes that are already wet.
-fn with_other_dryer(db: State, id: Text, now: Minute, spared: [Run]) -> Slot? {
-  claim if result is some(found) {
-    found.wait() <= db.room.longest_wait and (db.has_room_for(found, id) or not db.has_no_clashes())
-  }
-
-  claim if result is some(found) {
-    db.loads.row(id)?.slot.wash == found.wash
-      and found.dry is some(dry)
-      and now < dry.start
-      and db.can_host(dry, :dryer)
-  }
-
-  booked = (try db.loads.get(id)).slot
-  start = max(booked.wash.end, now + 1)
+// Every whole cycle that these wet clothes could have in time, if the `freed` runs weren't booked.
+// The best comes first.
+fn free_dryings(db: State, id: Text, load: Load, now: Minute, freed: [Run]) -> List<Run> {
+  washed = load.slot.wash.end
+  start = max(washed, now + 1)
   var laundry = db.planner_for(Span { start, end: start + longest_load }, ignored: id)
-  laundry.taken.extend(spared)
-  found = Slot { wash: booked.wash, dry: try laundry.earliest_run(:dryer) }
-  if found.wait() <= db.room.longest_wait { found } else { none }
+  laundry.taken.retain(run => not freed.has(run))
+  laundry.runs_until(:dryer, washed + db.room.longest_wait).sorted_by(run => (run.start, run.end))
 }
 
 fn describe_slot(db: State, moved: Slot) -> Text {

@@ -13,6 +13,8 @@ pub fn Run.clashes_with(self, other: Run) -> Bool {
   @machine_id == other.machine_id and @span().overlaps(other.span())
 }
 
+pub fn Run.clashes_with_any(self, others: [Run]) -> Bool { others.any(it => @clashes_with(it)) }
+
 // A wash and its drying are one value, so neither can be saved or removed without the other.
 pub data Slot { wash: Run, dry: Run? } where (dry?.start else wash.end) >= wash.end
 
