@@ -1,9 +1,9 @@
 import tasks
 import test_tabs { BrowserTab, css }
-import server/scenarios { TestClient, anonymous, wait }
+import server/scenarios { TestClient, anonymous, kill, start, wait }
 import ./account { joined, signed_in }
 import ./closures { close, on, remove_first }
-import ./machines { break_down }
+import ./machines { break_down, change_machine }
 import ./main { play }
 import ./people { invited }
 import ./room { every_day }
@@ -189,6 +189,66 @@ test "a load can't be put off while it needs help, even if that would clear it" 
     remove_first(admin)
     choose(ann, 10)
     expect booked(ann) == ["Washer 1 09:05-09:45, Dryer 1 09:55-10:55"]
+  })
+}
+
+// ## When a caretaker then moves the drying
+
+test "a drying that was put off moves to the start that was chosen, or else as near as it can" {
+  play(() => {
+    (admin, ann) = ann_has_load("09:05")
+    admin.send(Server.machines.add(:dryer, "Dryer 2", 60))
+    (is_put_off, is_closed, drying) =
+      each((true, false, "09:55-10:55"), (true, true, "09:50-10:50"), (false, true, "09:45-10:45"))
+    if is_closed { close(admin, "Dryer 2", on(1, "10:50"), on(1, "12:00")) }
+    wait(30m)
+    if is_put_off { choose(ann, 10) }
+    kill()
+    start([])
+    break_down(admin, "Dryer 1")
+    expect booked(ann) == ["Washer 1 09:05-09:45, Dryer 2 {drying}"]
+  })
+}
+
+test "the chosen start counts for every later move" {
+  play(() => {
+    (admin, ann) = ann_has_load("09:05")
+    change_room(admin, it => it.longest_wait = 30)
+    wait(44m)
+    choose(ann, 30)
+    change_machine(admin, "Dryer 1", it => it.minutes = 55)
+    expect booked(ann) == ["Washer 1 09:05-09:45, Dryer 1 10:15-11:10"] and news(ann).size == 1
+    change_room(admin, it => it.longest_wait = 25)
+    expect booked(ann) == ["Washer 1 09:05-09:45, Dryer 1 10:10-11:05"] and news(ann).size == 2
+    change_room(admin, it => it.longest_wait = 60)
+    change_machine(admin, "Dryer 1", it => it.minutes = 50)
+    expect booked(ann) == ["Washer 1 09:05-09:45, Dryer 1 10:15-11:05"] and news(ann).size == 3
+  })
+}
+
+test "a drying that was put off is brought forward before it takes a later load's time" {
+  play(() => {
+    ((admin, ann), bo) = (ann_has_load("09:05"), resident("bo"))
+    wait(30m)
+    choose(ann, 10)
+    book(bo, from("10:15"))
+    change_machine(admin, "Dryer 1", it => it.minutes = 65)
+    expect booked(ann) == ["Washer 1 09:05-09:45, Dryer 1 09:50-10:55"]
+    expect booked(bo) == ["Washer 1 10:15-10:55, Dryer 1 10:55-12:00"]
+  })
+}
+
+test "a load that was put off before its wash still gets the earliest drying" {
+  play(() => {
+    (admin, ann) = ann_has_load("09:05")
+    choose(ann, 10)
+    close(admin, "Dryer 1", on(1, "09:55"), on(1, "10:00"))
+    remove_first(admin)
+    choose(ann, 10)
+    expect booked(ann) == ["Washer 1 09:25-10:05, Dryer 1 10:10-11:10"]
+    wait(30m)
+    change_machine(admin, "Dryer 1", it => it.minutes = 55)
+    expect booked(ann) == ["Washer 1 09:25-10:05, Dryer 1 10:05-11:00"]
   })
 }
 
