@@ -35,7 +35,8 @@ data Book {
   entries: List<Entry> = [],
   began_too_short: List<Use> = [],
   shutdowns: List<Shutdown> = [],
-  let_off: List<(Use, Text)> = [],  // the reasons that no longer mark each drying
+  let_off: List<(Use, Text)> = [],       // the reasons that no longer mark each drying
+  chosen_starts: List<(Use, Int)> = [],  // for the drying after each wash, oldest first
   notice_counts: List<Int> = [0, 0],
 }
 
@@ -139,8 +140,14 @@ fn Book.beside(self, others: [Entry]) -> Book { Book { ..self, entries: @entries
 
 // Every way to dry it in time, best first.
 fn Book.other_dryings(self, entry: Entry) -> List<Entry> {
-  var found = List<Entry>()
+  chosen = @chosen_starts.last_where(it => it.0 == entry.wash)?.1 else 0
+  var from_then = List<Int>(), sooner = List<Int>()
   for minute in max(entry.wash.end, @now + 1)..=entry.wash.end + @longest_wait {
+    if chosen <= minute { from_then.push(minute) } else { sooner.insert(0, minute) }
+  }
+
+  var found = List<Entry>()
+  for minute in from_then + sooner {
     found += @free_uses("Dryer", minute).sorted_by(it => it.end).map(dry => Entry { ..entry, dry })
   }
 
@@ -448,6 +455,9 @@ fn take_step(admin: TestClient, people: [TestClient], edit paper: Book, step: St
       if paper.put_off(entry, 10 * tens) is some(later) {
         people[who].send(request)
         paper.entries = paper.entries.map(it => if it == entry { copy later } else { copy it })
+        if later.wash.start <= paper.now and later.dry is some(dry) {
+          paper.chosen_starts.push((later.wash, dry.start))
+        }
       } else {
         expect people[who].send(request) fails e and e.message.contains("can't be put off by")
       }
@@ -540,6 +550,20 @@ test "they agree on who takes whose drying time" with scenarios {
   first: Setting = each(:cycle(2, 25), :cycle(3, 60), :shutdown(2, 9, 20), :shutdown(none, 9, 50))
   second: Setting = each(:cycle(2, 60), :breakdown(3), :reopening)
   compare_queue(each(70, 120), [(0, :change(first)), (1, :change(second)), (1, :add_dryer)])
+}
+
+// Two loads are washing, and the room has space for their dryings to be put off by up to an hour.
+test "they agree on changes after dryings are put off" (tens: [Count; 3], changes: [Setting; 6])
+    with scenarios {
+  set_time_limit(5m)
+  both_late: List<(Int, Step)> = [
+    (0, :book(0, 1, [true, true, true], 0)),
+    (0, :book(1, 1, [true, true, true], 0)),
+    (30, :put_off(0, 0, tens[0])),
+    (0, :put_off(1, 0, tens[1])),
+    (0, :put_off(0, 0, tens[2])),
+  ]
+  compare(60, both_late + changes.map(it => (5, Step.change(it))))
 }
 
 // The morning starts busy, so that most changes have something to move.
