@@ -3,7 +3,6 @@
 ## Open questions
 Each says what the app does for now.
 
-- **Should a caretaker's change be able to bring forward a drying that its owner has put off?** It can. A drying that loses its dryer still takes the earliest whole cycle, which may be sooner than its owner can come. They're told, and can put it off again.
 - **Should "Running late" stop at the end of the last day that can be booked?** It doesn't, and nor do a caretaker's moves. That only matters if the room is open past midnight.
 
 ## Rules that always hold
@@ -65,6 +64,7 @@ Neighbors never see who has a machine, since that says when someone is home.
 - It isn't offered, and is refused, once the load's last cycle has started, or while the load says "Needs help".
 - Each cycle keeps its machine if it can. Otherwise it takes a whole cycle of the first listed one that will do, with the washer chosen first. A washer will only do if it ends by the drying's new start, and within the longest wait of it.
 - The hours, the closures and the other loads limit it, but the number of loads and of days that can be booked don't.
+- If its owner put a drying off after the wash began, any later move gives it the earliest whole cycle from the start that they last chose. If there's none within the longest wait, it gets the latest one before that start, from the next minute on. Either comes before taking a later load's old times. A choice that was made before the app saved these starts isn't known, so that drying moves like any other.
 - The time that's left behind is free at once, and no notice is sent. Like a giving back, it moves nobody else, even if they're stranded.
 - If the load can't be put off by that much, it stays as it was, and the resident is told why in a sentence, which names no neighbor.
 - If the load has moved since the choices were opened, even if it has moved back, or one of its cycles has started, nothing changes, and they're asked afresh.

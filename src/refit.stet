@@ -226,7 +226,11 @@ fn free_dryings(db: State, id: Text, load: Load, now: Minute, freed: [Run]) -> L
   start = max(washed, now + 1)
   var laundry = db.planner_for(Span { start, end: start + longest_load }, ignored: id)
   laundry.taken.retain(run => not freed.has(run))
-  laundry.runs_until(:dryer, washed + db.room.longest_wait).sorted_by(run => (run.start, run.end))
+
+  // Its owner may not be back before the start that they chose, so a sooner one is a last resort.
+  wanted = load.chosen_dry_start else start
+  laundry.runs_until(:dryer, washed + db.room.longest_wait)
+    .sorted_by(run => (run.start < wanted, (run.start - wanted).abs(), run.end))
 }
 
 fn describe_slot(db: State, moved: Slot) -> Text {

@@ -86,7 +86,9 @@ export mutation put_off(
     message: "This load has just moved or started, so it wasn't put off. Check its times, and choose again.",
   )
 
-  db.loads.put(id, load.moved_to(later_slot(db, id, load.slot, delay, now)))
+  var later = load.moved_to(later_slot(db, id, load.slot, delay, now))
+  if current.next is :dryer { later.chosen_dry_start = later.slot.dry?.start }
+  db.loads.put(id, later)
 }
 
 // Puts off each cycle that hasn't started, or else fails with the reason.

@@ -32,8 +32,16 @@ pub fn Profile.label(self) -> Text {
 // Two of the longest cycles, and the longest wait between them.
 pub const longest_load = 600
 
-// `moves` counts its changes of slot, which tells a load that has moved back from one that stayed.
-pub data Load { owner_id: Text, slot: Slot, moves: Int = 0 }
+pub data Load {
+  owner_id: Text,
+  slot: Slot,
+
+  // This counts its changes of slot, which tells a load that has moved back from one that stayed.
+  moves: Int = 0,
+
+  // The start that its owner last put the drying off to, once the wash had begun.
+  chosen_dry_start: Minute? = none,
+}
   where slot.end() - slot.start() <= longest_load
 
 pub fn Load.moved_to(self, moved: Slot) -> Load { Load { ..self, slot: moved, moves: @moves + 1 } }
