@@ -137,6 +137,31 @@ test "a request that can't be met is explained" {
   })
 }
 
+// Returns Ann. The last day that she can book is March 15.
+fn resident_of_a_late_room() -> TestClient {
+  change_room(open_laundry(), it => it.week = every_day("08:00", "02:00"))
+  resident("ann")
+}
+
+test "a load on the last day can be dried after midnight" {
+  play(() => {
+    ann = resident_of_a_late_room()
+    book(ann, from("23:00", day: 15))
+    expect booked(ann) == ["Washer 1 23:00-23:40, Dryer 1 23:40-00:40"]
+    expect first_load(ann).slot.wash.start.day == march(15)
+  })
+}
+
+test "on the last day, each wash has to start before midnight" {
+  play(() => {
+    (ann, basket) = (resident_of_a_late_room(), List.filled(3, false))
+    expect refusal(ann, from("23:20", basket, day: 15))
+      == "There's only room for 2 loads. Try fewer, or an earlier start."
+    book(ann, from("23:19", basket, day: 15))
+    expect booked(ann) == ["Washer 1 23:19-23:59", "Washer 2 23:19-00:09", "Washer 1 23:59-00:39"]
+  })
+}
+
 test "a load counts toward its owner's limit until it's done" {
   play(() => {
     (admin, ann, bo) = (open_laundry(), resident("ann"), resident("bo"))
