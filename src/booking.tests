@@ -2,9 +2,10 @@ import tasks
 import test_tabs { css }
 import server/scenarios { TestClient, anonymous, becomes_true, kill, start, wait }
 import ./account { joined, signed_in }
+import ./machine { CycleMinutes, Machine }
 import ./machines
 import ./main { play }
-import ./room { at, every_day, march }
+import ./room { WaitMinutes, at, every_day, march }
 import ./scenes {
   book, booked, change_room, confirming, first_load, from, open_laundry, resident, steps,
 }
@@ -160,6 +161,35 @@ test "on the last day, each wash has to start before midnight" {
     book(ann, from("23:19", basket, day: 15))
     expect booked(ann) == ["Washer 1 23:19-23:59", "Washer 2 23:19-00:09", "Washer 1 23:59-00:39"]
   })
+}
+
+type Evening = Int where 0 <= it < 240
+
+// The cycles and the wait can be as long as they're ever allowed to be.
+test "the last day offers what any other would, for as long as the washes start on it" (
+  washer: CycleMinutes,
+  dryer: CycleMinutes,
+  longest_wait: WaitMinutes,
+  before_midnight: Evening,
+  needs_drying: [Bool; 3],
+) {
+  for closes in ["00:00", "00:30", "02:00", "07:00", "08:00"] {
+    var db = State {}
+    (db.room.week, db.room.longest_wait) = (every_day("08:00", closes), longest_wait)
+    for id in ["a", "b"] {
+      db.machines.put(id, Machine { id, kind: :washer, name: id, minutes: washer })
+    }
+
+    db.machines.put("c", Machine { id: "c", kind: :dryer, name: "c", minutes: dryer })
+
+    // Minute 0 begins today, so tomorrow ends at 2880.
+    asked = db.room.clock().read(2879 - before_midnight)
+    request = Request { needs_drying: needs_drying[..], day: asked.day, time: asked.time }
+    on_other_days = earliest_slots(db, search_period(db, 0, request), needs_drying)
+    db.room.days_ahead = 1
+    expect earliest_slots(db, search_period(db, 0, request), needs_drying)
+      == on_other_days[..on_other_days.find_where(it => 2880 <= it.start()) else on_other_days.size]
+  }
 }
 
 test "a load counts toward its owner's limit until it's done" {

@@ -102,7 +102,7 @@ fn Book.earliest(self, who: Int, is_dried: Bool, first: Int, last: Int) -> Entry
 fn Book.with_loads(take self, who: Int, needs_drying: [Bool], asked: Int) -> Book? {
   if @entries.count(it => it.who == who) + needs_drying.size > 4 { return none }
   for is_dried in needs_drying {
-    @entries.push(try @earliest(who, is_dried, max(asked, @now / 5 * 5 + 5), 2880))
+    @entries.push(try @earliest(who, is_dried, max(asked, @now / 5 * 5 + 5), 2879))
   }
 
   self
