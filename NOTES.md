@@ -40,7 +40,7 @@ Neighbors never see who has a machine, since that says when someone is home.
 - When the clocks change, a time that they skip means the moment of the jump, and one that they repeat means the first time. But once they've gone back, a resident who asks for a time that's ahead again gets the second.
 - The earliest run is the one whose wash starts first. Of those, it's the one that's done first.
 - A plan starts no sooner than the next five-minute mark. A time earlier today means "as soon as possible", and an earlier day is refused.
-- Loads that don't fit on the chosen day go on to the next day that has room, and the plan says so. If one doesn't fit on any day that can be booked, there's no plan. On the last of those days it has to be done by midnight, even if the room stays open.
+- Loads that don't fit on the chosen day go on to the next day that has room, and the plan says so. If one doesn't fit on any day that can be booked, there's no plan. On the last of those days its wash has to start before midnight. It may finish, and be dried, after midnight while the room is open.
 - A plan holds nothing until it's confirmed.
 - One booking may start the minute that another ends, so a cycle's length should include loading and unloading.
 - A closing time that isn't after the opening time is on the next day, so 12:00 AM to 12:00 AM is all day.

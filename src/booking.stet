@@ -7,7 +7,7 @@ import ./planner
 import ./shown { ShownSlot }
 import ./slot { Slot }
 import ./span { Minute, Span, minute_of }
-import ./state { Load, State, Window }
+import ./state { Load, State, Window, longest_load }
 import ./wall_clock { days_after }
 
 // One entry for each load, which says whether it needs drying.
@@ -140,9 +140,10 @@ fn find_plan(db: State, user: User, now: Minute, request: Request) -> List<Slot>
   }
 
   claim if succeeds
-      and search_period(db, now, request) returns period
+      and search_period(db, now, request) returns starts
+      and with_time_to_finish(starts) returns period
       and db.room.closed_during(period) returns closed {
-    is_earliest_plan(db, Window { period, closed }, request.needs_drying, result)
+    is_earliest_plan(db, starts, closed, request.needs_drying, result)
   }
 
   // A request that's within the limits is only refused if one of its loads has no slot.
@@ -169,25 +170,39 @@ fn find_plan(db: State, user: User, now: Minute, request: Request) -> List<Slot>
   slots
 }
 
-// It stops at the first load for which there's no slot.
-fn earliest_slots(db: State, period: Span, needs_drying: [Bool]) -> List<Slot> {
+// It stops at the first load for which there's no slot whose wash `starts` in time.
+fn earliest_slots(db: State, starts: Span, needs_drying: [Bool]) -> List<Slot> {
   claim is_earliest_plan(
     db,
-    Window { period, closed: db.room.closed_during(period) },
+    starts,
+    db.room.closed_during(with_time_to_finish(starts)),
     needs_drying,
     result,
   )
 
-  var laundry = db.planner_for(period)
-  laundry.plan(needs_drying)
+  var laundry = db.planner_for(with_time_to_finish(starts))
+  var slots = laundry.plan(needs_drying)
+  if slots.find_where(it => starts.end <= it.start()) is some(too_late) { slots.truncate(too_late) }
+  slots
 }
 
+fn with_time_to_finish(starts: Span) -> Span { Span { ..starts, end: starts.end + longest_load } }
+
 // Each load in turn has a slot that could be booked, and none that the loads before it have left
-// starts sooner. If the plan is short, the next load has no slot at all.
-spec fn is_earliest_plan(db: State, window: Window, needs_drying: [Bool], plan: [Slot]) -> Bool {
+// starts sooner. If the plan is short, the next load has no slot at all. Only the start of a wash
+// is limited, and not when its load is done.
+spec fn is_earliest_plan(
+  db: State,
+  starts: Span,
+  closed: List<Span>,
+  needs_drying: [Bool],
+  plan: [Slot],
+) -> Bool {
+  window = Window { period: span.from_then_on(starts.start), closed }
   has_nothing_sooner = every turn in 0..min(plan.size + 1, needs_drying.size) {
     every other: Slot {
       if other.is_dried() == needs_drying[turn]
+          and other.wash.start < starts.end
           and db.could_offer(other, window)
           and planner.is_left_by(plan, turn, other) {
         turn < plan.size and plan[turn].wash.start <= other.wash.start
@@ -196,11 +211,13 @@ spec fn is_earliest_plan(db: State, window: Window, needs_drying: [Bool], plan: 
   }
 
   has_nothing_sooner and planner.are_apart(plan) and every i, planned in plan {
-    db.could_offer(planned, window) and needs_drying.get(i) == planned.is_dried()
+    planned.wash.start < starts.end
+      and db.could_offer(planned, window)
+      and needs_drying.get(i) == planned.is_dried()
   }
 }
 
-// From when the resident can start, to the end of the last day that can be booked.
+// When a wash may start: from when the resident can, to the end of the last day that can be booked.
 fn search_period(db: State, now: Minute, request: Request) -> Span {
   claim if succeeds { now < result.start }
 
