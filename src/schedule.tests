@@ -1,10 +1,11 @@
-import test_tabs { css }
+import test_tabs { BrowserTab, css }
 import server/scenarios
-import ./account { joined }
+import ./account { joined, signed_in }
 import ./closures { close, on, painting_week }
 import ./main { play }
 import ./room { every_day }
 import ./scenes { book, change_room, from, open_laundry, resident }
+import ./machines
 
 with scenarios
 
@@ -127,6 +128,52 @@ test "a closure's mark shows each line whole, or leaves it out" with test_tabs {
 
     expect tab.bounding_boxes(css(".closure:nth-child(4) small")).all(it => it.height == 0.0)
   })
+}
+
+// How many lines each booking shows, once it's checked that none of them is cut.
+fn lines_shown(tab: BrowserTab) -> List<Int> {
+  line = 14.4
+  names = tab.bounding_boxes(css(".booking strong"))
+  times = tab.bounding_boxes(css(".booking small"))
+  var counts = List<Int>()
+  for i, outline in tab.bounding_boxes(css(".booking")) {
+    shown = [names[i], times[i]].filter(it => it.height > 0.0)
+    for words in shown {
+      expect (words.height - line).abs() < 0.1
+      expect outline.y + 1.0 <= words.y
+        and words.y + words.height <= outline.y + outline.height - 1.0
+    }
+
+    counts.push(shown.size)
+  }
+
+  counts
+}
+
+// Books a wash at this time on one washer of each length, and checks everyone's view of them.
+fn expect_lines(time: Str, lengths: [Int], counts: [Int]) {
+  (admin, ann) = (signed_in("admin"), resident("ann"))
+  change_room(admin, it => (it.week, it.load_limit) = (every_day("00:00", "00:00"), 12))
+  for minutes in lengths {
+    admin.send(Server.machines.add(:washer, "Washer {minutes}", minutes))
+  }
+
+  for i, basket in lengths.chunks(12) {
+    book(if i == 0 { copy ann } else { resident("bo{i}") }, from(time, basket.map(_ => false)))
+  }
+
+  for person in [admin, ann] {
+    tab = person.open_tab("/schedule")
+    for width in [1280, 390] {
+      tab.resize(width, 800)
+      expect lines_shown(tab) == counts
+    }
+  }
+}
+
+test "a short booking shows each line whole, or leaves it out" with test_tabs {
+  set_time_limit(2m)
+  play(() => expect_lines("10:00", [10, 25, 30, 40], [0, 1, 1, 2]))
 }
 
 test "a closure that's outside the chart's hours is still listed" with test_tabs {
