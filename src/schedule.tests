@@ -176,6 +176,15 @@ test "a short booking shows each line whole, or leaves it out" with test_tabs {
   play(() => expect_lines("10:00", [10, 25, 30, 40], [0, 1, 1, 2]))
 }
 
+// Past 45 minutes, a booking only has more space to spare. Midnight can cut one to any length.
+test "a booking of any length shows just the lines that fit in it whole" with test_tabs {
+  set_time_limit(2m)
+  lengths = List.filled_by(36, i => 10 + i) + [240]
+  (time, until_midnight) = each(("10:00", 840), ("23:55", 5))
+  counts = lengths.map(minutes => [20, 34].count(needed => needed <= min(minutes, until_midnight)))
+  play(() => expect_lines(time, lengths, counts))
+}
+
 test "a closure that's outside the chart's hours is still listed" with test_tabs {
   play(() => {
     (admin, is_open) = (open_laundry(), each(true, false))
