@@ -42,6 +42,7 @@ Neighbors never see who has a machine, since that says when someone is home.
 - A plan starts no sooner than the next five-minute mark. A time earlier today means "as soon as possible", and an earlier day is refused.
 - Loads that don't fit on the chosen day go on to the next day that has room, and the plan says so. If one doesn't fit on any day that can be booked, there's no plan. On the last of those days its wash has to start before midnight. It may finish, and be dried, after midnight while the room is open.
 - A plan holds nothing until it's confirmed.
+- A booking on the schedule shows only the lines that fit in it whole: first whose it is, and then its times.
 - One booking may start the minute that another ends, so a cycle's length should include loading and unloading.
 - A closing time that isn't after the opening time is on the next day, so 12:00 AM to 12:00 AM is all day.
 - A load can be given back until it's done. Until then it counts toward its owner's limit.

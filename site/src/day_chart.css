@@ -61,7 +61,7 @@
 
 .track > .booking {
   inset-inline: 3px;
-  padding: 3px 0.4rem;
+  padding: 3px 0.4rem 0;
   overflow: hidden;
   border-block: 1px solid var(--card);
   border-radius: 0.45rem;
@@ -69,6 +69,11 @@
   color: var(--ink);
 }
 .booking > * { display: block; overflow: hidden; color: inherit; font-size: 0.75rem; line-height: 1.2; text-overflow: ellipsis; white-space: nowrap }
+
+/* A line that doesn't fit whole gets no height. */
+.booking > strong { max-height: round(down, 100%, 1lh) }
+.booking > small { max-height: round(down, 100% - 1lh, 1lh) }
+
 .track > .mine { background: var(--solid); color: white }
 
 @container (width < 8.5rem) {
