@@ -3,7 +3,9 @@ import calls { Seen }
 import time { Date, TimeOfDay }
 import server/backend { Now, Tx, User }
 import ./access
+import ./machine { CycleMinutes }
 import ./planner
+import ./room { WaitMinutes }
 import ./shown { ShownSlot }
 import ./slot { Slot }
 import ./span { Minute, Span, minute_of }
@@ -143,7 +145,7 @@ fn find_plan(db: State, user: User, now: Minute, request: Request) -> List<Slot>
       and search_period(db, now, request) returns starts
       and with_time_to_finish(starts) returns period
       and db.room.closed_during(period) returns closed {
-    is_earliest_plan(db, starts, closed, request.needs_drying, result)
+    is_earliest_plan(db, Window { period, closed }, starts.end, request.needs_drying, result)
   }
 
   // A request that's within the limits is only refused if one of its loads has no slot.
@@ -172,37 +174,61 @@ fn find_plan(db: State, user: User, now: Minute, request: Request) -> List<Slot>
 
 // It stops at the first load for which there's no slot whose wash `starts` in time.
 fn earliest_slots(db: State, starts: Span, needs_drying: [Bool]) -> List<Slot> {
-  claim is_earliest_plan(
-    db,
-    starts,
-    db.room.closed_during(with_time_to_finish(starts)),
-    needs_drying,
-    result,
-  )
+  spec period = with_time_to_finish(starts)
+  spec window = Window { period, closed: db.room.closed_during(period) }
+  claim is_earliest_plan(db, window, starts.end, needs_drying, result)
 
   var laundry = db.planner_for(with_time_to_finish(starts))
   var slots = laundry.plan(needs_drying)
+  prove is_earliest_plan(db, window, period.end, needs_drying, slots)
+  spec whole_plan = slots
   if slots.find_where(it => starts.end <= it.start()) is some(too_late) { slots.truncate(too_late) }
+  proof cuts_plan(db, window, starts.end, needs_drying, whole_plan, slots)
   slots
 }
 
-fn with_time_to_finish(starts: Span) -> Span { Span { ..starts, end: starts.end + longest_load } }
+// The earliest plan with a deadline is the one without it, up to the first wash that's too late.
+proof fn cuts_plan(
+  db: State,
+  window: Window,
+  deadline: Minute,
+  needs_drying: [Bool],
+  whole: [Slot],
+  kept: [Slot],
+) {
+  require is_earliest_plan(db, window, window.period.end, needs_drying, whole)
+    and deadline <= window.period.end
+  require kept.size <= whole.size and every i in 0..kept.size {
+    identical(kept[i], whole[i]) and kept[i].wash.start < deadline
+  }
+
+  require kept.size == whole.size or deadline <= whole[kept.size].wash.start
+  claim is_earliest_plan(db, window, deadline, needs_drying, kept)
+}
+
+fn with_time_to_finish(starts: Span) -> Span {
+  // So it rules out no load whose wash starts in time.
+  claim result.start == starts.start and every cycle: CycleMinutes {
+    every wait: WaitMinutes { starts.end + cycle + wait + cycle <= result.end }
+  }
+
+  Span { ..starts, end: starts.end + longest_load }
+}
 
 // Each load in turn has a slot that could be booked, and none that the loads before it have left
-// starts sooner. If the plan is short, the next load has no slot at all. Only the start of a wash
-// is limited, and not when its load is done.
+// starts sooner. If the plan is short, the next load has no slot at all. The `deadline` is for
+// starting a wash, and not for finishing.
 spec fn is_earliest_plan(
   db: State,
-  starts: Span,
-  closed: List<Span>,
+  window: Window,
+  deadline: Minute,
   needs_drying: [Bool],
   plan: [Slot],
 ) -> Bool {
-  window = Window { period: span.from_then_on(starts.start), closed }
   has_nothing_sooner = every turn in 0..min(plan.size + 1, needs_drying.size) {
     every other: Slot {
       if other.is_dried() == needs_drying[turn]
-          and other.wash.start < starts.end
+          and other.wash.start < deadline
           and db.could_offer(other, window)
           and planner.is_left_by(plan, turn, other) {
         turn < plan.size and plan[turn].wash.start <= other.wash.start
@@ -211,7 +237,7 @@ spec fn is_earliest_plan(
   }
 
   has_nothing_sooner and planner.are_apart(plan) and every i, planned in plan {
-    planned.wash.start < starts.end
+    planned.wash.start < deadline
       and db.could_offer(planned, window)
       and needs_drying.get(i) == planned.is_dried()
   }

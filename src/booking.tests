@@ -2,10 +2,10 @@ import tasks
 import test_tabs { css }
 import server/scenarios { TestClient, anonymous, becomes_true, kill, start, wait }
 import ./account { joined, signed_in }
-import ./machine { CycleMinutes, Machine }
+import ./machine { Machine }
 import ./machines
 import ./main { play }
-import ./room { WaitMinutes, at, every_day, march }
+import ./room { at, every_day, march }
 import ./scenes {
   book, booked, change_room, confirming, first_load, from, open_laundry, resident, steps,
 }

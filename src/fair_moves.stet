@@ -57,6 +57,105 @@ spec fn has_drying_to_come(db: State, booked: Slot, now: Minute, reopened: Text?
     and (not db.is_running_or_over(dry, now) or (reopened == dry.machine_id and now < dry.end))
 }
 
+// Its wash has begun, and its drying may still move.
+spec fn is_wet(db: State, booked: Slot, now: Minute, reopened: Text?) -> Bool {
+  booked.wash.start <= now and has_drying_to_come(db, booked, now, reopened)
+}
+
+// Nothing has changed but the dryings of wet loads, which are safely moved, with notices.
+spec fn only_moves_dryings(before: State, after: State, now: Minute, reopened: Text?) -> Bool {
+  keeps_the_rest = every id: Text {
+    if before.loads.row(id) is some(was) {
+      after.loads.row(id) is some(load)
+        and (load == was
+          or (load.slot.wash == was.slot.wash and is_wet(before, was.slot, now, reopened)))
+    }
+  }
+
+  keeps_the_rest
+    and after.is_safe_since(before)
+    and after.only_moves_since(before)
+    and after.has_sound_runs_since(before, now)
+    and after.has_told_all_since(before)
+}
+
+// It's a whole cycle that's still to come and is within the longest wait, and no other load has
+// that dryer then, apart from in the `freed` runs.
+spec fn could_dry(db: State, id: Text, wash: Run, dry: Run, now: Minute, freed: [Run]) -> Bool {
+  is_untaken = every other_id: Text {
+    if other_id != id and db.loads.row(other_id) is some(other) {
+      (freed.has(other.slot.wash) or not other.slot.wash.clashes_with(dry))
+        and (other.slot.dry is not some(taken) or freed.has(taken) or not taken.clashes_with(dry))
+    }
+  }
+
+  is_untaken
+    and db.can_host(dry, :dryer)
+    and now < dry.start
+    and 0 <= dry.start - wash.end <= db.room.longest_wait
+}
+
+// Each of these loads keeps its drying, or has one that only the others' old ones are in the way
+// of.
+spec fn is_drying_plan(db: State, wet: [(Text, Load)], plan: [Run], now: Minute) -> Bool {
+  plan.size == wet.size and every i, (id, load) in wet {
+    (load.slot.dry == plan[i] or could_dry(db, id, load.slot.wash, plan[i], now, dryings_of(wet)))
+      and every j in 0..i { not plan[i].clashes_with(plan[j]) }
+  }
+}
+
+// The loads that are `done` have the dryings in the plan, and all else is as it was.
+spec fn follows_plan(before: State, after: State, done: [(Text, Load)], plan: [Run]) -> Bool {
+  after.only_moves_since(before) and identical(after.room, before.room) and every id: Text {
+    if before.loads.row(id) is some(was) {
+      after.loads.row(id) is some(load)
+        and load.slot.wash == was.slot.wash
+        and ((load == was and every it in done { it.0 != id })
+          or any i in 0..done.size { done[i].0 == id and load.slot.dry == plan.get(i) })
+    }
+  }
+}
+
+// A dryer may be booked twice while a plan is being carried out, but not once it has been.
+proof fn plan_books_nothing_twice(
+  before: State,
+  after: State,
+  wet: [(Text, Load)],
+  plan: [Run],
+  now: Minute,
+) {
+  require every (id, load) in wet { before.loads.row(id) == load and load.slot.is_dried() }
+  require is_drying_plan(before, wet, plan, now) and follows_plan(before, after, wet, plan)
+  claim after.is_safe_since(before)
+}
+
+// Its drying may still move, and its dryer, a closure or the hours rule out the time that it has.
+spec fn needs_dryer(db: State, booked: Slot, now: Minute) -> Bool {
+  is_wet(db, booked, now, none)
+    and booked.dry is some(dry)
+    and not (db.can_host(dry, :dryer) and db.is_open_for(dry))
+}
+
+spec fn is_free_drying(db: State, id: Text, wash: Run, dry: Run, now: Minute) -> Bool {
+  could_dry(db, id, wash, dry, now, [])
+    and every shut in db.room.closed_during(drying_period(wash, now)) {
+      not shut.overlaps(dry.span())
+    }
+}
+
+spec fn has_free_dryer(db: State, id: Text, wash: Run, now: Minute) -> Bool {
+  any dry: Run { is_free_drying(db, id, wash, dry, now) }
+}
+
+// No wet clothes are stranded beside a dryer that's free in time.
+spec fn leaves_no_dryer_idle(db: State, now: Minute) -> Bool {
+  every id: Text {
+    if db.loads.row(id) is some(load) and needs_dryer(db, load.slot, now) {
+      not has_free_dryer(db, id, load.slot.wash, now)
+    }
+  }
+}
+
 // Each load that's gone is in one of these lists.
 spec fn only_lacks(before: State, after: State, canceled: [Load], pending: [(Text, Load)]) -> Bool {
   every id: Text {

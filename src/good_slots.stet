@@ -30,7 +30,7 @@ spec fn is_cycle_of(run: Run, chosen: Machine) -> Bool {
   run.machine_id == chosen.id and run.end == run.start + chosen.minutes
 }
 
-spec fn Planner.offers(self, run: Run, kind: Kind) -> Bool {
+pub spec fn Planner.offers(self, run: Run, kind: Kind) -> Bool {
   any chosen in @machines {
     is_cycle_of(run, chosen) and @can_run(chosen, kind, run.start)
   }
@@ -49,6 +49,21 @@ pub spec fn Planner.is_good(self, found: Slot) -> Bool {
     } else {
       true
     }
+}
+
+// The list has each run of this machine that starts by `last_start`.
+spec fn Planner.has_runs_of(
+  self,
+  runs: [Run],
+  chosen: Machine,
+  kind: Kind,
+  last_start: Int,
+) -> Bool {
+  every run: Run {
+    if is_cycle_of(run, chosen) and @can_run(chosen, kind, run.start) and run.start <= last_start {
+      runs.has(run)
+    }
+  }
 }
 
 // If this machine can run at all, `best` is a run that starts at least as early.

@@ -97,11 +97,22 @@ pub fn Planner.earliest_run(self, kind: Kind) -> Run? {
 
 // Every run that starts by `last_start`, in the machines' order.
 pub fn Planner.runs_until(self, kind: Kind, last_start: Minute) -> List<Run> {
+  claim every run: Run {
+    result.has(run) == (@offers(run, kind) and run.start <= last_start)
+  }
+
   var found = List<Run>()
-  for chosen in @machines {
+  for done, chosen in @machines {
+    invariant every run in found { @offers(run, kind) and run.start <= last_start }
+    invariant every i in 0..done { @has_runs_of(found, @machines[i], kind, last_start) }
+
     if not chosen.works_as(kind) { continue }
     busy_times = @busy_times(chosen)
     for start in @period.start..=min(last_start, @period.end - chosen.minutes) {
+      invariant every run in found { @offers(run, kind) and run.start <= last_start }
+      invariant every i in 0..done { @has_runs_of(found, @machines[i], kind, last_start) }
+      invariant @has_runs_of(found, chosen, kind, start - 1)
+
       run = Run { machine_id: chosen.id, start, end: start + chosen.minutes }
       if not busy_times.any(it => it.overlaps(run.span())) { found.push(run) }
     }

@@ -41,8 +41,7 @@ pub data Load {
 
   // The start that its owner last put the drying off to, once the wash had begun.
   chosen_dry_start: Minute? = none,
-}
-  where slot.end() - slot.start() <= longest_load
+} where slot.end() - slot.start() <= longest_load
 
 pub fn Load.moved_to(self, moved: Slot) -> Load { Load { ..self, slot: moved, moves: @moves + 1 } }
 
@@ -241,7 +240,9 @@ pub fn State.loads_during(self, period: Span) -> List<(Text, Load)> {
     }
   }
 
-  claim every found in result { @loads.row(found.0) == found.1 }
+  claim every found in result {
+    @loads.row(found.0) == found.1 and found.1.slot.start() < period.end
+  }
 
   nearby = @loads.all_by(it => it.end).after(period.start).before(period.end + longest_load)
   nearby.to_list().filter(((_, load)) => load.slot.start() < period.end)
