@@ -575,3 +575,33 @@ test "a dryer breaks in a large room that's booked solid for four weeks" {
   check_change(before, 600, db => { _ = db.machines.update("1", it => it.is_out_of_order = true) })
   expect before.planner_for(Span { start: 0, end: 28 * 1440 }).earliest(true) is none
 }
+
+// Each of ten dryers has two hours of wet clothes waiting for it.
+fn room_with_long_queues() -> State {
+  var db = State {}
+  db.room.longest_wait = 120
+  for i in 0..20 {
+    kind: Kind = if i % 2 == 0 { :washer } else { :dryer }
+    minutes = if kind is :washer { 10 } else { 15 + i % 7 }
+    db.machines.put("{i}", Machine { id: "{i}", kind, name: "{i}", minutes })
+  }
+
+  var laundry = db.planner_for(Span { start: 420, end: 1320 })
+  for i, planned in laundry.plan(List.filled(300, true)) {
+    db.loads.put("{i}", Load { owner_id: "{i}", slot: planned })
+  }
+
+  db
+}
+
+test "a room is closed and reopened while dozens of loads are waiting for dryers" {
+  set_time_limit(120s)
+  (before, now) = (room_with_long_queues(), 700)
+  expect before.loads_during(Span { start: now, end: now + 1 }).size > 80
+  shut = Closure { machine_id: none, start: now + 5, end: now + each(30, 110), reason: "Repair" }
+  closed = check_change(before, now, db => db.closures.put("shut", shut))
+  check_change(closed, now, db => {
+    db.closures.remove("shut")
+    _ = db.machines.update("1", it => it.minutes = 10)
+  })
+}
