@@ -119,6 +119,7 @@ fn move_dryings(
     invariant db.has_sound_runs_since(old db, now) and db.has_told_all_since(old db)
 
     moved = Slot { ..load.slot, dry: plan[done] }
+    prove db.is_sound(moved, (old db).loads.row(id)?.slot, now)
     if moved != load.slot { move_load(edit db, edit tx, id, load, moved, cause) }
   }
 
@@ -149,7 +150,7 @@ fn dryings_of(wet: [(Text, Load)]) -> List<Run> {
 
 pub const dryer_is_free = "A dryer has become free."
 
-// After a caretaker has added or freed a dryer, this moves the stranded dryings that now can be.
+// After a caretaker's change that displaces no load, this moves the stranded dryings that can be.
 pub fn rescue_stranded(edit db: State, edit tx: Tx) {
   claim db.is_safe_since(old db) and db.only_moves_since(old db)
   claim db.has_sound_runs_since(old db, minute_of((old tx).now))
