@@ -4,14 +4,15 @@ import server/scenarios { TestClient, anonymous }
 import server/two_worlds
 import ./account { Details, joined, signed_in }
 import ./booking
-import ./closures { on }
+import ./closures
 import ./loads
-import ./machines { break_down }
+import ./machines
 import ./main { play }
 import ./oversight
 import ./people { invited }
-import ./running_late { choosing }
-import ./scenes { book, confirming, first_load, from, open_laundry, resident }
+import ./scenes {
+  book, break_down, choosing, confirming, first_load, from, on, open_laundry, resident,
+}
 
 // This fails if a user can see or change what's another's, or use what's only for staff. It finds
 // each export by itself. What the app is meant to share is listed here.

@@ -5,9 +5,9 @@ import ./account { joined, signed_in }
 import ./machine { Machine }
 import ./machines
 import ./main { play }
-import ./room { at, every_day, march }
 import ./scenes {
-  book, booked, change_room, confirming, first_load, from, open_laundry, resident, steps,
+  at, book, booked, change_room, confirming, every_day, first_load, from, march, open_laundry,
+  resident, steps,
 }
 
 with scenarios

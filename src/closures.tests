@@ -3,60 +3,15 @@ import test_tabs { css }
 import server/scenarios { TestClient, anonymous, kill, start, wait }
 import ./account { joined }
 import ./loads
-import ./machines { break_down, change_machine }
+import ./machines
 import ./main { play }
-import ./room { at, march }
 import ./scenes {
-  book, booked, change_room, confirming, expect_needs_help, first_load, from, news, open_laundry,
-  resident, save_change,
+  at, book, booked, break_down, change_first_closure, change_machine, change_room, close, closing,
+  confirming, expect_needs_help, first_load, from, listed_closures, midnight_on, news, on,
+  open_laundry, painting_week, remove_first_closure, resident,
 }
 
 with scenarios
-
-// ## Helpers
-
-// A time on a day in March.
-pub fn on(day: Int, time: Str) -> Reading { Reading { day: march(day), time: at(time) } }
-
-// The call that closes the machine with this name, or else "the room".
-fn closing(
-  admin: TestClient,
-  name: Str,
-  details: Details,
-  warning: Str = "",
-) -> calls.ExportCall<()> {
-  named = admin.send(Server.machines.list()).first_where(it => it.details.name == name)
-  expect (named is none) == (name == "the room")
-  Server.closures.add(warning, named?.id, details)
-}
-
-pub fn close(
-  admin: TestClient,
-  name: Str,
-  start: Reading,
-  end: Reading,
-  reason: Reason = "Vent",
-  is_warned: Bool = false,
-) {
-  details = Details { start, end, reason }
-  save_change(is_warned, warning => admin.send(closing(admin, name, details, warning)))
-}
-
-fn listed(admin: TestClient) -> List<ListedClosure> { admin.send(Server.closures.list()).closures }
-
-fn change_first(admin: TestClient, make_edit: fn(edit Details), is_warned: Bool = false) {
-  saved = copy listed(admin)[0]
-  var changed = copy saved.details
-  make_edit(edit changed)
-  change = Edit.of(saved.details, changed)
-  save_change(is_warned, warning => {
-    _ = admin.send(Server.closures.update(saved.id, warning, change))
-  })
-}
-
-pub fn remove_first(admin: TestClient) {
-  admin.send(Server.closures.remove(Seen.of(listed(admin)[0])))
-}
 
 // ## Loads that haven't begun
 
@@ -95,7 +50,7 @@ test "a closure cancels or moves only the loads that are in it, once that's agre
     warning = "This cancels 1 load that can't be moved:\nann (4B), Tue, Mar 2 at 6:00 PM\n"
     expect admin.send(closing(admin, "Dryer 1", details, each("", "Yes"))) fails e
       and e.message == warning
-    expect listed(admin).is_empty() and booked(ann).size == 1 and news(bo).is_empty()
+    expect listed_closures(admin).is_empty() and booked(ann).size == 1 and news(bo).is_empty()
 
     admin.send(closing(admin, "Dryer 1", details, warning))
     why = "Dryer 1 is closed until Wed, Mar 3 at 12:00 PM (New belt)."
@@ -113,15 +68,15 @@ test "a later end puts a load off by 30 minutes at most, and an earlier one brin
   play(() => {
     (admin, ann, bo, cy) = three_days_of_loads()
     close(admin, "Dryer 1", on(1, "09:00"), on(3, "12:00"), "New belt", is_warned: true)
-    expect change_first(admin, it => it.end = on(3, "12:36")) fails e
+    expect change_first_closure(admin, it => it.end = on(3, "12:36")) fails e
       and e.message == "This cancels 1 load that can't be moved:\nbo (4B), Wed, Mar 3 at 11:00 AM\n"
-    change_first(admin, it => it.end = on(3, "12:35"))
+    change_first_closure(admin, it => it.end = on(3, "12:35"))
     expect news(bo)[0].starts_with("Dryer 1 is closed until Wed, Mar 3 at 12:35 PM (New belt).")
 
     if each(true, false) {
-      remove_first(admin)
+      remove_first_closure(admin)
     } else {
-      change_first(admin, it => it.end = on(1, "09:30"))
+      change_first_closure(admin, it => it.end = on(1, "09:30"))
     }
 
     expect booked(bo) == ["Washer 2 11:30-12:20, Dryer 1 12:35-13:35"] and booked(ann).is_empty()
@@ -143,7 +98,7 @@ test "a plan that's confirmed as the room is closed is either refused or warned 
       else => simulate(only: [], () => tasks.map_index(2, i => callers[i].post_call(both[i])))
     }
 
-    if listed(admin).is_empty() {
+    if listed_closures(admin).is_empty() {
       expect order != "admin" and replies[0].status() == 200
       expect replies[1].contains("This cancels 1 load")
       expect booked(ann) == ["Washer 1 18:00-18:40, Dryer 1 18:40-19:40"]
@@ -205,7 +160,7 @@ test "once its closure is removed, a stranded drying goes ahead, starts anew, or
       (50m, "09:45-10:45", "couldn't get a whole new cycle. 45 minutes are left on Dryer 1."),
     )
     wait(later)
-    remove_first(admin)
+    remove_first_closure(admin)
     expect drying(ann) == "Dryer 1 {times}" and mark(ann) is none and news(ann).size == 2
     expect news(ann)[0].starts_with("The closure of Dryer 1 ") and news(ann)[0].ends_with(ending)
     expect news(ann)[0].contains("until Mon, Mar 1 at 10:01 AM (Vent) has been removed.")
@@ -224,7 +179,7 @@ test "reopening the room gives a drying no new cycle, and from its start says wh
       (94m, "can go ahead. 1 minute is left on Dryer 1."),
     )
     wait(later)
-    remove_first(admin)
+    remove_first_closure(admin)
     expect drying(ann) == "Dryer 1 09:45-10:45" and mark(ann) is none
     expect news(ann).size == 2 and news(ann)[0].ends_with(ending)
   })
@@ -235,9 +190,9 @@ test "a shorter closure gives a stranded drying another try, and a new reason on
     (admin, ann) = ann_is_washing()
     close(admin, "Dryer 1", on(1, "09:30"), on(1, "12:00"), "Smell", is_warned: true)
     wait(40m)
-    change_first(admin, it => (it.end, it.reason) = (on(1, "10:01"), "Vent"))
+    change_first_closure(admin, it => (it.end, it.reason) = (on(1, "10:01"), "Vent"))
     expect mark(ann) == vent and news(ann).size == 1
-    change_first(admin, it => it.end = on(1, "10:00"))
+    change_first_closure(admin, it => it.end = on(1, "10:00"))
     expect drying(ann) == "Dryer 1 10:00-11:00" and mark(ann) is none and news(ann).size == 2
   })
 }
@@ -258,7 +213,7 @@ test "a drying leaves a dryer that's closed now, but no other closure moves a ru
     expect drying(ann) == expected and news(ann).size == 1
     expect mark(ann) == if is_running { some(vent.replace("Dryer 1", name)) } else { none }
 
-    remove_first(admin)
+    remove_first_closure(admin)
     expect drying(ann) == expected and mark(ann) is none
     expect news(ann)[0].ends_with("can go ahead. 57 minutes are left on Dryer 1.") == is_running
   })
@@ -287,7 +242,7 @@ test "a dryer is only back once it's neither closed nor out of order" {
       if is_repair {
         change_machine(admin, "Dryer 1", it => it.is_out_of_order = false)
       } else {
-        remove_first(admin)
+        remove_first_closure(admin)
       }
     }
 
@@ -306,7 +261,7 @@ test "a repair ends the mark of a closure that has run out, but not of one that'
     change_machine(admin, "Dryer 1", it => it.is_out_of_order = false)
     if not is_over {
       expect mark(ann) == vent.replace("Dryer 1", name) and news(ann).size == 2
-      remove_first(admin)
+      remove_first_closure(admin)
     }
 
     expect mark(ann) is none and news(ann)[0].ends_with("40 minutes are left on Dryer 1.")
@@ -319,7 +274,7 @@ test "a closure whose times are wrong is refused, whether it's new or changed" {
   play(() => {
     admin = open_laundry()
     close(admin, "Dryer 1", on(9, "10:00"), on(9, "12:00"))
-    saved = listed(admin)
+    saved = listed_closures(admin)
     too_far = "It has to end at most 365 days after today."
     for (start, end, message) in [
       (on(2, "10:00"), on(2, "10:00"), "It has to end after it starts."),
@@ -331,16 +286,12 @@ test "a closure whose times are wrong is refused, whether it's new or changed" {
       (midnight_on("9999-12-31"), on(2, "10:00"), too_far),
     ] {
       expect close(admin, "the room", start, end) fails e and e.message == message
-      expect change_first(admin, it => (it.start, it.end) = (start, end)) fails e
+      expect change_first_closure(admin, it => (it.start, it.end) = (start, end)) fails e
         and e.message == message
     }
 
-    expect listed(admin) == saved
+    expect listed_closures(admin) == saved
   })
-}
-
-pub fn midnight_on(day: Str) -> Reading {
-  Reading { day: Date.parse(day) else panic("not a day"), time: at("00:00") }
 }
 
 expect Reason.of(" ") is none and Reason.of("é".repeat(101)) is none
@@ -353,12 +304,12 @@ test "closures are listed in order of start until they run out, and none starts 
     close(admin, "Washer 1", on(1, "10:00"), on(1, "11:00"), "Second")
     close(admin, "the room", on(1, "10:30"), last_minute, "Third")
     close(admin, "Dryer 1", on(1, "08:00"), on(1, "12:00"), "First")
-    expect listed(admin).map(it => it.details.reason[..]) == ["First", "Second", "Third"]
-    expect listed(admin)[0].details.start == on(1, "09:00")
+    expect listed_closures(admin).map(it => it.details.reason[..]) == ["First", "Second", "Third"]
+    expect listed_closures(admin)[0].details.start == on(1, "09:00")
 
-    second = copy listed(admin)[1]
+    second = copy listed_closures(admin)[1]
     wait(2h)
-    expect listed(admin).map(it => it.details.reason[..]) == ["First", "Third"]
+    expect listed_closures(admin).map(it => it.details.reason[..]) == ["First", "Third"]
     longer = Edit.of(second.details, Details { ..second.details, end: on(1, "12:00") })
     expect admin.send(Server.closures.update(second.id, "", longer)) fails e
       and e.message == "That closure is already over."
@@ -371,15 +322,15 @@ test "a start can be changed until it has passed, and the rest can be afterward 
   play(() => {
     admin = open_laundry()
     close(admin, "Dryer 1", on(1, "10:00"), on(3, "12:00"))
-    change_first(admin, it => it.start = on(1, "08:00"))
+    change_first_closure(admin, it => it.start = on(1, "08:00"))
     for later in [0h, 24h] {
       wait(later)
-      expect change_first(admin, it => it.start = on(2, "11:00")) fails e
+      expect change_first_closure(admin, it => it.start = on(2, "11:00")) fails e
         and e.message == "It has begun, so its start can't be changed."
     }
 
-    change_first(admin, it => (it.end, it.reason) = (on(4, "08:00"), "Late part"))
-    expect listed(admin).map(it => it.details)
+    change_first_closure(admin, it => (it.end, it.reason) = (on(4, "08:00"), "Late part"))
+    expect listed_closures(admin).map(it => it.details)
       == [Details { start: on(1, "09:00"), end: on(4, "08:00"), reason: "Late part" }]
   })
 }
@@ -388,9 +339,10 @@ test "a closure keeps its instants in a new time zone, and a screen from before 
   play(() => {
     admin = open_laundry()
     close(admin, "the room", on(2, "10:00"), on(2, "12:00"))
-    saved = copy listed(admin)[0]
+    saved = copy listed_closures(admin)[0]
     change_room(admin, it => it.zone = "Europe/Berlin")
-    expect listed(admin).map(it => (it.span, it.details.start)) == [(saved.span, on(2, "11:00"))]
+    expect listed_closures(admin).map(it => (it.span, it.details.start))
+      == [(saved.span, on(2, "11:00"))]
     change = Edit.of(saved.details, Details { ..saved.details, reason: "Floor" })
     expect admin.send(Server.closures.update(saved.id, "", change)) fails e
       and e.code == "changed_elsewhere"
@@ -411,12 +363,12 @@ test "a resident can't add, change or remove a closure" {
   play(() => {
     (admin, ann) = (open_laundry(), resident("ann"))
     close(admin, "Dryer 1", on(2, "10:00"), on(2, "12:00"))
-    saved = copy listed(admin)[0]
+    saved = copy listed_closures(admin)[0]
     change = Edit.of(saved.details, Details { ..saved.details, reason: "Mine" })
     expect ann.send(closing(admin, "the room", saved.details)) fails e and e.kind is :forbidden
     expect ann.send(Server.closures.update(saved.id, "", change)) fails e and e.kind is :forbidden
     expect ann.send(Server.closures.remove(Seen.of(saved))) fails e and e.kind is :forbidden
-    expect listed(admin) == [saved]
+    expect listed_closures(admin) == [saved]
   })
 }
 
@@ -429,24 +381,16 @@ test "a machine's closures are removed with it, even those that are over" {
     }
 
     wait(1h)
-    (dryer, details) = (copy admin.send(Server.machines.list())[2], copy listed(admin)[0].details)
+    (dryer, details) =
+      (copy admin.send(Server.machines.list())[2], copy listed_closures(admin)[0].details)
     admin.send(Server.machines.remove(Seen.of(dryer)))
-    expect listed(admin).map(it => it.machine_name else "") == ["Washer 1", ""]
+    expect listed_closures(admin).map(it => it.machine_name else "") == ["Washer 1", ""]
     expect admin.send(Server.closures.add("", dryer.id, details)) fails e
       and e.message == "That machine has been removed."
   })
 }
 
 // ## What residents see
-
-// Washer 2 is closed this afternoon, and the room from Tuesday until Thursday at 9:00.
-pub fn painting_week() -> (TestClient, TestClient) {
-  admin = open_laundry()
-  close(admin, "the room", on(3, "20:00"), on(4, "09:00"), "Floor")
-  close(admin, "the room", on(2, "00:00"), on(4, "00:00"), "Painting")
-  close(admin, "Washer 2", on(1, "14:00"), on(1, "15:00"), "Descaling")
-  (admin, resident("ann"))
-}
 
 test "the first screen and the booking screen list the closures that could affect a booking"
     with test_tabs {
@@ -455,7 +399,7 @@ test "the first screen and the booking screen list the closures that could affec
     close(admin, "Dryer 1", on(15, "23:59"), on(20, "12:00"), "Last day")
     close(admin, "Dryer 1", on(16, "00:00"), on(20, "12:00"), "Too late")
     close(admin, "the room", midnight_on("2027-12-24"), midnight_on("2027-12-27"), "Holidays")
-    expect listed(admin).size == 6
+    expect listed_closures(admin).size == 6
     expected: List<Text> = [
       "Washer 2: Descaling Monday, Mar 1, 2:00 PM – 3:00 PM",
       "The whole room: Painting Tuesday, Mar 2, 12:00 AM – Thursday, Mar 4, 12:00 AM",
@@ -479,7 +423,7 @@ test "where closures overlap, removing one frees only the time that the other do
     (admin, ann) = painting_week()
     (is_removed, is_tuesday) = (each(true, false), each(true, false))
     if is_removed {
-      admin.send(Server.closures.remove(Seen.of(listed(admin)[1])))
+      admin.send(Server.closures.remove(Seen.of(listed_closures(admin)[1])))
     }
 
     book(ann, if is_tuesday { from("10:00", day: 2) } else { from("19:00", day: 3) })
@@ -523,7 +467,7 @@ test "a caretaker adds a closure, agrees to its warning, changes its end and rem
     tab.click("Save")
     expect tab.texts(css(".note"))
       == ["This cancels 1 load that can't be moved: ann (4B), Tue, Mar 2 at 6:00 PM"]
-    expect listed(admin).is_empty()
+    expect listed_closures(admin).is_empty()
     tab.click("Save anyway")
     times = "Monday, Mar 1, 9:00 AM – Wednesday, Mar 3, 12:00 PM"
     expect tab.texts(css(".closure-summary")) == ["Dryer 1: New belt {times}"]

@@ -3,8 +3,8 @@ import server/scenarios
 import ./account { joined, signed_in }
 import ./main { play }
 import ./people { invited }
-import ./room { at, usual_room }
-import ./scenes { book, booked, change_room, from, news, open_laundry, resident }
+import ./room { usual_room }
+import ./scenes { at, book, booked, change_room, from, news, open_laundry, resident }
 
 with scenarios
 

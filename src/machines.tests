@@ -7,7 +7,8 @@ import ./main { play }
 import ./oversight
 import ./people { invited }
 import ./scenes {
-  book, booked, confirming, first_load, from, news, open_laundry, resident, save_change,
+  book, booked, break_down, change_machine, confirming, first_load, from, machine_named, news,
+  open_laundry, resident,
 }
 
 with scenarios
@@ -45,7 +46,7 @@ test "a machine can't be given another's name" {
 test "a resident can't add, change or remove a machine" {
   play(() => {
     (admin, ann) = (open_laundry(), resident("ann"))
-    washer = named(admin, "Washer 1")
+    washer = machine_named(admin, "Washer 1")
     change = Edit.of(washer.details, Details { ..washer.details, minutes: 90 })
     expect ann.send(Server.machines.add(:washer, "Mine", 30)) fails e and e.kind is :forbidden
     expect ann.send(Server.machines.update(washer.id, "", change)) fails e and e.kind is :forbidden
@@ -203,9 +204,9 @@ test "a caretaker is warned before wet clothes are left with no dryer" with test
     tab.click("Save")
     expect tab.texts(css(".note"))
       == ["This leaves 1 load begun, with no way to finish: ann (4B), Mon, Mar 1 at 9:05 AM"]
-    expect not named(admin, "Dryer 1").details.is_out_of_order and news(ann).is_empty()
+    expect not machine_named(admin, "Dryer 1").details.is_out_of_order and news(ann).is_empty()
     tab.click("Save anyway")
-    expect named(admin, "Dryer 1").details.is_out_of_order and news(ann).size == 1
+    expect machine_named(admin, "Dryer 1").details.is_out_of_order and news(ann).size == 1
   })
 }
 
@@ -215,7 +216,7 @@ test "a caretaker who agrees to a warning that's out of date saves nothing, and 
     book(ann, from("09:00"))
     book(bo, from("09:00"))
     wait(10m)
-    dryer = named(admin, "Dryer 1")
+    dryer = machine_named(admin, "Dryer 1")
     change = Edit.of(dryer.details, Details { ..dryer.details, is_out_of_order: true })
     var warning = ""
     _ = admin.send(Server.machines.update(dryer.id, "", change)) catch e { warning = e.message }
@@ -226,7 +227,7 @@ test "a caretaker who agrees to a warning that's out of date saves nothing, and 
     wait(32m)
     expect admin.send(Server.machines.update(dryer.id, warning, change)) fails e
       and e.message == "This leaves 2 loads begun, with no way to finish:\n{anns}{bos}"
-    expect named(admin, "Dryer 1") == dryer and news(ann).is_empty() and news(bo).is_empty()
+    expect machine_named(admin, "Dryer 1") == dryer and news(ann).is_empty() and news(bo).is_empty()
     expect booked(bo) == ["Washer 2 09:40-10:30, Dryer 1 10:45-11:45"]
   })
 }
@@ -234,7 +235,7 @@ test "a caretaker who agrees to a warning that's out of date saves nothing, and 
 test "a plan that's confirmed just as its dryer breaks is either refused or warned of" {
   play(() => {
     (admin, ann) = (open_laundry(), resident("ann"))
-    (plan, dryer) = (confirming(ann, from("10:00")), named(admin, "Dryer 1"))
+    (plan, dryer) = (confirming(ann, from("10:00")), machine_named(admin, "Dryer 1"))
     change = Edit.of(dryer.details, Details { ..dryer.details, is_out_of_order: true })
     replies = simulate(only: [], () => tasks.map_index(2, i => {
       if i == 0 {
@@ -244,7 +245,7 @@ test "a plan that's confirmed just as its dryer breaks is either refused or warn
       }
     }))
 
-    if named(admin, "Dryer 1").details.is_out_of_order {
+    if machine_named(admin, "Dryer 1").details.is_out_of_order {
       expect replies[0].contains("No dryer is working") and replies[1].status() == 200
       expect booked(ann).is_empty()
     } else {
@@ -252,28 +253,4 @@ test "a plan that's confirmed just as its dryer breaks is either refused or warn
       expect booked(ann) == ["Washer 1 10:00-10:40, Dryer 1 10:40-11:40"]
     }
   })
-}
-
-fn named(admin: TestClient, name: Str) -> ListedMachine {
-  listed = admin.send(Server.machines.list())
-  listed.first_where(it => it.details.name == name) else panic("not listed")
-}
-
-pub fn change_machine(
-  admin: TestClient,
-  name: Str,
-  make_edit: fn(edit Details),
-  is_warned: Bool = false,
-) {
-  saved = named(admin, name)
-  var changed = copy saved.details
-  make_edit(edit changed)
-  change = Edit.of(saved.details, changed)
-  save_change(is_warned, warning => {
-    _ = admin.send(Server.machines.update(saved.id, warning, change))
-  })
-}
-
-pub fn break_down(admin: TestClient, name: Str, is_warned: Bool = false) {
-  change_machine(admin, name, it => it.is_out_of_order = true, is_warned)
 }

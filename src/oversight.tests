@@ -1,10 +1,8 @@
 import test_tabs { css }
 import server/scenarios { becomes_true, checkpoint, kill, last_as_reply, set_peer, start, wait }
-import ./machines { break_down }
 import ./main { play }
 import ./people { invited }
-import ./room { march }
-import ./scenes { book, booked, first_load, from, news, open_laundry, resident }
+import ./scenes { book, booked, break_down, first_load, from, march, news, open_laundry, resident }
 
 with scenarios
 

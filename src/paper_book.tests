@@ -2,17 +2,17 @@
 // shares no logic with the server. Its times are minutes since midnight on the first day.
 import calls { Edit, Seen }
 import server/scenarios { TestClient, kill, start, wait }
+import ./booking
+import ./closures
 import ./house_rules
 import ./loads
-import ./booking
-import ./closures { on }
 import ./machines
 import ./main { play }
 import ./oversight
-import ./room { WaitMinutes, at, every_day }
-import ./scenes { book, change_room, from, loads_of, news, open_laundry, resident }
-import ./shown { ShownRun }
+import ./room { WaitMinutes }
 import ./running_late
+import ./scenes { book, change_room, every_day, from, loads_of, news, on, open_laundry, resident }
+import ./shown { ShownRun }
 
 data Appliance { name: Text, minutes: Int, is_broken: Bool = false }
 data Use { name: Text, start: Int, end: Int }

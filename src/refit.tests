@@ -5,15 +5,15 @@ import time
 import server/saved_state
 import server/scenarios { TestClient, wait }
 import ./closure { Closure }
-import ./closures { close, on }
 import ./loads
 import ./machine { CycleMinutes, Kind, Machine }
-import ./machines { break_down, change_machine }
+import ./machines
 import ./main { play }
 import ./roles { Role }
-import ./room { WaitMinutes, at }
+import ./room { WaitMinutes }
 import ./scenes {
-  book, booked, change_room, first_load, from, needs_help, news, open_laundry, resident,
+  at, book, booked, break_down, change_machine, change_room, close, first_load, from, needs_help,
+  news, on, open_laundry, resident,
 }
 
 test "a shorter wait moves the loads that would wait too long, and no others" with scenarios {

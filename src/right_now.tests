@@ -1,13 +1,13 @@
 import test_tabs { css }
 import server/scenarios { TestClient, wait }
 import ./account { joined, signed_in }
-import ./closures { close, midnight_on, on, painting_week }
-import ./loads
-import ./machines { break_down }
-import ./main { play }
-import ./room { at, every_day }
-import ./scenes { book, change_room, from, open_laundry, resident }
 import ./booking
+import ./loads
+import ./main { play }
+import ./scenes {
+  book, break_down, change_room, close, every_day, from, midnight_on, on, open_laundry,
+  painting_week, resident,
+}
 
 with scenarios
 

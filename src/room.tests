@@ -1,11 +1,4 @@
-pub fn at(text: Str) -> TimeOfDay { TimeOfDay.parse(text) else panic("not a time") }
-
-// March 1, 2027 is a Monday, and is the day on which each scene starts.
-pub fn march(day: Int) -> Date { Date.of(2027, 3, day) else panic("not a day") }
-
-pub fn every_day(opens: Str, closes: Str) -> Week {
-  List.filled(7, Hours { is_open: true, opens: at(opens), closes: at(closes) })
-}
+import ./scenes { at, every_day, march }
 
 // The closed parts of a day in March, in hours since it began.
 fn closed_hours(room: Room, day: Int) -> List<(Int, Int)> {

@@ -2,25 +2,17 @@ import tasks
 import test_tabs { BrowserTab, css }
 import server/scenarios { TestClient, anonymous, kill, start, wait }
 import ./account { joined, signed_in }
-import ./closures { close, on, remove_first }
-import ./machines { break_down, change_machine }
+import ./machines
 import ./main { play }
 import ./people { invited }
-import ./room { every_day }
-import ./scenes { book, booked, change_room, confirming, from, news, open_laundry, resident, steps }
+import ./scenes {
+  book, booked, break_down, change_machine, change_room, choosing, close, confirming, every_day,
+  from, news, on, open_laundry, outlook, remove_first_closure, resident, steps,
+}
 
 with scenarios
 
 // ## Helpers
-
-fn outlook(person: TestClient) -> Outlook? {
-  copy person.send(Server.loads.mine()).loads[0].outlook
-}
-
-// The call that puts off this person's first load, as they see it now.
-pub fn choosing(person: TestClient, delay: Delay) -> calls.ExportCall<()> {
-  Server.running_late.put_off(Seen.of(outlook(person) else panic("it isn't offered")), delay)
-}
 
 fn choose(person: TestClient, delay: Delay) { person.send(choosing(person, delay)) }
 
@@ -186,7 +178,7 @@ test "a load can't be put off while it needs help, even if that would clear it" 
     expect outlook(ann) is none
       and ann.send(request) fails e
       and e.message == "This load can't be put off, since it needs the caretaker's help."
-    remove_first(admin)
+    remove_first_closure(admin)
     choose(ann, 10)
     expect booked(ann) == ["Washer 1 09:05-09:45, Dryer 1 09:55-10:55"]
   })
@@ -243,7 +235,7 @@ test "a load that was put off before its wash still gets the earliest drying" {
     (admin, ann) = ann_has_load("09:05")
     choose(ann, 10)
     close(admin, "Dryer 1", on(1, "09:55"), on(1, "10:00"))
-    remove_first(admin)
+    remove_first_closure(admin)
     choose(ann, 10)
     expect booked(ann) == ["Washer 1 09:25-10:05, Dryer 1 10:10-11:10"]
     wait(30m)
@@ -288,12 +280,12 @@ test "an old request changes nothing, even once a caretaker has moved the load b
       ann.send(request)
     } else {
       close(admin, "Dryer 1", on(1, "09:45"), on(1, "09:55"))
-      remove_first(admin)
+      remove_first_closure(admin)
     }
 
     expect booked(ann) == ["Washer 1 09:05-09:45, Dryer 1 09:55-10:55"]
     close(admin, "Dryer 1", on(1, "10:45"), on(1, "11:00"))
-    remove_first(admin)
+    remove_first_closure(admin)
     expect ann.send(request) fails e and e.code == "changed_elsewhere"
     expect booked(ann) == ["Washer 1 09:05-09:45, Dryer 1 09:45-10:45"]
   })

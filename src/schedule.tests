@@ -1,11 +1,11 @@
 import test_tabs { BrowserTab, css }
 import server/scenarios
 import ./account { joined, signed_in }
-import ./closures { close, on, painting_week }
-import ./main { play }
-import ./room { every_day }
-import ./scenes { book, change_room, from, open_laundry, resident }
 import ./machines
+import ./main { play }
+import ./scenes {
+  book, change_room, close, every_day, from, on, open_laundry, painting_week, resident,
+}
 
 with scenarios
 

@@ -1,10 +1,11 @@
 import test_tabs { css }
 import server/scenarios { TestClient, wait }
-import ./machines { break_down, change_machine }
 import ./main { play }
 import ./notices
-import ./room { at }
-import ./scenes { book, booked, change_room, expect_needs_help, from, news, open_laundry, resident }
+import ./scenes {
+  at, book, booked, break_down, change_machine, change_room, expect_needs_help, from, news,
+  open_laundry, resident,
+}
 
 with scenarios, test_tabs
 

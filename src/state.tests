@@ -1,6 +1,6 @@
 // These tests break each rule in `State.rules` on purpose. The mutations never do, so nothing else
 // would notice if a rule were weakened or removed.
-import ./room { every_day }
+import ./scenes { every_day }
 
 // Ann has a load that washes at 10:00 and waits ten minutes for its dryer. The room opens at 7:00.
 fn sample_state() -> State {
