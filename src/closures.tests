@@ -2,13 +2,12 @@ import tasks
 import test_tabs { css }
 import server/scenarios { TestClient, anonymous, kill, start, wait }
 import ./account { joined }
-import ./loads
 import ./machines
 import ./main { play }
 import ./scenes {
-  at, book, booked, break_down, change_first_closure, change_machine, change_room, close, closing,
-  confirming, expect_needs_help, first_load, from, listed_closures, midnight_on, news, on,
-  open_laundry, painting_week, remove_first_closure, resident,
+  ann_has_load, at, book, booked, break_down, change_first_closure, change_machine, change_room,
+  close, closing, confirming, expect_needs_help, first_load, from, listed_closures, midnight_on,
+  news, on, open_laundry, painting_week, remove_first_closure, resident, why_stranded,
 }
 
 with scenarios
@@ -113,31 +112,25 @@ test "a plan that's confirmed as the room is closed is either refused or warned 
 
 // ## Loads that have begun
 
-// It's then 9:10, and Ann has Washer 1 from 9:05 and Dryer 1 from 9:45.
-fn ann_is_washing() -> (TestClient, TestClient) {
-  (admin, ann) = (open_laundry(), resident("ann"))
-  book(ann, from("09:00"))
-  wait(10m)
-  (admin, ann)
-}
-
 fn drying(person: TestClient) -> Text { booked(person)[0].replace("Washer 1 09:05-09:45, ", "") }
-
-fn mark(person: TestClient) -> Text? { copy person.send(Server.loads.mine()).loads[0].why_stranded }
 
 const vent = "This load runs into a closure of Dryer 1 (Vent)."
 
 test "wet clothes wait for a closure to end, if that's within the longest wait" {
   play(() => {
-    (admin, ann) = ann_is_washing()
+    (admin, ann) = ann_has_load()
+    wait(10m)
     close(admin, "Dryer 1", on(1, "09:30"), on(1, "10:00"))
-    expect drying(ann) == "Dryer 1 10:00-11:00" and mark(ann) is none and news(ann).size == 1
+    expect drying(ann) == "Dryer 1 10:00-11:00"
+      and why_stranded(ann) is none
+      and news(ann).size == 1
   })
 }
 
 test "a load that's stranded in a closure needs help until its cycle's end" with test_tabs {
   play(() => {
-    (admin, ann) = ann_is_washing()
+    (admin, ann) = ann_has_load()
+    wait(10m)
     close(admin, "Dryer 1", on(1, "09:30"), on(1, "10:01"), is_warned: true)
     for later in [10m, 50m, 34m] {
       wait(later)
@@ -152,7 +145,8 @@ test "a load that's stranded in a closure needs help until its cycle's end" with
 
 test "once its closure is removed, a stranded drying goes ahead, starts anew, or has what's left" {
   play(() => {
-    (admin, ann) = ann_is_washing()
+    (admin, ann) = ann_has_load()
+    wait(10m)
     close(admin, "Dryer 1", on(1, "09:30"), on(1, "10:01"), is_warned: true)
     (later, times, ending) = each(
       (10m, "09:45-10:45", "can go ahead as booked."),
@@ -161,7 +155,7 @@ test "once its closure is removed, a stranded drying goes ahead, starts anew, or
     )
     wait(later)
     remove_first_closure(admin)
-    expect drying(ann) == "Dryer 1 {times}" and mark(ann) is none and news(ann).size == 2
+    expect drying(ann) == "Dryer 1 {times}" and why_stranded(ann) is none and news(ann).size == 2
     expect news(ann)[0].starts_with("The closure of Dryer 1 ") and news(ann)[0].ends_with(ending)
     expect news(ann)[0].contains("until Mon, Mar 1 at 10:01 AM (Vent) has been removed.")
   })
@@ -169,7 +163,8 @@ test "once its closure is removed, a stranded drying goes ahead, starts anew, or
 
 test "reopening the room gives a drying no new cycle, and from its start says what's left" {
   play(() => {
-    (admin, ann) = ann_is_washing()
+    (admin, ann) = ann_has_load()
+    wait(10m)
     close(admin, "the room", on(1, "09:30"), on(1, "11:00"), is_warned: true)
     (later, ending) = each(
       (30m, "can go ahead as booked."),
@@ -180,26 +175,30 @@ test "reopening the room gives a drying no new cycle, and from its start says wh
     )
     wait(later)
     remove_first_closure(admin)
-    expect drying(ann) == "Dryer 1 09:45-10:45" and mark(ann) is none
+    expect drying(ann) == "Dryer 1 09:45-10:45" and why_stranded(ann) is none
     expect news(ann).size == 2 and news(ann)[0].ends_with(ending)
   })
 }
 
 test "a shorter closure gives a stranded drying another try, and a new reason only shows" {
   play(() => {
-    (admin, ann) = ann_is_washing()
+    (admin, ann) = ann_has_load()
+    wait(10m)
     close(admin, "Dryer 1", on(1, "09:30"), on(1, "12:00"), "Smell", is_warned: true)
     wait(40m)
     change_first_closure(admin, it => (it.end, it.reason) = (on(1, "10:01"), "Vent"))
-    expect mark(ann) == vent and news(ann).size == 1
+    expect why_stranded(ann) == vent and news(ann).size == 1
     change_first_closure(admin, it => it.end = on(1, "10:00"))
-    expect drying(ann) == "Dryer 1 10:00-11:00" and mark(ann) is none and news(ann).size == 2
+    expect drying(ann) == "Dryer 1 10:00-11:00"
+      and why_stranded(ann) is none
+      and news(ann).size == 2
   })
 }
 
 test "a drying leaves a dryer that's closed now, but no other closure moves a running cycle" {
   play(() => {
-    (admin, ann) = ann_is_washing()
+    (admin, ann) = ann_has_load()
+    wait(10m)
     admin.send(Server.machines.add(:dryer, "Dryer 2", 60))
     wait(38m)
     (name, start, end, is_running) = each(
@@ -211,34 +210,38 @@ test "a drying leaves a dryer that's closed now, but no other closure moves a ru
     close(admin, name, on(1, start), on(1, end), is_warned: is_running)
     expected = if is_running { "Dryer 1 09:45-10:45" } else { "Dryer 2 09:49-10:49" }
     expect drying(ann) == expected and news(ann).size == 1
-    expect mark(ann) == if is_running { some(vent.replace("Dryer 1", name)) } else { none }
+    expect why_stranded(ann) == if is_running { some(vent.replace("Dryer 1", name)) } else { none }
 
     remove_first_closure(admin)
-    expect drying(ann) == expected and mark(ann) is none
+    expect drying(ann) == expected and why_stranded(ann) is none
     expect news(ann)[0].ends_with("can go ahead. 57 minutes are left on Dryer 1.") == is_running
   })
 }
 
 test "a wash in a closure stays where it is, and needs help only until its own end" {
   play(() => {
-    (admin, ann) = ann_is_washing()
+    (admin, ann) = ann_has_load()
+    wait(10m)
     close(admin, "Washer 1", on(1, "09:10"), on(1, "09:15"), "Leak", is_warned: true)
     wait(34m)
-    expect mark(ann) == "This load runs into a closure of Washer 1 (Leak)."
+    expect why_stranded(ann) == "This load runs into a closure of Washer 1 (Leak)."
     wait(1m)
-    expect mark(ann) is none and drying(ann) == "Dryer 1 09:45-10:45" and news(ann).size == 1
+    expect why_stranded(ann) is none
+      and drying(ann) == "Dryer 1 09:45-10:45"
+      and news(ann).size == 1
   })
 }
 
 test "a dryer is only back once it's neither closed nor out of order" {
   play(() => {
-    (admin, ann) = ann_is_washing()
+    (admin, ann) = ann_has_load()
+    wait(10m)
     break_down(admin, "Dryer 1", is_warned: true)
     close(admin, "Dryer 1", on(1, "09:30"), on(1, "11:00"), is_warned: true)
     wait(55m)
     is_repaired_first = each(true, false)
     for is_repair in [is_repaired_first, not is_repaired_first] {
-      expect mark(ann) is not none and news(ann).size == 2
+      expect why_stranded(ann) is not none and news(ann).size == 2
       if is_repair {
         change_machine(admin, "Dryer 1", it => it.is_out_of_order = false)
       } else {
@@ -246,13 +249,14 @@ test "a dryer is only back once it's neither closed nor out of order" {
       }
     }
 
-    expect mark(ann) is none and news(ann)[0].ends_with("40 minutes are left on Dryer 1.")
+    expect why_stranded(ann) is none and news(ann)[0].ends_with("40 minutes are left on Dryer 1.")
   })
 }
 
 test "a repair ends the mark of a closure that has run out, but not of one that's to come" {
   play(() => {
-    (admin, ann) = ann_is_washing()
+    (admin, ann) = ann_has_load()
+    wait(10m)
     break_down(admin, "Dryer 1", is_warned: true)
     (name, is_over) = (each("Dryer 1", "the room"), each(true, false))
     (start, end) = if is_over { ("09:50", "10:05") } else { ("10:30", "11:00") }
@@ -260,11 +264,11 @@ test "a repair ends the mark of a closure that has run out, but not of one that'
     wait(55m)
     change_machine(admin, "Dryer 1", it => it.is_out_of_order = false)
     if not is_over {
-      expect mark(ann) == vent.replace("Dryer 1", name) and news(ann).size == 2
+      expect why_stranded(ann) == vent.replace("Dryer 1", name) and news(ann).size == 2
       remove_first_closure(admin)
     }
 
-    expect mark(ann) is none and news(ann)[0].ends_with("40 minutes are left on Dryer 1.")
+    expect why_stranded(ann) is none and news(ann)[0].ends_with("40 minutes are left on Dryer 1.")
   })
 }
 

@@ -2,7 +2,9 @@ import test_tabs { css }
 import server/scenarios { wait }
 import ./main { play }
 import ./oversight
-import ./scenes { book, booked, first_load, from, news, open_laundry, resident, steps }
+import ./scenes {
+  ann_has_load, bo_follows_ann, book, booked, first_load, from, news, open_laundry, resident, steps,
+}
 
 with scenarios
 
@@ -52,8 +54,7 @@ test "a resident who gives back a load during its wash is asked if the washer is
 
 test "a request to give a load back is refused if its wash has begun on the way" {
   play(() => {
-    (_, ann) = (open_laundry(), resident("ann"))
-    book(ann, from("09:00"))
+    (_, ann) = ann_has_load()
     wait(4m)
     giving_back = Server.loads.give_back(Seen.of(first_load(ann)))
     wait(1m)
@@ -74,9 +75,7 @@ test "a load is only freed during a cycle on the word that this very machine is 
   )
   is_canceled = each(true, false)
   play(() => {
-    (admin, ann, bo) = (open_laundry(), resident("ann"), resident("bo"))
-    book(ann, from("09:00"))
-    book(bo, from("09:00"))
+    (admin, ann, bo) = bo_follows_ann()
     (seen, person) = (Seen.of(first_load(bo)), if is_canceled { admin } else { bo })
     wait(later)
     words: List<Text?> = [none, "", "Washer 1", "Washer 2", "Dryer 1"]
@@ -105,8 +104,7 @@ test "if a cycle begins while a dialog is open, going ahead frees nothing, and i
   )
   (opener, agreement) = each(("Give back", "Give it back"), ("Cancel", "Cancel the load"))
   play(() => {
-    (admin, ann) = (open_laundry(), resident("ann"))
-    book(ann, from("09:00"))
+    (admin, ann) = ann_has_load()
     wait(later)
     tab = if opener == "Cancel" { admin.open_tab("/schedule") } else { ann.open_tab("/") }
     tab.click("{opener} Washer 1 on Mar 1 at 9:05 AM")
@@ -126,9 +124,7 @@ test "if a cycle begins while a dialog is open, going ahead frees nothing, and i
 test "between wash and drying, the dialog asks nothing more and lists only the dryer"
     with test_tabs {
   play(() => {
-    (_, ann, bo) = (open_laundry(), resident("ann"), resident("bo"))
-    book(ann, from("09:00"))
-    book(bo, from("09:00"))
+    (_, ann, bo) = bo_follows_ann()
     wait(90m)
     tab = bo.open_tab("/")
     tab.click("Give back Washer 2 on Mar 1 at 9:40 AM")

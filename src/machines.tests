@@ -7,8 +7,8 @@ import ./main { play }
 import ./oversight
 import ./people { invited }
 import ./scenes {
-  book, booked, break_down, change_machine, confirming, first_load, from, machine_named, news,
-  open_laundry, resident,
+  ann_has_load, bo_follows_ann, book, booked, break_down, change_machine, confirming, first_load,
+  from, machine_named, news, open_laundry, resident,
 }
 
 with scenarios
@@ -139,8 +139,7 @@ test "wet clothes whose dryer breaks get another, or else their owner is warned"
 
 test "wet clothes whose dryer now takes longer get more time, or else their owner is warned" {
   play(() => {
-    (admin, ann) = (open_laundry(), resident("ann"))
-    book(ann, from("09:00"))
+    (admin, ann) = ann_has_load()
     is_followed = each(true, false)
     if is_followed { book(resident("bo"), from("09:00")) }
     wait(41m)
@@ -195,8 +194,7 @@ test "the reason in a notice is something that has just happened" {
 
 test "a caretaker is warned before wet clothes are left with no dryer" with test_tabs {
   play(() => {
-    (admin, ann) = (open_laundry(), resident("ann"))
-    book(ann, from("09:00"))
+    (admin, ann) = ann_has_load()
     wait(10m)
     tab = admin.open_tab("/machines")
     tab.click("Edit Dryer 1")
@@ -212,9 +210,7 @@ test "a caretaker is warned before wet clothes are left with no dryer" with test
 
 test "a caretaker who agrees to a warning that's out of date saves nothing, and gets a new one" {
   play(() => {
-    (admin, ann, bo) = (open_laundry(), resident("ann"), resident("bo"))
-    book(ann, from("09:00"))
-    book(bo, from("09:00"))
+    (admin, ann, bo) = bo_follows_ann()
     wait(10m)
     dryer = machine_named(admin, "Dryer 1")
     change = Edit.of(dryer.details, Details { ..dryer.details, is_out_of_order: true })

@@ -2,7 +2,9 @@ import test_tabs { css }
 import server/scenarios { becomes_true, checkpoint, kill, last_as_reply, set_peer, start, wait }
 import ./main { play }
 import ./people { invited }
-import ./scenes { book, booked, break_down, first_load, from, march, news, open_laundry, resident }
+import ./scenes {
+  ann_has_load, book, booked, break_down, first_load, from, march, news, open_laundry, resident,
+}
 
 with scenarios
 
@@ -31,8 +33,7 @@ test "a caretaker cancels a load, and its owner is told why" with test_tabs {
 test "a caretaker who cancels a load during its drying is asked if the dryer is empty"
     with test_tabs {
   play(() => {
-    (admin, ann) = (open_laundry(), resident("ann"))
-    book(ann, from("09:00"))
+    (admin, ann) = ann_has_load()
     wait(70m)
     office = admin.open_tab("/schedule")
     office.click("Cancel Washer 1 on Mar 1 at 9:05 AM")
@@ -47,8 +48,7 @@ test "a caretaker who cancels a load during its drying is asked if the dryer is 
 
 test "a notice is mailed to its reader, even if the server restarts first" {
   play(() => {
-    (admin, ann) = (open_laundry(), resident("ann"))
-    book(ann, from("14:00"))
+    (admin, ann) = ann_has_load("14:00")
     since = checkpoint()
     admin.send(Server.oversight.cancel(Seen.of(first_load(ann)), "No water."))
     kill()
@@ -60,8 +60,7 @@ test "a notice is mailed to its reader, even if the server restarts first" {
 
 test "the mail that a load has moved doesn't come after the one that cancels it" {
   play(() => {
-    (admin, ann) = (open_laundry(), resident("ann"))
-    book(ann, from("14:00"))
+    (admin, ann) = ann_has_load("14:00")
     since = checkpoint()
     set_peer("smtp", :down)
     break_down(admin, "Washer 1")

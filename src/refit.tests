@@ -12,8 +12,8 @@ import ./main { play }
 import ./roles { Role }
 import ./room { WaitMinutes }
 import ./scenes {
-  at, book, booked, break_down, change_machine, change_room, close, first_load, from, needs_help,
-  news, on, open_laundry, resident,
+  ann_has_load, at, bo_follows_ann, book, booked, break_down, change_machine, change_room, close,
+  first_load, from, news, on, open_laundry, resident, why_stranded,
 }
 
 test "a shorter wait moves the loads that would wait too long, and no others" with scenarios {
@@ -114,8 +114,7 @@ test "closing earlier cancels only the loads that the caretaker was warned of"
 test "a drying whose dryer won't start gets another from the next minute, within the longest wait"
     with scenarios {
   play(() => {
-    (admin, ann) = (open_laundry(), resident("ann"))
-    book(ann, from("09:00"))
+    (admin, ann) = ann_has_load()
     admin.send(Server.machines.add(:dryer, "Dryer 2", 60))
     (later, drying, ending) = each(
       (48m, "Dryer 2 09:49-10:49", "now has Washer 1 at 9:05 AM, and then Dryer 2 at 9:49 AM."),
@@ -133,8 +132,7 @@ test "a drying whose dryer won't start gets another from the next minute, within
 test "a dryer that's added after a drying's start gets that load only if its own is out of order"
     with scenarios {
   play(() => {
-    (admin, ann) = (open_laundry(), resident("ann"))
-    book(ann, from("09:00"))
+    (admin, ann) = ann_has_load()
     wait(10m)
     is_broken = each(true, false)
     if is_broken { break_down(admin, "Dryer 1", is_warned: true) }
@@ -151,9 +149,7 @@ test "a dryer that's added after a drying's start gets that load only if its own
 
 test "of two stranded loads, the one that started first gets a new dryer" with scenarios {
   play(() => {
-    (admin, ann, bo) = (open_laundry(), resident("ann"), resident("bo"))
-    book(ann, from("09:00"))
-    book(bo, from("09:00"))
+    (admin, ann, bo) = bo_follows_ann()
     wait(42m)
     break_down(admin, "Dryer 1", is_warned: true)
     admin.send(Server.machines.add(:dryer, "Dryer 2", 70))
@@ -190,8 +186,7 @@ test "the first to start gets a new or a repaired dryer, even if it's last by an
 test "a repair after a stranded drying's start gives it a whole new cycle, or says what's left"
     with scenarios {
   play(() => {
-    (admin, ann) = (open_laundry(), resident("ann"))
-    book(ann, from("09:00"))
+    (admin, ann) = ann_has_load()
     wait(10m)
     break_down(admin, "Dryer 1", is_warned: true)
     (later, drying, ending) = each(
@@ -206,16 +201,14 @@ test "a repair after a stranded drying's start gives it a whole new cycle, or sa
     change_machine(admin, "Dryer 1", it => it.is_out_of_order = false)
     expect booked(ann) == ["Washer 1 09:05-09:45, Dryer 1 {drying}"]
     expect news(ann).size == 2 and news(ann)[0].ends_with(ending)
-    expect ann.send(Server.loads.mine()).loads[0].why_stranded is none
+    expect why_stranded(ann) is none
   })
 }
 
 test "the new cycle can be on another dryer, bumps nobody, and is only tried at the repair"
     with scenarios {
   play(() => {
-    (admin, ann, bo, cy) = (open_laundry(), resident("ann"), resident("bo"), resident("cy"))
-    book(ann, from("09:00"))
-    book(bo, from("09:00"))
+    ((admin, ann, bo), cy) = (bo_follows_ann(), resident("cy"))
     admin.send(Server.machines.add(:dryer, "Dryer 2", 90))
     book(cy, from("09:45"))
     wait(46m)
@@ -236,9 +229,8 @@ test "the new cycle can be on another dryer, bumps nobody, and is only tried at 
 
 // Ann is washing, and is stranded on Dryer 1. Bo has Washer 2 at 9:10, and Dryer 2 at 10:00.
 fn ann_is_stranded() -> (TestClient, TestClient, TestClient) {
-  (admin, ann, bo) = (open_laundry(), resident("ann"), resident("bo"))
+  ((admin, ann), bo) = (ann_has_load(), resident("bo"))
   admin.send(Server.machines.add(:dryer, "Dryer 2", 60))
-  book(ann, from("09:05"))
   book(bo, from("09:10"))
   wait(6m)
   break_down(admin, "Dryer 1", is_warned: true)
@@ -252,7 +244,7 @@ test "a quicker washer doesn't give its load's dryer to a stranded neighbor" wit
     (admin, ann, bo) = ann_is_stranded()
     change_machine(admin, "Washer 2", it => it.minutes = 45)
     expect booked(bo) == ["Washer 2 09:10-09:55, Dryer 2 09:55-10:55"]
-    expect booked(ann) == [anns_load] and needs_help(ann) and news(ann).size == 1
+    expect booked(ann) == [anns_load] and why_stranded(ann) is not none and news(ann).size == 1
   })
 }
 
@@ -261,24 +253,17 @@ test "a stranded drying gets only the time that a quicker dryer's load leaves fr
     (admin, ann, bo) = ann_is_stranded()
     change_machine(admin, "Dryer 2", it => it.minutes = 55)
     expect booked(bo) == ["Washer 2 09:10-10:00, Dryer 2 10:00-10:55"]
-    expect booked(ann) == [anns_load] and needs_help(ann) and news(ann).size == 1
+    expect booked(ann) == [anns_load] and why_stranded(ann) is not none and news(ann).size == 1
 
     change_machine(admin, "Dryer 2", it => it.minutes = 15)
     expect booked(bo) == ["Washer 2 09:10-10:00, Dryer 2 10:00-10:15"]
-    expect booked(ann) == ["Washer 1 09:05-09:45, Dryer 2 09:45-10:00"] and not needs_help(ann)
+    expect booked(ann) == ["Washer 1 09:05-09:45, Dryer 2 09:45-10:00"]
+      and why_stranded(ann) is none
     expect news(ann).size == 2 and news(ann)[0].ends_with("and then Dryer 2 at 9:45 AM.")
   })
 }
 
 // ## Several loads that are washing
-
-// Bo has Washer 2 at 9:40, and Dryer 1 at 10:45, as soon as Ann is done with it.
-fn bo_follows_ann() -> (TestClient, TestClient, TestClient) {
-  (admin, ann, bo) = (open_laundry(), resident("ann"), resident("bo"))
-  book(ann, from("09:05"))
-  book(bo, from("09:40"))
-  (admin, ann, bo)
-}
 
 test "wet clothes take the old time of a later load that moves to another dryer" with scenarios {
   play(() => {
@@ -287,7 +272,8 @@ test "wet clothes take the old time of a later load that moves to another dryer"
     close(admin, "Dryer 2", on(1, "09:00"), on(1, "10:30"))
     wait(42m)
     change_machine(admin, "Dryer 1", it => it.minutes = 65)
-    expect booked(ann) == ["Washer 1 09:05-09:45, Dryer 1 09:45-10:50"] and not needs_help(ann)
+    expect booked(ann) == ["Washer 1 09:05-09:45, Dryer 1 09:45-10:50"]
+      and why_stranded(ann) is none
     expect booked(bo) == ["Washer 2 09:40-10:30, Dryer 2 10:30-11:30"]
     expect news(ann).map(it => it.ends_with("and then Dryer 1 at 9:45 AM.")) == [true]
     expect news(bo).map(it => it.ends_with("and then Dryer 2 at 10:30 AM.")) == [true]
@@ -311,7 +297,7 @@ test "a later load's time is only taken if that load still gets a dryer" with sc
     close(admin, "Dryer 1", start, end, is_warned: longest_wait == 79)
     expect booked(ann) == ["Washer 1 09:05-09:45, Dryer 1 {anns}"]
     expect booked(bo) == ["Washer 2 09:40-10:30, Dryer 1 {bos}"]
-    expect needs_help(ann) == (longest_wait == 79) and not needs_help(bo)
+    expect (why_stranded(ann) is not none) == (longest_wait == 79) and why_stranded(bo) is none
     expect news(ann).size == 1 and news(bo).size == 1
   })
 }

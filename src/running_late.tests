@@ -6,8 +6,8 @@ import ./machines
 import ./main { play }
 import ./people { invited }
 import ./scenes {
-  book, booked, break_down, change_machine, change_room, choosing, close, confirming, every_day,
-  from, news, on, open_laundry, outlook, remove_first_closure, resident, steps,
+  ann_has_load, book, booked, break_down, change_machine, change_room, choosing, close, confirming,
+  every_day, from, news, on, open_laundry, outlook, remove_first_closure, resident, steps,
 }
 
 with scenarios
@@ -25,13 +25,6 @@ fn expect_refused(person: TestClient, delay: Delay, why: Str) {
 
 const evening = "Washer 1 18:00-18:40, Dryer 1 18:40-19:40"
 const evening_plus_10 = "Washer 1 18:10-18:50, Dryer 1 18:50-19:50"
-
-// Returns the admin and Ann, who has a load with drying from this time.
-fn ann_has_load(time: Str) -> (TestClient, TestClient) {
-  (admin, ann) = (open_laundry(), resident("ann"))
-  book(ann, from(time))
-  (admin, ann)
-}
 
 // ## Before the wash
 
@@ -135,7 +128,7 @@ test "the limits on loads and on days don't stop a load from being put off" {
 
 test "from the wash's start until the drying's, the drying alone is put off" {
   play(() => {
-    (_, ann) = ann_has_load("09:00")
+    (_, ann) = ann_has_load()
     wait(each(5m, 30m, 44m))
     expect_refused(ann, 20, "wet clothes can't wait more than 15 minutes for their dryer")
     choose(ann, 10)
@@ -145,7 +138,7 @@ test "from the wash's start until the drying's, the drying alone is put off" {
 
 test "wet clothes can be put off again, up to the longest wait" {
   play(() => {
-    (admin, ann) = ann_has_load("09:00")
+    (admin, ann) = ann_has_load()
     change_room(admin, it => it.longest_wait = 30)
     wait(30m)
     choose(ann, 10)
@@ -158,7 +151,7 @@ test "wet clothes can be put off again, up to the longest wait" {
 
 test "a load can't be put off once its drying has started" {
   play(() => {
-    (_, ann) = ann_has_load("09:00")
+    (_, ann) = ann_has_load()
     wait(44m)
     too_late = choosing(ann, 10)
     wait(1m)
@@ -171,7 +164,7 @@ test "a load can't be put off once its drying has started" {
 
 test "a load can't be put off while it needs help, even if that would clear it" {
   play(() => {
-    (admin, ann) = ann_has_load("09:00")
+    (admin, ann) = ann_has_load()
     wait(10m)
     request = choosing(ann, 10)
     close(admin, "the room", on(1, "09:30"), on(1, each("11:00", "09:35")), is_warned: true)
@@ -188,7 +181,7 @@ test "a load can't be put off while it needs help, even if that would clear it" 
 
 test "a drying that was put off moves to the start that was chosen, or else as near as it can" {
   play(() => {
-    (admin, ann) = ann_has_load("09:05")
+    (admin, ann) = ann_has_load()
     admin.send(Server.machines.add(:dryer, "Dryer 2", 60))
     (is_put_off, is_closed, drying) =
       each((true, false, "09:55-10:55"), (true, true, "09:50-10:50"), (false, true, "09:45-10:45"))
@@ -204,7 +197,7 @@ test "a drying that was put off moves to the start that was chosen, or else as n
 
 test "the chosen start counts for every later move" {
   play(() => {
-    (admin, ann) = ann_has_load("09:05")
+    (admin, ann) = ann_has_load()
     change_room(admin, it => it.longest_wait = 30)
     wait(44m)
     choose(ann, 30)
@@ -220,7 +213,7 @@ test "the chosen start counts for every later move" {
 
 test "a drying that was put off is brought forward before it takes a later load's time" {
   play(() => {
-    ((admin, ann), bo) = (ann_has_load("09:05"), resident("bo"))
+    ((admin, ann), bo) = (ann_has_load(), resident("bo"))
     wait(30m)
     choose(ann, 10)
     book(bo, from("10:15"))
@@ -232,7 +225,7 @@ test "a drying that was put off is brought forward before it takes a later load'
 
 test "a load that was put off before its wash still gets the earliest drying" {
   play(() => {
-    (admin, ann) = ann_has_load("09:05")
+    (admin, ann) = ann_has_load()
     choose(ann, 10)
     close(admin, "Dryer 1", on(1, "09:55"), on(1, "10:00"))
     remove_first_closure(admin)
@@ -273,7 +266,7 @@ test "a request that arrives twice at once puts the load off once" {
 
 test "an old request changes nothing, even once a caretaker has moved the load back" {
   play(() => {
-    (admin, ann) = ann_has_load("09:00")
+    (admin, ann) = ann_has_load()
     wait(10m)
     request = choosing(ann, 10)
     if each(true, false) {

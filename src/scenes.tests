@@ -48,6 +48,20 @@ pub fn open_laundry() -> TestClient {
 
 pub fn resident(name: Str) -> TestClient { invited(name).0 }
 
+// Returns the admin and Ann. By default she has Washer 1 from 9:05, and Dryer 1 from 9:45 to 10:45.
+pub fn ann_has_load(start: Str = "09:05") -> (TestClient, TestClient) {
+  (admin, ann) = (open_laundry(), resident("ann"))
+  book(ann, from(start))
+  (admin, ann)
+}
+
+// The same, with Bo. He has Washer 2 from 9:40, and Dryer 1 as soon as Ann is done with it.
+pub fn bo_follows_ann() -> (TestClient, TestClient, TestClient) {
+  ((admin, ann), bo) = (ann_has_load(), resident("bo"))
+  book(bo, from("09:05"))
+  (admin, ann, bo)
+}
+
 // Washer 2 is closed this afternoon, and the room from Tuesday until Thursday at 9:00.
 pub fn painting_week() -> (TestClient, TestClient) {
   admin = open_laundry()
@@ -195,8 +209,10 @@ pub fn news(person: TestClient) -> List<Text> {
   person.send(Server.notices.mine()).map(it => it.text)
 }
 
-pub fn needs_help(person: TestClient) -> Bool {
-  person.send(Server.loads.mine()).loads.any(it => it.why_stranded is not none)
+// Why this person's one load says "Needs help", if it does.
+pub fn why_stranded(person: TestClient) -> Text? {
+  [only] = person.send(Server.loads.mine()).loads else panic("they should have just one load")
+  only.why_stranded
 }
 
 // The person's one card, and the first row of the caretaker's list, give just these reasons.

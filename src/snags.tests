@@ -3,16 +3,15 @@ import server/scenarios { TestClient, wait }
 import ./main { play }
 import ./notices
 import ./scenes {
-  at, book, booked, break_down, change_machine, change_room, expect_needs_help, from, news,
-  open_laundry, resident,
+  ann_has_load, at, bo_follows_ann, booked, break_down, change_machine, change_room,
+  expect_needs_help, news,
 }
 
 with scenarios, test_tabs
 
 test "a stranded load's card and row say that it needs help, and why" {
   play(() => {
-    (admin, ann) = (open_laundry(), resident("ann"))
-    book(ann, from("09:00"))
+    (admin, ann) = ann_has_load()
     wait(10m)
     break_down(admin, "Dryer 1", is_warned: true)
     ann.send(Server.notices.dismiss(ann.send(Server.notices.mine())[0].id))
@@ -25,8 +24,7 @@ test "a stranded load's card and row say that it needs help, and why" {
 
 test "once its dryer is repaired, a load's owner is told once that it can go ahead" {
   play(() => {
-    (admin, ann) = (open_laundry(), resident("ann"))
-    book(ann, from("09:00"))
+    (admin, ann) = ann_has_load()
     wait(10m)
     break_down(admin, "Dryer 1", is_warned: true)
     wait(10m)
@@ -50,7 +48,7 @@ table Trouble | reason: Str {
   cycle       | "Dryer 1 now takes longer than was booked."
 }
 
-// Each strands a load that has Washer 1 at 9:05 and Dryer 1 at 9:45, and is followed by another.
+// Each strands Ann's load at 9:41, when Bo follows her and both are washing.
 fn set_trouble(admin: TestClient, trouble: Trouble, is_on: Bool) {
   match trouble {
     :washer => change_machine(admin, "Washer 1", it => it.is_out_of_order = is_on, is_on)
@@ -63,15 +61,6 @@ fn set_trouble(admin: TestClient, trouble: Trouble, is_on: Bool) {
   }
 }
 
-// It's then 9:41, and both are washing. Bo has Dryer 1 as soon as Ann is done with it.
-fn busy_laundry() -> (TestClient, TestClient) {
-  (admin, ann) = (open_laundry(), resident("ann"))
-  book(ann, from("09:00"))
-  book(resident("bo"), from("09:00"))
-  wait(41m)
-  (admin, ann)
-}
-
 fn go_aheads(person: TestClient) -> Int {
   news(person).count(it => it.ends_with("can go ahead as booked."))
 }
@@ -81,7 +70,8 @@ test "whatever strands a load is shown until the last of it ends, and only then 
   (first, second): (Trouble, Trouble) =
     each((:washer, :dryer), (:dryer, :closing), (:cycle, :closing), (:closing, :cycle))
   play(() => {
-    (admin, ann) = busy_laundry()
+    (admin, ann, _) = bo_follows_ann()
+    wait(41m)
     set_trouble(admin, first, true)
     expect_needs_help(admin, ann, first.reason)
     set_trouble(admin, second, true)
@@ -99,7 +89,8 @@ test "whatever strands a load is shown until the last of it ends, and only then 
 
 test "a drying that's too short still needs help after its start, unless it was running by then" {
   play(() => {
-    (admin, ann) = busy_laundry()
+    (admin, ann, _) = bo_follows_ann()
+    wait(41m)
     set_trouble(admin, :cycle, true)
     wait(9m)
     expect_needs_help(admin, ann, Trouble.cycle.reason)
