@@ -330,20 +330,26 @@ test "removing a machine gives a stranded drying another try too" with scenarios
 
 // ## A full room
 
-// Half of the machines are washers. Loads are booked one after another for as long as any fits.
-fn full_room(machine_count: Int, days: Int) -> State {
+// The machines' ids count from "0". The even ones are washers, and the odd ones are dryers.
+fn empty_room(machine_count: Int, minutes_of: fn(Kind, Int) -> Int) -> State {
   var db = State {}
   for i in 0..machine_count {
-    added = Machine {
-      id: "{i}",
-      kind: if i % 2 == 0 { :washer } else { :dryer },
-      name: "{i}",
-      minutes: 40 + i % 4 * 7,
-    }
-
-    db.machines.put(added.id, added)
+    kind: Kind = if i % 2 == 0 { :washer } else { :dryer }
+    db.machines.put("{i}", Machine { id: "{i}", kind, name: "{i}", minutes: minutes_of(kind, i) })
   }
 
+  db
+}
+
+// Books a load at the earliest that it fits from `start` until closing time, if it fits at all.
+fn add_load(edit db: State, id: Str, start: Minute, needs_drying: Bool) {
+  found = db.planner_for(Span { start, end: 1320 }).earliest(needs_drying) else return
+  db.loads.put(id, Load { owner_id: id, slot: found })
+}
+
+// Loads are booked one after another for as long as any fits.
+fn full_room(machine_count: Int, days: Int) -> State {
+  var db = empty_room(machine_count, (_, i) => 40 + i % 4 * 7)
   for day in 0..days {
     var laundry = db.planner_for(Span { start: day * 1440, end: (day + 1) * 1440 })
     for i, planned in laundry.plan(List.filled_by(500, n => n % 4 != 0)) {
@@ -419,17 +425,14 @@ test "any closure of a full room keeps the rules, and leaves in it only loads th
 // Its loads were asked for at any time and in any order. The dryers are quick, so it's the washers
 // that are in demand.
 fn patchy_room(seed: u64) -> State {
-  var db = State {}, rng = random.new(seed)
-  for i in 0..3 + rng.below(3) {
-    kind: Kind = if i % 2 == 0 { :washer } else { :dryer }
-    minutes = if kind is :washer { 40 + rng.below(40) } else { 15 + rng.below(20) }
-    db.machines.put("{i}", Machine { id: "{i}", kind, name: "{i}", minutes })
-  }
+  var rng = random.new(seed)
+  machine_count = 3 + rng.below(3)
+  var db = empty_room(machine_count, (kind, _) => {
+    if kind is :washer { 40 + rng.below(40) } else { 15 + rng.below(20) }
+  })
 
   for i in 0..60 {
-    laundry = db.planner_for(Span { start: 420 + rng.below(800), end: 1320 })
-    found = laundry.earliest(rng.below(3) > 0) else continue
-    db.loads.put("{i}", Load { owner_id: "{i}", slot: found })
+    add_load(edit db, "{i}", 420 + rng.below(800), rng.below(3) > 0)
   }
 
   db
@@ -485,20 +488,10 @@ fn has_dryer_after(db: State, load: Load, now: Minute) -> Bool {
 
 // The washers are quicker than the dryers, so by minute 500 several loads are waiting to be dried.
 fn crowded_room(edit rng: random.Rng) -> State {
-  var db = State {}
-  db.room.longest_wait = [15, 40, 60, 120][rng.below(4)]
-  for i in 0..6 {
-    kind: Kind = if i % 2 == 0 { :washer } else { :dryer }
-    minutes = if kind is :washer { 20 + rng.below(40) } else { 30 + rng.below(40) }
-    db.machines.put("{i}", Machine { id: "{i}", kind, name: "{i}", minutes })
-  }
-
-  for i in 0..4 + rng.below(8) {
-    laundry = db.planner_for(Span { start: 460 + rng.below(60), end: 1320 })
-    found = laundry.earliest(true) else continue
-    db.loads.put("{i}", Load { owner_id: "{i}", slot: found })
-  }
-
+  longest_wait = [15, 40, 60, 120][rng.below(4)]
+  var db = empty_room(6, (kind, _) => (if kind is :washer { 20 } else { 30 }) + rng.below(40))
+  db.room.longest_wait = longest_wait
+  for i in 0..4 + rng.below(8) { add_load(edit db, "{i}", 460 + rng.below(60), true) }
   db
 }
 
@@ -564,14 +557,8 @@ test "a dryer breaks in a large room that's booked solid for four weeks" {
 
 // Each of ten dryers has two hours of wet clothes waiting for it.
 fn room_with_long_queues() -> State {
-  var db = State {}
+  var db = empty_room(20, (kind, i) => if kind is :washer { 10 } else { 15 + i % 7 })
   db.room.longest_wait = 120
-  for i in 0..20 {
-    kind: Kind = if i % 2 == 0 { :washer } else { :dryer }
-    minutes = if kind is :washer { 10 } else { 15 + i % 7 }
-    db.machines.put("{i}", Machine { id: "{i}", kind, name: "{i}", minutes })
-  }
-
   var laundry = db.planner_for(Span { start: 420, end: 1320 })
   for i, planned in laundry.plan(List.filled(300, true)) {
     db.loads.put("{i}", Load { owner_id: "{i}", slot: planned })
