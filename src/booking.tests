@@ -6,8 +6,8 @@ import ./machine { Machine }
 import ./machines
 import ./main { play }
 import ./scenes {
-  at, book, booked, change_room, confirming, every_day, first_load, from, march, open_laundry,
-  resident, steps,
+  at, book, booked, change_room, close, confirming, every_day, first_load, from, march, on,
+  open_laundry, resident, steps,
 }
 
 with scenarios
@@ -160,6 +160,33 @@ test "on the last day, each wash has to start before midnight" {
       == "There's only room for 2 loads. Try fewer, or an earlier start."
     book(ann, from("23:19", basket, day: 15))
     expect booked(ann) == ["Washer 1 23:19-23:59", "Washer 2 23:19-00:09", "Washer 1 23:59-00:39"]
+  })
+}
+
+test "every screen gains a day that can be booked at the room's midnight" with test_tabs {
+  play(() => {
+    (admin, ann) = (open_laundry(), resident("ann"))
+    change_room(admin, it => it.zone = "Asia/Tokyo")  // It's 18:00 there.
+    close(admin, "Dryer 1", on(16, "12:00"), on(16, "13:00"))
+    wait(5h + 59m)
+    expect refusal(ann, from("10:00", day: 16)) == "You can book up to 14 days ahead."
+    for (later, last_day, is_bookable) in [
+      (0m, "Monday, Mar 15", false),
+      (1m, "Tuesday, Mar 16", true),
+    ] {
+      wait(later)
+      tab = ann.open_tab("/book")
+      expect tab.texts(css("option")).last() == last_day
+      tab.visit("/schedule?day=2027-03-16")
+      expect tab.is_visible("Book on this day") == is_bookable
+      tab.visit("/")
+      expect tab.count(css(".closure-summary")) == if is_bookable { 1 } else { 0 }
+      tab.close()
+    }
+
+    book(ann, from("10:00", day: 16))
+    expect booked(ann) == ["Washer 1 10:00-10:40, Dryer 1 10:40-11:40"]
+    expect first_load(ann).slot.wash.start.day == march(16)
   })
 }
 

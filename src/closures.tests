@@ -195,6 +195,18 @@ test "a shorter closure gives a stranded drying another try, and a new reason on
   })
 }
 
+test "a longer closure only warns and tells again if it reaches another of the load's cycles" {
+  play(() => {
+    (admin, ann) = ann_has_load()
+    wait(10m)
+    close(admin, "the room", on(1, "09:30"), on(1, "09:40"), is_warned: true)
+    change_first_closure(admin, it => it.end = on(1, "09:45"))
+    expect news(ann).size == 1
+    change_first_closure(admin, it => it.end = on(1, "11:00"), is_warned: true)
+    expect news(ann).size == 2 and booked(ann) == ["Washer 1 09:05-09:45, Dryer 1 09:45-10:45"]
+  })
+}
+
 test "a drying leaves a dryer that's closed now, but no other closure moves a running cycle" {
   play(() => {
     (admin, ann) = ann_has_load()

@@ -1,10 +1,10 @@
 import test_tabs { css }
-import server/scenarios
+import server/scenarios { wait }
 import ./account { joined, signed_in }
 import ./main { play }
 import ./people { invited }
 import ./room { usual_room }
-import ./scenes { at, book, booked, change_room, from, news, open_laundry, resident }
+import ./scenes { ann_has_load, at, book, booked, change_room, from, news, open_laundry, resident }
 
 with scenarios
 
@@ -68,6 +68,21 @@ test "a resident can read the rules but not change them, and a stranger can do n
   })
 }
 
+test "a wait that can't be cut yet is refused before any warning is given" {
+  play(() => {
+    (admin, ann, bo) = (open_laundry(), resident("ann"), resident("bo"))
+    book(ann, from("09:05", [true, true]))
+    book(bo, from("10:00", day: 2))
+    wait(45m)
+    expect change_room(admin, it => (it.longest_wait, it.week[1].is_open) = (5, false)) fails e
+      and e.message == "A load that has begun has a longer wait. Try again at 10:45 AM."
+    expect booked(ann)
+      == ["Washer 1 09:05-09:45, Dryer 1 09:45-10:45", "Washer 2 09:40-10:30, Dryer 1 10:45-11:45"]
+    expect booked(bo) == ["Washer 1 10:00-10:40, Dryer 1 10:40-11:40"]
+    expect news(ann).is_empty() and news(bo).is_empty()
+  })
+}
+
 test "residents are told if a new time zone changes the times that they read" {
   play(() => {
     (admin, ann) = (open_laundry(), resident("ann"))
@@ -76,6 +91,24 @@ test "residents are told if a new time zone changes the times that they read" {
     expect news(ann).is_empty()
     change_room(admin, it => it.zone = "Europe/Berlin")
     expect booked(ann)[0] == "Washer 1 13:00-13:40" and news(ann).size == 1
+  })
+}
+
+test "the notice of a new time zone comes after those of moves, and before that of a stranding" {
+  play(() => {
+    (admin, ann) = ann_has_load()
+    book(ann, from("11:50", day: 2))
+    wait(10m)
+    expect change_room(admin, it => it.zone = "America/New_York") fails e
+      and e.message
+        == "This leaves 1 load begun, with no way to finish:\nann (4B), Mon, Mar 1 at 9:05 AM\n"
+    change_room(admin, it => it.zone = "America/New_York", is_warned: true)
+    why = "The room's hours or rules have changed."
+    expect news(ann).reversed() == [
+      "{why} Your load on Tue, Mar 2 at 11:50 AM now has Washer 1 at 7:00 AM, and then Dryer 1 at 7:40 AM.",
+      "The room's time zone is now America/New_York, so please check the times of your loads.",
+      "{why} Your load has begun and couldn't be moved, so please ask the caretaker for help.",
+    ]
   })
 }
 

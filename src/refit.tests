@@ -109,6 +109,21 @@ test "closing earlier cancels only the loads that the caretaker was warned of"
   })
 }
 
+test "a warning names the first six loads, and counts the rest" with scenarios {
+  play(() => {
+    (admin, ann, bo) = (open_laundry(), resident("ann"), resident("bo"))
+    for day in 2..=7 { book(ann, from("10:00", day: day)) }
+    for day in 8..=9 { book(bo, from("10:00", day: day)) }
+    days = ["Tue, Mar 2", "Wed, Mar 3", "Thu, Mar 4", "Fri, Mar 5", "Sat, Mar 6", "Sun, Mar 7"]
+    anns = days.map(day => "ann (4B), {day} at 10:00 AM\n").join("")
+    expect break_down(admin, "Dryer 1") fails e
+      and e.message == "This cancels 8 loads that can't be moved:\n{anns}and 2 more\n"
+    break_down(admin, "Dryer 1", is_warned: true)
+    expect booked(ann).is_empty() and booked(bo).is_empty()
+    expect news(ann).size == 6 and news(bo).size == 2
+  })
+}
+
 // ## A dryer that won't start
 
 test "a drying whose dryer won't start gets another from the next minute, within the longest wait"
@@ -299,6 +314,37 @@ test "a later load's time is only taken if that load still gets a dryer" with sc
     expect booked(bo) == ["Washer 2 09:40-10:30, Dryer 1 {bos}"]
     expect (why_stranded(ann) is not none) == (longest_wait == 79) and why_stranded(bo) is none
     expect news(ann).size == 1 and news(bo).size == 1
+  })
+}
+
+test "a queue for a slower dryer moves up as one, or else its first load is stranded"
+    with scenarios {
+  play(() => {
+    (admin, people) = (open_laundry(), ["ann", "bo", "cy"].map(name => resident(name)))
+    change_room(admin, it => it.longest_wait = 120)
+    admin.send(Server.machines.add(:washer, "Washer 3", 60))
+    for person in people { book(person, from("09:05")) }
+    washes = ["Washer 1 09:05-09:45", "Washer 2 09:05-09:55", "Washer 3 09:05-10:05"]
+    for i, drying in ["09:45-10:45", "10:45-11:45", "11:45-12:45"] {
+      expect booked(people[i]) == ["{washes[i]}, Dryer 1 {drying}"]
+    }
+
+    wait(10m)
+    (minutes, dryings) = each(
+      (70, ["09:45-10:55", "10:55-12:05", "12:05-13:15"]),
+      (71, ["09:45-10:45", "10:45-11:56", "11:56-13:07"]),
+    )
+    if minutes == 71 {
+      expect change_machine(admin, "Dryer 1", it => it.minutes = minutes) fails e
+        and e.message
+          == "This leaves 1 load begun, with no way to finish:\nann (4B), Mon, Mar 1 at 9:05 AM\n"
+    }
+
+    change_machine(admin, "Dryer 1", it => it.minutes = minutes, is_warned: minutes == 71)
+    for i, person in people {
+      expect booked(person) == ["{washes[i]}, Dryer 1 {dryings[i]}"] and news(person).size == 1
+      expect (why_stranded(person) is not none) == (minutes == 71 and i == 0)
+    }
   })
 }
 

@@ -40,6 +40,18 @@ test "once its dryer is repaired, a load's owner is told once that it can go ahe
   })
 }
 
+test "a mark for the weekly hours goes, with no notice, as soon as the room opens" {
+  play(() => {
+    (admin, ann) = ann_has_load()
+    wait(10m)
+    change_room(admin, it => it.week[0].opens = at("09:30"), is_warned: true)
+    for (later, heading) in [(19m, "Needs help"), (1m, "Washing, 15 min left")] {
+      wait(later)
+      expect ann.open_tab("/").texts(css("article h3")) == [heading] and news(ann).size == 1
+    }
+  })
+}
+
 // In the order that a card gives them, with those that stop the wash first.
 table Trouble | reason: Str {
   washer      | "Washer 1 is out of order."
