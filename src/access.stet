@@ -1,7 +1,7 @@
 // Who may see and do what. Queries and mutations get other people's rows from these functions, and
 // don't test the user themselves.
 import calls
-import server/backend { User }
+import server/backend { Staff, User }
 import server/private_rows { Private }
 import ./closure { Closure }
 import ./roles { Role }
@@ -57,6 +57,11 @@ pub fn slots_during(db: State, user: User, period: Span) -> List<(Slot, Holder)>
 fn holder_of(db: State, user: User, load: Load) -> Holder {
   if load.owner_id == user.id { return :you }
   if profile(db, user, load.owner_id) is some(owner) { :named(owner.label()) } else { :neighbor }
+}
+
+// Whose a load is, for a caretaker.
+pub fn owner_of(db: State, staff: Staff, load: Load) -> Text {
+  profile(db, User.of_staff(staff), load.owner_id)?.label() else "A former resident"
 }
 
 pub fn closures_during(db: State, user: User, period: Span) -> List<(Text, Closure)> {

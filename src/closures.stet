@@ -3,8 +3,9 @@ import calls { Edit, Seen }
 import time { Date }
 import server/backend { Now, Staff, Tx, User }
 import ./access
+import ./cause { Cause }
 import ./closure { Closure, Reason }
-import ./refit { Cause }
+import ./refit
 import ./span { Minute, Span, minute_of }
 import ./state { State }
 import ./wall_clock { Reading, WallClock, days_after }

@@ -3,12 +3,14 @@ import calls { Edit }
 import tzdata
 import server/backend { Staff, Tx, User }
 import ./access
-import ./notices
-import ./refit { Cause }
+import ./cause { Cause }
+import ./load_news
+import ./refit
 import ./room { Room }
 import ./span { minute_of }
 import ./state { State }
 import ./wall_clock { WallClock }
+import ./warnings
 
 export query get(user: User, db: State) -> Room {
   access.check_let_in(user)
@@ -51,29 +53,10 @@ export mutation update(
     )
   }
 
-  tell_if_clock_moved(edit db, edit tx, cause.old_clock)
-  refit.tell_cleared(edit db, edit tx, before, cause)
+  load_news.tell_if_clock_moved(edit db, edit tx, cause.old_clock)
+  load_news.tell_cleared(edit db, edit tx, before, cause)
   stranded = db.stranded_since(before, minute_of(tx.now))
-  refit.check_agreed(db, staff, cause, canceled, stranded, agreed_warning)
-  refit.tell_stranded(edit db, edit tx, stranded, cause)
+  warnings.check_agreed(db, staff, cause, canceled, stranded, agreed_warning)
+  load_news.tell_stranded(edit db, edit tx, stranded, cause)
   db.room
-}
-
-// In a new time zone a load keeps its instant, and so the time that its owner reads may change.
-fn tell_if_clock_moved(edit db: State, edit tx: Tx, old_clock: WallClock) {
-  claim db.keeps_notices_of(old db)
-
-  clock = db.room.clock()
-  var owners = Set<Text>()
-  for (_, load) in db.unfinished_loads(minute_of(tx.now)) {
-    start = load.slot.start()
-    if clock.read(start) != old_clock.read(start) { owners.add(load.owner_id) }
-  }
-
-  text = "The room's time zone is now {db.room.zone}, so please check the times of your loads."
-  for owner in owners {
-    invariant db.keeps_notices_of(old db)
-
-    notices.tell(edit db, edit tx, owner, text)
-  }
 }

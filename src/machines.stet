@@ -1,8 +1,9 @@
 // The caretaker's list of washers and dryers.
 import calls { Edit, Seen }
 import server/backend { Staff, Tx }
+import ./cause { Cause, dryer_is_free }
 import ./machine { CycleMinutes, Kind, Machine, MachineName }
-import ./refit { Cause }
+import ./refit
 import ./span { Minute, minute_of }
 import ./state { State }
 
@@ -72,7 +73,7 @@ fn describe_change(saved: Machine, changed: Machine) -> Text {
     (false, true) => "{name} is out of order."
     (true, false) => "{name} is working again, and takes {minutes} minutes."
     (_, _) if minutes != saved.minutes => "{name} now takes {minutes} minutes."
-    else => refit.dryer_is_free  // Nothing else could move a load.
+    else => dryer_is_free  // Nothing else could move a load.
   }
 }
 

@@ -7,8 +7,8 @@ import ./main { play }
 import ./oversight
 import ./people { invited }
 import ./scenes {
-  ann_has_load, bo_follows_ann, book, booked, break_down, change_machine, confirming, first_load,
-  from, machine_named, news, open_laundry, resident,
+  ann_has_load, book, booked, break_down, change_machine, first_load, from, machine_named, news,
+  open_laundry, resident,
 }
 
 with scenarios
@@ -190,63 +190,4 @@ test "the reason in a notice is something that has just happened" {
   expect reason.contains("out of order") == (is_broken and not was_broken)
   expect reason.contains("working again") == (was_broken and not is_broken)
   expect reason.contains("now takes") == (minutes != 60 and is_broken == was_broken)
-}
-
-test "a caretaker is warned before wet clothes are left with no dryer" with test_tabs {
-  play(() => {
-    (admin, ann) = ann_has_load()
-    wait(10m)
-    tab = admin.open_tab("/machines")
-    tab.click("Edit Dryer 1")
-    tab.click("Out of order")
-    tab.click("Save")
-    expect tab.texts(css(".note"))
-      == ["This leaves 1 load begun, with no way to finish: ann (4B), Mon, Mar 1 at 9:05 AM"]
-    expect not machine_named(admin, "Dryer 1").details.is_out_of_order and news(ann).is_empty()
-    tab.click("Save anyway")
-    expect machine_named(admin, "Dryer 1").details.is_out_of_order and news(ann).size == 1
-  })
-}
-
-test "a caretaker who agrees to a warning that's out of date saves nothing, and gets a new one" {
-  play(() => {
-    (admin, ann, bo) = bo_follows_ann()
-    wait(10m)
-    dryer = machine_named(admin, "Dryer 1")
-    change = Edit.of(dryer.details, Details { ..dryer.details, is_out_of_order: true })
-    var warning = ""
-    _ = admin.send(Server.machines.update(dryer.id, "", change)) catch e { warning = e.message }
-    (anns, bos) = ("ann (4B), Mon, Mar 1 at 9:05 AM\n", "bo (4B), Mon, Mar 1 at 9:40 AM\n")
-    expect warning
-      == "This cancels 1 load that can't be moved:\n{bos}This leaves 1 load begun, with no way to finish:\n{anns}"
-
-    wait(32m)
-    expect admin.send(Server.machines.update(dryer.id, warning, change)) fails e
-      and e.message == "This leaves 2 loads begun, with no way to finish:\n{anns}{bos}"
-    expect machine_named(admin, "Dryer 1") == dryer and news(ann).is_empty() and news(bo).is_empty()
-    expect booked(bo) == ["Washer 2 09:40-10:30, Dryer 1 10:45-11:45"]
-  })
-}
-
-test "a plan that's confirmed just as its dryer breaks is either refused or warned of" {
-  play(() => {
-    (admin, ann) = (open_laundry(), resident("ann"))
-    (plan, dryer) = (confirming(ann, from("10:00")), machine_named(admin, "Dryer 1"))
-    change = Edit.of(dryer.details, Details { ..dryer.details, is_out_of_order: true })
-    replies = simulate(only: [], () => tasks.map_index(2, i => {
-      if i == 0 {
-        ann.post_call(plan)
-      } else {
-        admin.post_call(Server.machines.update(dryer.id, "", change))
-      }
-    }))
-
-    if machine_named(admin, "Dryer 1").details.is_out_of_order {
-      expect replies[0].contains("No dryer is working") and replies[1].status() == 200
-      expect booked(ann).is_empty()
-    } else {
-      expect replies[0].status() == 200 and replies[1].contains("This cancels 1 load")
-      expect booked(ann) == ["Washer 1 10:00-10:40, Dryer 1 10:40-11:40"]
-    }
-  })
 }

@@ -1,15 +1,14 @@
 // A caretaker's view of everyone's loads.
 import calls { Seen }
 import time { Date }
-import server/backend { Now, Staff, Tx, User }
+import server/backend { Now, Staff, Tx }
 import ./access
+import ./load_news
 import ./loads { BookedLoad }
-import ./notices
 import ./refit
 import ./shown
 import ./span { minute_of }
 import ./state { Load, State }
-import ./wall_clock { WallClock }
 
 pub type Reason = Text
   where not it.is_blank() and it.char_count() <= 200, "Give a reason of up to 200 characters."
@@ -22,14 +21,10 @@ export query loads_on(staff: Staff, now: Now, db: State, day: Date) -> List<Owne
   unfinished = db.unfinished_loads(minute_of(now))
   on_day = unfinished.filter(((_, load)) => clock.read(load.slot.start()).day == day)
   on_day.sorted_by(((_, load)) => load.slot.start()).map(((id, load)) => OwnedLoad {
-    owner: owner_of(db, staff, load),
+    owner: access.owner_of(db, staff, load),
     load: BookedLoad { id, slot: shown.slot_of(db, clock, load.slot) },
     why_stranded: db.why_stranded(load.slot, minute_of(now)),
   })
-}
-
-pub fn owner_of(db: State, staff: Staff, load: Load) -> Text {
-  access.profile(db, User.of_staff(staff), load.owner_id)?.label() else "A former resident"
 }
 
 export mutation cancel(
@@ -44,7 +39,7 @@ export mutation cancel(
 
   load = db.loads.get(seen.value.id) else fail calls.not_found("That load is no longer booked.")
   loads.remove_as_seen(edit db, tx, seen, load, empty_machine)
-  tell_canceled(edit db, edit tx, seen.value.id, load, reason, db.room.clock())
+  load_news.tell_canceled(edit db, edit tx, seen.value.id, load, reason, db.room.clock())
   refit.rescue_stranded(edit db, edit tx)
 }
 
@@ -54,6 +49,7 @@ pub fn cancel_all_of(edit db: State, edit tx: Tx, person_id: Str) {
   claim frees_just(old db, db, person_id, minute_of((old tx).now), [])
 
   now = minute_of(tx.now)
+  reason = "Your account has been disabled."
   theirs = db.loads_of(person_id, now)
   for done, (id, load) in theirs {
     invariant frees_just(old db, db, person_id, now, theirs[done..])
@@ -61,7 +57,7 @@ pub fn cancel_all_of(edit db: State, edit tx: Tx, person_id: Str) {
 
     if load.slot.start() <= now { continue }
     db.loads.remove(id)
-    tell_canceled(edit db, edit tx, id, load, "Your account has been disabled.", db.room.clock())
+    load_news.tell_canceled(edit db, edit tx, id, load, reason, db.room.clock())
   }
 }
 
@@ -82,19 +78,4 @@ spec fn frees_just(
       after.loads.row(id) == before.loads.row(id)
     }
   }
-}
-
-pub fn tell_canceled(
-  edit db: State,
-  edit tx: Tx,
-  id: Text,
-  load: Load,
-  reason: Str,
-  clock: WallClock,
-) {
-  claim db.keeps_notices_of(old db) and db.has_told_since(old db, load.owner_id, id)
-
-  start = clock.describe(load.slot.start())
-  text = "Your load on {start} was canceled. {reason}"
-  notices.tell(edit db, edit tx, load.owner_id, text, changed_load: id)
 }

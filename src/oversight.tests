@@ -1,6 +1,7 @@
 import test_tabs { css }
 import server/scenarios { becomes_true, checkpoint, kill, last_as_reply, set_peer, start, wait }
 import ./main { play }
+import ./notices
 import ./people { invited }
 import ./scenes {
   ann_has_load, book, booked, break_down, first_load, from, march, news, open_laundry, resident,

@@ -1,22 +1,17 @@
 // Brings the booked loads into line after a caretaker has changed a machine, the room or a closure.
 part fair_moves
 
-import calls
 import server/backend { Staff, Tx }
+import ./cause { Cause, dryer_is_free }
 import ./dryer_turns { WetLoad }
-import ./notices
-import ./oversight
+import ./load_news
 import ./slot { Run, Slot }
 import ./span { Minute, Span, minute_of }
 import ./state { Load, State, longest_load }
-import ./wall_clock { WallClock }
+import ./warnings
 
 // A resident planned their day around their load, so it's never put off by more than this.
 const longest_delay = 30
-
-// Why loads have to change. People know a load by its time on the clock as it was until now, which
-// may have been in another zone. `reopened` is any dryer that was out of use until this change.
-pub data Cause { reason: Text, old_clock: WallClock, reopened: Text? = none }
 
 // All that has to follow a caretaker's edit of the state that there was `before`.
 pub fn settle(
@@ -28,10 +23,10 @@ pub fn settle(
   agreed_warning: Str,
 ) {
   canceled = refit_loads(edit db, edit tx, before, cause)
-  tell_cleared(edit db, edit tx, before, cause)
+  load_news.tell_cleared(edit db, edit tx, before, cause)
   stranded = db.stranded_since(before, minute_of(tx.now))
-  check_agreed(db, staff, cause, canceled, stranded, agreed_warning)
-  tell_stranded(edit db, edit tx, stranded, cause)
+  warnings.check_agreed(db, staff, cause, canceled, stranded, agreed_warning)
+  load_news.tell_stranded(edit db, edit tx, stranded, cause)
 }
 
 // Moves each load that no longer fits, or else cancels it, and tells its owner the `cause`. Returns
@@ -85,7 +80,7 @@ pub fn refit_loads(edit db: State, edit tx: Tx, before: State, cause: Cause) -> 
     if found is some(moved) {
       move_load(edit db, edit tx, id, load, moved, cause)
     } else {
-      oversight.tell_canceled(edit db, edit tx, id, load, cause.reason, cause.old_clock)
+      load_news.tell_canceled(edit db, edit tx, id, load, cause.reason, cause.old_clock)
       canceled.push(load)
     }
 
@@ -147,8 +142,6 @@ fn plan_dryings(db: State, wet: [(Text, Load)], unbegun: [(Text, Load)], now: Mi
 fn dryings_of(wet: [(Text, Load)]) -> List<Run> {
   wet.map(((_, load)) => load.slot.dry else panic("only its drying can be displaced"))
 }
-
-pub const dryer_is_free = "A dryer has become free."
 
 // After a caretaker's change that displaces no load, this moves the stranded dryings that can be.
 pub fn rescue_stranded(edit db: State, edit tx: Tx) {
@@ -228,9 +221,7 @@ fn has_lost_its_place(db: State, booked: Slot, now: Minute) -> Bool {
 
 fn move_load(edit db: State, edit tx: Tx, id: Text, load: Load, moved: Slot, cause: Cause) {
   db.loads.put(id, load.moved_to(moved))
-  start = cause.old_clock.describe(load.slot.start())
-  text = "{cause.reason} Your load on {start} now has {describe_slot(db, moved)}."
-  notices.tell(edit db, edit tx, load.owner_id, text, changed_load: id)
+  load_news.tell_moved(edit db, edit tx, id, load, moved, cause)
 }
 
 // The runs that could be in the way of this slot once it's moved. The loads are in order of start.
@@ -292,109 +283,4 @@ fn free_dryings(db: State, id: Text, load: Load, now: Minute, freed: [Run]) -> L
 fn drying_period(wash: Run, now: Minute) -> Span {
   start = max(wash.end, now + 1)
   Span { start, end: start + longest_load }
-}
-
-fn describe_slot(db: State, moved: Slot) -> Text {
-  drying = moved.dry.map(dry => ", and then {describe_run(db, dry)}") else ""
-  "{describe_run(db, moved.wash)}{drying}"
-}
-
-fn describe_run(db: State, run: Run) -> Text {
-  name = db.machines.get(run.machine_id)?.name else "a machine"
-  "{name} at {db.room.clock().describe_time(run.start)}"
-}
-
-// For loads that have begun, and have to stay where the change has left them.
-pub fn tell_stranded(edit db: State, edit tx: Tx, stranded: [(Text, Load)], cause: Cause) {
-  claim db.keeps_notices_of(old db)
-  claim if stranded.is_empty() { identical(db, old db) }
-
-  advice = "Your load has begun and couldn't be moved, so please ask the caretaker for help."
-  for (id, load) in stranded {
-    invariant db.keeps_notices_of(old db)
-
-    notices.tell(edit db, edit tx, load.owner_id, "{cause.reason} {advice}", changed_load: id)
-  }
-}
-
-// For loads that were stranded `before` the change, and can now finish where they are.
-pub fn tell_cleared(edit db: State, edit tx: Tx, before: State, cause: Cause) {
-  claim db.keeps_notices_of(old db)
-
-  now = minute_of(tx.now)
-  for (id, load) in db.cleared_since(before, now) {
-    invariant db.keeps_notices_of(old db)
-
-    start = cause.old_clock.describe(load.slot.start())
-    text = "{cause.reason} Your load on {start} {how_it_goes_on(db, load.slot, now)}"
-    notices.tell(edit db, edit tx, load.owner_id, text, changed_load: id)
-  }
-}
-
-fn how_it_goes_on(db: State, booked: Slot, now: Minute) -> Text {
-  if booked.dry is some(dry) and dry.start <= now {
-    dryer = db.machines.get(dry.machine_id) else panic("a load without its dryer is stranded")
-    had_a_try = dryer.was_reopened_since(dry.start)
-    caveat = if had_a_try { ", but couldn't get a whole new cycle" } else { "" }
-    left = (dry.end - now).with_noun("minute is", "minutes are")
-    return "can go ahead{caveat}. {left} left on {dryer.name}."
-  }
-
-  "can go ahead as booked."
-}
-
-// Refuses a change that cancels or strands loads, with a warning that says which. To go ahead, the
-// caretaker sends that warning back. If it would now read differently, they're asked again.
-pub fn check_agreed(
-  db: State,
-  staff: Staff,
-  cause: Cause,
-  canceled: [Load],
-  stranded: [(Text, Load)],
-  agreed_warning: Str,
-) {
-  claim if agreed_warning.is_empty() { succeeds == (canceled.is_empty() and stranded.is_empty()) }
-  claim if succeeds and warning_of(db, staff, cause, canceled, stranded) returns current {
-    (canceled.is_empty() and stranded.is_empty()) or agreed_warning == current
-  }
-
-  if canceled.is_empty() and stranded.is_empty() { return }
-  warning = warning_of(db, staff, cause, canceled, stranded)
-  if warning != agreed_warning { fail calls.invalid(warning).with_code("needs_agreement") }
-}
-
-fn warning_of(
-  db: State,
-  staff: Staff,
-  cause: Cause,
-  canceled: [Load],
-  stranded: [(Text, Load)],
-) -> Text {
-  claim result.is_empty() == (canceled.is_empty() and stranded.is_empty())
-
-  var warning = ""
-  if not canceled.is_empty() {
-    warning += "This cancels {canceled.size.with_noun("load", "loads")} that can't be moved:\n"
-    warning += list_loads(db, staff, cause.old_clock, canceled)
-  }
-
-  if not stranded.is_empty() {
-    count = stranded.size.with_noun("load", "loads")
-    warning += "This leaves {count} begun, with no way to finish:\n"
-    warning += list_loads(db, staff, cause.old_clock, stranded.map(((_, load)) => load))
-  }
-
-  warning
-}
-
-const listed_in_warning = 6
-
-fn list_loads(db: State, staff: Staff, clock: WallClock, listed: [Load]) -> Text {
-  var lines = ""
-  for load in listed[..min(listed.size, listed_in_warning)] {
-    lines += "{oversight.owner_of(db, staff, load)}, {clock.describe(load.slot.start())}\n"
-  }
-
-  if listed.size > listed_in_warning { lines += "and {listed.size - listed_in_warning} more\n" }
-  lines
 }

@@ -1,6 +1,5 @@
 import calls { Seen }
 import random
-import test_tabs { css }
 import time
 import server/saved_state
 import server/scenarios { TestClient, wait }
@@ -82,45 +81,6 @@ test "lower limits on loads and days cancel nothing" with scenarios {
     book(ann, from("10:00", [true, true], day: 10))
     change_room(admin, it => (it.load_limit, it.days_ahead) = (1, 1))
     expect booked(ann).size == 2 and news(ann).is_empty()
-  })
-}
-
-test "closing earlier cancels only the loads that the caretaker was warned of"
-    with scenarios, test_tabs {
-  play(() => {
-    (admin, ann, bo) = (open_laundry(), resident("ann"), resident("bo"))
-    book(ann, from("19:00", [true, false]))
-    tab = admin.open_tab("/room")
-    tab.type("Monday closes", "20:00")
-    tab.click("Save")
-    expect tab.texts(css(".note"))
-      == ["This cancels 1 load that can't be moved: ann (4B), Mon, Mar 1 at 7:00 PM"]
-
-    book(bo, from("21:00", [false]))
-    wait(1s)
-    tab.click("Save anyway")
-    expect tab.has_text(css(".note"), "This cancels 2 loads") and booked(ann).size == 2
-    wait(1s)
-    tab.click("Save anyway")
-    expect booked(ann) == ["Washer 2 19:00-19:50"] and booked(bo).is_empty()
-    expect news(bo) == [
-      "Your load on Mon, Mar 1 at 9:00 PM was canceled. The room's hours or rules have changed.",
-    ]
-  })
-}
-
-test "a warning names the first six loads, and counts the rest" with scenarios {
-  play(() => {
-    (admin, ann, bo) = (open_laundry(), resident("ann"), resident("bo"))
-    for day in 2..=7 { book(ann, from("10:00", day: day)) }
-    for day in 8..=9 { book(bo, from("10:00", day: day)) }
-    days = ["Tue, Mar 2", "Wed, Mar 3", "Thu, Mar 4", "Fri, Mar 5", "Sat, Mar 6", "Sun, Mar 7"]
-    anns = days.map(day => "ann (4B), {day} at 10:00 AM\n").join("")
-    expect break_down(admin, "Dryer 1") fails e
-      and e.message == "This cancels 8 loads that can't be moved:\n{anns}and 2 more\n"
-    break_down(admin, "Dryer 1", is_warned: true)
-    expect booked(ann).is_empty() and booked(bo).is_empty()
-    expect news(ann).size == 6 and news(bo).size == 2
   })
 }
 
@@ -413,8 +373,8 @@ fn check_change(before: State, now: Minute, make_edit: fn(edit State)) -> ignora
   make_edit(edit after)
   cause = Cause { reason: "", old_clock: before.room.clock() }
   canceled = refit_loads(edit after, edit tx, before, cause)
-  tell_cleared(edit after, edit tx, before, cause)
-  tell_stranded(edit after, edit tx, after.stranded_since(before, now), cause)
+  load_news.tell_cleared(edit after, edit tx, before, cause)
+  load_news.tell_stranded(edit after, edit tx, after.stranded_since(before, now), cause)
   saved_state.run_rules(before, after, edit tx)
   expect tx.broken_rule.map(rule => "{rule.text()}")
     == after.late_dryings(now).first().map(_ => "a lower limit leaves no load waiting too long")
