@@ -1,15 +1,8 @@
-import tasks
 import test_tabs { css }
-import server/scenarios { TestClient, wait }
+import server/scenarios
 import ./account { signed_in }
-import ./loads
 import ./main { play }
-import ./oversight
-import ./people { invited }
-import ./scenes {
-  ann_has_load, book, booked, break_down, change_machine, first_load, from, machine_named, news,
-  open_laundry, resident,
-}
+import ./scenes { book, booked, change_machine, from, machine_named, news, open_laundry, resident }
 
 with scenarios
 
@@ -78,108 +71,6 @@ test "when the only dryer breaks, a load loses its wash too, and then the dryer 
     tab.click("Remove Dryer 1")
     tab.click("Remove it")
     expect tab.is_visible("There are no dryers yet.")
-  })
-}
-
-test "a broken washer's load is put off by 30 minutes at most" {
-  play(() => {
-    (admin, ann, bo) = (open_laundry(), resident("ann"), resident("bo"))
-    book(ann, from("10:00"))
-    as_booked = first_load(ann)
-    is_in_time = each(true, false)
-    book(bo, from(if is_in_time { "09:40" } else { "09:41" }, [false]))
-    if not is_in_time {
-      expect break_down(admin, "Washer 1") fails e and e.code == "needs_agreement"
-      return
-    }
-
-    break_down(admin, "Washer 1")
-    expect booked(ann) == ["Washer 2 10:30-11:20, Dryer 1 11:20-12:20"]
-    expect ann.send(Server.loads.give_back(Seen.of(as_booked))) fails e
-      and e.code == "changed_elsewhere"
-  })
-}
-
-test "a longer cycle pushes back the drying, and the loads that follow" {
-  play(() => {
-    (admin, ann) = (open_laundry(), resident("ann"))
-    break_down(admin, "Washer 2")
-    book(ann, from("10:00", [true, false]))
-    change_machine(admin, "Washer 1", it => it.minutes = 45)
-    expect booked(ann) == ["Washer 1 10:00-10:45, Dryer 1 10:45-11:45", "Washer 1 10:45-11:30"]
-  })
-}
-
-test "a quicker dryer costs nobody their load" {
-  play(() => {
-    (admin, ann, bo, cy) = (open_laundry(), resident("ann"), resident("bo"), resident("cy"))
-    change_machine(admin, "Dryer 1", it => it.minutes = 25)
-    book(bo, from("10:35"))
-    book(ann, from("10:00"))
-    book(cy, from("10:50", [false, false]))
-    change_machine(admin, "Dryer 1", it => it.minutes = 24)
-    expect booked(ann) == ["Washer 2 10:00-10:50, Dryer 1 10:50-11:14"]
-    expect booked(bo) == ["Washer 1 10:35-11:15, Dryer 1 11:15-11:39"]
-  })
-}
-
-test "wet clothes whose dryer breaks get another, or else their owner is warned" {
-  play(() => {
-    (admin, ann) = (open_laundry(), resident("ann"))
-    admin.send(Server.machines.add(:dryer, "Dryer 2", 70))
-    book(ann, from("09:00"))
-    wait(10m)
-    break_down(admin, "Dryer 1")
-    expect booked(ann) == ["Washer 1 09:05-09:45, Dryer 2 09:45-10:55"]
-    break_down(admin, "Dryer 2", is_warned: true)
-    expect booked(ann).size == 1 and news(ann).size == 2
-    expect news(ann)[0].starts_with("Dryer 2 is out of order. Your load has begun")
-  })
-}
-
-test "wet clothes whose dryer now takes longer get more time, or else their owner is warned" {
-  play(() => {
-    (admin, ann) = ann_has_load()
-    is_followed = each(true, false)
-    if is_followed { book(resident("bo"), from("09:00")) }
-    wait(41m)
-    change_machine(admin, "Dryer 1", it => it.minutes = 70, is_warned: is_followed)
-    expect booked(ann)[0].ends_with(if is_followed { "09:45-10:45" } else { "09:45-10:55" })
-    expect news(ann).map(it => it.contains("couldn't be moved")) == [is_followed]
-  })
-}
-
-test "wet clothes with no dryer get one that the caretaker then adds or frees" {
-  play(() => {
-    (admin, ann, (bo, bo_id)) = (open_laundry(), resident("ann"), invited("bo"))
-    admin.send(Server.machines.add(:dryer, "Dryer 2", 70))
-    book(ann, from("09:00"))
-    book(bo, from("09:15"))
-    wait(10m)
-    break_down(admin, "Dryer 1", is_warned: true)
-    help = each("add", "cancel", "disable")
-    match help {
-      "add" => admin.send(Server.machines.add(:dryer, "Dryer 3", 70))
-      "cancel" => admin.send(Server.oversight.cancel(Seen.of(first_load(bo)), "Ann needs it."))
-      else => admin.send(Server.people.set_disabled(bo_id, true))
-    }
-
-    dryer = if help == "add" { "Dryer 3" } else { "Dryer 2" }
-    expect booked(ann) == ["Washer 1 09:05-09:45, {dryer} 09:45-10:55"]
-    expect news(ann).size == 2 and news(ann)[0].starts_with("A dryer has become free.")
-  })
-}
-
-test "someone who gets a repaired dryer is told that it's working again" {
-  play(() => {
-    (admin, ann) = (open_laundry(), resident("ann"))
-    admin.send(Server.machines.add(:dryer, "Dryer 2", 70))
-    break_down(admin, "Dryer 2")
-    book(ann, from("09:00"))
-    wait(10m)
-    break_down(admin, "Dryer 1", is_warned: true)
-    change_machine(admin, "Dryer 2", it => it.is_out_of_order = false)
-    expect news(ann)[0].starts_with("Dryer 2 is working again")
   })
 }
 

@@ -1,7 +1,7 @@
 import tasks
 import test_tabs { BrowserTab, css }
 import server/scenarios { TestClient, anonymous, kill, start, wait }
-import ./account { joined, signed_in }
+import ./account { joined }
 import ./machines
 import ./main { play }
 import ./people { invited }
