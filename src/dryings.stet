@@ -30,7 +30,7 @@ fn move_dryings(
   proof plan_books_nothing_twice(old db, db, wet, plan, now)
 }
 
-// The drying that each `wet` load ends up with, which is the one that it has if it's stranded.
+// The drying that each `wet` load ends up with, which is the one that it has if it gets no other.
 fn plan_dryings(db: State, wet: [(Text, Load)], unbegun: [(Text, Load)], now: Minute) -> List<Run> {
   claim is_drying_plan(db, wet, result, now)
 
@@ -52,8 +52,8 @@ fn dryings_of(wet: [(Text, Load)]) -> List<Run> {
   wet.map(((_, load)) => load.slot.dry else panic("only its drying can be displaced"))
 }
 
-// Moves stranded dryings until none has a free dryer. Each move frees a booking, so those that were
-// passed over get another try. The loads that this change has `displaced` go first.
+// Moves the dryings of wet misfits until none has a free dryer. Each move frees a booking, so those
+// that were passed over get another try. The loads that this change has `displaced` go first.
 fn rescue(edit db: State, edit tx: Tx, displaced: [(Text, Load)], cause: Cause) {
   claim only_moves_dryings(old db, db, minute_of((old tx).now), cause.reopened)
   claim leaves_no_dryer_idle(db, minute_of((old tx).now))
@@ -81,8 +81,8 @@ fn next_rescue(
     leaves_no_dryer_idle(db, now)
   }
 
-  stranded = misfits_among(db, db.loads_during(Span { start: now, end: now + 1 }), now, reopened)
-  in_turn = stranded.sorted_by(it => not displaced.has(it))
+  misfits = misfits_among(db, db.loads_during(Span { start: now, end: now + 1 }), now, reopened)
+  in_turn = misfits.sorted_by(it => not displaced.has(it))
   prove every id: Text {
     if db.loads.row(id) is some(load) and needs_dryer(db, load.slot, now) {
       in_turn.has((id, load))

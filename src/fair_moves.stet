@@ -24,8 +24,8 @@ spec fn leaves_begun_loads(before: State, after: State, now: Minute) -> Bool {
       after.loads.row(id) is some(load)
         and load.slot.wash == was.slot.wash
         and (load.slot.dry == was.slot.dry
-          or has_drying_to_come(before, was.slot, now, none)
-          or has_drying_to_come(after, was.slot, now, none))
+          or has_drying_to_come(before, was.slot, now)
+          or has_drying_to_come(after, was.slot, now))
     }
   }
 }
@@ -48,18 +48,22 @@ spec fn moves_fairly(before: State, after: State, now: Minute, reopened: Text?) 
 spec fn is_fair_move(db: State, was: Slot, moved: Slot, now: Minute, reopened: Text?) -> Bool {
   0 <= moved.wash.start - was.wash.start <= 30
     and (now < was.wash.start or moved.wash == was.wash)
-    and (has_drying_to_come(db, was, now, reopened) or moved.dry == was.dry)
+    and (may_move_drying(db, was, now, reopened) or moved.dry == was.dry)
 }
 
-// A drying on a dryer that has only just been `reopened` isn't running yet.
-spec fn has_drying_to_come(db: State, booked: Slot, now: Minute, reopened: Text?) -> Bool {
-  booked.dry is some(dry)
-    and (not db.is_running_or_over(dry, now) or (reopened == dry.machine_id and now < dry.end))
+spec fn has_drying_to_come(db: State, booked: Slot, now: Minute) -> Bool {
+  booked.dry is some(dry) and not db.is_running_or_over(dry, now)
+}
+
+// A drying on a dryer that has only just been `reopened` isn't running yet either.
+spec fn may_move_drying(db: State, booked: Slot, now: Minute, reopened: Text?) -> Bool {
+  has_drying_to_come(db, booked, now)
+    or (booked.dry is some(dry) and reopened == dry.machine_id and now < dry.end)
 }
 
 // Its wash has begun, and its drying may still move.
 spec fn is_wet(db: State, booked: Slot, now: Minute, reopened: Text?) -> Bool {
-  booked.wash.start <= now and has_drying_to_come(db, booked, now, reopened)
+  booked.wash.start <= now and may_move_drying(db, booked, now, reopened)
 }
 
 // Nothing has changed but the dryings of wet loads, which are safely moved, with notices.
@@ -131,7 +135,8 @@ proof fn plan_books_nothing_twice(
 
 // Its drying may still move, and its dryer, a closure or the hours rule out the time that it has.
 spec fn needs_dryer(db: State, booked: Slot, now: Minute) -> Bool {
-  is_wet(db, booked, now, none)
+  booked.wash.start <= now
+    and has_drying_to_come(db, booked, now)
     and booked.dry is some(dry)
     and not (db.can_host(dry, :dryer) and db.is_open_for(dry))
 }
@@ -147,7 +152,7 @@ spec fn has_free_dryer(db: State, id: Text, wash: Run, now: Minute) -> Bool {
   any dry: Run { is_free_drying(db, id, wash, dry, now) }
 }
 
-// No wet clothes are stranded beside a dryer that's free in time.
+// No wet load that needs a dryer is left beside one that's free in time.
 spec fn leaves_no_dryer_idle(db: State, now: Minute) -> Bool {
   every id: Text {
     if db.loads.row(id) is some(load) and needs_dryer(db, load.slot, now) {
@@ -210,7 +215,6 @@ proof fn pays_next_notice(
   require third.keeps_notices_of(second)
     and third.loads.differs_only_at(second.loads, pending[done].0)
   require third.has_told_since(second, pending[done].1.owner_id, pending[done].0)
-    or (pending[done].1.slot.wash.start <= now and identical(third.loads, second.loads))
   require first.loads.row(pending[done].0) == pending[done].1
   claim owes_notices_only_for(first, third, pending[done + 1..], now)
 }

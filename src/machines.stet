@@ -32,7 +32,7 @@ export mutation add(
   added = Machine { id: tx.new_id(), kind, name, minutes }
   check_name_is_free(db, added)
   db.machines.insert(added.id, added)
-  refit.rescue_stranded(edit db, edit tx)
+  refit.rescue_dryings(edit db, edit tx)
 }
 
 export mutation update(
@@ -96,7 +96,7 @@ export mutation remove(_: Staff, edit db: State, edit tx: Tx, seen: Seen<ListedM
     if shut.machine_id == id { db.closures.remove(closure_id) }
   }
 
-  refit.rescue_stranded(edit db, edit tx)
+  refit.rescue_dryings(edit db, edit tx)
 }
 
 fn is_needed(db: State, machine_id: Str, now: Minute) -> Bool {

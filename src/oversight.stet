@@ -40,7 +40,7 @@ export mutation cancel(
   load = db.loads.get(seen.value.id) else fail calls.not_found("That load is no longer booked.")
   loads.remove_as_seen(edit db, tx, seen, load, empty_machine)
   load_news.tell_canceled(edit db, edit tx, seen.value.id, load, reason, db.room.clock())
-  refit.rescue_stranded(edit db, edit tx)
+  refit.rescue_dryings(edit db, edit tx)
 }
 
 // For someone who can no longer use the room. A load that has begun is left to finish.

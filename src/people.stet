@@ -129,7 +129,7 @@ export mutation set_disabled(
   if is_disabled {
     members.disable(edit tx, id, members.as_staff(staff), database)
     oversight.cancel_all_of(edit db, edit tx, id)
-    refit.rescue_stranded(edit db, edit tx)
+    refit.rescue_dryings(edit db, edit tx)
   } else {
     members.enable(edit tx, id, members.as_staff(staff), database)
   }

@@ -1,4 +1,9 @@
 // Brings the booked loads into line after a caretaker has changed a machine, the room or a closure.
+//
+// A *misfit* is a load that has to move if it can. A load is *wet* while its wash has begun and its
+// drying may still move. A wet one that was a misfit even before the change had *lost its place*,
+// and any other misfit is *displaced* by the change. *Stranded* only ever means "Needs help", which
+// snags.stet decides.
 part dryings
 part fair_moves
 
@@ -44,9 +49,8 @@ pub fn refit_loads(edit db: State, edit tx: Tx, before: State, cause: Cause) -> 
   now = minute_of(tx.now)
   misfits = misfits_among(db, db.unfinished_loads(now), now, cause.reopened)
   unbegun = misfits.filter(((_, load)) => now < load.slot.start())
-  wet = misfits.filter(((_, load)) => {
-    load.slot.start() <= now and not has_lost_its_place(before, load.slot, now)
-  })
+  wet = misfits.filter(((_, load)) => load.slot.start() <= now)
+  displaced_wet = wet.filter(((_, load)) => still_fits(before, load.slot, now))
 
   // Their old times are freed first, so that they don't stand in each other's way.
   for done, (id, _) in unbegun {
@@ -64,7 +68,7 @@ pub fn refit_loads(edit db: State, edit tx: Tx, before: State, cause: Cause) -> 
     db.loads.remove(id)
   }
 
-  move_dryings(edit db, edit tx, wet, unbegun, cause)
+  move_dryings(edit db, edit tx, displaced_wet, unbegun, cause)
   var canceled = List<Load>()
   for done, (id, load) in unbegun {
     invariant db.is_safe_since(old db) and db.only_moves_since(old db)
@@ -89,36 +93,52 @@ pub fn refit_loads(edit db: State, edit tx: Tx, before: State, cause: Cause) -> 
   }
 
   // No neighbor is bumped for a drying that had already lost its place, so it gets what's left.
-  rescue(edit db, edit tx, wet, cause)
+  rescue(edit db, edit tx, displaced_wet, cause)
   canceled
 }
 
-// After a caretaker's change that displaces no load, this moves the stranded dryings that can be.
-pub fn rescue_stranded(edit db: State, edit tx: Tx) {
+// After a caretaker's change that displaces no load, this moves the dryings that had lost their
+// place, wherever a dryer is free.
+pub fn rescue_dryings(edit db: State, edit tx: Tx) {
   claim db.is_safe_since(old db) and db.only_moves_since(old db)
   claim db.has_sound_runs_since(old db, minute_of((old tx).now))
   claim db.has_told_all_since(old db)
-  claim moves_fairly(old db, db, minute_of((old tx).now), none) and cancels_nothing(old db, db)
+  claim moves_fairly(old db, db, minute_of((old tx).now), reopened: none)
+    and cancels_nothing(old db, db)
   claim leaves_no_dryer_idle(db, minute_of((old tx).now))
 
   rescue(edit db, edit tx, [], Cause { reason: dryer_is_free, old_clock: db.room.clock() })
 }
 
-// Those that no longer fit, in order of start.
+// In order of start.
 fn misfits_among(
   db: State,
   loads: [(Text, Load)],
   now: Minute,
   reopened: Text?,
 ) -> List<(Text, Load)> {
-  loads
-    .filter(((_, load)) => not still_fits(db, load.slot, now, reopened))
-    .sorted_by(((_, load)) => load.slot.start())
+  misfits = loads.filter(((_, load)) => {
+    is_owed_a_cycle(load.slot, now, reopened) or not still_fits(db, load.slot, now)
+  })
+
+  misfits.sorted_by(((_, load)) => load.slot.start())
 }
 
-// Its wash has begun, and its drying is waiting for a place.
-fn has_lost_its_place(db: State, booked: Slot, now: Minute) -> Bool {
-  booked.start() <= now and not still_fits(db, booked, now, none)
+// A wash that has begun stays as it was booked, and so does a drying that's running.
+fn still_fits(db: State, booked: Slot, now: Minute) -> Bool {
+  claim if result and now < booked.wash.start { db.has_machines_for(booked) }
+  claim result or now < booked.wash.start or has_drying_to_come(db, booked, now)
+  claim if needs_dryer(db, booked, now) { not result }
+
+  if now < booked.wash.start and not db.allows(booked.wash, :washer) { return false }
+  dry = booked.dry else return true
+  if not db.can_move_drying(dry, now) { return true }
+  db.allows(dry, :dryer) and booked.wait() <= db.room.longest_wait
+}
+
+// Its dryer is back, but part of its cycle is gone, so it gets a try at a whole one.
+fn is_owed_a_cycle(booked: Slot, now: Minute, reopened: Text?) -> Bool {
+  booked.dry is some(dry) and reopened == dry.machine_id and dry.start <= now < dry.end
 }
 
 fn move_load(edit db: State, edit tx: Tx, id: Text, load: Load, moved: Slot, cause: Cause) {
@@ -131,21 +151,6 @@ fn runs_near(loads: [(Text, Load)], booked: Slot) -> List<Run> {
   end = booked.start() + longest_delay + longest_load
   count = loads.partition_point(((_, load)) => load.slot.start() < end)
   loads[..count].flat_map(((_, load)) => load.slot.runs())
-}
-
-// A wash that has begun stays as it was booked, and so does a drying that's running.
-fn still_fits(db: State, booked: Slot, now: Minute, reopened: Text?) -> Bool {
-  claim if result and now < booked.wash.start { db.has_machines_for(booked) }
-  claim result or now < booked.wash.start or has_drying_to_come(db, booked, now, reopened)
-  claim if needs_dryer(db, booked, now) { not result }
-
-  if now < booked.wash.start and not db.allows(booked.wash, :washer) { return false }
-  dry = booked.dry else return true
-
-  // It has lost part of its cycle, so it gets a try at a whole one.
-  if reopened == dry.machine_id and dry.start <= now < dry.end { return false }
-  if not db.can_move_drying(dry, now) { return true }
-  db.allows(dry, :dryer) and booked.wait() <= db.room.longest_wait
 }
 
 // It keeps clear of the `spared` runs, as well as of those that are booked.

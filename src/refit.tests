@@ -178,8 +178,8 @@ fn check_change(before: State, now: Minute, make_edit: fn(edit State)) -> ignora
   for (id, load) in after.unfinished_loads(now) {
     was = before.loads.get(id) else panic("no load is added")
     expect 0 <= load.slot.start() - was.slot.start() <= 30
-    expect load == was or not still_fits(after, was.slot, now, none)
-    expect load.slot.start() <= now or still_fits(after, load.slot, now, none)
+    expect load == was or not still_fits(after, was.slot, now)
+    expect load.slot.start() <= now or still_fits(after, load.slot, now)
     expect not has_lost_drying(after, load, now) or not has_dryer_after(after, load, now)
   }
 
