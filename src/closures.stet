@@ -9,6 +9,7 @@ import ./refit
 import ./span { Minute, Span, minute_of }
 import ./state { State }
 import ./wall_clock { Reading, WallClock, days_after }
+import ./warnings
 
 // How far off a closure's end can be.
 const most_days = 365
@@ -76,11 +77,8 @@ export mutation add(
   details: Details,
 ) {
   claim if succeeds { refit.is_settled(old db, db, minute_of((old tx).now)) }
-
-  // Nothing is canceled or stranded before the caretaker has been warned.
-  claim if succeeds and agreed_warning.is_empty() {
-    refit.cancels_nothing(old db, db)
-      and db.stranded_since(old db, minute_of((old tx).now)).is_empty()
+  claim if succeeds {
+    warnings.warns_first(old db, db, minute_of((old tx).now), agreed_warning)
   }
 
   if machine_id is some(id) and not db.machines.has(id) {
@@ -95,7 +93,8 @@ export mutation add(
   db.closures.insert(tx.new_id(), added)
 
   cause = Cause { reason: announce(db, added, now), old_clock: clock }
-  refit.settle(staff, edit db, edit tx, before, cause, agreed_warning)
+  losses = refit.settle(edit db, edit tx, before, cause)
+  warnings.check_agreed(db, staff, losses, agreed_warning)
 }
 
 export mutation update(
@@ -107,11 +106,8 @@ export mutation update(
   change: Edit<Details>,
 ) -> Details {
   claim if succeeds { refit.is_settled(old db, db, minute_of((old tx).now)) }
-
-  // Nothing is canceled or stranded before the caretaker has been warned.
-  claim if succeeds and agreed_warning.is_empty() {
-    refit.cancels_nothing(old db, db)
-      and db.stranded_since(old db, minute_of((old tx).now)).is_empty()
+  claim if succeeds {
+    warnings.warns_first(old db, db, minute_of((old tx).now), agreed_warning)
   }
 
   (clock, now) = (db.room.clock(), minute_of(tx.now))
@@ -122,7 +118,8 @@ export mutation update(
   db.closures.put(id, changed)
 
   cause = Cause { reason: announce(db, changed, now), old_clock: clock }
-  refit.settle(staff, edit db, edit tx, before, cause, agreed_warning)
+  losses = refit.settle(edit db, edit tx, before, cause)
+  warnings.check_agreed(db, staff, losses, agreed_warning)
   details_of(clock, changed)
 }
 
@@ -131,7 +128,7 @@ export mutation remove(staff: Staff, edit db: State, edit tx: Tx, seen: Seen<Lis
     identical(db, old db) or refit.is_settled(old db, db, minute_of((old tx).now))
   }
 
-  claim if succeeds { refit.cancels_nothing(old db, db) }
+  claim if succeeds { db.keeps_loads_of(old db) }
 
   (id, clock, now) = (seen.value.id, db.room.clock(), minute_of(tx.now))
   saved = db.closures.get(id) else return
@@ -144,9 +141,10 @@ export mutation remove(staff: Staff, edit db: State, edit tx: Tx, seen: Seen<Lis
   if saved.machine_id is some(machine_id) { reopened = db.note_reopening(before, machine_id, now) }
   reason =
     "The closure of {db.subject_of(saved)} {when_and_why(clock, saved, now)} has been removed."
+  losses = refit.settle(edit db, edit tx, before, Cause { reason, old_clock: clock, reopened })
 
   // It only frees time, so there's no warning to agree to.
-  refit.settle(staff, edit db, edit tx, before, Cause { reason, old_clock: clock, reopened }, "")
+  warnings.check_agreed(db, staff, losses, agreed_warning: "")
 }
 
 // ## Reading its times

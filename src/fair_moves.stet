@@ -170,12 +170,6 @@ spec fn only_lacks(before: State, after: State, canceled: [Load], pending: [(Tex
   }
 }
 
-pub spec fn cancels_nothing(before: State, after: State) -> Bool {
-  every id: Text {
-    if before.loads.row(id) is not none { after.loads.row(id) is not none }
-  }
-}
-
 // Each load that has changed has its notice, or else hasn't begun and is still `pending`.
 spec fn owes_notices_only_for(
   before: State,

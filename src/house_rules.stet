@@ -4,10 +4,9 @@ import tzdata
 import server/backend { Staff, Tx, User }
 import ./access
 import ./cause { Cause }
-import ./load_news
 import ./refit
 import ./room { Room }
-import ./span { minute_of }
+import ./span { Minute, minute_of }
 import ./state { State }
 import ./wall_clock { WallClock }
 import ./warnings
@@ -29,11 +28,8 @@ export mutation update(
 ) -> Room {
   claim if succeeds { refit.is_settled(old db, db, minute_of((old tx).now)) }
   claim if succeeds { db.late_dryings(minute_of((old tx).now)).is_empty() }
-
-  // Nothing is canceled or stranded before the caretaker has been warned.
-  claim if succeeds and agreed_warning.is_empty() {
-    refit.cancels_nothing(old db, db)
-      and db.stranded_since(old db, minute_of((old tx).now)).is_empty()
+  claim if succeeds {
+    warnings.warns_first(old db, db, minute_of((old tx).now), agreed_warning)
   }
 
   before = copy db
@@ -44,19 +40,20 @@ export mutation update(
 
   reason = "The room's hours or rules have changed."
   cause = Cause { reason, old_clock: before.room.clock() }
-  canceled = refit.refit_loads(edit db, edit tx, before, cause)
-  if db.late_dryings(minute_of(tx.now)).max_by(dry => dry.start) is some(last) {
-    later = db.room.clock().describe_time(last.start)
-    fail calls.invalid(
-      "A load that has begun has a longer wait. Try again at {later}.",
-      field: "longest_wait",
-    )
-  }
+  losses = refit.settle(edit db, edit tx, before, cause)
 
-  load_news.tell_if_clock_moved(edit db, edit tx, cause.old_clock)
-  load_news.tell_cleared(edit db, edit tx, before, cause)
-  stranded = db.stranded_since(before, minute_of(tx.now))
-  warnings.check_agreed(db, staff, cause, canceled, stranded, agreed_warning)
-  load_news.tell_stranded(edit db, edit tx, stranded, cause)
+  // The moves may have shortened a wait, so this follows them. It comes before the warning, so that
+  // nobody agrees to a change that's then refused.
+  check_waits(db, minute_of(tx.now))
+  warnings.check_agreed(db, staff, losses, agreed_warning)
   db.room
+}
+
+fn check_waits(db: State, now: Minute) {
+  last = db.late_dryings(now).max_by(dry => dry.start) else return
+  later = db.room.clock().describe_time(last.start)
+  fail calls.invalid(
+    "A load that has begun has a longer wait. Try again at {later}.",
+    field: "longest_wait",
+  )
 }

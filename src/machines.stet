@@ -6,6 +6,7 @@ import ./machine { CycleMinutes, Kind, Machine, MachineName }
 import ./refit
 import ./span { Minute, minute_of }
 import ./state { State }
+import ./warnings
 
 // What can be changed about a machine once it has been added.
 pub data Details { name: MachineName, minutes: CycleMinutes, is_out_of_order: Bool }
@@ -44,11 +45,8 @@ export mutation update(
   change: Edit<Details>,
 ) -> Details {
   claim if succeeds { refit.is_settled(old db, db, minute_of((old tx).now)) }
-
-  // Nothing is canceled or stranded before the caretaker has been warned.
-  claim if succeeds and agreed_warning.is_empty() {
-    refit.cancels_nothing(old db, db)
-      and db.stranded_since(old db, minute_of((old tx).now)).is_empty()
+  claim if succeeds {
+    warnings.warns_first(old db, db, minute_of((old tx).now), agreed_warning)
   }
 
   saved = db.machines.get(id) else fail calls.not_found("That machine has been removed.")
@@ -62,7 +60,8 @@ export mutation update(
 
   reopened = db.note_reopening(before, id, minute_of(tx.now))
   cause = Cause { reason: describe_change(saved, changed), old_clock: db.room.clock(), reopened }
-  refit.settle(staff, edit db, edit tx, before, cause, agreed_warning)
+  losses = refit.settle(edit db, edit tx, before, cause)
+  warnings.check_agreed(db, staff, losses, agreed_warning)
   details
 }
 

@@ -7,37 +7,38 @@
 part dryings
 part fair_moves
 
-import server/backend { Staff, Tx }
+import server/backend { Tx }
 import ./cause { Cause, dryer_is_free }
 import ./dryer_turns { WetLoad }
 import ./load_news
 import ./slot { Run, Slot }
 import ./span { Minute, Span, minute_of }
 import ./state { Load, State, longest_load }
-import ./warnings
+import ./warnings { Losses }
 
 // A resident planned their day around their load, so it's never put off by more than this.
 const longest_delay = 30
 
-// All that has to follow a caretaker's edit of the state that there was `before`.
-pub fn settle(
-  staff: Staff,
-  edit db: State,
-  edit tx: Tx,
-  before: State,
-  cause: Cause,
-  agreed_warning: Str,
-) {
+// Makes the moves and sends the notices that follow a caretaker's edit of the state that there was
+// `before`. The caretaker still has to agree to the losses, or else none of it is saved.
+pub fn settle(edit db: State, edit tx: Tx, before: State, cause: Cause) -> Losses {
   canceled = refit_loads(edit db, edit tx, before, cause)
+
+  // This follows the moves, so that nobody is asked to check a load that has just been canceled.
+  if db.room.zone != before.room.zone {
+    load_news.tell_if_clock_moved(edit db, edit tx, cause.old_clock)
+  }
+
+  // Only now is it known who is stranded. They're told last, so that it's their latest news.
   load_news.tell_cleared(edit db, edit tx, before, cause)
   stranded = db.stranded_since(before, minute_of(tx.now))
-  warnings.check_agreed(db, staff, cause, canceled, stranded, agreed_warning)
   load_news.tell_stranded(edit db, edit tx, stranded, cause)
+  Losses { canceled, stranded, old_clock: cause.old_clock }
 }
 
 // Moves each load that no longer fits, or else cancels it, and tells its owner the `cause`. Returns
 // the ones that were canceled.
-pub fn refit_loads(edit db: State, edit tx: Tx, before: State, cause: Cause) -> List<Load> {
+fn refit_loads(edit db: State, edit tx: Tx, before: State, cause: Cause) -> List<Load> {
   claim db.is_safe_since(old db) and db.only_moves_since(old db)
   claim db.has_sound_runs_since(old db, minute_of((old tx).now))
   claim db.has_told_all_since(old db)
@@ -104,7 +105,7 @@ pub fn rescue_dryings(edit db: State, edit tx: Tx) {
   claim db.has_sound_runs_since(old db, minute_of((old tx).now))
   claim db.has_told_all_since(old db)
   claim moves_fairly(old db, db, minute_of((old tx).now), reopened: none)
-    and cancels_nothing(old db, db)
+    and db.keeps_loads_of(old db)
   claim leaves_no_dryer_idle(db, minute_of((old tx).now))
 
   rescue(edit db, edit tx, [], Cause { reason: dryer_is_free, old_clock: db.room.clock() })

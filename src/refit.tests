@@ -167,9 +167,7 @@ fn check_change(before: State, now: Minute, make_edit: fn(edit State)) -> ignora
   var tx = saved_state.fake_tx("cy", span.moment_of(now), Role.caretaker.rank())
   make_edit(edit after)
   cause = Cause { reason: "", old_clock: before.room.clock() }
-  canceled = refit_loads(edit after, edit tx, before, cause)
-  load_news.tell_cleared(edit after, edit tx, before, cause)
-  load_news.tell_stranded(edit after, edit tx, after.stranded_since(before, now), cause)
+  canceled = settle(edit after, edit tx, before, cause).canceled
   saved_state.run_rules(before, after, edit tx)
   expect tx.broken_rule.map(rule => "{rule.text()}")
     == after.late_dryings(now).first().map(_ => "a lower limit leaves no load waiting too long")

@@ -132,6 +132,13 @@ pub spec fn State.only_moves_since(self, earlier: State) -> Bool {
   }
 }
 
+// No load has been canceled.
+pub spec fn State.keeps_loads_of(self, earlier: State) -> Bool {
+  every id: Text {
+    if earlier.loads.row(id) is not none { @loads.row(id) is not none }
+  }
+}
+
 // The machines and the closures are the same, and each run that's new is a cycle that they allow,
 // and is after `now`.
 pub spec fn State.has_sound_runs_since(self, earlier: State, now: Minute) -> Bool {
