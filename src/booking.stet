@@ -10,7 +10,7 @@ import ./shown { ShownSlot }
 import ./slot { Slot }
 import ./span { Minute, Span, minute_of }
 import ./state { Load, State, Window, longest_load }
-import ./wall_clock { days_after }
+import ./wall_clock
 
 // One entry for each load, which says whether it needs drying.
 pub type Dryings = List<Bool> where not it.is_empty(), "Choose at least one load."
@@ -27,7 +27,7 @@ export query choices(user: User, now: Now, db: State) -> Choices {
   today = db.room.clock().read(minute_of(now)).day
   Choices {
     today,
-    last_day: days_after(today, db.room.days_ahead),
+    last_day: db.room.last_bookable_day(today),
     loads_left: loads_left(db, user, minute_of(now)),
   }
 }
@@ -142,7 +142,7 @@ fn find_plan(db: State, user: User, now: Minute, request: Request) -> List<Slot>
   }
 
   claim if succeeds
-      and search_period(db, now, request) returns starts
+      and allowed_starts(db, now, request) returns starts
       and with_time_to_finish(starts) returns period
       and db.room.closed_during(period) returns closed {
     is_earliest_plan(db, Window { period, closed }, starts.end, request.needs_drying, result)
@@ -151,8 +151,8 @@ fn find_plan(db: State, user: User, now: Minute, request: Request) -> List<Slot>
   // A request that's within the limits is only refused if one of its loads has no slot.
   claim if loads_left(db, user, now) returns left
       and request.needs_drying.size <= left
-      and search_period(db, now, request) returns period
-      and earliest_slots(db, period, request.needs_drying).size == request.needs_drying.size {
+      and allowed_starts(db, now, request) returns starts
+      and earliest_slots(db, starts, request.needs_drying).size == request.needs_drying.size {
     succeeds
   }
 
@@ -164,7 +164,7 @@ fn find_plan(db: State, user: User, now: Minute, request: Request) -> List<Slot>
     )
   }
 
-  slots = earliest_slots(db, search_period(db, now, request), wanted)
+  slots = earliest_slots(db, allowed_starts(db, now, request), wanted)
   if wanted.get(slots.size) is some(is_dried) {
     fail calls.invalid(why_no_slot(db, slots.size, is_dried))
   }
@@ -187,25 +187,26 @@ fn earliest_slots(db: State, starts: Span, needs_drying: [Bool]) -> List<Slot> {
   slots
 }
 
-// The earliest plan with a deadline is the one without it, up to the first wash that's too late.
+// A limit on when washes start only cuts the earliest plan short, at the first that's too late.
 proof fn cuts_plan(
   db: State,
   window: Window,
-  deadline: Minute,
+  start_before: Minute,
   needs_drying: [Bool],
   whole: [Slot],
   kept: [Slot],
 ) {
   require is_earliest_plan(db, window, window.period.end, needs_drying, whole)
-    and deadline <= window.period.end
+    and start_before <= window.period.end
   require kept.size <= whole.size and every i in 0..kept.size {
-    identical(kept[i], whole[i]) and kept[i].wash.start < deadline
+    identical(kept[i], whole[i]) and kept[i].wash.start < start_before
   }
 
-  require kept.size == whole.size or deadline <= whole[kept.size].wash.start
-  claim is_earliest_plan(db, window, deadline, needs_drying, kept)
+  require kept.size == whole.size or start_before <= whole[kept.size].wash.start
+  claim is_earliest_plan(db, window, start_before, needs_drying, kept)
 }
 
+// The period in which the runs of a load may fall, if its wash `starts` in time.
 fn with_time_to_finish(starts: Span) -> Span {
   // So it rules out no load whose wash starts in time.
   claim result.start == starts.start and every cycle: CycleMinutes {
@@ -216,19 +217,19 @@ fn with_time_to_finish(starts: Span) -> Span {
 }
 
 // Each load in turn has a slot that could be booked, and none that the loads before it have left
-// starts sooner. If the plan is short, the next load has no slot at all. The `deadline` is for
-// starting a wash, and not for finishing.
+// starts sooner. If the plan is short, the next load has no slot at all. Each wash has to
+// `start_before` that minute, but may finish after it.
 spec fn is_earliest_plan(
   db: State,
   window: Window,
-  deadline: Minute,
+  start_before: Minute,
   needs_drying: [Bool],
   plan: [Slot],
 ) -> Bool {
   has_nothing_sooner = every turn in 0..min(plan.size + 1, needs_drying.size) {
     every other: Slot {
       if other.is_dried() == needs_drying[turn]
-          and other.wash.start < deadline
+          and other.wash.start < start_before
           and db.could_offer(other, window)
           and planner.is_left_by(plan, turn, other) {
         turn < plan.size and plan[turn].wash.start <= other.wash.start
@@ -237,19 +238,19 @@ spec fn is_earliest_plan(
   }
 
   has_nothing_sooner and planner.are_apart(plan) and every i, planned in plan {
-    planned.wash.start < deadline
+    planned.wash.start < start_before
       and db.could_offer(planned, window)
       and needs_drying.get(i) == planned.is_dried()
   }
 }
 
 // When a wash may start: from when the resident can, to the end of the last day that can be booked.
-fn search_period(db: State, now: Minute, request: Request) -> Span {
+fn allowed_starts(db: State, now: Minute, request: Request) -> Span {
   claim if succeeds { now < result.start }
 
   clock = db.room.clock()
   today = clock.read(now).day
-  last_day = days_after(today, db.room.days_ahead)
+  last_day = db.room.last_bookable_day(today)
   if request.day < today { fail calls.invalid("That day has already passed.") }
   if request.day > last_day {
     fail calls.invalid("You can book up to {db.room.days_ahead.with_noun("day", "days")} ahead.")

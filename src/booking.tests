@@ -9,6 +9,7 @@ import ./scenes {
   at, book, booked, change_room, close, confirming, every_day, first_load, from, march, on,
   open_laundry, resident, steps,
 }
+import ./wall_clock { days_after }
 
 with scenarios
 
@@ -212,9 +213,9 @@ test "the last day offers what any other would, for as long as the washes start 
     // Minute 0 begins today, so tomorrow ends at 2880.
     asked = db.room.clock().read(2879 - before_midnight)
     request = Request { needs_drying: needs_drying[..], day: asked.day, time: asked.time }
-    on_other_days = earliest_slots(db, search_period(db, 0, request), needs_drying)
+    on_other_days = earliest_slots(db, allowed_starts(db, 0, request), needs_drying)
     db.room.days_ahead = 1
-    expect earliest_slots(db, search_period(db, 0, request), needs_drying)
+    expect earliest_slots(db, allowed_starts(db, 0, request), needs_drying)
       == on_other_days[..on_other_days.find_where(it => 2880 <= it.start()) else on_other_days.size]
   }
 }

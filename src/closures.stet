@@ -63,7 +63,7 @@ export query list(staff: Staff, now: Now, db: State) -> Overview {
 // The closures that are on, or that begin on a day that can be booked.
 export query upcoming(user: User, now: Now, db: State) -> List<ListedClosure> {
   (clock, minute) = (db.room.clock(), minute_of(now))
-  last_day = days_after(clock.read(minute).day, db.room.days_ahead)
+  last_day = db.room.last_bookable_day(clock.read(minute).day)
   during(db, user, Span { start: minute, end: clock.whole_day(last_day).end })
 }
 

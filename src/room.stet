@@ -48,6 +48,9 @@ pub fn Room.clock(self) -> WallClock {
   WallClock.in_zone(@zone) else panic("a zone is checked before it's saved")
 }
 
+// A wash can be booked to start on any day from today through this one.
+pub fn Room.last_bookable_day(self, today: Date) -> Date { days_after(today, @days_ahead) }
+
 // The opening that begins on this day, if there is one.
 fn Room.opening(self, clock: WallClock, day: Date) -> Span? {
   hours = @week[day.weekday() - 1]

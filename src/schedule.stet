@@ -37,7 +37,7 @@ export query sheet(user: User, now: Now, db: State, asked_day: Date?) -> Sheet {
   Sheet {
     day,
     today,
-    can_book: today <= day <= days_after(today, db.room.days_ahead),
+    can_book: today <= day <= db.room.last_bookable_day(today),
     now: minute_of(now),
     drawn,
     marks: hour_marks(clock, drawn),
