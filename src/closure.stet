@@ -3,11 +3,12 @@ import ./slot { Run }
 import ./span { Minute, Span }
 
 // A form shows the message that follows the `where`.
-pub type Reason = Text
+pub type ClosureReason = Text
   where not it.is_blank() and it.char_count() <= 100, "Give a reason of up to 100 characters."
 
 // With no `machine_id`, it's of the whole room.
-pub data Closure { machine_id: Text?, start: Minute, end: Minute, reason: Reason } where start < end
+pub data Closure { machine_id: Text?, start: Minute, end: Minute, reason: ClosureReason }
+  where start < end
 
 pub fn Closure.span(self) -> Span { Span { start: @start, end: @end } }
 

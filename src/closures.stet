@@ -4,7 +4,7 @@ import time { Date }
 import server/backend { Now, Staff, Tx, User }
 import ./access
 import ./cause { Cause }
-import ./closure { Closure, Reason }
+import ./closure { Closure, ClosureReason }
 import ./refit
 import ./span { Minute, Span, minute_of }
 import ./state { State }
@@ -15,7 +15,7 @@ import ./warnings
 const most_days = 365
 
 // What can be changed about a closure once it has been added.
-pub data Details { start: Reading, end: Reading, reason: Reason }
+pub data Details { start: Reading, end: Reading, reason: ClosureReason }
 
 // With no `machine_id` or `machine_name`, it's of the whole room.
 pub data ListedClosure {

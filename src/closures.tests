@@ -310,8 +310,8 @@ test "a closure whose times are wrong is refused, whether it's new or changed" {
   })
 }
 
-expect Reason.of(" ") is none and Reason.of("é".repeat(101)) is none
-expect Reason.of("é".repeat(100)) is not none
+expect ClosureReason.of(" ") is none and ClosureReason.of("é".repeat(101)) is none
+expect ClosureReason.of("é".repeat(100)) is not none
 
 test "closures are listed in order of start until they run out, and none starts in the past" {
   play(() => {

@@ -9,7 +9,7 @@ pub spec fn is_settled(before: State, after: State, now: Minute) -> Bool {
     and after.has_sound_runs_since(edited, now)
     and after.only_moves_since(before)
     and after.has_told_all_since(before)
-    and all_have_machines(after, now)
+    and can_host_all_unbegun(after, now)
     and leaves_begun_loads(before, after, now)
     and every id: Text {
       before.machines.row(id) is none or after.machines.row(id) is not none
@@ -188,11 +188,9 @@ spec fn owes_notices_only_for(
 }
 
 // Every load that hasn't begun has whole cycles of working machines, outside any closure.
-spec fn all_have_machines(db: State, now: Minute) -> Bool {
+spec fn can_host_all_unbegun(db: State, now: Minute) -> Bool {
   every id: Text {
-    if db.loads.row(id) is some(load) and now < load.slot.wash.start {
-      db.has_machines_for(load.slot)
-    }
+    if db.loads.row(id) is some(load) and now < load.slot.wash.start { db.can_host_slot(load.slot) }
   }
 }
 

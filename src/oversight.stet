@@ -10,7 +10,7 @@ import ./shown
 import ./span { minute_of }
 import ./state { Load, State }
 
-pub type Reason = Text
+pub type CancelReason = Text
   where not it.is_blank() and it.char_count() <= 200, "Give a reason of up to 200 characters."
 
 pub data OwnedLoad { owner: Text, load: BookedLoad, why_stranded: Text? }
@@ -32,7 +32,7 @@ export mutation cancel(
   edit db: State,
   edit tx: Tx,
   seen: Seen<BookedLoad>,
-  reason: Reason,
+  reason: CancelReason,
   empty_machine: Text? = none,
 ) {
   claim loads.frees_no_full_machine(old db, db, minute_of((old tx).now), empty_machine)

@@ -44,7 +44,7 @@ fn refit_loads(edit db: State, edit tx: Tx, before: State, cause: Cause) -> List
   claim db.has_told_all_since(old db)
   claim moves_fairly(old db, db, minute_of((old tx).now), cause.reopened)
   claim only_lacks(old db, db, result, [])
-  claim all_have_machines(db, minute_of((old tx).now))
+  claim can_host_all_unbegun(db, minute_of((old tx).now))
   claim leaves_no_dryer_idle(db, minute_of((old tx).now))
 
   now = minute_of(tx.now)
@@ -61,7 +61,7 @@ fn refit_loads(edit db: State, edit tx: Tx, before: State, cause: Cause) -> List
     invariant moves_fairly(old db, db, now, cause.reopened) and only_lacks(old db, db, [], unbegun)
     invariant every other_id: Text {
       if db.loads.row(other_id) is some(other) and now < other.slot.wash.start {
-        db.has_machines_for(other.slot)
+        db.can_host_slot(other.slot)
           or any i in done..unbegun.size { unbegun[i] == (other_id, other) }
       }
     }
@@ -73,7 +73,7 @@ fn refit_loads(edit db: State, edit tx: Tx, before: State, cause: Cause) -> List
   var canceled = List<Load>()
   for done, (id, load) in unbegun {
     invariant db.is_safe_since(old db) and db.only_moves_since(old db)
-    invariant db.has_sound_runs_since(old db, now) and all_have_machines(db, now)
+    invariant db.has_sound_runs_since(old db, now) and can_host_all_unbegun(db, now)
     invariant owes_notices_only_for(old db, db, unbegun[done..], now)
     invariant moves_fairly(old db, db, now, cause.reopened)
     invariant only_lacks(old db, db, canceled, unbegun[done..])
@@ -127,7 +127,7 @@ fn misfits_among(
 
 // A wash that has begun stays as it was booked, and so does a drying that's running.
 fn still_fits(db: State, booked: Slot, now: Minute) -> Bool {
-  claim if result and now < booked.wash.start { db.has_machines_for(booked) }
+  claim if result and now < booked.wash.start { db.can_host_slot(booked) }
   claim result or now < booked.wash.start or has_drying_to_come(db, booked, now)
   claim if needs_dryer(db, booked, now) { not result }
 
@@ -158,7 +158,7 @@ fn runs_near(loads: [(Text, Load)], booked: Slot) -> List<Run> {
 fn nearby_slot(db: State, booked: Slot, spared: [Run]) -> Slot? {
   claim if result is some(found) { db.can_book(found) and found.is_dried() == booked.is_dried() }
   claim if result is some(found) {
-    db.has_machines_for(found) and 0 <= found.wash.start - booked.wash.start <= 30
+    db.can_host_slot(found) and 0 <= found.wash.start - booked.wash.start <= 30
   }
 
   latest = booked.start() + longest_delay

@@ -27,13 +27,13 @@ export query glance(user: User, now: Now, db: State) -> Glance {
 
   // A machine that's taken now may stay so into tomorrow.
   lanes = schedule.lanes_during(db, user, clock, Span { start: minute, end: midnight + one_day })
-  outlook = Outlook(db, user, minute)
+  downtime = Downtime(db, user, minute)
   Glance {
     today,
-    door: door_at(outlook, clock),
+    door: door_at(downtime, clock),
     machines: lanes.map(lane => MachineNow {
       machine: lane.machine,
-      use: use_at(lane, outlook, clock, midnight),
+      use: use_at(lane, downtime, clock, midnight),
     }),
     note: db.room.note,
   }
@@ -41,12 +41,12 @@ export query glance(user: User, now: Now, db: State) -> Glance {
 
 // The closed hours and the closures from `now` on, each in order of start. The hours repeat, so the
 // horizon is a week past the last closure.
-data Outlook { now: Minute, horizon: Minute, hours: List<Span>, closures: List<Closure> }
+data Downtime { now: Minute, horizon: Minute, hours: List<Span>, closures: List<Closure> }
 
-fn Outlook.new(db: State, user: User, now: Minute) -> Outlook {
+fn Downtime.new(db: State, user: User, now: Minute) -> Downtime {
   closures = access.closures_during(db, user, span.from_then_on(now)).map(((_, shut)) => shut)
   horizon = (closures.map(it => it.end).max() else now) + one_week
-  Outlook {
+  Downtime {
     now,
     horizon,
     hours: db.room.closed_during(Span { start: now, end: horizon }),
@@ -55,7 +55,7 @@ fn Outlook.new(db: State, user: User, now: Minute) -> Outlook {
 }
 
 // The first minute that's in neither closed hours nor one of these closures.
-fn Outlook.next_opening(self, closures: [Closure]) -> Minute {
+fn Downtime.next_opening(self, closures: [Closure]) -> Minute {
   var opening = @now
   for shut in (@hours + closures.map(it => it.span())).sorted_by(it => it.start) {
     if opening < shut.start { break }
@@ -66,7 +66,7 @@ fn Outlook.next_opening(self, closures: [Closure]) -> Minute {
 }
 
 // It gives the reasons of just this machine's own closures, or with none, of the room's.
-fn Outlook.shut_for(self, clock: WallClock, closures: [Closure], machine_id: Text?) -> Shut {
+fn Downtime.shut_for(self, clock: WallClock, closures: [Closure], machine_id: Text?) -> Shut {
   opening = @next_opening(closures)
 
   // If the hours never open, a closure that's still to come isn't why it's closed.
@@ -80,24 +80,24 @@ fn Outlook.shut_for(self, clock: WallClock, closures: [Closure], machine_id: Tex
   Shut { until, reasons: Set.of(own.map(it => Text(it.reason))).into_list() }
 }
 
-fn door_at(outlook: Outlook, clock: WallClock) -> Door {
-  closures = outlook.closures.filter(it => it.machine_id is none)
-  starts = outlook.hours.map(it => it.start) + closures.map(it => it.start)
+fn door_at(downtime: Downtime, clock: WallClock) -> Door {
+  closures = downtime.closures.filter(it => it.machine_id is none)
+  starts = downtime.hours.map(it => it.start) + closures.map(it => it.start)
   next = starts.min() else return :open(none)
-  if outlook.now < next { return :open(clock.read(next)) }
-  :closed(outlook.shut_for(clock, closures, none))
+  if downtime.now < next { return :open(clock.read(next)) }
+  :closed(downtime.shut_for(clock, closures, none))
 }
 
-fn use_at(lane: Lane, outlook: Outlook, clock: WallClock, midnight: Minute) -> Use {
+fn use_at(lane: Lane, downtime: Downtime, clock: WallClock, midnight: Minute) -> Use {
   if lane.machine.is_out_of_order { return :out_of_order }
-  closures = outlook.closures.filter(it => it.covers(lane.machine.id))
-  if closures.any(it => it.start <= outlook.now) {
-    return :closed(outlook.shut_for(clock, closures, lane.machine.id))
+  closures = downtime.closures.filter(it => it.covers(lane.machine.id))
+  if closures.any(it => it.start <= downtime.now) {
+    return :closed(downtime.shut_for(clock, closures, lane.machine.id))
   }
 
   starts = lane.blocks.map(it => it.run.span.start) + closures.map(it => it.start)
   next = starts.filter(it => it < midnight).min() else return :free(none)
-  if outlook.now < next { return :free(clock.read(next)) }
+  if downtime.now < next { return :free(clock.read(next)) }
 
   // Runs that follow with no gap keep the machine taken.
   var last = copy lane.blocks[0].run

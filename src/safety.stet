@@ -67,7 +67,7 @@ spec fn State.has_closures_of(self, laundry: Planner) -> Bool {
 
 // The wash is one cycle of a working washer, any drying is one of a working dryer, and neither is
 // in a closure.
-pub spec fn State.has_machines_for(self, wanted: Slot) -> Bool {
+pub spec fn State.can_host_slot(self, wanted: Slot) -> Bool {
   @can_host(wanted.wash, :washer) and (wanted.dry is not some(dry) or @can_host(dry, :dryer))
 }
 
@@ -115,7 +115,7 @@ spec fn Window.has(self, run: Run) -> Bool {
 
 // The machines, the closures, the hours, the longest wait and the other loads all allow this slot.
 pub spec fn State.could_offer(self, wanted: Slot, window: Window) -> Bool {
-  @has_machines_for(wanted)
+  @can_host_slot(wanted)
     and @can_book(wanted)
     and window.has(wanted.wash)
     and window.has(wanted.dry else wanted.wash)

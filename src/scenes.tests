@@ -130,7 +130,7 @@ pub fn close(
   name: Str,
   start: Reading,
   end: Reading,
-  reason: closure.Reason = "Vent",
+  reason: closure.ClosureReason = "Vent",
   is_warned: Bool = false,
 ) {
   details = closures.Details { start, end, reason }

@@ -125,6 +125,7 @@ pub fn State.allows(self, run: Run, kind: Kind) -> Bool {
   @has_machine_for(run, kind) and @is_open_for(run) and @has_no_closure_for(run)
 }
 
+// It's one whole cycle of a working machine. This asks nothing about closures or the hours.
 fn State.has_machine_for(self, run: Run, kind: Kind) -> Bool {
   claim result == @is_cycle_of(run, kind)
 
