@@ -7,7 +7,7 @@
 /* Whatever is about a washer, a dryer or a closure takes its colors from these. */
 .washer { --ink: light-dark(#0f5591, #a9d5ff); --tint: light-dark(#deeeff, #16344f); --solid: #1769aa }
 .dryer { --ink: light-dark(#8f3f06, #ffcc9c); --tint: light-dark(#ffecd6, #472a12); --solid: #b8520a }
-.shut { --ink: light-dark(#5b2a9d, #d9c2ff); --tint: light-dark(#efe6ff, #35245a) }
+.closure-colors { --ink: light-dark(#5b2a9d, #d9c2ff); --tint: light-dark(#efe6ff, #35245a) }
 
 .machine-icon {
   display: inline-grid;

@@ -144,8 +144,8 @@ fn find_plan(db: State, user: User, now: Minute, request: Request) -> List<Slot>
   claim if succeeds
       and allowed_starts(db, now, request) returns starts
       and with_time_to_finish(starts) returns period
-      and db.room.closed_during(period) returns closed {
-    is_earliest_plan(db, Window { period, closed }, starts.end, request.needs_drying, result)
+      and db.room.closed_hours_during(period) returns closed_hours {
+    is_earliest_plan(db, Window { period, closed_hours }, starts.end, request.needs_drying, result)
   }
 
   // A request that's within the limits is only refused if one of its loads has no slot.
@@ -175,7 +175,7 @@ fn find_plan(db: State, user: User, now: Minute, request: Request) -> List<Slot>
 // It stops at the first load for which there's no slot whose wash `starts` in time.
 fn earliest_slots(db: State, starts: Span, needs_drying: [Bool]) -> List<Slot> {
   spec period = with_time_to_finish(starts)
-  spec window = Window { period, closed: db.room.closed_during(period) }
+  spec window = Window { period, closed_hours: db.room.closed_hours_during(period) }
   claim is_earliest_plan(db, window, starts.end, needs_drying, result)
 
   var laundry = db.planner_for(with_time_to_finish(starts))

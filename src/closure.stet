@@ -1,4 +1,5 @@
-// A time in which a caretaker has closed one machine, or the whole room.
+// A *closure* is a time in which a caretaker has closed one machine, or the whole room. It's
+// separate from the room's weekly closed hours.
 import ./slot { Run }
 import ./span { Minute, Span }
 

@@ -208,12 +208,12 @@ fn check_not_over(saved: Closure, now: Minute) {
 
 // ## The reasons that are given to those whose loads it affects
 
-fn announce(db: State, shut: Closure, now: Minute) -> Text {
-  subject = if shut.machine_id is none { "The room" } else { db.subject_of(shut) }
-  "{subject} is closed {when_and_why(db.room.clock(), shut, now)}."
+fn announce(db: State, closure: Closure, now: Minute) -> Text {
+  subject = if closure.machine_id is none { "The room" } else { db.subject_of(closure) }
+  "{subject} is closed {when_and_why(db.room.clock(), closure, now)}."
 }
 
-fn when_and_why(clock: WallClock, shut: Closure, now: Minute) -> Text {
-  start = if now < shut.start { "from {clock.describe(shut.start)} " } else { "" }
-  "{start}until {clock.describe(shut.end)} ({shut.reason})"
+fn when_and_why(clock: WallClock, closure: Closure, now: Minute) -> Text {
+  start = if now < closure.start { "from {clock.describe(closure.start)} " } else { "" }
+  "{start}until {clock.describe(closure.end)} ({closure.reason})"
 }

@@ -138,13 +138,13 @@ spec fn needs_dryer(db: State, booked: Slot, now: Minute) -> Bool {
   booked.wash.start <= now
     and has_drying_to_come(db, booked, now)
     and booked.dry is some(dry)
-    and not (db.can_host(dry, :dryer) and db.is_open_for(dry))
+    and not (db.can_host(dry, :dryer) and db.is_in_opening_hours(dry))
 }
 
 spec fn is_free_drying(db: State, id: Text, wash: Run, dry: Run, now: Minute) -> Bool {
   could_dry(db, id, wash, dry, now, [])
-    and every shut in db.room.closed_during(drying_period(wash, now)) {
-      not shut.overlaps(dry.span())
+    and every hours in db.room.closed_hours_during(drying_period(wash, now)) {
+      not hours.overlaps(dry.span())
     }
 }
 

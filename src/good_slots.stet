@@ -1,18 +1,18 @@
 // What the planner's claims mean by a good slot, and by the earliest one. None of this is run.
 part of planner
 
-// The room is open and the machine is neither taken nor closed, for a whole cycle from `start`.
+// A whole cycle from `start` meets no other run, no closure and no closed hours.
 spec fn Planner.is_free(self, chosen: Machine, start: Int) -> Bool {
   end = start + chosen.minutes
   is_untaken = every run in @taken {
     run.machine_id != chosen.id or end <= run.start or run.end <= start
   }
 
-  is_unclosed = every shut in @closures {
-    not shut.covers(chosen.id) or end <= shut.start or shut.end <= start
+  avoids_closures = every closure in @closures {
+    not closure.covers(chosen.id) or end <= closure.start or closure.end <= start
   }
 
-  is_untaken and is_unclosed and avoids(@closed, chosen, start)
+  is_untaken and avoids_closures and avoids(@closed_hours, chosen, start)
 }
 
 spec fn avoids(spans: [Span], chosen: Machine, start: Int) -> Bool {

@@ -19,7 +19,7 @@ spec fn is_put_off(was: Slot, moved: Slot, delay: Int, now: Minute) -> Bool {
 
 // The machines, the closures, the hours and the other loads all allow this load to have this run.
 spec fn can_have(db: State, id: Text, run: Run, kind: Kind) -> Bool {
-  db.can_host(run, kind) and db.is_open_for(run) and is_untaken(db, id, run)
+  db.can_host(run, kind) and db.is_in_opening_hours(run) and is_untaken(db, id, run)
 }
 
 spec fn is_untaken(db: State, id: Text, run: Run) -> Bool {

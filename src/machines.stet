@@ -87,12 +87,12 @@ export mutation remove(_: Staff, edit db: State, edit tx: Tx, seen: Seen<ListedM
   }
 
   db.machines.remove(id)
-  for (closure_id, shut) in db.closures.all().to_list() {
+  for (closure_id, closure) in db.closures.all().to_list() {
     invariant every key: Text {
       db.closures.row(key) is none or identical(db.closures.row(key), (old db).closures.row(key))
     }
 
-    if shut.machine_id == id { db.closures.remove(closure_id) }
+    if closure.machine_id == id { db.closures.remove(closure_id) }
   }
 
   refit.rescue_dryings(edit db, edit tx)

@@ -275,9 +275,9 @@ fn Book.has_bad_news(self, before: Book, use: Use) -> Bool {
 
 fn Book.needs_help(self, entry: Entry) -> Bool {
   entry.uses().any(use => {
-    is_shut = @shutdowns_in(use).any(it => not @let_off.has((use, it)))
+    is_in_shutdown = @shutdowns_in(use).any(it => not @let_off.has((use, it)))
     @now < use.end
-      and (@is_broken(use) or is_shut or @is_too_short(use) or @closes < use.end % 1440)
+      and (@is_broken(use) or is_in_shutdown or @is_too_short(use) or @closes < use.end % 1440)
   })
 }
 
@@ -373,8 +373,8 @@ fn save_shutdowns(admin: TestClient, paper: Book, agreed_warning: Str) {
     admin.send(Server.closures.remove(Seen.of(saved)))
   }
 
-  for shut in paper.shutdowns.filter(it => paper.now < it.end) {
-    Shutdown { name, start: begins, end, reason } = shut
+  for shutdown in paper.shutdowns.filter(it => paper.now < it.end) {
+    Shutdown { name, start: begins, end, reason } = shutdown
     details = closures.Details {
       start: on(1, clock_text(begins)),
       end: on(1, clock_text(end)),

@@ -11,7 +11,7 @@ import ./span { Minute, Span }
 pub data Planner {
   period: Span,
   machines: List<Machine>,
-  closed: List<Span>,  // by the weekly hours
+  closed_hours: List<Span>,
   closures: List<Closure>,
   taken: List<Run>,
   longest_wait: WaitMinutes,
@@ -179,14 +179,14 @@ fn earlier(take best: Slot?, take other: Slot) -> Slot {
   if (other.start(), other.end()) < (kept.start(), kept.end()) { other } else { kept }
 }
 
-// When the machine is taken or closed, or the room is closed, in order.
+// The closed hours, and this machine's closures and runs, in order.
 fn Planner.busy_times(self, chosen: Machine) -> List<Span> {
   claim is_in_order(result)
   claim every start: Int { avoids(result, chosen, start) == @is_free(chosen, start) }
 
   own_runs = @taken.filter(run => run.machine_id == chosen.id)
-  shut = @closures.filter(it => it.covers(chosen.id)).map(it => it.span())
-  (@closed + shut + own_runs.map(run => run.span())).sorted_by(busy => busy.start)
+  closures = @closures.filter(it => it.covers(chosen.id)).map(it => it.span())
+  (@closed_hours + closures + own_runs.map(run => run.span())).sorted_by(busy => busy.start)
 }
 
 spec fn is_in_order(spans: [Span]) -> Bool {

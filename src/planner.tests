@@ -9,7 +9,7 @@ fn small_room() -> Planner {
       Machine { id: "quick", kind: :washer, name: "Quick", minutes: 40 },
       Machine { id: "dryer", kind: :dryer, name: "Dryer", minutes: 60 },
     ],
-    closed: [],
+    closed_hours: [],
     closures: [],
     taken: [],
     longest_wait: 15,
@@ -26,7 +26,7 @@ test "a wash is put off until a dryer can follow it, and a load with no drying i
 }
 
 test "a wash that fits before closing isn't offered if its drying doesn't" {
-  laundry = Planner { ..small_room(), closed: [Span { start: 99, end: 300 }] }
+  laundry = Planner { ..small_room(), closed_hours: [Span { start: 99, end: 300 }] }
   expect laundry.earliest(false)?.start() == 0
   expect laundry.earliest(true)?.start() == 300
 }
@@ -63,18 +63,18 @@ test "each load gets the slot that trying every minute finds" (
   closes: Small,
   longest_wait: Short,
   broken: u8?,
-  shut: List<(u8?, Small, Short)>,
+  closures: List<(u8?, Small, Short)>,
   needs_drying: [Bool; 3],
 ) {
   for empty_room in [small_room(), larger_room()] {
-    closed = Span { start: closes, end: closes + 45 }
-    var model = Planner { ..empty_room, closed: [closed], longest_wait: longest_wait - 1 }
+    night = Span { start: closes, end: closes + 45 }
+    var model = Planner { ..empty_room, closed_hours: [night], longest_wait: longest_wait - 1 }
     count = model.machines.size
     for (choice, start, length) in booked {
       model.taken.push(run(model.machines[Int(choice) % count].id, start, start + length))
     }
 
-    for (choice, start, length) in shut {
+    for (choice, start, length) in closures {
       machine_id = choice.map(it => model.machines[Int(it) % count].id)
       model.closures.push(Closure { machine_id, start, end: start + length, reason: "Repair" })
     }
@@ -119,7 +119,7 @@ fn ends_of_free_runs(model: Planner, kind: Kind, start: Minute) -> List<Minute> 
 fn is_free(model: Planner, chosen: Machine, start: Minute) -> Bool {
   end = start + chosen.minutes
   end <= 600
-    and model.closed.all(it => end <= it.start or it.end <= start)
+    and model.closed_hours.all(it => end <= it.start or it.end <= start)
     and model.closures.all(
       it => (it.machine_id else chosen.id) != chosen.id or end <= it.start or it.end <= start
     )

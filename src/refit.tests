@@ -204,16 +204,16 @@ test "any closure of a full room keeps the rules, and leaves in it only loads th
   hour: time.Hour,
   delay: u8,
   length: u8,
-  closed: u8?,
+  machine: u8?,
 ) {
   now = hour * 60
-  (start, machine_id) = (now + delay, closed.map(it => "{it % 4}"))
-  shut = Closure { machine_id, start, end: start + 1 + length, reason: "Repair" }
-  after = check_change(full_room(4, days: 1), now, db => db.closures.put("shut", shut))
+  (start, machine_id) = (now + delay, machine.map(it => "{it % 4}"))
+  closure = Closure { machine_id, start, end: start + 1 + length, reason: "Repair" }
+  after = check_change(full_room(4, days: 1), now, db => db.closures.put("closure", closure))
   for (_, load) in after.unfinished_loads(now) {
     is_in_it = load.slot.runs().any(run => {
       (machine_id else run.machine_id) == run.machine_id
-        and run.start < shut.end
+        and run.start < closure.end
         and start < run.end
     })
 
@@ -299,11 +299,11 @@ fn make_any_change(edit db: State, now: Minute, seed: Int) {
   var rng = random.new(u64(seed))
   id = "{[0, 1, 1, 1, 3, 3, 5][rng.below(7)]}"  // It's mostly a dryer.
   start = now + rng.below(60)
-  shut = Closure { machine_id: id, start, end: start + 1 + rng.below(60), reason: "Repair" }
+  closure = Closure { machine_id: id, start, end: start + 1 + rng.below(60), reason: "Repair" }
   match rng.below(5) {
     0 => _ = db.machines.update(id, it => it.is_out_of_order = true)
-    1 => db.closures.put("{seed}", shut)
-    2 => db.closures.put("{seed}", Closure { ..shut, machine_id: none })
+    1 => db.closures.put("{seed}", closure)
+    2 => db.closures.put("{seed}", Closure { ..closure, machine_id: none })
     else => _ = db.machines.update(id, it => it.minutes = max(10, it.minutes + rng.below(31) - 10))
   }
 }
@@ -370,10 +370,10 @@ test "a room is closed and reopened while dozens of loads are waiting for dryers
   set_time_limit(120s)
   (before, now) = (room_with_long_queues(), 700)
   expect before.loads_during(Span { start: now, end: now + 1 }).size > 80
-  shut = Closure { machine_id: none, start: now + 5, end: now + each(30, 110), reason: "Repair" }
-  closed = check_change(before, now, db => db.closures.put("shut", shut))
-  check_change(closed, now, db => {
-    db.closures.remove("shut")
+  closure = Closure { machine_id: none, start: now + 5, end: now + each(30, 110), reason: "Repair" }
+  after = check_change(before, now, db => db.closures.put("closure", closure))
+  check_change(after, now, db => {
+    db.closures.remove("closure")
     _ = db.machines.update("1", it => it.minutes = 10)
   })
 }

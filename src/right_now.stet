@@ -9,10 +9,11 @@ import ./span { Minute, Span, minute_of }
 import ./state { State }
 import ./wall_clock { Reading, WallClock }
 
-// A missing time is too far off to mention.
-pub data Shut { until: Reading?, reasons: List<Text> }
-pub type Door = open(until: Reading?) | closed(Shut)
-pub type Use = free(until: Reading?) | taken(until: Reading) | closed(Shut) | out_of_order
+// To a resident, "closed" covers both closures and closed hours. A missing time is too far off to
+// mention.
+pub data ClosedUntil { until: Reading?, reasons: List<Text> }
+pub type Door = open(until: Reading?) | closed(ClosedUntil)
+pub type Use = free(until: Reading?) | taken(until: Reading) | closed(ClosedUntil) | out_of_order
 
 pub data MachineNow { machine: Machine, use: Use }
 pub data Glance { today: Date, door: Door, machines: List<MachineNow>, note: Text }
@@ -41,15 +42,15 @@ export query glance(user: User, now: Now, db: State) -> Glance {
 
 // The closed hours and the closures from `now` on, each in order of start. The hours repeat, so the
 // horizon is a week past the last closure.
-data Downtime { now: Minute, horizon: Minute, hours: List<Span>, closures: List<Closure> }
+data Downtime { now: Minute, horizon: Minute, closed_hours: List<Span>, closures: List<Closure> }
 
 fn Downtime.new(db: State, user: User, now: Minute) -> Downtime {
-  closures = access.closures_during(db, user, span.from_then_on(now)).map(((_, shut)) => shut)
+  closures = access.closures_during(db, user, span.from_then_on(now)).map(((_, closure)) => closure)
   horizon = (closures.map(it => it.end).max() else now) + one_week
   Downtime {
     now,
     horizon,
-    hours: db.room.closed_during(Span { start: now, end: horizon }),
+    closed_hours: db.room.closed_hours_during(Span { start: now, end: horizon }),
     closures: closures.sorted_by(it => it.start),
   }
 }
@@ -57,16 +58,21 @@ fn Downtime.new(db: State, user: User, now: Minute) -> Downtime {
 // The first minute that's in neither closed hours nor one of these closures.
 fn Downtime.next_opening(self, closures: [Closure]) -> Minute {
   var opening = @now
-  for shut in (@hours + closures.map(it => it.span())).sorted_by(it => it.start) {
-    if opening < shut.start { break }
-    opening = max(opening, shut.end)
+  for stretch in (@closed_hours + closures.map(it => it.span())).sorted_by(it => it.start) {
+    if opening < stretch.start { break }
+    opening = max(opening, stretch.end)
   }
 
   opening
 }
 
 // It gives the reasons of just this machine's own closures, or with none, of the room's.
-fn Downtime.shut_for(self, clock: WallClock, closures: [Closure], machine_id: Text?) -> Shut {
+fn Downtime.closed_until(
+  self,
+  clock: WallClock,
+  closures: [Closure],
+  machine_id: Text?,
+) -> ClosedUntil {
   opening = @next_opening(closures)
 
   // If the hours never open, a closure that's still to come isn't why it's closed.
@@ -77,22 +83,22 @@ fn Downtime.shut_for(self, clock: WallClock, closures: [Closure], machine_id: Te
   }
 
   own = closures.filter(it => it.machine_id == machine_id and it.start <= last)
-  Shut { until, reasons: Set.of(own.map(it => Text(it.reason))).into_list() }
+  ClosedUntil { until, reasons: Set.of(own.map(it => Text(it.reason))).into_list() }
 }
 
 fn door_at(downtime: Downtime, clock: WallClock) -> Door {
   closures = downtime.closures.filter(it => it.machine_id is none)
-  starts = downtime.hours.map(it => it.start) + closures.map(it => it.start)
+  starts = downtime.closed_hours.map(it => it.start) + closures.map(it => it.start)
   next = starts.min() else return :open(none)
   if downtime.now < next { return :open(clock.read(next)) }
-  :closed(downtime.shut_for(clock, closures, none))
+  :closed(downtime.closed_until(clock, closures, none))
 }
 
 fn use_at(lane: Lane, downtime: Downtime, clock: WallClock, midnight: Minute) -> Use {
   if lane.machine.is_out_of_order { return :out_of_order }
   closures = downtime.closures.filter(it => it.covers(lane.machine.id))
   if closures.any(it => it.start <= downtime.now) {
-    return :closed(downtime.shut_for(clock, closures, lane.machine.id))
+    return :closed(downtime.closed_until(clock, closures, lane.machine.id))
   }
 
   starts = lane.blocks.map(it => it.run.span.start) + closures.map(it => it.start)

@@ -59,19 +59,20 @@ fn Room.opening(self, clock: WallClock, day: Date) -> Span? {
   if hours.is_open and start < end { Span { start, end } } else { none }
 }
 
-// The parts of `period` in which the room is closed, in order.
-pub fn Room.closed_during(self, period: Span) -> List<Span> {
+// The *closed hours* are the times that the weekly hours leave out, whatever closures there are.
+// This gives those in `period`, in order.
+pub fn Room.closed_hours_during(self, period: Span) -> List<Span> {
   clock = @clock()
 
   // The day before may stay open past midnight.
   days = days_after(clock.read(period.start).day, -1).through(clock.read(period.end).day)
-  var closed = List<Span>(), start = period.start
+  var found = List<Span>(), start = period.start
   for open in days.filter_map(day => @opening(clock, day)) {
     end = min(open.start, period.end)
-    if start < end { closed.push(Span { start, end }) }
+    if start < end { found.push(Span { start, end }) }
     start = max(start, open.end)
   }
 
-  if start < period.end { closed.push(Span { start, end: period.end }) }
-  closed
+  if start < period.end { found.push(Span { start, end: period.end }) }
+  found
 }

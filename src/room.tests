@@ -4,7 +4,7 @@ import ./scenes { at, every_day, march }
 fn closed_hours(room: Room, day: Int) -> List<(Int, Int)> {
   start = room.clock().minute_at(march(day), at("00:00"))
   end = room.clock().minute_at(march(day + 1), at("00:00"))
-  room.closed_during(Span { start, end })
+  room.closed_hours_during(Span { start, end })
     .map(it => ((it.start - start) / 60, (it.end - start) / 60))
 }
 
@@ -44,19 +44,19 @@ test "the day on which the clocks go back has 25 hours, and the room opens and c
     ("00:00", "00:00", ""),
   )
   room.week = every_day(opens, closes)
-  closed = room.closed_during(day).map(it => "{it.start - day.start}-{it.end - day.start}")
+  closed = room.closed_hours_during(day).map(it => "{it.start - day.start}-{it.end - day.start}")
   expect closed.join(" ") == expected
 }
 
 test "a room whose closing time is skipped closes as the clocks go forward" {
   room = Room { ..usual_room, zone: "Europe/Berlin", week: every_day("08:00", "02:30") }
-  closed = room.closed_during(room.clock().whole_day(march(28)))
+  closed = room.closed_hours_during(room.clock().whole_day(march(28)))
   expect room.clock().read(closed[0].start).time == at("03:00")
 }
 
 test "a room that never closes is open just after the clocks have skipped the end of a day" {
   room = Room { ..usual_room, zone: "America/Nuuk", week: every_day("23:30", "23:30") }
-  expect room.closed_during(room.clock().whole_day(march(28))).is_empty()
+  expect room.closed_hours_during(room.clock().whole_day(march(28))).is_empty()
 }
 
 // Each zone's clocks go forward, and then back. Nuuk's and Havana's do that on either side of
@@ -80,15 +80,15 @@ test "the room is closed just when someone who watched the clock would have it l
   days: [(Bool, QuarterHour, QuarterHour); 7],
   offset: MinuteOfDay,
 ) {
-  week = days.map(((is_shut, opens, closes)) => {
-    Hours { is_open: not is_shut, opens: time_of(opens), closes: time_of(closes) }
+  week = days.map(((is_day_off, opens, closes)) => {
+    Hours { is_open: not is_day_off, opens: time_of(opens), closes: time_of(closes) }
   })
 
   for (zone, day) in clock_changes {
     room = Room { ..usual_room, zone, week }
     clock = room.clock()
     start = clock.whole_day(day_of(day)).start - 1200 + offset
-    closed = room.closed_during(Span { start, end: start + 1500 })
+    closed = room.closed_hours_during(Span { start, end: start + 1500 })
 
     // When the clocks go back, the door stays as it is until they've caught up.
     var latest = (day_of("2000-01-01"), at("00:00"))

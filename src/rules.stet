@@ -111,7 +111,7 @@ pub State is saved_state.Stored {
     // These two rest on the time zone's tables, which the proofs don't look into.
     tx.guard_rule(
       "a new run is in opening hours",
-      all_new_runs(before, after, (run, _) => after.is_open_for(run)),
+      all_new_runs(before, after, (run, _) => after.is_in_opening_hours(run)),
     )
     tx.guard_rule(
       "a load that hasn't begun is never left in closed hours",
@@ -277,15 +277,16 @@ fn loads_keep_hours(before: State, after: State, now: Minute) -> Bool {
   (after.room.zone == before.room.zone and after.room.week == before.room.week)
     or after.unfinished_loads(now).all(((_, load)) => {
       load.slot.start() <= now
-        or load.slot.runs().all(run => after.is_open_for(run) or not before.is_open_for(run))
+        or load.slot.runs()
+          .all(run => after.is_in_opening_hours(run) or not before.is_in_opening_hours(run))
     })
 }
 
 fn closures_are_empty(before: State, after: State, now: Minute) -> Bool {
   after.closures.all_changes(before.closures, (_, _, new_closure) => {
-    shut = new_closure else return true
+    closure = new_closure else return true
     after.unfinished_loads(now).all(((_, load)) => {
-      load.slot.start() <= now or load.slot.runs().all(run => not shut.blocks(run))
+      load.slot.start() <= now or load.slot.runs().all(run => not closure.blocks(run))
     })
   })
 }
@@ -301,7 +302,7 @@ fn needed_machines_stay(before: State, after: State, now: Minute) -> Bool {
 fn closures_have_machines(before: State, after: State) -> Bool {
   is_same_room(before, after) or after.closures.all()
     .values()
-    .all(shut => { shut.machine_id is not some(id) or after.machines.has(id) })
+    .all(closure => { closure.machine_id is not some(id) or after.machines.has(id) })
 }
 
 // A plan that's confirmed names its machines, so this also keeps it from meaning two things.

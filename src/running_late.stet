@@ -157,10 +157,10 @@ fn refusal(delay: Delay, why: Str) -> CallError {
 // It goes by what's in the way on the cycle's own machine, and never says whose load that is.
 fn why_no_run(db: State, booked: Run, kind: Kind, delay: Delay) -> Text {
   wanted = Run { ..booked, start: booked.start + delay, end: booked.end + delay }
-  if not db.is_open_for(wanted) { return "the room closes before it would be done" }
+  if not db.is_in_opening_hours(wanted) { return "the room closes before it would be done" }
   if db.closures_during(wanted.span()).first_where(((_, it)) => it.blocks(wanted))
-      is some((_, shut)) {
-    return "it would run into a closure of {db.subject_of(shut)} ({shut.reason})"
+      is some((_, closure)) {
+    return "it would run into a closure of {db.subject_of(closure)} ({closure.reason})"
   }
 
   "no {kind.name} is free for a whole cycle from {db.room.clock().describe_time(wanted.start)}"

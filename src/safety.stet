@@ -55,13 +55,13 @@ spec fn State.has_just(self, listed: [Machine]) -> Bool {
 // The planner has every closure in its period, and none that isn't saved.
 spec fn State.has_closures_of(self, laundry: Planner) -> Bool {
   has_all = every id: Text {
-    if @closures.row(id) is some(shut) and shut.span().overlaps(laundry.period) {
-      laundry.closures.has(shut)
+    if @closures.row(id) is some(closure) and closure.span().overlaps(laundry.period) {
+      laundry.closures.has(closure)
     }
   }
 
-  has_all and every shut in laundry.closures {
-    any id: Text { @closures.row(id) == shut }
+  has_all and every closure in laundry.closures {
+    any id: Text { @closures.row(id) == closure }
   }
 }
 
@@ -78,7 +78,7 @@ pub spec fn State.can_host(self, run: Run, kind: Kind) -> Bool {
 // No minute of the run is in a closure of its machine or of the room.
 pub spec fn State.is_clear_of_closures(self, run: Run) -> Bool {
   every id: Text {
-    if @closures.row(id) is some(shut) { not shut.blocks(run) }
+    if @closures.row(id) is some(closure) { not closure.blocks(run) }
   }
 }
 
@@ -98,19 +98,19 @@ pub spec fn State.is_running_or_over(self, dry: Run, now: Minute) -> Bool {
 pub spec fn State.is_out_of_use(self, machine_id: Text, now: Minute) -> Bool {
   is_broken = @machines.row(machine_id) is some(used) and used.is_out_of_order
   is_broken or any id: Text {
-    @closures.row(id) is some(shut)
-      and shut.machine_id == machine_id
-      and shut.start <= now < shut.end
+    @closures.row(id) is some(closure)
+      and closure.machine_id == machine_id
+      and closure.start <= now < closure.end
   }
 }
 
 // The times in which a search may place a run.
-pub spec data Window { period: Span, closed: List<Span> }
+pub spec data Window { period: Span, closed_hours: List<Span> }
 
 spec fn Window.has(self, run: Run) -> Bool {
   @period.start <= run.start
     and run.end <= @period.end
-    and every shut in @closed { run.end <= shut.start or shut.end <= run.start }
+    and every hours in @closed_hours { run.end <= hours.start or hours.end <= run.start }
 }
 
 // The machines, the closures, the hours, the longest wait and the other loads all allow this slot.

@@ -1,4 +1,5 @@
 // One day of the laundry book: when each machine is taken.
+import json { Json }
 import time { Date, TimeOfDay }
 import server/backend { Now, User }
 import ./access { Holder }
@@ -18,12 +19,15 @@ pub data Sheet {
   today: Date,
   can_book: Bool,
   now: Minute,
-  drawn: Span,  // It's empty if the room is closed all day.
+  drawn: Span,  // It's empty on a day with no opening hours.
   marks: List<HourMark>,
-  closed: List<Span>,
+  closed_hours: List<Span>,
   closures: List<ListedClosure>,  // all of that day's, in order of start
   lanes: List<Lane>,
 }
+
+// A script, or a page that's already open, knows the closed hours by this name.
+pub Sheet is Json { closed_hours as "closed" }
 
 // With no day, this gives today. The book reaches a year each way.
 export query sheet(user: User, now: Now, db: State, asked_day: Date?) -> Sheet {
@@ -32,8 +36,8 @@ export query sheet(user: User, now: Now, db: State, asked_day: Date?) -> Sheet {
   day = min(max(asked_day else today, days_after(today, -365)), days_after(today, 365))
   whole_day = clock.whole_day(day)
   lanes = lanes_during(db, user, clock, whole_day)
-  closed = db.room.closed_during(whole_day)
-  drawn = hours_to_draw(whole_day, closed, lanes)
+  closed_hours = db.room.closed_hours_during(whole_day)
+  drawn = hours_to_draw(whole_day, closed_hours, lanes)
   Sheet {
     day,
     today,
@@ -41,7 +45,7 @@ export query sheet(user: User, now: Now, db: State, asked_day: Date?) -> Sheet {
     now: minute_of(now),
     drawn,
     marks: hour_marks(clock, drawn),
-    closed: closed.filter(shut => shut.overlaps(drawn)),
+    closed_hours: closed_hours.filter(it => it.overlaps(drawn)),
     closures: closures.during(db, user, whole_day),
     lanes,
   }
@@ -65,9 +69,9 @@ pub fn lanes_during(db: State, user: User, clock: WallClock, period: Span) -> Li
 
 // The whole hours from opening to closing, and any others that have a run, as they may if the
 // hours have changed since.
-fn hours_to_draw(day: Span, closed: [Span], lanes: [Lane]) -> Span {
-  var start = closed.first_where(shut => shut.start == day.start)?.end else day.start
-  var end = closed.first_where(shut => shut.end == day.end)?.start else day.end
+fn hours_to_draw(day: Span, closed_hours: [Span], lanes: [Lane]) -> Span {
+  var start = closed_hours.first_where(it => it.start == day.start)?.end else day.start
+  var end = closed_hours.first_where(it => it.end == day.end)?.start else day.end
   for block in lanes.flat_map(lane => lane.blocks) {
     start = min(start, max(block.run.span.start, day.start))
     end = max(end, min(block.run.span.end, day.end))

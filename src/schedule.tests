@@ -66,8 +66,10 @@ test "the chart shades the closed part of an hour" with test_tabs {
     change_room(admin, it => it.week = every_day("07:30", "20:45"))
     tab = admin.open_tab("/schedule?day=2027-03-02")
     expect tab.count(css(".hours small")) == 14 and tab.count(css(".now")) == 0
-    expect tab.attribute(css(".dryer .closed:first-child"), "style") == "top: 0px; height: 30px;"
-    expect tab.attribute(css(".dryer .closed:last-child"), "style") == "top: 825px; height: 15px;"
+    expect tab.attribute(css(".dryer .closed-hours:first-child"), "style")
+      == "top: 0px; height: 30px;"
+    expect tab.attribute(css(".dryer .closed-hours:last-child"), "style")
+      == "top: 825px; height: 15px;"
   })
 }
 
@@ -89,7 +91,7 @@ test "each closure is marked on the machines that it covers, with its reason" wi
     expect tab.texts(css(".lane h2, .closure"))
       == ["Washer 1", "Washer 2", "Closed Descaling", "Dryer 1"]
     expect tab.attribute(css(".closure"), "style") == "top: 420px; height: 60px;"
-    expect tab.count(css(".booking, .closed")) == 0
+    expect tab.count(css(".booking, .closed-hours")) == 0
     expect tab.texts(css(".closure-summary"))
       == ["Washer 2: Descaling Monday, Mar 1, 2:00 PM – 3:00 PM"]
 

@@ -3,7 +3,7 @@
 part of state
 
 // What keeps a run from being finished as it was booked.
-type Snag = broken_machine | longer_cycle | closed_room | closure(id: Text)
+type Snag = broken_machine | longer_cycle | closed_hours | closure(id: Text)
 
 // The loads that have begun, and have a snag that they didn't have `earlier`.
 pub fn State.stranded_since(self, earlier: State, now: Minute) -> List<(Text, Load)> {
@@ -32,10 +32,10 @@ pub fn State.why_stranded(self, booked: Slot, now: Minute) -> Text? {
       reason = match snag {
         :broken_machine => "{name} is out of order."
         :longer_cycle => "{name} now takes longer than was booked."
-        :closed_room => "The room closes before this load is done."
+        :closed_hours => "The room closes before this load is done."
         :closure(id) => {
-          shut = @closures.get(id) else panic("a snag's closure is saved")
-          "This load runs into a closure of {@subject_of(shut)} ({shut.reason})."
+          closure = @closures.get(id) else panic("a snag's closure is saved")
+          "This load runs into a closure of {@subject_of(closure)} ({closure.reason})."
         }
       }
 
@@ -56,12 +56,14 @@ fn State.snags_of(self, run: Run, now: Minute) -> List<Snag> {
     snags.push(:broken_machine)
   }
 
-  if not @is_open_for(Run { ..run, start: max(run.start, now) }) { snags.push(:closed_room) }
+  if not @is_in_opening_hours(Run { ..run, start: max(run.start, now) }) {
+    snags.push(:closed_hours)
+  }
 
   // A closure that has run out still counts, unless a caretaker has reopened the dryer since.
-  for (id, shut) in @closures_during(run.span()) {
-    is_behind = used is some(dryer) and dryer.was_reopened_since(shut.end)
-    if shut.blocks(run) and not is_behind { snags.push(:closure(id)) }
+  for (id, closure) in @closures_during(run.span()) {
+    is_behind = used is some(dryer) and dryer.was_reopened_since(closure.end)
+    if closure.blocks(run) and not is_behind { snags.push(:closure(id)) }
   }
 
   snags

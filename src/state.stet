@@ -57,7 +57,7 @@ pub LoadIndexes is store.Indexes<Text, Load> {
 pub data ClosureIndexes { end: store.Index<Minute> }
 
 pub ClosureIndexes is store.Indexes<Text, Closure> {
-  fn add_keys(edit self, _id: Text, shut: Closure) { @end.add(shut.end) }
+  fn add_keys(edit self, _id: Text, closure: Closure) { @end.add(closure.end) }
 }
 
 // If it says that a load was moved, canceled or stranded, or can go ahead, it has that load's id.
@@ -109,8 +109,8 @@ pub fn State.all_machines(self) -> List<Machine> {
 }
 
 // What's closed, for the middle of a sentence.
-pub fn State.subject_of(self, shut: Closure) -> Text {
-  id = shut.machine_id else return "the room"
+pub fn State.subject_of(self, closure: Closure) -> Text {
+  id = closure.machine_id else return "the room"
   @machines.get(id)?.name else panic("a machine's closures are removed with it")
 }
 
@@ -122,7 +122,7 @@ pub fn State.set_profile(edit self, id: Str, take profile: Profile) {
 pub fn State.allows(self, run: Run, kind: Kind) -> Bool {
   claim if result { @can_host(run, kind) }
 
-  @has_machine_for(run, kind) and @is_open_for(run) and @has_no_closure_for(run)
+  @has_machine_for(run, kind) and @is_in_opening_hours(run) and @has_no_closure_for(run)
 }
 
 // It's one whole cycle of a working machine. This asks nothing about closures or the hours.
@@ -133,7 +133,8 @@ fn State.has_machine_for(self, run: Run, kind: Kind) -> Bool {
   used.works_as(kind) and run.end.checked_sub(run.start) == Int(used.minutes)
 }
 
-// A drying on a dryer that's out of order or closed isn't running, even once its start has passed.
+// A drying isn't running while its dryer is out of order or in a closure of its own, even once its
+// start has passed.
 pub fn State.can_move_drying(self, dry: Run, now: Minute) -> Bool {
   // The rule and the code that moves loads both call this, so a slip here would fool both.
   claim result == not @is_running_or_over(dry, now)
@@ -146,7 +147,7 @@ fn State.is_stopped(self, machine_id: Text, now: Minute) -> Bool {
 
   @machines.get(machine_id)?.is_out_of_order == true
     or @closures_during(Span { start: now, end: now + 1 })
-      .any(((_, shut)) => shut.machine_id == machine_id)
+      .any(((_, closure)) => closure.machine_id == machine_id)
 }
 
 // If this is a dryer that has come back into use since `earlier`, records that and returns its id.
@@ -160,34 +161,37 @@ pub fn State.note_reopening(edit self, earlier: State, machine_id: Text, now: Mi
   machine_id
 }
 
-pub fn State.is_open_for(self, run: Run) -> Bool { @room.closed_during(run.span()).is_empty() }
+pub fn State.is_in_opening_hours(self, run: Run) -> Bool {
+  @room.closed_hours_during(run.span()).is_empty()
+}
 
 fn State.has_no_closure_for(self, run: Run) -> Bool {
   // The rules and the code that moves loads both call this, so a slip here would fool both.
   claim result == @is_clear_of_closures(run)
 
-  not @closures_during(run.span()).any(((_, shut)) => shut.blocks(run))
+  not @closures_during(run.span()).any(((_, closure)) => closure.blocks(run))
 }
 
 // To move a load, pass its id as `ignored`, so that it isn't in its own way.
 pub fn State.planner_for(self, period: Span, ignored: Text? = none) -> Planner {
   claim result.period == period and result.longest_wait == @room.longest_wait
-  claim @has_just(result.machines) and result.closed == @room.closed_during(period)
+  claim @has_just(result.machines) and result.closed_hours == @room.closed_hours_during(period)
   claim @has_closures_of(result)
   claim @is_known_to(result, ignored) and @has_booked_all(result.taken, ignored)
 
   // So it offers all that could be booked, and nothing else.
   claim every wanted: Slot {
     if ignored is none {
-      result.is_good(wanted) == @could_offer(wanted, Window { period, closed: result.closed })
+      result.is_good(wanted)
+        == @could_offer(wanted, Window { period, closed_hours: result.closed_hours })
     }
   }
 
   var laundry = Planner {
     period,
     machines: @all_machines(),
-    closed: @room.closed_during(period),
-    closures: @closures_during(period).map(((_, shut)) => shut),
+    closed_hours: @room.closed_hours_during(period),
+    closures: @closures_during(period).map(((_, closure)) => closure),
     taken: [],
     longest_wait: @room.longest_wait,
   }
@@ -195,7 +199,8 @@ pub fn State.planner_for(self, period: Span, ignored: Text? = none) -> Planner {
   booked = @loads_during(period)
   for done, (id, load) in booked {
     invariant laundry.period == period and laundry.longest_wait == @room.longest_wait
-    invariant @has_just(laundry.machines) and laundry.closed == @room.closed_during(period)
+    invariant @has_just(laundry.machines)
+      and laundry.closed_hours == @room.closed_hours_during(period)
     invariant @has_booked_all(laundry.taken, ignored) and @has_closures_of(laundry)
     invariant every i in 0..done {
       some(booked[i].0) == ignored or laundry.has_taken(booked[i].1.slot)
@@ -256,11 +261,13 @@ pub fn State.closures_during(self, period: Span) -> List<(Text, Closure)> {
   }
 
   claim every id: Text {
-    if @closures.row(id) is some(shut) and shut.span().overlaps(period) { result.has((id, shut)) }
+    if @closures.row(id) is some(closure) and closure.span().overlaps(period) {
+      result.has((id, closure))
+    }
   }
 
   later = @closures.all_by(it => it.end).after(period.start)
-  later.to_list().filter(((_, shut)) => shut.start < period.end)
+  later.to_list().filter(((_, closure)) => closure.start < period.end)
 }
 
 // The dryings to come whose clothes would wait for longer than the room now allows.

@@ -263,7 +263,7 @@ test "a drying that has begun can move as its dryer is repaired, but not once it
 }
 
 // With no `machine_id`, it's the room that's closed.
-fn close(edit db: State, machine_id: Text?, start: Minute, end: Minute, id: Str = "shut") {
+fn close(edit db: State, machine_id: Text?, start: Minute, end: Minute, id: Str = "closure") {
   db.closures.put(id, Closure { machine_id, start, end, reason: "Repair" })
 }
 
@@ -274,7 +274,7 @@ test "only a caretaker can change closures" {
   rule = rule_broken_in(before, "ann", role, 480, db => match change {
     "add" => close(edit db, none, 800, 900, id: "new")
     "edit" => close(edit db, "w", 800, 901)
-    else => db.closures.remove("shut")
+    else => db.closures.remove("closure")
   })
 
   expect rule == if role is :resident { some("only a caretaker can change closures") } else { none }

@@ -15,7 +15,7 @@ pub view ClosureList(listed: List<ListedClosure>, today: Date) {
 }
 
 pub view ClosureSummary(shown: ListedClosure, today: Date) {
-  <span class="machine-icon shut"><Icon name={icons.construction}/></span>
+  <span class="machine-icon closure-colors"><Icon name={icons.construction}/></span>
   <div class="closure-summary">
     <strong>"{wording.what_is_closed(shown)}: {shown.details.reason}"</strong>" "
     <small>{wording.closure_times(shown, today)}</small>

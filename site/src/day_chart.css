@@ -40,7 +40,7 @@
 .hours { position: sticky; inset-inline-start: 0; z-index: 2; width: 4.4rem; background: var(--card) }
 .hours small { padding-inline-end: 0.5rem; font-size: 0.75rem; text-align: end; white-space: nowrap }
 
-.closed { background: repeating-linear-gradient(135deg, var(--muted) 0 5px, var(--border) 5px 6px) }
+.closed-hours { background: repeating-linear-gradient(135deg, var(--muted) 0 5px, var(--border) 5px 6px) }
 .now { border-top: 2px solid var(--destructive) }
 
 /* Its words stay in sight below the heading, however long it lasts, and are only cut between lines. */

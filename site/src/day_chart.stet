@@ -38,11 +38,11 @@ view MachineLane(lane: Lane, sheet: Sheet) {
       }
     </div>
     <div class="track" style.height="{height(@drawn, @drawn)}px">
-      for shut in sheet.closed key shut.start {
+      for hours in sheet.closed_hours key hours.start {
         <div
-          class="closed"
-          style.top="{top(@drawn, shut.start)}px"
-          style.height="{height(@drawn, shut)}px"
+          class="closed-hours"
+          style.top="{top(@drawn, hours.start)}px"
+          style.height="{height(@drawn, hours)}px"
         ></div>
       }
       for stretch in stretches(@covering, @drawn) key stretch.span.start {
@@ -106,7 +106,7 @@ fn stretches(covering: [ListedClosure], drawn: Span) -> List<Stretch> {
 // It may be too small for its reason, so the screen also lists the day's closures.
 view ClosureMark(stretch: Stretch, drawn: Span) {
   <p
-    class="closure shut"
+    class="closure closure-colors"
     title="Closed ({stretch.reasons})"
     style.top="{top(drawn, stretch.span.start)}px"
     style.height="{height(drawn, stretch.span)}px"

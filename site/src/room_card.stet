@@ -2,7 +2,7 @@
 import icons { Icon }
 import locale
 import time { Date }
-import ../../src/right_now { Door, Glance, Shut, Use }
+import ../../src/right_now { Door, Glance, ClosedUntil, Use }
 import ../../src/wall_clock { Reading }
 import ./machine_icon { MachineIcon }
 import ./wording
@@ -35,7 +35,7 @@ view UseStatus(use: Use, today: Date) {
     :free(none) => <small class="success">"Not booked for the rest of today"</small>
     :free(some(until)) => <small class="success">"Free until {locale.time(until.time)}"</small>
     :taken(until) => <small>"Taken until {locale.time(until.time)}"</small>
-    :closed(shut) => <small class="danger note">{closed_text(shut, today)}</small>
+    :closed(closed) => <small class="danger note">{closed_text(closed, today)}</small>
     :out_of_order => <small class="danger">"Out of order"</small>
   }
 }
@@ -43,13 +43,13 @@ view UseStatus(use: Use, today: Date) {
 fn door_text(door: Door, today: Date) -> Text {
   match door {
     :open(until) => "Open{until_text(until, today)}"
-    :closed(shut) => closed_text(shut, today)
+    :closed(closed) => closed_text(closed, today)
   }
 }
 
-fn closed_text(shut: Shut, today: Date) -> Text {
-  why = if shut.reasons.is_empty() { "" } else { " ({shut.reasons.join("; ")})" }
-  "Closed{until_text(shut.until, today)}{why}"
+fn closed_text(closed: ClosedUntil, today: Date) -> Text {
+  why = if closed.reasons.is_empty() { "" } else { " ({closed.reasons.join("; ")})" }
+  "Closed{until_text(closed.until, today)}{why}"
 }
 
 fn until_text(until: Reading?, today: Date) -> Text {
