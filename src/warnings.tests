@@ -70,6 +70,29 @@ test "a plan that's confirmed just as its dryer breaks is either refused or warn
   })
 }
 
+test "typing in a form takes its warning away, and the next save has to be agreed to again"
+    with test_tabs {
+  (address, opener, field, first, second) = each(
+    ("/machines", "Edit Dryer 1", "Cycle length in minutes", "200", "210"),
+    ("/room", "", "Monday closes", "19:00", "19:10"),
+  )
+  play(() => {
+    (admin, ann) = ann_has_load("19:00")
+    tab = admin.open_tab(address)
+    if opener != "" { tab.click(opener) }
+    for entry in [first, second] {
+      tab.type(field, entry)
+      expect tab.count(css(".note")) == 0 and not tab.is_visible("Save anyway")
+      tab.click("Save")
+      expect tab.has_text(css(".note"), "This cancels 1 load") and booked(ann).size == 1
+      wait(1s)
+    }
+
+    tab.click("Save anyway")
+    expect booked(ann).is_empty() and tab.count(css(".note")) == 0
+  })
+}
+
 test "closing earlier cancels only the loads that the caretaker was warned of" with test_tabs {
   play(() => {
     (admin, ann, bo) = (open_laundry(), resident("ann"), resident("bo"))

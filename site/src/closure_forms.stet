@@ -4,7 +4,7 @@ import widgets/dialog
 import ../../src/closures { Details, ListedClosure }
 import ../../src/machines { ListedMachine }
 import ../../src/wall_clock { Reading }
-import ./change_warning { ChangeWarning, SaveButton, warning_in }
+import ./change_warning { SaveFooter, change_warning }
 import ./layout { Field }
 import ./wording
 
@@ -14,18 +14,15 @@ pub view NewClosureDialog(choices: List<ListedMachine>, now: Reading, on.close) 
     new.end.day.set(now.day)
   })
 
-  var warning = ""
+  live warning = change_warning()
 
   <dialog.Dialog aria-label="New closure" on.close={on.close()}>
     <form
       edits={edit @draft}
       key={1}
-      on.input={@warning = ""}
+      on.input={@warning.clear()}
       on.submit={
-        await Server.closures.add(@warning, form) catch error {
-          @warning = warning_in(error)
-          return
-        }
+        await Server.closures.add(@warning.text, form) catch error { return @warning.show(error) }
         on.close()
       }
     >
@@ -38,18 +35,16 @@ pub view NewClosureDialog(choices: List<ListedMachine>, now: Reading, on.close) 
         </select>
       </label>
       <ClosureFields draft={edit @draft} has_begun={false}/>
-      <ChangeWarning warning={@warning}/>
-      <footer>
+      <SaveFooter warning={@warning.text}>
         <button type="button" on.click={on.close()}>"Cancel"</button>
-        <SaveButton warning={@warning}/>
-      </footer>
+      </SaveFooter>
     </form>
   </dialog.Dialog>
 }
 
 pub view ClosureEditor(shown: ListedClosure, has_begun: Bool, on.close) {
   var draft = Draft.of(shown.details)
-  var warning = ""
+  live warning = change_warning()
 
   // A start that's locked mustn't keep what was typed in it just before.
   task keep_start {
@@ -62,22 +57,19 @@ pub view ClosureEditor(shown: ListedClosure, has_begun: Bool, on.close) {
     <form
       edits={edit @draft}
       key={shown.id}
-      on.input={@warning = ""}
+      on.input={@warning.clear()}
       on.submit={
-        await Server.closures.update(shown.id, @warning, form) catch error {
-          @warning = warning_in(error)
-          return
+        await Server.closures.update(shown.id, @warning.text, form) catch error {
+          return @warning.show(error)
         }
         on.close()
       }
     >
       <hgroup><h2>"Edit a closure"</h2><p>{wording.what_is_closed(shown)}</p></hgroup>
       <ClosureFields draft={edit @draft} has_begun={has_begun}/>
-      <ChangeWarning warning={@warning}/>
-      <footer>
+      <SaveFooter warning={@warning.text}>
         <button type="button" on.click={on.close()}>"Cancel"</button>
-        <SaveButton warning={@warning}/>
-      </footer>
+      </SaveFooter>
     </form>
   </dialog.Dialog>
 }

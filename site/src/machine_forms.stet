@@ -3,7 +3,7 @@ import editing { Draft }
 import widgets/dialog
 import ../../src/machine { Kind }
 import ../../src/machines { ListedMachine }
-import ./change_warning { ChangeWarning, SaveButton, warning_in }
+import ./change_warning { SaveFooter, change_warning }
 import ./layout { Field }
 
 const name_hint = "Use what's written on the machine."
@@ -41,17 +41,16 @@ pub view NewMachineDialog(kind: Kind, others: List<ListedMachine>, on.close) {
 
 pub view MachineEditor(shown: ListedMachine, on.close) {
   var draft = Draft.of(shown.details)
-  var warning = ""
+  live warning = change_warning()
 
   <dialog.Dialog aria-label="Edit a {shown.kind.name}" on.close={on.close()}>
     <form
       edits={edit @draft}
       key={shown.id}
-      on.input={@warning = ""}
+      on.input={@warning.clear()}
       on.submit={
-        await Server.machines.update(shown.id, @warning, form) catch error {
-          @warning = warning_in(error)
-          return
+        await Server.machines.update(shown.id, @warning.text, form) catch error {
+          return @warning.show(error)
         }
         on.close()
       }
@@ -74,11 +73,9 @@ pub view MachineEditor(shown: ListedMachine, on.close) {
           <a href="/closures">"add a closure"</a>" instead."
         </small>
       </div>
-      <ChangeWarning warning={@warning}/>
-      <footer>
+      <SaveFooter warning={@warning.text}>
         <button type="button" on.click={on.close()}>"Close"</button>
-        <SaveButton warning={@warning}/>
-      </footer>
+      </SaveFooter>
     </form>
   </dialog.Dialog>
 }

@@ -6,13 +6,13 @@ import widgets/combobox
 import widgets/toasts
 import ../../src/house_rules
 import ../../src/room { Hours, Room }
-import ./change_warning { ChangeWarning, SaveButton, warning_in }
+import ./change_warning { SaveFooter, change_warning }
 import ./layout { Field, Shell }
 
 view RoomScreen() at "/room" in Shell {
   live saved = await Server.house_rules.get()
   var draft = Draft.of(@saved)
-  var warning = ""
+  live warning = change_warning()
 
   <title>"Hours and rules"</title>
   <header>
@@ -24,13 +24,12 @@ view RoomScreen() at "/room" in Shell {
     class="room"
     edits={edit @draft}
     key={1}
-    on.input={@warning = ""}
+    on.input={@warning.clear()}
     on.submit={
-      await Server.house_rules.update(@warning, form) catch error {
-        @warning = warning_in(error)
-        return
+      await Server.house_rules.update(@warning.text, form) catch error {
+        return @warning.show(error)
       }
-      @warning = ""
+      @warning.clear()
       toasts.show("The hours and rules are saved.", kind: :success)
     }
   >
@@ -45,8 +44,7 @@ view RoomScreen() at "/room" in Shell {
       </div>
       <div class="card stack"><h2>"House rules"</h2><RuleFields draft={edit @draft}/></div>
     </div>
-    <ChangeWarning warning={@warning}/>
-    <footer><SaveButton warning={@warning}/></footer>
+    <SaveFooter warning={@warning.text}/>
   </form>
 }
 
