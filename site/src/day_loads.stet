@@ -3,6 +3,7 @@ import calls
 import time { Date }
 import widgets/dialog
 import ../../src/oversight { OwnedLoad }
+import ./empty_check { EmptyQuestion, empty_check }
 import ./layout { Field }
 import ./slot_steps { SlotSteps }
 import ./wording
@@ -45,27 +46,22 @@ view LoadRow(owned: OwnedLoad, now: Int) {
 
 view CancelDialog(owned: OwnedLoad, now: Int, on.close) {
   live decision = calls.deciding_on(owned.load)
+  live check = empty_check(owned.load.slot, now, "Cancel this load?")
 
-  // This only changes after a refusal, so that nobody answers a question that they haven't read.
-  var asked_about = wording.machine_in_use(owned.load.slot, now)
-  live question = @asked_about.map(name => "Is {name} empty?") else "Cancel this load?"
-
-  <dialog.Dialog aria-label={@question} on.close={on.close()}>
+  <dialog.Dialog aria-label={@check.question} on.close={on.close()}>
     <form
       on.submit={
         await Server.oversight.cancel(
           @decision.seen,
           form,
-          empty_machine: @asked_about,
+          empty_machine: @check.asked_about,
         ) catch error {
-          @asked_about = wording.machine_in_use(owned.load.slot, now)
-          fail error
+          @check.ask_again(error)
         }
       }
     >
-      <h2>{@question}</h2>
-      if @asked_about is not none { <p>"Go ahead only if it is."</p> }
-      <p>"{wording.what_is_freed(owned.load.slot, now)} We'll tell {owned.owner} why."</p>
+      <EmptyQuestion check={@check}/>
+      <p>"{@check.freed} We'll tell {owned.owner} why."</p>
       <Field label="Reason" name="reason" required autocomplete="off"/>
       <footer>
         <button type="button" on.click={on.close()}>"Keep it"</button>

@@ -5,6 +5,7 @@ import widgets/toasts
 import ../../src/loads { BookedLoad }
 import ../../src/running_late { Outlook }
 import ../../src/shown { ShownSlot }
+import ./empty_check { EmptyQuestion, empty_check }
 import ./running_late_dialog { RunningLateDialog }
 import ./slot_steps { SlotSteps }
 import ./wording
@@ -62,20 +63,12 @@ pub view LoadCard(load: BookedLoad, why_stranded: Text?, outlook: Outlook?, now:
 
 // `on.agree` is given the machine that they've said is empty, if they were asked.
 view GiveBackDialog(slot: ShownSlot, now: Int, on.agree: Text?, on.close) {
-  // This only changes after a refusal, so that nobody answers a question that they haven't read.
-  var asked_about = wording.machine_in_use(slot, now)
-  live question = @asked_about.map(name => "Is {name} empty?") else "Give this load back?"
+  live check = empty_check(slot, now, "Give this load back?")
 
-  <dialog.AlertDialog aria-label={@question} on.close={on.close()}>
-    <form
-      on.submit={await on.agree(@asked_about) catch error {
-        @asked_about = wording.machine_in_use(slot, now)
-        fail error
-      }}
-    >
-      <h2>{@question}</h2>
-      if @asked_about is not none { <p>"Go ahead only if it is."</p> }
-      <p>{wording.what_is_freed(slot, now)}</p>
+  <dialog.AlertDialog aria-label={@check.question} on.close={on.close()}>
+    <form on.submit={await on.agree(@check.asked_about) catch error { @check.ask_again(error) }}>
+      <EmptyQuestion check={@check}/>
+      <p>{@check.freed}</p>
       <footer>
         <button type="button" on.click={on.close()}>"Keep it"</button>
         <button class="primary">"Give it back"</button>

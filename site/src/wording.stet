@@ -1,4 +1,4 @@
-// How the screens write days and times.
+// How the screens write days and times, and name loads and closures by them.
 import locale
 import time { Date }
 import ../../src/closures { ListedClosure }
@@ -53,19 +53,4 @@ expect length(24 * 60 + 5) == "1 day" and length(51 * 60) == "2 days 3 h"
 pub fn load_name(slot: ShownSlot) -> Text {
   start = slot.wash.start
   "{slot.wash.machine} on {locale.date(start.day, :month_and_day)} at {locale.time(start.time)}"
-}
-
-pub fn what_is_freed(slot: ShownSlot, now: Int) -> Text {
-  freed = runs_left(slot, now).map(run => "{run.machine} at {locale.time(run.start.time)}")
-  "That frees {freed.join(" and ")}."
-}
-
-// The name of the machine that the clothes would be in, during a wash or a drying.
-pub fn machine_in_use(slot: ShownSlot, now: Int) -> Text? {
-  runs_left(slot, now).first_where(run => run.span.start <= now)?.machine
-}
-
-fn runs_left(slot: ShownSlot, now: Int) -> List<ShownRun> {
-  runs: List<ShownRun> = if slot.dry is some(dry) { [slot.wash, dry] } else { [slot.wash] }
-  runs.filter(run => now < run.span.end)
 }
