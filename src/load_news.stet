@@ -9,6 +9,8 @@ import ./wall_clock { WallClock }
 
 // The `load` is as it was before the move.
 pub fn tell_moved(edit db: State, edit tx: Tx, id: Text, load: Load, moved: Slot, cause: Cause) {
+  claim db.keeps_notices_of(old db) and db.has_told_since(old db, load.owner_id, id)
+
   start = cause.old_clock.describe(load.slot.start())
   text = "{cause.reason} Your load on {start} now has {describe_slot(db, moved)}."
   notices.tell(edit db, edit tx, load.owner_id, text, changed_load: id)

@@ -50,8 +50,9 @@ fn refit_loads(edit db: State, edit tx: Tx, before: State, cause: Cause) -> List
   now = minute_of(tx.now)
   misfits = misfits_among(db, db.unfinished_loads(now), now, cause.reopened)
   unbegun = misfits.filter(((_, load)) => now < load.slot.start())
-  wet = misfits.filter(((_, load)) => load.slot.start() <= now)
-  displaced_wet = wet.filter(((_, load)) => still_fits(before, load.slot, now))
+  displaced_wet = misfits.filter(((_, load)) => {
+    load.slot.start() <= now and still_fits(before, load.slot, now)
+  })
 
   // Their old times are freed first, so that they don't stand in each other's way.
   for done, (id, _) in unbegun {
@@ -59,6 +60,7 @@ fn refit_loads(edit db: State, edit tx: Tx, before: State, cause: Cause) -> List
     invariant db.has_sound_runs_since(old db, now)
       and owes_notices_only_for(old db, db, unbegun, now)
     invariant moves_fairly(old db, db, now, cause.reopened) and only_lacks(old db, db, [], unbegun)
+    invariant every it in displaced_wet { db.loads.row(it.0) == it.1 }
     invariant every other_id: Text {
       if db.loads.row(other_id) is some(other) and now < other.slot.wash.start {
         db.can_host_slot(other.slot)
@@ -90,6 +92,7 @@ fn refit_loads(edit db: State, edit tx: Tx, before: State, cause: Cause) -> List
       canceled.push(load)
     }
 
+    prove db.is_safe_since(earlier)
     proof pays_next_notice(old db, earlier, db, unbegun, done, now)
   }
 
