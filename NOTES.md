@@ -58,7 +58,7 @@ Neighbors never see who has a machine, since that says when someone is home.
 - A load that has begun is never canceled, and a cycle that's running is never altered. Its drying moves if a dryer is free in time. It's *stranded* if it has to stay on a machine that's out of order or in a closure, if the room will close before it's done, or if its drying is too short for the dryer's new cycle. It then keeps its booking.
 - A load that still fits is never moved, even if that would save another. So time that's freed moves no load back, and restores none that was canceled.
 - Displaced loads move one at a time, in order of their starts, and one takes the old times of a later one only if it has no other place.
-- The caretaker has to agree to a warning that says whose loads are canceled, and whose are still stranded once the moves are made. It names the first six of each, and counts the rest.
+- The caretaker has to agree to a warning that says whose loads are canceled, and whose are still stranded once the moves are made.
 - A shorter longest wait is refused only if a load that has begun would break it and can't be moved. The caretaker then has to wait until that drying has started.
 
 ### Which wet clothes get a dryer, and when

@@ -291,6 +291,29 @@ test "a time that the clock is about to show again isn't taken to have passed" {
 
 // ## Through the page
 
+test "the first booking in README.md goes as it says" with test_tabs {
+  play(() => {
+    tab = signed_in("admin").open_tab("/")
+    tab.click("Machines")
+    for (kind, minutes) in [("washer", "40"), ("dryer", "60")] {
+      tab.click("Add a {kind}")
+      tab.type("Cycle length in minutes", minutes)
+      tab.click("Add")
+    }
+
+    tab.click("Book")
+    tab.click("One load more")
+    tab.type("Day", "Tomorrow")
+    tab.type("Not before", "10:00")
+    tab.click("Confirm this plan")
+    expect tab.texts(css("h1, .my-loads h2")) == ["My loads", "Tomorrow"]
+    expect steps(tab) == [
+      "Washer 1 10:00 AM – 10:40 AM", "No wait", "Dryer 1 10:40 AM – 11:40 AM",
+      "Washer 1 10:45 AM – 11:25 AM", "15 min wait", "Dryer 1 11:40 AM – 12:40 PM",
+    ]
+  })
+}
+
 test "the plan follows the form, and confirming books what it shows" with test_tabs {
   play(() => {
     (admin, ann) = (open_laundry(), resident("ann"))
